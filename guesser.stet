@@ -1,0 +1,1 @@
+// Works out how an uploaded table was written, and reads it.
