@@ -1,0 +1,9 @@
+fn lines_of(text: Str) -> List<Text> {
+  find_lines(text).map(line => copy text[line.start..line.end])
+}
+
+expect lines_of("").is_empty()
+expect lines_of("\n") == [""]
+expect lines_of("a") == ["a"]
+expect lines_of("a\nb\r\nc\rd\r\n") == ["a", "b", "c", "d"]
+expect lines_of("a\n\r\r\nb") == ["a", "", "", "b"]
