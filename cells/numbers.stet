@@ -1,0 +1,103 @@
+// Reads numbers as spreadsheets and accounting programs write them, with no rounding.
+
+pub table DecimalMark | byte: u8 {
+  point               | '.'
+  comma               | ','
+}
+
+// A number's parts as they were written. `whole` may have separators between its thousands.
+pub type Number { is_negative: Bool, whole: Str, fraction: Str, exponent: Str }
+
+const digits = ascii_set("0123456789")
+const thousands_separators: List<Text> = [",", ".", " ", "'", "’", "\u{a0}", "\u{202f}"]
+
+// With a plus before it, a run of this many digits is far likelier to be a phone number.
+const phone_digits = 7
+
+// Returns none for a code such as 007, since it wouldn't come back from a number as it was.
+pub fn read(cell: Str, mark: DecimalMark) -> Number? {
+  number = try take_apart(cell, mark)
+  has_leading_zero = number.whole.size > 1 and number.whole[0] == '0'
+  is_phone = cell[0] == '+' and cell.size > phone_digits and cell.bytes.skip(1, digits) == cell.size
+  if has_leading_zero or is_phone { none } else { number }
+}
+
+// Whether this is a number or a code, with either decimal mark.
+pub fn is_numeric(cell: Str) -> Bool {
+  take_apart(cell, :point) is not none or take_apart(cell, :comma) is not none
+}
+
+fn take_apart(cell: Str, mark: DecimalMark) -> Number? {
+  (is_negative, unsigned) = split_sign(cell)
+  whole_end = try end_of_whole(unsigned, mark)
+
+  var end = whole_end, fraction = unsigned[..0]
+  if unsigned.get(end) == mark.byte {
+    end = unsigned.bytes.skip(whole_end + 1, digits)
+    fraction = unsigned[whole_end + 1..end]
+    if fraction.is_empty() { return none }
+  }
+
+  if end == 0 { return none }
+  exponent = try exponent_of(unsigned[end..], not fraction.is_empty())
+  Number { is_negative, whole: unsigned[..whole_end], fraction, exponent }
+}
+
+// Accountants write a negative amount as (5) or 5-.
+fn split_sign(cell: Str) -> (Bool, Str) {
+  if cell.strip_prefix("+") is some(rest) { return (false, rest) }
+  magnitude = cell.strip_prefix("-")
+    else cell.strip_prefix("−")
+    else cell.strip_suffix("-")
+    else cell.strip_prefix("(")?.strip_suffix(")")
+  (magnitude is not none, magnitude else cell)
+}
+
+// Returns where the whole part ends, or none if its digits are grouped in a way that nobody writes.
+fn end_of_whole(text: Str, mark: DecimalMark) -> Int? {
+  first_end = text.bytes.skip(0, digits)
+  if first_end == 0 or first_end == text.size or text[first_end] == mark.byte { return first_end }
+  separator = thousands_separators.first_where(each => text[first_end..].starts_with(each))
+    else return first_end
+
+  var end = first_end, group_size = 0
+  while text[end..].starts_with(separator) {
+    start = end + separator.size
+    end = text.bytes.skip(start, digits)
+    group_size = end - start
+    is_indian_group = group_size == 2 and separator == ","  // As in 12,34,567.
+    if group_size != 3 and not is_indian_group { return none }
+  }
+
+  if first_end <= 3 and group_size == 3 { end } else { none }
+}
+
+// Returns "" if there's no exponent. One needs a sign or a fraction, since 12E3 is a part number.
+fn exponent_of(rest: Str, has_fraction: Bool) -> Str? {
+  if rest.is_empty() { return rest }
+  exponent = try (rest.strip_prefix("e") else rest.strip_prefix("E"))
+  has_sign = exponent.get(0) is some('+' | '-')
+  size = exponent[if has_sign { 1 } else { 0 }..]
+
+  // No float has an exponent of four digits.
+  is_valid = 1 <= size.size <= 3 and size.bytes.all(byte => byte.is_digit())
+  if is_valid and (has_sign or has_fraction) { exponent } else { none }
+}
+
+// The same number as SQL and Go read it, as in -1234.50 or 1.5e-07. Every digit is kept.
+pub fn Number.plain(self) -> Text {
+  var text = if @is_negative { "-" } else { "" }
+  if @whole.is_empty() { text.add("0") }
+  for byte in @whole.bytes {
+    if byte.is_digit() { text.push(byte) }
+  }
+
+  if not @fraction.is_empty() { text.add(".{@fraction}") }
+  if not @exponent.is_empty() { text.add("e{@exponent}") }
+  text
+}
+
+// Returns none if it has a fraction or an exponent, or doesn't fit in 64 bits.
+pub fn Number.integer(self) -> Int? {
+  if @fraction.is_empty() and @exponent.is_empty() { @plain().to_int() } else { none }
+}
