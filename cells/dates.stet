@@ -1,0 +1,175 @@
+// Reads dates, each of which may have a time of day.
+
+import scan { Scanner }
+import time { Date }
+
+pub type DateOrder = day_first | month_first
+
+pub data Time {
+  hour: Int,
+  minute: Int,
+  second: Int,
+  nanosecond: Int,
+  // Minutes east of UTC, if the cell says.
+  offset_minutes: Int?,
+}
+
+// A date as it was written, which may be valid in one order, in both or in neither.
+pub type Written {
+  year: Int,
+  // The day and the month, if the day comes first.
+  day: Int,
+  month: Int,
+  // This is false if the year leads or the month is named, which leaves only one reading.
+  pub readonly needs_order: Bool,
+  pub readonly has_short_year: Bool,
+  pub readonly time: Time? = none,
+}
+
+const digits = ascii_set("0123456789")
+const letters = ascii_set_where(byte => byte.is_letter())
+const separators = ascii_set("/-., ")
+const ordinal_endings: List<Text> = ["st", "nd", "rd", "th"]
+
+const month_names: List<Text> =
+  "january february march april may june july august september october november december".words()
+    .map(name => copy name)
+
+// As in POSIX, 68 is 2068 and 69 is 1969.
+const first_short_year = 1969
+
+pub fn Written.date(self, order: DateOrder) -> Date? {
+  if @needs_order and order is :month_first {
+    Date.of(@year, @day, @month)
+  } else {
+    Date.of(@year, @month, @day)
+  }
+}
+
+pub fn parse(cell: Str) -> Written? {
+  var scanner = scan.new(cell)
+  first = try eat_part(edit scanner)
+  separator = scanner.eat_while(separators)
+  second = try eat_part(edit scanner)
+  second_separator = scanner.eat_while(separators)
+  third = scanner.eat_while(digits)
+  if third.is_empty() { return none }
+
+  written = if first[0].is_letter() {
+    try with_named_month(second, first, third)
+  } else if second[0].is_letter() {
+    if first.size == 4 {
+      try with_named_month(third, second, first)
+    } else {
+      try with_named_month(first, second, third)
+    }
+  } else {
+    if separator != second_separator { return none }
+    try in_digits(first, second, third, separator)
+  }
+
+  if scanner.is_at_end() { return written }
+  if not scanner.eat("T") and not scanner.eat(", ") and not scanner.eat(" ") { return none }
+  time = try eat_time(edit scanner)
+  if scanner.is_at_end() { Written { ..written, time } } else { none }
+}
+
+// Reads a word or a number, and drops the ending of one such as 3rd.
+fn eat_part(edit scanner: Scanner) -> Str? {
+  number = scanner.eat_while(digits)
+  if not number.is_empty() {
+    _ = ordinal_endings.any(ending => scanner.eat(ending))
+    return number
+  }
+
+  word = scanner.eat_while(letters)
+  if word.is_empty() { none } else { word }
+}
+
+fn with_named_month(day: Str, name: Str, year: Str) -> Written? {
+  if not 3 <= name.size { return none }
+  index = try month_names.find_where(month => month.bytes.starts_with_no_case_ascii(name))
+  Written {
+    year: try full_year(year),
+    day: try small_number(day),
+    month: index + 1,
+    needs_order: false,
+    has_short_year: year.size == 2,
+  }
+}
+
+fn in_digits(first: Str, second: Str, third: Str, separator: Str) -> Written? {
+  if separator is not ("/" | "-" | "." | ". ") { return none }
+  is_year_first = first.size == 4
+  (day, year) = if is_year_first { (third, first) } else { (first, third) }
+
+  // 1.2.10 is a version number.
+  if separator == "." and year.size == 2 and (day.size < 2 or second.size < 2) { return none }
+
+  Written {
+    year: try full_year(year),
+    day: try small_number(day),
+    month: try small_number(second),
+    needs_order: not is_year_first,
+    has_short_year: year.size == 2,
+  }
+}
+
+// A year such as 0012 is refused, since the cell is likelier to be a code that needs its zeros.
+fn full_year(text: Str) -> Int? {
+  if text.size == 4 and text[0] != '0' { return text.bytes.parse_digits(10) }
+  if text.size != 2 { return none }
+  first_short_year + (try small_number(text) - first_short_year).floor_mod(100)
+}
+
+fn small_number(text: Str) -> Int? {
+  if text.size <= 2 { text.bytes.parse_digits(10) } else { none }
+}
+
+fn eat_time(edit scanner: Scanner) -> Time? {
+  var hour = try small_number(scanner.eat_while(digits)), second = 0, nanosecond = 0
+  if not scanner.eat(":") { return none }
+  minute = try eat_sixtieths(edit scanner)
+  if scanner.eat(":") {
+    second = try eat_sixtieths(edit scanner)
+    if scanner.eat(".") or scanner.eat(",") {
+      fraction = scanner.eat_while(digits)
+      if fraction.size > 9 { return none }
+      nanosecond = (try fraction.bytes.parse_digits(10)) * Int(10).pow(9 - fraction.size)
+    }
+  }
+
+  _ = scanner.eat(" ") or scanner.eat("\u{202f}")
+  is_morning = scanner.eat("AM") or scanner.eat("am")
+  if is_morning or scanner.eat("PM") or scanner.eat("pm") {
+    if not 1 <= hour <= 12 { return none }
+    hour = hour % 12 + if is_morning { 0 } else { 12 }
+    _ = scanner.eat(" ")
+  }
+
+  if hour > 23 { return none }
+  offset_minutes: Int? = if scanner.is_at_end() { none } else { try eat_offset(edit scanner) }
+  Time { hour, minute, second, nanosecond, offset_minutes }
+}
+
+fn eat_sixtieths(edit scanner: Scanner) -> Int? {
+  text = scanner.eat_while(digits)
+  if text.size == 2 { text.bytes.parse_digits_max(10, 59) } else { none }
+}
+
+// Reads Z, UTC, GMT, +01, +0100 or +01:00.
+fn eat_offset(edit scanner: Scanner) -> Int? {
+  if scanner.eat("Z") or scanner.eat("UTC") or scanner.eat("GMT") { return 0 }
+  is_west = scanner.eat("-")
+  if not is_west and not scanner.eat("+") { return none }
+
+  text = scanner.eat_while(digits)
+  minutes = match text.size {
+    2 => if scanner.eat(":") { try eat_sixtieths(edit scanner) } else { 0 }
+    4 => try text.bytes[2..].parse_digits_max(10, 59)
+    else => return none
+  }
+
+  offset = (try text.bytes[..2].parse_digits_max(10, 23)) * 60 + minutes
+  if is_west { -offset } else { offset }
+}
