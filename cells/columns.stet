@@ -1,0 +1,145 @@
+// Infers a column's type from all of its cells.
+
+import unicode
+import /doubts { Question }
+import ./dates { DateOrder }
+import ./numbers { DecimalMark }
+import ./shapes { Shape, shape_of }
+
+// A column is `empty` if all its cells are blank.
+pub type Kind = empty | text | boolean | integer | decimal | date | timestamp
+
+// How many of a column's cells can be read in each way.
+pub data Evidence {
+  blank: Int,
+  // Cells such as NULL and N/A. Like blanks, they count neither for a type nor against it.
+  missing_markers: Int,
+  // All the other cells. The counts below are out of these.
+  filled: Int,
+  booleans: Int,
+  // Digits that a number wouldn't keep as they are, such as 007.
+  codes: Int,
+  numbers: Int,
+  // Numbers that read the same with either decimal mark.
+  plain_numbers: Int,
+  fit_decimal_point: Int,
+  fit_decimal_comma: Int,
+  dates: Int,
+  // Dates whose year leads or whose month is named.
+  plain_dates: Int,
+  fit_day_first: Int,
+  fit_month_first: Int,
+}
+
+// How a column's cells are read. There's a mark or an order only if some cell needs one.
+pub data Format { kind: Kind, decimal_mark: DecimalMark? = none, date_order: DateOrder? = none }
+
+pub data Guess { format: Format, evidence: Evidence, doubts: List<Question> }
+
+pub fn infer(cells: [Str]) -> Guess {
+  evidence = gather(cells)
+  var doubts = List<Question>()
+
+  format = if evidence.blank == cells.size {
+    Format { kind: :empty }
+  } else if evidence.is_majority(evidence.dates) {
+    date_format(cells, evidence, edit doubts)
+  } else if evidence.is_majority(evidence.numbers + evidence.codes) {
+    number_format(cells, evidence, edit doubts)
+  } else if evidence.is_majority(evidence.booleans) {
+    Format { kind: :boolean }
+  } else {
+    Format { kind: :text }
+  }
+
+  if evidence.is_split() { doubts.push(:column_kind) }
+  Guess { format, evidence, doubts }
+}
+
+fn gather(cells: [Str]) -> Evidence {
+  shapes = cells.map(cell => shape_of(cell))
+  Evidence {
+    blank: shapes.count(shape => shape is :blank),
+    missing_markers: shapes.count(shape => shape is :missing_marker),
+    filled: shapes.count(shape => shape.family is not :nothing),
+    booleans: shapes.count(shape => shape is :boolean),
+    codes: shapes.count(shape => shape is :code),
+    numbers: shapes.count(shape => shape.family is :number and shape is not :code),
+    plain_numbers: shapes.count(shape => shape is :plain_number),
+    fit_decimal_point: shapes.count(
+      shape => shape is :plain_number | :either_mark_number | :point_number
+    ),
+    fit_decimal_comma: shapes.count(
+      shape => shape is :plain_number | :either_mark_number | :comma_number
+    ),
+    dates: shapes.count(shape => shape.family is :date),
+    plain_dates: shapes.count(shape => shape is :plain_date),
+    fit_day_first: shapes.count(
+      shape => shape is :plain_date | :either_order_date | :day_first_date
+    ),
+    fit_month_first: shapes.count(
+      shape => shape is :plain_date | :either_order_date | :month_first_date
+    ),
+  }
+}
+
+fn Evidence.is_majority(self, count: Int) -> Bool { count * 2 > @filled }
+
+// Whether the best type fits at least half of the cells, but fewer than four in five. Codes are
+// text however many there are, so they leave nothing to doubt.
+fn Evidence.is_split(self) -> Bool {
+  best = max(max(@dates, @booleans), if @codes == 0 { @numbers } else { 0 })
+  best * 2 >= @filled and best * 5 < @filled * 4
+}
+
+fn date_format(cells: [Str], evidence: Evidence, edit doubts: List<Question>) -> Format {
+  needs_order = evidence.dates > evidence.plain_dates
+  if needs_order and evidence.fit_day_first == evidence.fit_month_first {
+    doubts.push(:ambiguous_dates)
+    return Format { kind: :text }
+  }
+
+  fit = max(evidence.fit_day_first, evidence.fit_month_first)
+  if fit < evidence.dates { doubts.push(:mixed_date_orders) }
+  if not evidence.is_majority(fit) { return Format { kind: :text } }
+
+  order: DateOrder = if fit == evidence.fit_day_first { :day_first } else { :month_first }
+  var has_times = false, has_short_years = false
+  for cell in cells {
+    if dates.parse(unicode.trim(cell)) is some(written) and written.date(order) is not none {
+      has_times = has_times or written.time is not none
+      has_short_years = has_short_years or written.has_short_year
+    }
+  }
+
+  if has_short_years { doubts.push(:short_years) }
+  Format {
+    kind: if has_times { :timestamp } else { :date },
+    date_order: if needs_order { order } else { none },
+  }
+}
+
+fn number_format(cells: [Str], evidence: Evidence, edit doubts: List<Question>) -> Format {
+  // One postcode such as 02134 shows that 90210 is a postcode too.
+  if evidence.codes > 0 { return Format { kind: :text } }
+
+  needs_mark = evidence.numbers > evidence.plain_numbers
+  if needs_mark and evidence.fit_decimal_point == evidence.fit_decimal_comma {
+    doubts.push(:ambiguous_numbers)
+    return Format { kind: :text }
+  }
+
+  fit = max(evidence.fit_decimal_point, evidence.fit_decimal_comma)
+  if fit < evidence.numbers { doubts.push(:mixed_decimal_marks) }
+  if not evidence.is_majority(fit) { return Format { kind: :text } }
+
+  mark: DecimalMark = if fit == evidence.fit_decimal_point { :point } else { :comma }
+  needs_decimals = cells.any(cell => {
+    numbers.read(unicode.trim(cell), mark) is some(number) and number.integer() is none
+  })
+
+  Format {
+    kind: if needs_decimals { :decimal } else { :integer },
+    decimal_mark: if needs_mark { mark } else { none },
+  }
+}

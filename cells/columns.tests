@@ -1,0 +1,62 @@
+// Takes cells with | between them, and gives the kind, any mark or order, and the doubts.
+fn verdict(column: Str) -> Text {
+  guess = infer(column.split('|').list())
+  var words: List<Text> = [guess.format.kind.name]
+  if guess.format.decimal_mark is some(mark) { words.push(mark.name) }
+  if guess.format.date_order is some(order) { words.push(order.name) }
+  for question in guess.doubts { words.push("{question.name}?") }
+  words.join(" ")
+}
+
+expect verdict("| ") == "empty"
+expect verdict("NA|") == "text"
+expect verdict("Ann|Bob|7") == "text"
+expect verdict("Yes|no|TRUE") == "boolean"
+
+expect verdict("1| 2\u{a0}|NULL|n/a|") == "integer"
+expect verdict("1|99999999999999999999") == "decimal"
+expect verdict("1,234|1,234,567") == "integer point"
+expect verdict("1,234|2.5") == "decimal point"
+expect verdict("1.234|2,5") == "decimal comma"
+expect verdict("1,234|5,678|9") == "text ambiguous_numbers?"
+expect verdict("1.5|1,5") == "text ambiguous_numbers?"
+expect verdict("1.5|2.5|1,5") == "decimal point mixed_decimal_marks?"
+expect verdict("90210|10001|60601|02134") == "text"
+
+expect verdict("2026-01-02|3 Feb 2026") == "date"
+expect verdict("2026-01-02|2026-01-02 10:00") == "timestamp"
+expect verdict("01/02/2026|13/02/2026") == "date day_first"
+expect verdict("01/02/2026|02/13/2026") == "date month_first"
+expect verdict("01.02.26|13.02.26") == "date day_first short_years?"
+expect verdict("01/02/2026|03/04/2026") == "text ambiguous_dates?"
+expect verdict("01/01/2026|02/02/2026") == "text ambiguous_dates?"
+expect verdict("2026-01-13|2026-01-14|01/02/2026") == "text ambiguous_dates?"
+expect verdict("13/02/2026|02/13/2026") == "text ambiguous_dates?"
+expect verdict("13/02/2026|14/02/2026|02/13/2026") == "date day_first mixed_date_orders?"
+expect verdict("13/2/2026|14/2/2026|2/13/2026|x") == "text mixed_date_orders? column_kind?"
+
+// A date that's impossible in both orders is evidence for neither.
+expect verdict("1/2/2026|1/3/2026|1/4/2026|1/5/2026|31/2/2026") == "text ambiguous_dates?"
+
+expect verdict("1|x") == "text column_kind?"
+expect verdict("1|2|3|x") == "integer column_kind?"
+expect verdict("1|2|3|4|x") == "integer"
+
+test "the evidence counts every way that the cells can be read" {
+  cells = "|NULL|yes|007|1|1,234|1.5|2.5|1,5|2026-01-02|1/2/2026|13/2/2026|x".split('|').list()
+  expect infer(cells).evidence == Evidence {
+    blank: 1,
+    missing_markers: 1,
+    filled: 11,
+    booleans: 1,
+    codes: 1,
+    numbers: 5,
+    plain_numbers: 1,
+    fit_decimal_point: 4,
+    fit_decimal_comma: 3,
+    dates: 3,
+    plain_dates: 1,
+    fit_day_first: 3,
+    fit_month_first: 2,
+  }
+}

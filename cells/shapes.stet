@@ -1,0 +1,69 @@
+// What one cell looks like, before anything is known of its column.
+
+import unicode
+import ./dates
+import ./numbers
+
+pub type Family = nothing | boolean | number | date | text
+
+pub table Shape      | family: Family {
+  blank              | :nothing
+  missing_marker     | :nothing
+  boolean            | :boolean
+  code               | :number
+  plain_number       | :number
+  point_number       | :number
+  comma_number       | :number
+  either_mark_number | :number
+  plain_date         | :date
+  day_first_date     | :date
+  month_first_date   | :date
+  either_order_date  | :date
+  text               | :text
+}
+
+const missing_markers: List<Text> = ["null", "na", "n/a", `\N`]
+
+pub fn shape_of(cell: Str) -> Shape {
+  text = unicode.trim(cell)
+  if date_shape(text) is some(shape) { return shape }
+  if number_shape(text) is some(shape) { return shape }
+  if text.is_empty() { return :blank }
+  if is_missing_marker(text) { return :missing_marker }
+  if read_boolean(text) is not none { :boolean } else { :text }
+}
+
+fn date_shape(text: Str) -> Shape? {
+  written = try dates.parse(text)
+  match (written.date(:day_first) is not none, written.date(:month_first) is not none) {
+    (true, true) => if written.needs_order { :either_order_date } else { :plain_date }
+    (true, false) => :day_first_date
+    (false, true) => :month_first_date
+    (false, false) => none
+  }
+}
+
+fn number_shape(text: Str) -> Shape? {
+  match (numbers.read(text, :point) is not none, numbers.read(text, :comma) is not none) {
+    (true, true) => if text.has('.') or text.has(',') { :either_mark_number } else { :plain_number }
+    (true, false) => :point_number
+    (false, true) => :comma_number
+    (false, false) => if numbers.is_numeric(text) { :code } else { none }
+  }
+}
+
+pub fn is_missing_marker(text: Str) -> Bool {
+  missing_markers.any(marker => text.bytes.equals_no_case_ascii(marker))
+}
+
+pub fn read_boolean(text: Str) -> Bool? {
+  if text.bytes.equals_no_case_ascii("true") or text.bytes.equals_no_case_ascii("yes") {
+    return true
+  }
+
+  if text.bytes.equals_no_case_ascii("false") or text.bytes.equals_no_case_ascii("no") {
+    return false
+  }
+
+  none
+}

@@ -1,0 +1,10 @@
+// The guesses that the data may leave unsettled.
+
+pub table Question    | explanation: Str {
+  column_kind         | "A large share of the cells fit a type, and a large share don't."
+  ambiguous_dates     | "The dates read equally well day-first and month-first, so they're left as text."
+  mixed_date_orders   | "Some dates only read day-first, and others only month-first."
+  short_years         | "Years have two digits. They were taken to come last, and to be from 1969 to 2068."
+  ambiguous_numbers   | "The numbers read equally well with either decimal mark, so they're left as text."
+  mixed_decimal_marks | "Some numbers only read with a decimal point, and others only with a comma."
+}
