@@ -1,0 +1,51 @@
+// Reads a cell as its column's type.
+
+import time { Date }
+import unicode
+import ./columns { Format }
+import ./dates { Time }
+import ./numbers
+import ./shapes
+
+pub data Timestamp { date: Date, time: Time }
+
+pub type Value =
+  // A blank cell, or a marker such as NULL in a column that isn't text.
+  | empty
+  | text(Text)
+  | boolean(Bool)
+  | integer(Int)
+  // An exact number, spelled as in -1234.50 or 1.5e-07.
+  | decimal(Text)
+  | date(Date)
+  | timestamp(Timestamp)
+  // A cell that doesn't fit its column's type, as it was written.
+  | misfit(Text)
+
+const midnight = Time { hour: 0, minute: 0, second: 0, nanosecond: 0, offset_minutes: none }
+
+pub fn read_value(take cell: Text, format: Format) -> Value {
+  text = unicode.trim(cell)
+  if text.is_empty() { return :empty }
+  if format.kind is :text { return :text(cell) }
+  if read_typed(text, format) is some(value) { return value }
+  if shapes.is_missing_marker(text) { :empty } else { :misfit(cell) }
+}
+
+fn read_typed(text: Str, format: Format) -> Value? {
+  // A column has no mark or order only if its cells read the same with either.
+  mark = format.decimal_mark else :point
+  order = format.date_order else :day_first
+
+  match format.kind {
+    :empty | :text => none
+    :boolean => :boolean(try shapes.read_boolean(text))
+    :integer => :integer(try numbers.read(text, mark)?.integer())
+    :decimal => :decimal(try numbers.read(text, mark)?.plain())
+    :date => :date(try dates.parse(text)?.date(order))
+    :timestamp => {
+      written = try dates.parse(text)
+      :timestamp(Timestamp { date: try written.date(order), time: written.time else midnight })
+    }
+  }
+}
