@@ -6,9 +6,9 @@ import ./lines { Line }
 pub table Quoting  | mark: u8? | has_backslashes: Bool {
   double           | '"'       | false
   double_backslash | '"'       | true
+  unquoted         | none      | false
   single           | '\''      | false
   single_backslash | '\''      | true
-  unquoted         | none      | false
 }
 
 // A table of one column has no delimiter.

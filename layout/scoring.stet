@@ -1,0 +1,161 @@
+// Scores one dialect by how regular it makes a file's rows.
+
+import /cells/numbers
+import ./lines { Line }
+import ./records { Dialect, Span, Splitter }
+
+// The delimiters that are tried. Those that are rarer in ordinary text come first, and win ties.
+pub const delimiters: [u8; 4] = ['\t', '|', ';', ',']
+
+// What a dialect makes of a file. Blank lines are left out of every count.
+pub data Candidate {
+  dialect: Dialect,
+  // How many cells a regular row has.
+  columns: Int,
+  regular_rows: Int,
+  // The lines of those rows, which may have several each.
+  regular_lines: Int,
+  // Lines before the first regular row. They may be a preamble, so they cost nothing.
+  lines_above: Int,
+  // The other lines, and how many of those have no delimiter.
+  irregular_lines: Int,
+  undelimited_lines: Int,
+  // Regular lines with a cell that's still in quotes, or that another delimiter would split.
+  lines_with_stray_quotes: Int,
+  lines_with_other_delimiters: Int,
+  // These three are counted over the whole file.
+  quoted_cells: Int,
+  escaped_cells: Int,
+  broken_lines: Int,
+  // Roughly, how many lines it explains. Higher is better.
+  score: F64,
+}
+
+// The rows that have one number of cells.
+type Tally {
+  lines_above: Int,
+  undelimited_above: Int,
+  rows: Int = 0,
+  lines: Int = 0,
+  // Rows that follow another of this width.
+  repeats: Int = 0,
+  in_double_quotes: Int = 0,
+  in_single_quotes: Int = 0,
+  with_other_delimiters: Int = 0,
+}
+
+// Reads from line `first_line` on, counted from 0.
+pub fn score(text: Str, lines: [Line], first_line: Size, dialect: Dialect) -> Candidate {
+  var splitter = Splitter(text, lines, dialect), tallies = Map<Int, Tally>()
+  var seen = 0, undelimited = 0, quoted_cells = 0, escaped_cells = 0, broken_lines = 0
+  var end = first_line, last_width = 0
+
+  while end < lines.size {
+    first = end
+    end = splitter.read(first)
+    spans = splitter.spans[..]
+    if not spans.is_empty() and spans.all(span => text[span.start..span.end].is_blank()) {
+      continue
+    }
+
+    line_count = lines[first..end].count(line => not text[line.start..line.end].is_blank())
+    if spans.is_empty() {
+      broken_lines += 1
+    } else if spans.size == 1 and dialect.delimiter is not none {
+      undelimited += line_count
+    } else {
+      edit tally = tallies.get_or_insert(spans.size, Tally {
+        lines_above: seen,
+        undelimited_above: undelimited,
+      })
+
+      tally.add_row(text, spans, line_count)
+      if spans.size == last_width { tally.repeats += 1 }
+    }
+
+    seen += line_count
+    last_width = spans.size
+    quoted_cells += spans.count(span => span.is_quoted)
+    escaped_cells += spans.count(span => span.has_escapes)
+  }
+
+  (columns, regular) = table_width(tallies) else (1, Tally { lines_above: 0, undelimited_above: 0 })
+  irregular_lines = seen - regular.lines_above - regular.lines
+  Candidate {
+    dialect,
+    columns,
+    regular_rows: regular.rows,
+    regular_lines: regular.lines,
+    lines_above: regular.lines_above,
+    irregular_lines,
+    undelimited_lines: undelimited - regular.undelimited_above,
+    lines_with_stray_quotes: regular.with_stray_quotes(),
+    lines_with_other_delimiters: regular.with_other_delimiters,
+    quoted_cells,
+    escaped_cells,
+    broken_lines,
+    score: regular.score(irregular_lines),
+  }
+}
+
+// Picks the width that has the most delimiters in runs of equal rows. So a short table outweighs a
+// longer list of labels and values above it, and one very wide row counts for nothing.
+fn table_width(tallies: Map<Int, Tally>) -> (Int, Tally)? {
+  tallies
+    .map((width, tally) => (width, tally))
+    .min_by(((width, tally)) => (-tally.repeats * (width - 1), -tally.rows))
+}
+
+fn Tally.add_row(edit self, text: Str, spans: [Span], line_count: Int) {
+  var in_double_quotes = false, in_single_quotes = false, has_other_delimiter = false
+  for span in spans {
+    if span.is_quoted { continue }
+    cell = text[span.start..span.end].trim()
+    in_double_quotes = in_double_quotes or is_in_double_quotes(cell)
+    in_single_quotes =
+      in_single_quotes or (cell.size > 1 and cell.starts_with("'") and cell.ends_with("'"))
+    has_other_delimiter = has_other_delimiter or looks_delimited(cell)
+  }
+
+  @rows += 1
+  @lines += line_count
+  if in_double_quotes {
+    @in_double_quotes += line_count
+  } else if in_single_quotes {
+    @in_single_quotes += line_count
+  }
+
+  if has_other_delimiter { @with_other_delimiters += line_count }
+}
+
+// This includes a quote that's never closed, but not `"Best" pizza`.
+fn is_in_double_quotes(cell: Str) -> Bool {
+  cell.starts_with(`"`) and (cell.ends_with(`"`) or cell.count(`"`) % 2 == 1)
+}
+
+const delimiter_set = ascii_set_where(byte => delimiters.has(byte))
+
+// The commas of prose and of numbers don't count.
+fn looks_delimited(cell: Str) -> Bool {
+  from = cell.find_in(delimiter_set) else return false
+  for at in from..cell.size {
+    is_prose = cell[at] == ',' and cell.get(at + 1) == ' '
+    if delimiter_set.has(cell[at]) and not is_prose { return not numbers.is_numeric(cell) }
+  }
+
+  false
+}
+
+// People put the odd word in apostrophes, so those only count if most lines have them.
+fn Tally.with_stray_quotes(self) -> Int {
+  @in_double_quotes + if @in_single_quotes * 2 > @lines { @in_single_quotes } else { 0 }
+}
+
+// The regular lines that have no stray quotes, scaled by the share of the table that's regular,
+// and by as little as a half for other delimiters.
+fn Tally.score(self, irregular_lines: Int) -> F64 {
+  if @lines == 0 { return 0.0 }
+  regularity = F64(@lines) / F64(@lines + irregular_lines)
+  tidiness = 1.0 - F64(@with_other_delimiters) / F64(2 * @lines)
+  F64(@lines - @with_stray_quotes()) * regularity * tidiness
+}
