@@ -1,6 +1,9 @@
 // The guesses that the data may leave unsettled.
 
 pub table Question    | explanation: Str {
+  delimiter           | "Another delimiter, or none, explains the lines nearly as well."
+  quoting             | "Another quoting style fits nearly as well, and gives different cells."
+  column_count        | "Half or more of the table's lines don't have the number of cells that was chosen."
   column_kind         | "A large share of the cells fit a type, and a large share don't."
   ambiguous_dates     | "The dates read equally well day-first and month-first, so they're left as text."
   mixed_date_orders   | "Some dates only read day-first, and others only month-first."

@@ -1,0 +1,132 @@
+// Chooses a delimiter and a quoting style from their scores.
+
+import /cells/numbers
+import /doubts { Question }
+import ./lines { Line }
+import ./records { Dialect, Quoting }
+import ./scoring { Candidate }
+
+pub data DialectChoice {
+  chosen: Candidate,
+  // The first line names the delimiter, as in `sep=;`, so no other was tried.
+  is_declared: Bool,
+  // All that were scored, best first. One that reads the file just as a simpler one does is left
+  // out.
+  candidates: List<Candidate>,
+}
+
+pub fn DialectChoice.first_line(self) -> Size {
+  if @is_declared { 1 } else { 0 }
+}
+
+// Another delimiter is a rival if it has this share of the best score.
+const close_share = 0.9
+
+pub fn choose(text: Str, lines: [Line], edit doubts: List<Question>) -> DialectChoice {
+  declared = declared_delimiter(text, lines)
+  first_line = if declared is none { 0 } else { 1 }
+  delimiters: List<u8> = match declared {
+    some(delimiter) => [delimiter]
+    none => scoring.delimiters.filter(delimiter => text.has(delimiter))
+  }
+
+  var candidates = List<Candidate>(), finalists = List<Candidate>()
+  for delimiter in delimiters {
+    finalists.push(best_quoting(text, lines, first_line, delimiter, edit candidates))
+  }
+
+  rivals = close_to_best(finalists)
+  best = rivals.min_by(rival => (rival.lines_above, -rival.score))
+  is_one_number_a_line =
+    declared is none and best?.dialect.delimiter == ',' and has_only_numeric_commas(text, lines)
+
+  chosen = if best is some(split) and is_table(split, declared is not none, is_one_number_a_line) {
+    if rivals.size > 1 or is_one_number_a_line { doubts.push(:delimiter) }
+    if split.irregular_lines >= split.regular_lines { doubts.push(:column_count) }
+    copy split
+  } else {
+    whole = best_quoting(text, lines, first_line, none, edit candidates)
+    if best is some(split) and split.regular_lines * 4 > whole.regular_lines {
+      doubts.push(:delimiter)
+    }
+
+    whole
+  }
+
+  if candidates.any(other => is_quoting_rival(other, chosen)) { doubts.push(:quoting) }
+  candidates.sort_by(candidate => -candidate.score)
+  DialectChoice { chosen, is_declared: declared is not none, candidates }
+}
+
+// Excel reads a first line such as `sep=;` as naming the delimiter.
+fn declared_delimiter(text: Str, lines: [Line]) -> u8? {
+  line = try lines.first()
+  [delimiter] = try text.bytes[line.start..line.end].strip_prefix("sep=") else return none
+  if ascii_set("\t|;,:~^#!").has(delimiter) { delimiter } else { none }
+}
+
+// Scores each style with this delimiter, adds them to `candidates`, and returns the best.
+fn best_quoting(
+  text: Str,
+  lines: [Line],
+  first_line: Size,
+  delimiter: u8?,
+  edit candidates: List<Candidate>,
+) -> Candidate {
+  tried = Quoting.all
+    .filter(quoting => could_apply(quoting, text))
+    .map(quoting => scoring.score(text, lines, first_line, Dialect { delimiter, quoting }))
+    .filter(candidate => is_distinct(candidate))
+  candidates.extend(tried)
+  tried.min_by(candidate => -candidate.score) else panic("the unquoted style is always tried")
+}
+
+// This saves a pass over the file for each style that's sure not to be distinct.
+fn could_apply(quoting: Quoting, text: Str) -> Bool {
+  mark = quoting.mark else return true
+  text.has(mark) and (text.has('\\') or not quoting.has_backslashes)
+}
+
+// A style whose quotes or backslashes never come up reads the file as a simpler one does.
+fn is_distinct(candidate: Candidate) -> Bool {
+  quoting = candidate.dialect.quoting
+  if quoting.has_backslashes { return candidate.escaped_cells > 0 }
+  quoting is :unquoted or candidate.quoted_cells + candidate.broken_lines > 0
+}
+
+// Of these, the table that starts first is chosen, since it's the one that explains the header.
+fn close_to_best(finalists: [Candidate]) -> List<Candidate> {
+  top = finalists.max_by(finalist => finalist.score) else return []
+  if top.score == 0.0 { return [top] }
+  finalists.filter(finalist => finalist.score >= top.score * close_share)
+}
+
+// Lines such as 1,5 could be two integers or one decimal.
+fn has_only_numeric_commas(text: Str, lines: [Line]) -> Bool {
+  lines.all(line => {
+    contents = text[line.start..line.end].trim()
+    not contents.has(',') or numbers.is_numeric(contents)
+  })
+}
+
+// Whether the file has several columns, and not one in which a delimiter happens to turn up.
+fn is_table(split: Candidate, is_declared: Bool, is_one_number_a_line: Bool) -> Bool {
+  if split.regular_lines == 0 { return false }
+  if is_declared { return true }
+  if is_one_number_a_line { return split.lines_above + split.undelimited_lines == 0 }
+  if split.lines_above == 0 { return split.regular_lines >= split.undelimited_lines }
+  split.regular_rows > 1 and split.regular_lines > split.undelimited_lines
+}
+
+fn is_quoting_rival(other: Candidate, chosen: Candidate) -> Bool {
+  if other.dialect.delimiter != chosen.dialect.delimiter or other == chosen { return false }
+
+  is_within_a_line = other.score > chosen.score - 1.0
+
+  // Two stray quotes can pair up, and make one cell of all the good rows between them.
+  finds_swallowed_rows =
+    other.regular_lines >= chosen.regular_lines and other.regular_rows > chosen.regular_rows
+  explains_stray_quotes =
+    other.quoted_cells > 0 and other.lines_with_stray_quotes < chosen.lines_with_stray_quotes
+  is_within_a_line or finds_swallowed_rows or explains_stray_quotes
+}

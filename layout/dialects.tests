@@ -1,0 +1,51 @@
+import ./lines { find_lines }
+
+// Gives the delimiter, the style, the number of columns and the doubts.
+fn verdict(text: Str) -> Text {
+  var doubts = List<Question>()
+  chosen = choose(text, find_lines(text), edit doubts).chosen
+  delimiter = chosen.dialect.delimiter.map(byte => "{Char(byte)}") else "none"
+  "{delimiter} {chosen.dialect.quoting.name} {chosen.columns}"
+    + doubts.map(question => " {question.name}?").join("")
+}
+
+test "each delimiter is found" {
+  delimiter = each(",", ";", "\t", "|")
+  expect verdict("a_b_c\n1_2_3\n".replace("_", delimiter)) == "{delimiter} unquoted 3"
+}
+
+expect verdict("1,5;2,5\n3,5;4,5") == "; unquoted 2"
+expect verdict("Smith, J;Rome\nDoe, A;Oslo") == "; unquoted 2"
+expect verdict("id,tags\n1,a;b;c\n2,d;e;f") == ", unquoted 2"
+expect verdict("\"a;b\",c\n\"d;e\",f") == ", double 2"
+expect verdict("For Smith, J\n".repeat(3) + "a;b\n1;2\n3;4") == "; unquoted 2"
+expect verdict("Note\n".repeat(20) + "a,b\n1,2") == ", unquoted 2"
+expect verdict("a,b;c\nd,e;f") == "; unquoted 2 delimiter?"
+expect verdict("id,tags\n" + "1,a;b\n".repeat(50) + "1,2,a;b") == ", unquoted 2 delimiter?"
+expect verdict("a,b\n1,2\n1,2,3\n1,2,3,4") == ", unquoted 2 column_count?"
+
+expect verdict("sep=,\na,b;c\nd,e;f") == ", unquoted 2"
+expect verdict("sep=~\na~b\n") == "~ unquoted 2"
+
+// These have one column.
+expect verdict("") == "none unquoted 1"
+expect verdict("name\nAnn\nBob\nSmith, J") == "none unquoted 1"
+expect verdict("name\n\"Smith, J\"\n\"Doe, A\"") == "none double 1"
+expect verdict("name\nSmith, J\nAnn\nDoe, A\nBob") == "none unquoted 1 delimiter?"
+expect verdict("amount\n1,5\n2,25") == "none unquoted 1 delimiter?"
+expect verdict("1,5\n2,25") == ", unquoted 2 delimiter?"
+expect verdict("x,y\n1,5\n2,25") == ", unquoted 2"
+
+expect verdict("a,b\n\"x, y\",1") == ", double 2"
+expect verdict("a,b\n\"x\",1") == ", double 2"
+expect verdict("a,b\n\"say \\\"x, y\\\"\",1") == ", double_backslash 2"
+expect verdict("a,b\n\"C:\\dir\\\",1") == ", double 2"
+expect verdict("'a','b'\n'O''Hara, M',1") == ", single 2"
+expect verdict("'a','b'\n'O\\'Hara, M',1") == ", single_backslash 2"
+expect verdict("a,b\n5\" nails,'90s\n\"Best\" pizza,O'Hara") == ", unquoted 2"
+expect verdict("a,b\n'so-called',1\nx,2") == ", unquoted 2 quoting?"
+expect verdict("a,b\n\"x\\\\y\",1") == ", double 2 quoting?"
+
+test "rows that two stray quotes would swallow are doubted" {
+  expect verdict("a,b\n1,\"\n2,x\n3,y\n4,\"\n5,z") == ", double 2 quoting?"
+}
