@@ -4,6 +4,8 @@ pub table Question    | explanation: Str {
   delimiter           | "Another delimiter, or none, explains the lines nearly as well."
   quoting             | "Another quoting style fits nearly as well, and gives different cells."
   column_count        | "Half or more of the table's lines don't have the number of cells that was chosen."
+  header              | "The cells don't show for sure which row, if any, names the columns."
+  preamble            | "Some of the lines that were skipped as preamble look like data."
   column_kind         | "A large share of the cells fit a type, and a large share don't."
   ambiguous_dates     | "The dates read equally well day-first and month-first, so they're left as text."
   mixed_date_orders   | "Some dates only read day-first, and others only month-first."

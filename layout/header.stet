@@ -1,0 +1,160 @@
+// Finds where the table starts, and whether its first row names the columns.
+
+import /cells/shapes { shape_of }
+import /doubts { Question }
+import ./profile { Look, Profile, filled_count, reach }
+import ./records { Record }
+
+// Why the table's first row was taken as a header, or wasn't.
+pub data HeaderEvidence {
+  // The columns that hold numbers, dates or booleans further down.
+  typed_columns: Int,
+  // The first row's cells in those columns that are of another type, and those that are of the
+  // same.
+  labels: Int,
+  values: Int,
+}
+
+// The table begins at the record numbered `start`, which is its header if it has one.
+pub data Placement { start: Size, has_header: Bool, evidence: HeaderEvidence }
+
+// A row with the table's number of cells, and its place among the records.
+type Row { at: Size, record: read Record }
+
+// This many rows show what a column holds well enough to tell its name from its values. They're
+// taken from the middle, to be clear of any preamble. Types are inferred later, from every row.
+const sample_size = 1000
+
+// Records before `first` are known to be preamble.
+pub fn place(
+  records: [Record],
+  first: Size,
+  columns: Size,
+  edit doubts: List<Question>,
+) -> Placement {
+  var rows = List<Row>()
+  for at in first..records.size {
+    if records[at].cells.size == columns and not records[at].is_blank() {
+      rows.push(Row { at, record: records[at] })
+    }
+  }
+
+  if rows.is_empty() {
+    return Placement {
+      start: first,
+      has_header: false,
+      evidence: HeaderEvidence { typed_columns: 0, labels: 0, values: 0 },
+    }
+  }
+
+  sample = rows[rows.size / 2..].first_items(sample_size)
+  body = Profile(sample.map(row => row.record), columns)
+  uneven = uneven_header(records[..rows[0].at], first, columns, body)
+  header = if body.typed_columns() == 0 {
+    doubts.push(:header)
+    uneven else header_over_text(rows, sample, body)
+  } else {
+    header_over_values(rows[last_block(rows, body)..], body, edit doubts) else uneven
+  }
+
+  start = header else rows[0].at
+  look = body.look_at(records[start].cells)
+  above = records[first..start]
+
+  // A header with too many or too few cells would have been skipped with the preamble.
+  is_sure = if header is none {
+    above.all(record => record.is_blank())
+  } else {
+    look.is_surely_header()
+  }
+
+  if not is_sure { doubts.push_unique(:header) }
+  if holds_data(above, columns, body) { doubts.push(:preamble) }
+
+  evidence = HeaderEvidence {
+    typed_columns: body.typed_columns(),
+    labels: look.labels,
+    values: look.values,
+  }
+
+  Placement { start, has_header: header is not none, evidence }
+}
+
+// A preamble can have as many cells as the table. Returns the last place in the first half of
+// `rows` where a gap is followed by a new header and its data, or else 0.
+fn last_block(rows: [Row], body: Profile) -> Size {
+  for i in reverse 1..min(rows.size / 2 + 1, rows.size - 1) {
+    opens_block = rows[i].at > rows[i - 1].at + 1 and rows[i + 1].at == rows[i].at + 1
+    if opens_block
+        and rows[i].record.cells != rows[0].record.cells
+        and body.look_at(rows[i].record.cells).is_surely_header()
+        and body.look_at(rows[i + 1].record.cells).is_data() {
+      return first_copy(rows, i)
+    }
+  }
+
+  0
+}
+
+// A report that's printed in pages repeats its header.
+fn first_copy(rows: [Row], i: Size) -> Size {
+  rows.find_where(row => row.record.cells == rows[i].record.cells) else panic("a row equals itself")
+}
+
+// Of the rows above the first row of data, picks the first that names the most columns.
+fn header_over_values(rows: [Row], body: Profile, edit doubts: List<Question>) -> Size? {
+  var candidates = List<(Size, Look)>()
+  for row in rows {
+    look = body.look_at(row.record.cells)
+    if look.is_data() and not look.is_note { break }
+    if look.could_be_header() { candidates.push((row.at, look)) }
+  }
+
+  if candidates.count(((_, look)) => look.values == 0 and not look.is_note) > 1 {
+    doubts.push(:header)
+  }
+
+  candidates.min_by(((_, look)) => -look.filled).map(((at, _)) => at)
+}
+
+// With only text below it, a header can't be proved. Most tables have one, so the first row after
+// any titles is taken, unless it holds a value, or a name that turns up again in its column.
+fn header_over_text(rows: [Row], sample: [Row], body: Profile) -> Size? {
+  is_narrow = body.used_columns <= 1
+  row = rows[..rows.size / 2 + 1].first_where(
+    row => is_narrow or filled_count(row.record.cells) > 1
+  ) else rows[0]
+  names = row.record.cells[..]
+
+  for column, name in names {
+    if name.is_blank() { continue }
+    if shape_of(name) is not (:text | :boolean | :missing_marker) { return none }
+    if sample.any(other => other.record.cells[column] == name and other.record.cells != names) {
+      return none
+    }
+  }
+
+  row.at
+}
+
+// Some programs end each row with a delimiter but not the header, or the other way around. Returns
+// the last of the records `above` the regular rows, if it differs from them in just that way.
+fn uneven_header(above: [Record], first: Size, columns: Size, body: Profile) -> Size? {
+  if above.size <= first { return none }
+  cells = above[above.size - 1].cells[..]
+  lines_up =
+    cells.size >= body.used_columns and cells.size >= columns - 1 and reach(cells) <= columns
+  is_header = body.typed_columns() == 0 or body.look_at(cells).could_be_header()
+  if lines_up and is_header and filled_count(cells) > 1 { above.size - 1 } else { none }
+}
+
+// Whether a preamble has rows that could belong to the table, or another table of its own.
+fn holds_data(above: [Record], columns: Size, body: Profile) -> Bool {
+  for at, record in above {
+    if record.cells.size != columns { continue }
+    look = body.look_at(record.cells)
+    if look.is_data() and (not look.is_note or at == above.size - 1) { return true }
+  }
+
+  above.count(record => filled_count(record.cells) > 2) > 1
+}

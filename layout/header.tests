@@ -1,0 +1,55 @@
+import ./lines { find_lines }
+import ./records { Dialect }
+
+fn placed(text: Str, columns: Size, edit doubts: List<Question>) -> Placement {
+  dialect = Dialect { delimiter: ',', quoting: :double }
+  place(records.split(text, find_lines(text), dialect), 0, columns, edit doubts)
+}
+
+// Gives what the table starts with, that record's number from 0, and the doubts.
+fn verdict(text: Str, columns: Size) -> Text {
+  var doubts = List<Question>()
+  placement = placed(text, columns, edit doubts)
+  first = if placement.has_header { "header" } else { "data" }
+  "{first} {placement.start}" + doubts.map(question => " {question.name}?").join("")
+}
+
+expect verdict("", 1) == "data 0"
+expect verdict("name,qty\nAnn,5", 2) == "header 0"
+expect verdict("Ann,5\nBob,6", 2) == "data 0"
+expect verdict("\nAnn,N/A\nBob,6", 2) == "data 1"
+expect verdict("town,zip\nBoston,02134", 2) == "header 0"
+expect verdict(",a,b\n0,x,1\n1,y,2", 3) == "header 0"
+expect verdict("id,qty,note\n1,5,\n2,6,\n3,7,late", 3) == "header 0"
+
+// Preambles, with and without a spreadsheet's padding.
+expect verdict("Report\nFor Smith, J\n\nname,qty,day\nAnn,5,2026-01-02", 3) == "header 3"
+
+expect verdict("Report,,\nAccount,123,\n,,\nname,qty,price\nAnn,5,1\nBob,6,2\nCy,7,3", 3)
+  == "header 3"
+
+expect verdict("For Smith, J\n\nname,qty\nAnn,5\nBob,6", 2) == "header 2"
+expect verdict("Account,123\n\nname,qty\nAnn,5\nBob,6", 2) == "header 2 preamble?"
+expect verdict("a,b,c\n1,2,3\n\nname,qty\nAnn,5\nBob,6", 2) == "header 3 preamble?"
+expect verdict("name,qty\nAnn,5\n\nname,qty\nBob,6\nCy,7", 2) == "header 0"
+expect verdict("name,qty\nAnn,5\nBob,6\nCy,7\n\nkind,total\nall,18", 2) == "header 0"
+
+// The header has one delimiter fewer or more than the rows.
+expect verdict("name,qty\nAnn,5,\nBob,6,", 3) == "header 0"
+expect verdict("name,qty,\nAnn,5\nBob,6", 2) == "header 0"
+expect verdict("name,qty\nAnn,x,5\nBob,y,6", 3) == "data 1 header?"
+
+// The data can't settle these.
+expect verdict("a,b,c", 3) == "header 0 header?"
+expect verdict("name,town\nAnn,Rome\nBob,Oslo", 2) == "header 0 header?"
+expect verdict("Report,\nname,town\nAnn,Rome\nBob,Oslo", 2) == "header 1 header?"
+expect verdict("red,small\nblue,big\nred,big", 2) == "data 0 header?"
+expect verdict("country,2025,2026\nChad,15,16\nPeru,3,9", 3) == "header 0 header?"
+expect verdict("name,mass\nword,kg\nAnn,60\nBob,70", 2) == "header 0 header?"
+expect verdict("id,5\n1,6\n2,7", 2) == "header 0 header?"
+
+test "the evidence compares the first row with the typed columns" {
+  var doubts = List<Question>()
+  expect placed("name,id,qty,9\nAnn,1,2,3", 4, edit doubts).evidence
+    == HeaderEvidence { typed_columns: 3, labels: 2, values: 1 }
+}

@@ -1,0 +1,81 @@
+// Compares a row with the body of its table, to tell names and titles from data.
+
+import /cells/shapes { Family, shape_of }
+import ./records { Record }
+
+// What the body of a table holds.
+pub type Profile {
+  // For each column, the family of at least half of its filled cells, or else text.
+  families: List<Family>,
+  // The columns up to the last one that holds anything.
+  pub readonly used_columns: Int,
+}
+
+// How a row's cells compare with the columns that aren't text.
+pub data Look {
+  // Cells that are of their column's family, and cells that aren't.
+  values: Int,
+  labels: Int,
+  // Some of the labels are years, as in `Country,2025,2026`, which could be data as well.
+  has_years: Bool,
+  filled: Int,
+  // It has one cell, or a label and a value, and then only padding.
+  is_note: Bool,
+}
+
+const typed_families: [Family; 3] = [:number, :date, :boolean]
+
+// The body's rows must all have `columns` cells.
+pub fn Profile.new(body: [read Record], columns: Size) -> Profile {
+  families = List.filled_by(columns, column => {
+    found =
+      body.map(row => shape_of(row.cells[column]).family).filter(family => family is not :nothing)
+    typed_families.first_where(
+      typed => found.has(typed) and found.count(family => family == typed) * 2 >= found.size
+    ) else Family.text
+  })
+
+  Profile { families, used_columns: body.map(row => reach(row.cells)).max() else 0 }
+}
+
+pub fn Profile.typed_columns(self) -> Int { @families.count(family => family is not :text) }
+
+pub fn Profile.look_at(self, cells: [Text]) -> Look {
+  var values = 0, labels = 0, has_years = false
+  for column in 0..min(cells.size, @families.size) {
+    if @families[column] is :text { continue }
+    family = shape_of(cells[column]).family
+    if are_successive_years(cells, column) or are_successive_years(cells, column - 1) {
+      has_years = true
+      labels += 1
+    } else if family == @families[column] {
+      values += 1
+    } else if family is not :nothing {
+      labels += 1
+    }
+  }
+
+  filled = filled_count(cells)
+  is_note = (filled == 1 and @used_columns > 1) or (reach(cells) <= 2 and @used_columns > 2)
+  Look { values, labels, has_years, filled, is_note }
+}
+
+pub fn Look.is_data(self) -> Bool { @values > @labels }
+
+pub fn Look.could_be_header(self) -> Bool { @labels > 0 and not @is_data() }
+
+pub fn Look.is_surely_header(self) -> Bool {
+  @labels > 0 and @values == 0 and not @has_years and not @is_note
+}
+
+pub fn filled_count(cells: [Text]) -> Int { cells.count(cell => not cell.is_blank()) }
+
+// How many cells there are, up to the last that's filled.
+pub fn reach(cells: [Text]) -> Int {
+  cells.find_last_where(cell => not cell.is_blank()).map(at => at + 1) else 0
+}
+
+fn are_successive_years(cells: [Text], first: Int) -> Bool {
+  year = cells.get(first)?.trim().to_int() else return false
+  1900 <= year <= 2100 and cells.get(first + 1)?.trim().to_int() == year + 1
+}
