@@ -1,0 +1,70 @@
+// Gives every line of a file a role.
+
+import ./header { Placement }
+import ./lines { Line }
+import ./records { Record }
+
+pub type Role = preamble | header | data | blank | rejected
+
+pub type Reason = too_few_cells | too_many_cells | broken_quotes | repeated_header
+
+// Some lines as they were written, without the last one's line break. Lines count from 1.
+pub data Passage { first_line: Int, last_line: Int, text: Text }
+
+pub data Rejection { passage: Passage, reason: Reason }
+
+pub data Account {
+  // One for each line.
+  roles: List<Role> = [],
+  preamble: List<Passage> = [],
+  header: List<Text> = [],
+  data: List<Record> = [],
+  rejected: List<Rejection> = [],
+}
+
+pub fn account_for(
+  text: Str,
+  lines: [Line],
+  take records: List<Record>,
+  placement: Placement,
+  columns: Size,
+) -> Account {
+  var account = Account {}
+  for at, record in take records {
+    line_count = record.end - record.first
+    if record.is_blank() {
+      account.roles.grow_by(line_count, :blank)
+    } else if at < placement.start {
+      account.roles.grow_by(line_count, :preamble)
+      account.preamble.push(passage_of(record, text, lines))
+    } else if at == placement.start and placement.has_header {
+      account.roles.grow_by(line_count, :header)
+      account.header = record.cells
+    } else if reason_to_reject(record, columns, account.header) is some(reason) {
+      account.roles.grow_by(line_count, :rejected)
+      account.rejected.push(Rejection { passage: passage_of(record, text, lines), reason })
+    } else {
+      account.roles.grow_by(line_count, :data)
+      account.data.push(record)
+    }
+  }
+
+  account
+}
+
+// A row is never padded or cut to fit, since nothing says which of its cells have moved.
+fn reason_to_reject(record: Record, columns: Size, header: [Text]) -> Reason? {
+  if record.is_broken() { return :broken_quotes }
+  if record.cells == header { return :repeated_header }
+  if record.cells.size < columns { return :too_few_cells }
+  if record.cells.size > columns { return :too_many_cells }
+  none
+}
+
+fn passage_of(record: Record, text: Str, lines: [Line]) -> Passage {
+  Passage {
+    first_line: record.first + 1,
+    last_line: record.end,
+    text: text[lines[record.first].start..lines[record.end - 1].end],
+  }
+}
