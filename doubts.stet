@@ -1,6 +1,8 @@
 // The guesses that the data may leave unsettled.
 
 pub table Question    | explanation: Str {
+  encoding            | "The file isn't Unicode. It was read as Windows-1252, but may be in another code page."
+  damaged_text        | "Some bytes aren't valid text, and were replaced by U+FFFD."
   delimiter           | "Another delimiter, or none, explains the lines nearly as well."
   quoting             | "Another quoting style fits nearly as well, and gives different cells."
   column_count        | "Half or more of the table's lines don't have the number of cells that was chosen."
@@ -12,4 +14,15 @@ pub table Question    | explanation: Str {
   short_years         | "Years have two digits. They were taken to come last, and to be from 1969 to 2068."
   ambiguous_numbers   | "The numbers read equally well with either decimal mark, so they're left as text."
   mixed_decimal_marks | "Some numbers only read with a decimal point, and others only with a comma."
+}
+
+pub data Doubt {
+  question: Question,
+  // The column that it's about, counted from 0, or none if it's about the whole file.
+  column: Int?,
+  explanation: Text,
+}
+
+pub fn Doubt.new(question: Question, column: Int?) -> Doubt {
+  Doubt { question, column, explanation: question.explanation }
 }

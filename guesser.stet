@@ -1,1 +1,64 @@
 // Works out how an uploaded table was written, and reads it.
+
+import ./cells/rows { Column, Misfit, Row }
+import ./doubts { Doubt, Question }
+import ./layout/account { Passage, Rejection, Role, account_for }
+import ./layout/dialects { DialectChoice }
+import ./layout/encoding { EncodingChoice, NotText }
+import ./layout/header { HeaderEvidence }
+import ./layout/lines { find_lines }
+import ./layout/records
+
+pub data Table {
+  encoding: EncodingChoice,
+  dialect: DialectChoice,
+  has_header: Bool,
+  header_evidence: HeaderEvidence,
+  columns: List<Column>,
+  rows: List<Row>,
+  misfits: List<Misfit>,
+  // What became of each line. Line 1 is at index 0.
+  lines: List<Role>,
+  preamble: List<Passage>,
+  rejected: List<Rejection>,
+  // The guesses that the data couldn't settle.
+  doubts: List<Doubt>,
+}
+
+// Reads one file. It only fails if the file isn't text, and then says what it seems to be.
+export fn guess(bytes: [u8]) -> Table fails NotText {
+  decoded = encoding.decode(bytes)
+  read_table(decoded.text, decoded.choice)
+}
+
+fn read_table(text: Str, encoded_as: EncodingChoice) -> Table {
+  var questions = List<Question>()
+  if encoded_as.encoding is :windows_1252 { questions.push(:encoding) }
+  if encoded_as.is_damaged { questions.push(:damaged_text) }
+
+  found = find_lines(text)
+  dialect = dialects.choose(text, found, edit questions)
+  split = records.split(text, found, dialect.chosen.dialect)
+  width = if dialect.chosen.regular_rows == 0 { 0 } else { dialect.chosen.columns }
+  placement = header.place(split, dialect.first_line(), width, edit questions)
+  var account = account_for(text, found, split, placement, width)
+
+  var all_doubts = questions.map(question => Doubt(question, none))
+  columns = rows.infer_columns(account.data, account.header, width, edit all_doubts)
+  typed_rows = rows.read_rows(take account.data, columns)
+  misfits = rows.find_misfits(typed_rows)
+
+  Table {
+    encoding: encoded_as,
+    dialect,
+    has_header: placement.has_header,
+    header_evidence: placement.evidence,
+    columns,
+    rows: typed_rows,
+    misfits,
+    lines: take account.roles,
+    preamble: take account.preamble,
+    rejected: take account.rejected,
+    doubts: all_doubts,
+  }
+}

@@ -42,7 +42,7 @@ pub fn choose(text: Str, lines: [Line], edit doubts: List<Question>) -> DialectC
 
   chosen = if best is some(split) and is_table(split, declared is not none, is_one_number_a_line) {
     if rivals.size > 1 or is_one_number_a_line { doubts.push(:delimiter) }
-    if split.irregular_lines >= split.regular_lines { doubts.push(:column_count) }
+    if split.irregular_lines >= max(split.regular_lines, 1) { doubts.push(:column_count) }
     copy split
   } else {
     whole = best_quoting(text, lines, first_line, none, edit candidates)
@@ -111,7 +111,8 @@ fn has_only_numeric_commas(text: Str, lines: [Line]) -> Bool {
 
 // Whether the file has several columns, and not one in which a delimiter happens to turn up.
 fn is_table(split: Candidate, is_declared: Bool, is_one_number_a_line: Bool) -> Bool {
-  if split.regular_lines == 0 { return false }
+  // With no other lines, it's a sheet of empty rows.
+  if split.regular_lines == 0 { return split.irregular_lines == 0 }
   if is_declared { return true }
   if is_one_number_a_line { return split.lines_above + split.undelimited_lines == 0 }
   if split.lines_above == 0 { return split.regular_lines >= split.undelimited_lines }
