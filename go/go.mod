@@ -1,0 +1,3 @@
+module guesser
+
+go 1.24

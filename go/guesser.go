@@ -1,0 +1,66 @@
+// Package guesser works out the delimiter, quoting, header row and column types of an uploaded
+// table, and says which guesses the data couldn't settle. README.md says how to build lib/.
+package guesser
+
+// #cgo LDFLAGS: ${SRCDIR}/lib/libguesser.a
+// #include <stdlib.h>
+// #include "lib/guesser.h"
+import "C"
+
+import (
+	_ "embed"
+	"errors"
+	"fmt"
+	"runtime"
+	"unsafe"
+)
+
+// Go's build cache ignores an archive in LDFLAGS, but notices when an embedded file changes.
+//
+//go:embed lib/libguesser.a
+var _ string
+
+var (
+	ErrWorkbook    = errors.New("guesser: the file is a workbook or a zip archive, and not text")
+	ErrBinary      = errors.New("guesser: the file isn't text")
+	ErrOutOfMemory = errors.New("guesser: the file needs more memory than it may have")
+)
+
+// Guess reads one file. It keeps no reference to data, and any number of goroutines may call it.
+func Guess(data []byte) (*Table, error) { return GuessWithin(data, 0) }
+
+// GuessWithin is like Guess, but gives up with ErrOutOfMemory if the library would need more than
+// maxBytes of memory. That doesn't count the Table that's returned. Zero means no limit.
+func GuessWithin(data []byte, maxBytes uint) (*Table, error) {
+	// The message of a call that stopped is kept with its thread.
+	runtime.LockOSThread()
+	defer runtime.UnlockOSThread()
+
+	// Freeing the heap frees the result too. It can't be in Go's memory, since C points to it.
+	heap := (*C.guesser_Heap)(C.calloc(1, C.sizeof_guesser_Heap))
+	if heap == nil {
+		return nil, ErrOutOfMemory
+	}
+	defer C.free(unsafe.Pointer(heap))
+	defer C.guesser_free_heap(heap)
+	heap.limit = C.size_t(maxBytes)
+
+	input := C.guesser_Bytes{data: (*C.uint8_t)(unsafe.SliceData(data)), size: C.size_t(len(data))}
+	var result C.guesser_TableOrNotText
+	switch C.guesser_try_guess(heap, input, &result) {
+	case C.guesser_RETURNED:
+	case C.guesser_OUT_OF_MEMORY:
+		return nil, ErrOutOfMemory
+	default:
+		return nil, fmt.Errorf("guesser: internal error: %s", C.GoString(C.guesser_stopped()))
+	}
+
+	payload := unsafe.Pointer(&result.anon0)
+	if result.kind == C.guesser_TableOrNotText_ok {
+		return toTable((*C.guesser_Table)(payload)), nil
+	}
+	if *(*C.guesser_NotText)(payload) == C.guesser_NotText_workbook {
+		return nil, ErrWorkbook
+	}
+	return nil, ErrBinary
+}

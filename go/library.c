@@ -1,0 +1,2 @@
+#include "lib/guesser_rt.c"
+#include "lib/guesser_try.c"
