@@ -5,13 +5,14 @@ import time { Date }
 
 pub type DateOrder = day_first | month_first
 
+// Its fields are narrow because it sets the size of every value in a table.
 pub data Time {
-  hour: Int,
-  minute: Int,
-  second: Int,
-  nanosecond: Int,
+  hour: u8,
+  minute: u8,
+  second: u8,
+  nanosecond: u32,
   // Minutes east of UTC, if the cell says.
-  offset_minutes: Int?,
+  offset_minutes: i16?,
 }
 
 // A date as it was written, which may be valid in one order, in both or in neither.
@@ -148,8 +149,14 @@ fn eat_time(edit scanner: Scanner) -> Time? {
   }
 
   if hour > 23 { return none }
-  offset_minutes: Int? = if scanner.is_at_end() { none } else { try eat_offset(edit scanner) }
-  Time { hour, minute, second, nanosecond, offset_minutes }
+  offset_minutes: i16? = if scanner.is_at_end() { none } else { i16(try eat_offset(edit scanner)) }
+  Time {
+    hour: u8(hour),
+    minute: u8(minute),
+    second: u8(second),
+    nanosecond: u32(nanosecond),
+    offset_minutes,
+  }
 }
 
 fn eat_sixtieths(edit scanner: Scanner) -> Int? {

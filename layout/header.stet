@@ -126,11 +126,13 @@ fn header_over_text(rows: [Row], sample: [Row], body: Profile) -> Size? {
   ) else rows[0]
   names = row.record.cells[..]
 
-  for column, name in names {
-    if name.is_blank() { continue }
-    if shape_of(name) is not (:text | :boolean | :missing_marker) { return none }
-    if sample.any(other => other.record.cells[column] == name and other.record.cells != names) {
-      return none
+  if names.any(name => shape_of(name).family is :number | :date) { return none }
+
+  for other in sample {
+    // A whole row of the same names is the header again, at the top of a page.
+    if other.at == row.at or (not is_narrow and other.record.cells == names) { continue }
+    for column, name in names {
+      if not name.is_blank() and other.record.cells[column] == name { return none }
     }
   }
 

@@ -44,6 +44,8 @@ expect verdict("a,b,c", 3) == "header 0 header?"
 expect verdict("name,town\nAnn,Rome\nBob,Oslo", 2) == "header 0 header?"
 expect verdict("Report,\nname,town\nAnn,Rome\nBob,Oslo", 2) == "header 1 header?"
 expect verdict("red,small\nblue,big\nred,big", 2) == "data 0 header?"
+expect verdict("red\nblue\nred", 1) == "data 0 header?"
+expect verdict("a,b\nx,y\na,b\np,q", 2) == "header 0 header?"
 expect verdict("country,2025,2026\nChad,15,16\nPeru,3,9", 3) == "header 0 header?"
 expect verdict("name,mass\nword,kg\nAnn,60\nBob,70", 2) == "header 0 header?"
 expect verdict("id,5\n1,6\n2,7", 2) == "header 0 header?"

@@ -1,0 +1,43 @@
+package guesser
+
+import (
+	"fmt"
+	"strings"
+	"testing"
+	"time"
+)
+
+func TestALargeExport(t *testing.T) {
+	const rows = 200_000
+	var text strings.Builder
+	text.WriteString("id;day;name;amount\n")
+	for i := range rows {
+		fmt.Fprintf(&text, "%d;%02d.03.2026;\"O'Hara; J\";%d,50\n", i, i%28+1, i)
+	}
+
+	table := mustGuess(t, text.String())
+	expect(t, "doubts", table.Doubts, []Doubt{})
+	expect(t, "last row", table.Rows[len(table.Rows)-1], Row{rows + 1, rows + 1,
+		[]any{int64(199_999), Date{2026, time.March, 24}, "O'Hara; J", Decimal("199999.50")}})
+}
+
+// Each of these takes a second at most, and would take many minutes if some step were quadratic.
+func TestHostileShapesDoNotStall(t *testing.T) {
+	const n = 500_000
+	for name, text := range map[string]string{
+		"every line reopens a quote": strings.Repeat("x\",\"\n", n),
+		"one very wide row of text":  strings.Repeat("a,", n),
+		"two very wide rows":         strings.Repeat(strings.Repeat("1,", n)+"\n", 2),
+		"one cell of escaped quotes": `"` + strings.Repeat(`a""`, n) + `"`,
+		"one enormous number":        "1" + strings.Repeat(",000", n) + ";1",
+		"every dialect at once":      strings.Repeat("a,b;c|'d\\''\t\"e\\\"\"\n", n/4),
+		"a header on every page":     strings.Repeat("a,b\n1,2\n\n", n/2),
+		"a very long preamble":       strings.Repeat("a\n", n) + "x,y\n1,2\n",
+	} {
+		start := time.Now()
+		mustGuess(t, text)
+		if took := time.Since(start); took > 30*time.Second {
+			t.Errorf("%s took %v", name, took)
+		}
+	}
+}
