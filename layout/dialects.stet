@@ -121,6 +121,7 @@ fn is_table(split: Candidate, is_declared: Bool, is_one_number_a_line: Bool) -> 
 
 fn is_quoting_rival(other: Candidate, chosen: Candidate) -> Bool {
   if other.dialect.delimiter != chosen.dialect.delimiter or other == chosen { return false }
+  if differ_only_outside_table(other, chosen) { return false }
 
   is_within_a_line = other.score > chosen.score - 1.0
 
@@ -130,4 +131,12 @@ fn is_quoting_rival(other: Candidate, chosen: Candidate) -> Bool {
   explains_stray_quotes =
     other.quoted_cells > 0 and other.lines_with_stray_quotes < chosen.lines_with_stray_quotes
   is_within_a_line or finds_swallowed_rows or explains_stray_quotes
+}
+
+// A title may be the only thing in double quotes. If a regular row had a quoted cell, the unquoted
+// style would have counted it as stray.
+fn differ_only_outside_table(a: Candidate, b: Candidate) -> Bool {
+  [a, b].all(
+    each => each.dialect.quoting is :double | :unquoted and each.lines_with_stray_quotes == 0
+  ) and (a.columns, a.lines_above, a.regular_lines) == (b.columns, b.lines_above, b.regular_lines)
 }

@@ -37,6 +37,7 @@ expect verdict("1,5\n2,25") == ", unquoted 2 delimiter?"
 expect verdict("x,y\n1,5\n2,25") == ", unquoted 2"
 
 expect verdict("a,b\n\"x, y\",1") == ", double 2"
+expect verdict("\"Sales, net, March\"\na,b\nx,1") == ", double 2"
 expect verdict("a,b\n\"x\",1") == ", double 2"
 expect verdict("a,b\n\"say \\\"x, y\\\"\",1") == ", double_backslash 2"
 expect verdict("a,b\n\"C:\\dir\\\",1") == ", double 2"

@@ -25,6 +25,9 @@ type Row { at: Size, record: read Record }
 // taken from the middle, to be clear of any preamble. Types are inferred later, from every row.
 const sample_size = 1000
 
+// A preamble with more rows than this, and more than its table, is likely to be a table itself.
+const long_preamble = 20
+
 // Records before `first` are known to be preamble.
 pub fn place(
   records: [Record],
@@ -69,7 +72,8 @@ pub fn place(
   }
 
   if not is_sure { doubts.push_unique(:header) }
-  if holds_data(above, columns, body) { doubts.push(:preamble) }
+  is_long = above.count(record => not record.is_blank()) > max(rows.size, long_preamble)
+  if is_long or holds_data(above, columns, body) { doubts.push(:preamble) }
 
   evidence = HeaderEvidence {
     typed_columns: body.typed_columns(),

@@ -29,6 +29,7 @@ expect verdict("Report,,\nAccount,123,\n,,\nname,qty,price\nAnn,5,1\nBob,6,2\nCy
   == "header 3"
 
 expect verdict("For Smith, J\n\nname,qty\nAnn,5\nBob,6", 2) == "header 2"
+expect verdict("Ann\n".repeat(21) + "name,qty\nAnn,5", 2) == "header 21 preamble?"
 expect verdict("Account,123\n\nname,qty\nAnn,5\nBob,6", 2) == "header 2 preamble?"
 expect verdict("a,b,c\n1,2,3\n\nname,qty\nAnn,5\nBob,6", 2) == "header 3 preamble?"
 expect verdict("name,qty\nAnn,5\n\nname,qty\nBob,6\nCy,7", 2) == "header 0"
