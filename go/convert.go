@@ -1,6 +1,6 @@
 package guesser
 
-// #include "lib/guesser.h"
+// #include <guesser.h>
 // #undef guesser_Text /* cgo takes a type and a macro of the same name for two types. */
 import "C"
 

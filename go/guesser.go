@@ -2,9 +2,10 @@
 // table, and says which guesses the data couldn't settle. README.md says how to build lib/.
 package guesser
 
+// #cgo CFLAGS: -I${SRCDIR}/lib
 // #cgo LDFLAGS: ${SRCDIR}/lib/libguesser.a
 // #include <stdlib.h>
-// #include "lib/guesser.h"
+// #include <guesser.h>
 import "C"
 
 import (

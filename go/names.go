@@ -1,6 +1,6 @@
 package guesser
 
-// #include "lib/guesser.h"
+// #include <guesser.h>
 import "C"
 
 // Encoding is how the file's bytes stand for characters.
