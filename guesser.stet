@@ -6,7 +6,7 @@ import ./layout/account { Passage, Rejection, Role, account_for }
 import ./layout/dialects { DialectChoice }
 import ./layout/encoding { EncodingChoice, NotText }
 import ./layout/header { HeaderEvidence }
-import ./layout/lines { find_lines }
+import ./layout/lines { Source }
 import ./layout/records
 
 pub data Table {
@@ -28,20 +28,19 @@ pub data Table {
 // Reads one file. It only fails if the file isn't text, and then says what it seems to be.
 export fn guess(bytes: [u8]) -> Table fails NotText {
   decoded = encoding.decode(bytes)
-  read_table(decoded.text, decoded.choice)
+  read_table(Source(take decoded.text), decoded.choice)
 }
 
-fn read_table(text: Str, encoded_as: EncodingChoice) -> Table {
+fn read_table(source: Source, encoded_as: EncodingChoice) -> Table {
   var questions = List<Question>()
   if encoded_as.encoding is :windows_1252 { questions.push(:encoding) }
   if encoded_as.is_damaged { questions.push(:damaged_text) }
 
-  found = find_lines(text)
-  dialect = dialects.choose(text, found, edit questions)
-  split = records.split(text, found, dialect.chosen.dialect)
+  dialect = dialects.choose(source, edit questions)
+  split = records.split(source, dialect.chosen.dialect)
   width = if dialect.chosen.regular_rows == 0 { 0 } else { dialect.chosen.columns }
   placement = header.place(split, dialect.first_line(), width, edit questions)
-  var account = account_for(text, found, split, placement, width)
+  var account = account_for(source, split, placement, width)
 
   var all_doubts = questions.map(question => Doubt(question, none))
   columns = rows.infer_columns(account.data, account.header, width, edit all_doubts)

@@ -1,7 +1,7 @@
 // Gives every line of a file a role.
 
 import ./header { Placement }
-import ./lines { Line }
+import ./lines { Source }
 import ./records { Record }
 
 pub type Role = preamble | header | data | blank | rejected
@@ -23,8 +23,7 @@ pub data Account {
 }
 
 pub fn account_for(
-  text: Str,
-  lines: [Line],
+  source: Source,
   take records: List<Record>,
   placement: Placement,
   columns: Size,
@@ -36,13 +35,13 @@ pub fn account_for(
       account.roles.grow_by(line_count, :blank)
     } else if at < placement.start {
       account.roles.grow_by(line_count, :preamble)
-      account.preamble.push(passage_of(record, text, lines))
+      account.preamble.push(passage_of(record, source))
     } else if at == placement.start and placement.has_header {
       account.roles.grow_by(line_count, :header)
       account.header = record.cells
     } else if reason_to_reject(record, columns, account.header) is some(reason) {
       account.roles.grow_by(line_count, :rejected)
-      account.rejected.push(Rejection { passage: passage_of(record, text, lines), reason })
+      account.rejected.push(Rejection { passage: passage_of(record, source), reason })
     } else {
       account.roles.grow_by(line_count, :data)
       account.data.push(record)
@@ -61,10 +60,10 @@ fn reason_to_reject(record: Record, columns: Size, header: [Text]) -> Reason? {
   none
 }
 
-fn passage_of(record: Record, text: Str, lines: [Line]) -> Passage {
+fn passage_of(record: Record, source: Source) -> Passage {
   Passage {
     first_line: record.first + 1,
     last_line: record.end,
-    text: text[lines[record.first].start..lines[record.end - 1].end],
+    text: source.text[source.lines[record.first].start..source.lines[record.end - 1].end],
   }
 }

@@ -1,11 +1,11 @@
-import ./lines { find_lines }
+import ./lines { Source }
 import ./records { Dialect }
 
 fn account_of(text: Str, start: Size, has_header: Bool) -> Account {
-  found = find_lines(text)
-  split = records.split(text, found, Dialect { delimiter: ',', quoting: :double })
+  source = Source(text)
+  split = records.split(source, Dialect { delimiter: ',', quoting: :double })
   evidence = header.HeaderEvidence { typed_columns: 0, labels: 0, values: 0 }
-  account_for(text, found, split, Placement { start, has_header, evidence }, 2)
+  account_for(source, split, Placement { start, has_header, evidence }, 2)
 }
 
 test "each line gets a role, and those that aren't data keep their text" {

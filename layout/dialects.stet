@@ -2,7 +2,7 @@
 
 import /cells/numbers
 import /doubts { Question }
-import ./lines { Line }
+import ./lines { Source }
 import ./records { Dialect, Quoting }
 import ./scoring { Candidate }
 
@@ -22,30 +22,30 @@ pub fn DialectChoice.first_line(self) -> Size {
 // Another delimiter is a rival if it has this share of the best score.
 const close_share = 0.9
 
-pub fn choose(text: Str, lines: [Line], edit doubts: List<Question>) -> DialectChoice {
-  declared = declared_delimiter(text, lines)
+pub fn choose(source: Source, edit doubts: List<Question>) -> DialectChoice {
+  declared = declared_delimiter(source)
   first_line = if declared is none { 0 } else { 1 }
   delimiters: List<u8> = match declared {
     some(delimiter) => [delimiter]
-    none => scoring.delimiters.filter(delimiter => text.has(delimiter))
+    none => scoring.delimiters.filter(delimiter => source.text.has(delimiter))
   }
 
   var candidates = List<Candidate>(), finalists = List<Candidate>()
   for delimiter in delimiters {
-    finalists.push(best_quoting(text, lines, first_line, delimiter, edit candidates))
+    finalists.push(best_quoting(source, first_line, delimiter, edit candidates))
   }
 
   rivals = close_to_best(finalists)
   best = rivals.min_by(rival => (rival.lines_above, -rival.score))
   is_one_number_a_line =
-    declared is none and best?.dialect.delimiter == ',' and has_only_numeric_commas(text, lines)
+    declared is none and best?.dialect.delimiter == ',' and has_only_numeric_commas(source)
 
   chosen = if best is some(split) and is_table(split, declared is not none, is_one_number_a_line) {
     if rivals.size > 1 or is_one_number_a_line { doubts.push(:delimiter) }
     if split.irregular_lines >= max(split.regular_lines, 1) { doubts.push(:column_count) }
     copy split
   } else {
-    whole = best_quoting(text, lines, first_line, none, edit candidates)
+    whole = best_quoting(source, first_line, none, edit candidates)
     if best is some(split) and split.regular_lines * 4 > whole.regular_lines {
       doubts.push(:delimiter)
     }
@@ -59,23 +59,22 @@ pub fn choose(text: Str, lines: [Line], edit doubts: List<Question>) -> DialectC
 }
 
 // Excel reads a first line such as `sep=;` as naming the delimiter.
-fn declared_delimiter(text: Str, lines: [Line]) -> u8? {
-  line = try lines.first()
-  [delimiter] = try text.bytes[line.start..line.end].strip_prefix("sep=") else return none
+fn declared_delimiter(source: Source) -> u8? {
+  line = try source.lines.first()
+  [delimiter] = try source.text_of(line).bytes.strip_prefix("sep=") else return none
   if ascii_set("\t|;,:~^#!").has(delimiter) { delimiter } else { none }
 }
 
 // Scores each style with this delimiter, adds them to `candidates`, and returns the best.
 fn best_quoting(
-  text: Str,
-  lines: [Line],
+  source: Source,
   first_line: Size,
   delimiter: u8?,
   edit candidates: List<Candidate>,
 ) -> Candidate {
   tried = Quoting.all
-    .filter(quoting => could_apply(quoting, text))
-    .map(quoting => scoring.score(text, lines, first_line, Dialect { delimiter, quoting }))
+    .filter(quoting => could_apply(quoting, source.text))
+    .map(quoting => scoring.score(source, first_line, Dialect { delimiter, quoting }))
     .filter(candidate => is_distinct(candidate))
   candidates.extend(tried)
   tried.min_by(candidate => -candidate.score) else panic("the unquoted style is always tried")
@@ -102,9 +101,9 @@ fn close_to_best(finalists: [Candidate]) -> List<Candidate> {
 }
 
 // Lines such as 1,5 could be two integers or one decimal.
-fn has_only_numeric_commas(text: Str, lines: [Line]) -> Bool {
-  lines.all(line => {
-    contents = text[line.start..line.end].trim()
+fn has_only_numeric_commas(source: Source) -> Bool {
+  source.lines.all(line => {
+    contents = source.text_of(line).trim()
     not contents.has(',') or numbers.is_numeric(contents)
   })
 }

@@ -1,9 +1,9 @@
-import ./lines { find_lines }
+import ./lines { Source }
 import ./records { Dialect }
 
 fn placed(text: Str, columns: Size, edit doubts: List<Question>) -> Placement {
   dialect = Dialect { delimiter: ',', quoting: :double }
-  place(records.split(text, find_lines(text), dialect), 0, columns, edit doubts)
+  place(records.split(Source(text), dialect), 0, columns, edit doubts)
 }
 
 // Gives what the table starts with, that record's number from 0, and the doubts.

@@ -3,6 +3,18 @@
 // A line's bytes are `start..end`, without its line break.
 pub data Line { start: Size, end: Size }
 
+// A text and its lines, which are kept together so that they can't disagree.
+pub type Source { pub readonly text: Text, pub readonly lines: List<Line> }
+
+pub fn Source.new(take text: Text) -> Source {
+  claim result.text == old text and result.lines.size == line_count(result.text.bytes)
+
+  lines = find_lines(text)
+  Source { text, lines }
+}
+
+pub fn Source.text_of(self, line: Line) -> Str { @text[line.start..line.end] }
+
 const line_breaks = ascii_set("\r\n")
 
 // Whether a line begins at this byte. A break at the very end of the text begins none.
@@ -18,7 +30,7 @@ spec fn lines_before(text: [u8], end: Int) -> Int {
 
 pub spec fn line_count(text: [u8]) -> Int { lines_before(text, text.size) }
 
-pub fn find_lines(text: [u8]) -> List<Line> {
+fn find_lines(text: [u8]) -> List<Line> {
   claim result.size == line_count(text)
 
   var lines = List<Line>(), start = 0

@@ -1,5 +1,6 @@
 fn lines_of(text: Str) -> List<Text> {
-  find_lines(text).map(line => copy text[line.start..line.end])
+  source = Source(text)
+  source.lines.map(line => copy source.text_of(line))
 }
 
 expect lines_of("").is_empty()

@@ -1,6 +1,6 @@
 // Splits lines into records and cells, given a delimiter and a quoting style.
 
-import ./lines { Line }
+import ./lines { Line, Source }
 
 // How cells are quoted, and how a quote inside one is written. The commonest styles come first.
 pub table Quoting  | mark: u8? | has_backslashes: Bool {
@@ -40,8 +40,8 @@ pub type Splitter {
 
 data Position { line: Size, at: Size }
 
-pub fn Splitter.new(text: Str, lines: [Line], dialect: Dialect) -> Splitter {
-  Splitter { text, lines, dialect }
+pub fn Splitter.new(source: Source, dialect: Dialect) -> Splitter {
+  Splitter { text: source.text, lines: source.lines, dialect }
 }
 
 // Reads the record that begins on line `first`, and returns the line after it. Records have to be
@@ -154,12 +154,12 @@ pub spec fn start_of(records: [Record], count: Int) -> Int {
   if 0 < count <= records.size { records[count - 1].end } else { 0 }
 }
 
-pub fn split(text: Str, lines: [Line], dialect: Dialect) -> List<Record> {
-  claim cover(result, lines.size)
+pub fn split(source: Source, dialect: Dialect) -> List<Record> {
+  claim cover(result, source.lines.size)
 
-  var splitter = Splitter(text, lines, dialect), records = List<Record>(), first = 0
-  while first < lines.size {
-    invariant cover(records, first) and 0 <= first <= lines.size == splitter.lines.size
+  var splitter = Splitter(source, dialect), records = List<Record>(), first = 0
+  while first < source.lines.size {
+    invariant cover(records, first) and 0 <= first <= source.lines.size == splitter.lines.size
 
     end = splitter.read(first)
     records.push(Record { first, end, cells: splitter.spans.map(span => splitter.contents(span)) })

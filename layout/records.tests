@@ -1,7 +1,7 @@
-import ./lines { find_lines }
+import ./lines { Source }
 
 fn records_of(text: Str, quoting: Quoting = :double) -> List<Record> {
-  split(text, find_lines(text), Dialect { delimiter: ',', quoting })
+  split(Source(text), Dialect { delimiter: ',', quoting })
 }
 
 fn cells_of(text: Str, quoting: Quoting = :double) -> List<List<Text>> {
@@ -65,9 +65,9 @@ test "what's written in a style is read back" (rows: List<List<List<Piece>>>, qu
 
 test "remembering broken quotes changes no record" (pieces: List<Piece>, quoting: Quoting) {
   text = joined(pieces)
-  lines = find_lines(text)
+  source = Source(text)
   for record in records_of(text, quoting) {
-    var fresh = Splitter(text, lines, Dialect { delimiter: ',', quoting })
+    var fresh = Splitter(source, Dialect { delimiter: ',', quoting })
     expect fresh.read(record.first) == record.end
     expect fresh.spans.map(span => fresh.contents(span)) == record.cells
   }

@@ -1,7 +1,7 @@
 // Scores one dialect by how regular it makes a file's rows.
 
 import /cells/numbers
-import ./lines { Line }
+import ./lines { Source }
 import ./records { Dialect, Span, Splitter }
 
 // The delimiters that are tried. Those that are rarer in ordinary text come first, and win ties.
@@ -45,12 +45,13 @@ type Tally {
 }
 
 // Reads from line `first_line` on, counted from 0.
-pub fn score(text: Str, lines: [Line], first_line: Size, dialect: Dialect) -> Candidate {
-  var splitter = Splitter(text, lines, dialect), tallies = Map<Int, Tally>()
+pub fn score(source: Source, first_line: Size, dialect: Dialect) -> Candidate {
+  text = source.text[..]
+  var splitter = Splitter(source, dialect), tallies = Map<Int, Tally>()
   var seen = 0, undelimited = 0, quoted_cells = 0, escaped_cells = 0, broken_lines = 0
   var end = first_line, last_width = 0
 
-  while end < lines.size {
+  while end < source.lines.size {
     first = end
     end = splitter.read(first)
     spans = splitter.spans[..]
@@ -58,7 +59,7 @@ pub fn score(text: Str, lines: [Line], first_line: Size, dialect: Dialect) -> Ca
       continue
     }
 
-    line_count = lines[first..end].count(line => not text[line.start..line.end].is_blank())
+    line_count = source.lines[first..end].count(line => not source.text_of(line).is_blank())
     if spans.is_empty() {
       broken_lines += 1
     } else if spans.size == 1 and dialect.delimiter is not none {

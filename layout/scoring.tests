@@ -1,8 +1,8 @@
-import ./lines { find_lines }
+import ./lines { Source }
 import ./records { Quoting }
 
 fn scored(text: Str, delimiter: u8 = ',', quoting: Quoting = :double) -> Candidate {
-  score(text, find_lines(text), 0, Dialect { delimiter, quoting })
+  score(Source(text), 0, Dialect { delimiter, quoting })
 }
 
 test "every line that isn't blank is above the table, regular or irregular" {
