@@ -64,6 +64,7 @@ func toCandidate(c *C.guesser_Candidate) Candidate {
 		UndelimitedLines:         int(c.undelimited_lines),
 		LinesWithStrayQuotes:     int(c.lines_with_stray_quotes),
 		LinesWithOtherDelimiters: int(c.lines_with_other_delimiters),
+		TypedCells:               int(c.typed_cells),
 		QuotedCells:              int(c.quoted_cells),
 		EscapedCells:             int(c.escaped_cells),
 		BrokenLines:              int(c.broken_lines),

@@ -53,7 +53,7 @@ func TestEvidenceAndLocationsReachGo(t *testing.T) {
 	expect(t, "encoding", table.Encoding, EncodingChoice{Encoding: Windows1252})
 	expect(t, "dialect", table.Dialect.Chosen, Candidate{
 		Delimiter: ";", Quoting: QuotingDouble, Score: 6.125, Columns: 3, RegularRows: 6,
-		RegularLines: 7, LinesAbove: 1, IrregularLines: 1, UndelimitedLines: 1, QuotedCells: 1,
+		RegularLines: 7, LinesAbove: 1, IrregularLines: 1, UndelimitedLines: 1, TypedCells: 2, QuotedCells: 1,
 	})
 	expect(t, "best candidate", table.Dialect.Candidates[0], table.Dialect.Chosen)
 	expect(t, "header", table.Header, HeaderChoice{IsPresent: true, TypedColumns: 2, Labels: 2})

@@ -47,6 +47,7 @@ type Candidate struct {
 	UndelimitedLines         int // Irregular lines with no delimiter.
 	LinesWithStrayQuotes     int // Regular lines with a cell that's still in quotes.
 	LinesWithOtherDelimiters int // Regular lines with a cell that another delimiter would split.
+	TypedCells               int // The most numbers, dates and booleans in any one of the first regular rows.
 	QuotedCells              int
 	EscapedCells             int
 	BrokenLines              int

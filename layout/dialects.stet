@@ -36,7 +36,9 @@ pub fn choose(source: Source, edit doubts: List<Question>) -> DialectChoice {
   }
 
   rivals = close_to_best(finalists)
-  best = rivals.min_by(rival => (rival.lines_above, -rival.score))
+
+  // The wrong delimiter leaves values stuck to their neighbors, and seldom splits the header.
+  best = rivals.min_by(rival => (-rival.typed_cells, rival.lines_above, -rival.score))
   is_one_number_a_line =
     declared is none and best?.dialect.delimiter == ',' and has_only_numeric_commas(source)
 
@@ -93,11 +95,14 @@ fn is_distinct(candidate: Candidate) -> Bool {
   quoting is :unquoted or candidate.quoted_cells + candidate.broken_lines > 0
 }
 
-// Of these, the table that starts first is chosen, since it's the one that explains the header.
 fn close_to_best(finalists: [Candidate]) -> List<Candidate> {
   top = finalists.max_by(finalist => finalist.score) else return []
   if top.score == 0.0 { return [top] }
-  finalists.filter(finalist => finalist.score >= top.score * close_share)
+  finalists.filter(finalist => {
+    // In a very short file, one title with a comma in it is a large share.
+    is_one_line_short = finalist.score >= top.score - 1.0 and finalist.typed_cells > top.typed_cells
+    finalist.score >= top.score * close_share or is_one_line_short
+  })
 }
 
 // Lines such as 1,5 could be two integers or one decimal.
@@ -122,14 +127,15 @@ fn is_quoting_rival(other: Candidate, chosen: Candidate) -> Bool {
   if other.dialect.delimiter != chosen.dialect.delimiter or other == chosen { return false }
   if differ_only_outside_table(other, chosen) { return false }
 
-  is_within_a_line = other.score > chosen.score - 1.0
+  reads_as_many_lines = other.regular_lines - other.lines_with_stray_quotes
+    >= chosen.regular_lines - chosen.lines_with_stray_quotes
 
   // Two stray quotes can pair up, and make one cell of all the good rows between them.
   finds_swallowed_rows =
     other.regular_lines >= chosen.regular_lines and other.regular_rows > chosen.regular_rows
   explains_stray_quotes =
     other.quoted_cells > 0 and other.lines_with_stray_quotes < chosen.lines_with_stray_quotes
-  is_within_a_line or finds_swallowed_rows or explains_stray_quotes
+  reads_as_many_lines or finds_swallowed_rows or explains_stray_quotes
 }
 
 // A title may be the only thing in double quotes. If a regular row had a quoted cell, the unquoted

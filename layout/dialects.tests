@@ -20,6 +20,9 @@ expect verdict("id,tags\n1,a;b;c\n2,d;e;f") == ", unquoted 2"
 expect verdict("\"a;b\",c\n\"d;e\",f") == ", double 2"
 expect verdict("For Smith, J\n".repeat(3) + "a;b\n1;2\n3;4") == "; unquoted 2"
 expect verdict("Note\n".repeat(20) + "a,b\n1,2") == ", unquoted 2"
+expect verdict("7,1.5,a|b\n8,2.5,c|d") == ", unquoted 3 delimiter?"
+expect verdict("Orders, March\n\n7\tlate, paid\n8\tlate, paid") == "\t unquoted 2 delimiter?"
+expect verdict("Orders, March\n\n7\t1,5\ta;b\n8\t2,5\tc;d") == "\t unquoted 3 delimiter?"
 expect verdict("a,b;c\nd,e;f") == "; unquoted 2 delimiter?"
 expect verdict("id,tags\n" + "1,a;b\n".repeat(50) + "1,2,a;b") == ", unquoted 2 delimiter?"
 expect verdict("a,b\n1,2\n1,2,3\n1,2,3,4") == ", unquoted 2 column_count?"
@@ -38,6 +41,8 @@ expect verdict("x,y\n1,5\n2,25") == ", unquoted 2"
 
 expect verdict("a,b\n\"x, y\",1") == ", double 2"
 expect verdict("\"Sales, net, March\"\na,b\nx,1") == ", double 2"
+expect verdict("1,a;b\n2,c\n3,\"x\"") == ", double 2"
+expect verdict("a,b\n1,\"open\n2,y") == ", unquoted 2 quoting?"
 expect verdict("a,b\n\"x\",1") == ", double 2"
 expect verdict("a,b\n\"say \\\"x, y\\\"\",1") == ", double_backslash 2"
 expect verdict("a,b\n\"C:\\dir\\\",1") == ", double 2"

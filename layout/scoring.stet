@@ -1,6 +1,7 @@
 // Scores one dialect by how regular it makes a file's rows.
 
 import /cells/numbers
+import /cells/shapes { shape_of }
 import ./lines { Source }
 import ./records { Dialect, Span, Splitter }
 
@@ -23,6 +24,8 @@ pub data Candidate {
   // Regular lines with a cell that's still in quotes, or that another delimiter would split.
   lines_with_stray_quotes: Int,
   lines_with_other_delimiters: Int,
+  // The most numbers, dates and booleans in any one of the first regular rows.
+  typed_cells: Int,
   // These three are counted over the whole file.
   quoted_cells: Int,
   escaped_cells: Int,
@@ -42,7 +45,11 @@ type Tally {
   in_double_quotes: Int = 0,
   in_single_quotes: Int = 0,
   with_other_delimiters: Int = 0,
+  typed_cells: Int = 0,
 }
+
+// Typed cells only break ties, so they aren't worth looking for in more rows than this.
+const rows_to_type = 100
 
 // Reads from line `first_line` on, counted from 0.
 pub fn score(source: Source, first_line: Size, dialect: Dialect) -> Candidate {
@@ -92,6 +99,7 @@ pub fn score(source: Source, first_line: Size, dialect: Dialect) -> Candidate {
     undelimited_lines: undelimited - regular.undelimited_above,
     lines_with_stray_quotes: regular.with_stray_quotes(),
     lines_with_other_delimiters: regular.with_other_delimiters,
+    typed_cells: regular.typed_cells,
     quoted_cells,
     escaped_cells,
     broken_lines,
@@ -116,6 +124,12 @@ fn Tally.add_row(edit self, text: Str, spans: [Span], line_count: Int) {
     in_single_quotes =
       in_single_quotes or (cell.size > 1 and cell.starts_with("'") and cell.ends_with("'"))
     has_other_delimiter = has_other_delimiter or looks_delimited(cell)
+  }
+
+  if @rows < rows_to_type {
+    typed =
+      spans.count(span => shape_of(text[span.start..span.end]).family is not (:text | :nothing))
+    @typed_cells = max(@typed_cells, typed)
   }
 
   @rows += 1

@@ -16,6 +16,7 @@ test "every line that isn't blank is above the table, regular or irregular" {
     undelimited_lines: 1,
     lines_with_stray_quotes: 0,
     lines_with_other_delimiters: 1,
+    typed_cells: 1,
     quoted_cells: 1,
     escaped_cells: 1,
     broken_lines: 1,
