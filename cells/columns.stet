@@ -36,7 +36,40 @@ pub data Format { kind: Kind, decimal_mark: DecimalMark? = none, date_order: Dat
 
 pub data Guess { format: Format, evidence: Evidence, doubts: List<Question> }
 
+spec fn reads_as_date(cell: Str, order: DateOrder) -> Bool {
+  dates.parse(unicode.trim(cell)) is some(written) and written.date(order) is not none
+}
+
+// A date such as 01/02/2026 or 13/02/2026, and unlike 2026-02-01 or 1 Feb 2026.
+spec fn needs_an_order(cell: Str) -> Bool {
+  dates.parse(unicode.trim(cell)) is some(written) and written.needs_order and is_date(cell)
+}
+
+spec fn is_date(cell: Str) -> Bool {
+  reads_as_date(cell, :day_first) or reads_as_date(cell, :month_first)
+}
+
+spec fn fit(cells: [Str], order: DateOrder) -> Int {
+  cells.count(cell => reads_as_date(cell, order))
+}
+
 pub fn infer(cells: [Str]) -> Guess {
+  // A column of dates that reads equally well both ways is reported, and left as text.
+  claim if cells.count(cell => is_date(cell)) * 2 > result.evidence.filled
+      and cells.any(cell => needs_an_order(cell))
+      and fit(cells, :day_first) == fit(cells, :month_first) {
+    result.format.kind is :text and result.doubts.has(:ambiguous_dates)
+  }
+
+  // Whenever the order matters, the one that's used fits more cells than the other.
+  claim if result.format.kind is :date | :timestamp and cells.any(cell => needs_an_order(cell)) {
+    match result.format.date_order {
+      some(:day_first) => fit(cells, :day_first) > fit(cells, :month_first)
+      some(:month_first) => fit(cells, :month_first) > fit(cells, :day_first)
+      none => false
+    }
+  }
+
   evidence = gather(cells)
   var doubts = List<Question>()
 
@@ -57,6 +90,12 @@ pub fn infer(cells: [Str]) -> Guess {
 }
 
 fn gather(cells: [Str]) -> Evidence {
+  claim result.fit_day_first == fit(cells, :day_first)
+  claim result.fit_month_first == fit(cells, :month_first)
+  claim result.dates == cells.count(cell => is_date(cell))
+  claim result.dates == result.plain_dates + cells.count(cell => needs_an_order(cell))
+  claim result.dates + result.blank <= cells.size
+
   shapes = cells.map(cell => shape_of(cell))
   Evidence {
     blank: shapes.count(shape => shape is :blank),
@@ -93,6 +132,20 @@ fn Evidence.is_split(self) -> Bool {
 }
 
 fn date_format(cells: [Str], evidence: Evidence, edit doubts: List<Question>) -> Format {
+  claim if evidence.dates > evidence.plain_dates {
+    if evidence.fit_day_first == evidence.fit_month_first {
+      result.kind is :text and doubts.has(:ambiguous_dates)
+    } else {
+      result.kind is :text
+        or result.date_order
+          == if evidence.fit_day_first > evidence.fit_month_first {
+            DateOrder.day_first
+          } else {
+            DateOrder.month_first
+          }
+    }
+  }
+
   needs_order = evidence.dates > evidence.plain_dates
   if needs_order and evidence.fit_day_first == evidence.fit_month_first {
     doubts.push(:ambiguous_dates)
@@ -120,6 +173,8 @@ fn date_format(cells: [Str], evidence: Evidence, edit doubts: List<Question>) ->
 }
 
 fn number_format(cells: [Str], evidence: Evidence, edit doubts: List<Question>) -> Format {
+  claim result.kind is :text | :integer | :decimal
+
   // One postcode such as 02134 shows that 90210 is a postcode too.
   if evidence.codes > 0 { return Format { kind: :text } }
 

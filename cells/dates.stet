@@ -48,6 +48,8 @@ pub fn Written.date(self, order: DateOrder) -> Date? {
 }
 
 pub fn parse(cell: Str) -> Written? {
+  claim if cell.bytes.all(byte => byte.is_digit()) { result is none }
+
   var scanner = scan.new(cell)
   first = try eat_part(edit scanner)
   separator = scanner.eat_while(separators)

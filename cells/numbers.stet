@@ -14,12 +14,19 @@ const thousands_separators: List<Text> = [",", ".", " ", "'", "’", "\u{a0}", "
 // With a plus before it, a run of this many digits is far likelier to be a phone number.
 const phone_digits = 7
 
+// Digits such as 007.
+pub spec fn has_leading_zero(cell: Str) -> Bool {
+  cell.size > 1 and cell[0] == '0' and every byte in cell.bytes { '0' <= byte <= '9' }
+}
+
 // Returns none for a code such as 007, since it wouldn't come back from a number as it was.
 pub fn read(cell: Str, mark: DecimalMark) -> Number? {
+  claim if has_leading_zero(cell) { result is none }
+
   number = try take_apart(cell, mark)
-  has_leading_zero = number.whole.size > 1 and number.whole[0] == '0'
+  is_padded = number.whole.size > 1 and number.whole[0] == '0'
   is_phone = cell[0] == '+' and cell.size > phone_digits and cell.bytes.skip(1, digits) == cell.size
-  if has_leading_zero or is_phone { none } else { number }
+  if is_padded or is_phone { none } else { number }
 }
 
 // Whether this is a number or a code, with either decimal mark.
@@ -28,6 +35,8 @@ pub fn is_numeric(cell: Str) -> Bool {
 }
 
 fn take_apart(cell: Str, mark: DecimalMark) -> Number? {
+  claim if has_leading_zero(cell) and result is some(number) { number.whole == cell }
+
   (is_negative, unsigned) = split_sign(cell)
   whole_end = try end_of_whole(unsigned, mark)
 

@@ -4,7 +4,7 @@ import time { Date }
 import unicode
 import ./columns { Format }
 import ./dates { Time }
-import ./numbers
+import ./numbers { has_leading_zero }
 import ./shapes
 
 pub data Timestamp { date: Date, time: Time }
@@ -24,7 +24,18 @@ pub type Value =
 
 const midnight = Time { hour: 0, minute: 0, second: 0, nanosecond: 0, offset_minutes: none }
 
+pub spec fn is_as_written(value: Value, cell: Str) -> Bool {
+  match value {
+    :text(text) | :misfit(text) => text == cell
+    else => false
+  }
+}
+
 pub fn read_value(take cell: Text, format: Format) -> Value {
+  claim if has_leading_zero(old cell) { is_as_written(result, old cell) }
+  claim if result is :text(_) | :misfit(_) { is_as_written(result, old cell) }
+  claim if format.kind is :text { result is :text(_) | :empty }
+
   text = unicode.trim(cell)
   if text.is_empty() { return :empty }
   if format.kind is :text { return :text(cell) }
@@ -33,6 +44,9 @@ pub fn read_value(take cell: Text, format: Format) -> Value {
 }
 
 fn read_typed(text: Str, format: Format) -> Value? {
+  claim if has_leading_zero(text) { result is none }
+  claim result is not some(:text(_) | :misfit(_))
+
   // A column has no mark or order only if its cells read the same with either.
   mark = format.decimal_mark else :point
   order = format.date_order else :day_first
