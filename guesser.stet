@@ -1,12 +1,12 @@
 // Works out how an uploaded table was written, and reads it.
 
-import ./cells/rows { Column, Misfit, Row }
+import ./cells/rows { Column, Misfit, Row, locate_exactly }
 import ./doubts { Doubt, Question }
-import ./layout/account { Passage, Rejection, Role, account_for }
+import ./layout/account { Passage, Rejection, Role, account_for, hold_exactly }
 import ./layout/dialects { DialectChoice }
 import ./layout/encoding { EncodingChoice, NotText }
 import ./layout/header { HeaderEvidence }
-import ./layout/lines { Source }
+import ./layout/lines { Source, line_count }
 import ./layout/records
 
 pub data Table {
@@ -25,13 +25,34 @@ pub data Table {
   doubts: List<Doubt>,
 }
 
+// A line's role is data, preamble or rejected just when one entry of that list has the line.
+spec fn Table.accounts_for_lines(self) -> Bool {
+  hold_exactly(@preamble, @lines, :preamble)
+    and hold_exactly(@rejected.map(each => each.passage), @lines, :rejected)
+    and every at in 0..@lines.size {
+      @rows.count(row => row.first_line <= at + 1 <= row.last_line)
+        == if @lines[at] is :data { 1 } else { 0 }
+    }
+}
+
+spec fn Table.is_sound(self, text: Str) -> Bool {
+  @lines.size == line_count(text.bytes)
+    and @accounts_for_lines()
+    and locate_exactly(@misfits, @rows)
+    and every row in @rows { row.values.size == @columns.size }
+}
+
 // Reads one file. It only fails if the file isn't text, and then says what it seems to be.
 export fn guess(bytes: [u8]) -> Table fails NotText {
+  claim if succeeds { result.is_sound(encoding.decode(bytes).text) }
+
   decoded = encoding.decode(bytes)
   read_table(Source(take decoded.text), decoded.choice)
 }
 
 fn read_table(source: Source, encoded_as: EncodingChoice) -> Table {
+  claim result.is_sound(source.text)
+
   var questions = List<Question>()
   if encoded_as.encoding is :windows_1252 { questions.push(:encoding) }
   if encoded_as.is_damaged { questions.push(:damaged_text) }

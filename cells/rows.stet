@@ -4,7 +4,7 @@ import unicode
 import /doubts { Doubt }
 import /layout/records { Record }
 import ./columns { Evidence, Format }
-import ./values { Value, read_value }
+import ./values { Value, is_faithful, read_value }
 
 pub data Column {
   // From the header, without the spaces around it. It may be empty, or the same as another's.
@@ -26,6 +26,8 @@ pub fn infer_columns(
   count: Size,
   edit doubts: List<Doubt>,
 ) -> List<Column> {
+  claim result.size == count
+
   var inferred = List<Column>()
   for at in 0..count {
     guess = columns.infer(records.map(record => record.cells[at][..]))
@@ -39,25 +41,83 @@ pub fn infer_columns(
   inferred
 }
 
+// The row has the record's lines, and each of its cells in its own column.
+pub spec fn is_row_of(row: Row, record: Record, table_columns: [Column]) -> Bool {
+  row.first_line == record.first + 1
+    and row.last_line == record.end
+    and row.values.size == record.cells.size
+    and every at, value in row.values {
+      at < table_columns.size and is_faithful(value, record.cells[at], table_columns[at].format)
+    }
+}
+
 pub fn read_rows(take records: List<Record>, table_columns: [Column]) -> List<Row> {
+  claim result.size == (old records).size
+  claim every at, row in result { is_row_of(row, (old records)[at], table_columns) }
+
   var rows = List<Row>()
   rows.reserve(records.size)
-  for record in take records { rows.push(read_row(record, table_columns)) }
+  for done, record in take records {
+    invariant rows.size == done
+    invariant every at, row in rows { is_row_of(row, (old records)[at], table_columns) }
+
+    rows.push(read_row(record, table_columns))
+  }
+
   rows
 }
 
 fn read_row(take record: Record, table_columns: [Column]) -> Row {
+  claim is_row_of(result, old record, table_columns)
+
   Record { first, end, cells } = take record
   var row = Row { first_line: first + 1, last_line: end, values: [] }
   row.values.reserve(cells.size)
-  for at, cell in take cells { row.values.push(read_value(cell, table_columns[at].format)) }
+  for at, cell in take cells {
+    invariant row.values.size == at
+    invariant every i, value in row.values {
+      i < table_columns.size and is_faithful(value, (old record).cells[i], table_columns[i].format)
+    }
+
+    row.values.push(read_value(cell, table_columns[at].format))
+  }
+
   row
 }
 
+// Each location points at a cell that doesn't fit, and each such cell has a location.
+pub spec fn locate_exactly(misfits: [Misfit], rows: [Row]) -> Bool {
+  (every misfit in misfits { points_at_misfit(misfit, rows) })
+    and every at, row in rows { is_located(misfits, at, row.values) }
+}
+
+spec fn points_at_misfit(misfit: Misfit, rows: [Row]) -> Bool {
+  rows.get(misfit.row) is some(row)
+    and row.first_line == misfit.line
+    and row.values.get(misfit.column) is some(:misfit(_))
+}
+
+spec fn is_located(misfits: [Misfit], row: Int, cells: [Value]) -> Bool {
+  every column, value in cells {
+    if value is :misfit(_) {
+      any misfit in misfits { misfit.row == row and misfit.column == column }
+    }
+  }
+}
+
 pub fn find_misfits(rows: [Row]) -> List<Misfit> {
+  claim locate_exactly(result, rows)
+
   var misfits = List<Misfit>()
   for at, row in rows {
+    invariant every misfit in misfits { points_at_misfit(misfit, rows) }
+    invariant every i in 0..at { is_located(misfits, i, rows[i].values) }
+
     for column, value in row.values {
+      invariant every misfit in misfits { points_at_misfit(misfit, rows) }
+      invariant every i in 0..at { is_located(misfits, i, rows[i].values) }
+      invariant is_located(misfits, at, row.values[..column])
+
       if value is :misfit(_) {
         misfits.push(Misfit { row: at, column, line: row.first_line })
       }

@@ -24,17 +24,21 @@ pub type Value =
 
 const midnight = Time { hour: 0, minute: 0, second: 0, nanosecond: 0, offset_minutes: none }
 
-pub spec fn is_as_written(value: Value, cell: Str) -> Bool {
+spec fn is_as_written(value: Value, cell: Str) -> Bool {
   match value {
     :text(text) | :misfit(text) => text == cell
     else => false
   }
 }
 
+// Leading zeros, text and misfits come back as they were written, and a text column has only text.
+pub spec fn is_faithful(value: Value, cell: Str, format: Format) -> Bool {
+  (if has_leading_zero(cell) or value is :text(_) | :misfit(_) { is_as_written(value, cell) })
+    and if format.kind is :text { value is :text(_) | :empty }
+}
+
 pub fn read_value(take cell: Text, format: Format) -> Value {
-  claim if has_leading_zero(old cell) { is_as_written(result, old cell) }
-  claim if result is :text(_) | :misfit(_) { is_as_written(result, old cell) }
-  claim if format.kind is :text { result is :text(_) | :empty }
+  claim is_faithful(result, old cell, format)
 
   text = unicode.trim(cell)
   if text.is_empty() { return :empty }

@@ -2,7 +2,7 @@
 
 import ./header { Placement }
 import ./lines { Source }
-import ./records { Record }
+import ./records { Record, cover, start_of }
 
 pub type Role = preamble | header | data | blank | rejected
 
@@ -22,14 +22,48 @@ pub data Account {
   rejected: List<Rejection> = [],
 }
 
+// The passages hold the lines that have this role, each once, and no others.
+pub spec fn hold_exactly(passages: [Passage], roles: [Role], role: Role) -> Bool {
+  (every passage in passages { 1 <= passage.first_line <= passage.last_line <= roles.size })
+    and every at in 0..roles.size {
+      passages.count(passage => passage.first_line <= at + 1 <= passage.last_line)
+        == if roles[at] == role { 1 } else { 0 }
+    }
+}
+
+spec fn Account.holds_data(self, columns: Int) -> Bool {
+  (every record in @data {
+    record.first < record.end <= @roles.size and record.cells.size == columns
+  })
+    and every at in 0..@roles.size {
+      @data.count(record => record.first <= at < record.end)
+        == if @roles[at] is :data { 1 } else { 0 }
+    }
+}
+
+spec fn Account.holds_rejected(self) -> Bool {
+  hold_exactly(@rejected.map(each => each.passage), @roles, :rejected)
+}
+
 pub fn account_for(
   source: Source,
   take records: List<Record>,
   placement: Placement,
   columns: Size,
 ) -> Account {
+  proved require cover(records, source.lines.size)
+  claim result.roles.size == source.lines.size
+  claim result.holds_data(columns)
+  claim hold_exactly(result.preamble, result.roles, :preamble)
+  claim result.holds_rejected()
+
   var account = Account {}
   for at, record in take records {
+    invariant account.roles.size == start_of(old records, at)
+    invariant account.holds_data(columns)
+    invariant hold_exactly(account.preamble, account.roles, :preamble)
+    invariant account.holds_rejected()
+
     line_count = record.end - record.first
     if record.is_blank() {
       account.roles.grow_by(line_count, :blank)

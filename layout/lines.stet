@@ -5,9 +5,10 @@ pub data Line { start: Size, end: Size }
 
 // A text and its lines, which are kept together so that they can't disagree.
 pub type Source { pub readonly text: Text, pub readonly lines: List<Line> }
+  claim @lines.size == line_count(@text.bytes)
 
 pub fn Source.new(take text: Text) -> Source {
-  claim result.text == old text and result.lines.size == line_count(result.text.bytes)
+  claim result.text == old text
 
   lines = find_lines(text)
   Source { text, lines }
