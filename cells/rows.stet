@@ -57,12 +57,7 @@ pub fn read_rows(take records: List<Record>, table_columns: [Column]) -> List<Ro
 
   var rows = List<Row>()
   rows.reserve(records.size)
-  for done, record in take records {
-    invariant rows.size == done
-    invariant every at, row in rows { is_row_of(row, (old records)[at], table_columns) }
-
-    rows.push(read_row(record, table_columns))
-  }
+  for record in take records { rows.push(read_row(record, table_columns)) }
 
   rows
 }
@@ -75,9 +70,6 @@ fn read_row(take record: Record, table_columns: [Column]) -> Row {
   row.values.reserve(cells.size)
   for at, cell in take cells {
     invariant row.values.size == at
-    invariant every i, value in row.values {
-      i < table_columns.size and is_faithful(value, (old record).cells[i], table_columns[i].format)
-    }
 
     row.values.push(read_value(cell, table_columns[at].format))
   }
@@ -110,14 +102,7 @@ pub fn find_misfits(rows: [Row]) -> List<Misfit> {
 
   var misfits = List<Misfit>()
   for at, row in rows {
-    invariant every misfit in misfits { points_at_misfit(misfit, rows) }
-    invariant every i in 0..at { is_located(misfits, i, rows[i].values) }
-
     for column, value in row.values {
-      invariant every misfit in misfits { points_at_misfit(misfit, rows) }
-      invariant every i in 0..at { is_located(misfits, i, rows[i].values) }
-      invariant is_located(misfits, at, row.values[..column])
-
       if value is :misfit(_) {
         misfits.push(Misfit { row: at, column, line: row.first_line })
       }

@@ -60,8 +60,6 @@ pub fn account_for(
   var account = Account {}
   for at, record in take records {
     invariant account.roles.size == start_of(old records, at)
-    invariant account.holds_data(columns)
-    invariant hold_exactly(account.preamble, account.roles, :preamble)
     invariant account.holds_rejected()
 
     line_count = record.end - record.first

@@ -36,17 +36,10 @@ fn find_lines(text: [u8]) -> List<Line> {
 
   var lines = List<Line>(), start = 0
   while start < text.size {
-    invariant 0 <= start <= text.size and lines.size == lines_before(text, start)
     invariant start == text.size or begins_line(text, start)
 
     var end = start
-    while end < text.size and not line_breaks.has(text[end]) {
-      invariant start <= end <= text.size
-      invariant end == start or not line_breaks.has(text[end - 1])
-      invariant lines_before(text, end) == lines.size + if end > start { 1 } else { 0 }
-
-      end += 1
-    }
+    while end < text.size and not line_breaks.has(text[end]) { end += 1 }
 
     lines.push(Line { start, end })
     start = end

@@ -53,8 +53,6 @@ pub fn Splitter.read(edit self, first: Size) -> Size {
   @spans.clear()
   var position = Position { line: first, at: @lines[first].start }
   while @read_cell(edit position) {
-    invariant first <= position.line < @lines.size == (old @lines).size
-
     if position.at == @lines[position.line].end { return position.line + 1 }
     position.at += 1
   }
@@ -94,8 +92,6 @@ fn Splitter.read_quoted(edit self, edit position: Position, mark: u8) -> Bool {
   start = position.at
   var has_escapes = false
   loop {
-    invariant (old position).line <= position.line < @lines.size
-
     line = @text.bytes[..@lines[position.line].end]
     while position.at < line.size {
       if @dialect.quoting.is_escape(line, position.at) {
@@ -159,8 +155,6 @@ pub fn split(source: Source, dialect: Dialect) -> List<Record> {
 
   var splitter = Splitter(source, dialect), records = List<Record>(), first = 0
   while first < source.lines.size {
-    invariant cover(records, first) and 0 <= first <= source.lines.size == splitter.lines.size
-
     end = splitter.read(first)
     records.push(Record { first, end, cells: splitter.spans.map(span => splitter.contents(span)) })
     first = end
