@@ -26,7 +26,14 @@ pub fn read(cell: Str, mark: DecimalMark) -> Number? {
   number = try take_apart(cell, mark)
   is_padded = number.whole.size > 1 and number.whole[0] == '0'
   is_phone = cell[0] == '+' and cell.size > phone_digits and cell.bytes.skip(1, digits) == cell.size
-  if is_padded or is_phone { none } else { number }
+  if is_padded or is_phone or is_ip_address(cell) { none } else { number }
+}
+
+// 192.168.100.101 has the form of a number with points between its thousands.
+fn is_ip_address(cell: Str) -> Bool {
+  cell.count(".") == 3
+    and cell.split('.')
+      .all(part => part.bytes.parse_digits_max(10, 255) is some(n) and "{n}" == part)
 }
 
 // Whether this is a number or a code, with either decimal mark.

@@ -15,6 +15,7 @@ expect readings("1,234,567.8") == "1234567.8 -"
 expect readings("12,34,567") == "1234567 -"
 expect readings("1.234.567,8") == "- 1234567.8"
 expect readings("1\u{202f}234,5") == "- 1234.5"
+expect readings("1.200.000.000") == "- 1200000000"
 expect readings("1'234.5") == "1234.5 -"
 expect readings("1,5E-07") == "- 1.5e-07"
 expect readings("1e+21") == "1e+21 1e+21"
@@ -28,7 +29,7 @@ test "what only looks a little like a number isn't one" {
 }
 
 test "a code is numeric, but isn't read as a number" {
-  cell = each("007", "00", "-01", "01.5", "01,5", "012 345", "+4915112345678")
+  cell = each("007", "00", "-01", "01.5", "01,5", "012 345", "+4915112345678", "192.168.100.101")
   expect readings(cell) == "- -" and is_numeric(cell)
 }
 
