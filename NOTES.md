@@ -14,3 +14,35 @@
 5. My cells never slide into another column: a row has one value for each column, or it's rejected.
 6. If the data couldn't settle a guess, I'm told.
 7. No upload, however odd, crashes or stalls the service.
+
+## Other rules that a user would notice
+**Text**
+- A file that isn't UTF-8 or UTF-16 is read as Windows-1252, with a doubt. Bad bytes in a Unicode file become U+FFFD, with a doubt.
+- LF, CR LF and a lone CR each end a line. A break at the very end of the file adds no line.
+
+**Delimiter and quoting**
+- A first line such as `sep=;` settles the delimiter, and is preamble. It may also name `:`, `~`, `^`, `#` or `!`.
+- A delimiter with 90% of the best score is a doubt. Of such rivals, the one that gives the most typed cells wins, and then the one whose table starts first.
+- A file whose only commas are in lines such as `1,5` is one column if some line has no comma, and two otherwise. If many lines have one, that's a doubt.
+- A quote only counts at the start of a cell, and spaces around a quoted cell are dropped. In the backslash styles, only a quote or a backslash can be escaped.
+- Broken quotes reject only the line that they open on. If reading the file as unquoted fits better, they stay in the cell.
+
+**Lines**
+- A line of only spaces or empty cells is blank, wherever it is.
+- All other lines above the table are preamble. From there on, a row with too few or too many cells is rejected, and is never padded or cut. So is a repeat of the header.
+- A totals row with the right number of cells is data. So is a second header row, such as one of units.
+- A file has one table. Any other is preamble, with a doubt, if it comes first. If it comes later, its rows are rejected unless they have the same number of cells.
+- The header is found by its text above numbers, dates or booleans. Over columns that are all text, it's always a doubt.
+- A header may differ from the rows by a trailing delimiter. One with any other number of cells becomes preamble, with a doubt.
+
+**Types**
+- A column gets a type if more than half of its filled cells fit it. From a half up to four in five, that's a doubt.
+- `NULL`, `NA`, `N/A` and `\N` are empty in a typed column, and stay as they are in a text column. A cell of only spaces is empty in both.
+- Text keeps the spaces around it. Column names and typed cells don't.
+- Booleans are true, false, yes and no, in any case.
+- One code makes a column of numbers text. A code has a leading zero, is a plus and seven or more digits, or is an IP address.
+- Numbers may have thousands separators and an exponent, and may be negative as `(5)` or `5-`. With a currency or a percent sign, they're text. An integer beyond 64 bits makes its column decimal.
+- If some cells fit only one date order or decimal mark, and fewer only the other, the first is used, with a doubt, and the others are misfits.
+- Months may be named, in English. `20260131` is an integer, and a time with no date is text.
+- A two-digit year is taken to come last and to be from 1969 to 2068, with a doubt.
+- In a column of timestamps, a date alone is at midnight.
