@@ -74,3 +74,54 @@ test "a guessed or damaged encoding is doubted" {
 }
 
 expect guess("PK\u{3}\u{4}") fails :workbook
+
+const contact_header = "Name,Email,Postcode\n"
+const bob = "Bob,bob@example.org,K1A 0B1\n"
+
+fn contacts(first: Int, last: Int) -> Text {
+  var text = ""
+  for i in first..=last { text.add("Person {i},p{i}@example.org,{10_000 + i}\n") }
+  text
+}
+
+test "an odd row after an empty one is data, wherever it is" {
+  above = each(10, 40, 60, 99)
+  table = guess(contact_header + contacts(1, above) + ",,\n" + bob + contacts(above + 1, 100))
+  expect table.roles() == "h" + "d".repeat(above) + "b" + "d".repeat(101 - above)
+  expect table.schema() == "Name:text Email:text Postcode:integer"
+  expect table.misfits == [Misfit { row: above, column: 2, line: above + 3 }]
+  expect table.rows[above].values[2] == :misfit("K1A 0B1")
+  expect table.questions() == "header"
+}
+
+test "an odd row after a rejected one is data" {
+  smith = "Smith, Jo,jo@example.org,10500\n"
+  table = guess(contact_header + contacts(1, 10) + smith + bob + contacts(11, 100))
+  expect table.roles() == "h" + "d".repeat(10) + "r" + "d".repeat(91)
+  expect table.rejected[0].reason is :too_many_cells
+  expect table.misfits == [Misfit { row: 10, column: 2, line: 13 }]
+  expect table.questions() == "header"
+}
+
+test "nine rows above a gap and a header are still preamble" {
+  table = guess(contact_header + contacts(1, 9) + ",,\n" + bob + contacts(10, 100))
+  expect table.roles() == "p".repeat(10) + "bh" + "d".repeat(91)
+  expect table.questions() == "preamble"
+}
+
+test "notes don't begin a table, however many there are" {
+  table =
+    guess("Gain,5,,\n".repeat(12) + ",,,\nName,Qty,Price,Total\n" + "Ann,2,1.50,3.00\n".repeat(30))
+
+  expect table.roles() == "p".repeat(12) + "bh" + "d".repeat(30)
+  expect table.questions() == ""
+}
+
+test "a repeat of the header after a gap is rejected, with no doubt" {
+  title = each("", "Contacts,,\n")
+  table =
+    guess(title + contact_header + contacts(1, 40) + ",,\n" + contact_header + contacts(41, 100))
+
+  expect table.rows.size == 100 and table.questions() == ""
+  expect table.rejected.map(each => each.reason) == [:repeated_header]
+}
