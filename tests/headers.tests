@@ -1,0 +1,101 @@
+// Draws files whose header and rows are known, and checks that neither is taken for the other.
+// Nothing here shares code with the reader.
+
+import /guesser { Table, guess }
+
+// Every line has three cells. An odd row has text wherever the others have a value.
+table Subject | header: Str           | odd_row: Str {
+  contacts    | "Name,Email,Postcode" | "Bob,bob@example.org,K1A 0B1"
+  orders      | "Id,Day,Note"         | "draft,soon,call first"
+  members     | "Member,Active,Fee"   | "Cy,maybe,waived"
+  terms       | "Chair,From,To"       | "Di,unknown,now"
+}
+
+fn Subject.row(self, n: Int) -> Text {
+  match self {
+    :contacts => "Person {n},p{n}@example.org,{10_000 + n}"
+    :orders => "{n},2026-03-{(n % 28 + 1).zero_pad(2)},parcel {n}"
+    :members => "Member {n},yes,{n}.50"
+    :terms => "Chair {n},{1950 + n % 50},{1952 + n % 50}"
+  }
+}
+
+table Top | text: Str {
+  nothing | ""
+  title   | "Export\n\n"
+  notes   | "Export,,\nBy,Ann,\nPages,3,\n,,\n"
+}
+
+table Gap    | text: Str  | role: Str {
+  empty_line | ""         | "blank"
+  empty_row  | ",,"       | "blank"
+  short_row  | "see over" | "rejected"
+  long_row   | "a,b,c,d"  | "rejected"
+}
+
+type Opener = plain_row | odd_row | same_header | other_header
+type RowCount = Int where 1 <= it <= 60
+
+// More lines, further down.
+data Block { gap: Gap?, opener: Opener, rows: RowCount }
+type Blocks = List<Block> where it.size <= 6
+
+// A file, and what should be made of it.
+type Sheet { text: Text, roles: List<Text>, has_second_header: Bool = false }
+
+fn Sheet.add(edit self, line: Str, role: Str) {
+  @text.add("{line}\n")
+  @roles.push(role)
+}
+
+fn Sheet.add_rows(edit self, subject: Subject, count: Int) {
+  for _ in 0..count { @add(subject.row(@roles.size), "data") }
+}
+
+fn begun_sheet(top: Top, subject: Subject, has_header: Bool) -> Sheet {
+  var sheet = Sheet { text: "", roles: [] }
+  if has_header {
+    for line in top.text.lines() {
+      sheet.add(line, if line == "" or line == ",," { "blank" } else { "preamble" })
+    }
+
+    sheet.add(subject.header, "header")
+  }
+
+  sheet.add_rows(subject, 10)
+  sheet
+}
+
+fn Sheet.add_block(edit self, block: Block, subject: Subject) {
+  if block.gap is some(gap) { @add(gap.text, gap.role) }
+
+  is_repeat = block.opener is :same_header and @roles.has("header")
+  match block.opener {
+    :plain_row => @add_rows(subject, 1)
+    :odd_row => @add(subject.odd_row, "data")
+    :same_header => @add(subject.header, if is_repeat { "rejected" } else { "data" })
+    :other_header => @add("This,That,Other", "data")
+  }
+
+  if block.gap is not none and block.opener is not :plain_row and not is_repeat {
+    @has_second_header = true
+  }
+
+  @add_rows(subject, block.rows)
+}
+
+fn Table.doubts_header(self) -> Bool { @doubts.any(doubt => doubt.question is :header) }
+
+test "a table keeps its header and its ten rows, whatever gaps and odd rows follow" (
+  top: Top,
+  subject: Subject,
+  has_header: Bool,
+  blocks: Blocks,
+) {
+  var sheet = begun_sheet(top, subject, has_header)
+  for block in blocks { sheet.add_block(block, subject) }
+
+  table = guess(sheet.text)
+  expect table.lines.map(role => copy role.name) == sheet.roles
+  expect table.doubts_header() == sheet.has_second_header
+}
