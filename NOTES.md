@@ -14,6 +14,7 @@
 5. My cells never slide into another column: a row has one value for each column, or it's rejected.
 6. If the data couldn't settle a guess, I'm told.
 7. No upload, however odd, crashes or stalls the service.
+8. Once my table has ten rows of data, nothing further down of the same width turns them into preamble, or takes my header's place.
 
 ## Other rules that a user would notice
 **Text**
@@ -31,7 +32,9 @@
 - A line of only spaces or empty cells is blank, wherever it is.
 - All other lines above the table are preamble. From there on, a row with too few or too many cells is rejected, and is never padded or cut. So is a repeat of the header.
 - A totals row with the right number of cells is data. So is a second header row, such as one of units.
-- A file has one table. Any other is preamble, with a doubt, if it comes first. If it comes later, its rows are rejected unless they have the same number of cells.
+- A file has one table, which has begun once it has ten rows of data. A row of data has the table's number of cells, and in the typed columns it has no misfit, or more cells that fit than don't. Titles and label-and-value notes don't count.
+- Another table above it is preamble, with a doubt, if it has another number of cells or fewer than ten rows. One below it has its rows rejected, unless they have the same number of cells.
+- Once the table has begun, a row that could head a second one is data, with the header doubt. Such a row has a blank or rejected line right above it and another row right below, and would do as a header. A repeat of the header gets no doubt.
 - The header is found by its text above numbers, dates or booleans. Over columns that are all text, it's always a doubt.
 - A header may differ from the rows by a trailing delimiter. One with any other number of cells becomes preamble, with a doubt.
 

@@ -7,6 +7,8 @@ A library for Go that takes the bytes of an uploaded table, and works out its en
 - **Quoting:** `"` or `'`, escaped by doubling or by a backslash, or none.
 - **Types:** text, boolean, integer, exact decimal (with a point or a comma), date and timestamp (day-first, month-first or year-first).
 
+A file has one table, so a second table of the same width is read as more rows of the first, once that has ten.
+
 NOTES.md has the finer rules.
 
 ## Build it and try it

@@ -2,7 +2,8 @@
 
 import /cells/shapes { shape_of }
 import /doubts { Question }
-import ./profile { Look, Profile, filled_count, reach }
+import ./opening
+import ./profile { Look, Profile, Row, filled_count, reach }
 import ./records { Record }
 
 // Why the table's first row was taken as a header, or wasn't.
@@ -17,9 +18,6 @@ pub data HeaderEvidence {
 
 // The table begins at the record numbered `start`, which is its header if it has one.
 pub data Placement { start: Size, has_header: Bool, evidence: HeaderEvidence }
-
-// A row with the table's number of cells, and its place among the records.
-type Row { at: Size, record: read Record }
 
 // This many rows show what a column holds well enough to tell its name from its values. They're
 // taken from the middle, to be clear of any preamble. Types are inferred later, from every row.
@@ -52,12 +50,15 @@ pub fn place(
 
   sample = rows[rows.size / 2..].first_items(sample_size)
   body = Profile(sample.map(row => row.record), columns)
+
+  // Only the rows before this one can be preamble or the header.
+  begun = opening.end(rows, body)
   uneven = uneven_header(records[..rows[0].at], first, columns, body)
   header = if body.typed_columns() == 0 {
     doubts.push(:header)
     uneven else header_over_text(rows, sample, body)
   } else {
-    header_over_values(rows[last_block(rows, body)..], body, edit doubts) else uneven
+    header_over_values(rows[last_block(rows, begun, body)..begun], body, edit doubts) else uneven
   }
 
   start = header else rows[0].at
@@ -71,7 +72,10 @@ pub fn place(
     look.is_surely_header()
   }
 
-  if not is_sure { doubts.push_unique(:header) }
+  if not is_sure or has_second_header(rows, begun, records[start].cells, body) {
+    doubts.push_unique(:header)
+  }
+
   is_long = above.count(record => not record.is_blank()) > max(rows.size, long_preamble)
   if is_long or holds_data(above, columns, body) { doubts.push(:preamble) }
 
@@ -85,11 +89,10 @@ pub fn place(
 }
 
 // A preamble can have as many cells as the table. Returns the last place in the first half of
-// `rows` where a gap is followed by a new header and its data, or else 0.
-fn last_block(rows: [Row], body: Profile) -> Size {
-  for i in reverse 1..min(rows.size / 2 + 1, rows.size - 1) {
-    opens_block = rows[i].at > rows[i - 1].at + 1 and rows[i + 1].at == rows[i].at + 1
-    if opens_block
+// `rows`, and before `begun`, where a gap is followed by a new header and its data, or else 0.
+fn last_block(rows: [Row], begun: Size, body: Profile) -> Size {
+  for i in reverse 0..min(rows.size / 2 + 1, begun) {
+    if opens_block(rows, i)
         and rows[i].record.cells != rows[0].record.cells
         and body.look_at(rows[i].record.cells).is_surely_header()
         and body.look_at(rows[i + 1].record.cells).is_data() {
@@ -98,6 +101,23 @@ fn last_block(rows: [Row], body: Profile) -> Size {
   }
 
   0
+}
+
+// Whether this row has a gap right above it, and another row right below.
+fn opens_block(rows: [Row], i: Size) -> Bool {
+  0 < i < rows.size - 1 and rows[i].at > rows[i - 1].at + 1 and rows[i + 1].at == rows[i].at + 1
+}
+
+// Whether a row from `begun` on could head another table. One that repeats `top` starts a page.
+fn has_second_header(rows: [Row], begun: Size, top: [Text], body: Profile) -> Bool {
+  for i in begun..rows.size {
+    cells = rows[i].record.cells[..]
+    if opens_block(rows, i) and cells != top and body.look_at(cells).is_surely_header() {
+      return true
+    }
+  }
+
+  false
 }
 
 // A report that's printed in pages repeats its header.

@@ -35,6 +35,23 @@ expect verdict("a,b,c\n1,2,3\n\nname,qty\nAnn,5\nBob,6", 2) == "header 3 preambl
 expect verdict("name,qty\nAnn,5\n\nname,qty\nBob,6\nCy,7", 2) == "header 0"
 expect verdict("name,qty\nAnn,5\nBob,6\nCy,7\n\nkind,total\nall,18", 2) == "header 0"
 
+// The first ten rows of data may have empty cells or years, and a header isn't one of them.
+const second_table = "\nkind,low,high\n" + "all,1,5\n".repeat(30)
+
+expect verdict("name,a,b\n" + "Ann,N/A,N/A\n".repeat(10) + second_table, 3) == "header 0 header?"
+expect verdict("name,a,b\n" + "Ann,2019,2020\n".repeat(10) + second_table, 3) == "header 0 header?"
+
+expect verdict("name,2025,2026\n" + "Ann,1,2\n".repeat(9) + second_table, 3)
+  == "header 11 preamble?"
+
+expect verdict("By,Ann,Lab 3\n".repeat(12) + second_table, 3) == "header 13 preamble?"
+
+// A fuller row doesn't take the header's place, and the last row can't head a table.
+expect verdict(",a,b\n" + "Ann,N/A,N/A\n".repeat(10) + "Bob,x,y\n" + "Cy,1,2\n".repeat(30), 3)
+  == "header 0"
+
+expect verdict("name,qty\n" + "Ann,5\n".repeat(10) + "\nTotal,unknown", 2) == "header 0"
+
 // The header has one delimiter fewer or more than the rows.
 expect verdict("name,qty\nAnn,5,\nBob,6,", 3) == "header 0"
 expect verdict("name,qty,\nAnn,5\nBob,6", 2) == "header 0"

@@ -3,6 +3,9 @@
 import /cells/shapes { Family, shape_of }
 import ./records { Record }
 
+// A row with the table's number of cells, and its place among the records.
+pub data Row { at: Size, record: read Record }
+
 // What the body of a table holds.
 pub type Profile {
   // For each column, the family of at least half of its filled cells, or else text.
@@ -58,6 +61,19 @@ pub fn Profile.look_at(self, cells: [Text]) -> Look {
   filled = filled_count(cells)
   is_note = (filled == 1 and @used_columns > 1) or (reach(cells) <= 2 and @used_columns > 2)
   Look { values, labels, has_years, filled, is_note }
+}
+
+// Whether a row reads as the table's types: it has no cell of the wrong family, or more that are of
+// the right one. Unlike `look_at`, this takes years as the numbers that they are.
+pub fn Profile.reads(self, cells: [Text]) -> Bool {
+  var fits = 0, misfits = 0
+  for column, expected in @families {
+    if expected is :text { continue }
+    family = shape_of(cells[column]).family
+    if family == expected { fits += 1 } else if family is not :nothing { misfits += 1 }
+  }
+
+  misfits == 0 or fits > misfits
 }
 
 pub fn Look.is_data(self) -> Bool { @values > @labels }
