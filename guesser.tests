@@ -125,3 +125,25 @@ test "a repeat of the header after a gap is rejected, with no doubt" {
   expect table.rows.size == 100 and table.questions() == ""
   expect table.rejected.map(each => each.reason) == [:repeated_header]
 }
+
+test "a longer table of other types is read as more rows of the first" {
+  second = "Id,Qty,Note\n" + "1,2,late\n".repeat(100)
+  table = guess(contact_header + contacts(1, 10) + ",,\n" + second)
+  expect table.roles() == "h" + "d".repeat(10) + "b" + "d".repeat(101)
+  expect table.schema() == "Name:integer Email:integer Postcode:text"
+  expect table.questions() == "header"
+}
+
+test "a second header doesn't unseat the first by sharing a name" {
+  first = "Name,Town\n" + "Ann,Rome\n".repeat(10)
+  table = guess(first + "\nName,Street\nBob,High Street\n")
+  expect table.roles() == "h" + "d".repeat(10) + "bdd"
+  expect table.questions() == "header"
+}
+
+test "settings of other types than the table's are still preamble" {
+  padded =
+    "Gain,5,dB,\n".repeat(12) + ",,,\nName,Qty,Price,Total\n" + "Ann,2,1.50,3.00\n".repeat(30)
+  two_columns = "Gain,5\n".repeat(12) + "\nTime,Volts\n" + "0.5,1.25\n".repeat(30)
+  expect guess(each(padded, two_columns)).roles() == "p".repeat(12) + "bh" + "d".repeat(30)
+}
