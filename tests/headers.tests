@@ -99,3 +99,32 @@ test "a table keeps its header and its ten rows, whatever gaps and odd rows foll
   expect table.lines.map(role => copy role.name) == sheet.roles
   expect table.doubts_header() == sheet.has_second_header
 }
+
+// Another table, of any subject or of only text.
+data Second { gap: Gap?, subject: Subject?, has_header: Bool, rows: RowCount }
+type Seconds = List<Second> where it.size <= 3
+
+test "a table keeps its header and its ten rows, whatever tables follow" (
+  top: Top,
+  subject: Subject,
+  has_header: Bool,
+  seconds: Seconds,
+) {
+  var sheet = begun_sheet(top, subject, has_header)
+  for second in seconds {
+    if second.gap is some(gap) { sheet.add(gap.text, gap.role) }
+    if second.has_header {
+      sheet.add("Name,Day,Other", "data")
+      if second.gap is not none { sheet.has_second_header = true }
+    }
+
+    match second.subject {
+      some(other) => sheet.add_rows(other, second.rows)
+      none => for _ in 0..second.rows { sheet.add("some,more,words", "data") }
+    }
+  }
+
+  table = guess(sheet.text)
+  expect table.lines.map(role => copy role.name) == sheet.roles
+  if sheet.has_second_header { expect table.doubts_header() }
+}
