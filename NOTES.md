@@ -5,6 +5,8 @@
 - **May one column settle another?** No. A file can mix conventions, so `13/01/2026` in one column says nothing about `01/02/2026` in the next.
 - **Is a column of only `01/01/2026` and `02/02/2026` ambiguous?** Both orders give the same dates, but it "reads equally well", so it's reported and left as text.
 - **How does a customer's answer get back in?** The spec has no way to overrule a guess, so there is none.
+- **Whose types do a table's first ten rows have to read as, if a longer table of other types follows?** Their own, if they have numbers, dates or booleans in one column. Rows of only text can't be told from prose, nor a label and one value from a note, so above a longer table of other types those stay preamble. So do rows that are only padded to its width.
+- **In a table of two columns, is `Gain,5` a note or data?** Data, if it reads as the table's types, since nothing tells it from `Ann,5`. So ten such notes begin the table, and the header below them is data, with a doubt.
 
 ## Rules that must always hold
 1. No line of my file goes missing: each is preamble, header, data, blank or rejected, and just one of those.

@@ -49,14 +49,15 @@ pub fn place(
   }
 
   sample = rows[rows.size / 2..].first_items(sample_size)
-  body = Profile(sample.map(row => row.record), columns)
+  middle = Profile(sample.map(row => row.record), columns)
+  if middle.typed_columns() == 0 { doubts.push(:header) }
+  body = opening.earlier_table(rows, middle, columns) else middle
 
   // Only the rows before this one can be preamble or the header.
   begun = opening.end(rows, body)
   uneven = uneven_header(records[..rows[0].at], first, columns, body)
   header = if body.typed_columns() == 0 {
-    doubts.push(:header)
-    uneven else header_over_text(rows, sample, body)
+    uneven else header_over_text(rows, begun, body)
   } else {
     header_over_values(rows[last_block(rows, begun, body)..begun], body, edit doubts) else uneven
   }
@@ -135,7 +136,7 @@ fn header_over_values(rows: [Row], body: Profile, edit doubts: List<Question>) -
   }
 
   if candidates.count(((_, look)) => look.values == 0 and not look.is_note) > 1 {
-    doubts.push(:header)
+    doubts.push_unique(:header)
   }
 
   candidates.min_by(((_, look)) => -look.filled).map(((at, _)) => at)
@@ -143,7 +144,7 @@ fn header_over_values(rows: [Row], body: Profile, edit doubts: List<Question>) -
 
 // With only text below it, a header can't be proved. Most tables have one, so the first row after
 // any titles is taken, unless it holds a value, or a name that turns up again in its column.
-fn header_over_text(rows: [Row], sample: [Row], body: Profile) -> Size? {
+fn header_over_text(rows: [Row], begun: Size, body: Profile) -> Size? {
   is_narrow = body.used_columns <= 1
   row = rows[..rows.size / 2 + 1].first_where(
     row => is_narrow or filled_count(row.record.cells) > 1
@@ -152,7 +153,11 @@ fn header_over_text(rows: [Row], sample: [Row], body: Profile) -> Size? {
 
   if names.any(name => shape_of(name).family is :number | :date) { return none }
 
-  for other in sample {
+  for i in rows.size / 2..min(rows.size / 2 + sample_size, rows.size) {
+    // A second table's header may well share a name with the first's.
+    if i >= begun and opens_block(rows, i) { continue }
+    other = rows[i]
+
     // A whole row of the same names is the header again, at the top of a page.
     if other.at == row.at or (not is_narrow and other.record.cells == names) { continue }
     for column, name in names {

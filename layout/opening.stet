@@ -1,12 +1,32 @@
 // Finds a table's first ten rows of data. With those it has begun, whatever comes further down.
 
-import ./profile { Profile, Row }
+import /cells/shapes { Family, shape_of }
+import ./profile { Profile, Row, reach }
 
 const rows_to_begin = 10
 
 // Returns the place in `rows` just after the tenth row of data, or their end if there are fewer.
-pub fn end(rows: [Row], body: Profile) -> Size {
-  // A header of years reads as numbers too, but isn't one of the ten.
+pub fn end(rows: [Row], body: Profile) -> Size { end_of_data(rows, body, rows_to_begin) }
+
+// The middle of a file may belong to a second table. Returns what the first one holds, if it has
+// ten rows of other types before the middle's table could begin.
+pub fn earlier_table(rows: [Row], middle: Profile, columns: Size) -> Profile? {
+  // Any row reads as text, so then ten more leave room for a header and some odd rows.
+  is_text = middle.typed_columns() == 0
+  limit = end_of_data(rows, middle, if is_text { 2 * rows_to_begin } else { rows_to_begin })
+  alike = try first_alike(rows[..limit], middle)
+  if not is_text and alike.count(row => middle.reads(row.record.cells)) * 2 > alike.size {
+    return none
+  }
+
+  // Settings such as `Gain,5,dB,` are only padded to the table's width.
+  last = alike[alike.size - 1].at
+  if rows.all(row => row.at > last or reach(row.record.cells) < middle.used_columns) { return none }
+  Profile(alike.map(row => row.record), columns)
+}
+
+fn end_of_data(rows: [Row], body: Profile, wanted: Int) -> Size {
+  // A header of years reads as numbers too, but isn't a row of data.
   top = rows.first_where(row => not body.look_at(row.record.cells).is_note) else return rows.size
   is_top_header = body.look_at(top.record.cells).has_years
 
@@ -15,8 +35,32 @@ pub fn end(rows: [Row], body: Profile) -> Size {
     cells = row.record.cells[..]
     if is_top_header and cells == top.record.cells { continue }
     if body.reads(cells) and not body.look_at(cells).is_note { count += 1 }
-    if count == rows_to_begin { return i + 1 }
+    if count == wanted { return i + 1 }
   }
 
   rows.size
+}
+
+// The first ten rows to have numbers, dates or booleans in the same column.
+fn first_alike(rows: [Row], middle: Profile) -> List<Row>? {
+  others = rows.filter(row => not could_be_note(row.record.cells, middle))
+  var counts = Map<(Size, Family), Int>()
+  for i, row in others {
+    for column, cell in row.record.cells {
+      family = shape_of(cell).family
+      if family is :text | :nothing { continue }
+      edit count = counts.get_or_insert((column, family), 0)
+      count += 1
+      if count == rows_to_begin {
+        return others[..i + 1].filter(each => shape_of(each.record.cells[column]).family == family)
+      }
+    }
+  }
+
+  none
+}
+
+// Above a table of two columns, a label and its value have no padding to show what they are.
+fn could_be_note(cells: [Text], middle: Profile) -> Bool {
+  middle.look_at(cells).is_note or (reach(cells) == 2 and shape_of(cells[0]) is :text)
 }
