@@ -147,3 +147,36 @@ test "settings of other types than the table's are still preamble" {
   two_columns = "Gain,5\n".repeat(12) + "\nTime,Volts\n" + "0.5,1.25\n".repeat(30)
   expect guess(each(padded, two_columns)).roles() == "p".repeat(12) + "bh" + "d".repeat(30)
 }
+
+const statement = """
+  Item,2026,2025,2024
+  Revenue,1200.50,1100.25,990.00
+  Costs,800.00,750.10,700.40
+  Profit,400.50,350.15,289.60
+  """
+
+test "a header of falling years is a header, with a doubt" {
+  (titles, roles) = each(("", "hddd"), ("Income statement,,,\n,,,\n", "pbhddd"))
+  table = guess(titles + statement)
+  expect table.schema() == "Item:text 2026:decimal 2025:decimal 2024:decimal"
+  expect table.roles() == roles and table.questions() == "header"
+}
+
+test "years may be spaced, and have names beside them" {
+  table = guess("Id,Country,2000,2010,2020\n1,DE,82,81,83\n2,FR,61,65,67\n3,IT,57,59,60")
+  expect table.schema() == "Id:integer Country:text 2000:integer 2010:integer 2020:integer"
+  expect table.roles() == "hddd" and table.misfits.is_empty() and table.questions() == "header"
+}
+
+test "a first row of data with text above numbers is doubted" {
+  table = guess("Account,Name,1,2,3,Total\n" + "4000,Sales,5.00,6.00,7.00,18.00\n".repeat(10))
+  expect not table.has_header and table.rows.size == 11
+  expect table.misfits
+    == [Misfit { row: 0, column: 0, line: 1 }, Misfit { row: 0, column: 5, line: 1 }]
+  expect table.questions() == "header"
+}
+
+test "years above years are data, and so are other numbers above numbers" {
+  table = guess(each("Ann,1984\nBob,1990\nCy,2001", "Store,1,2,3\nRome,5,6,7\nOslo,8,9,10"))
+  expect table.roles() == "ddd" and table.questions() == ""
+}
