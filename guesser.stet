@@ -1,6 +1,7 @@
 // Works out how an uploaded table was written, and reads it.
 
 import ./cells/rows { Column, Misfit, Row, locate_exactly }
+import ./cells/shapes { shape_of }
 import ./doubts { Doubt, Question }
 import ./layout/account { Passage, Rejection, Role, account_for, hold_exactly }
 import ./layout/dialects { DialectChoice }
@@ -35,6 +36,15 @@ spec fn Table.accounts_for_lines(self) -> Bool {
     }
 }
 
+// If the first row is data, and has text that doesn't fit its column, the header is in doubt.
+spec fn Table.doubts_text_on_top(self) -> Bool {
+  if not @has_header
+      and @rows.size > 0
+      and any value in @rows[0].values { value is :misfit(cell) and shape_of(cell) is :text } {
+    any doubt in @doubts { doubt.question is :header }
+  }
+}
+
 spec fn Table.is_sound(self, text: Str) -> Bool {
   @lines.size == line_count(text.bytes)
     and @accounts_for_lines()
@@ -45,6 +55,7 @@ spec fn Table.is_sound(self, text: Str) -> Bool {
 // Reads one file. It only fails if the file isn't text, and then says what it seems to be.
 export fn guess(bytes: [u8]) -> Table fails NotText {
   claim if succeeds { result.is_sound(encoding.decode(bytes).text) }
+  claim if succeeds { result.doubts_text_on_top() }
 
   decoded = encoding.decode(bytes)
   read_table(Source(take decoded.text), decoded.choice)
@@ -52,6 +63,7 @@ export fn guess(bytes: [u8]) -> Table fails NotText {
 
 fn read_table(source: Source, encoded_as: EncodingChoice) -> Table {
   claim result.is_sound(source.text)
+  claim result.doubts_text_on_top()
 
   var questions = List<Question>()
   if encoded_as.encoding is :windows_1252 { questions.push(:encoding) }

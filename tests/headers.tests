@@ -128,3 +128,38 @@ test "a table keeps its header and its ten rows, whatever tables follow" (
   expect table.lines.map(role => copy role.name) == sheet.roles
   if sheet.has_second_header { expect table.doubts_header() }
 }
+
+type Year = Int where 1900 <= it <= 2100
+type Heading = word | year(Year) | figure(u8)
+type Headings = List<Heading> where 1 <= it.size <= 6
+
+fn Heading.text(self) -> Text {
+  match self {
+    :word => "Total"
+    :year(year) => "{year}"
+    :figure(figure) => "{figure}"
+  }
+}
+
+test "a first row above amounts is a header if it has years, and is doubted if it has words" (
+  headings: Headings,
+  has_title: Bool,
+  rows: RowCount,
+) {
+  title = if has_title { "Statement" + ",".repeat(headings.size) + "\n" } else { "" }
+  first_row = "Item," + headings.map(heading => heading.text()).join(",") + "\n"
+  table =
+    guess(title + first_row + ("Sales" + ",12.50".repeat(headings.size) + "\n").repeat(rows + 1))
+
+  has_years = headings.any(heading => heading is :year(_))
+  has_words = headings.any(heading => heading is :word)
+  if has_years and not headings.any(heading => heading is :figure(_)) {
+    expect table.columns[1..].map(column => column.name) == headings.map(heading => heading.text())
+    expect table.rows.size == rows + 1 and table.preamble.size == if has_title { 1 } else { 0 }
+    expect table.doubts_header()
+  } else if not has_words {
+    expect not table.has_header and not table.doubts_header()
+  } else {
+    expect table.has_header or table.doubts_header()
+  }
+}
