@@ -7,6 +7,7 @@
 - **How does a customer's answer get back in?** The spec has no way to overrule a guess, so there is none.
 - **Whose types do a table's first ten rows have to read as, if a longer table of other types follows?** Their own, if they have numbers, dates or booleans in one column. Rows of only text can't be told from prose, nor a label and one value from a note, so above a longer table of other types those stay preamble. So do rows that are only padded to its width.
 - **In a table of two columns, is `Gain,5` a note or data?** Data, if it reads as the table's types, since nothing tells it from `Ann,5`. So ten such notes begin the table, and the header below them is data, with a doubt.
+- **Should a header of years win over a padded title or note that's taken as the header?** `GDP,,,` above `Id,2000,2010,2020` has text above numbers, so it's the header, with a doubt, and the years are data. Years are only looked for where no header is found.
 
 ## Rules that must always hold
 1. No line of my file goes missing: each is preamble, header, data, blank or rejected, and just one of those.
@@ -17,6 +18,7 @@
 6. If the data couldn't settle a guess, I'm told.
 7. No upload, however odd, crashes or stalls the service.
 8. Once my table has ten rows of data, nothing further down of the same width turns them into preamble, or takes my header's place.
+9. If my table's first row is returned as data, and has text above a column of numbers, dates or booleans, I'm told that the header is in doubt.
 
 ## Other rules that a user would notice
 **Text**
@@ -37,7 +39,10 @@
 - A file has one table, which has begun once it has ten rows of data. A row of data has the table's number of cells, and in the typed columns it has no misfit, or more cells that fit than don't. Titles and label-and-value notes don't count.
 - Another table above it is preamble, with a doubt, if it has another number of cells or fewer than ten rows. One below it has its rows rejected, unless they have the same number of cells.
 - Once the table has begun, a row that could head a second one is data, with the header doubt. Such a row has a blank or rejected line right above it and another row right below, and would do as a header. A repeat of the header gets no doubt.
-- The header is found by its text above numbers, dates or booleans. Over columns that are all text, it's always a doubt.
+- The header is found by its text above numbers, dates or booleans. Years that count up by one weigh as text, with a doubt. Over columns that are all text, it's always a doubt.
+- If no header is found that way, the first row after any titles is the header, with a doubt, if it has years above those columns and otherwise only text. A year is four plain digits from 1900 to 2100, but not where half or more of the other filled cells in its column are years too.
+- A title is a row with one filled cell, other than a header such as `,2026` over two columns. Years below a note such as `Account,123,,` stay data, with the header doubt.
+- For rule 9, codes and ambiguous dates and numbers count as numbers and dates, and `No` is text unless it's above booleans. The row after any titles is checked too.
 - A header may differ from the rows by a trailing delimiter. One with any other number of cells becomes preamble, with a doubt.
 
 **Types**

@@ -7,7 +7,9 @@ A library for Go that takes the bytes of an uploaded table, and works out its en
 - **Quoting:** `"` or `'`, escaped by doubling or by a backslash, or none.
 - **Types:** text, boolean, integer, exact decimal (with a point or a comma), date and timestamp (day-first, month-first or year-first).
 
-A file has one table, so a second table of the same width is read as more rows of the first, once that has ten. But rows of only text, or of a label and one value, stay preamble above a longer table of other types.
+Finding the header has two limits:
+- A second table of the same width is read as more rows of the first, once that has ten. Rows of only text, or of a label and one value, don't count above a longer table of other types.
+- A header such as `Store,1,2,3` is read as data, with no doubt. One of years, such as `Item,2026,2025`, is read as the header, with a doubt.
 
 NOTES.md has the finer rules.
 

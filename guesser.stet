@@ -1,6 +1,6 @@
 // Works out how an uploaded table was written, and reads it.
 
-import ./cells/rows { Column, Misfit, Row, locate_exactly }
+import ./cells/rows { Column, Misfit, Row, has_text_among_values, locate_exactly }
 import ./cells/shapes { shape_of }
 import ./doubts { Doubt, Question }
 import ./layout/account { Passage, Rejection, Role, account_for, hold_exactly }
@@ -75,10 +75,16 @@ fn read_table(source: Source, encoded_as: EncodingChoice) -> Table {
   placement = header.place(split, dialect.first_line(), width, edit questions)
   var account = account_for(source, split, placement, width)
 
-  var all_doubts = questions.map(question => Doubt(question, none))
-  columns = rows.infer_columns(account.data, account.header, width, edit all_doubts)
+  var column_doubts = List<Doubt>()
+  columns = rows.infer_columns(account.data, account.header, width, edit column_doubts)
   typed_rows = rows.read_rows(take account.data, columns)
   misfits = rows.find_misfits(typed_rows)
+
+  // The header was judged from a sample, and only now are the columns' types known.
+  top_rows = typed_rows.first_items(placement.titles + 1)
+  if not placement.has_header and top_rows.any(row => has_text_among_values(row, columns)) {
+    questions.push_unique(:header)
+  }
 
   Table {
     encoding: encoded_as,
@@ -91,6 +97,6 @@ fn read_table(source: Source, encoded_as: EncodingChoice) -> Table {
     lines: take account.roles,
     preamble: take account.preamble,
     rejected: take account.rejected,
-    doubts: all_doubts,
+    doubts: questions.map(question => Doubt(question, none)) + column_doubts,
   }
 }

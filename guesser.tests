@@ -180,3 +180,22 @@ test "years above years are data, and so are other numbers above numbers" {
   table = guess(each("Ann,1984\nBob,1990\nCy,2001", "Store,1,2,3\nRome,5,6,7\nOslo,8,9,10"))
   expect table.roles() == "ddd" and table.questions() == ""
 }
+
+test "text on top is doubted, whatever the column's values and wherever they are" {
+  text = each(
+    "1,2,Total\n" + "3,4,5\n".repeat(10) + "3,4,\n".repeat(20),
+    "1,2,Zip\n" + "3,4,02134\n".repeat(10),
+    "1,2,Due\n" + "3,4,01/02/2026\n".repeat(10),
+    "1,2,Paid\n" + "3,4,yes\n".repeat(10),
+    "No,1,2\n" + "3,4,5\n".repeat(10),
+    "Accounts,,,\nName,1,2,Total\n" + "Sales,3,4,7\n".repeat(10),
+  )
+
+  table = guess(text)
+  expect not table.has_header and table.doubts[0].question is :header
+}
+
+test "text on top of text, or in a later row, isn't doubted" {
+  table = guess(each("Ann,1,2,N/A\n", "Ann,1,2,3\nBob,1,2,open\n") + "Cy,4,5,6\n".repeat(10))
+  expect not table.has_header and table.questions() == ""
+}

@@ -4,6 +4,7 @@ import unicode
 import /doubts { Doubt }
 import /layout/records { Record }
 import ./columns { Evidence, Format }
+import ./shapes { shape_of }
 import ./values { Value, is_faithful, read_value }
 
 pub data Column {
@@ -110,4 +111,22 @@ pub fn find_misfits(rows: [Row]) -> List<Misfit> {
   }
 
   misfits
+}
+
+// Whether a row has text in a column of numbers, dates or booleans.
+pub fn has_text_among_values(row: Row, table_columns: [Column]) -> Bool {
+  claim if any value in row.values { value is :misfit(cell) and shape_of(cell) is :text } { result }
+
+  for at, value in row.values {
+    is_text = match value {
+      // A word such as No is only a boolean in a column of them.
+      :misfit(cell) => shape_of(cell) is :text | :boolean
+      :text(cell) => shape_of(cell) is :text and table_columns[at].evidence.has_values_below_text()
+      else => false
+    }
+
+    if is_text { return true }
+  }
+
+  false
 }

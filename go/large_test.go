@@ -32,6 +32,8 @@ func TestHostileShapesDoNotStall(t *testing.T) {
 		"one enormous number":        "1" + strings.Repeat(",000", n) + ";1",
 		"every dialect at once":      strings.Repeat("a,b;c|'d\\''\t\"e\\\"\"\n", n/4),
 		"a header on every page":     strings.Repeat("a,b\n1,2\n\n", n/2),
+		"years after every gap":      strings.Repeat("a,2000\nb,1\n\n", n/2),
+		"notes and no data":          strings.Repeat("a,1,\n", n) + "a,1,2\n",
 		"a very long preamble":       strings.Repeat("a\n", n) + "x,y\n1,2\n",
 	} {
 		start := time.Now()

@@ -3,7 +3,7 @@
 import /cells/shapes { shape_of }
 import /doubts { Question }
 import ./opening
-import ./profile { Look, Profile, Row, filled_count, reach }
+import ./profile { Look, Profile, Row, filled_count, names_by_years, reach }
 import ./records { Record }
 
 // Why the table's first row was taken as a header, or wasn't.
@@ -17,7 +17,13 @@ pub data HeaderEvidence {
 }
 
 // The table begins at the record numbered `start`, which is its header if it has one.
-pub data Placement { start: Size, has_header: Bool, evidence: HeaderEvidence }
+pub data Placement {
+  start: Size,
+  has_header: Bool,
+  evidence: HeaderEvidence,
+  // How many of the rows at the top are titles. With no header below them, they're data.
+  titles: Size = 0,
+}
 
 // This many rows show what a column holds well enough to tell its name from its values. They're
 // taken from the middle, to be clear of any preamble. Types are inferred later, from every row.
@@ -55,22 +61,19 @@ pub fn place(
 
   // Only the rows before this one can be preamble or the header.
   begun = opening.end(rows, body)
-  uneven = uneven_header(records[..rows[0].at], first, columns, body)
-  header = if body.typed_columns() == 0 {
-    uneven else header_over_text(rows, begun, body)
-  } else {
-    header_over_values(rows[last_block(rows, begun, body)..begun], body, edit doubts) else uneven
-  }
-
+  titles = rows.find_where(row => not body.is_title(row.record.cells)) else rows.size
+  uneven = uneven_row(records[..rows[0].at], first, columns, body)
+  by_names = header_of_names(records, uneven, rows, begun, body, edit doubts)
+  header = by_names else header_of_years(records, uneven, rows[titles..])
   start = header else rows[0].at
   look = body.look_at(records[start].cells)
   above = records[first..start]
 
   // A header with too many or too few cells would have been skipped with the preamble.
   is_sure = if header is none {
-    above.all(record => record.is_blank())
+    above.all(record => record.is_blank()) and not has_years_below_notes(rows[titles..], body)
   } else {
-    look.is_surely_header()
+    by_names is not none and look.is_surely_header()
   }
 
   if not is_sure or has_second_header(rows, begun, records[start].cells, body) {
@@ -86,7 +89,22 @@ pub fn place(
     values: look.values,
   }
 
-  Placement { start, has_header: header is not none, evidence }
+  Placement { start, has_header: header is not none, evidence, titles }
+}
+
+// Looks for a header by the text in it.
+fn header_of_names(
+  records: [Record],
+  uneven: Size?,
+  rows: [Row],
+  begun: Size,
+  body: Profile,
+  edit doubts: List<Question>,
+) -> Size? {
+  if body.typed_columns() == 0 { return uneven else header_over_text(rows, begun, body) }
+  block = rows[last_block(rows, begun, body)..begun]
+  if header_over_values(block, body, edit doubts) is some(at) { return at }
+  if body.look_at(records[try uneven].cells).could_be_header() { uneven } else { none }
 }
 
 // A preamble can have as many cells as the table. Returns the last place in the first half of
@@ -113,9 +131,8 @@ fn opens_block(rows: [Row], i: Size) -> Bool {
 fn has_second_header(rows: [Row], begun: Size, top: [Text], body: Profile) -> Bool {
   for i in begun..rows.size {
     cells = rows[i].record.cells[..]
-    if opens_block(rows, i) and cells != top and body.look_at(cells).is_surely_header() {
-      return true
-    }
+    if not opens_block(rows, i) or cells == top { continue }
+    if body.look_at(cells).is_surely_header() or body.is_named_by_years(cells) { return true }
   }
 
   false
@@ -168,15 +185,28 @@ fn header_over_text(rows: [Row], begun: Size, body: Profile) -> Size? {
   row.at
 }
 
+// Years can name columns as well as words can. `rows` begin after any titles. A sorted column may
+// have all its years at one end, so this goes by every row and not by the sample.
+fn header_of_years(records: [Record], uneven: Size?, rows: [Row]) -> Size? {
+  if uneven is some(at) and names_by_years(records[at].cells, rows) { return at }
+  top = try rows.first()
+  if names_by_years(top.record.cells, rows[1..]) { top.at } else { none }
+}
+
+// Notes such as `Account,123,,` could be short rows of data, or a preamble to the years below them.
+fn has_years_below_notes(rows: [Row], body: Profile) -> Bool {
+  notes = rows.find_where(row => not body.look_at(row.record.cells).is_note) else return false
+  notes > 0 and body.is_named_by_years(rows[notes].record.cells)
+}
+
 // Some programs end each row with a delimiter but not the header, or the other way around. Returns
 // the last of the records `above` the regular rows, if it differs from them in just that way.
-fn uneven_header(above: [Record], first: Size, columns: Size, body: Profile) -> Size? {
+fn uneven_row(above: [Record], first: Size, columns: Size, body: Profile) -> Size? {
   if above.size <= first { return none }
   cells = above[above.size - 1].cells[..]
   lines_up =
     cells.size >= body.used_columns and cells.size >= columns - 1 and reach(cells) <= columns
-  is_header = body.typed_columns() == 0 or body.look_at(cells).could_be_header()
-  if lines_up and is_header and filled_count(cells) > 1 { above.size - 1 } else { none }
+  if lines_up and filled_count(cells) > 1 { above.size - 1 } else { none }
 }
 
 // Whether a preamble has rows that could belong to the table, or another table of its own.

@@ -68,6 +68,34 @@ expect verdict("country,2025,2026\nChad,15,16\nPeru,3,9", 3) == "header 0 header
 expect verdict("name,mass\nword,kg\nAnn,60\nBob,70", 2) == "header 0 header?"
 expect verdict("id,5\n1,6\n2,7", 2) == "header 0 header?"
 
+// Years name columns, whatever their order, unless they stand above other years.
+expect verdict("item,1900,2100\nAnn,1,2", 3) == "header 0 header?"
+expect verdict("item,1899\nAnn,1", 2) == "data 0"
+expect verdict("item,2101\nAnn,1", 2) == "data 0"
+expect verdict("item,+2026\nAnn,1", 2) == "data 0"
+expect verdict("item,2026.0\nAnn,1", 2) == "data 0"
+expect verdict("item,2026,7\nAnn,1,2", 3) == "data 0"
+expect verdict("item, 2026 ,N/A,\nAnn,1,2,3", 4) == "header 0 header?"
+expect verdict("No,2026,2025\n1,2,3", 3) == "header 0 header?"
+expect verdict("item,2026,2025,yes\nAnn,1,2,no", 4) == "data 0"
+expect verdict(",2026\nAnn,1\nBob,2", 2) == "header 0 header?"
+expect verdict("item,2026,2025\nAnn,1,2,\nBob,3,4,", 4) == "header 0 header?"
+expect verdict("Ann,1984\nBob,1990\nCy,2001\nDi,5\nEd,6\nFay,", 2) == "data 0"
+expect verdict("Ann,1984\nBob,5\nCy,6\nDi,7\nEd,1990\nFay,2001", 2) == "header 0 header?"
+expect verdict("Ann,1984,2000\nBob,1990,5\nCy,2001,6", 3) == "data 0"
+
+// Years further down stay data, and a header of years isn't one of the ten rows.
+expect verdict("Account,123,\nitem,2026,2025\nAnn,1,2\nBob,3,4", 3) == "data 0 header?"
+expect verdict("item,qty\n" + "Ann,5\n".repeat(10) + "\nitem,2026\nBob,6", 2) == "header 0 header?"
+
+expect verdict("item,2026,2025\n" + "Ann,1,2\n".repeat(9) + second_table, 3)
+  == "header 11 preamble?"
+
+expect verdict("item,2026,2025\n" + "Ann,1,2\n".repeat(10) + second_table, 3) == "header 0 header?"
+
+// Ten rows of years don't become preamble, though the amounts below make the first one a header.
+expect verdict("Ann,1950,1952\n".repeat(10) + second_table, 3) == "header 0 header?"
+
 test "the evidence compares the first row with the typed columns" {
   var doubts = List<Question>()
   expect placed("name,id,qty,9\nAnn,1,2,3", 4, edit doubts).evidence

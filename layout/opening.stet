@@ -1,7 +1,7 @@
 // Finds a table's first ten rows of data. With those it has begun, whatever comes further down.
 
 import /cells/shapes { Family, shape_of }
-import ./profile { Profile, Row, reach }
+import ./profile { Profile, Row, names_by_years, reach }
 
 const rows_to_begin = 10
 
@@ -26,14 +26,16 @@ pub fn earlier_table(rows: [Row], middle: Profile, columns: Size) -> Profile? {
 }
 
 fn end_of_data(rows: [Row], body: Profile, wanted: Int) -> Size {
-  // A header of years reads as numbers too, but isn't a row of data.
-  top = rows.first_where(row => not body.look_at(row.record.cells).is_note) else return rows.size
-  is_top_header = body.look_at(top.record.cells).has_years
+  // A header of years reads as numbers too, but isn't a row of data. Only the rows right below it
+  // get a say in that, since those further down may be another table's.
+  at = rows.find_where(row => not body.look_at(row.record.cells).is_note) else return rows.size
+  top = rows[at].record.cells[..]
+  is_top_header = names_by_years(top, rows[at + 1..].first_items(rows_to_begin - 1))
 
   var count = 0
   for i, row in rows {
     cells = row.record.cells[..]
-    if is_top_header and cells == top.record.cells { continue }
+    if is_top_header and cells == top { continue }
     if body.reads(cells) and not body.look_at(cells).is_note { count += 1 }
     if count == wanted { return i + 1 }
   }

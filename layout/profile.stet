@@ -1,5 +1,6 @@
 // Compares a row with the body of its table, to tell names and titles from data.
 
+import unicode
 import /cells/shapes { Family, shape_of }
 import ./records { Record }
 
@@ -10,6 +11,8 @@ pub data Row { at: Size, record: read Record }
 pub type Profile {
   // For each column, the family of at least half of its filled cells, or else text.
   families: List<Family>,
+  // For each column, whether at least half of its filled cells are years.
+  holds_years: List<Bool>,
   // The columns up to the last one that holds anything.
   pub readonly used_columns: Int,
 }
@@ -30,15 +33,19 @@ const typed_families: [Family; 3] = [:number, :date, :boolean]
 
 // The body's rows must all have `columns` cells.
 pub fn Profile.new(body: [read Record], columns: Size) -> Profile {
-  families = List.filled_by(columns, column => {
+  var families = List<Family>(), holds_years = List<Bool>()
+  for column in 0..columns {
     found =
       body.map(row => shape_of(row.cells[column]).family).filter(family => family is not :nothing)
-    typed_families.first_where(
-      typed => found.has(typed) and found.count(family => family == typed) * 2 >= found.size
-    ) else Family.text
-  })
+    families.push(
+      typed_families.first_where(
+        typed => found.has(typed) and found.count(family => family == typed) * 2 >= found.size
+      ) else Family.text
+    )
+    holds_years.push(body.count(row => is_year(row.cells[column])) * 2 >= found.size)
+  }
 
-  Profile { families, used_columns: body.map(row => reach(row.cells)).max() else 0 }
+  Profile { families, holds_years, used_columns: body.map(row => reach(row.cells)).max() else 0 }
 }
 
 pub fn Profile.typed_columns(self) -> Int { @families.count(family => family is not :text) }
@@ -76,6 +83,35 @@ pub fn Profile.reads(self, cells: [Text]) -> Bool {
   misfits == 0 or fits > misfits
 }
 
+// Whether a row has years above the typed columns, and otherwise only text. A year above a column
+// of years is just another value.
+pub fn Profile.is_named_by_years(self, cells: [Text]) -> Bool {
+  var has_years = false
+  for column in 0..min(cells.size, @families.size) {
+    if @families[column] is :text { continue }
+    family = shape_of(cells[column]).family
+    if is_year(cells[column]) and not @holds_years[column] {
+      has_years = true
+    } else if family is :number | :date or family == @families[column] {
+      return false
+    }
+  }
+
+  has_years
+}
+
+// The same, for the rows `below`. They're only read if the cells hold a year.
+pub fn names_by_years(cells: [Text], below: [Row]) -> Bool {
+  first = below.first() else return false
+  cells.any(cell => is_year(cell))
+    and Profile(below.map(row => row.record), first.record.cells.size).is_named_by_years(cells)
+}
+
+// A title has one cell. So has the header `,2026`, but that leaves only its corner empty.
+pub fn Profile.is_title(self, cells: [Text]) -> Bool {
+  filled_count(cells) == 1 and @used_columns > if cells[0].is_blank() { 2 } else { 1 }
+}
+
 pub fn Look.is_data(self) -> Bool { @values > @labels }
 
 pub fn Look.could_be_header(self) -> Bool { @labels > 0 and not @is_data() }
@@ -89,6 +125,11 @@ pub fn filled_count(cells: [Text]) -> Int { cells.count(cell => not cell.is_blan
 // How many cells there are, up to the last that's filled.
 pub fn reach(cells: [Text]) -> Int {
   cells.find_last_where(cell => not cell.is_blank()).map(at => at + 1) else 0
+}
+
+fn is_year(cell: Str) -> Bool {
+  digits = unicode.trim(cell)
+  digits.size == 4 and digits.to_int() is some(year) and 1900 <= year <= 2100
 }
 
 fn are_successive_years(cells: [Text], first: Int) -> Bool {

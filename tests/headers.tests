@@ -125,6 +125,15 @@ test "a table keeps its header and its ten rows, whatever tables follow" (
   }
 
   table = guess(sheet.text)
+
+  // A first row of years may be a header, once fewer than half of the rows below it have years.
+  has_few_years =
+    (sheet.text.count("Chair ") - 1) * 2 < sheet.roles.count(role => role == "data") - 1
+  if subject is :terms and not has_header and has_few_years and table.has_header {
+    sheet.roles[0] = "header"
+    expect table.doubts_header()
+  }
+
   expect table.lines.map(role => copy role.name) == sheet.roles
   if sheet.has_second_header { expect table.doubts_header() }
 }
@@ -139,6 +148,14 @@ fn Heading.text(self) -> Text {
     :year(year) => "{year}"
     :figure(figure) => "{figure}"
   }
+}
+
+fn counts_up(headings: [Heading]) -> Bool {
+  for i in 1..headings.size {
+    if headings[i - 1] is :year(a) and headings[i] is :year(b) and b == a + 1 { return true }
+  }
+
+  false
 }
 
 test "a first row above amounts is a header if it has years, and is doubted if it has words" (
@@ -158,7 +175,9 @@ test "a first row above amounts is a header if it has years, and is doubted if i
     expect table.rows.size == rows + 1 and table.preamble.size == if has_title { 1 } else { 0 }
     expect table.doubts_header()
   } else if not has_words {
-    expect not table.has_header and not table.doubts_header()
+    // Years that count up by one weigh as names do, and may outnumber the figures.
+    expect table.has_header == table.doubts_header()
+    if not counts_up(headings) { expect not table.has_header }
   } else {
     expect table.has_header or table.doubts_header()
   }
