@@ -195,7 +195,7 @@ fn header_of_years(records: [Record], uneven: Size?, rows: [Row]) -> Size? {
 
 // Notes such as `Account,123,,` could be short rows of data, or a preamble to the years below them.
 fn has_years_below_notes(rows: [Row], body: Profile) -> Bool {
-  notes = rows.find_where(row => not body.look_at(row.record.cells).is_note) else return false
+  notes = rows.find_where(row => not body.is_note(row.record.cells)) else return false
   notes > 0 and body.is_named_by_years(rows[notes].record.cells)
 }
 

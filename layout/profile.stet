@@ -25,7 +25,6 @@ pub data Look {
   // Some of the labels are years, as in `Country,2025,2026`, which could be data as well.
   has_years: Bool,
   filled: Int,
-  // It has one cell, or a label and a value, and then only padding.
   is_note: Bool,
 }
 
@@ -65,9 +64,12 @@ pub fn Profile.look_at(self, cells: [Text]) -> Look {
     }
   }
 
-  filled = filled_count(cells)
-  is_note = (filled == 1 and @used_columns > 1) or (reach(cells) <= 2 and @used_columns > 2)
-  Look { values, labels, has_years, filled, is_note }
+  Look { values, labels, has_years, filled: filled_count(cells), is_note: @is_note(cells) }
+}
+
+// Whether a row has one cell, or a label and a value, and then only padding.
+pub fn Profile.is_note(self, cells: [Text]) -> Bool {
+  (filled_count(cells) == 1 and @used_columns > 1) or (reach(cells) <= 2 and @used_columns > 2)
 }
 
 // Whether a row reads as the table's types: it has no cell of the wrong family, or more that are of
@@ -100,11 +102,18 @@ pub fn Profile.is_named_by_years(self, cells: [Text]) -> Bool {
   has_years
 }
 
-// The same, for the rows `below`. They're only read if the cells hold a year.
+// The same, for the rows `below`. Typing them all is slow, so first it looks for a year that could
+// count.
 pub fn names_by_years(cells: [Text], below: [Row]) -> Bool {
   first = below.first() else return false
-  cells.any(cell => is_year(cell))
-    and Profile(below.map(row => row.record), first.record.cells.size).is_named_by_years(cells)
+  columns = first.record.cells.size
+  for column, cell in cells.first_items(columns) {
+    if is_year(cell) and below.count(row => is_year(row.record.cells[column])) * 2 < below.size {
+      return Profile(below.map(row => row.record), columns).is_named_by_years(cells)
+    }
+  }
+
+  false
 }
 
 // A title has one cell. So has the header `,2026`, but that leaves only its corner empty.
