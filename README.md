@@ -108,6 +108,7 @@ These hold for every table that the Stet library returns:
 - It has a role for each line of the decoded text. A line is marked data, rejected or preamble just when exactly one row, rejection or preamble entry holds it. That the role is the right one is only tested.
 - Every row has one value for each column.
 - Every cell that's returned as a misfit has a location, and every location points at one.
+- If there's no header, and the first row has a misfit that's text, the header is in doubt. Recognizing one cell as text is only tested. So is the doubt for a row below titles, and for text above codes or ambiguous dates.
 
 These hold for the steps that type a column and read its cells. Splitting lines into cells, and passing each column to those steps, is only tested.
 - If most of a column's filled cells are dates, some need an order, and as many fit day-first as month-first, then the column is text and is reported as ambiguous. When an order is needed and used, it fits more cells than the other. Recognizing one cell as a date, or as filled, is only tested.
@@ -115,6 +116,7 @@ These hold for the steps that type a column and read its cells. Splitting lines 
 
 ## What's only tested
 - The guesses themselves and their doubts, on examples and on generated exports in 4 delimiters and 5 quoting styles.
+- That a table with ten rows keeps them and its header, on generated files with gaps, odd rows and second tables. And that years make a header, on generated first rows.
 - Decoding, and the values of numbers, dates and times.
 - That no input panics, on generated jumbles and bytes, and that hostile files don't stall. Indexes and sums are also checked at run time, and a failed check ends just that call, with an error.
 - The Go package and command, including calls at the same time and the memory limit. test/hosts.sh runs those tests.
