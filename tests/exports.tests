@@ -91,7 +91,8 @@ fn written(orders: [Order], style: Style) -> Text {
   text
 }
 
-fn expected_rows(orders: [Order], style: Style) -> List<List<Value>> {
+// `backslash` is what each backslash in a note comes back as.
+fn expected_rows(orders: [Order], style: Style, backslash: Str) -> List<List<Value>> {
   is_settled = orders.any(order => order.day > 12)
   orders.map(order => {
     day: Value = if is_settled {
@@ -104,7 +105,7 @@ fn expected_rows(orders: [Order], style: Style) -> List<List<Value>> {
       :text(order.code()),
       day,
       :decimal(order.amount("", ".")),
-      :text(order.note.text),
+      :text(order.note.text.replace("\\", backslash)),
     ]
     values
   })
@@ -118,12 +119,14 @@ fn check(orders: [Order], style: Style) {
   table = guess(written(orders, style))
 
   // "C:\\new" is valid with backslash escapes and without, and only an escaped quote tells which.
+  // Without one, the backslashes stay as they were written, and nothing else changes.
+  var backslash = "\\"
   if table.doubts_about("quoting") {
     expect style.has_backslashes and orders.any(order => order.note is :path)
-    return
+    if not table.dialect.chosen.dialect.quoting.has_backslashes { backslash = "\\\\" }
   }
 
-  expect table.rows.map(row => row.values) == expected_rows(orders, style)
+  expect table.rows.map(row => row.values) == expected_rows(orders, style, backslash)
   expect table.has_header == style.has_header
   expect table.preamble.size == if style.has_title { 1 } else { 0 }
   expect table.rejected.is_empty() and table.misfits.is_empty()
