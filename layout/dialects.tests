@@ -55,3 +55,10 @@ expect verdict("a,b\n\"x\\\\y\",1") == ", double 2 quoting?"
 test "rows that two stray quotes would swallow are doubted" {
   expect verdict("a,b\n1,\"\n2,x\n3,y\n4,\"\n5,z") == ", double 2 quoting?"
 }
+
+test "an empty row in quotes shows the style, and brings no doubt" {
+  expect verdict("name\nAnn\n\"\"\nBob") == "none double 1"
+  expect verdict("a,b\n1,2\n\"\",\"\"\n3,4") == ", double 2"
+  expect verdict("\"a\",\"b\"\n\"1\",\"2\"\n\"\",\"\"") == ", double 2"
+  expect verdict("'a','b'\n'1','2'\n'',''") == ", single 2"
+}

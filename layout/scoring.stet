@@ -8,7 +8,7 @@ import ./records { Dialect, Span, Splitter }
 // The delimiters that are tried. Those that are rarer in ordinary text come first, and win ties.
 pub const delimiters: [u8; 4] = ['\t', '|', ';', ',']
 
-// What a dialect makes of a file. Blank lines are left out of every count.
+// What a dialect makes of a file. Blank lines are left out of every count of lines and rows.
 pub data Candidate {
   dialect: Dialect,
   // How many cells a regular row has.
@@ -62,9 +62,8 @@ pub fn score(source: Source, first_line: Size, dialect: Dialect) -> Candidate {
     first = end
     end = splitter.read(first)
     spans = splitter.spans[..]
-    if not spans.is_empty() and spans.all(span => text[span.start..span.end].is_blank()) {
-      continue
-    }
+    quoted_cells += spans.count(span => span.is_quoted)
+    if not spans.is_empty() and spans.all(span => is_empty_in_some_style(text, span)) { continue }
 
     line_count = source.lines[first..end].count(line => not source.text_of(line).is_blank())
     if spans.is_empty() {
@@ -83,7 +82,6 @@ pub fn score(source: Source, first_line: Size, dialect: Dialect) -> Candidate {
 
     seen += line_count
     last_width = spans.size
-    quoted_cells += spans.count(span => span.is_quoted)
     escaped_cells += spans.count(span => span.has_escapes)
   }
 
@@ -105,6 +103,12 @@ pub fn score(source: Source, first_line: Size, dialect: Dialect) -> Candidate {
     broken_lines,
     score: regular.score(irregular_lines),
   }
+}
+
+// A row such as `"",""` would otherwise count for the styles that don't see its quotes.
+fn is_empty_in_some_style(text: Str, span: Span) -> Bool {
+  cell = text[span.start..span.end]
+  cell.is_blank() or (not span.is_quoted and cell is `""` | "''")
 }
 
 // Picks the width that has the most delimiters in runs of equal rows. So a short table outweighs a
