@@ -79,7 +79,8 @@ fn best_quoting(
     .map(quoting => scoring.score(source, first_line, Dialect { delimiter, quoting }))
     .filter(candidate => is_distinct(candidate))
   candidates.extend(tried)
-  tried.min_by(candidate => -candidate.score) else panic("the unquoted style is always tried")
+  tried.min_by(candidate => (-candidate.score, candidate.lines_with_stray_quotes))
+    else panic("the unquoted style is always tried")
 }
 
 // This saves a pass over the file for each style that's sure not to be distinct.

@@ -62,3 +62,12 @@ test "an empty row in quotes shows the style, and brings no doubt" {
   expect verdict("\"a\",\"b\"\n\"1\",\"2\"\n\"\",\"\"") == ", double 2"
   expect verdict("'a','b'\n'1','2'\n'',''") == ", single 2"
 }
+
+test "apostrophes around a cell are seen, though a delimiter is between them" {
+  expect verdict("'1,50','2,50'\n'3,50','4,50'") == ", single 2"
+  expect verdict("'Smith, J'\n'Doe, A'") == "none single 1"
+  expect verdict("'Orders, March'\n'1,5'|'x'\n'2,5'|'y'\n'3,5'") == "| single 2"
+
+  // Excel marks digits as text with one apostrophe.
+  expect verdict("'007,Ann\n'008,Bob") == ", unquoted 2"
+}

@@ -121,12 +121,16 @@ fn table_width(tallies: Map<Int, Tally>) -> (Int, Tally)? {
 
 fn Tally.add_row(edit self, text: Str, spans: [Span], line_count: Int) {
   var in_double_quotes = false, in_single_quotes = false, has_other_delimiter = false
+  var has_opening_apostrophe = false
   for span in spans {
     if span.is_quoted { continue }
     cell = text[span.start..span.end].trim()
     in_double_quotes = in_double_quotes or is_in_double_quotes(cell)
-    in_single_quotes =
-      in_single_quotes or (cell.size > 1 and cell.starts_with("'") and cell.ends_with("'"))
+
+    // A delimiter may come between the two, as in '1,5'.
+    inner = cell.trim_prefix("'")
+    has_opening_apostrophe = has_opening_apostrophe or inner.size < cell.size
+    in_single_quotes = in_single_quotes or (has_opening_apostrophe and inner.ends_with("'"))
     has_other_delimiter = has_other_delimiter or looks_delimited(cell)
   }
 
