@@ -1,136 +1,55 @@
-// Writes tables as other programs would, and checks what comes back. Nothing here shares code with
-// the reader.
+// Exports that say enough about themselves are read exactly.
 
-import time { Date }
 import /cells/values { Value }
 import /guesser { Table, guess }
+import ./writer { Delimiter, Entry, Export, Field, Note, Order, Quotes, Style, Top, doubts_about }
 
-table Delimiter | text: Str {
-  comma         | ","
-  semicolon     | ";"
-  tab           | "\t"
-  pipe          | "|"
+fn with_doubled_backslashes(row: [Value]) -> List<Value> {
+  row.map(value => if value is :text(text) { :text(text.replace("\\", "\\\\")) } else { value })
 }
 
-table Ending | text: Str {
-  unix       | "\n"
-  windows    | "\r\n"
-  old_mac    | "\r"
+// If quotes are ignored, a bad row may be as wide as the rest, and so may "Orders, as of March".
+fn has_line_like_a_row(file: Export) -> Bool {
+  not file.passages("rejected").is_empty()
+    or (file.top is :title and file.style.delimiter is :comma and file.fields.size == 2)
 }
 
-table Note  | text: Str {
-  plain     | "ok"
-  prose     | "late, but paid"
-  list      | "a;b|c"
-  quotation | `said "no"`
-  inches    | `5" nail`
-  name      | "O'Hara"
-  two_lines | "one\ntwo"
-  path      | `C:\new`
-}
-
-type Quotes = where_needed | around_all | apostrophes_around_all
-
-data Style {
-  delimiter: Delimiter,
-  ending: Ending,
-  quotes: Quotes,
-  has_backslashes: Bool,
-  has_decimal_commas: Bool,
-  is_day_first: Bool,
-  has_title: Bool,
-  has_header: Bool,
-}
-
-type Day = Int where 1 <= it <= 28
-type Month = Int where 1 <= it <= 12
-data Order { id: u16, day: Day, month: Month, cents: i32, note: Note }
-
-fn Style.cell(self, text: Str) -> Text {
-  is_needed = text.contains(@delimiter.text) or text.has('"') or text.has('\n')
-  if @quotes is :where_needed and not is_needed { return text }
-
-  mark = if @quotes is :apostrophes_around_all { "'" } else { "\"" }
-  escaped = if @has_backslashes {
-    text.replace("\\", "\\\\").replace(mark, "\\{mark}")
-  } else {
-    text.replace(mark, mark + mark)
-  }
-
-  "{mark}{escaped}{mark}"
-}
-
-fn Style.line(self, cells: [Text]) -> Text {
-  cells.map(cell => @cell(cell)).join(@delimiter.text) + @ending.text
-}
-
-fn Style.date(self, order: Order) -> Text {
-  if @is_day_first { "{order.day}.{order.month}.2026" } else { "{order.month}/{order.day}/2026" }
-}
-
-fn Order.amount(self, thousands: Str, mark: Str) -> Text {
-  sign = if @cents < 0 { "-" } else { "" }
-  size = Int(@cents).abs()
-  "{sign}{(size / 100).with_commas().replace(",", thousands)}{mark}{(size % 100).zero_pad(2)}"
-}
-
-fn Order.code(self) -> Text { @id.zero_pad(6) }
-
-fn written(orders: [Order], style: Style) -> Text {
-  var text = ""
-  if style.has_title {
-    text.add(style.line(["Orders, as of March"]) + style.ending.text)
-  }
-
-  if style.has_header { text.add(style.line(["code", "day", "amount", "note"])) }
-  for order in orders {
-    amount = if style.has_decimal_commas { order.amount(".", ",") } else { order.amount(",", ".") }
-    text.add(style.line([order.code(), style.date(order), amount, order.note.text]))
-  }
-
-  text
-}
-
-// `backslash` is what each backslash in a note comes back as.
-fn expected_rows(orders: [Order], style: Style, backslash: Str) -> List<List<Value>> {
-  is_settled = orders.any(order => order.day > 12)
-  orders.map(order => {
-    day: Value = if is_settled {
-      :date(Date { year: 2026, month: order.month, day: order.day })
-    } else {
-      :text(style.date(order))
-    }
-
-    values: List<Value> = [
-      :text(order.code()),
-      day,
-      :decimal(order.amount("", ".")),
-      :text(order.note.text.replace("\\", backslash)),
-    ]
-    values
-  })
-}
-
-fn Table.doubts_about(self, question: Str) -> Bool {
-  @doubts.any(doubt => doubt.question.name == question)
-}
-
-fn check(orders: [Order], style: Style) {
-  table = guess(written(orders, style))
+fn check(file: Export, table: Table) {
+  var rows = file.rows()
 
   // "C:\\new" is valid with backslash escapes and without, and only an escaped quote tells which.
   // Without one, the backslashes stay as they were written, and nothing else changes.
-  var backslash = "\\"
-  if table.doubts_about("quoting") {
-    expect style.has_backslashes and orders.any(order => order.note is :path)
-    if not table.dialect.chosen.dialect.quoting.has_backslashes { backslash = "\\\\" }
+  if doubts_about(table, "quoting") {
+    has_escaped_backslashes = file.style.has_backslashes and file.text().contains(`\\`)
+    expect has_escaped_backslashes or has_line_like_a_row(file)
+    if has_escaped_backslashes and not table.dialect.chosen.dialect.quoting.has_backslashes {
+      rows = rows.map(row => with_doubled_backslashes(row))
+    }
   }
 
-  expect table.rows.map(row => row.values) == expected_rows(orders, style, backslash)
-  expect table.has_header == style.has_header
-  expect table.preamble.size == if style.has_title { 1 } else { 0 }
-  expect table.rejected.is_empty() and table.misfits.is_empty()
-  expect table.doubts_about("ambiguous_dates") == orders.all(order => order.day <= 12)
+  expect table.lines.map(role => copy role.name) == file.roles()
+  expect table.rows.map(row => row.values) == rows
+  expect table.has_header == file.has_header
+  expect table.columns.map(column => column.name) == file.names()
+  expect table.preamble.map(passage => passage.text) == file.passages("preamble")
+  expect table.rejected.map(each => each.passage.text) == file.passages("rejected")
+  expect table.misfits.size == rows.sum(row => row.count(value => value is :misfit(_)))
+  for column in 0..file.fields.size {
+    expect doubts_about(table, "ambiguous_dates", column)
+      == (file.reading(column) is :as_ambiguous_dates)
+  }
+}
+
+fn check_orders(orders: [Order], style: Style, has_title: Bool, has_header: Bool) {
+  file = Export {
+    style,
+    top: if has_title { :title } else { :nothing },
+    fields: [:code, :day, :amount, :note],
+    has_header,
+    entries: orders.map(order => :whole(order)),
+  }
+
+  check(file, guess(file.text()))
 }
 
 test "an export comes back as it went out" (
@@ -138,9 +57,11 @@ test "an export comes back as it went out" (
   second: Order,
   rest: List<Order>,
   style: Style,
+  has_title: Bool,
+  has_header: Bool,
 ) {
   orders: List<Order> = [first, second]
-  check(orders + rest, style)
+  check_orders(orders + rest, style, has_title, has_header)
 }
 
 test "every style is read, with every kind of note" {
@@ -151,16 +72,73 @@ test "every style is read, with every kind of note" {
     has_backslashes: each(false, true),
     has_decimal_commas: each(false, true),
     is_day_first: true,
-    has_title: each(false, true),
-    has_header: each(false, true),
   }
 
   note = each(Note.all)
-  check(
-    [
-      Order { id: 7, day: 13, month: 2, cents: -123_450, note },
-      Order { id: 8, day: 1, month: 2, cents: 5, note },
-    ],
-    style,
-  )
+  orders = [
+    Order { id: 7, day: 13, month: 2, cents: -123_450, note },
+    Order { id: 8, day: 1, month: 2, cents: 5, note },
+  ]
+
+  check_orders(orders, style, each(false, true), each(false, true))
+}
+
+type Typed = Field where it is not (:buyer | :note)
+type Others = List<Field> where it.size <= 4
+
+// Five whole rows, and then a line of any kind.
+data Stretch { orders: [Order; 5], last: Entry }
+type Stretches = List<Stretch> where 1 <= it.size <= 5
+
+// A bad row with a delimiter in its quotes may be a good one in another style, which is a doubt.
+fn without_delimiters(order: Order) -> Order {
+  Order { ..order, cents: order.cents % 100_000, note: :plain }
+}
+
+// The notes take turns, so that no delimiter in one of them runs down the whole file.
+fn entries_of(stretches: [Stretch], first_note: Note) -> List<Entry> {
+  var entries = List<Entry>()
+  for stretch in stretches {
+    for order in stretch.orders {
+      note = Note.all[(Int(first_note) + entries.size) % Note.all.size]
+      entries.push(:whole(Order { ..order, note }))
+    }
+
+    entries.push(match stretch.last {
+      :short_row(order) => :short_row(without_delimiters(order))
+      :long_row(order) => :long_row(without_delimiters(order))
+      else => stretch.last
+    })
+  }
+
+  entries
+}
+
+test "an export of any shape comes back, with its gaps, misfits and bad rows" (
+  style: Style,
+  top: Top,
+  has_header: Bool,
+  typed: Typed,
+  other: Field,
+  others: Others,
+  turn: u8,
+  stretches: Stretches,
+  first_note: Note,
+) {
+  var fields: List<Field> = [typed, other]
+  fields.extend(others)
+  fields.swap(0, turn % fields.size)
+
+  // Without a header, a title could be one or be data, and 1,234 could be one number or two.
+  needs_header = top is not (:nothing | :declaration)
+    or (style.delimiter is :comma and fields.all(field => field is :code | :count | :amount))
+  entries = entries_of(stretches, first_note)
+  file = Export { style, top, fields, has_header: has_header or needs_header, entries }
+  table = guess(file.text())
+  check(file, table)
+
+  expect not ["delimiter", "column_count", "header"].any(question => doubts_about(table, question))
+
+  // Above two columns, `Pages,3` could be a row of data.
+  expect not doubts_about(table, "preamble") or (top is :notes and fields.size == 2)
 }
