@@ -28,8 +28,11 @@
 **Delimiter and quoting**
 - A first line such as `sep=;` settles the delimiter, and is preamble. It may also name `:`, `~`, `^`, `#` or `!`.
 - A delimiter with 90% of the best score is a doubt. Of such rivals, the one that gives the most typed cells wins, and then the one whose table starts first.
+- A delimiter with a lower score is a doubt too, if it splits over a quarter of the lines and the chosen one seems to cut through numbers or other cells.
+- A file that's split at commas gets the delimiter doubt if they could all be prose or decimal commas, as in `Smith, J` or in `1,5` below a title. Rows such as `Ann, 5` don't.
 - A file whose only commas are in lines such as `1,5` is one column if some line has no comma, and two otherwise. If many lines have one, that's a doubt.
 - A quote only counts at the start of a cell, and spaces around a quoted cell are dropped. In the backslash styles, only a quote or a backslash can be escaped.
+- Another quoting style is a doubt if it finds quoted cells where the chosen one finds none, or reads lines that the chosen one finds broken.
 - Broken quotes reject only the line that they open on. If reading the file as unquoted fits better, they stay in the cell.
 
 **Lines**

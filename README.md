@@ -11,6 +11,12 @@ Finding the header has two limits:
 - A second table of the same width is read as more rows of the first, once that has ten. Rows of only text, or of a label and one value, don't count above a longer table of other types.
 - A header such as `Store,1,2,3` is read as data, with no doubt. One of years, such as `Item,2026,2025`, is read as the header, with a doubt.
 
+A wrong delimiter, quoting or header comes with a doubt, except where the file looks just like another table:
+- Notes and bad rows that have as many lines as the table has rows may be taken for the table.
+- Quotes that were only meant as text are read as quoting if they pair up, as in `"sic"`.
+- Above a table with no header, a title or a note that has the table's number of cells may be read as its header, or as data.
+- One column with the same unquoted delimiter on most lines, such as `a;b`, is read as several.
+
 NOTES.md has the finer rules.
 
 ## Build it and try it

@@ -43,14 +43,19 @@ pub fn choose(source: Source, edit doubts: List<Question>) -> DialectChoice {
     declared is none and best?.dialect.delimiter == ',' and has_only_numeric_commas(source)
 
   chosen = if best is some(split) and is_table(split, declared is not none, is_one_number_a_line) {
-    if rivals.size > 1 or is_one_number_a_line { doubts.push(:delimiter) }
+    has_rival = rivals.size > 1 or could_cut_cells(split, candidates, source)
+    could_be_one_column =
+      is_one_number_a_line or (declared is none and has_only_prose_commas(source, split))
+    if has_rival or could_be_one_column { doubts.push(:delimiter) }
     if split.irregular_lines >= max(split.regular_lines, 1) { doubts.push(:column_count) }
     copy split
   } else {
     whole = best_quoting(source, first_line, none, edit candidates)
-    if best is some(split) and split.regular_lines * 4 > whole.regular_lines {
-      doubts.push(:delimiter)
-    }
+
+    // Unless quotes explain a delimiter, it counts in whichever style it splits the most lines.
+    is_split_too = (best is some(split) and splits_many(split, whole))
+      or (whole.quoted_cells == 0 and candidates.any(other => splits_many(other, whole)))
+    if is_split_too { doubts.push(:delimiter) }
 
     whole
   }
@@ -114,6 +119,48 @@ fn has_only_numeric_commas(source: Source) -> Bool {
   })
 }
 
+// A column of names such as `Smith, J` splits evenly at its commas. So does one of decimals, below
+// a title such as `Orders, as of March`.
+fn has_only_prose_commas(source: Source, split: Candidate) -> Bool {
+  if split.dialect.delimiter != ',' { return false }
+  var has_decimals = false
+  for line in source.lines {
+    contents = source.text_of(line)
+    if contents.count(",") == contents.count(", ") { continue }
+    if not is_number_with_comma(contents) { return false }
+    has_decimals = true
+  }
+
+  has_decimals or split.typed_cells == 0
+}
+
+// Whether another delimiter splits over a quarter of the lines, evenly or not. Rows of only that
+// delimiter are blank, so they don't count against it.
+fn splits_many(other: Candidate, chosen: Candidate) -> Bool {
+  uneven = max(other.irregular_lines - other.undelimited_lines - other.broken_lines, 0)
+  lines = min(chosen.regular_lines, other.lines_above + other.regular_lines + other.irregular_lines)
+  other.dialect.delimiter != chosen.dialect.delimiter and (other.regular_lines + uneven) * 4 > lines
+}
+
+// A few bad rows can make a file's own delimiter less regular than a character inside its cells.
+fn could_cut_cells(chosen: Candidate, candidates: [Candidate], source: Source) -> Bool {
+  others = candidates.filter(other => splits_many(other, chosen))
+  untidy_lines = chosen.lines_with_other_delimiters
+  has_tidy_rival = others.any(other => other.lines_with_other_delimiters == 0)
+  if chosen.dialect.delimiter != ',' {
+    return has_tidy_rival and untidy_lines * 2 > chosen.regular_lines
+  }
+
+  // Commas turn up in numbers, so it takes less to doubt them.
+  has_typed_rival = others.any(other => other.typed_cells >= max(chosen.typed_cells, 1))
+  has_tidy_rival
+    or (has_typed_rival and untidy_lines > 0)
+    or (not others.is_empty()
+      and source.lines.any(line => is_number_with_comma(source.text_of(line))))
+}
+
+fn is_number_with_comma(line: Str) -> Bool { line.has(',') and numbers.is_numeric(line.trim()) }
+
 // Whether the file has several columns, and not one in which a delimiter happens to turn up.
 fn is_table(split: Candidate, is_declared: Bool, is_one_number_a_line: Bool) -> Bool {
   // With no other lines, it's a sheet of empty rows.
@@ -136,13 +183,24 @@ fn is_quoting_rival(other: Candidate, chosen: Candidate) -> Bool {
     other.regular_lines >= chosen.regular_lines and other.regular_rows > chosen.regular_rows
   explains_stray_quotes =
     other.quoted_cells > 0 and other.lines_with_stray_quotes < chosen.lines_with_stray_quotes
-  reads_as_many_lines or finds_swallowed_rows or explains_stray_quotes
+
+  // A few cells in apostrophes don't count as stray, but may be all that needed quotes.
+  finds_quotes = chosen.quoted_cells == 0 and other.quoted_cells > other.broken_lines
+  mends_broken_lines =
+    other.broken_lines < chosen.broken_lines and other.quoted_cells >= chosen.quoted_cells
+  reads_as_many_lines
+    or finds_swallowed_rows
+    or explains_stray_quotes
+    or finds_quotes
+    or mends_broken_lines
 }
 
 // A title may be the only thing in double quotes. If a regular row had a quoted cell, the unquoted
 // style would have counted it as stray.
 fn differ_only_outside_table(a: Candidate, b: Candidate) -> Bool {
-  [a, b].all(
-    each => each.dialect.quoting is :double | :unquoted and each.lines_with_stray_quotes == 0
-  ) and (a.columns, a.lines_above, a.regular_lines) == (b.columns, b.lines_above, b.regular_lines)
+  [a, b].all(each => {
+    each.dialect.quoting is :double | :unquoted
+      and each.lines_with_stray_quotes == 0
+      and (each.broken_lines == 0 or each.irregular_lines == 0)
+  }) and (a.columns, a.lines_above, a.regular_lines) == (b.columns, b.lines_above, b.regular_lines)
 }

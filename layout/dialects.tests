@@ -71,3 +71,45 @@ test "apostrophes around a cell are seen, though a delimiter is between them" {
   // Excel marks digits as text with one apostrophe.
   expect verdict("'007,Ann\n'008,Bob") == ", unquoted 2"
 }
+
+test "commas that may be inside numbers are doubted, if another delimiter splits many lines" {
+  text = each(
+    "6,36\t6,36\n3,92\t3,92\n0,93\t0,93\textra",
+    "Orders, as of March\n\n10/1/2026;1,12\n10/28/2026;2,44;extra\n8/8/2026;8,02",
+    "Orders, as of March\n\n003\t8,84\n\t41,57",
+    "Orders, as of March\n\n8,74\ta;b|c\n6,39\ta;b|c",
+    "amount\tnote\n1,83\ta;b|c\n0,90\t\n9,67",
+    "4,78\t\"",
+  )
+
+  expect verdict(text).starts_with(", ") and verdict(text).contains("delimiter?")
+}
+
+test "commas that may all be in one column are doubted" {
+  expect verdict("Orders, as of March\n\n6,63\n102.268,80") == ", unquoted 2 delimiter?"
+  expect verdict("Smith, J\nDoe, A") == ", unquoted 2 delimiter?"
+  expect verdict("name, age\nAnn, 5\nBob, 6") == ", unquoted 2"
+}
+
+expect verdict("yes|yes|\"") == "none unquoted 1 delimiter?"
+
+test "a style that finds no quoted cell is doubted, if quotes matter in the table" {
+  expect verdict("a,b\n1,x\n'5,9'\n2,y") == ", unquoted 2 quoting?"
+  expect verdict("a,b\n1,x\n2,y\n\"Best\" pizza,z,extra") == ", double 2 quoting?"
+  expect verdict("\"Best\" pizza sales\na,b\n1,x") == ", double 2"
+}
+
+test "a style is doubted if another reads the lines that it finds broken" {
+  text = `'a','x\\y'_'b','O\'Hara','extra'_'c','ok','extra'_'d','z'_'e','z'`.replace("_", "\n")
+  expect verdict(text) == ", single 2 quoting?"
+}
+
+test "decimal commas and an odd bar bring no doubt to a semicolon" {
+  expect verdict("a;b\n1,5;x|y\n2,5;z\n3,5;z") == "; unquoted 2"
+}
+
+test "a delimiter isn't passed over silently for its empty rows, or for its bad ones" {
+  expect verdict("Orders\n0|\"\n1|x\n" + "|\n".repeat(9)).contains("delimiter?")
+  expect verdict("1;\"a|b\";2\n".repeat(4) + "1;\"a|b\"\n1;\"a|b\";2;3\n".repeat(2))
+    .contains("delimiter?")
+}

@@ -1,8 +1,13 @@
-// Exports that say enough about themselves are read exactly.
+// Exports that say enough about themselves are read exactly. doubts.tests has the rest.
 
 import /cells/values { Value }
 import /guesser { Table, guess }
 import ./writer { Delimiter, Entry, Export, Field, Note, Order, Quotes, Style, Top, doubts_about }
+
+type ClearStyle = Style where it.quotes.is_clear
+type ClearOrder = Order where it.note.is_clear
+
+const clear_notes: List<Note> = Note.all.filter(note => note.is_clear)
 
 fn with_doubled_backslashes(row: [Value]) -> List<Value> {
   row.map(value => if value is :text(text) { :text(text.replace("\\", "\\\\")) } else { value })
@@ -53,28 +58,28 @@ fn check_orders(orders: [Order], style: Style, has_title: Bool, has_header: Bool
 }
 
 test "an export comes back as it went out" (
-  first: Order,
-  second: Order,
-  rest: List<Order>,
-  style: Style,
+  first: ClearOrder,
+  second: ClearOrder,
+  rest: List<ClearOrder>,
+  style: ClearStyle,
   has_title: Bool,
   has_header: Bool,
 ) {
   orders: List<Order> = [first, second]
-  check_orders(orders + rest, style, has_title, has_header)
+  check_orders(orders + rest.map(order => order), style, has_title, has_header)
 }
 
 test "every style is read, with every kind of note" {
   style = Style {
     delimiter: each(Delimiter.all),
     ending: :windows,
-    quotes: each(Quotes.all),
+    quotes: each(Quotes.all.filter(quotes => quotes.is_clear)),
     has_backslashes: each(false, true),
     has_decimal_commas: each(false, true),
     is_day_first: true,
   }
 
-  note = each(Note.all)
+  note = each(clear_notes)
   orders = [
     Order { id: 7, day: 13, month: 2, cents: -123_450, note },
     Order { id: 8, day: 1, month: 2, cents: 5, note },
@@ -100,7 +105,7 @@ fn entries_of(stretches: [Stretch], first_note: Note) -> List<Entry> {
   var entries = List<Entry>()
   for stretch in stretches {
     for order in stretch.orders {
-      note = Note.all[(Int(first_note) + entries.size) % Note.all.size]
+      note = clear_notes[(Int(first_note) + entries.size) % clear_notes.size]
       entries.push(:whole(Order { ..order, note }))
     }
 
@@ -115,7 +120,7 @@ fn entries_of(stretches: [Stretch], first_note: Note) -> List<Entry> {
 }
 
 test "an export of any shape comes back, with its gaps, misfits and bad rows" (
-  style: Style,
+  style: ClearStyle,
   top: Top,
   has_header: Bool,
   typed: Typed,

@@ -18,10 +18,14 @@ pub table Ending | text: Str {
   old_mac        | "\r"
 }
 
-pub table Quotes         | mark: Str {
-  where_needed           | "\""
-  around_all             | "\""
-  apostrophes_around_all | "'"
+// A style is clear if it puts double quotes around every cell that needs them, or quotes all cells.
+pub table Quotes           | mark: Str | is_clear: Bool {
+  where_needed             | "\""      | true
+  around_text              | "\""      | true
+  around_all               | "\""      | true
+  apostrophes_around_all   | "'"       | true
+  apostrophes_where_needed | "'"       | false
+  nowhere                  | ""        | false
 }
 
 pub data Style {
@@ -33,15 +37,23 @@ pub data Style {
   is_day_first: Bool,
 }
 
-pub table Note | text: Str {
-  plain        | "ok"
-  prose        | "late, but paid"
-  list         | "a;b|c"
-  quotation    | `said "no"`
-  inches       | `5" nail`
-  name         | "O'Hara"
-  two_lines    | "one\ntwo"
-  path         | `C:\new`
+// A note isn't clear if it could open a cell in apostrophes.
+pub table Note   | text: Str        | is_clear: Bool {
+  plain          | "ok"             | true
+  prose          | "late, but paid" | true
+  list           | "a;b|c"          | true
+  quotation      | `said "no"`      | true
+  inches         | `5" nail`        | true
+  name           | "O'Hara"         | true
+  two_lines      | "one\ntwo"       | true
+  path           | `C:\new`         | true
+  folder         | `C:\new\`        | true
+  opens_quoted   | `"Best" pizza`   | true
+  all_quoted     | `"sic"`          | true
+  ditto          | `"`              | true
+  decade         | "'90s"           | false
+  plural         | "Joneses'"       | true
+  in_apostrophes | "'so-called'"    | false
 }
 
 type Day = Int where 1 <= it <= 28
@@ -66,13 +78,7 @@ pub type Entry =
 // What's above the table.
 pub type Top = nothing | title | close_title | padded_title | notes | declaration
 
-pub data Export {
-  style: Style,
-  top: Top,
-  fields: Fields,
-  has_header: Bool,
-  entries: List<Entry>,
-}
+pub data Export { style: Style, top: Top, fields: Fields, has_header: Bool, entries: List<Entry> }
 
 // What's written for one row. It takes several lines of the file if a cell has line breaks.
 data Part { role: Text, cells: List<Text>, order: Order? = none }
@@ -109,10 +115,16 @@ fn Order.value(self, field: Field) -> Value? {
 }
 
 fn Style.quoted(self, text: Str) -> Text {
-  is_needed = text.contains(@delimiter.text) or text.has('"') or text.has('\n')
-  if @quotes is :where_needed and not is_needed { return text }
-
   mark = @quotes.mark
+  is_needed = text.contains(@delimiter.text) or text.contains(mark) or text.has('\n')
+  is_quoted = match @quotes {
+    :where_needed | :apostrophes_where_needed => is_needed
+    :around_text => is_needed or text.bytes.any(byte => byte.is_letter())
+    :around_all | :apostrophes_around_all => true
+    :nowhere => false
+  }
+
+  if not is_quoted { return text }
   escaped = if @has_backslashes {
     text.replace("\\", "\\\\").replace(mark, "\\{mark}")
   } else {
@@ -165,6 +177,8 @@ fn Export.part(self, entry: Entry) -> Part {
     :empty_line => part_of("blank", [])
     :empty_row => part_of("blank", @padded([]))
     :short_row(order) => part_of("rejected", @row(order)[..@fields.size - 1])
+    // One column has no delimiter to have too many of.
+    :long_row(order) if @fields.size == 1 => @part(:whole(order))
     :long_row(order) => part_of("rejected", @row(order) + ["extra"])
   }
 }
@@ -181,6 +195,30 @@ fn Export.parts(self) -> List<Part> {
 
 pub fn Export.text(self) -> Text {
   @parts().map(part => @written(part) + @style.ending.text).join("")
+}
+
+// With no quotes, there's no way to write a delimiter or a line break in a cell.
+pub fn Export.can_be_written(self) -> Bool {
+  cells = @parts().filter(part => part.role != "preamble").flat_map(part => part.cells)
+  @style.quotes is not :nowhere
+    or cells.all(cell => not cell.contains(@style.delimiter.text) and not cell.has('\n'))
+}
+
+// The cells that are written without quotes.
+pub fn Export.bare_cells(self) -> List<Text> {
+  @parts().flat_map(part => part.cells).filter(cell => @style.quoted(cell) == cell)
+}
+
+pub fn Export.has_note_as_wide_as_table(self) -> Bool {
+  @parts_above().any(part => {
+    width = if @style.quotes is :nowhere and @fields.size > 1 {
+      @written(part).count(@style.delimiter.text) + 1
+    } else {
+      part.cells.size
+    }
+
+    part.role == "preamble" and width == @fields.size
+  })
 }
 
 // One for each line of the file.
