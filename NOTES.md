@@ -46,6 +46,8 @@
 - If no header is found that way, the first row after any titles is the header, with a doubt, if it has years above those columns and otherwise only text. A year is four plain digits from 1900 to 2100, but not where half or more of the other filled cells in its column are years too.
 - A title is a row with one filled cell, other than a header such as `,2026` over two columns. Years below a note such as `Account,123,,` stay data, with the header doubt.
 - For rule 9, codes and ambiguous dates and numbers count as numbers and dates, and `No` is text unless it's above booleans. The row after any titles is checked too.
+- A first row, after any titles, that's blank above all the numbers, dates and booleans is data, with the header doubt. It may be a header such as `,name`.
+- Before the table has begun, a row in its first half that follows a gap brings the header doubt if it has text, years or only blanks above those columns.
 - A header may differ from the rows by a trailing delimiter. One with any other number of cells becomes preamble, with a doubt.
 
 **Types**

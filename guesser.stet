@@ -82,7 +82,8 @@ fn read_table(source: Source, encoded_as: EncodingChoice) -> Table {
 
   // The header was judged from a sample, and only now are the columns' types known.
   top_rows = typed_rows.first_items(placement.titles + 1)
-  if not placement.has_header and top_rows.any(row => has_text_among_values(row, columns)) {
+  if not placement.has_header
+      and top_rows.any(row => has_text_among_values(row, columns, top_rows.size)) {
     questions.push_unique(:header)
   }
 

@@ -189,6 +189,7 @@ test "text on top is doubted, whatever the column's values and wherever they are
     "1,2,Paid\n" + "3,4,yes\n".repeat(10),
     "No,1,2\n" + "3,4,5\n".repeat(10),
     "Accounts,,,\nName,1,2,Total\n" + "Sales,3,4,7\n".repeat(10),
+    "Orders,\nday,5\n2026-04-15,3\n,4\n,5\n,6\n",
   )
 
   table = guess(text)

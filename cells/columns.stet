@@ -124,10 +124,10 @@ fn gather(cells: [Str]) -> Evidence {
 
 fn Evidence.is_majority(self, count: Int) -> Bool { count * 2 > @filled }
 
-// Whether one cell of text aside, most are values. Codes and ambiguous dates count, though their
-// column is read as text.
-pub fn Evidence.has_values_below_text(self) -> Bool {
-  max(max(@dates, @booleans), @numbers + @codes) * 2 > @filled - 1
+// Whether, the first `top_rows` cells aside, most are values. Codes and ambiguous dates count,
+// though their column is read as text.
+pub fn Evidence.has_values_below(self, top_rows: Size) -> Bool {
+  max(max(@dates, @booleans), @numbers + @codes) * 2 > max(@filled - top_rows, 0)
 }
 
 // Whether the best type fits at least half of the cells, but fewer than four in five. Codes are

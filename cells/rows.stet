@@ -113,15 +113,17 @@ pub fn find_misfits(rows: [Row]) -> List<Misfit> {
   misfits
 }
 
-// Whether a row has text in a column of numbers, dates or booleans.
-pub fn has_text_among_values(row: Row, table_columns: [Column]) -> Bool {
+// Whether a row, which is one of the first `top_rows`, has text in a column of numbers, dates or
+// booleans.
+pub fn has_text_among_values(row: Row, table_columns: [Column], top_rows: Size) -> Bool {
   claim if any value in row.values { value is :misfit(cell) and shape_of(cell) is :text } { result }
 
   for at, value in row.values {
     is_text = match value {
       // A word such as No is only a boolean in a column of them.
       :misfit(cell) => shape_of(cell) is :text | :boolean
-      :text(cell) => shape_of(cell) is :text and table_columns[at].evidence.has_values_below_text()
+      :text(cell) =>
+        shape_of(cell) is :text and table_columns[at].evidence.has_values_below(top_rows)
       else => false
     }
 

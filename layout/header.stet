@@ -3,7 +3,7 @@
 import /cells/shapes { shape_of }
 import /doubts { Question }
 import ./opening
-import ./profile { Look, Profile, Row, filled_count, names_by_years, reach }
+import ./profile { Look, Profile, Row, could_name_next_row, filled_count, names_by_years, reach }
 import ./records { Record }
 
 // Why the table's first row was taken as a header, or wasn't.
@@ -71,14 +71,15 @@ pub fn place(
 
   // A header with too many or too few cells would have been skipped with the preamble.
   is_sure = if header is none {
-    above.all(record => record.is_blank()) and not has_years_below_notes(rows[titles..], body)
+    above.all(record => record.is_blank()) and not could_hide_header(rows[titles..], body)
   } else {
     by_names is not none and look.is_surely_header()
   }
 
-  if not is_sure or has_second_header(rows, begun, records[start].cells, body) {
-    doubts.push_unique(:header)
-  }
+  top = records[start].cells[..]
+  has_rival = has_header_below_notes(rows, start, begun, top, body)
+    or has_second_header(rows, begun, top, body)
+  if not is_sure or has_rival { doubts.push_unique(:header) }
 
   is_long = above.count(record => not record.is_blank()) > max(rows.size, long_preamble)
   if is_long or holds_data(above, columns, body) { doubts.push(:preamble) }
@@ -125,6 +126,27 @@ fn last_block(rows: [Row], begun: Size, body: Profile) -> Size {
 // Whether this row has a gap right above it, and another row right below.
 fn opens_block(rows: [Row], i: Size) -> Bool {
   0 < i < rows.size - 1 and rows[i].at > rows[i - 1].at + 1 and rows[i + 1].at == rows[i].at + 1
+}
+
+// Whether a place that `last_block` passed over, below record `start`, could still be the header.
+fn has_header_below_notes(
+  rows: [Row],
+  start: Size,
+  begun: Size,
+  top: [Text],
+  body: Profile,
+) -> Bool {
+  for i in 0..min(rows.size / 2 + 1, begun) {
+    cells = rows[i].record.cells[..]
+    if rows[i].at <= start or not opens_block(rows, i) or cells == top { continue }
+    if body.look_at(cells).could_be_header()
+        or body.has_only_blanks_above_values(cells)
+        or could_name_next_row(cells, rows[i + 1].record.cells) {
+      return true
+    }
+  }
+
+  false
 }
 
 // Whether a row from `begun` on could head another table. One that repeats `top` starts a page.
@@ -191,6 +213,12 @@ fn header_of_years(records: [Record], uneven: Size?, rows: [Row]) -> Size? {
   if uneven is some(at) and names_by_years(records[at].cells, rows) { return at }
   top = try rows.first()
   if names_by_years(top.record.cells, rows[1..]) { top.at } else { none }
+}
+
+// Whether the top of a table in which no header was found could be one after all.
+fn could_hide_header(rows: [Row], body: Profile) -> Bool {
+  top = rows.first() else return false
+  body.has_only_blanks_above_values(top.record.cells) or has_years_below_notes(rows, body)
 }
 
 // Notes such as `Account,123,,` could be short rows of data, or a preamble to the years below them.

@@ -68,6 +68,15 @@ expect verdict("country,2025,2026\nChad,15,16\nPeru,3,9", 3) == "header 0 header
 expect verdict("name,mass\nword,kg\nAnn,60\nBob,70", 2) == "header 0 header?"
 expect verdict("id,5\n1,6\n2,7", 2) == "header 0 header?"
 
+// A header may leave its only column of values unnamed, or be a weak one below notes.
+expect verdict(",name\n0,Ann\n1,Bob", 2) == "data 0 header?"
+expect verdict("Report,,\nname,,town\nAnn,0,Rome\nBob,1,Oslo", 3) == "data 0 header?"
+expect verdict("By,Ann\nPages,3\n\nid,2026\n1,2\n3,4", 2) == "header 0 header?"
+expect verdict("By,Ann\nPages,3\n\n,qty\n1,2\n3,4", 2) == "header 0 header?"
+expect verdict("Orders, March\n\n,note\n1,ok", 2) == "header 0 header?"
+expect verdict("Orders, March\n\nbuyer,2026\nAnn,no", 2) == "header 0 header?"
+expect verdict("By,Ann\nPages,3\n\nid,5\n1,2\n3,4\nx,5\nx,6", 2) == "header 0 header?"
+
 // Years name columns, whatever their order, unless they stand above other years.
 expect verdict("item,1900,2100\nAnn,1,2", 3) == "header 0 header?"
 expect verdict("item,1899\nAnn,1", 2) == "data 0"

@@ -67,6 +67,15 @@ pub fn Profile.look_at(self, cells: [Text]) -> Look {
   Look { values, labels, has_years, filled: filled_count(cells), is_note: @is_note(cells) }
 }
 
+// A header such as `,name` leaves its column of row numbers unnamed, so it looks like data.
+pub fn Profile.has_only_blanks_above_values(self, cells: [Text]) -> Bool {
+  for column, family in @families {
+    if family is not :text and not cells[column].is_blank() { return false }
+  }
+
+  true
+}
+
 // Whether a row has one cell, or a label and a value, and then only padding.
 pub fn Profile.is_note(self, cells: [Text]) -> Bool {
   (filled_count(cells) == 1 and @used_columns > 1) or (reach(cells) <= 2 and @used_columns > 2)
@@ -134,6 +143,17 @@ pub fn filled_count(cells: [Text]) -> Int { cells.count(cell => not cell.is_blan
 // How many cells there are, up to the last that's filled.
 pub fn reach(cells: [Text]) -> Int {
   cells.find_last_where(cell => not cell.is_blank()).map(at => at + 1) else 0
+}
+
+// Whether a cell could name the one right below it, as text can a value, or a year anything else.
+// Unlike a Profile, this doesn't depend on which rows were sampled.
+pub fn could_name_next_row(cells: [Text], next: [Text]) -> Bool {
+  for column, cell in cells {
+    if is_year(cell) and not is_year(next[column]) { return true }
+    if shape_of(cell) is :text and typed_families.has(shape_of(next[column]).family) { return true }
+  }
+
+  false
 }
 
 fn is_year(cell: Str) -> Bool {

@@ -4,7 +4,8 @@
 import random { Rng }
 import /guesser { Table, guess }
 import ./writer {
-  Delimiter, Ending, Entry, Export, Field, Fields, Note, Order, Quotes, Style, Top, doubts_about,
+  Delimiter, Ending, Entry, Export, Field, Fields, Naming, Note, Order, Quotes, Style, Top,
+  doubts_about,
 }
 
 // Notes and bad rows that are as many as the table's own rows may be taken for the table.
@@ -50,6 +51,15 @@ fn misreads_only_notes(file: Export, table: Table) -> Bool {
     and table.lines[last_note + 1..].map(role => copy role.name) == file.roles()[last_note + 1..]
 }
 
+// A header such as `Store,5` has no text above any column of values.
+fn has_header_like_data(file: Export) -> Bool {
+  for column, name in file.names() {
+    if name != "5" and file.reading(column) is not :as_text { return false }
+  }
+
+  file.names().has("5")
+}
+
 // Returns what was read wrongly with no doubt about it, if anything was.
 pub fn silent_mistake(file: Export) -> Text? {
   table = guess(file.text()) catch _ { return "refused" }
@@ -69,7 +79,7 @@ pub fn silent_mistake(file: Export) -> Text? {
 
   // Rows that a later header turned into preamble get a doubt of their own.
   if doubts_about(table, "header") or doubts_about(table, "preamble") { return none }
-  if misreads_only_notes(file, table) { none } else { "header" }
+  if misreads_only_notes(file, table) or has_header_like_data(file) { none } else { "header" }
 }
 
 type Entries = List<Entry> where it.size <= 14
@@ -79,11 +89,12 @@ test "a wrong delimiter, quoting or header comes with a doubt" (
   top: Top,
   fields: Fields,
   has_header: Bool,
+  naming: Naming,
   first: Order,
   rest: Entries,
 ) {
   entries: List<Entry> = [:whole(first)]
-  file = Export { style, top, fields, has_header, entries: entries + rest }
+  file = Export { style, top, fields, has_header, naming, entries: entries + rest }
   if file.can_be_written() { expect silent_mistake(file) is none }
 }
 
@@ -131,7 +142,14 @@ fn draw_export(edit rng: Rng) -> Export {
     entries.push(draw_entry(edit rng, notes, odd_share))
   }
 
-  Export { style, top: pick(edit rng, Top.all), fields, has_header: rng.chance(0.5), entries }
+  Export {
+    style,
+    top: pick(edit rng, Top.all),
+    fields,
+    has_header: rng.chance(0.6),
+    naming: pick(edit rng, Naming.all),
+    entries,
+  }
 }
 
 // A silent mistake may show in only one file of a thousand, so each run draws many.

@@ -78,7 +78,17 @@ pub type Entry =
 // What's above the table.
 pub type Top = nothing | title | close_title | padded_title | notes | declaration
 
-pub data Export { style: Style, top: Top, fields: Fields, has_header: Bool, entries: List<Entry> }
+// What a header calls its columns.
+pub type Naming = words | first_unnamed | years | last_is_year | last_is_number
+
+pub data Export {
+  style: Style,
+  top: Top,
+  fields: Fields,
+  has_header: Bool,
+  naming: Naming = :words,
+  entries: List<Entry>,
+}
 
 // What's written for one row. It takes several lines of the file if a cell has line breaks.
 data Part { role: Text, cells: List<Text>, order: Order? = none }
@@ -184,7 +194,18 @@ fn Export.part(self, entry: Entry) -> Part {
 }
 
 pub fn Export.names(self) -> List<Text> {
-  @fields.map(field => if @has_header { copy field.name } else { "" })
+  List.filled_by(@fields.size, column => if @has_header { @name_of(column) } else { "" })
+}
+
+fn Export.name_of(self, column: Size) -> Text {
+  is_last = column > 0 and column == @fields.size - 1
+  match @naming {
+    :first_unnamed if column == 0 and @fields.size > 1 => ""
+    :years if column > 0 => "{2026 - column}"
+    :last_is_year if is_last => "2026"
+    :last_is_number if is_last => "5"
+    else => @fields[column].name
+  }
 }
 
 fn Export.parts(self) -> List<Part> {
@@ -232,13 +253,14 @@ pub fn Export.passages(self, role: Str) -> List<Text> {
 }
 
 // How a column should be read.
-pub type Reading = as_text | as_ambiguous_dates | as_values
+pub type Reading = as_text | as_codes | as_ambiguous_dates | as_values
 
 pub fn Export.reading(self, column: Size) -> Reading {
   filled = @parts().filter(part => part.role == "data" and part.cells[column] != "")
   fitting = filled.filter(part => part.cells[column] != misfit).filter_map(part => part.order)
   field = @fields[column]
-  if fitting.size * 2 <= filled.size or fitting[0].value(field) is none { return :as_text }
+  if fitting.size * 2 <= filled.size or field is :buyer | :note { return :as_text }
+  if field is :code { return :as_codes }
   if field is :day and fitting.all(order => order.day <= 12) {
     :as_ambiguous_dates
   } else {
