@@ -36,6 +36,12 @@ spec fn Table.accounts_for_lines(self) -> Bool {
     }
 }
 
+// The text of each preamble entry and rejected row is what its lines held.
+spec fn Table.quotes_its_lines(self, source: Source) -> Bool {
+  (every passage in @preamble { passage.is_from(source) })
+    and every each in @rejected { each.passage.is_from(source) }
+}
+
 // If the first row is data, and has text that doesn't fit its column, the header is in doubt.
 spec fn Table.doubts_text_on_top(self) -> Bool {
   if not @has_header
@@ -55,6 +61,7 @@ spec fn Table.is_sound(self, text: Str) -> Bool {
 // Reads one file. It only fails if the file isn't text, and then says what it seems to be.
 export fn guess(bytes: [u8]) -> Table fails NotText {
   claim if succeeds { result.is_sound(encoding.decode(bytes).text) }
+  claim if succeeds { result.quotes_its_lines(Source(encoding.decode(bytes).text)) }
   claim if succeeds { result.doubts_text_on_top() }
 
   decoded = encoding.decode(bytes)
@@ -63,6 +70,7 @@ export fn guess(bytes: [u8]) -> Table fails NotText {
 
 fn read_table(source: Source, encoded_as: EncodingChoice) -> Table {
   claim result.is_sound(source.text)
+  claim result.quotes_its_lines(source)
   claim result.doubts_text_on_top()
 
   var questions = List<Question>()

@@ -31,6 +31,10 @@ pub spec fn hold_exactly(passages: [Passage], roles: [Role], role: Role) -> Bool
     }
 }
 
+pub spec fn Passage.is_from(self, source: Source) -> Bool {
+  source.has_written(@text, @first_line - 1, @last_line)
+}
+
 spec fn Account.holds_data(self, columns: Int) -> Bool {
   (every record in @data {
     record.first < record.end <= @roles.size and record.cells.size == columns
@@ -56,6 +60,8 @@ pub fn account_for(
   claim result.holds_data(columns)
   claim hold_exactly(result.preamble, result.roles, :preamble)
   claim result.holds_rejected()
+  claim every passage in result.preamble { passage.is_from(source) }
+  claim every each in result.rejected { each.passage.is_from(source) }
 
   var account = Account {}
   for at, record in take records {
@@ -93,6 +99,9 @@ fn reason_to_reject(record: Record, columns: Size, header: [Text]) -> Reason? {
 }
 
 fn passage_of(record: Record, source: Source) -> Passage {
+  claim result.first_line == record.first + 1 and result.last_line == record.end
+  claim if record.first < record.end { result.is_from(source) }
+
   Passage {
     first_line: record.first + 1,
     last_line: record.end,
