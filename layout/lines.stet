@@ -6,8 +6,7 @@ pub data Line { start: Size, end: Size }
 // A text and its lines, which are kept together so that they can't disagree.
 pub type Source { pub readonly text: Text, pub readonly lines: List<Line> }
   claim @lines.size == line_count(@text.bytes)
-  claim are_first_lines(@lines, @text.bytes)
-    and start_of(@lines, @text.bytes, @lines.size) == @text.size
+  claim are_lines_of(@lines, @text.bytes)
 
 pub fn Source.new(take text: Text) -> Source {
   claim result.text == old text
@@ -57,6 +56,10 @@ spec fn are_first_lines(lines: [Line], text: [u8]) -> Bool {
   }
 }
 
+pub spec fn are_lines_of(lines: [Line], text: [u8]) -> Bool {
+  are_first_lines(lines, text) and start_of(lines, text, lines.size) == text.size
+}
+
 // Whether `written` is the lines `first..end`, with the breaks between them.
 pub spec fn Source.has_written(self, written: Str, first: Int, end: Int) -> Bool {
   0 <= first < end <= @lines.size
@@ -66,7 +69,7 @@ pub spec fn Source.has_written(self, written: Str, first: Int, end: Int) -> Bool
 
 fn find_lines(text: [u8]) -> List<Line> {
   claim result.size == line_count(text)
-  claim are_first_lines(result, text) and start_of(result, text, result.size) == text.size
+  claim are_lines_of(result, text)
 
   var lines = List<Line>(), start = 0
   while start < text.size {

@@ -1,6 +1,10 @@
 // Splits lines into records and cells, given a delimiter and a quoting style.
 
-import ./lines { Line, Source }
+import ./grammar {
+  after_spaces, bare_end, cell_at, cell_end, cell_start, closing_quote, escapes_next,
+  follows_delimiter, is_quoted, part, spells, unescaped,
+}
+import ./lines { Line, Source, are_lines_of, is_break, is_line }
 
 // How cells are quoted, and how a quote inside one is written. The commonest styles come first.
 pub table Quoting  | mark: u8? | has_backslashes: Bool {
@@ -37,6 +41,7 @@ pub type Splitter {
   // this, every line of a file could begin its own search to the end.
   broken_through: Size = 0,
 }
+  claim are_lines_of(@lines, @text.bytes)
 
 data Position { line: Size, at: Size }
 
@@ -44,15 +49,45 @@ pub fn Splitter.new(source: Source, dialect: Dialect) -> Splitter {
   Splitter { text: source.text, lines: source.lines, dialect }
 }
 
+spec fn Position.is_in(self, lines: [Line]) -> Bool {
+  @line < lines.size and lines[@line].start <= @at <= lines[@line].end
+}
+
+spec fn Span.holds(self, text: [u8], quoting: Quoting) -> [u8] {
+  written = part(text, @start, @end)
+  if @has_escapes { unescaped(written, 0, quoting) } else { written }
+}
+
+// The spans are the first cells of a row that begins at `from`.
+spec fn are_first_cells(spans: [Span], text: [u8], from: Int, dialect: Dialect) -> Bool {
+  every i, span in spans {
+    at = cell_start(text, from, i, dialect)
+    span.holds(text, dialect.quoting) == cell_at(text, at, dialect)
+      and (i == 0 or follows_delimiter(text, at, dialect))
+  }
+}
+
 // Reads the record that begins on line `first`, and returns the line after it. Records have to be
 // read in order. Broken quotes cost only their first line, so that one can't swallow the file.
 pub fn Splitter.read(edit self, first: Size) -> Size {
   require first < @lines.size
   claim first < result <= (old @lines).size and @lines.size == (old @lines).size
+  claim are_first_cells(@spans, @text.bytes, @lines[first].start, @dialect)
+  claim if @spans.is_empty() {
+    result == first + 1
+  } else {
+    cell_start(@text.bytes, @lines[first].start, @spans.size, @dialect)
+      == @lines[result - 1].end + 1
+  }
 
   @spans.clear()
   var position = Position { line: first, at: @lines[first].start }
   while @read_cell(edit position) {
+    invariant position.is_in(@lines) and first <= position.line
+    invariant are_first_cells(@spans, @text.bytes, @lines[first].start, @dialect)
+    invariant position.at == cell_start(@text.bytes, @lines[first].start, @spans.size, @dialect)
+    invariant @spans.is_empty() or follows_delimiter(@text.bytes, position.at, @dialect)
+
     if position.at == @lines[position.line].end { return position.line + 1 }
     position.at += 1
   }
@@ -66,11 +101,19 @@ pub fn Splitter.read(edit self, first: Size) -> Size {
 // broken. A quote only counts at the start of a cell, so `5" nails` is plain text.
 fn Splitter.read_cell(edit self, edit position: Position) -> Bool {
   require position.line < @lines.size
+  proved require position.is_in(@lines)
   claim (old position).line <= position.line < @lines.size == (old @lines).size
+  claim if result {
+    @has_added(old @spans, cell_at(@text.bytes, (old position).at, @dialect))
+      and position.at == cell_end(@text.bytes, (old position).at, @dialect)
+      and @is_after_cell(position)
+  }
 
   start = position.at
   line = @text.bytes[..@lines[position.line].end]
   opening = line.skip(start, " ")
+  prove is_line(@lines[position.line], @text.bytes)
+  proof spaces_end_at(@text.bytes, start, opening)
   if @dialect.quoting.mark is some(mark) and line.get(opening) == mark {
     position.at = opening + 1
     return @read_quoted(edit position, mark)
@@ -81,25 +124,57 @@ fn Splitter.read_cell(edit self, edit position: Position) -> Bool {
     none => line.size
   }
 
+  proof bare_cell_ends_at(@text.bytes, start, position.at, @dialect)
   @spans.push(Span { start, end: position.at, is_quoted: false, has_escapes: false })
   true
 }
 
 fn Splitter.read_quoted(edit self, edit position: Position, mark: u8) -> Bool {
   require position.line < @lines.size
+  proved require position.is_in(@lines) and @dialect.quoting.mark == mark
+  spec closing = closing_quote((old @text).bytes, (old position).at, (old @dialect).quoting)
   claim (old position).line <= position.line < @lines.size == (old @lines).size
+  claim if result {
+    @has_added(
+      old @spans,
+      unescaped(part(@text.bytes, (old position).at, closing), 0, @dialect.quoting),
+    )
+      and position.at == after_spaces(@text.bytes, closing + 1)
+      and @is_after_cell(position)
+  }
 
   start = position.at
   var has_escapes = false
   loop {
+    invariant position.is_in(@lines) and start <= position.at and @spans == old @spans
+    invariant closing == closing_quote(@text.bytes, position.at, @dialect.quoting)
+    invariant has_escapes or has_no_escapes(@text.bytes, start, position.at, @dialect.quoting)
+
     line = @text.bytes[..@lines[position.line].end]
+    prove is_line(@lines[position.line], @text.bytes)
     while position.at < line.size {
+      invariant position.is_in(@lines) and start <= position.at and @spans == old @spans
+      invariant line.size == @lines[position.line].end
+      invariant closing == closing_quote(@text.bytes, position.at, @dialect.quoting)
+      invariant has_escapes or has_no_escapes(@text.bytes, start, position.at, @dialect.quoting)
+
+      prove escapes_next(line, position.at, @dialect.quoting)
+        == escapes_next(@text.bytes, position.at, @dialect.quoting)
       if @dialect.quoting.is_escape(line, position.at) {
         has_escapes = true
         position.at += 2
       } else if line[position.at] == mark {
         @spans.push(Span { start, end: position.at, is_quoted: true, has_escapes })
+        prove closing == position.at
+        prove if not has_escapes {
+          unescaped(part(@text.bytes, start, closing), 0, @dialect.quoting)
+            == part(@text.bytes, start, closing)
+        } by {
+          nothing_to_unescape(part(@text.bytes, start, closing), 0, @dialect.quoting)
+        }
+
         position.at = line.skip(position.at + 1, " ")
+        proof spaces_end_at(@text.bytes, closing + 1, position.at)
         return position.at == line.size or line[position.at] == @dialect.delimiter
       } else {
         position.at += 1
@@ -112,8 +187,44 @@ fn Splitter.read_quoted(edit self, edit position: Position, mark: u8) -> Bool {
   }
 }
 
+spec fn Splitter.has_added(self, before: [Span], cell: [u8]) -> Bool {
+  @spans.size == before.size + 1
+    and @spans[..before.size] == before
+    and @spans[before.size].holds(@text.bytes, @dialect.quoting) == cell
+}
+
+spec fn Splitter.is_after_cell(self, position: Position) -> Bool {
+  position.is_in(@lines)
+    and (position.at == @lines[position.line].end
+      or follows_delimiter(@text.bytes, position.at + 1, @dialect))
+}
+
+spec fn has_no_escapes(text: [u8], start: Int, end: Int, quoting: Quoting) -> Bool {
+  every at in start..end { not escapes_next(text, at, quoting) }
+}
+
+proof fn spaces_end_at(text: [u8], at: Int, end: Int) {
+  require 0 <= at <= end <= text.size, text.get(end) != ' '
+  require every i in at..end { text[i] == ' ' }
+  claim after_spaces(text, at) == end
+}
+
+proof fn bare_cell_ends_at(text: [u8], at: Int, end: Int, dialect: Dialect) {
+  require 0 <= at <= end <= text.size
+  require end == text.size or is_break(text[end]) or dialect.delimiter == text[end]
+  require every i in at..end { not is_break(text[i]) and dialect.delimiter != text[i] }
+  claim bare_end(text, at, dialect) == end
+}
+
+proof fn nothing_to_unescape(inner: [u8], at: Int, quoting: Quoting) {
+  require 0 <= at <= inner.size, has_no_escapes(inner, 0, inner.size, quoting)
+  claim unescaped(inner, at, quoting) == inner[at..]
+}
+
 // Whether the byte at `at` only serves to make the next one literal.
 fn Quoting.is_escape(self, text: [u8], at: Size) -> Bool {
+  claim result == escapes_next(text, at, self)
+
   if @has_backslashes {
     text[at] == '\\' and (text.get(at + 1) == @mark or text.get(at + 1) == '\\')
   } else {
@@ -122,11 +233,19 @@ fn Quoting.is_escape(self, text: [u8], at: Size) -> Bool {
 }
 
 fn Splitter.contents(self, span: Span) -> Text {
+  claim result.bytes == span.holds(@text.bytes, @dialect.quoting)
+
   written = @text[span.start..span.end]
   if not span.has_escapes { return written }
 
   var contents = "", kept_from = 0, at = 0
   while at < written.size {
+    invariant 0 <= kept_from <= at <= written.size
+    invariant contents.bytes
+        + written.bytes[kept_from..at]
+        + unescaped(written.bytes, at, @dialect.quoting)
+      == unescaped(written.bytes, 0, @dialect.quoting)
+
     if @dialect.quoting.is_escape(written, at) {
       contents.add(written[kept_from..at])
       kept_from = at + 1
@@ -150,8 +269,16 @@ pub spec fn start_of(records: [Record], count: Int) -> Int {
   if 0 < count <= records.size { records[count - 1].end } else { 0 }
 }
 
+// The record has the cells that its lines spell, or it's one broken line with none.
+pub spec fn Record.is_from(self, source: Source, dialect: Dialect) -> Bool {
+  if not @first < @end <= source.lines.size { return false }
+  if @cells.is_empty() { return @end == @first + 1 }
+  spells(source.text.bytes, source.lines[@first].start, source.lines[@end - 1].end, @cells, dialect)
+}
+
 pub fn split(source: Source, dialect: Dialect) -> List<Record> {
   claim cover(result, source.lines.size)
+  claim every record in result { record.is_from(source, dialect) }
 
   var splitter = Splitter(source, dialect), records = List<Record>(), first = 0
   while first < source.lines.size {
