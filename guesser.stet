@@ -1,14 +1,16 @@
 // Works out how an uploaded table was written, and reads it.
 
-import ./cells/rows { Column, Misfit, Row, has_text_among_values, locate_exactly }
+import ./cells/rows { Column, Misfit, Row, has_text_among_values, is_row_of, locate_exactly }
 import ./cells/shapes { shape_of }
 import ./doubts { Doubt, Question }
-import ./layout/account { Passage, Rejection, Role, account_for, hold_exactly }
+import ./layout/account {
+  Passage, Rejection, Role, account_for, hold_exactly, marks_blanks, with_role,
+}
 import ./layout/dialects { DialectChoice }
 import ./layout/encoding { EncodingChoice, NotText }
 import ./layout/header { HeaderEvidence }
 import ./layout/lines { Source, line_count }
-import ./layout/records
+import ./layout/records { Record, cover }
 
 pub data Table {
   encoding: EncodingChoice,
@@ -42,6 +44,22 @@ spec fn Table.quotes_its_lines(self, source: Source) -> Bool {
     and every each in @rejected { each.passage.is_from(source) }
 }
 
+// The records are the whole text, as the dialect that was chosen spells it.
+spec fn Table.is_split_into(self, split: [Record], source: Source) -> Bool {
+  cover(split, source.lines.size)
+    and every record in split { record.is_from(source, @dialect.chosen.dialect) }
+}
+
+// The rows are the records that are marked as data, in order, and each value is from its own cell.
+spec fn Table.has_rows_of(self, data: [Record]) -> Bool {
+  @rows.size == data.size and every at, row in @rows { is_row_of(row, data[at], @columns) }
+}
+
+spec fn Table.is_read_from(self, split: [Record], source: Source) -> Bool {
+  data = with_role(split, @lines, :data)
+  @is_split_into(split, source) and marks_blanks(@lines, split) and @has_rows_of(data)
+}
+
 // If the first row is data, and has text that doesn't fit its column, the header is in doubt.
 spec fn Table.doubts_text_on_top(self) -> Bool {
   if not @has_header
@@ -62,6 +80,11 @@ spec fn Table.is_sound(self, text: Str) -> Bool {
 export fn guess(bytes: [u8]) -> Table fails NotText {
   claim if succeeds { result.is_sound(encoding.decode(bytes).text) }
   claim if succeeds { result.quotes_its_lines(Source(encoding.decode(bytes).text)) }
+  claim if succeeds {
+    source = Source(encoding.decode(bytes).text)
+    result.is_read_from(records.split(source, result.dialect.chosen.dialect), source)
+  }
+
   claim if succeeds { result.doubts_text_on_top() }
 
   decoded = encoding.decode(bytes)
@@ -71,6 +94,7 @@ export fn guess(bytes: [u8]) -> Table fails NotText {
 fn read_table(source: Source, encoded_as: EncodingChoice) -> Table {
   claim result.is_sound(source.text)
   claim result.quotes_its_lines(source)
+  claim result.is_read_from(records.split(source, result.dialect.chosen.dialect), source)
   claim result.doubts_text_on_top()
 
   var questions = List<Question>()

@@ -5,7 +5,7 @@ import /doubts { Doubt }
 import /layout/records { Record }
 import ./columns { Evidence, Format }
 import ./shapes { shape_of }
-import ./values { Value, is_faithful, read_value }
+import ./values { Value, is_faithful, is_reading_of, read_value }
 
 pub data Column {
   // From the header, without the spaces around it. It may be empty, or the same as another's.
@@ -48,7 +48,9 @@ pub spec fn is_row_of(row: Row, record: Record, table_columns: [Column]) -> Bool
     and row.last_line == record.end
     and row.values.size == record.cells.size
     and every at, value in row.values {
-      at < table_columns.size and is_faithful(value, record.cells[at], table_columns[at].format)
+      at < table_columns.size
+        and is_faithful(value, record.cells[at], table_columns[at].format)
+        and is_reading_of(value, record.cells[at], table_columns[at].format)
     }
 }
 

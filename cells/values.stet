@@ -31,6 +31,26 @@ spec fn is_as_written(value: Value, cell: Str) -> Bool {
   }
 }
 
+// The value is what this cell says, in its column's format. Only a blank cell or a marker is empty.
+pub spec fn is_reading_of(value: Value, cell: Str, format: Format) -> Bool {
+  text = unicode.trim(cell)
+  mark = format.decimal_mark else :point
+  order = format.date_order else :day_first
+  match value {
+    :empty => text.is_empty() or (format.kind is not :text and shapes.is_missing_marker(text))
+    :text(written) => format.kind is :text and written == cell
+    :misfit(written) => format.kind is not :text and written == cell
+    :boolean(truth) => format.kind is :boolean and shapes.read_boolean(text) == truth
+    :integer(n) => format.kind is :integer and numbers.read(text, mark)?.integer() == n
+    :decimal(digits) => format.kind is :decimal and numbers.read(text, mark)?.plain() == digits
+    :date(date) => format.kind is :date and dates.parse(text)?.date(order) == date
+    :timestamp(stamp) => format.kind is :timestamp
+      and dates.parse(text) is some(written)
+      and written.date(order) == stamp.date
+      and stamp.time == (written.time else midnight)
+  }
+}
+
 // Leading zeros, text and misfits come back as they were written, and a text column has only text.
 pub spec fn is_faithful(value: Value, cell: Str, format: Format) -> Bool {
   (if has_leading_zero(cell) or value is :text(_) | :misfit(_) { is_as_written(value, cell) })
@@ -39,6 +59,7 @@ pub spec fn is_faithful(value: Value, cell: Str, format: Format) -> Bool {
 
 pub fn read_value(take cell: Text, format: Format) -> Value {
   claim is_faithful(result, old cell, format)
+  claim is_reading_of(result, old cell, format)
 
   text = unicode.trim(cell)
   if text.is_empty() { return :empty }

@@ -35,6 +35,20 @@ pub spec fn Passage.is_from(self, source: Source) -> Bool {
   source.has_written(@text, @first_line - 1, @last_line)
 }
 
+// A line is marked blank just when its record has cells, and they hold only spaces.
+pub spec fn marks_blanks(roles: [Role], records: [Record]) -> Bool {
+  every record in records {
+    record.end <= roles.size and every at in record.first..record.end {
+      (roles[at] is :blank)
+        == (record.cells.size > 0 and every cell in record.cells { cell.is_blank() })
+    }
+  }
+}
+
+pub spec fn with_role(records: [Record], roles: [Role], role: Role) -> [Record] {
+  records.filter(record => roles.get(record.first) == role)
+}
+
 spec fn Account.holds_data(self, columns: Int) -> Bool {
   (every record in @data {
     record.first < record.end <= @roles.size and record.cells.size == columns
@@ -60,6 +74,8 @@ pub fn account_for(
   claim result.holds_data(columns)
   claim hold_exactly(result.preamble, result.roles, :preamble)
   claim result.holds_rejected()
+  claim marks_blanks(result.roles, old records)
+  claim result.data == with_role(old records, result.roles, :data)
   claim every passage in result.preamble { passage.is_from(source) }
   claim every each in result.rejected { each.passage.is_from(source) }
 
@@ -67,7 +83,10 @@ pub fn account_for(
   for at, record in take records {
     invariant account.roles.size == start_of(old records, at)
     invariant account.holds_rejected()
+    invariant marks_blanks(account.roles, (old records)[..at])
+    invariant account.data == with_role((old records)[..at], account.roles, :data)
 
+    spec roles_before = account.roles
     line_count = record.end - record.first
     if record.is_blank() {
       account.roles.grow_by(line_count, :blank)
@@ -84,6 +103,9 @@ pub fn account_for(
       account.roles.grow_by(line_count, :data)
       account.data.push(record)
     }
+
+    proof later_roles_change_nothing((old records)[..at], roles_before, account.roles)
+    proof one_more_record(old records, at, account.roles)
   }
 
   account
@@ -107,4 +129,16 @@ fn passage_of(record: Record, source: Source) -> Passage {
     last_line: record.end,
     text: source.text[source.lines[record.first].start..source.lines[record.end - 1].end],
   }
+}
+
+proof fn later_roles_change_nothing(records: [Record], before: [Role], after: [Role]) {
+  require before.is_prefix_of(after), every record in records { record.first < before.size }
+  claim with_role(records, after, :data) == with_role(records, before, :data)
+}
+
+proof fn one_more_record(records: [Record], at: Int, roles: [Role]) {
+  require 0 <= at < records.size
+  claim with_role(records[..at + 1], roles, :data)
+    == with_role(records[..at], roles, :data)
+      + if roles.get(records[at].first) == Role.data { [records[at]] } else { [] }
 }
