@@ -1,7 +1,12 @@
 // Works out how an uploaded table was written, and reads it.
 
-import ./cells/rows { Column, Misfit, Row, has_text_among_values, is_row_of, locate_exactly }
-import ./cells/shapes { shape_of }
+import ./cells/columns { fit_equally, needs_an_order }
+import ./cells/numbers { has_leading_zero }
+import ./cells/rows {
+  Column, Misfit, Row, cells_in, has_text_misfit, has_text_on_top, is_row_of, locate_exactly,
+  settles_dates,
+}
+import ./cells/values { is_as_written }
 import ./doubts { Doubt, Question }
 import ./layout/account {
   Passage, Rejection, Role, account_for, hold_exactly, marks_blanks, with_role,
@@ -55,16 +60,34 @@ spec fn Table.has_rows_of(self, data: [Record]) -> Bool {
   @rows.size == data.size and every at, row in @rows { is_row_of(row, data[at], @columns) }
 }
 
+spec fn Table.settles_dates_of(self, data: [Record]) -> Bool {
+  every at, column in @columns { settles_dates(column.format, at, data, @doubts) }
+}
+
+// Whatever type its column got, a cell never loses its zeros, or becomes a date on a coin toss.
+spec fn Table.spoils_no_cell_of(self, data: [Record]) -> Bool {
+  @rows.size == data.size and every at, record in data {
+    @rows[at].values.size == record.cells.size and every column, cell in record.cells {
+      value = @rows[at].values[column]
+      is_toss_up = needs_an_order(cell) and fit_equally(cells_in(data, column))
+      (if has_leading_zero(cell) { is_as_written(value, cell) })
+        and if is_toss_up { value is not (:date(_) | :timestamp(_)) }
+    }
+  }
+}
+
 spec fn Table.is_read_from(self, split: [Record], source: Source) -> Bool {
   data = with_role(split, @lines, :data)
-  @is_split_into(split, source) and marks_blanks(@lines, split) and @has_rows_of(data)
+  @is_split_into(split, source)
+    and marks_blanks(@lines, split)
+    and @has_rows_of(data)
+    and @settles_dates_of(data)
+    and @spoils_no_cell_of(data)
 }
 
 // If the first row is data, and has text that doesn't fit its column, the header is in doubt.
 spec fn Table.doubts_text_on_top(self) -> Bool {
-  if not @has_header
-      and @rows.size > 0
-      and any value in @rows[0].values { value is :misfit(cell) and shape_of(cell) is :text } {
+  if not @has_header and @rows.size > 0 and has_text_misfit(@rows[0]) {
     any doubt in @doubts { doubt.question is :header }
   }
 }
@@ -108,14 +131,12 @@ fn read_table(source: Source, encoded_as: EncodingChoice) -> Table {
   var account = account_for(source, split, placement, width)
 
   var column_doubts = List<Doubt>()
-  columns = rows.infer_columns(account.data, account.header, width, edit column_doubts)
-  typed_rows = rows.read_rows(take account.data, columns)
+  table_columns = rows.infer_columns(account.data, account.header, width, edit column_doubts)
+  typed_rows = rows.read_rows(take account.data, table_columns)
   misfits = rows.find_misfits(typed_rows)
 
   // The header was judged from a sample, and only now are the columns' types known.
-  top_rows = typed_rows.first_items(placement.titles + 1)
-  if not placement.has_header
-      and top_rows.any(row => has_text_among_values(row, columns, top_rows.size)) {
+  if not placement.has_header and has_text_on_top(typed_rows, table_columns, placement.titles) {
     questions.push_unique(:header)
   }
 
@@ -124,12 +145,23 @@ fn read_table(source: Source, encoded_as: EncodingChoice) -> Table {
     dialect,
     has_header: placement.has_header,
     header_evidence: placement.evidence,
-    columns,
+    columns: table_columns,
     rows: typed_rows,
     misfits,
     lines: take account.roles,
     preamble: take account.preamble,
     rejected: take account.rejected,
-    doubts: questions.map(question => Doubt(question, none)) + column_doubts,
+    doubts: all_doubts(questions, column_doubts),
   }
+}
+
+// Those about the whole file come first.
+fn all_doubts(questions: [Question], take column_doubts: List<Doubt>) -> List<Doubt> {
+  claim if questions.has(:header) {
+    any doubt in result { doubt.question is :header }
+  }
+
+  claim every doubt in old column_doubts { result.has(doubt) }
+
+  questions.map(question => Doubt(question, none)) + column_doubts
 }

@@ -41,7 +41,7 @@ spec fn reads_as_date(cell: Str, order: DateOrder) -> Bool {
 }
 
 // A date such as 01/02/2026 or 13/02/2026, and unlike 2026-02-01 or 1 Feb 2026.
-spec fn needs_an_order(cell: Str) -> Bool {
+pub spec fn needs_an_order(cell: Str) -> Bool {
   dates.parse(unicode.trim(cell)) is some(written) and written.needs_order and is_date(cell)
 }
 
@@ -53,22 +53,36 @@ spec fn fit(cells: [Str], order: DateOrder) -> Int {
   cells.count(cell => reads_as_date(cell, order))
 }
 
-pub fn infer(cells: [Str]) -> Guess {
-  // A column of dates that reads equally well both ways is reported, and left as text.
-  claim if cells.count(cell => is_date(cell)) * 2 > result.evidence.filled
-      and cells.any(cell => needs_an_order(cell))
-      and fit(cells, :day_first) == fit(cells, :month_first) {
-    result.format.kind is :text and result.doubts.has(:ambiguous_dates)
-  }
+pub spec fn fit_equally(cells: [Str]) -> Bool { fit(cells, :day_first) == fit(cells, :month_first) }
 
-  // Whenever the order matters, the one that's used fits more cells than the other.
-  claim if result.format.kind is :date | :timestamp and cells.any(cell => needs_an_order(cell)) {
-    match result.format.date_order {
+// Most of the filled cells are dates, some need an order, and neither order fits more of them.
+pub spec fn are_ambiguous_dates(cells: [Str]) -> Bool {
+  opaque
+  cells.count(cell => is_date(cell)) * 2 > cells.count(cell => is_filled(cell))
+    and cells.any(cell => needs_an_order(cell))
+    and fit_equally(cells)
+}
+
+spec fn is_filled(cell: Str) -> Bool { shape_of(cell).family is not :nothing }
+
+// Whenever the order matters, the one that's used fits more cells than the other.
+pub spec fn Format.has_better_order(self, cells: [Str]) -> Bool {
+  opaque
+  if @kind is :date | :timestamp and cells.any(cell => needs_an_order(cell)) {
+    match @date_order {
       some(:day_first) => fit(cells, :day_first) > fit(cells, :month_first)
       some(:month_first) => fit(cells, :month_first) > fit(cells, :day_first)
       none => false
     }
   }
+}
+
+pub fn infer(cells: [Str]) -> Guess {
+  claim if are_ambiguous_dates(cells) {
+    result.format.kind is :text and result.doubts.has(:ambiguous_dates)
+  }
+
+  claim result.format.has_better_order(cells)
 
   evidence = gather(cells)
   var doubts = List<Question>()
@@ -94,6 +108,7 @@ fn gather(cells: [Str]) -> Evidence {
   claim result.fit_month_first == fit(cells, :month_first)
   claim result.dates == cells.count(cell => is_date(cell))
   claim result.dates == result.plain_dates + cells.count(cell => needs_an_order(cell))
+  claim result.filled == cells.count(cell => is_filled(cell))
   claim result.dates + result.blank <= cells.size
 
   shapes = cells.map(cell => shape_of(cell))

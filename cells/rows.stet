@@ -1,9 +1,9 @@
 // Turns a table's data records into typed rows.
 
 import unicode
-import /doubts { Doubt }
+import /doubts { Doubt, Question }
 import /layout/records { Record }
-import ./columns { Evidence, Format }
+import ./columns { Evidence, Format, are_ambiguous_dates }
 import ./shapes { shape_of }
 import ./values { Value, is_faithful, is_reading_of, read_value }
 
@@ -20,6 +20,23 @@ pub data Row { first_line: Int, last_line: Int, values: List<Value> }
 // Where a cell that doesn't fit is. `row` and `column` count from 0, and `line` is its row's first.
 pub data Misfit { row: Int, column: Int, line: Int }
 
+pub spec fn cells_in(records: [Record], column: Int) -> [Str] {
+  records.map(record => if 0 <= column < record.cells.size { record.cells[column][..] } else { "" })
+}
+
+// Ambiguous dates are text, and are reported. Others are read in the order that fits more of them.
+pub spec fn settles_dates(format: Format, column: Int, records: [Record], doubts: [Doubt]) -> Bool {
+  cells = cells_in(records, column)
+  format.has_better_order(cells)
+    and if are_ambiguous_dates(cells) { format.kind is :text and reports_dates(doubts, column) }
+}
+
+spec fn reports_dates(doubts: [Doubt], column: Int) -> Bool {
+  any doubt in doubts {
+    doubt.question is :ambiguous_dates and doubt.column == column
+  }
+}
+
 // Each record must have `count` cells.
 pub fn infer_columns(
   records: [Record],
@@ -28,11 +45,18 @@ pub fn infer_columns(
   edit doubts: List<Doubt>,
 ) -> List<Column> {
   claim result.size == count
+  claim every at, column in result { settles_dates(column.format, at, records, doubts) }
 
   var inferred = List<Column>()
   for at in 0..count {
-    guess = columns.infer(records.map(record => record.cells[at][..]))
-    for question in guess.doubts { doubts.push(Doubt(question, at)) }
+    invariant inferred.size == at
+    invariant every i, column in inferred { settles_dates(column.format, i, records, doubts) }
+
+    cells = records.map(record => record.cells[at][..])
+    prove cells == cells_in(records, at)
+    guess = columns.infer(cells)
+    add_doubts(guess.doubts, at, edit doubts)
+    prove settles_dates(guess.format, at, records, doubts)
 
     // A header may lack the delimiter that ends each row, and so the last column's name.
     name = if at < header.size { unicode.trim(header[at]) } else { "" }
@@ -40,6 +64,13 @@ pub fn infer_columns(
   }
 
   inferred
+}
+
+fn add_doubts(questions: [Question], column: Size, edit doubts: List<Doubt>) {
+  claim if questions.has(:ambiguous_dates) { reports_dates(doubts, column) }
+  claim (old doubts).is_prefix_of(doubts)
+
+  for question in questions { doubts.push(Doubt(question, column)) }
 }
 
 // The row has the record's lines, and each of its cells in its own column.
@@ -115,10 +146,21 @@ pub fn find_misfits(rows: [Row]) -> List<Misfit> {
   misfits
 }
 
-// Whether a row, which is one of the first `top_rows`, has text in a column of numbers, dates or
+// Whether the first row, or one of the next `titles`, has text in a column of numbers, dates or
 // booleans.
-pub fn has_text_among_values(row: Row, table_columns: [Column], top_rows: Size) -> Bool {
-  claim if any value in row.values { value is :misfit(cell) and shape_of(cell) is :text } { result }
+pub fn has_text_on_top(rows: [Row], table_columns: [Column], titles: Size) -> Bool {
+  claim if rows.size > 0 and has_text_misfit(rows[0]) { result }
+
+  top = rows.first_items(titles + 1)
+  top.any(row => has_text_among_values(row, table_columns, top.size))
+}
+
+pub spec fn has_text_misfit(row: Row) -> Bool {
+  any value in row.values { value is :misfit(cell) and shape_of(cell) is :text }
+}
+
+fn has_text_among_values(row: Row, table_columns: [Column], top_rows: Size) -> Bool {
+  claim if has_text_misfit(row) { result }
 
   for at, value in row.values {
     is_text = match value {

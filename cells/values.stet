@@ -24,7 +24,7 @@ pub type Value =
 
 const midnight = Time { hour: 0, minute: 0, second: 0, nanosecond: 0, offset_minutes: none }
 
-spec fn is_as_written(value: Value, cell: Str) -> Bool {
+pub spec fn is_as_written(value: Value, cell: Str) -> Bool {
   match value {
     :text(text) | :misfit(text) => text == cell
     else => false
