@@ -1,12 +1,11 @@
 // Works out how an uploaded table was written, and reads it.
 
 import ./cells/columns { fit_equally, needs_an_order }
-import ./cells/numbers { has_leading_zero }
 import ./cells/rows {
   Column, Misfit, Row, cells_in, has_text_misfit, has_text_on_top, is_row_of, locate_exactly,
   settles_dates,
 }
-import ./cells/values { is_as_written }
+import ./cells/values { keeps_zeros }
 import ./doubts { Doubt, Question }
 import ./layout/account {
   Passage, Rejection, Role, account_for, hold_exactly, marks_blanks, with_role,
@@ -70,8 +69,7 @@ spec fn Table.spoils_no_cell_of(self, data: [Record]) -> Bool {
     @rows[at].values.size == record.cells.size and every column, cell in record.cells {
       value = @rows[at].values[column]
       is_toss_up = needs_an_order(cell) and fit_equally(cells_in(data, column))
-      (if has_leading_zero(cell) { is_as_written(value, cell) })
-        and if is_toss_up { value is not (:date(_) | :timestamp(_)) }
+      keeps_zeros(value, cell) and if is_toss_up { value is not (:date(_) | :timestamp(_)) }
     }
   }
 }

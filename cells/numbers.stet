@@ -19,14 +19,31 @@ pub spec fn has_leading_zero(cell: Str) -> Bool {
   cell.size > 1 and cell[0] == '0' and every byte in cell.bytes { '0' <= byte <= '9' }
 }
 
+// After any sign, it begins with a zero and another digit, as -01.5 and (007) do.
+pub spec fn is_padded(cell: Str) -> Bool {
+  at = if cell.starts_with("−") {
+    "−".size
+  } else if cell.get(0) is some('+' | '-' | '(') {
+    1
+  } else {
+    0
+  }
+
+  begins_with_padding(cell.bytes, at)
+}
+
+spec fn begins_with_padding(text: [u8], at: Int) -> Bool {
+  text.get(at) == '0' and text.get(at + 1) is some('0'..='9')
+}
+
 // Returns none for a code such as 007, since it wouldn't come back from a number as it was.
 pub fn read(cell: Str, mark: DecimalMark) -> Number? {
-  claim if has_leading_zero(cell) { result is none }
+  claim if is_padded(cell) { result is none }
 
   number = try take_apart(cell, mark)
-  is_padded = number.whole.size > 1 and number.whole[0] == '0'
+  has_padding = number.whole.size > 1 and number.whole[0] == '0'
   is_phone = cell[0] == '+' and cell.size > phone_digits and cell.bytes.skip(1, digits) == cell.size
-  if is_padded or is_phone or is_ip_address(cell) { none } else { number }
+  if has_padding or is_phone or is_ip_address(cell) { none } else { number }
 }
 
 // 192.168.100.101 has the form of a number with points between its thousands.
@@ -42,7 +59,9 @@ pub fn is_numeric(cell: Str) -> Bool {
 }
 
 fn take_apart(cell: Str, mark: DecimalMark) -> Number? {
-  claim if has_leading_zero(cell) and result is some(number) { number.whole == cell }
+  claim if is_padded(cell) and result is some(number) {
+    number.whole.size > 1 and number.whole[0] == '0'
+  }
 
   (is_negative, unsigned) = split_sign(cell)
   whole_end = try end_of_whole(unsigned, mark)
@@ -61,6 +80,10 @@ fn take_apart(cell: Str, mark: DecimalMark) -> Number? {
 
 // Accountants write a negative amount as (5) or 5-.
 fn split_sign(cell: Str) -> (Bool, Str) {
+  claim if is_padded(cell) {
+    begins_with_padding(result.1.bytes, 0) or result.1.get(0) == '('
+  }
+
   if cell.strip_prefix("+") is some(rest) { return (false, rest) }
   magnitude = cell.strip_prefix("-")
     else cell.strip_prefix("−")
@@ -71,6 +94,9 @@ fn split_sign(cell: Str) -> (Bool, Str) {
 
 // Returns where the whole part ends, or none if its digits are grouped in a way that nobody writes.
 fn end_of_whole(text: Str, mark: DecimalMark) -> Int? {
+  claim if begins_with_padding(text.bytes, 0) and result is some(end) { end > 1 }
+  claim if text.get(0) == '(' { result == 0 }
+
   first_end = text.bytes.skip(0, digits)
   if first_end == 0 or first_end == text.size or text[first_end] == mark.byte { return first_end }
   separator = thousands_separators.first_where(each => text[first_end..].starts_with(each))

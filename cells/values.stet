@@ -4,7 +4,7 @@ import time { Date }
 import unicode
 import ./columns { Format }
 import ./dates { Time }
-import ./numbers { has_leading_zero }
+import ./numbers { has_leading_zero, is_padded }
 import ./shapes
 
 pub data Timestamp { date: Date, time: Time }
@@ -24,7 +24,7 @@ pub type Value =
 
 const midnight = Time { hour: 0, minute: 0, second: 0, nanosecond: 0, offset_minutes: none }
 
-pub spec fn is_as_written(value: Value, cell: Str) -> Bool {
+spec fn is_as_written(value: Value, cell: Str) -> Bool {
   match value {
     :text(text) | :misfit(text) => text == cell
     else => false
@@ -51,9 +51,16 @@ pub spec fn is_reading_of(value: Value, cell: Str, format: Format) -> Bool {
   }
 }
 
+// Digits with a leading zero come back as they were written, and no padded cell becomes a number.
+pub spec fn keeps_zeros(value: Value, cell: Str) -> Bool {
+  (if has_leading_zero(cell) { is_as_written(value, cell) })
+    and if is_padded(unicode.trim(cell)) { value is not (:integer(_) | :decimal(_)) }
+}
+
 // Leading zeros, text and misfits come back as they were written, and a text column has only text.
 pub spec fn is_faithful(value: Value, cell: Str, format: Format) -> Bool {
-  (if has_leading_zero(cell) or value is :text(_) | :misfit(_) { is_as_written(value, cell) })
+  keeps_zeros(value, cell)
+    and (if value is :text(_) | :misfit(_) { is_as_written(value, cell) })
     and if format.kind is :text { value is :text(_) | :empty }
 }
 
@@ -70,6 +77,7 @@ pub fn read_value(take cell: Text, format: Format) -> Value {
 
 fn read_typed(text: Str, format: Format) -> Value? {
   claim if has_leading_zero(text) { result is none }
+  claim if is_padded(text) { result is not some(:integer(_) | :decimal(_)) }
   claim result is not some(:text(_) | :misfit(_))
 
   // A column has no mark or order only if its cells read the same with either.
