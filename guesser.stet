@@ -2,13 +2,14 @@
 
 import ./cells/columns { fit_equally, needs_an_order }
 import ./cells/rows {
-  Column, Misfit, Row, cells_in, has_text_misfit, has_text_on_top, is_row_of, locate_exactly,
-  settles_dates,
+  Column, Misfit, Row, are_named_by, cells_in, has_text_misfit, has_text_on_top, is_row_of,
+  locate_exactly, settles_dates,
 }
 import ./cells/values { keeps_zeros }
 import ./doubts { Doubt, Question }
 import ./layout/account {
-  Passage, Rejection, Role, account_for, hold_exactly, marks_blanks, with_role,
+  Passage, Rejection, Role, account_for, header_in, hold_exactly, is_fairly_marked, marks_blanks,
+  with_role,
 }
 import ./layout/dialects { DialectChoice }
 import ./layout/encoding { EncodingChoice, NotText }
@@ -59,6 +60,13 @@ spec fn Table.has_rows_of(self, data: [Record]) -> Bool {
   @rows.size == data.size and every at, row in @rows { is_row_of(row, data[at], @columns) }
 }
 
+// The header's cells name the columns, and no row that fits them is rejected.
+spec fn Table.follows_header_in(self, split: [Record]) -> Bool {
+  names = header_in(split, @lines)
+  are_named_by(@columns, names)
+    and every record in split { is_fairly_marked(record, @lines, names, @columns.size) }
+}
+
 spec fn Table.settles_dates_of(self, data: [Record]) -> Bool {
   every at, column in @columns { settles_dates(column.format, at, data, @doubts) }
 }
@@ -78,6 +86,7 @@ spec fn Table.is_read_from(self, split: [Record], source: Source) -> Bool {
   data = with_role(split, @lines, :data)
   @is_split_into(split, source)
     and marks_blanks(@lines, split)
+    and @follows_header_in(split)
     and @has_rows_of(data)
     and @settles_dates_of(data)
     and @spoils_no_cell_of(data)

@@ -37,6 +37,13 @@ spec fn reports_dates(doubts: [Doubt], column: Int) -> Bool {
   }
 }
 
+// Each column has the name that's above it, if there is one.
+pub spec fn are_named_by(table_columns: [Column], header: [Text]) -> Bool {
+  every at, column in table_columns {
+    if at < header.size { column.name == unicode.trim(header[at]) } else { column.name == "" }
+  }
+}
+
 // Each record must have `count` cells.
 pub fn infer_columns(
   records: [Record],
@@ -45,6 +52,7 @@ pub fn infer_columns(
   edit doubts: List<Doubt>,
 ) -> List<Column> {
   claim result.size == count
+  claim are_named_by(result, header)
   claim every at, column in result { settles_dates(column.format, at, records, doubts) }
 
   var inferred = List<Column>()

@@ -45,6 +45,29 @@ pub spec fn marks_blanks(roles: [Role], records: [Record]) -> Bool {
   }
 }
 
+// A record marked as the header has its cells, and one of the table's width is only rejected for
+// repeating them.
+pub spec fn is_fairly_marked(record: Record, roles: [Role], header: [Text], columns: Int) -> Bool {
+  every at in record.first..record.end {
+    match roles.get(at) {
+      some(:header) => record.cells == header
+      some(:rejected) =>
+        record.cells.is_empty() or record.cells.size != columns or record.cells == header
+      else => true
+    }
+  }
+}
+
+// The cells of the first record that's marked as the header, if one is.
+pub spec fn header_in(records: [Record], roles: [Role]) -> [Text] {
+  at = records.find_where(record => roles.get(record.first) == Role.header) else return []
+  records[at].cells
+}
+
+spec fn is_header(record: Record, roles: [Role], header: [Text]) -> Bool {
+  roles.get(record.first) == Role.header and record.cells == header
+}
+
 pub spec fn with_role(records: [Record], roles: [Role], role: Role) -> [Record] {
   records.filter(record => roles.get(record.first) == role)
 }
@@ -75,6 +98,11 @@ pub fn account_for(
   claim hold_exactly(result.preamble, result.roles, :preamble)
   claim result.holds_rejected()
   claim marks_blanks(result.roles, old records)
+  claim every record in old records {
+    is_fairly_marked(record, result.roles, result.header, columns)
+  }
+
+  claim result.header == header_in(old records, result.roles)
   claim result.data == with_role(old records, result.roles, :data)
   claim every passage in result.preamble { passage.is_from(source) }
   claim every each in result.rejected { each.passage.is_from(source) }
@@ -85,6 +113,17 @@ pub fn account_for(
     invariant account.holds_rejected()
     invariant marks_blanks(account.roles, (old records)[..at])
     invariant account.data == with_role((old records)[..at], account.roles, :data)
+    invariant every i in 0..at {
+      is_fairly_marked((old records)[i], account.roles, account.header, columns)
+    }
+
+    invariant if at <= placement.start {
+      account.header.is_empty() and every role in account.roles { role is :blank | :preamble }
+    }
+
+    invariant account.header.is_empty()
+      or (placement.start < at
+        and is_header((old records)[placement.start], account.roles, account.header))
 
     spec roles_before = account.roles
     line_count = record.end - record.first
