@@ -116,6 +116,7 @@ export fn guess(bytes: [u8]) -> Table fails NotText {
   }
 
   claim if succeeds { result.doubts_text_on_top() }
+  claim terminates
 
   decoded = encoding.decode(bytes)
   read_table(Source(take decoded.text), decoded.choice)
