@@ -60,3 +60,6 @@ test "the evidence counts every way that the cells can be read" {
     fit_month_first: 2,
   }
 }
+
+// Neither decimal mark fits most of the cells.
+expect verdict("1.5|2.5|1,5|x") == "text mixed_decimal_marks? column_kind?"

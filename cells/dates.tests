@@ -61,8 +61,17 @@ expect time_of(each("T10:00-05:30", " 10:00 -0530"))?.offset_minutes == -330
 expect time_of(" 10:00:00+02")?.offset_minutes == 120
 
 test "a bad time spoils its date" {
-  time =
-    each("24:00", "13:00 PM", "10:60", "10:5", "10", "10:00:00.1234567891", "10:00+1", "10:00 CET")
+  time = each(
+    "24:00",
+    "13:00 PM",
+    "10:60",
+    "10:5",
+    "10",
+    "10:00:00.1234567891",
+    "10:00+1",
+    "10:00 CET",
+    "10:00Zx",
+  )
   expect parse("2026-09-03 {time}") is none
 }
 

@@ -121,3 +121,38 @@ func TestCallsAtTheSameTimeKeepTheirOwnRows(t *testing.T) {
 	}
 	group.Wait()
 }
+
+// The proofs stop at the C interface, and names.go could still pass on the wrong name.
+func TestEveryDoubtReachesGo(t *testing.T) {
+	examples := map[Question]string{
+		"encoding":            "a,b\ncaf\xe9,1",
+		"damaged_text":        "a,b\nZoë\xe9,1",
+		"delimiter":           "1,5\n2,25",
+		"quoting":             "a,b\n\"x\\\\y\",1",
+		"column_count":        "a,b\n1,2\n1,2,3\n1,2,3,4",
+		"header":              "name,town\nAnn,Rome",
+		"preamble":            "Account,123\n\nname,qty\nAnn,5\nBob,6",
+		"column_kind":         "a;b\n1;x\n2;1\n3;2\n4;3",
+		"ambiguous_dates":     "a;b\n1;1/2/2026",
+		"mixed_date_orders":   "a\n13/2/2026\n14/2/2026\n2/13/2026",
+		"short_years":         "a\n13.02.26",
+		"ambiguous_numbers":   "a;b\n1;1.234",
+		"mixed_decimal_marks": "a;b\n1;1.5\n2;2.5\n3;1,5",
+	}
+	expect(t, "examples", len(examples), len(questions))
+	for want, text := range examples {
+		var got []Question
+		for _, doubt := range mustGuess(t, text).Doubts {
+			got = append(got, doubt.Question)
+		}
+		expect(t, text, got, []Question{want})
+	}
+}
+
+func TestEveryRejectionReachesGo(t *testing.T) {
+	var got []Reason
+	for _, each := range mustGuess(t, "a,b\n"+strings.Repeat("\"x\",1\n", 9)+"1\n1,2,3\n\"x\"y,1\na,b\n").Rejected {
+		got = append(got, each.Reason)
+	}
+	expect(t, "reasons", got, []Reason{"too_few_cells", "too_many_cells", "broken_quotes", "repeated_header"})
+}

@@ -34,6 +34,8 @@ func TestHostileShapesDoNotStall(t *testing.T) {
 		"a header on every page":     strings.Repeat("a,b\n1,2\n\n", n/2),
 		"years after every gap":      strings.Repeat("a,2000\nb,1\n\n", n/2),
 		"notes and no data":          strings.Repeat("a,1,\n", n) + "a,1,2\n",
+		"gaps and no data":           strings.Repeat("a,,\nb,,\n\n", n/2) + "a,1,2\n",
+		"prose in every row":         strings.Repeat("a, b;c\n", n),
 		"a very long preamble":       strings.Repeat("a\n", n) + "x,y\n1,2\n",
 	} {
 		start := time.Now()

@@ -29,6 +29,7 @@ expect verdict("a,b\n1,2\n1,2,3\n1,2,3,4") == ", unquoted 2 column_count?"
 
 expect verdict("sep=,\na,b;c\nd,e;f") == ", unquoted 2"
 expect verdict("sep=~\na~b\n") == "~ unquoted 2"
+expect verdict("sep=x\na,b\n1,2") == ", unquoted 2"
 
 // These have one column.
 expect verdict("") == "none unquoted 1"

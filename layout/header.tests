@@ -55,6 +55,7 @@ expect verdict("name,qty\n" + "Ann,5\n".repeat(10) + "\nTotal,unknown", 2) == "h
 // The header has one delimiter fewer or more than the rows.
 expect verdict("name,qty\nAnn,5,\nBob,6,", 3) == "header 0"
 expect verdict("name,qty,\nAnn,5\nBob,6", 2) == "header 0"
+expect verdict("name,town\nAnn,Rome,\nBob,Oslo,", 3) == "header 0 header?"
 expect verdict("name,qty\nAnn,x,5\nBob,y,6", 3) == "data 1 header?"
 
 // The data can't settle these.
