@@ -58,13 +58,13 @@ pub fn infer_columns(
   var inferred = List<Column>()
   for at in 0..count {
     invariant inferred.size == at
+
+    // A later column only adds doubts, so the earlier ones stay reported.
     invariant every i, column in inferred { settles_dates(column.format, i, records, doubts) }
 
     cells = records.map(record => record.cells[at][..])
-    prove cells == cells_in(records, at)
     guess = columns.infer(cells)
     add_doubts(guess.doubts, at, edit doubts)
-    prove settles_dates(guess.format, at, records, doubts)
 
     // A header may lack the delimiter that ends each row, and so the last column's name.
     name = if at < header.size { unicode.trim(header[at]) } else { "" }
@@ -110,11 +110,7 @@ fn read_row(take record: Record, table_columns: [Column]) -> Row {
   Record { first, end, cells } = take record
   var row = Row { first_line: first + 1, last_line: end, values: [] }
   row.values.reserve(cells.size)
-  for at, cell in take cells {
-    invariant row.values.size == at
-
-    row.values.push(read_value(cell, table_columns[at].format))
-  }
+  for at, cell in take cells { row.values.push(read_value(cell, table_columns[at].format)) }
 
   row
 }

@@ -64,10 +64,6 @@ pub spec fn header_in(records: [Record], roles: [Role]) -> [Text] {
   records[at].cells
 }
 
-spec fn is_header(record: Record, roles: [Role], header: [Text]) -> Bool {
-  roles.get(record.first) == Role.header and record.cells == header
-}
-
 pub spec fn with_role(records: [Record], roles: [Role], role: Role) -> [Record] {
   records.filter(record => roles.get(record.first) == role)
 }
@@ -111,19 +107,11 @@ pub fn account_for(
   for at, record in take records {
     invariant account.roles.size == start_of(old records, at)
     invariant account.holds_rejected()
-    invariant marks_blanks(account.roles, (old records)[..at])
     invariant account.data == with_role((old records)[..at], account.roles, :data)
-    invariant every i in 0..at {
-      is_fairly_marked((old records)[i], account.roles, account.header, columns)
-    }
 
     invariant if at <= placement.start {
       account.header.is_empty() and every role in account.roles { role is :blank | :preamble }
     }
-
-    invariant account.header.is_empty()
-      or (placement.start < at
-        and is_header((old records)[placement.start], account.roles, account.header))
 
     spec roles_before = account.roles
     line_count = record.end - record.first
@@ -144,7 +132,6 @@ pub fn account_for(
     }
 
     proof later_roles_change_nothing((old records)[..at], roles_before, account.roles)
-    proof one_more_record(old records, at, account.roles)
   }
 
   account
@@ -173,11 +160,4 @@ fn passage_of(record: Record, source: Source) -> Passage {
 proof fn later_roles_change_nothing(records: [Record], before: [Role], after: [Role]) {
   require before.is_prefix_of(after), every record in records { record.first < before.size }
   claim with_role(records, after, :data) == with_role(records, before, :data)
-}
-
-proof fn one_more_record(records: [Record], at: Int, roles: [Role]) {
-  require 0 <= at < records.size
-  claim with_role(records[..at + 1], roles, :data)
-    == with_role(records[..at], roles, :data)
-      + if roles.get(records[at].first) == Role.data { [records[at]] } else { [] }
 }

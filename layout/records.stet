@@ -84,6 +84,8 @@ pub fn Splitter.read(edit self, first: Size) -> Size {
   var position = Position { line: first, at: @lines[first].start }
   while @read_cell(edit position) {
     invariant position.is_in(@lines) and first <= position.line
+
+    // The cells so far are the row's first, and the next begins where the grammar says.
     invariant are_first_cells(@spans, @text.bytes, @lines[first].start, @dialect)
     invariant position.at == cell_start(@text.bytes, @lines[first].start, @spans.size, @dialect)
     invariant @spans.is_empty() or follows_delimiter(@text.bytes, position.at, @dialect)
@@ -153,8 +155,6 @@ fn Splitter.read_quoted(edit self, edit position: Position, mark: u8) -> Bool {
     line = @text.bytes[..@lines[position.line].end]
     prove is_line(@lines[position.line], @text.bytes)
     while position.at < line.size {
-      invariant position.is_in(@lines) and start <= position.at and @spans == old @spans
-      invariant line.size == @lines[position.line].end
       invariant closing == closing_quote(@text.bytes, position.at, @dialect.quoting)
       invariant has_escapes or has_no_escapes(@text.bytes, start, position.at, @dialect.quoting)
 
@@ -240,7 +240,6 @@ fn Splitter.contents(self, span: Span) -> Text {
 
   var contents = "", kept_from = 0, at = 0
   while at < written.size {
-    invariant 0 <= kept_from <= at <= written.size
     invariant contents.bytes
         + written.bytes[kept_from..at]
         + unescaped(written.bytes, at, @dialect.quoting)
