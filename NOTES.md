@@ -1,6 +1,7 @@
 # Notes
 
 ## Open questions about the spec
+- **Should a file that looks just like another table get a doubt?** `"sic"` may be a quoted cell or a cell with quotes in it, and `Orders` above one column of numbers may be a header or a title. Doubting those would doubt nearly every file, so the usual reading is taken as settled. README.md lists these limits to rule 6.
 - **Is `1,234` a thousand or a fraction?** The spec only speaks of ambiguous dates. A number column that reads equally well with either decimal mark is treated the same way: reported, and left as text.
 - **May one column settle another?** No. A file can mix conventions, so `13/01/2026` in one column says nothing about `01/02/2026` in the next.
 - **Is a column of only `01/01/2026` and `02/02/2026` ambiguous?** Both orders give the same dates, but it "reads equally well", so it's reported and left as text.

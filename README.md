@@ -9,7 +9,7 @@ A library for Go that takes the bytes of an uploaded table, and works out its en
 
 Finding the header has two limits:
 - A second table of the same width is read as more rows of the first, once that has ten. Rows of only text, or of a label and one value, don't count above a longer table of other types.
-- A header such as `Store,1,2,3` is read as data, with no doubt. One of years, such as `Item,2026,2025`, is read as the header, with a doubt.
+- A header such as `Store,1,2,3`, with no text above a column of values, is read as data, with no doubt. One of years, such as `Item,2026,2025`, is read as the header, with a doubt.
 
 A wrong delimiter, quoting or header comes with a doubt, except where the file looks just like another table:
 - Notes and bad rows that have as many lines as the table has rows may be taken for the table.
@@ -110,22 +110,34 @@ Look at `Doubts`, `Misfits` and `Rejected` before you save the rows. A value is 
 The whole table is held in memory. An 88 MB file of a million rows took about 4 seconds and 1.1 GB, and a file of one-character cells can take 170 times its size. So for uploads, use `GuessWithin`, which limits the library's own memory. `Guess` has no limit.
 
 ## What's proved
-These hold for every table that the Stet library returns:
-- It has a role for each line of the decoded text. A line is marked data, rejected or preamble just when exactly one row, rejection or preamble entry holds it. That the role is the right one is only tested.
-- Every row has one value for each column.
+These hold for every table that the Stet library returns. They start from the decoded text, and from the delimiter and quoting that were chosen. They stop before the table is copied into Go.
+
+**Lines**
+- Each line has a role. It's marked data, rejected or preamble just when exactly one row, rejection or preamble entry holds it.
+- A line is marked blank just when the cells of its row hold only white space.
+- The text of a preamble entry or a rejected row is exactly what its lines held.
+- The header's cells name the columns, in order. That a header has no filled cell beyond the last column is only tested.
+- A row with a cell for each column is only rejected if it repeats the header, or its quotes are taken as broken. Which quotes are broken, how many columns there are, and where the preamble and header end, is only tested.
+
+**Rows**
+- The rows come in the file's order, and each has one value for each column. Those come from its own lines' cells, in their order. layout/grammar.stet says what the cells of a line are.
+- Text and misfits come back as they were written, less any quotes and escapes. A value is only empty if its cell is blank, or is a marker such as `NULL` in a typed column. Any other value is what its own cell reads as in its column's format. Reading one cell as a number, date, boolean or marker is only tested.
 - Every cell that's returned as a misfit has a location, and every location points at one.
+- A cell of plain digits with a leading zero comes back as it was written. One that begins with a zero and another digit, after any spaces and sign, as `-01.5` does, never becomes a number.
+
+**Dates and doubts**
+- If as many of a column's cells fit day-first as month-first, no cell in it that needs an order becomes a date. If there are such cells, and most of the filled ones are dates, the column is text and is reported as ambiguous. When an order is needed and used, it fits more cells than the other. Recognizing one cell as a date, or as filled, is only tested.
 - If there's no header, and the first row has a misfit that's text, the header is in doubt. Recognizing one cell as text is only tested. So is the doubt for a row below titles, and for text above codes or ambiguous dates.
 
-These hold for the steps that type a column and read its cells. Splitting lines into cells, and passing each column to those steps, is only tested.
-- If most of a column's filled cells are dates, some need an order, and as many fit day-first as month-first, then the column is text and is reported as ambiguous. When an order is needed and used, it fits more cells than the other. Recognizing one cell as a date, or as filled, is only tested.
-- A cell of plain digits with a leading zero comes back as it was written. So does any cell that's returned as text or as a misfit. Leading zeros in forms such as `-01.5` are only tested.
+It's also proved that no call loops forever. How long one takes is only tested.
 
 ## What's only tested
-- The guesses themselves and their doubts, on examples and on generated exports in 4 delimiters and 5 quoting styles.
+- That the guesses are right, on examples and on generated exports of two to six columns in 4 delimiters. Those have titles, notes, gaps, empty cells, misfits and bad rows.
+- That a wrong delimiter, quoting or header comes with a doubt, outside the limits above, on generated exports of one to six columns in all 5 quoting styles. Wrong quoting may hide a wrong delimiter, and rows above a wrong header may get the preamble doubt in its place. The other doubts are tested on examples.
 - That a table with ten rows keeps them and its header, on generated files with gaps, odd rows and second tables. And that years make a header, on generated first rows.
 - Decoding, and the values of numbers, dates and times.
 - That no input panics, on generated jumbles and bytes, and that hostile files don't stall. Indexes and sums are also checked at run time, and a failed check ends just that call, with an error.
-- The Go package and command, including calls at the same time and the memory limit. test/hosts.sh runs those tests.
+- The Go package and command, including each kind of value and doubt, calls at the same time and the memory limit. test/hosts.sh runs those tests.
 
 ## Where things are
-guesser.stet joins the steps. layout/ finds the encoding, lines, dialect and header, and cells/ finds the types. go/ has the Go package, and go/cmd/guess the command.
+guesser.stet joins the steps. layout/ finds the encoding, lines, dialect and header, and cells/ finds the types. tests/ has the generated files. go/ has the Go package, and go/cmd/guess the command.
