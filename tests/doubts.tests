@@ -61,7 +61,7 @@ fn has_header_like_data(file: Export) -> Bool {
 }
 
 // Returns what was read wrongly with no doubt about it, if anything was.
-pub fn silent_mistake(file: Export) -> Text? {
+fn silent_mistake(file: Export) -> Text? {
   table = guess(file.text()) catch _ { return "refused" }
   has_right_roles = table.lines.map(role => copy role.name) == file.roles()
   if has_right_roles and table.rows.map(row => row.values) == file.rows() { return none }
