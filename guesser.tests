@@ -200,3 +200,16 @@ test "text on top of text, or in a later row, isn't doubted" {
   table = guess(each("Ann,1,2,N/A\n", "Ann,1,2,3\nBob,1,2,open\n") + "Cy,4,5,6\n".repeat(10))
   expect not table.has_header and table.questions() == ""
 }
+
+test "rows whose last column is empty begin a table" {
+  stock = guess("Nut,5,\n".repeat(500) + "Bolt,-,ask Jo\n" + "Nut,5,\n".repeat(100))
+  expect stock.rows.size == 601 and stock.questions() == ""
+
+  payments = "2026-01-02,5,\n".repeat(40)
+  table = guess(
+    "day,amount,note\n{payments}\nFebruary,pending,ask Jo\n{payments}{payments}2026-02-02,5,late\n"
+  )
+
+  expect table.roles() == "h" + "d".repeat(40) + "b" + "d".repeat(82)
+  expect table.questions() == "header"
+}
