@@ -100,6 +100,46 @@ test "a table keeps its header and its ten rows, whatever gaps and odd rows foll
   expect table.doubts_header() == sheet.has_second_header
 }
 
+table Content | example: Str {
+  words       | "Ann"
+  number      | "5"
+  day         | "2026-03-14"
+  truth       | "yes"
+}
+
+data Column { content: Content, is_sparse: Bool }
+type Typed = Content where it is not :words
+type Columns = List<Column> where 1 <= it.size <= 4
+
+test "a table keeps its ten rows, whichever of its columns are seldom filled" (
+  typed: Typed,
+  others: Columns,
+  turn: u8,
+  has_header: Bool,
+  above: RowCount,
+  has_gap: Bool,
+  below: RowCount,
+) {
+  var columns: List<Column> = [Column { content: typed, is_sparse: false }]
+  columns.extend(others)
+  columns.swap(0, turn % columns.size)
+  usual =
+    columns.map(column => if column.is_sparse { "" } else { column.content.example }).join(";")
+
+  var sheet = Sheet { text: "", roles: [] }
+  if has_header {
+    sheet.add(columns.map(column => column.content.name).join(";"), "header")
+  }
+
+  for _ in 0..9 + above { sheet.add(usual, "data") }
+  if has_gap { sheet.add("", "blank") }
+  sheet.add(columns.map(_ => "unknown").join(";"), "data")
+  for _ in 0..below { sheet.add(usual, "data") }
+  sheet.add(columns.map(column => column.content.example).join(";"), "data")
+
+  expect guess(sheet.text).lines.map(role => copy role.name) == sheet.roles
+}
+
 // Another table, of any subject or of only text.
 data Second { gap: Gap?, subject: Subject?, has_header: Bool, rows: RowCount }
 type Seconds = List<Second> where it.size <= 3
