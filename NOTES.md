@@ -40,7 +40,7 @@
 - A line of only spaces or empty cells is blank, wherever it is.
 - All other lines above the table are preamble. From there on, a row with too few or too many cells is rejected, and is never padded or cut. So is a repeat of the header.
 - A totals row with the right number of cells is data. So is a second header row, such as one of units.
-- A file has one table, which has begun once it has ten rows of data. A row of data has the table's number of cells, and in the typed columns it has no misfit, or more cells that fit than don't. Titles and label-and-value notes don't count.
+- A file has one table, which has begun once it has ten rows of data. A row of data has the table's number of cells, and in the typed columns it has no misfit, or more cells that fit than don't. Titles don't count. Nor does a label and a value above a wider table, unless half or more of the table's rows are as short.
 - Another table above it is preamble, with a doubt, if it has another number of cells or fewer than ten rows. One below it has its rows rejected, unless they have the same number of cells.
 - Once the table has begun, a row that could head a second one is data, with the header doubt. Such a row has a blank or rejected line right above it and another row right below, and would do as a header. A repeat of the header gets no doubt.
 - The header is found by its text above numbers, dates or booleans. Years that count up by one weigh as text, with a doubt. Over columns that are all text, it's always a doubt.

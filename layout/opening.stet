@@ -28,7 +28,7 @@ pub fn earlier_table(rows: [Row], middle: Profile, columns: Size) -> Profile? {
 fn end_of_data(rows: [Row], body: Profile, wanted: Int) -> Size {
   // A header of years reads as numbers too, but isn't a row of data. Only the rows right below it
   // get a say in that, since those further down may be another table's.
-  at = rows.find_where(row => not body.is_note(row.record.cells)) else return rows.size
+  at = rows.find_where(row => not body.is_note(row.record.cells)) else 0
   top = rows[at].record.cells[..]
   is_top_header = names_by_years(top, rows[at + 1..].first_items(rows_to_begin - 1))
 
@@ -36,7 +36,7 @@ fn end_of_data(rows: [Row], body: Profile, wanted: Int) -> Size {
   for i, row in rows {
     cells = row.record.cells[..]
     if is_top_header and cells == top { continue }
-    if not body.is_note(cells) and body.reads(cells) { count += 1 }
+    if body.is_row_of_data(cells) { count += 1 }
     if count == wanted { return i + 1 }
   }
 

@@ -15,6 +15,8 @@ pub type Profile {
   holds_years: List<Bool>,
   // The columns up to the last one that holds anything.
   pub readonly used_columns: Int,
+  // At least half of the rows have nothing after their second cell.
+  has_short_rows: Bool,
 }
 
 // How a row's cells compare with the columns that aren't text.
@@ -44,7 +46,13 @@ pub fn Profile.new(body: [read Record], columns: Size) -> Profile {
     holds_years.push(body.count(row => is_year(row.cells[column])) * 2 >= found.size)
   }
 
-  Profile { families, holds_years, used_columns: body.map(row => reach(row.cells)).max() else 0 }
+  reaches = body.map(row => reach(row.cells))
+  Profile {
+    families,
+    holds_years,
+    used_columns: reaches.max() else 0,
+    has_short_rows: reaches.count(cells => cells <= 2) * 2 >= body.size,
+  }
 }
 
 pub fn Profile.typed_columns(self) -> Int { @families.count(family => family is not :text) }
@@ -84,6 +92,20 @@ pub fn Profile.is_note(self, cells: [Text]) -> Bool {
 // Whether a row reads as the table's types: it has no cell of the wrong family, or more that are of
 // the right one. Unlike `look_at`, this takes years as the numbers that they are.
 pub fn Profile.reads(self, cells: [Text]) -> Bool {
+  (fits, misfits) = @fits_and_misfits(cells)
+  misfits == 0 or fits > misfits
+}
+
+// Whether a row counts as one of the table's first ten. One that's as short as a note does if it
+// has a value of its column's type, and either has no label or is as full as the table's rows are.
+pub fn Profile.is_row_of_data(self, cells: [Text]) -> Bool {
+  if not @reads(cells) { return false }
+  if not @is_note(cells) { return true }
+  (fits, _) = @fits_and_misfits(cells)
+  fits > 0 and (@has_short_rows or shape_of(cells[0]) is not :text)
+}
+
+fn Profile.fits_and_misfits(self, cells: [Text]) -> (Int, Int) {
   var fits = 0, misfits = 0
   for column, expected in @families {
     if expected is :text { continue }
@@ -91,7 +113,7 @@ pub fn Profile.reads(self, cells: [Text]) -> Bool {
     if family == expected { fits += 1 } else if family is not :nothing { misfits += 1 }
   }
 
-  misfits == 0 or fits > misfits
+  (fits, misfits)
 }
 
 // Whether a row has years above the typed columns, and otherwise only text. A year above a column
