@@ -213,3 +213,8 @@ test "rows whose last column is empty begin a table" {
   expect table.roles() == "h" + "d".repeat(40) + "b" + "d".repeat(82)
   expect table.questions() == "header"
 }
+
+test "a row with a misfit doesn't take the header's place without a doubt" {
+  top = each("name,qty\n\n", "name,qty\nAl,\nJo,\n\n", ",qty\n", "name,qty,\n")
+  expect guess(top + "Ann,unknown\n" + "Bob,5\n".repeat(9)).questions() == "header"
+}
