@@ -84,16 +84,22 @@ fn silent_mistake(file: Export) -> Text? {
 
 type Entries = List<Entry> where it.size <= 14
 
+// What's between a header and the first whole row. With no header, an odd first row looks like one.
+type EarlyEntries = List<Entry> where it.size <= 3
+
 test "a wrong delimiter, quoting or header comes with a doubt" (
   style: Style,
   top: Top,
   fields: Fields,
   has_header: Bool,
   naming: Naming,
+  early: EarlyEntries,
   first: Order,
   rest: Entries,
 ) {
-  entries: List<Entry> = [:whole(first)]
+  var entries = List<Entry>()
+  if has_header { entries.extend(early) }
+  entries.push(:whole(first))
   file = Export { style, top, fields, has_header, naming, entries: entries + rest }
   if file.can_be_written() { expect silent_mistake(file) is none }
 }
@@ -136,8 +142,15 @@ fn draw_export(edit rng: Rng) -> Export {
   notes = rng.sample(Note.all, rng.between(1, 4))
   odd_share = rng.float()
   var fields: Fields = [pick(edit rng, Field.all)]
-  var entries: List<Entry> = [draw_entry(edit rng, notes, 0.0)]
   for _ in 0..rng.below(pick(edit rng, [2, 6])) { fields.push(pick(edit rng, Field.all)) }
+
+  has_header = rng.chance(0.6)
+  var entries = List<Entry>()
+  if has_header and rng.chance(0.5) {
+    for _ in 0..rng.between(1, 3) { entries.push(draw_entry(edit rng, notes, 1.0)) }
+  }
+
+  entries.push(draw_entry(edit rng, notes, 0.0))
   for _ in 0..rng.below(pick(edit rng, [5, 14])) {
     entries.push(draw_entry(edit rng, notes, odd_share))
   }
@@ -146,7 +159,7 @@ fn draw_export(edit rng: Rng) -> Export {
     style,
     top: pick(edit rng, Top.all),
     fields,
-    has_header: rng.chance(0.6),
+    has_header,
     naming: pick(edit rng, Naming.all),
     entries,
   }
