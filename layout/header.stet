@@ -82,7 +82,11 @@ pub fn place(
   if not is_sure or has_rival { doubts.push_unique(:header) }
 
   is_long = above.count(record => not record.is_blank()) > max(rows.size, long_preamble)
-  if is_long or holds_data(above, columns, body) { doubts.push(:preamble) }
+  if is_long or holds_data(above, columns, body) {
+    doubts.push(:preamble)
+  } else if above.any(record => could_be_skipped_header(record.cells, top, columns, body)) {
+    doubts.push_unique(:header)
+  }
 
   evidence = HeaderEvidence {
     typed_columns: body.typed_columns(),
@@ -125,7 +129,12 @@ fn last_block(rows: [Row], begun: Size, body: Profile) -> Size {
 
 // Whether this row has a gap right above it, and another row right below.
 fn opens_block(rows: [Row], i: Size) -> Bool {
-  0 < i < rows.size - 1 and rows[i].at > rows[i - 1].at + 1 and rows[i + 1].at == rows[i].at + 1
+  follows_gap(rows, i) and rows[i + 1].at == rows[i].at + 1
+}
+
+// Whether this row has a gap right above it, and isn't the last.
+fn follows_gap(rows: [Row], i: Size) -> Bool {
+  0 < i < rows.size - 1 and rows[i].at > rows[i - 1].at + 1
 }
 
 // Whether a place that `last_block` passed over, below record `start`, could still be the header.
@@ -138,7 +147,7 @@ fn has_header_below_notes(
 ) -> Bool {
   for i in 0..min(rows.size / 2 + 1, begun) {
     cells = rows[i].record.cells[..]
-    if rows[i].at <= start or not opens_block(rows, i) or cells == top { continue }
+    if rows[i].at <= start or not follows_gap(rows, i) or cells == top { continue }
     if body.look_at(cells).could_be_header()
         or body.has_only_blanks_above_values(cells)
         or could_name_next_row(cells, rows[i + 1].record.cells) {
@@ -232,9 +241,27 @@ fn has_years_below_notes(rows: [Row], body: Profile) -> Bool {
 fn uneven_row(above: [Record], first: Size, columns: Size, body: Profile) -> Size? {
   if above.size <= first { return none }
   cells = above[above.size - 1].cells[..]
-  lines_up =
-    cells.size >= body.used_columns and cells.size >= columns - 1 and reach(cells) <= columns
-  if lines_up and filled_count(cells) > 1 { above.size - 1 } else { none }
+  if lines_up(cells, columns, body) and filled_count(cells) > 1 { above.size - 1 } else { none }
+}
+
+// Whether a row has the table's cells, give or take some empty ones at its end.
+fn lines_up(cells: [Text], columns: Size, body: Profile) -> Bool {
+  cells.size >= body.used_columns and cells.size >= columns - 1 and reach(cells) <= columns
+}
+
+// Whether a row of the preamble would do as the header. Then `top` may only be a row with misfits.
+fn could_be_skipped_header(cells: [Text], top: [Text], columns: Size, body: Profile) -> Bool {
+  is_padded = body.is_note(cells) and reach(cells) < body.used_columns
+  if filled_count(cells) == 0 or is_padded or not lines_up(cells, columns, body) { return false }
+  if is_prose(cells) and not is_prose(top) { return false }
+  body.look_at(cells).could_be_header()
+    or body.is_named_by_years(cells)
+    or (cells.size == columns and body.has_only_blanks_above_values(cells))
+}
+
+// A title such as `Orders, as of March` splits into cells that begin with a space.
+fn is_prose(cells: [Text]) -> Bool {
+  cells.size > 1 and cells[1..].all(cell => cell.starts_with(" "))
 }
 
 // Whether a preamble has rows that could belong to the table, or another table of its own.

@@ -77,6 +77,7 @@ expect verdict("By,Ann\nPages,3\n\n,qty\n1,2\n3,4", 2) == "header 0 header?"
 expect verdict("Orders, March\n\n,note\n1,ok", 2) == "header 0 header?"
 expect verdict("Orders, March\n\nbuyer,2026\nAnn,no", 2) == "header 0 header?"
 expect verdict("By,Ann\nPages,3\n\nid,5\n1,2\n3,4\nx,5\nx,6", 2) == "header 0 header?"
+expect verdict("By,Ann\nPages,3\n\nid,2026\n\n1,2\n3,4", 2) == "header 0 header?"
 
 // Years name columns, whatever their order, unless they stand above other years.
 expect verdict("item,1900,2100\nAnn,1,2", 3) == "header 0 header?"

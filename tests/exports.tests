@@ -142,8 +142,10 @@ test "an export of any shape comes back, with its gaps, misfits and bad rows" (
   table = guess(file.text())
   check(file, table)
 
-  expect not ["delimiter", "column_count", "header"].any(question => doubts_about(table, question))
+  expect not ["delimiter", "column_count"].any(question => doubts_about(table, question))
 
-  // Above two columns, `Pages,3` could be a row of data.
-  expect not doubts_about(table, "preamble") or (top is :notes and fields.size == 2)
+  // Above two columns, `By,Ann` could be the header, and `Pages,3` a row of data.
+  has_notes_like_rows = top is :notes and fields.size == 2
+  expect not doubts_about(table, "preamble") or has_notes_like_rows
+  expect not doubts_about(table, "header") or has_notes_like_rows
 }
