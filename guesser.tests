@@ -218,3 +218,12 @@ test "a row with a misfit doesn't take the header's place without a doubt" {
   top = each("name,qty\n\n", "name,qty\nAl,\nJo,\n\n", ",qty\n", "name,qty,\n")
   expect guess(top + "Ann,unknown\n" + "Bob,5\n".repeat(9)).questions() == "header"
 }
+
+test "a header right below a note that reads as data is doubted" {
+  text = each(
+    "Account,123\nname,qty\n" + "Ann,5\n".repeat(9),
+    "HDR,20260101,9\nname,qty,price\n" + "Ann,5,2.50\n".repeat(9),
+  )
+
+  expect guess(text).questions() == "header"
+}
