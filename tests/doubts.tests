@@ -60,6 +60,15 @@ fn has_header_like_data(file: Export) -> Bool {
   file.names().has("5")
 }
 
+// Right below a note as wide as the table, a header such as `,name` or `Item,2026` is just like a
+// row.
+fn has_weak_header_below_note(file: Export) -> Bool {
+  file.top is :close_note
+    and file.has_note_as_wide_as_table()
+    and file.has_header
+    and file.names().any(name => name == "" or name.to_int() is not none)
+}
+
 // Returns what was read wrongly with no doubt about it, if anything was.
 fn silent_mistake(file: Export) -> Text? {
   table = guess(file.text()) catch _ { return "refused" }
@@ -79,7 +88,8 @@ fn silent_mistake(file: Export) -> Text? {
 
   // Rows that a later header turned into preamble get a doubt of their own.
   if doubts_about(table, "header") or doubts_about(table, "preamble") { return none }
-  if misreads_only_notes(file, table) or has_header_like_data(file) { none } else { "header" }
+  if has_header_like_data(file) or has_weak_header_below_note(file) { return none }
+  if misreads_only_notes(file, table) { none } else { "header" }
 }
 
 type Entries = List<Entry> where it.size <= 14

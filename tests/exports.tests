@@ -7,6 +7,9 @@ import ./writer { Delimiter, Entry, Export, Field, Note, Order, Quotes, Style, T
 type ClearStyle = Style where it.quotes.is_clear
 type ClearOrder = Order where it.note.is_clear
 
+// A note right above two columns may read as a row of them.
+type ClearTop = Top where it is not :close_note
+
 const clear_notes: List<Note> = Note.all.filter(note => note.is_clear)
 
 fn with_doubled_backslashes(row: [Value]) -> List<Value> {
@@ -121,7 +124,7 @@ fn entries_of(stretches: [Stretch], first_note: Note) -> List<Entry> {
 
 test "an export of any shape comes back, with its gaps, misfits and bad rows" (
   style: ClearStyle,
-  top: Top,
+  top: ClearTop,
   has_header: Bool,
   typed: Typed,
   other: Field,

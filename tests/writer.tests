@@ -76,7 +76,7 @@ pub type Entry =
   | long_row(Order)
 
 // What's above the table.
-pub type Top = nothing | title | close_title | padded_title | notes | declaration
+pub type Top = nothing | title | close_title | padded_title | notes | close_note | declaration
 
 // What a header calls its columns.
 pub type Naming = words | first_unnamed | years | last_is_year | last_is_number
@@ -161,6 +161,7 @@ fn Export.parts_above(self) -> List<Part> {
     :close_title => [["Orders"]]
     :padded_title => [@padded(title), @padded([])]
     :notes => [["Orders"], ["By", "Ann"], ["Pages", "3"], []]
+    :close_note => if @fields.size == 1 { [["123"]] } else { [["Account", "123"]] }
     :declaration => [["sep={@style.delimiter.text}"]]
   }
 
