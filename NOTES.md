@@ -49,6 +49,7 @@
 - For rule 9, codes and ambiguous dates and numbers count as numbers and dates, and `No` is text unless it's above booleans. The row after any titles is checked too.
 - A first row, after any titles, that's blank above all the numbers, dates and booleans is data, with the header doubt. It may be a header such as `,name`.
 - Before the table has begun, a row in its first half that follows a gap brings the header doubt if it has text, years or only blanks above those columns.
+- If no header is found, a row before the table has begun brings the header doubt if it has text and no values in those columns.
 - A preamble row that would do as the header brings the header doubt, unless the preamble is in doubt already. Padded titles and notes don't, nor does prose such as `Orders, as of March`.
 - A header may differ from the rows by a trailing delimiter. One with any other number of cells becomes preamble, with a doubt.
 

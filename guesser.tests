@@ -219,10 +219,11 @@ test "a row with a misfit doesn't take the header's place without a doubt" {
   expect guess(top + "Ann,unknown\n" + "Bob,5\n".repeat(9)).questions() == "header"
 }
 
-test "a header right below a note that reads as data is doubted" {
+test "a row that could be the header is doubted, right below one that reads as data" {
   text = each(
     "Account,123\nname,qty\n" + "Ann,5\n".repeat(9),
     "HDR,20260101,9\nname,qty,price\n" + "Ann,5,2.50\n".repeat(9),
+    "buyer,2026\nAnn,open\nBob,open\nCy,008500\n",
   )
 
   expect guess(text).questions() == "header"

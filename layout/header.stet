@@ -71,7 +71,9 @@ pub fn place(
 
   // A header with too many or too few cells would have been skipped with the preamble.
   is_sure = if header is none {
-    above.all(record => record.is_blank()) and not could_hide_header(rows[titles..], body)
+    above.all(record => record.is_blank())
+      and not could_hide_header(rows[titles..], body)
+      and not has_early_header(rows[..begun], body)
   } else {
     by_names is not none and look.is_surely_header()
   }
@@ -228,6 +230,11 @@ fn header_of_years(records: [Record], uneven: Size?, rows: [Row]) -> Size? {
 fn could_hide_header(rows: [Row], body: Profile) -> Bool {
   top = rows.first() else return false
   body.has_only_blanks_above_values(top.record.cells) or has_years_below_notes(rows, body)
+}
+
+// A note such as `Account,123` may read as data, and hide the header that's right below it.
+fn has_early_header(opening_rows: [Row], body: Profile) -> Bool {
+  opening_rows.any(row => body.look_at(row.record.cells).is_surely_header())
 }
 
 // Notes such as `Account,123,,` could be short rows of data, or a preamble to the years below them.

@@ -91,7 +91,9 @@ test "every style is read, with every kind of note" {
   check_orders(orders, style, each(false, true), each(false, true))
 }
 
-type Typed = Field where it is not (:buyer | :note)
+fn is_typed(field: Field) -> Bool { field is not (:buyer | :note) }
+
+type Typed = Field where is_typed(it)
 type Others = List<Field> where it.size <= 4
 
 // Five whole rows, and then a line of any kind.
@@ -150,5 +152,11 @@ test "an export of any shape comes back, with its gaps, misfits and bad rows" (
   // Above two columns, `By,Ann` could be the header, and `Pages,3` a row of data.
   has_notes_like_rows = top is :notes and fields.size == 2
   expect not doubts_about(table, "preamble") or has_notes_like_rows
-  expect not doubts_about(table, "header") or has_notes_like_rows
+
+  // With no header above it, an early row whose only value is a misfit could be one.
+  has_row_like_header = not file.has_header
+    and stretches[0].last is :with_misfit(_, place)
+    and fields.find_where(field => is_typed(field)) == place % fields.size
+    and fields.count(field => is_typed(field)) == 1
+  expect doubts_about(table, "header") == has_row_like_header or has_notes_like_rows
 }
