@@ -112,3 +112,6 @@ test "the evidence compares the first row with the typed columns" {
   expect placed("name,id,qty,9\nAnn,1,2,3", 4, edit doubts).evidence
     == HeaderEvidence { typed_columns: 3, labels: 2, values: 1 }
 }
+
+// The sample's last column is empty, but that's no trailing delimiter.
+expect verdict("qty,price\n1,5,2\n2,6,\n3,7,", 3) == "header 0 header?"
