@@ -222,3 +222,15 @@ test "a first row above amounts is a header if it has years, and is doubted if i
     expect table.has_header or table.doubts_header()
   }
 }
+
+test "a header that's a cell short is doubted just when some row fills the last column" (
+  rows: RowCount,
+  filled: List<RowCount>,
+) {
+  var text = "Qty,Price\n"
+  for row in 0..=rows {
+    text.add("{row},5,{if filled.has(row + 1) { "2.50" } else { "" }}\n")
+  }
+
+  expect guess(text).doubts_header() == text.contains("2.50")
+}
