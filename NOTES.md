@@ -51,7 +51,7 @@
 - Before the table has begun, a row in its first half that follows a gap brings the header doubt if it has text, years or only blanks above those columns.
 - If no header is found, a row before the table has begun brings the header doubt if it has text and no values in those columns.
 - A preamble row that would do as the header brings the header doubt, unless the preamble is in doubt already. Padded titles and notes don't, nor does prose such as `Orders, as of March`.
-- A header may differ from the rows by a trailing delimiter. One with any other number of cells becomes preamble, with a doubt.
+- A header may differ from the rows by a trailing delimiter, with a doubt if some row fills the column that it lacks. One with any other number of cells becomes preamble, with a doubt.
 
 **Types**
 - A column gets a type if more than half of its filled cells fit it. From a half up to four in five, that's a doubt.

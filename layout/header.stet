@@ -66,7 +66,8 @@ pub fn place(
   by_names = header_of_names(records, uneven, rows, begun, body, edit doubts)
   header = by_names else header_of_years(records, uneven, rows[titles..])
   start = header else rows[0].at
-  look = body.look_at(records[start].cells)
+  top = records[start].cells[..]
+  look = body.look_at(top)
   above = records[first..start]
 
   // A header with too many or too few cells would have been skipped with the preamble.
@@ -75,10 +76,11 @@ pub fn place(
       and not could_hide_header(rows[titles..], body)
       and not has_early_header(rows[..begun], body)
   } else {
-    by_names is not none and look.is_surely_header()
+    by_names is not none
+      and look.is_surely_header()
+      and rows.all(row => reach(row.record.cells) <= top.size)
   }
 
-  top = records[start].cells[..]
   has_rival = has_header_below_notes(rows, start, begun, top, body)
     or has_second_header(rows, begun, top, body)
   if not is_sure or has_rival { doubts.push_unique(:header) }

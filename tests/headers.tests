@@ -229,7 +229,7 @@ test "a header that's a cell short is doubted just when some row fills the last 
 ) {
   var text = "Qty,Price\n"
   for row in 0..=rows {
-    text.add("{row},5,{if filled.has(row + 1) { "2.50" } else { "" }}\n")
+    text.add("{row},5,{if filled.any(number => number == row + 1) { "2.50" } else { "" }}\n")
   }
 
   expect guess(text).doubts_header() == text.contains("2.50")
