@@ -228,3 +228,13 @@ test "a row that could be the header is doubted, right below one that reads as d
 
   expect guess(text).questions() == "header"
 }
+
+test "a narrow table that's skipped as preamble is doubted" {
+  text = each(
+    "day,amount\n" + "2026-01-02,2\n".repeat(100) + "\nx,y,z\n" + "1,2,3\n".repeat(110),
+    "name,qty\n" + "Ann,5\n".repeat(50) + "\nday,total\n" + "2026-01-01,3\n".repeat(100),
+    "n\n" + "1\n".repeat(15) + "\nx,y\n1,2\n",
+  )
+
+  expect guess(text).questions() == "preamble"
+}
