@@ -234,3 +234,27 @@ test "a header that's a cell short is doubted just when some row fills the last 
 
   expect guess(text).doubts_header() == text.contains("2.50")
 }
+
+type Contents = List<Content> where 1 <= it.size <= 4
+
+fn table_of(contents: [Content], has_header: Bool, rows: Size) -> Text {
+  header = if has_header { contents.map(content => content.name).join(";") + "\n" } else { "" }
+  header + (contents.map(content => content.example).join(";") + "\n").repeat(rows)
+}
+
+test "a table of any shape is doubted if it's skipped, unless it looks like a few notes" (
+  first: Contents,
+  has_header: Bool,
+  first_rows: RowCount,
+  second: Contents,
+  second_rows: RowCount,
+) {
+  above = table_of(first, has_header, first_rows + 2)
+  table = guess(above + "\n" + table_of(second, true, second_rows))
+
+  // Titles, or labels and their values with no header of their own.
+  is_like_notes = first is [:words] | [:words, :words] or (first is [:words, _] and not has_header)
+  if table.preamble.size > 2 and not (is_like_notes and above.lines().size <= 20) {
+    expect table.doubts.any(doubt => doubt.question is :preamble)
+  }
+}
