@@ -42,6 +42,7 @@
 - A totals row with the right number of cells is data. So is a second header row, such as one of units.
 - A file has one table, which has begun once it has ten rows of data. A row of data has the table's number of cells, and in the typed columns it has no misfit, or more cells that fit than don't. Titles don't count. Nor does a label and a value above a wider table, unless half or more of the table's rows are as short.
 - Another table above it is preamble, with a doubt, if it has another number of cells or fewer than ten rows. One below it has its rows rejected, unless they have the same number of cells.
+- A preamble is in doubt if it has a row of the table's types, over twenty rows, two rows that begin with a value or fill over two cells, or a name above three values in its second column.
 - Once the table has begun, a row that could head a second one is data, with the header doubt. Such a row has a blank or rejected line right above it and another row right below, and would do as a header. A repeat of the header gets no doubt.
 - The header is found by its text above numbers, dates or booleans. Years that count up by one weigh as text, with a doubt. Over columns that are all text, it's always a doubt.
 - If no header is found that way, the first row after any titles is the header, with a doubt, if it has years above those columns and otherwise only text. A year is four plain digits from 1900 to 2100, but not where half or more of the other filled cells in its column are years too.

@@ -22,6 +22,9 @@ pub table Shape      | family: Family {
   text               | :text
 }
 
+// A number, a date or a boolean.
+pub fn Shape.is_value(self) -> Bool { @family is not (:text | :nothing) }
+
 const missing_markers: List<Text> = ["null", "na", "n/a", `\N`]
 
 pub fn shape_of(cell: Str) -> Shape {

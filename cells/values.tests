@@ -23,3 +23,5 @@ test "a date among timestamps is at midnight" {
     :timestamp(Timestamp { date: february_13, time: Time { ..midnight, hour: 9, minute: 30 } }),
   ]
 }
+
+expect values_of("13.01.2026 10:00-11:00") == [:text("13.01.2026 10:00-11:00")]

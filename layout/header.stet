@@ -1,6 +1,6 @@
 // Finds where the table starts, and whether its first row names the columns.
 
-import /cells/shapes { shape_of }
+import /cells/shapes { Shape, shape_of }
 import /doubts { Question }
 import ./opening
 import ./profile { Look, Profile, Row, could_name_next_row, filled_count, names_by_years, reach }
@@ -29,8 +29,11 @@ pub data Placement {
 // taken from the middle, to be clear of any preamble. Types are inferred later, from every row.
 const sample_size = 1000
 
-// A preamble with more rows than this, and more than its table, is likely to be a table itself.
+// A preamble with more rows than this may well be a table itself.
 const long_preamble = 20
+
+// Notes often have two values of a kind in a row, such as From and To, and seldom more.
+const alike_values = 3
 
 // Records before `first` are known to be preamble.
 pub fn place(
@@ -85,8 +88,7 @@ pub fn place(
     or has_second_header(rows, begun, top, body)
   if not is_sure or has_rival { doubts.push_unique(:header) }
 
-  is_long = above.count(record => not record.is_blank()) > max(rows.size, long_preamble)
-  if is_long or holds_data(above, columns, body) {
+  if holds_data(above, columns, body) or holds_table(above) {
     doubts.push(:preamble)
   } else if above.any(record => could_be_skipped_header(record.cells, top, columns, body)) {
     doubts.push_unique(:header)
@@ -273,7 +275,7 @@ fn is_prose(cells: [Text]) -> Bool {
   cells.size > 1 and cells[1..].all(cell => cell.starts_with(" "))
 }
 
-// Whether a preamble has rows that could belong to the table, or another table of its own.
+// Whether a preamble has rows that could belong to the table.
 fn holds_data(above: [Record], columns: Size, body: Profile) -> Bool {
   for at, record in above {
     if record.cells.size != columns { continue }
@@ -281,5 +283,29 @@ fn holds_data(above: [Record], columns: Size, body: Profile) -> Bool {
     if look.is_data() and (not look.is_note or at == above.size - 1) { return true }
   }
 
-  above.count(record => filled_count(record.cells) > 2) > 1
+  false
+}
+
+// Whether a preamble has more than titles and notes, and so may be a table of its own.
+fn holds_table(above: [Record]) -> Bool {
+  if above.count(record => not record.is_blank()) > long_preamble { return true }
+  if above.count(record => is_more_than_note(record.cells)) > 1 { return true }
+  for end in alike_values..above.size {
+    if names_values(above[end - alike_values..end + 1]) { return true }
+  }
+
+  false
+}
+
+// A note begins with its label, and has at most one value.
+fn is_more_than_note(cells: [Text]) -> Bool {
+  filled_count(cells) > 2 or cells.first_items(1).any(cell => shape_of(cell).is_value())
+}
+
+// Whether the rows' second cells are a name, and then values of one type.
+fn names_values(run: [Record]) -> Bool {
+  shapes = run.map(record => record.cells.get(1).map(cell => shape_of(cell)) else Shape.blank)
+  shapes[0] is :text
+    and shapes[1].is_value()
+    and shapes[1..].all(shape => shape.family == shapes[1].family)
 }

@@ -172,7 +172,7 @@ pub fn reach(cells: [Text]) -> Int {
 pub fn could_name_next_row(cells: [Text], next: [Text]) -> Bool {
   for column, cell in cells {
     if is_year(cell) and not is_year(next[column]) { return true }
-    if shape_of(cell) is :text and typed_families.has(shape_of(next[column]).family) { return true }
+    if shape_of(cell) is :text and shape_of(next[column]).is_value() { return true }
   }
 
   false

@@ -135,8 +135,7 @@ fn Tally.add_row(edit self, text: Str, spans: [Span], line_count: Int) {
   }
 
   if @rows < rows_to_type {
-    typed =
-      spans.count(span => shape_of(text[span.start..span.end]).family is not (:text | :nothing))
+    typed = spans.count(span => shape_of(text[span.start..span.end]).is_value())
     @typed_cells = max(@typed_cells, typed)
   }
 

@@ -255,6 +255,9 @@ test "a table of any shape is doubted if it's skipped, unless it looks like a fe
   // Titles, or labels and their values with no header of their own.
   is_like_notes = first is [:words] | [:words, :words] or (first is [:words, _] and not has_header)
   if table.preamble.size > 2 and not (is_like_notes and above.lines().size <= 20) {
+    // A file of one column has no delimiter, so a wider row is one cell, which could be its header.
+    is_unsplit = table.columns.size == 1 and first.size > 1
     expect table.doubts.any(doubt => doubt.question is :preamble)
+      or (is_unsplit and table.doubts_header())
   }
 }
