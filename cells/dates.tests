@@ -81,3 +81,20 @@ test "any date reads back in the order that it was written" (date: Date) {
   expect parse("{date.month}/{date.day}/{date.year}")?.date(:month_first) == date
   expect parse("{date}")?.date(each(DateOrder.all)) == date
 }
+
+type Minute = Int where 0 <= it < 1440
+
+fn clock(minute: Minute) -> Text { "{(minute / 60).zero_pad(2)}:{(minute % 60).zero_pad(2)}" }
+
+test "the end of a span is never taken for an offset" (from: Minute, to: Minute) {
+  seconds = each("", ":00")
+  span = clock(from) + seconds + each("-", " -", " - ") + clock(to) + seconds
+  expect parse(each("2026-09-03 ", "3.9.2026, ", "3 Sep 2026 ") + span) is none
+}
+
+test "an offset reads back as programs write it" (at: Minute, offset: Minute, is_west: Bool) {
+  zone = (if is_west { "-" } else { "+" }) + clock(offset)
+  written =
+    each("T{clock(at)}{zone}", " {clock(at)}:00{zone}", " {clock(at)} {zone.replace(":", "")}")
+  expect time_of(written)?.offset_minutes == i16(if is_west { -offset } else { offset })
+}
