@@ -65,3 +65,4 @@
 - Months may be named, in English. `20260131` is an integer, and a time with no date is text.
 - A two-digit year is taken to come last and to be from 1969 to 2068, with a doubt.
 - In a column of timestamps, a date alone is at midnight.
+- A span such as `10:00-11:00` makes its date text. `-11:00` or `-11` is only an offset after a time with seconds or a `T`.

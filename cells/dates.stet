@@ -72,8 +72,9 @@ pub fn parse(cell: Str) -> Written? {
   }
 
   if scanner.is_at_end() { return written }
-  if not scanner.eat("T") and not scanner.eat(", ") and not scanner.eat(" ") { return none }
-  time = try eat_time(edit scanner)
+  is_iso = scanner.eat("T")
+  if not is_iso and not scanner.eat(", ") and not scanner.eat(" ") { return none }
+  time = try eat_time(edit scanner, is_iso)
   if scanner.is_at_end() { Written { ..written, time } } else { none }
 }
 
@@ -129,11 +130,12 @@ fn small_number(text: Str) -> Int? {
   if text.size <= 2 { text.bytes.parse_digits(10) } else { none }
 }
 
-fn eat_time(edit scanner: Scanner) -> Time? {
+fn eat_time(edit scanner: Scanner, is_iso: Bool) -> Time? {
   var hour = try small_number(scanner.eat_while(digits)), second = 0, nanosecond = 0
   if not scanner.eat(":") { return none }
   minute = try eat_sixtieths(edit scanner)
-  if scanner.eat(":") {
+  has_seconds = scanner.eat(":")
+  if has_seconds {
     second = try eat_sixtieths(edit scanner)
     if scanner.eat(".") or scanner.eat(",") {
       fraction = scanner.eat_while(digits)
@@ -151,7 +153,13 @@ fn eat_time(edit scanner: Scanner) -> Time? {
   }
 
   if hour > 23 { return none }
-  offset_minutes: i16? = if scanner.is_at_end() { none } else { i16(try eat_offset(edit scanner)) }
+  could_be_span = not is_iso and not has_seconds
+  offset_minutes: i16? = if scanner.is_at_end() {
+    none
+  } else {
+    i16(try eat_offset(edit scanner, could_be_span))
+  }
+
   Time {
     hour: u8(hour),
     minute: u8(minute),
@@ -166,14 +174,15 @@ fn eat_sixtieths(edit scanner: Scanner) -> Int? {
   if text.size == 2 { text.bytes.parse_digits_max(10, 59) } else { none }
 }
 
-// Reads Z, UTC, GMT, +01, +0100 or +01:00.
-fn eat_offset(edit scanner: Scanner) -> Int? {
+// Reads Z, UTC, GMT, +01, +0100 or +01:00, but not the end of a span such as 10:00-11:00.
+fn eat_offset(edit scanner: Scanner, could_be_span: Bool) -> Int? {
   if scanner.eat("Z") or scanner.eat("UTC") or scanner.eat("GMT") { return 0 }
   is_west = scanner.eat("-")
   if not is_west and not scanner.eat("+") { return none }
 
   text = scanner.eat_while(digits)
   minutes = match text.size {
+    2 if is_west and could_be_span => return none
     2 => if scanner.eat(":") { try eat_sixtieths(edit scanner) } else { 0 }
     4 => try text.bytes[2..].parse_digits_max(10, 59)
     else => return none
