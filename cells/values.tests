@@ -25,3 +25,4 @@ test "a date among timestamps is at midnight" {
 }
 
 expect values_of("13.01.2026 10:00-11:00") == [:text("13.01.2026 10:00-11:00")]
+expect values_of("+34 612 345 678") == [:text("+34 612 345 678")]
