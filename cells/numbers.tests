@@ -45,3 +45,11 @@ test "an amount reads back in either style" (whole: Int, cents: u8) {
   expect read("{grouped.replace(",", ".")},{fraction}", :comma)?.plain() == expected
   expect read(grouped, :point)?.integer() == whole
 }
+
+type Group = Int where 1 <= it <= 4
+type Groups = List<Group> where it.size <= 5
+
+test "no phone number is read as a number, however it's spaced" (groups: Groups) {
+  cell = "+" + groups.map(size => "7".repeat(size)).join(each("", " ", "-"))
+  if cell.count("7") >= 7 { expect readings(cell) == "- -" }
+}
