@@ -42,8 +42,14 @@ pub fn read(cell: Str, mark: DecimalMark) -> Number? {
 
   number = try take_apart(cell, mark)
   has_padding = number.whole.size > 1 and number.whole[0] == '0'
-  is_phone = cell[0] == '+' and cell.size > phone_digits and cell.bytes.skip(1, digits) == cell.size
-  if has_padding or is_phone or is_ip_address(cell) { none } else { number }
+  if has_padding or is_phone(cell) or is_ip_address(cell) { none } else { number }
+}
+
+// +34 612 345 678 has the form of a number with spaces between its thousands.
+fn is_phone(cell: Str) -> Bool {
+  rest = cell.bytes.strip_prefix("+") else return false
+  rest.all(byte => byte.is_digit() or byte == ' ')
+    and rest.count(byte => byte.is_digit()) >= phone_digits
 }
 
 // 192.168.100.101 has the form of a number with points between its thousands.
