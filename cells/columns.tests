@@ -63,3 +63,6 @@ test "the evidence counts every way that the cells can be read" {
 
 // Neither decimal mark fits most of the cells.
 expect verdict("1.5|2.5|1,5|x") == "text mixed_decimal_marks? column_kind?"
+
+expect verdict("1.234e+05|2.345e-07") == "decimal point"
+expect verdict("1.234e+05|2,5|3,5") == "decimal comma mixed_decimal_marks?"
