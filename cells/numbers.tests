@@ -53,3 +53,9 @@ test "no phone number is read as a number, however it's spaced" (groups: Groups)
   cell = "+" + groups.map(size => "7".repeat(size)).join(each("", " ", "-"))
   if cell.count("7") >= 7 { expect readings(cell) == "- -" }
 }
+
+test "scientific notation has only one reading" (whole: u8, fraction: u16, exponent: i8) {
+  written = "{whole}.{fraction}e{exponent}"
+  expect readings(written) == "{written} -"
+  expect readings(written.replace(".", ",")) == "- {written}"
+}
