@@ -60,7 +60,7 @@
 - Text keeps the spaces around it. Column names and typed cells don't.
 - Booleans are true, false, yes and no, in any case.
 - One code makes a column of numbers text. A code has a leading zero, is a plus and seven or more digits with or without spaces, or is an IP address.
-- Numbers may have thousands separators and an exponent, and may be negative as `(5)` or `5-`. With a currency or a percent sign, they're text. An integer beyond 64 bits makes its column decimal.
+- Numbers may have thousands separators or an exponent, and may be negative as `(5)` or `5-`. With a currency or a percent sign, they're text. An integer beyond 64 bits makes its column decimal.
 - If some cells fit only one date order or decimal mark, and fewer only the other, the first is used, with a doubt, and the others are misfits.
 - Months may be named, in English. `20260131` is an integer, and a time with no date is text.
 - A two-digit year is taken to come last and to be from 1969 to 2068, with a doubt.

@@ -81,6 +81,9 @@ fn take_apart(cell: Str, mark: DecimalMark) -> Number? {
 
   if end == 0 { return none }
   exponent = try exponent_of(unsigned[end..], not fraction.is_empty())
+
+  // Nobody groups thousands before an exponent, so the point of 1.234e+05 is a decimal mark.
+  if not exponent.is_empty() and unsigned.bytes.skip(0, digits) < whole_end { return none }
   Number { is_negative, whole: unsigned[..whole_end], fraction, exponent }
 }
 
