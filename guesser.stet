@@ -8,8 +8,8 @@ import ./cells/rows {
 import ./cells/values { keeps_zeros }
 import ./doubts { Doubt, Question }
 import ./layout/account {
-  Passage, Rejection, Role, account_for, header_in, hold_exactly, is_fairly_marked, marks_blanks,
-  with_role,
+  Passage, Rejection, Role, account_for, has_preamble_first, header_in, hold_exactly,
+  is_fairly_marked, marks_blanks, with_role,
 }
 import ./layout/dialects { DialectChoice }
 import ./layout/encoding { EncodingChoice, NotText }
@@ -102,6 +102,7 @@ spec fn Table.doubts_text_on_top(self) -> Bool {
 spec fn Table.is_sound(self, text: Str) -> Bool {
   @lines.size == line_count(text.bytes)
     and @accounts_for_lines()
+    and has_preamble_first(@lines)
     and locate_exactly(@misfits, @rows)
     and every row in @rows { row.values.size == @columns.size }
 }

@@ -39,7 +39,7 @@ pub spec fn is_reading_of(value: Value, cell: Str, format: Format) -> Bool {
   match value {
     :empty => text.is_empty() or (format.kind is not :text and shapes.is_missing_marker(text))
     :text(written) => format.kind is :text and written == cell
-    :misfit(written) => format.kind is not :text and written == cell
+    :misfit(written) => written == cell and not fits(text, format)
     :boolean(truth) => format.kind is :boolean and shapes.read_boolean(text) == truth
     :integer(n) => format.kind is :integer and numbers.read(text, mark)?.integer() == n
     :decimal(digits) => format.kind is :decimal and numbers.read(text, mark)?.plain() == digits
@@ -48,6 +48,20 @@ pub spec fn is_reading_of(value: Value, cell: Str, format: Format) -> Bool {
       and dates.parse(text) is some(written)
       and written.date(order) == stamp.date
       and stamp.time == (written.time else midnight)
+  }
+}
+
+// A blank cell and a marker fit any column.
+spec fn fits(text: Str, format: Format) -> Bool {
+  if text.is_empty() or shapes.is_missing_marker(text) { return true }
+  mark = format.decimal_mark else :point
+  match format.kind {
+    :empty => false
+    :text => true
+    :boolean => shapes.read_boolean(text) is not none
+    :integer => numbers.read(text, mark)?.integer() is not none
+    :decimal => numbers.read(text, mark) is not none
+    :date | :timestamp => dates.parse(text)?.date(format.date_order else :day_first) is not none
   }
 }
 

@@ -31,6 +31,15 @@ pub spec fn hold_exactly(passages: [Passage], roles: [Role], role: Role) -> Bool
     }
 }
 
+// Once the header, a row or a rejection has come, no line is preamble.
+pub spec fn has_preamble_first(roles: [Role]) -> Bool {
+  every at, role in roles {
+    if role is :preamble {
+      every above in 0..at { roles[above] is :preamble | :blank }
+    }
+  }
+}
+
 pub spec fn Passage.is_from(self, source: Source) -> Bool {
   source.has_written(@text, @first_line - 1, @last_line)
 }
@@ -93,6 +102,7 @@ pub fn account_for(
   claim result.holds_data(columns)
   claim hold_exactly(result.preamble, result.roles, :preamble)
   claim result.holds_rejected()
+  claim has_preamble_first(result.roles)
   claim marks_blanks(result.roles, old records)
   claim every record in old records {
     is_fairly_marked(record, result.roles, result.header, columns)
