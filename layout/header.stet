@@ -299,7 +299,8 @@ fn holds_table(above: [Record]) -> Bool {
 
 // A note begins with its label, and has at most one value.
 fn is_more_than_note(cells: [Text]) -> Bool {
-  filled_count(cells) > 2 or cells.first_items(1).any(cell => shape_of(cell).is_value())
+  first = cells.first_where(cell => not cell.is_blank()) else return false
+  filled_count(cells) > 2 or shape_of(first).is_value()
 }
 
 // Whether the rows' second cells are a name, and then values of one type.

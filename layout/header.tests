@@ -115,3 +115,6 @@ test "the evidence compares the first row with the typed columns" {
 
 // The sample's last column is empty, but that's no trailing delimiter.
 expect verdict("qty,price\n1,5,2\n2,6,\n3,7,", 3) == "header 0 header?"
+
+// Values with no label aren't notes, even if their first cell is empty.
+expect verdict(",5\n,6\n\nname,qty\nAnn,5\nBob,6", 2) == "header 3 preamble?"
