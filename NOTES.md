@@ -7,8 +7,14 @@
 - **Is a column of only `01/01/2026` and `02/02/2026` ambiguous?** Both orders give the same dates, but it "reads equally well", so it's reported and left as text.
 - **How does a customer's answer get back in?** The spec has no way to overrule a guess, so there is none.
 - **Whose types do a table's first ten rows have to read as, if a longer table of other types follows?** Their own, if they have numbers, dates or booleans in one column. Rows of only text can't be told from prose, nor a label and one value from a note, so above a longer table of other types those stay preamble. So do rows that are only padded to its width.
-- **In a table of two columns, is `Gain,5` a note or data?** Data, if it reads as the table's types, since nothing tells it from `Ann,5`. So ten such notes begin the table, and the header below them is data, with a doubt.
+- **In a table of two columns, is `Gain,5` a note or data?** Data, if it reads as the table's types, since nothing tells it from `Ann,5`. So ten such notes begin the table, and the header below them is data, with a doubt if a gap comes before it. The same goes for `Gain,5,` where most rows end after two cells.
 - **Should a header of years win over a padded title or note that's taken as the header?** `GDP,,,` above `Id,2000,2010,2020` has text above numbers, so it's the header, with a doubt, and the years are data. Years are only looked for where no header is found.
+- **Should codes that look like values stay text?** A column that's mostly `NO` for Norway is boolean, and its `NA` is empty. `192.168.001.002` and `212.555.123` are integers with points between their thousands. None gets a doubt. Doubting them would also doubt true answers and large amounts.
+- **Is one cell enough to settle a date order?** Yes, so one mistyped `13/1/2026` makes a month-first column day-first, with no doubt, if no other day is above 12. The alternative is a doubt below some share of the cells.
+- **Which of two rows that could be the header should win?** The fuller one, or the one after a gap, with a doubt. So `1,Ann,-` takes the place of `,name,qty`. Preferring the first would make headers of notes.
+- **Should a quoted cell be doubted if its lines look like rows?** Where other cells need their quotes, two stray ones join the rows between them into one cell, with no doubt. It's valid CSV, and an address of several lines can look the same.
+- **Is a needless doubt better than a missed one?** Yes. So a quoted title with a comma in it, or a bad row, can bring the quoting doubt though the rows are right.
+- **Should UTF-16 in Russian or Japanese be found without its byte order mark?** Now it's refused as binary, or read as Windows-1252 with a doubt. Going by its line breaks would garble files that have a NUL at the end of each line.
 
 ## Rules that must always hold
 1. No line of my file goes missing: each is preamble, header, data, blank or rejected, and just one of those.
@@ -18,7 +24,7 @@
 5. My cells never slide into another column: a row has one value for each column, or it's rejected.
 6. If the data couldn't settle a guess, I'm told.
 7. No upload, however odd, crashes or stalls the service.
-8. Once my table has ten rows of data, nothing further down of the same width turns them into preamble, or takes my header's place.
+8. Once my table has ten rows of data, nothing further down of the same width turns them into preamble, or takes my header's place. README.md says which rows don't count.
 9. If my table's first row is returned as data, and has text above a column of numbers, dates or booleans, I'm told that the header is in doubt.
 
 ## Other rules that a user would notice

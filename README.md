@@ -2,19 +2,22 @@
 
 A library for Go that takes the bytes of an uploaded table, and works out its encoding, delimiter, quoting, header row and column types. It returns typed rows, the evidence for each choice, the places of cells that don't fit, and the guesses that the data couldn't settle. It uses no files, network or clock.
 
-- **Encodings:** UTF-8, UTF-16 and Windows-1252.
+- **Encodings:** UTF-8, UTF-16 and Windows-1252. UTF-16 needs its byte order mark, unless over a third of its characters are Latin-1.
 - **Delimiters:** comma, semicolon, tab, pipe, or none.
 - **Quoting:** `"` or `'`, escaped by doubling or by a backslash, or none.
 - **Types:** text, boolean, integer, exact decimal (with a point or a comma), date and timestamp (day-first, month-first or year-first).
 
 Finding the header has two limits:
-- A second table of the same width is read as more rows of the first, once that has ten. Rows of only text, or of a label and one value, don't count above a longer table of other types.
+- A second table of the same width is read as more rows of the first, once that has ten. Rows of only text, or of a label and one value, don't count above a longer table of other types. Nor do rows with only a label in front and one more cell, if most later rows are fuller.
 - A header such as `Store,1,2,3`, with no text above a column of values, is read as data, with no doubt. One of years, such as `Item,2026,2025`, is read as the header, with a doubt.
 
 A wrong delimiter, quoting or header comes with a doubt, except where the file looks just like another table:
 - Notes and bad rows that have as many lines as the table has rows may be taken for the table.
 - Quotes that were only meant as text are read as quoting if they pair up, as in `"sic"`.
-- Above a table with no header, a title or a note that has the table's number of cells may be read as its header, or as data.
+- Above a table with no header, a title or a note that has the table's number of cells may be read as its header, or as data. So may a first row whose only values are misfits, such as `Ann,unknown`.
+- A header that looks like a note, or has another number of cells, may lose its place to such a row.
+- With no gap between them, a note that has the table's number of cells may hide a header that looks like a row with empty cells, years or misfits.
+- A table of up to twenty lines that looks like titles, or like labels and their values, is preamble to a table below it.
 - One column with the same unquoted delimiter on most lines, such as `a;b`, is read as several.
 
 NOTES.md has the finer rules.
@@ -107,21 +110,22 @@ func main() {
 
 Look at `Doubts`, `Misfits` and `Rejected` before you save the rows. A value is `nil`, a `string`, `bool`, `int64`, `Decimal`, `Date` or `Timestamp`, or an `Unfit` with the text of a cell that doesn't fit. go/table.go describes every field. Any number of goroutines may call at once.
 
-The whole table is held in memory. An 88 MB file of a million rows took about 4 seconds and 1.1 GB, and a file of one-character cells can take 170 times its size. So for uploads, use `GuessWithin`, which limits the library's own memory. `Guess` has no limit.
+The whole table is held in memory. An 88 MB file of a million rows took about 4 seconds and 1.1 GB, a file of one-character cells can take 170 times its size, and one very wide row of empty cells nearly 400 times. So for uploads, use `GuessWithin`, which limits the library's own memory. `Guess` has no limit.
 
 ## What's proved
 These hold for every table that the Stet library returns. They start from the decoded text, and from the delimiter and quoting that were chosen. They stop before the table is copied into Go.
 
 **Lines**
 - Each line has a role. It's marked data, rejected or preamble just when exactly one row, rejection or preamble entry holds it.
+- No line is preamble once the header, a row or a rejected line has come.
 - A line is marked blank just when the cells of its row hold only white space.
 - The text of a preamble entry or a rejected row is exactly what its lines held.
-- The header's cells name the columns, in order. That a header has no filled cell beyond the last column is only tested.
+- The header's cells name the columns, in order. That a header has no filled cell beyond the last column, and that one is reported just when a line is marked as one, is only tested.
 - A row with a cell for each column is only rejected if it repeats the header, or its quotes are taken as broken. Which quotes are broken, how many columns there are, and where the preamble and header end, is only tested.
 
 **Rows**
 - The rows come in the file's order, and each has one value for each column. Those come from its own lines' cells, in their order. layout/grammar.stet says what the cells of a line are.
-- Text and misfits come back as they were written, less any quotes and escapes. A value is only empty if its cell is blank, or is a marker such as `NULL` in a typed column. Any other value is what its own cell reads as in its column's format. Reading one cell as a number, date, boolean or marker is only tested.
+- Text and misfits come back as they were written, less any quotes and escapes. A value is only empty if its cell is blank, or is a marker such as `NULL` in a typed column. Any other value is what its own cell reads as in its column's format, and a cell is only a misfit if it can't be read so. Which type a column gets is only tested, apart from the rules on dates below. Reading one cell as a number, date, boolean or marker is only tested.
 - Every cell that's returned as a misfit has a location, and every location points at one.
 - A cell of plain digits with a leading zero comes back as it was written. One that begins with a zero and another digit, after any spaces and sign, as `-01.5` does, never becomes a number.
 
@@ -134,7 +138,7 @@ It's also proved that no call loops forever. How long one takes is only tested.
 ## What's only tested
 - That the guesses are right, on examples and on generated exports of two to six columns in 4 delimiters. Those have titles, notes, gaps, empty cells, misfits and bad rows.
 - That a wrong delimiter, quoting or header comes with a doubt, outside the limits above, on generated exports of one to six columns in all 5 quoting styles. Wrong quoting may hide a wrong delimiter, and rows above a wrong header may get the preamble doubt in its place. The other doubts are tested on examples.
-- That a table with ten rows keeps them and its header, on generated files with gaps, odd rows and second tables. And that years make a header, on generated first rows.
+- That a table with ten rows keeps them and its header, on generated files with gaps, odd rows, seldom-filled columns and second tables. That a skipped table brings a doubt, on generated pairs of tables. And that years make a header, on generated first rows.
 - Decoding, and the values of numbers, dates and times.
 - That no input panics, on generated jumbles and bytes, and that hostile files don't stall. Indexes and sums are also checked at run time, and a failed check ends just that call, with an error.
 - The Go package and command, including each kind of value and doubt, calls at the same time and the memory limit. test/hosts.sh runs those tests.
