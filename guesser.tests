@@ -1,4 +1,5 @@
 import time { Date }
+import ./cells/values { Value }
 
 fn Table.schema(self) -> Text {
   @columns.map(column => "{column.name}:{column.format.kind.name}").join(" ")
@@ -237,4 +238,43 @@ test "a narrow table that's skipped as preamble is doubted" {
   )
 
   expect guess(text).questions() == "preamble"
+}
+
+fn firsts_of_months(first: Int, last: Int) -> Text {
+  var text = ""
+  for month in first..=last { text.add("{month},{month}/1/2026\n") }
+  text
+}
+
+test "a date order that rests on one typo is used, with a doubt" {
+  table = guess("id,due\n" + firsts_of_months(1, 13))
+  expect table.schema() == "id:integer due:date"
+  expect table.columns[1].format.date_order is some(:day_first)
+  expect table.rows.map(row => row.values[1])
+    == List.filled_by(13, at => Value.date(Date { year: 2026, month: 1, day: at + 1 }))
+  expect table.questions() == "weak_date_order@1"
+}
+
+test "a date order is weak at ten to one, and not at nine" {
+  expect guess("id,due\n" + firsts_of_months(3, 13)).questions() == "weak_date_order@1"
+  expect guess("id,due\n" + firsts_of_months(4, 13) + each("", "14,2026-01-05")).questions() == ""
+}
+
+test "a decimal mark that rests on one typo is used, with a doubt" {
+  text = "id;amount\n" + List.filled_by(12, at => "{at + 1};{at + 1},250\n").join("") + "13;13,25\n"
+  table = guess(text)
+  expect table.schema() == "id:integer amount:decimal"
+  expect table.columns[1].format.decimal_mark is some(:comma)
+  expect table.rows[0].values[1] == :decimal("1.250")
+  expect table.rows[12].values[1] == :decimal("13.25")
+  expect table.questions() == "weak_decimal_mark@1"
+  expect guess(text + "14;14,5").questions() == ""
+}
+
+test "mixed date orders aren't called weak as well" {
+  year = firsts_of_months(1, 12)
+  table = guess("id,due\n{year}{year}13,13/1/2026\n14,14/1/2026\n15,1/15/2026")
+  expect table.columns[1].format.date_order is some(:day_first)
+  expect table.misfits == [Misfit { row: 26, column: 1, line: 28 }]
+  expect table.questions() == "mixed_date_orders@1"
 }
