@@ -14,6 +14,8 @@ pub table Question    | explanation: Str {
   short_years         | "Years have two digits. They were taken to come last, and to be from 1969 to 2068."
   ambiguous_numbers   | "The numbers read equally well with either decimal mark, so they're left as text."
   mixed_decimal_marks | "Some numbers only read with a decimal point, and others only with a comma."
+  weak_date_order     | "Nearly all the dates read in both orders. The few that settled it may be typos."
+  weak_decimal_mark   | "Nearly all the numbers read with either decimal mark. The few that settled it may be typos."
 }
 
 pub data Doubt {

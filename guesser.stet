@@ -2,8 +2,8 @@
 
 import ./cells/columns { fit_equally, needs_an_order }
 import ./cells/rows {
-  Column, Misfit, Row, are_named_by, cells_in, has_text_misfit, has_text_on_top, is_row_of,
-  locate_exactly, settles_dates,
+  Column, Misfit, Row, are_named_by, cells_in, doubts_weak_format, has_text_misfit, has_text_on_top,
+  is_row_of, locate_exactly, settles_dates,
 }
 import ./cells/values { keeps_zeros }
 import ./doubts { Doubt, Question }
@@ -71,6 +71,10 @@ spec fn Table.settles_dates_of(self, data: [Record]) -> Bool {
   every at, column in @columns { settles_dates(column.format, at, data, @doubts) }
 }
 
+spec fn Table.doubts_weak_formats_of(self, data: [Record]) -> Bool {
+  every at, column in @columns { doubts_weak_format(column.format, at, data, @doubts) }
+}
+
 // Whatever type its column got, a cell never loses its zeros, or becomes a date on a coin toss.
 spec fn Table.spoils_no_cell_of(self, data: [Record]) -> Bool {
   @rows.size == data.size and every at, record in data {
@@ -89,6 +93,7 @@ spec fn Table.is_read_from(self, split: [Record], source: Source) -> Bool {
     and @follows_header_in(split)
     and @has_rows_of(data)
     and @settles_dates_of(data)
+    and @doubts_weak_formats_of(data)
     and @spoils_no_cell_of(data)
 }
 

@@ -77,12 +77,39 @@ pub spec fn Format.has_better_order(self, cells: [Str]) -> Bool {
   }
 }
 
+// Some cells read both ways, and they're ten or more times as many as read only in the way that's
+// used.
+spec fn rests_on_few(cells: [Str], both_ways: Shape, only_as_used: Shape) -> Bool {
+  both = cells.count(cell => shape_of(cell) == both_ways)
+  both > 0 and both >= 10 * cells.count(cell => shape_of(cell) == only_as_used)
+}
+
+pub spec fn Format.has_weak_order(self, cells: [Str]) -> Bool {
+  opaque
+  @kind is :date | :timestamp and match @date_order else :day_first {
+    :day_first => rests_on_few(cells, :either_order_date, :day_first_date)
+    :month_first => rests_on_few(cells, :either_order_date, :month_first_date)
+  }
+}
+
+pub spec fn Format.has_weak_mark(self, cells: [Str]) -> Bool {
+  opaque
+  @kind is :integer | :decimal and match @decimal_mark else :point {
+    :point => rests_on_few(cells, :either_mark_number, :point_number)
+    :comma => rests_on_few(cells, :either_mark_number, :comma_number)
+  }
+}
+
 pub fn infer(cells: [Str]) -> Guess {
   claim if are_ambiguous_dates(cells) {
     result.format.kind is :text and result.doubts.has(:ambiguous_dates)
   }
 
   claim result.format.has_better_order(cells)
+  claim result.doubts.has(:weak_date_order)
+    == (result.format.has_weak_order(cells) and not result.doubts.has(:mixed_date_orders))
+  claim result.doubts.has(:weak_decimal_mark)
+    == (result.format.has_weak_mark(cells) and not result.doubts.has(:mixed_decimal_marks))
 
   evidence = gather(cells)
   var doubts = List<Question>()

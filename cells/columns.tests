@@ -66,3 +66,34 @@ expect verdict("1.5|2.5|1,5|x") == "text mixed_decimal_marks? column_kind?"
 
 expect verdict("1.234e+05|2.345e-07") == "decimal point"
 expect verdict("1.234e+05|2,5|3,5") == "decimal comma mixed_decimal_marks?"
+
+// A cell that reads both ways, one that reads only one way, one that reads only the other way, and
+// one that needs no choice.
+table Choice  | both: Str      | only: Str   | other: Str  | plain: Str   | weak: Str {
+  day_first   | "1/1/2026"     | "13/1/2026" | "1/13/2026" | "2026-01-05" | "weak_date_order"
+  month_first | "1/2/26 10:00" | "1/13/26"   | "13/1/26"   | "5 Jan 2026" | "weak_date_order"
+  comma       | "12,250"       | "13,25"     | "13.25"     | "987"        | "weak_decimal_mark"
+  point       | " -1.250"      | "0.250"     | "0,250"     | "1 000"      | "weak_decimal_mark"
+  thousands   | "12,250"       | "1,000,000" | "1.000.000" | "987"        | "weak_decimal_mark"
+}
+
+type Few = Int where 0 <= it <= 3
+
+test "a choice is weak just if ten times as many cells read both ways, and none reads the other" (
+  only: Few,
+  plain: u8,
+  markers: Few,
+) {
+  choice = each(Choice.all)
+  both = max(10 * only + each(-1, 0, 1), 0)
+  other = each(0, 1)
+  column = "{choice.both}|".repeat(both)
+    + "{choice.only}|".repeat(only)
+    + "{choice.other}|".repeat(other)
+    + "{choice.plain}|".repeat(plain)
+    + "NULL|".repeat(markers)
+
+  is_weak = only > 0 and other == 0 and both >= 10 * only
+  expect verdict(column).words().filter(word => word.starts_with("weak")).join(" ")
+    == if is_weak { "{choice.weak}?" } else { "" }
+}

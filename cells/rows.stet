@@ -28,13 +28,29 @@ pub spec fn cells_in(records: [Record], column: Int) -> [Str] {
 pub spec fn settles_dates(format: Format, column: Int, records: [Record], doubts: [Doubt]) -> Bool {
   cells = cells_in(records, column)
   format.has_better_order(cells)
-    and if are_ambiguous_dates(cells) { format.kind is :text and reports_dates(doubts, column) }
+    and if are_ambiguous_dates(cells) {
+      format.kind is :text and reports(doubts, :ambiguous_dates, column)
+    }
 }
 
-spec fn reports_dates(doubts: [Doubt], column: Int) -> Bool {
-  any doubt in doubts {
-    doubt.question is :ambiguous_dates and doubt.column == column
-  }
+// A date order or a decimal mark that rests on a few cells is reported, as weak or as mixed.
+pub spec fn doubts_weak_format(
+  format: Format,
+  column: Int,
+  records: [Record],
+  doubts: [Doubt],
+) -> Bool {
+  cells = cells_in(records, column)
+  (if format.has_weak_order(cells) {
+    reports(doubts, :weak_date_order, column) or reports(doubts, :mixed_date_orders, column)
+  })
+    and if format.has_weak_mark(cells) {
+      reports(doubts, :weak_decimal_mark, column) or reports(doubts, :mixed_decimal_marks, column)
+    }
+}
+
+spec fn reports(doubts: [Doubt], question: Question, column: Int) -> Bool {
+  any doubt in doubts { doubt.question == question and doubt.column == column }
 }
 
 // Each column has the name that's above it, if there is one.
@@ -54,6 +70,7 @@ pub fn infer_columns(
   claim result.size == count
   claim are_named_by(result, header)
   claim every at, column in result { settles_dates(column.format, at, records, doubts) }
+  claim every at, column in result { doubts_weak_format(column.format, at, records, doubts) }
 
   var inferred = List<Column>()
   for at in 0..count {
@@ -61,6 +78,7 @@ pub fn infer_columns(
 
     // A later column only adds doubts, so the earlier ones stay reported.
     invariant every i, column in inferred { settles_dates(column.format, i, records, doubts) }
+    invariant every i, column in inferred { doubts_weak_format(column.format, i, records, doubts) }
 
     cells = records.map(record => record.cells[at][..])
     guess = columns.infer(cells)
@@ -75,7 +93,7 @@ pub fn infer_columns(
 }
 
 fn add_doubts(questions: [Question], column: Size, edit doubts: List<Doubt>) {
-  claim if questions.has(:ambiguous_dates) { reports_dates(doubts, column) }
+  claim every question in questions { reports(doubts, question, column) }
   claim (old doubts).is_prefix_of(doubts)
 
   for question in questions { doubts.push(Doubt(question, column)) }
