@@ -10,7 +10,6 @@
 - **In a table of two columns, is `Gain,5` a note or data?** Data, if it reads as the table's types, since nothing tells it from `Ann,5`. So ten such notes begin the table, and the header below them is data, with a doubt if a gap comes before it. The same goes for `Gain,5,` where most rows end after two cells.
 - **Should a header of years win over a padded title or note that's taken as the header?** `GDP,,,` above `Id,2000,2010,2020` has text above numbers, so it's the header, with a doubt, and the years are data. Years are only looked for where no header is found.
 - **Should codes that look like values stay text?** A column that's mostly `NO` for Norway is boolean, and its `NA` is empty. `192.168.001.002` and `212.555.123` are integers with points between their thousands. None gets a doubt. Doubting them would also doubt true answers and large amounts.
-- **Is one cell enough to settle a date order?** Yes, so one mistyped `13/1/2026` makes a month-first column day-first, with no doubt, if no other day is above 12. The alternative is a doubt below some share of the cells.
 - **Which of two rows that could be the header should win?** The fuller one, or the one after a gap, with a doubt. So `1,Ann,-` takes the place of `,name,qty`. Preferring the first would make headers of notes.
 - **Should a quoted cell be doubted if its lines look like rows?** Where other cells need their quotes, two stray ones join the rows between them into one cell, with no doubt. It's valid CSV, and an address of several lines can look the same.
 - **Is a needless doubt better than a missed one?** Yes. So a quoted title with a comma in it, or a bad row, can bring the quoting doubt though the rows are right.
@@ -26,6 +25,7 @@
 7. No upload, however odd, crashes or stalls the service.
 8. Once my table has ten rows of data, nothing further down of the same width turns them into preamble, or takes my header's place. README.md says which rows don't count.
 9. If my table's first row is returned as data, and has text above a column of numbers, dates or booleans, I'm told that the header is in doubt.
+10. If my column's date order or decimal mark rests on a few cells, against ten times as many that read both ways, I'm told.
 
 ## Other rules that a user would notice
 **Text**
@@ -68,6 +68,7 @@
 - One code makes a column of numbers text. A code has a leading zero, is a plus and seven or more digits with or without spaces, or is an IP address.
 - Numbers may have thousands separators or an exponent, and may be negative as `(5)` or `5-`. With a currency or a percent sign, they're text. An integer beyond 64 bits makes its column decimal.
 - If some cells fit only one date order or decimal mark, and fewer only the other, the first is used, with a doubt, and the others are misfits.
+- Rule 10's doubts are `weak_date_order` and `weak_decimal_mark`, and the order or mark is still used. `1/1/2026` reads both ways. `2026-01-05`, `5 Jan 2026` and `987` are in neither count. A column that's left as text, or is doubted for mixed orders or marks, gets neither doubt.
 - Months may be named, in English. `20260131` is an integer, and a time with no date is text.
 - A two-digit year is taken to come last and to be from 1969 to 2068, with a doubt.
 - In a column of timestamps, a date alone is at midnight.

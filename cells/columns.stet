@@ -80,9 +80,12 @@ pub spec fn Format.has_better_order(self, cells: [Str]) -> Bool {
 // Some cells read both ways, and they're ten or more times as many as read only in the way that's
 // used.
 spec fn rests_on_few(cells: [Str], both_ways: Shape, only_as_used: Shape) -> Bool {
-  both = cells.count(cell => shape_of(cell) == both_ways)
-  both > 0 and both >= 10 * cells.count(cell => shape_of(cell) == only_as_used)
+  shapes = cells.map(cell => shape_of(cell))
+  both = count_of(shapes, both_ways)
+  both > 0 and both >= 10 * count_of(shapes, only_as_used)
 }
+
+spec fn count_of(shapes: [Shape], shape: Shape) -> Int { shapes.count(each => each == shape) }
 
 pub spec fn Format.has_weak_order(self, cells: [Str]) -> Bool {
   opaque
@@ -130,6 +133,18 @@ pub fn infer(cells: [Str]) -> Guess {
   Guess { format, evidence, doubts }
 }
 
+// Each count of dates or numbers is the sum of those of the shapes that it covers.
+spec fn Evidence.adds_up(self, shapes: [Shape]) -> Bool {
+  any_order = @plain_dates + count_of(shapes, :either_order_date)
+  any_mark = @plain_numbers + count_of(shapes, :either_mark_number)
+  @fit_day_first == any_order + count_of(shapes, :day_first_date)
+    and @fit_month_first == any_order + count_of(shapes, :month_first_date)
+    and @dates == @fit_day_first + count_of(shapes, :month_first_date)
+    and @fit_decimal_point == any_mark + count_of(shapes, :point_number)
+    and @fit_decimal_comma == any_mark + count_of(shapes, :comma_number)
+    and @numbers == @fit_decimal_point + count_of(shapes, :comma_number)
+}
+
 fn gather(cells: [Str]) -> Evidence {
   claim result.fit_day_first == fit(cells, :day_first)
   claim result.fit_month_first == fit(cells, :month_first)
@@ -137,8 +152,17 @@ fn gather(cells: [Str]) -> Evidence {
   claim result.dates == result.plain_dates + cells.count(cell => needs_an_order(cell))
   claim result.filled == cells.count(cell => is_filled(cell))
   claim result.dates + result.blank <= cells.size
+  claim result.adds_up(cells.map(cell => shape_of(cell)))
 
-  shapes = cells.map(cell => shape_of(cell))
+  count_shapes(cells.map(cell => shape_of(cell)))
+}
+
+fn count_shapes(shapes: [Shape]) -> Evidence {
+  claim result.adds_up(shapes)
+  claim result.dates
+    == result.plain_dates
+      + shapes.count(shape => shape.family is :date and shape is not :plain_date)
+
   Evidence {
     blank: shapes.count(shape => shape is :blank),
     missing_markers: shapes.count(shape => shape is :missing_marker),
@@ -179,6 +203,25 @@ fn Evidence.is_split(self) -> Bool {
   best * 2 >= @filled and best * 5 < @filled * 4
 }
 
+fn Evidence.is_order_weak(self) -> Bool {
+  is_weak(@dates, @plain_dates, @fit_day_first, @fit_month_first)
+}
+
+fn Evidence.is_mark_weak(self) -> Bool {
+  is_weak(@numbers, @plain_numbers, @fit_decimal_point, @fit_decimal_comma)
+}
+
+// A choice is weak if this many cells read both ways for each one that settles it.
+const weak_ratio = 10
+
+// Whether one of two readings fits all the values, but too few of them need it. Plain values need
+// no choice, and are counted as fitting both.
+fn is_weak(values: Int, plain: Int, fit_one: Int, fit_other: Int) -> Bool {
+  fit_both = min(fit_one, fit_other)
+  settling = values - fit_both
+  max(fit_one, fit_other) == values and settling > 0 and fit_both - plain >= weak_ratio * settling
+}
+
 fn date_format(cells: [Str], evidence: Evidence, edit doubts: List<Question>) -> Format {
   claim if evidence.dates > evidence.plain_dates {
     if evidence.fit_day_first == evidence.fit_month_first {
@@ -194,6 +237,14 @@ fn date_format(cells: [Str], evidence: Evidence, edit doubts: List<Question>) ->
     }
   }
 
+  claim result.kind is :text | :date | :timestamp
+  claim if (old doubts).is_empty() {
+    is_mixed = max(evidence.fit_day_first, evidence.fit_month_first) < evidence.dates
+    doubts.has(:weak_date_order) == (result.kind is not :text and evidence.is_order_weak())
+      and not doubts.has(:weak_decimal_mark)
+      and if result.kind is not :text { doubts.has(:mixed_date_orders) == is_mixed }
+  }
+
   needs_order = evidence.dates > evidence.plain_dates
   if needs_order and evidence.fit_day_first == evidence.fit_month_first {
     doubts.push(:ambiguous_dates)
@@ -203,6 +254,7 @@ fn date_format(cells: [Str], evidence: Evidence, edit doubts: List<Question>) ->
   fit = max(evidence.fit_day_first, evidence.fit_month_first)
   if fit < evidence.dates { doubts.push(:mixed_date_orders) }
   if not evidence.is_majority(fit) { return Format { kind: :text } }
+  if evidence.is_order_weak() { doubts.push(:weak_date_order) }
 
   order: DateOrder = if fit == evidence.fit_day_first { :day_first } else { :month_first }
   var has_times = false, has_short_years = false
@@ -222,6 +274,20 @@ fn date_format(cells: [Str], evidence: Evidence, edit doubts: List<Question>) ->
 
 fn number_format(cells: [Str], evidence: Evidence, edit doubts: List<Question>) -> Format {
   claim result.kind is :text | :integer | :decimal
+  claim if result.kind is not :text and evidence.numbers > evidence.plain_numbers {
+    match result.decimal_mark {
+      some(:point) => evidence.fit_decimal_point > evidence.fit_decimal_comma
+      some(:comma) => evidence.fit_decimal_comma > evidence.fit_decimal_point
+      none => false
+    }
+  }
+
+  claim if (old doubts).is_empty() {
+    is_mixed = max(evidence.fit_decimal_point, evidence.fit_decimal_comma) < evidence.numbers
+    doubts.has(:weak_decimal_mark) == (result.kind is not :text and evidence.is_mark_weak())
+      and not doubts.has(:weak_date_order)
+      and if result.kind is not :text { doubts.has(:mixed_decimal_marks) == is_mixed }
+  }
 
   // One postcode such as 02134 shows that 90210 is a postcode too.
   if evidence.codes > 0 { return Format { kind: :text } }
@@ -235,6 +301,7 @@ fn number_format(cells: [Str], evidence: Evidence, edit doubts: List<Question>) 
   fit = max(evidence.fit_decimal_point, evidence.fit_decimal_comma)
   if fit < evidence.numbers { doubts.push(:mixed_decimal_marks) }
   if not evidence.is_majority(fit) { return Format { kind: :text } }
+  if evidence.is_mark_weak() { doubts.push(:weak_decimal_mark) }
 
   mark: DecimalMark = if fit == evidence.fit_decimal_point { :point } else { :comma }
   needs_decimals = cells.any(cell => {

@@ -138,6 +138,8 @@ func TestEveryDoubtReachesGo(t *testing.T) {
 		"short_years":         "a\n13.02.26",
 		"ambiguous_numbers":   "a;b\n1;1.234",
 		"mixed_decimal_marks": "a;b\n1;1.5\n2;2.5\n3;1,5",
+		"weak_date_order":     "a\n" + strings.Repeat("1/2/2026\n", 10) + "13/2/2026",
+		"weak_decimal_mark":   "a;b\n" + strings.Repeat("1;1,250\n", 10) + "2;1,25",
 	}
 	expect(t, "examples", len(examples), len(questions))
 	for want, text := range examples {

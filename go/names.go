@@ -141,6 +141,8 @@ const (
 	DoubtShortYears        Question = "short_years"
 	DoubtAmbiguousNumbers  Question = "ambiguous_numbers"
 	DoubtMixedDecimalMarks Question = "mixed_decimal_marks"
+	DoubtWeakDateOrder     Question = "weak_date_order"
+	DoubtWeakDecimalMark   Question = "weak_decimal_mark"
 )
 
 var questions = [...]Question{
@@ -157,4 +159,6 @@ var questions = [...]Question{
 	C.guesser_Question_short_years:         DoubtShortYears,
 	C.guesser_Question_ambiguous_numbers:   DoubtAmbiguousNumbers,
 	C.guesser_Question_mixed_decimal_marks: DoubtMixedDecimalMarks,
+	C.guesser_Question_weak_date_order:     DoubtWeakDateOrder,
+	C.guesser_Question_weak_decimal_mark:   DoubtWeakDecimalMark,
 }
