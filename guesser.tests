@@ -278,3 +278,32 @@ test "mixed date orders aren't called weak as well" {
   expect table.misfits == [Misfit { row: 26, column: 1, line: 28 }]
   expect table.questions() == "mixed_date_orders@1"
 }
+
+fn Table.row_lines(self) -> List<(Int, Int)> { @rows.map(row => (row.first_line, row.last_line)) }
+
+test "rows that stray quotes join are doubted, though other cells need their quotes" {
+  table = guess("""
+    id,item,qty
+    1,"Nut, hex",5
+    2,"Big bolt,6
+    3,Washer,7
+    4,Pipe 5",8
+    5,"Pin, long",9
+    """)
+
+  expect table.row_lines() == [(2, 2), (3, 5), (6, 6)]
+  expect table.questions() == "quoting"
+}
+
+test "an address isn't doubted if one of its lines is too short to be a row" {
+  table = guess("""
+    id,address,qty
+    1,"Nut, hex",5
+    2,"1 Main St
+    Springfield, IL",6
+    3,Washer,7
+    """)
+
+  expect table.row_lines() == [(2, 2), (3, 4), (5, 5)]
+  expect table.questions() == ""
+}
