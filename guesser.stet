@@ -104,6 +104,24 @@ spec fn Table.doubts_text_on_top(self) -> Bool {
   }
 }
 
+// The row has several lines, and each is blank or has the delimiters of a whole row.
+spec fn Table.may_have_joined(self, row: Row, source: Source) -> Bool {
+  delimiter = @dialect.chosen.dialect.delimiter else return false
+  @columns.size >= 2 and row.first_line < row.last_line and every at, line in source.lines {
+    if row.first_line <= at + 1 <= row.last_line and not source.text_of(line).is_blank() {
+      source.text_of(line).bytes.count(byte => byte == delimiter) >= @columns.size - 1
+    }
+  }
+}
+
+spec fn Table.doubts_joined_rows(self, source: Source) -> Bool {
+  every row in @rows {
+    if @may_have_joined(row, source) {
+      any doubt in @doubts { doubt.question is :quoting }
+    }
+  }
+}
+
 spec fn Table.is_sound(self, text: Str) -> Bool {
   @lines.size == line_count(text.bytes)
     and @accounts_for_lines()
@@ -122,6 +140,10 @@ export fn guess(bytes: [u8]) -> Table fails NotText {
   }
 
   claim if succeeds { result.doubts_text_on_top() }
+  claim if succeeds {
+    result.doubts_joined_rows(Source(encoding.decode(bytes).text))
+  }
+
   claim terminates
 
   decoded = encoding.decode(bytes)
@@ -133,6 +155,7 @@ fn read_table(source: Source, encoded_as: EncodingChoice) -> Table {
   claim result.quotes_its_lines(source)
   claim result.is_read_from(records.split(source, result.dialect.chosen.dialect), source)
   claim result.doubts_text_on_top()
+  claim result.doubts_joined_rows(source)
 
   var questions = List<Question>()
   if encoded_as.encoding is :windows_1252 { questions.push(:encoding) }
@@ -171,8 +194,8 @@ fn read_table(source: Source, encoded_as: EncodingChoice) -> Table {
 
 // Those about the whole file come first.
 fn all_doubts(questions: [Question], take column_doubts: List<Doubt>) -> List<Doubt> {
-  claim if questions.has(:header) {
-    any doubt in result { doubt.question is :header }
+  claim every question in questions {
+    any doubt in result { doubt.question == question }
   }
 
   claim every doubt in old column_doubts { result.has(doubt) }

@@ -1,0 +1,52 @@
+// Draws rows that quotes spread over several lines, among rows that need their quotes.
+
+import /guesser { guess }
+import ./writer { Delimiter, Ending }
+
+type Few = Int where 0 <= it <= 3
+
+// A line that's wholly inside the quotes.
+type Inner = with_delimiters(Few) | empty | spaces
+type Inners = List<Inner> where it.size <= 3
+
+// The quoted cell has `before` cells on its left and `after` on its right. Its first and last lines
+// hold `in_first` and `in_last` delimiters.
+test "a row of several lines brings one quoting doubt, just if each could be a row" (
+  delimiter: Delimiter,
+  ending: Ending,
+  before: Few,
+  after: Few,
+  in_first: Few,
+  inners: Inners,
+  in_last: Few,
+) {
+  quote = each("\"", "'")
+  copies = each(1, 2)
+  words = "{delimiter.text} and"
+  left = "1{delimiter.text}".repeat(before) + quote
+  right = quote + "{delimiter.text}2".repeat(after) + ending.text
+  inside = inners
+    .map(
+      inner => ending.text + match inner {
+        :with_delimiters(count) => "Washer" + words.repeat(count)
+        :empty => ""
+        :spaces => " \u{a0}"
+      }
+    )
+    .join("")
+
+  joined =
+    "{left}Bolt{words.repeat(in_first)}{inside}{ending.text}Pipe{words.repeat(in_last)}{right}"
+  others = "{left}Nut{words}{right}{left}Pin{right}".repeat(10)
+  table = guess(others + joined.repeat(copies) + others)
+
+  // In one column any line could be a row, and the unquoted style is a rival that brings the doubt.
+  needed = before + after
+  looks_like_rows = before + in_first >= needed
+    and in_last + after >= needed
+    and not inners.any(inner => inner is :with_delimiters(count) and count < needed)
+  expect table.rows.size == 40 + copies and table.columns.size == needed + 1
+  expect table.rows[20].last_line == 22 + inners.size
+  expect table.doubts.count(doubt => doubt.question is :quoting)
+    == if looks_like_rows { 1 } else { 0 }
+}
