@@ -11,7 +11,6 @@
 - **Should a header of years win over a padded title or note that's taken as the header?** `GDP,,,` above `Id,2000,2010,2020` has text above numbers, so it's the header, with a doubt, and the years are data. Years are only looked for where no header is found.
 - **Should codes that look like values stay text?** A column that's mostly `NO` for Norway is boolean, and its `NA` is empty. `192.168.001.002` and `212.555.123` are integers with points between their thousands. None gets a doubt. Doubting them would also doubt true answers and large amounts.
 - **Which of two rows that could be the header should win?** The fuller one, or the one after a gap, with a doubt. So `1,Ann,-` takes the place of `,name,qty`. Preferring the first would make headers of notes.
-- **Should a quoted cell be doubted if its lines look like rows?** Where other cells need their quotes, two stray ones join the rows between them into one cell, with no doubt. It's valid CSV, and an address of several lines can look the same.
 - **Is a needless doubt better than a missed one?** Yes. So a quoted title with a comma in it, or a bad row, can bring the quoting doubt though the rows are right.
 - **Should UTF-16 in Russian or Japanese be found without its byte order mark?** Now it's refused as binary, or read as Windows-1252 with a doubt. Going by its line breaks would garble files that have a NUL at the end of each line.
 
@@ -26,6 +25,7 @@
 8. Once my table has ten rows of data, nothing further down of the same width turns them into preamble, or takes my header's place. README.md says which rows don't count.
 9. If my table's first row is returned as data, and has text above a column of numbers, dates or booleans, I'm told that the header is in doubt.
 10. If my column's date order or decimal mark rests on a few cells, against ten times as many that read both ways, I'm told.
+11. If quotes join lines that each look like a whole row, I'm told.
 
 ## Other rules that a user would notice
 **Text**
@@ -40,6 +40,7 @@
 - A file whose only commas are in lines such as `1,5` is one column if some line has no comma, and two otherwise. If many lines have one, that's a doubt.
 - A quote only counts at the start of a cell, and spaces around a quoted cell are dropped. In the backslash styles, only a quote or a backslash can be escaped.
 - Another quoting style is a doubt if it finds quoted cells where the chosen one finds none, or reads lines that the chosen one finds broken.
+- For rule 11, a table of two or more columns gets the quoting doubt, once, if a row of data has several lines, and each has at least as many delimiters as a whole row needs. Delimiters inside quotes count, and lines of only white space are passed over. The row is still read as one.
 - Broken quotes reject only the line that they open on. If reading the file as unquoted fits better, they stay in the cell.
 
 **Lines**

@@ -15,7 +15,7 @@ import ./layout/dialects { DialectChoice }
 import ./layout/encoding { EncodingChoice, NotText }
 import ./layout/header { HeaderEvidence }
 import ./layout/lines { Source, line_count }
-import ./layout/records { Record, cover }
+import ./layout/records { Record, cover, look_like_rows }
 
 pub data Table {
   encoding: EncodingChoice,
@@ -104,19 +104,16 @@ spec fn Table.doubts_text_on_top(self) -> Bool {
   }
 }
 
-// The row has several lines, and each is blank or has the delimiters of a whole row.
-spec fn Table.may_have_joined(self, row: Row, source: Source) -> Bool {
-  delimiter = @dialect.chosen.dialect.delimiter else return false
-  @columns.size >= 2 and row.first_line < row.last_line and every at, line in source.lines {
-    if row.first_line <= at + 1 <= row.last_line and not source.text_of(line).is_blank() {
-      source.text_of(line).bytes.count(byte => byte == delimiter) >= @columns.size - 1
-    }
-  }
-}
-
+// If a row's lines each look like a whole row, the quoting is in doubt.
 spec fn Table.doubts_joined_rows(self, source: Source) -> Bool {
   every row in @rows {
-    if @may_have_joined(row, source) {
+    if look_like_rows(
+      source,
+      row.first_line - 1,
+      row.last_line,
+      @dialect.chosen.dialect,
+      @columns.size,
+    ) {
       any doubt in @doubts { doubt.question is :quoting }
     }
   }
@@ -166,6 +163,9 @@ fn read_table(source: Source, encoded_as: EncodingChoice) -> Table {
   width = if dialect.chosen.regular_rows == 0 { 0 } else { dialect.chosen.columns }
   placement = header.place(split, dialect.first_line(), width, edit questions)
   var account = account_for(source, split, placement, width)
+  if account.data.any(record => record.could_be_several_rows(source, dialect.chosen.dialect)) {
+    questions.push_unique(:quoting)
+  }
 
   var column_doubts = List<Doubt>()
   table_columns = rows.infer_columns(account.data, account.header, width, edit column_doubts)

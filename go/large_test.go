@@ -36,6 +36,7 @@ func TestHostileShapesDoNotStall(t *testing.T) {
 		"notes and no data":          strings.Repeat("a,1,\n", n) + "a,1,2\n",
 		"gaps and no data":           strings.Repeat("a,,\nb,,\n\n", n/2) + "a,1,2\n",
 		"prose in every row":         strings.Repeat("a, b;c\n", n),
+		"one row of many lines":      "a,b\n1,\"" + strings.Repeat("x,y\n", n) + "x,y\"",
 		"a very long preamble":       strings.Repeat("a\n", n) + "x,y\n1,2\n",
 	} {
 		start := time.Now()

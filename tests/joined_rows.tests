@@ -1,7 +1,7 @@
 // Draws rows that quotes spread over several lines, among rows that need their quotes.
 
 import /guesser { guess }
-import ./writer { Delimiter, Ending }
+import ./writer { Delimiter, Ending, doubts_about }
 
 type Few = Int where 0 <= it <= 3
 
@@ -45,8 +45,11 @@ test "a row of several lines brings one quoting doubt, just if each could be a r
   looks_like_rows = before + in_first >= needed
     and in_last + after >= needed
     and not inners.any(inner => inner is :with_delimiters(count) and count < needed)
-  expect table.rows.size == 40 + copies and table.columns.size == needed + 1
-  expect table.rows[20].last_line == 22 + inners.size
   expect table.doubts.count(doubt => doubt.question is :quoting)
     == if looks_like_rows { 1 } else { 0 }
+
+  // That rival may even win, since half of the column's lines hold a delimiter.
+  if needed == 0 and table.dialect.chosen.dialect.quoting is :unquoted { return }
+  expect table.rows.size == 40 + copies and table.columns.size == needed + 1
+  expect table.rows[20].last_line == 22 + inners.size
 }
