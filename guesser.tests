@@ -307,3 +307,21 @@ test "an address isn't doubted if one of its lines is too short to be a row" {
   expect table.row_lines() == [(2, 2), (3, 4), (5, 5)]
   expect table.questions() == ""
 }
+
+test "country codes stay text, though most are Norway's" {
+  table = guess("""
+    id,country,paid,late
+    1,NO,NO,No
+    2,NO,YES,No
+    3,NA,NA,No
+    4,NO,NO,No
+    5,NO,NO,No
+    6,SE,NO,No
+    """)
+
+  expect table.schema() == "id:integer country:text paid:boolean late:boolean"
+  expect table.rows.map(row => row.values[1])
+    == ["NO", "NO", "NA", "NO", "NO", "SE"].map(code => Value.text(code))
+  expect table.rows[2].values[2] is :empty and table.misfits.is_empty()
+  expect table.questions() == "column_kind@1"
+}
