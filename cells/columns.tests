@@ -97,3 +97,22 @@ test "a choice is weak just if ten times as many cells read both ways, and none 
   expect verdict(column).words().filter(word => word.starts_with("weak")).join(" ")
     == if is_weak { "{choice.weak}?" } else { "" }
 }
+
+type Letter = u8 where 'A' <= it <= 'Z'
+type Codes = List<(Letter, Letter)> where it.size <= 12
+type Count = Int where 1 <= it <= 30
+
+test "two-letter codes are text, and only another boolean makes NO an answer" (
+  others: Codes,
+  norways: Count,
+) {
+  codes = others.map(((first, second)) => "{Char(first)}{Char(second)}")
+    + List.filled(norways, copy each("NO", " NO\u{a0}"))
+  column = codes.join("|")
+  noes = column.count("NO")
+  expect verdict(column)
+    == if noes * 2 >= codes.count(code => code != "NA") { "text column_kind?" } else { "text" }
+
+  answer = each("YES", "No", "no", "nO", "FALSE", "true")
+  if noes * 2 > codes.size { expect verdict("{column}|{answer}").starts_with("boolean") }
+}
