@@ -9,7 +9,6 @@
 - **Whose types do a table's first ten rows have to read as, if a longer table of other types follows?** Their own, if they have numbers, dates or booleans in one column. Rows of only text can't be told from prose, nor a label and one value from a note, so above a longer table of other types those stay preamble. So do rows that are only padded to its width.
 - **In a table of two columns, is `Gain,5` a note or data?** Data, if it reads as the table's types, since nothing tells it from `Ann,5`. So ten such notes begin the table, and the header below them is data, with a doubt if a gap comes before it. The same goes for `Gain,5,` where most rows end after two cells.
 - **Should a header of years win over a padded title or note that's taken as the header?** `GDP,,,` above `Id,2000,2010,2020` has text above numbers, so it's the header, with a doubt, and the years are data. Years are only looked for where no header is found.
-- **Should codes that look like values stay text?** A column that's mostly `NO` for Norway is boolean, and its `NA` is empty. `192.168.001.002` and `212.555.123` are integers with points between their thousands. None gets a doubt. Doubting them would also doubt true answers and large amounts.
 - **Which of two rows that could be the header should win?** The fuller one, or the one after a gap, with a doubt. So `1,Ann,-` takes the place of `,name,qty`. Preferring the first would make headers of notes.
 - **Is a needless doubt better than a missed one?** Yes. So a quoted title with a comma in it, or a bad row, can bring the quoting doubt though the rows are right.
 - **Should UTF-16 in Russian or Japanese be found without its byte order mark?** Now it's refused as binary, or read as Windows-1252 with a doubt. Going by its line breaks would garble files that have a NUL at the end of each line.
@@ -65,7 +64,7 @@
 - A column gets a type if more than half of its filled cells fit it. From a half up to four in five, that's a doubt.
 - `NULL`, `NA`, `N/A` and `\N` are empty in a typed column, and stay as they are in a text column. A cell of only spaces is empty in both.
 - Text keeps the spaces around it. Column names and typed cells don't.
-- Booleans are true, false, yes and no, in any case.
+- Booleans are true, false, yes and no, in any case. But a column that would be boolean is text, with the `column_kind` doubt, if its booleans are all exactly `NO`, spaces aside. In finding the header, `NO` still counts as a boolean.
 - One code makes a column of numbers text. A code has a leading zero, is a plus and seven or more digits with or without spaces, or is an IP address.
 - Numbers may have thousands separators or an exponent, and may be negative as `(5)` or `5-`. With a currency or a percent sign, they're text. An integer beyond 64 bits makes its column decimal.
 - If some cells fit only one date order or decimal mark, and fewer only the other, the first is used, with a doubt, and the others are misfits.

@@ -8,7 +8,7 @@ pub table Question    | explanation: Str {
   column_count        | "Half or more of the table's lines don't have the number of cells that was chosen."
   header              | "The cells don't show for sure which row, if any, names the columns."
   preamble            | "Some of the lines that were skipped as preamble look like data."
-  column_kind         | "A large share of the cells fit a type, and a large share don't."
+  column_kind         | "A large share of the cells fit a type, and a large share don't. Or the only boolean is NO, which may be a code."
   ambiguous_dates     | "The dates read equally well day-first and month-first, so they're left as text."
   mixed_date_orders   | "Some dates only read day-first, and others only month-first."
   short_years         | "Years have two digits. They were taken to come last, and to be from 1969 to 2068."

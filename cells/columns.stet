@@ -124,12 +124,12 @@ pub fn infer(cells: [Str]) -> Guess {
   } else if evidence.is_majority(evidence.numbers + evidence.codes) {
     number_format(cells, evidence, edit doubts)
   } else if evidence.is_majority(evidence.booleans) {
-    Format { kind: :boolean }
+    boolean_format(cells, edit doubts)
   } else {
     Format { kind: :text }
   }
 
-  if evidence.is_split() { doubts.push(:column_kind) }
+  if evidence.is_split() { doubts.push_unique(:column_kind) }
   Guess { format, evidence, doubts }
 }
 
@@ -312,4 +312,16 @@ fn number_format(cells: [Str], evidence: Evidence, edit doubts: List<Question>) 
     kind: if needs_decimals { :decimal } else { :integer },
     decimal_mark: if needs_mark { mark } else { none },
   }
+}
+
+// NO is also Norway's code, so it takes another boolean to show that a column holds answers.
+fn boolean_format(cells: [Str], edit doubts: List<Question>) -> Format {
+  has_answer = cells.any(cell => {
+    word = unicode.trim(cell)
+    word != "NO" and shapes.read_boolean(word) is not none
+  })
+
+  if has_answer { return Format { kind: :boolean } }
+  doubts.push(:column_kind)
+  Format { kind: :text }
 }
