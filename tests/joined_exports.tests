@@ -1,0 +1,46 @@
+// Files that were joined end to end, so that later lines begin with byte order marks.
+
+import /cells/values { Value }
+import /guesser { guess }
+
+const mark = "\u{feff}"
+
+type Unicode = utf8 | utf16_le | utf16_be
+
+fn encoded(text: Str, form: Unicode) -> List<u8> {
+  if form is :utf8 { return copy text.bytes }
+  var bytes = List<u8>()
+  for unit in text.to_utf16() {
+    if form is :utf16_le { bytes.put_le16(unit) } else { bytes.put_be16(unit) }
+  }
+
+  bytes
+}
+
+test "the second export's header is a repeat" {
+  header = mark + "\"name\",\"qty\"\n"
+  text = "{header}\"Ann\",1\n\"Bob\",2\n{header}\"Cy\",3\n\"Di\",4\n"
+  table = guess(encoded(text, each(Unicode.all)))
+  expect table.lines == [:header, :data, :data, :rejected, :data, :data]
+  expect table.rejected[0].reason is :repeated_header
+  expect table.rows.size == 4 and table.misfits.is_empty() and table.doubts.is_empty()
+  expect table.encoding.has_byte_order_mark
+}
+
+test "the second export's first number is a number" {
+  table = guess("1,Ann\n2,Bob\n{mark}3,Cy\n4,Di\n5,Ed")
+  expect table.rows.map(row => row.values[0]) == [1, 2, 3, 4, 5].map(n => Value.integer(n))
+  expect not table.has_header and table.misfits.is_empty() and table.doubts.is_empty()
+  expect not table.encoding.has_byte_order_mark
+}
+
+test "a line of only a mark is blank, and keeps its number" {
+  expect guess("a,b\r{mark}\n1,2\n{mark}").lines == [:header, :blank, :data, :blank]
+}
+
+test "only a mark that begins a line is dropped, even inside quotes" {
+  table = guess("{mark}{mark}a,1\n{mark}{mark}b,2\nc{mark},3\n\"d\r{mark}\n{mark}e\",4")
+  expect table.rows.map(row => row.values[0])
+    == [:text("{mark}a"), :text("{mark}b"), :text("c{mark}"), :text("d\r\ne")]
+  expect table.rows[3].last_line == 6
+}
