@@ -2,6 +2,7 @@
 
 import /cells/values { Value }
 import /guesser { guess }
+import ./writer { Export }
 
 const mark = "\u{feff}"
 
@@ -43,4 +44,22 @@ test "only a mark that begins a line is dropped, even inside quotes" {
   expect table.rows.map(row => row.values[0])
     == [:text("{mark}a"), :text("{mark}b"), :text("c{mark}"), :text("d\r\ne")]
   expect table.rows[3].last_line == 6
+}
+
+test "marks at the starts of any lines of an export change nothing" (
+  file: Export,
+  form: Unicode,
+  marked_lines: u64,
+) {
+  plain = each("", mark) + file.text()
+  ending = file.style.ending.text
+  var marked = List<Text>()
+  for at, line in plain.trim_suffix(ending).split_text(ending) {
+    has_mark = at > 0 and (marked_lines >> (at % 64)) % 2 == 1
+    marked.push(if has_mark { mark + line } else { line })
+  }
+
+  if marked.size > 1 {
+    expect guess(encoded(marked.join(ending) + ending, form)) == guess(encoded(plain, form))
+  }
 }
