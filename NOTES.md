@@ -14,7 +14,7 @@
 - **Should UTF-16 in Russian or Japanese be found without its byte order mark?** Now it's refused as binary, or read as Windows-1252 with a doubt. Going by its line breaks would garble files that have a NUL at the end of each line.
 
 ## Rules that must always hold
-1. No line of my file goes missing: each is preamble, header, data, blank or rejected, and just one of those.
+1. No line of my file goes missing: each is preamble, header, data, blank or rejected, and just one of those, under its own number.
 2. My dates never have their day and month swapped on a coin toss: a column that reads equally well both ways is reported, and stays text.
 3. My digits keep their leading zeros.
 4. A cell that doesn't fit its column comes back as I wrote it, and I'm told where it is.
@@ -30,6 +30,7 @@
 **Text**
 - A file that isn't UTF-8 or UTF-16 is read as Windows-1252, with a doubt. Bad bytes in a Unicode file become U+FFFD, with a doubt.
 - LF, CR LF and a lone CR each end a line. A break at the very end of the file adds no line.
+- In UTF-8 and UTF-16, one byte order mark at the start of any line is dropped, even inside quotes. A mark anywhere else stays, and so does a second in a row. A later line of only a mark is still a line. The file is only said to have a mark if it begins with one.
 
 **Delimiter and quoting**
 - A first line such as `sep=;` settles the delimiter, and is preamble. It may also name `:`, `~`, `^`, `#` or `!`.

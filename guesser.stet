@@ -119,8 +119,8 @@ spec fn Table.doubts_joined_rows(self, source: Source) -> Bool {
   }
 }
 
-spec fn Table.is_sound(self, text: Str) -> Bool {
-  @lines.size == line_count(text.bytes)
+spec fn Table.is_sound(self, lines_in_file: Int) -> Bool {
+  @lines.size == lines_in_file
     and @accounts_for_lines()
     and has_preamble_first(@lines)
     and locate_exactly(@misfits, @rows)
@@ -129,7 +129,10 @@ spec fn Table.is_sound(self, text: Str) -> Bool {
 
 // Reads one file. It only fails if the file isn't text, and then says what it seems to be.
 export fn guess(bytes: [u8]) -> Table fails NotText {
-  claim if succeeds { result.is_sound(encoding.decode(bytes).text) }
+  claim if succeeds {
+    result.is_sound(line_count(encoding.decode(bytes).text.bytes))
+  }
+
   claim if succeeds { result.quotes_its_lines(Source(encoding.decode(bytes).text)) }
   claim if succeeds {
     source = Source(encoding.decode(bytes).text)
@@ -148,7 +151,7 @@ export fn guess(bytes: [u8]) -> Table fails NotText {
 }
 
 fn read_table(source: Source, encoded_as: EncodingChoice) -> Table {
-  claim result.is_sound(source.text)
+  claim result.is_sound(source.lines.size)
   claim result.quotes_its_lines(source)
   claim result.is_read_from(records.split(source, result.dialect.chosen.dialect), source)
   claim result.doubts_text_on_top()

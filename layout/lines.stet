@@ -1,17 +1,39 @@
 // Finds a text's lines. LF, CR LF and a lone CR each end one, and a file may mix them.
 
+import ./grammar { part }
+
 // A line's bytes are `start..end`, without its line break.
 pub data Line { start: Size, end: Size }
 
 // A text and its lines, which are kept together so that they can't disagree.
 pub type Source { pub readonly text: Text, pub readonly lines: List<Line> }
-  claim @lines.size == line_count(@text.bytes)
-  claim are_lines_of(@lines, @text.bytes)
+  claim divide(@lines, @text.bytes)
 
-pub fn Source.new(take text: Text) -> Source {
-  claim result.text == old text
+const byte_order_mark = "\u{feff}"
 
-  lines = find_lines(text)
+// Exports that were joined have a byte order mark where each begins, and decoding only drops the
+// first. The others are dropped after the lines are found, or a line of only a mark would be lost
+// at the end of the text, or between a CR and an LF.
+pub fn Source.new(take written: Text) -> Source {
+  claim result.lines.size == line_count((old written).bytes)
+  claim are_unmarked(result.lines, result.text.bytes, find_lines(old written), (old written).bytes)
+
+  found = find_lines(written)
+  var text = "", lines = List<Line>()
+  text.reserve(written.size)
+  lines.reserve(found.size)
+  for at, line in found {
+    invariant lines.size == at and divide(lines, text.bytes)
+    invariant if 0 < at < found.size { lines[at - 1].end < text.size }
+    invariant are_unmarked(lines, text.bytes, found, written.bytes)
+
+    has_mark = at > 0 and written.bytes[line.start..line.end].starts_with(byte_order_mark)
+    start = line.start + if has_mark { byte_order_mark.size } else { 0 }
+    next = found.get(at + 1)?.start else written.size
+    lines.push(Line { start: text.size, end: text.size + line.end - start })
+    text.add(written[start..next])
+  }
+
   Source { text, lines }
 }
 
@@ -56,8 +78,40 @@ spec fn are_first_lines(lines: [Line], text: [u8]) -> Bool {
   }
 }
 
-pub spec fn are_lines_of(lines: [Line], text: [u8]) -> Bool {
+spec fn are_lines_of(lines: [Line], text: [u8]) -> Bool {
   are_first_lines(lines, text) and start_of(lines, text, lines.size) == text.size
+}
+
+// Where line `at` begins, or the end of the text if there's no such line.
+spec fn edge(lines: [Line], text: [u8], at: Int) -> Int {
+  if 0 <= at < lines.size { lines[at].start } else { text.size }
+}
+
+// The text is these lines with one break after each, which the last may lack.
+pub spec fn divide(lines: [Line], text: [u8]) -> Bool {
+  edge(lines, text, 0) == 0 and every at, line in lines {
+    next = edge(lines, text, at + 1)
+    is_line(line, text) and next <= text.size and match next - line.end {
+      0 => at == lines.size - 1
+      1 => true
+      2 => text[line.end] == '\r' and text[line.end + 1] == '\n'
+      else => false
+    }
+  }
+}
+
+// Each line and its break are as they were written, less one mark at the start of any but the
+// first.
+spec fn are_unmarked(lines: [Line], text: [u8], found: [Line], written: [u8]) -> Bool {
+  every at in 0..lines.size {
+    whole = with_break(found, written, at)
+    with_break(lines, text, at)
+      == if at > 0 and whole.starts_with([0xef, 0xbb, 0xbf]) { whole[3..] } else { whole }
+  }
+}
+
+spec fn with_break(lines: [Line], text: [u8], at: Int) -> [u8] {
+  part(text, edge(lines, text, at), edge(lines, text, at + 1))
 }
 
 // Whether `written` is the lines `first..end`, with the breaks between them.

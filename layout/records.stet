@@ -4,7 +4,7 @@ import ./grammar {
   after_spaces, bare_end, cell_at, cell_end, cell_start, closing_quote, escapes_next,
   follows_delimiter, is_quoted, part, spells, unescaped,
 }
-import ./lines { Line, Source, are_lines_of, is_break, is_line }
+import ./lines { Line, Source, divide, is_break, is_line }
 
 // How cells are quoted, and how a quote inside one is written. The commonest styles come first.
 pub table Quoting  | mark: u8? | has_backslashes: Bool {
@@ -69,7 +69,7 @@ pub type Splitter {
   // this, every line of a file could begin its own search to the end.
   broken_through: Size = 0,
 }
-  claim are_lines_of(@lines, @text.bytes)
+  claim divide(@lines, @text.bytes)
 
 data Position { line: Size, at: Size }
 
