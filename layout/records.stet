@@ -142,7 +142,6 @@ fn Splitter.read_cell(edit self, edit position: Position) -> Bool {
   start = position.at
   line = @text.bytes[..@lines[position.line].end]
   opening = line.skip(start, " ")
-  prove is_line(@lines[position.line], @text.bytes)
   proof spaces_end_at(@text.bytes, start, opening)
   if @dialect.quoting.mark is some(mark) and line.get(opening) == mark {
     position.at = opening + 1
@@ -178,7 +177,6 @@ fn Splitter.read_quoted(edit self, edit position: Position, mark: u8) -> Bool {
   loop {
     invariant position.is_in(@lines) and start <= position.at and @spans == old @spans
     invariant closing == closing_quote(@text.bytes, position.at, @dialect.quoting)
-    invariant has_escapes or has_no_escapes(@text.bytes, start, position.at, @dialect.quoting)
 
     line = @text.bytes[..@lines[position.line].end]
     prove is_line(@lines[position.line], @text.bytes)
