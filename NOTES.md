@@ -1,17 +1,7 @@
 # Notes
 
 ## Open questions about the spec
-- **Should a file that looks just like another table get a doubt?** `"sic"` may be a quoted cell or a cell with quotes in it, and `Orders` above one column of numbers may be a header or a title. Doubting those would doubt nearly every file, so the usual reading is taken as settled. README.md lists these limits to rule 6.
-- **Is `1,234` a thousand or a fraction?** The spec only speaks of ambiguous dates. A number column that reads equally well with either decimal mark is treated the same way: reported, and left as text.
-- **May one column settle another?** No. A file can mix conventions, so `13/01/2026` in one column says nothing about `01/02/2026` in the next.
-- **Is a column of only `01/01/2026` and `02/02/2026` ambiguous?** Both orders give the same dates, but it "reads equally well", so it's reported and left as text.
-- **How does a customer's answer get back in?** The spec has no way to overrule a guess, so there is none.
-- **Whose types do a table's first ten rows have to read as, if a longer table of other types follows?** Their own, if they have numbers, dates or booleans in one column. Rows of only text can't be told from prose, nor a label and one value from a note, so above a longer table of other types those stay preamble. So do rows that are only padded to its width.
-- **In a table of two columns, is `Gain,5` a note or data?** Data, if it reads as the table's types, since nothing tells it from `Ann,5`. So ten such notes begin the table, and the header below them is data, with a doubt if a gap comes before it. The same goes for `Gain,5,` where most rows end after two cells.
-- **Should a header of years win over a padded title or note that's taken as the header?** `GDP,,,` above `Id,2000,2010,2020` has text above numbers, so it's the header, with a doubt, and the years are data. Years are only looked for where no header is found.
-- **Which of two rows that could be the header should win?** The fuller one, or the one after a gap, with a doubt. So `1,Ann,-` takes the place of `,name,qty`. Preferring the first would make headers of notes.
-- **Is a needless doubt better than a missed one?** Yes. So a quoted title with a comma in it, or a bad row, can bring the quoting doubt though the rows are right.
-- **Should UTF-16 in Russian or Japanese be found without its byte order mark?** Now it's refused as binary, or read as Windows-1252 with a doubt. Going by its line breaks would garble files that have a NUL at the end of each line.
+- **How does a customer's answer get back in?** The spec has no way to overrule a guess, so there is none. The owner has left this for a later ticket.
 
 ## Rules that must always hold
 1. No line of my file goes missing: each is preamble, header, data, blank or rejected, and just one of those, under its own number.
@@ -74,3 +64,15 @@
 - A two-digit year is taken to come last and to be from 1969 to 2068, with a doubt.
 - In a column of timestamps, a date alone is at midnight.
 - A span such as `10:00-11:00` makes its date text. `-11:00` or `-11` is only an offset after a time with seconds or a `T`.
+
+**Decided by the owner**
+- A file that looks just like another table gets the usual reading, with no doubt: `"sic"` is a quoted cell, and `Orders` above one column of numbers is a header. README.md lists these limits to rule 6.
+- A needless doubt is better than a missed one. So a quoted title with a comma in it, a bad row or an address of several lines can bring the quoting doubt though the rows are right.
+- A number column that reads equally well with either decimal mark, as `1,234` does, is reported and left as text. So is a column of only `01/01/2026` and `02/02/2026`, though both orders give the same dates.
+- One column never settles another, since a file can mix conventions.
+- A table's first ten rows count by their own types, even if a longer table of other types follows, so long as they have numbers, dates or booleans in one column. Above such a table, rows of only text, of a label and one value, or that are only padded to its width stay preamble.
+- In a table of two columns, `Gain,5` is data if it reads as the table's types. So ten such notes begin the table, and the header below them is data, with a doubt if a gap comes before it. The same goes for `Gain,5,` where most rows end after two cells.
+- Years are only looked for where no header is found. So `GDP,,,` above `Id,2000,2010,2020` is the header, with a doubt, and the years are data.
+- Of two rows that could be the header, the fuller one wins, or the one after a gap, with a doubt. So `1,Ann,-` takes the place of `,name,qty`.
+- UTF-16 in Russian or Japanese needs its byte order mark. Without it, it's refused as binary, or read as Windows-1252 with a doubt.
+- `192.168.001.002` and `212.555.123` are integers, with no doubt. `+1 234 567` is text, and so is a date with `10:00-11:00`.

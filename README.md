@@ -2,7 +2,7 @@
 
 A library for Go that takes the bytes of an uploaded table, and works out its encoding, delimiter, quoting, header row and column types. It returns typed rows, the evidence for each choice, the places of cells that don't fit, and the guesses that the data couldn't settle. It uses no files, network or clock.
 
-- **Encodings:** UTF-8, UTF-16 and Windows-1252. UTF-16 needs its byte order mark, unless over a third of its characters are Latin-1.
+- **Encodings:** UTF-8, UTF-16 and Windows-1252. UTF-16 needs its byte order mark, unless over a third of its characters are Latin-1. A mark at the start of any line is dropped, so exports may be joined end to end.
 - **Delimiters:** comma, semicolon, tab, pipe, or none.
 - **Quoting:** `"` or `'`, escaped by doubling or by a backslash, or none.
 - **Types:** text, boolean, integer, exact decimal (with a point or a comma), date and timestamp (day-first, month-first or year-first).
@@ -19,6 +19,11 @@ A wrong delimiter, quoting or header comes with a doubt, except where the file l
 - With no gap between them, a note that has the table's number of cells may hide a header that looks like a row with empty cells, years or misfits.
 - A table of up to twenty lines that looks like titles, or like labels and their values, is preamble to a table below it.
 - One column with the same unquoted delimiter on most lines, such as `a;b`, is read as several.
+- Two stray quotes can make one row of several lines. That's doubted if it's a row of data, and each line has as many delimiters as a whole row. It may not be if a line has fewer, or if the lines become the header, preamble or a rejected row.
+
+A column's values can also be wrong with no doubt:
+- Typos can settle a date order or a decimal mark. That's doubted, as `weak_date_order` or `weak_decimal_mark`, if ten or more cells read both ways for each one that settles it. With more typos than that, it isn't.
+- Codes such as `192.168.001.002` or `212.555.123` are read as integers. But a column whose only boolean is `NO` stays text, with a doubt if it would have been boolean.
 
 NOTES.md has the finer rules.
 
@@ -116,7 +121,8 @@ The whole table is held in memory. An 88 MB file of a million rows took about 4 
 These hold for every table that the Stet library returns. They start from the decoded text, and from the delimiter and quoting that were chosen. They stop before the table is copied into Go.
 
 **Lines**
-- Each line has a role. It's marked data, rejected or preamble just when exactly one row, rejection or preamble entry holds it.
+- Each line after the first loses one byte order mark at its start, if it has one, and nothing else. What follows is about the lines without those marks. Dropping the first line's mark is part of decoding, and is only tested.
+- Each line has a role, under its own number. It's marked data, rejected or preamble just when exactly one row, rejection or preamble entry holds it.
 - No line is preamble once the header, a row or a rejected line has come.
 - A line is marked blank just when the cells of its row hold only white space.
 - The text of a preamble entry or a rejected row is exactly what its lines held.
@@ -131,6 +137,8 @@ These hold for every table that the Stet library returns. They start from the de
 
 **Dates and doubts**
 - If as many of a column's cells fit day-first as month-first, no cell in it that needs an order becomes a date. If there are such cells, and most of the filled ones are dates, the column is text and is reported as ambiguous. When an order is needed and used, it fits more cells than the other. Recognizing one cell as a date, or as filled, is only tested.
+- If a column is read as dates, and some cells read in both orders, ten or more for each that reads only in the order used, then its order is doubted as weak or as mixed. The same holds for numbers and their decimal mark. Telling which ways one cell reads is only tested.
+- If a table has a delimiter and two or more columns, and a row has several lines that are each blank or have the delimiters of a whole row, the quoting is in doubt. That the doubt is given once is only tested.
 - If there's no header, and the first row has a misfit that's text, the header is in doubt. Recognizing one cell as text is only tested. So is the doubt for a row below titles, and for text above codes or ambiguous dates.
 
 It's also proved that no call loops forever. How long one takes is only tested.
@@ -139,6 +147,7 @@ It's also proved that no call loops forever. How long one takes is only tested.
 - That the guesses are right, on examples and on generated exports of two to six columns in 4 delimiters. Those have titles, notes, gaps, empty cells, misfits and bad rows.
 - That a wrong delimiter, quoting or header comes with a doubt, outside the limits above, on generated exports of one to six columns in all 5 quoting styles. Wrong quoting may hide a wrong delimiter, and rows above a wrong header may get the preamble doubt in its place. The other doubts are tested on examples.
 - That a table with ten rows keeps them and its header, on generated files with gaps, odd rows, seldom-filled columns and second tables. That a skipped table brings a doubt, on generated pairs of tables. And that years make a header, on generated first rows.
+- That country codes stay text, on generated columns of two-letter codes.
 - Decoding, and the values of numbers, dates and times.
 - That no input panics, on generated jumbles and bytes, and that hostile files don't stall. Indexes and sums are also checked at run time, and a failed check ends just that call, with an error.
 - The Go package and command, including each kind of value and doubt, calls at the same time and the memory limit. test/hosts.sh runs those tests.
