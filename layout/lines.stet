@@ -19,6 +19,8 @@ pub fn Source.new(take written: Text) -> Source {
   claim are_unmarked(result.lines, result.text.bytes, find_lines(old written), (old written).bytes)
 
   found = find_lines(written)
+  if not found.any(line => line.has_mark(written)) { return Source { text: written, lines: found } }
+
   var text = "", lines = List<Line>()
   text.reserve(written.size)
   lines.reserve(found.size)
@@ -27,8 +29,7 @@ pub fn Source.new(take written: Text) -> Source {
     invariant if 0 < at < found.size { lines[at - 1].end < text.size }
     invariant are_unmarked(lines, text.bytes, found, written.bytes)
 
-    has_mark = at > 0 and written.bytes[line.start..line.end].starts_with(byte_order_mark)
-    start = line.start + if has_mark { byte_order_mark.size } else { 0 }
+    start = line.start + if at > 0 and line.has_mark(written) { byte_order_mark.size } else { 0 }
     next = found.get(at + 1)?.start else written.size
     lines.push(Line { start: text.size, end: text.size + line.end - start })
     text.add(written[start..next])
@@ -36,6 +37,8 @@ pub fn Source.new(take written: Text) -> Source {
 
   Source { text, lines }
 }
+
+fn Line.has_mark(self, text: [u8]) -> Bool { text[@start..@end].starts_with(byte_order_mark) }
 
 pub fn Source.text_of(self, line: Line) -> Str { @text[line.start..line.end] }
 
@@ -74,7 +77,7 @@ pub spec fn start_of(lines: [Line], text: [u8], count: Int) -> Int {
 // Each line starts right after the break of the one before.
 spec fn are_first_lines(lines: [Line], text: [u8]) -> Bool {
   every i, line in lines {
-    line.start == start_of(lines, text, i) and is_line(line, text)
+    line.start == start_of(lines, text, i) < text.size and is_line(line, text)
   }
 }
 
