@@ -23,7 +23,7 @@ A wrong delimiter, quoting or header comes with a doubt, except where the file l
 
 A column's values can also be wrong with no doubt:
 - Typos can settle a date order or a decimal mark. That's doubted, as `weak_date_order` or `weak_decimal_mark`, if ten or more cells read both ways for each one that settles it. With more typos than that, it isn't.
-- Codes such as `192.168.001.002` or `212.555.123` are read as integers. But a column whose only boolean is `NO` stays text, with a doubt if it would have been boolean.
+- Codes such as `192.168.001.002` or `212.555.123` are read as integers. Country codes are safe: a column that's mostly `NO`, with no other boolean, is text, with a doubt.
 
 NOTES.md has the finer rules.
 
