@@ -1,22 +1,27 @@
 # Notes
 
 ## Open questions about the spec
-- **How does a customer's answer get back in?** The spec has no way to overrule a guess, so there is none. The owner has left this for a later ticket.
+- **May the lines above a confirmed header decide the number of columns?** If only some rows end in a delimiter, the guess counts the preamble's rows too in choosing between the two widths. An answered start should leave those lines out, but then confirming the guess would change the rows. Rule 13 wins: a header that's answered where it would be guessed keeps the guessed number of columns.
 
 ## Rules that must always hold
 1. No line of my file goes missing: each is preamble, header, data, blank or rejected, and just one of those, under its own number.
-2. My dates never have their day and month swapped on a coin toss: a column that reads equally well both ways is reported, and stays text.
+2. My dates never have their day and month swapped on a coin toss: a column that reads equally well both ways is reported, and stays text, until I answer its order.
 3. My digits keep their leading zeros.
 4. A cell that doesn't fit its column comes back as I wrote it, and I'm told where it is.
 5. My cells never slide into another column: a row has one value for each column, or it's rejected.
 6. If the data couldn't settle a guess, I'm told.
 7. No upload, however odd, crashes or stalls the service.
-8. Once my table has ten rows of data, nothing further down of the same width turns them into preamble, or takes my header's place. README.md says which rows don't count.
-9. If my table's first row is returned as data, and has text above a column of numbers, dates or booleans, I'm told that the header is in doubt.
-10. If my column's date order or decimal mark rests on a few cells, against ten times as many that read both ways, I'm told.
-11. If quotes join lines that each look like a whole row, I'm told.
+8. Once my table has ten rows of data, nothing further down of the same width turns them into preamble, or takes my header's place, unless I answer that it starts there. README.md says which rows don't count.
+9. If my table's first row is returned as data, and has text above a column of numbers, dates or booleans, I'm told that the header is in doubt, unless I've answered the start.
+10. If my column's date order or decimal mark rests on a few cells, against ten times as many that read both ways, I'm told, unless I've answered it.
+11. If quotes join lines that each look like a whole row, I'm told, unless I've answered the quoting.
+12. Each of my answers is obeyed, or I'm told why not. I'm never asked what I've already answered.
+13. If I confirm every guess, my rows stay the same.
+14. Rules 1, 3, 4, 5 and 7 hold whatever I answer.
 
 ## Other rules that a user would notice
+The rules on guessing apply to whatever hasn't been answered.
+
 **Text**
 - A file that isn't UTF-8 or UTF-16 is read as Windows-1252, with a doubt. Bad bytes in a Unicode file become U+FFFD, with a doubt.
 - LF, CR LF and a lone CR each end a line. A break at the very end of the file adds no line.
@@ -64,6 +69,19 @@
 - A two-digit year is taken to come last and to be from 1969 to 2068, with a doubt.
 - In a column of timestamps, a date alone is at midnight.
 - A span such as `10:00-11:00` makes its date text. `-11:00` or `-11` is only an offset after a time with seconds or a `T`.
+
+**Answers**
+- Whether a file is binary is judged in the answered encoding.
+- An answered delimiter outranks a `sep=` line, which stays preamble and is still reported. One that splits no row gives one column.
+- With the quoting answered, quotes that are left in cells don't count against a delimiter.
+- Each line above an answered start is read alone, as preamble or blank. Apart from `sep=`, those lines take no part in guessing the delimiter, quoting or types.
+- A delimiter that doesn't split the start's row isn't guessed. The start is refused if it's blank or broken in the delimiter and quoting that are answered or guessed.
+- The start's row sets the number of columns. But the rows below a header set it if they outweigh those of the header's width, and either lack only its empty last cells, or have one more cell that's empty in half or more of them.
+- Answers about columns apply to the columns that the other answers and guesses give, and don't move the delimiter or the header.
+- A column gets its answered type however few cells fit, even if all are blank. `5.0` and `1e+3` don't fit integer, `00:00` is a time of day and doesn't fit date, and no code fits a number.
+- An answered order or mark is reported even if no cell needs it. A type is marked as answered even where a tie leaves the column as text.
+- The evidence counts dates by the answered earliest year. So from 1900, `29/02/00` is no date, and settles no order.
+- Of several wrong answers, one is reported. The command takes the same answer twice, and refuses two different answers to one question.
 
 **Decided by the owner**
 - A file that looks just like another table gets the usual reading, with no doubt: `"sic"` is a quoted cell, and `Orders` above one column of numbers is a header. README.md lists these limits to rule 6.
