@@ -1,5 +1,6 @@
 // Works out how an uploaded table was written, and reads it.
 
+import ./answers { Answered, Answers }
 import ./cells/columns { fit_equally, needs_an_order }
 import ./cells/rows {
   Column, Misfit, Row, are_named_by, cells_in, doubts_weak_format, has_text_misfit, has_text_on_top,
@@ -16,6 +17,7 @@ import ./layout/encoding { EncodingChoice, NotText }
 import ./layout/header { HeaderEvidence }
 import ./layout/lines { Source, line_count }
 import ./layout/records { Record, cover, look_like_rows }
+import ./refusals { Refusal }
 
 pub data Table {
   encoding: EncodingChoice,
@@ -31,6 +33,7 @@ pub data Table {
   rejected: List<Rejection>,
   // The guesses that the data couldn't settle.
   doubts: List<Doubt>,
+  answered: Answered,
 }
 
 // A line's role is data, preamble or rejected just when one entry of that list has the line.
@@ -129,28 +132,39 @@ spec fn Table.is_sound(self, lines_in_file: Int) -> Bool {
 
 // Reads one file. It only fails if the file isn't text, and then says what it seems to be.
 export fn guess(bytes: [u8]) -> Table fails NotText {
+  claim if succeeds { identical(result, guess_with_answers(bytes, Answers {})) }
+  claim terminates
+
+  guess_with_answers(bytes, Answers {}) catch Refusal(_) { panic("only an answer can be refused") }
+}
+
+// Reads one file as the answers say, and guesses the rest.
+export fn guess_with_answers(bytes: [u8], answers: Answers) -> Table fails NotText | Refusal {
   claim if succeeds {
-    result.is_sound(line_count(encoding.decode(bytes).text.bytes))
+    result.is_sound(line_count(encoding.decode(bytes, answers.encoding).text.bytes))
   }
 
-  claim if succeeds { result.quotes_its_lines(Source(encoding.decode(bytes).text)) }
   claim if succeeds {
-    source = Source(encoding.decode(bytes).text)
+    result.quotes_its_lines(Source(encoding.decode(bytes, answers.encoding).text))
+  }
+
+  claim if succeeds {
+    source = Source(encoding.decode(bytes, answers.encoding).text)
     result.is_read_from(records.split(source, result.dialect.chosen.dialect), source)
   }
 
   claim if succeeds { result.doubts_text_on_top() }
   claim if succeeds {
-    result.doubts_joined_rows(Source(encoding.decode(bytes).text))
+    result.doubts_joined_rows(Source(encoding.decode(bytes, answers.encoding).text))
   }
 
   claim terminates
 
-  decoded = encoding.decode(bytes)
-  read_table(Source(take decoded.text), decoded.choice)
+  decoded = encoding.decode(bytes, answers.encoding)
+  read_table(Source(take decoded.text), decoded.choice, answers)
 }
 
-fn read_table(source: Source, encoded_as: EncodingChoice) -> Table {
+fn read_table(source: Source, encoded_as: EncodingChoice, answers: Answers) -> Table {
   claim result.is_sound(source.lines.size)
   claim result.quotes_its_lines(source)
   claim result.is_read_from(records.split(source, result.dialect.chosen.dialect), source)
@@ -180,6 +194,7 @@ fn read_table(source: Source, encoded_as: EncodingChoice) -> Table {
     questions.push_unique(:header)
   }
 
+  questions.retain(question => not answers.ends(question))
   Table {
     encoding: encoded_as,
     dialect,
@@ -192,6 +207,7 @@ fn read_table(source: Source, encoded_as: EncodingChoice) -> Table {
     preamble: take account.preamble,
     rejected: take account.rejected,
     doubts: all_doubts(questions, column_doubts),
+    answered: answers.answered(),
   }
 }
 

@@ -1,5 +1,7 @@
 // Turns an upload's bytes into text.
 
+import /refusals { Refusal }
+
 pub type Encoding = utf8 | utf16_le | utf16_be | windows_1252
 
 pub data EncodingChoice {
@@ -23,20 +25,35 @@ const xls_signature: [u8; 4] = [0xd0, 0xcf, 0x11, 0xe0]
 const windows_1252_extras: List<Char> =
   "€\u{81}‚ƒ„…†‡ˆ‰Š‹Œ\u{8d}Ž\u{8f}\u{90}‘’“”•–—˜™š›œ\u{9d}žŸ".char_list()
 
-pub fn decode(bytes: [u8]) -> Decoded fails NotText {
-  if bytes.starts_with(zip_signature) or bytes.starts_with(xls_signature) { fail :workbook }
+pub fn decode(bytes: [u8], answer: Encoding? = none) -> Decoded fails NotText | Refusal {
+  if bytes.starts_with(zip_signature) or bytes.starts_with(xls_signature) { fail NotText.workbook }
 
-  decoded = decode_any(bytes)
-  if is_binary(decoded.text.bytes) { fail :binary }
+  decoded = decode_any(bytes, answer)
+  if answer is some(encoding) and encoding != decoded.choice.encoding {
+    fail Refusal(:encoding, :contradicts_mark)
+  }
+
+  if is_binary(decoded.text.bytes) { fail NotText.binary }
   decoded
 }
 
-fn decode_any(bytes: [u8]) -> Decoded {
+// Goes by the byte order mark, or else by the answer, or else by a guess.
+fn decode_any(bytes: [u8], answer: Encoding?) -> Decoded {
   if bytes.strip_prefix(utf8_mark) is some(rest) { return from_utf8(rest, true) }
   if bytes.be16(0) == 0xfffe { return from_utf16(bytes[2..], :utf16_le, true) }
   if bytes.be16(0) == 0xfeff { return from_utf16(bytes[2..], :utf16_be, true) }
-  if unmarked_utf16(bytes) is some(encoding) { return from_utf16(bytes, encoding, false) }
-  if is_mostly_utf8(bytes) { from_utf8(bytes, false) } else { from_windows_1252(bytes) }
+
+  encoding = answer else guess_unmarked(bytes)
+  match encoding {
+    :utf8 => from_utf8(bytes, false)
+    :utf16_le | :utf16_be => from_utf16(bytes, encoding, false)
+    :windows_1252 => from_windows_1252(bytes)
+  }
+}
+
+fn guess_unmarked(bytes: [u8]) -> Encoding {
+  if unmarked_utf16(bytes) is some(encoding) { return encoding }
+  if is_mostly_utf8(bytes) { :utf8 } else { :windows_1252 }
 }
 
 // A stray NUL in a cell is common in database exports, so one alone doesn't make a file binary.

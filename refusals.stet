@@ -1,0 +1,20 @@
+// Why an answer can't be obeyed.
+
+// What an answer is about.
+pub type Topic = | encoding
+
+pub table Objection | explanation: Str {
+  contradicts_mark  | "The file's byte order mark names another encoding."
+}
+
+pub data Refusal {
+  topic: Topic,
+  // The column that was answered for, counted from 0, or none if it's about the whole file.
+  column: Int?,
+  objection: Objection,
+  explanation: Text,
+}
+
+pub fn Refusal.new(topic: Topic, objection: Objection, column: Int? = none) -> Refusal {
+  Refusal { topic, column, objection, explanation: objection.explanation }
+}

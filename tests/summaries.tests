@@ -1,0 +1,32 @@
+// Short ways to say what a table holds.
+
+import /answers { Answers }
+import /cells/values { Value }
+import /guesser { Table, guess_with_answers }
+import /refusals { Refusal }
+
+pub fn schema(table: Table) -> Text {
+  table.columns.map(column => "{column.name}:{column.format.kind.name}").join(" ")
+}
+
+// One letter for each line.
+pub fn roles(table: Table) -> Text { table.lines.map(role => role.name[..1]).join("") }
+
+pub fn questions(table: Table) -> Text {
+  table.doubts.map(doubt => doubt.question.name + place(doubt.column)).join(" ")
+}
+
+pub fn values_in(table: Table, column: Size) -> List<Value> {
+  table.rows.map(row => row.values[column])
+}
+
+// Which answer is refused and why, or "obeyed".
+pub fn verdict(bytes: [u8], answers: Answers) -> Text {
+  _ = guess_with_answers(bytes, answers) catch Refusal(refusal) {
+    return "{refusal.topic.name}{place(refusal.column)} {refusal.objection.name}"
+  }
+
+  "obeyed"
+}
+
+fn place(column: Int?) -> Text { column.map(at => "@{at}") else "" }
