@@ -1,20 +1,45 @@
 // What a customer may say about their file, to overrule the guesses.
 
 import ./doubts { Question }
+import ./layout/dialects
 import ./layout/encoding { Encoding }
+import ./layout/records { Quoting }
+import ./refusals { Refusal }
 
 // Whatever is left out is guessed.
-pub data Answers { encoding: Encoding? = none }
+pub data Answers {
+  encoding: Encoding? = none,
+  delimiter: Delimiter? = none,
+  quoting: Quoting? = none,
+}
+
+// It has no byte if the answer is that the file has no delimiter.
+pub data Delimiter { byte: u8? }
 
 // Which of the choices about the whole file were answered.
-pub data Answered { encoding: Bool }
+pub data Answered { encoding: Bool, delimiter: Bool, quoting: Bool }
 
-pub fn Answers.answered(self) -> Answered { Answered { encoding: @encoding is not none } }
+pub fn Answers.answered(self) -> Answered {
+  Answered {
+    encoding: @encoding is not none,
+    delimiter: @delimiter is not none,
+    quoting: @quoting is not none,
+  }
+}
+
+// Refuses the answers that would be wrong of any file.
+pub fn Answers.check(self) fails Refusal {
+  if @delimiter?.byte is some(byte) and not dialects.nameable_delimiters.has(byte) {
+    fail Refusal(:delimiter, :not_allowed)
+  }
+}
 
 // Whether a question about the whole file has its answer here.
 pub fn Answers.ends(self, question: Question) -> Bool {
   match question {
     :encoding => @encoding is not none
+    :delimiter => @delimiter is not none
+    :quoting => @quoting is not none
     else => false
   }
 }

@@ -160,6 +160,7 @@ export fn guess_with_answers(bytes: [u8], answers: Answers) -> Table fails NotTe
 
   claim terminates
 
+  answers.check()
   decoded = encoding.decode(bytes, answers.encoding)
   read_table(Source(take decoded.text), decoded.choice, answers)
 }
@@ -175,7 +176,7 @@ fn read_table(source: Source, encoded_as: EncodingChoice, answers: Answers) -> T
   if encoded_as.encoding is :windows_1252 { questions.push(:encoding) }
   if encoded_as.is_damaged { questions.push(:damaged_text) }
 
-  dialect = dialects.choose(source, edit questions)
+  dialect = dialects.choose(source, answers, edit questions)
   split = records.split(source, dialect.chosen.dialect)
   width = if dialect.chosen.regular_rows == 0 { 0 } else { dialect.chosen.columns }
   placement = header.place(split, dialect.first_line(), width, edit questions)

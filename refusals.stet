@@ -1,9 +1,10 @@
 // Why an answer can't be obeyed.
 
 // What an answer is about.
-pub type Topic = | encoding
+pub type Topic = encoding | delimiter | quoting
 
 pub table Objection | explanation: Str {
+  not_allowed       | "That value isn't allowed."
   contradicts_mark  | "The file's byte order mark names another encoding."
 }
 

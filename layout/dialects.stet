@@ -1,14 +1,15 @@
 // Chooses a delimiter and a quoting style from their scores.
 
+import /answers { Answers }
 import /cells/numbers
 import /doubts { Question }
 import ./lines { Source }
 import ./records { Dialect, Quoting }
-import ./scoring { Candidate }
+import ./scoring { Candidate, Given }
 
 pub data DialectChoice {
   chosen: Candidate,
-  // The first line names the delimiter, as in `sep=;`, so no other was tried.
+  // The first line names a delimiter, as in `sep=;`, so no other was tried unless it was answered.
   is_declared: Bool,
   // All that were scored, best first. One that reads the file just as a simpler one does is left
   // out.
@@ -22,17 +23,58 @@ pub fn DialectChoice.first_line(self) -> Size {
 // Another delimiter is a rival if it has this share of the best score.
 const close_share = 0.9
 
-pub fn choose(source: Source, edit doubts: List<Question>) -> DialectChoice {
+// Those that a `sep=` line or an answer may name.
+pub const nameable_delimiters = ascii_set("\t|;,:~^#!")
+
+pub fn choose(source: Source, answers: Answers, edit doubts: List<Question>) -> DialectChoice {
   declared = declared_delimiter(source)
-  first_line = if declared is none { 0 } else { 1 }
+  given = Given { first_line: if declared is none { 0 } else { 1 }, quoting: answers.quoting }
+
+  var candidates = List<Candidate>()
+  chosen = match answers.delimiter {
+    some(delimiter) => use_delimiter(source, given, delimiter.byte, edit candidates)
+    none => guess_delimiter(source, given, declared, edit candidates, edit doubts)
+  }
+
+  if chosen.dialect.delimiter is not none
+      and chosen.irregular_lines >= max(chosen.regular_lines, 1) {
+    doubts.push(:column_count)
+  }
+
+  if candidates.any(other => is_quoting_rival(other, chosen)) { doubts.push(:quoting) }
+  candidates.sort_by(candidate => -candidate.score)
+  DialectChoice { chosen, is_declared: declared is not none, candidates }
+}
+
+// An answered delimiter that splits no row gives one column.
+fn use_delimiter(
+  source: Source,
+  given: Given,
+  delimiter: u8?,
+  edit candidates: List<Candidate>,
+) -> Candidate {
+  split = best_quoting(source, given, delimiter, edit candidates)
+  if split.regular_rows > 0 { return split }
+
+  candidates.clear()
+  best_quoting(source, Given { ..given, allows_one_column: true }, delimiter, edit candidates)
+}
+
+fn guess_delimiter(
+  source: Source,
+  given: Given,
+  declared: u8?,
+  edit candidates: List<Candidate>,
+  edit doubts: List<Question>,
+) -> Candidate {
   delimiters: List<u8> = match declared {
     some(delimiter) => [delimiter]
     none => scoring.delimiters.filter(delimiter => source.text.has(delimiter))
   }
 
-  var candidates = List<Candidate>(), finalists = List<Candidate>()
+  var finalists = List<Candidate>()
   for delimiter in delimiters {
-    finalists.push(best_quoting(source, first_line, delimiter, edit candidates))
+    finalists.push(best_quoting(source, given, delimiter, edit candidates))
   }
 
   rivals = close_to_best(finalists)
@@ -42,15 +84,14 @@ pub fn choose(source: Source, edit doubts: List<Question>) -> DialectChoice {
   is_one_number_a_line =
     declared is none and best?.dialect.delimiter == ',' and has_only_numeric_commas(source)
 
-  chosen = if best is some(split) and is_table(split, declared is not none, is_one_number_a_line) {
+  if best is some(split) and is_table(split, declared is not none, is_one_number_a_line) {
     has_rival = rivals.size > 1 or could_cut_cells(split, candidates, source)
     could_be_one_column =
       is_one_number_a_line or (declared is none and has_only_prose_commas(source, split))
     if has_rival or could_be_one_column { doubts.push(:delimiter) }
-    if split.irregular_lines >= max(split.regular_lines, 1) { doubts.push(:column_count) }
     copy split
   } else {
-    whole = best_quoting(source, first_line, none, edit candidates)
+    whole = best_quoting(source, given, none, edit candidates)
 
     // Unless quotes explain a delimiter, it counts in whichever style it splits the most lines.
     is_split_too = (best is some(split) and splits_many(split, whole))
@@ -59,29 +100,31 @@ pub fn choose(source: Source, edit doubts: List<Question>) -> DialectChoice {
 
     whole
   }
-
-  if candidates.any(other => is_quoting_rival(other, chosen)) { doubts.push(:quoting) }
-  candidates.sort_by(candidate => -candidate.score)
-  DialectChoice { chosen, is_declared: declared is not none, candidates }
 }
 
 // Excel reads a first line such as `sep=;` as naming the delimiter.
 fn declared_delimiter(source: Source) -> u8? {
   line = try source.lines.first()
   [delimiter] = try source.text_of(line).bytes.strip_prefix("sep=") else return none
-  if ascii_set("\t|;,:~^#!").has(delimiter) { delimiter } else { none }
+  if nameable_delimiters.has(delimiter) { delimiter } else { none }
 }
 
 // Scores each style with this delimiter, adds them to `candidates`, and returns the best.
 fn best_quoting(
   source: Source,
-  first_line: Size,
+  given: Given,
   delimiter: u8?,
   edit candidates: List<Candidate>,
 ) -> Candidate {
+  if given.quoting is some(quoting) {
+    answered = scoring.score(source, given, Dialect { delimiter, quoting })
+    candidates.push(answered)
+    return answered
+  }
+
   tried = Quoting.all
     .filter(quoting => could_apply(quoting, source.text))
-    .map(quoting => scoring.score(source, first_line, Dialect { delimiter, quoting }))
+    .map(quoting => scoring.score(source, given, Dialect { delimiter, quoting }))
     .filter(candidate => is_distinct(candidate))
   candidates.extend(tried)
   tried.min_by(candidate => (-candidate.score, candidate.lines_with_stray_quotes))

@@ -3,7 +3,7 @@ import ./lines { Source }
 // Gives the delimiter, the style, the number of columns and the doubts.
 fn verdict(text: Str) -> Text {
   var doubts = List<Question>()
-  chosen = choose(Source(text), edit doubts).chosen
+  chosen = choose(Source(text), Answers {}, edit doubts).chosen
   delimiter = chosen.dialect.delimiter.map(byte => "{Char(byte)}") else "none"
   "{delimiter} {chosen.dialect.quoting.name} {chosen.columns}"
     + doubts.map(question => " {question.name}?").join("")

@@ -3,7 +3,7 @@
 import /cells/numbers
 import /cells/shapes { shape_of }
 import ./lines { Source }
-import ./records { Dialect, Span, Splitter }
+import ./records { Dialect, Quoting, Span, Splitter }
 
 // The delimiters that are tried. Those that are rarer in ordinary text come first, and win ties.
 pub const delimiters: [u8; 4] = ['\t', '|', ';', ',']
@@ -34,6 +34,16 @@ pub data Candidate {
   score: F64,
 }
 
+// What's settled before any dialect is scored.
+pub data Given {
+  // The lines before this one, counted from 0, are left out.
+  first_line: Size = 0,
+  // The answered style. Any quotes that it leaves in cells are known to be text.
+  quoting: Quoting? = none,
+  // A row needn't have the delimiter to be regular.
+  allows_one_column: Bool = false,
+}
+
 // The rows that have one number of cells.
 type Tally {
   lines_above: Int,
@@ -51,12 +61,11 @@ type Tally {
 // Typed cells only break ties, so they aren't worth looking for in more rows than this.
 const rows_to_type = 100
 
-// Reads from line `first_line` on, counted from 0.
-pub fn score(source: Source, first_line: Size, dialect: Dialect) -> Candidate {
+pub fn score(source: Source, given: Given, dialect: Dialect) -> Candidate {
   text = source.text[..]
   var splitter = Splitter(source, dialect), tallies = Map<Int, Tally>()
   var seen = 0, undelimited = 0, quoted_cells = 0, escaped_cells = 0, broken_lines = 0
-  var end = first_line, last_width = 0
+  var end = given.first_line, last_width = 0
 
   while end < source.lines.size {
     first = end
@@ -68,7 +77,7 @@ pub fn score(source: Source, first_line: Size, dialect: Dialect) -> Candidate {
     line_count = source.lines[first..end].count(line => not source.text_of(line).is_blank())
     if spans.is_empty() {
       broken_lines += 1
-    } else if spans.size == 1 and dialect.delimiter is not none {
+    } else if spans.size == 1 and dialect.delimiter is not none and not given.allows_one_column {
       undelimited += line_count
     } else {
       edit tally = tallies.get_or_insert(spans.size, Tally {
@@ -101,7 +110,7 @@ pub fn score(source: Source, first_line: Size, dialect: Dialect) -> Candidate {
     quoted_cells,
     escaped_cells,
     broken_lines,
-    score: regular.score(irregular_lines),
+    score: regular.score(irregular_lines, given.quoting is not none),
   }
 }
 
@@ -175,9 +184,10 @@ fn Tally.with_stray_quotes(self) -> Int {
 
 // The regular lines that have no stray quotes, scaled by the share of the table that's regular,
 // and by as little as a half for other delimiters.
-fn Tally.score(self, irregular_lines: Int) -> F64 {
+fn Tally.score(self, irregular_lines: Int, is_quoting_known: Bool) -> F64 {
   if @lines == 0 { return 0.0 }
   regularity = F64(@lines) / F64(@lines + irregular_lines)
   tidiness = 1.0 - F64(@with_other_delimiters) / F64(2 * @lines)
-  F64(@lines - @with_stray_quotes()) * regularity * tidiness
+  stray = if is_quoting_known { 0 } else { @with_stray_quotes() }
+  F64(@lines - stray) * regularity * tidiness
 }

@@ -2,7 +2,7 @@ import ./lines { Source }
 import ./records { Quoting }
 
 fn scored(text: Str, delimiter: u8 = ',', quoting: Quoting = :double) -> Candidate {
-  score(Source(text), 0, Dialect { delimiter, quoting })
+  score(Source(text), Given {}, Dialect { delimiter, quoting })
 }
 
 test "every line that isn't blank is above the table, regular or irregular" {
