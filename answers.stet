@@ -4,6 +4,7 @@ import ./doubts { Question }
 import ./layout/dialects
 import ./layout/encoding { Encoding }
 import ./layout/records { Quoting }
+import ./layout/starts { Start }
 import ./refusals { Refusal }
 
 // Whatever is left out is guessed.
@@ -11,19 +12,21 @@ pub data Answers {
   encoding: Encoding? = none,
   delimiter: Delimiter? = none,
   quoting: Quoting? = none,
+  start: Start? = none,
 }
 
 // It has no byte if the answer is that the file has no delimiter.
 pub data Delimiter { byte: u8? }
 
 // Which of the choices about the whole file were answered.
-pub data Answered { encoding: Bool, delimiter: Bool, quoting: Bool }
+pub data Answered { encoding: Bool, delimiter: Bool, quoting: Bool, start: Bool }
 
 pub fn Answers.answered(self) -> Answered {
   Answered {
     encoding: @encoding is not none,
     delimiter: @delimiter is not none,
     quoting: @quoting is not none,
+    start: @start is not none,
   }
 }
 
@@ -40,6 +43,7 @@ pub fn Answers.ends(self, question: Question) -> Bool {
     :encoding => @encoding is not none
     :delimiter => @delimiter is not none
     :quoting => @quoting is not none
+    :header | :preamble | :column_count => @start is not none
     else => false
   }
 }

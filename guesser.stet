@@ -17,6 +17,7 @@ import ./layout/encoding { EncodingChoice, NotText }
 import ./layout/header { HeaderEvidence }
 import ./layout/lines { Source, line_count }
 import ./layout/records { Record, cover, look_like_rows }
+import ./layout/starts { lines_above }
 import ./refusals { Refusal }
 
 pub data Table {
@@ -150,11 +151,12 @@ export fn guess_with_answers(bytes: [u8], answers: Answers) -> Table fails NotTe
 
   claim if succeeds {
     source = Source(encoding.decode(bytes, answers.encoding).text)
-    result.is_read_from(records.split(source, result.dialect.chosen.dialect), source)
+    dialect = result.dialect.chosen.dialect
+    result.is_read_from(records.split(source, dialect, lines_above(answers.start)), source)
   }
 
-  claim if succeeds { result.doubts_text_on_top() }
-  claim if succeeds {
+  claim if succeeds and answers.start is none { result.doubts_text_on_top() }
+  claim if succeeds and answers.quoting is none {
     result.doubts_joined_rows(Source(encoding.decode(bytes, answers.encoding).text))
   }
 
@@ -165,21 +167,29 @@ export fn guess_with_answers(bytes: [u8], answers: Answers) -> Table fails NotTe
   read_table(Source(take decoded.text), decoded.choice, answers)
 }
 
-fn read_table(source: Source, encoded_as: EncodingChoice, answers: Answers) -> Table {
-  claim result.is_sound(source.lines.size)
-  claim result.quotes_its_lines(source)
-  claim result.is_read_from(records.split(source, result.dialect.chosen.dialect), source)
-  claim result.doubts_text_on_top()
-  claim result.doubts_joined_rows(source)
+fn read_table(source: Source, encoded_as: EncodingChoice, answers: Answers) -> Table fails Refusal {
+  claim if succeeds { result.is_sound(source.lines.size) }
+  claim if succeeds { result.quotes_its_lines(source) }
+  claim if succeeds {
+    dialect = result.dialect.chosen.dialect
+    result.is_read_from(records.split(source, dialect, lines_above(answers.start)), source)
+  }
+
+  claim if succeeds and answers.start is none { result.doubts_text_on_top() }
+  claim if succeeds and answers.quoting is none { result.doubts_joined_rows(source) }
 
   var questions = List<Question>()
   if encoded_as.encoding is :windows_1252 { questions.push(:encoding) }
   if encoded_as.is_damaged { questions.push(:damaged_text) }
 
+  if answers.start is some(start) { start.check(source) }
   dialect = dialects.choose(source, answers, edit questions)
-  split = records.split(source, dialect.chosen.dialect)
-  width = if dialect.chosen.regular_rows == 0 { 0 } else { dialect.chosen.columns }
-  placement = header.place(split, dialect.first_line(), width, edit questions)
+  split = records.split(source, dialect.chosen.dialect, lines_above(answers.start))
+  (placement, width) = match answers.start {
+    some(start) => start.place(split, dialect)
+    none => starts.guess(split, dialect, edit questions)
+  }
+
   var account = account_for(source, split, placement, width)
   if account.data.any(record => record.could_be_several_rows(source, dialect.chosen.dialect)) {
     questions.push_unique(:quoting)

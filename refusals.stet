@@ -1,11 +1,15 @@
 // Why an answer can't be obeyed.
 
 // What an answer is about.
-pub type Topic = encoding | delimiter | quoting
+pub type Topic = encoding | delimiter | quoting | start
 
 pub table Objection | explanation: Str {
   not_allowed       | "That value isn't allowed."
   contradicts_mark  | "The file's byte order mark names another encoding."
+  no_such_line      | "The file has no such line."
+  blank_line        | "That line is blank."
+  sep_line          | "That line is the sep= line, which only names a delimiter."
+  broken_quotes     | "That line has broken quotes."
 }
 
 pub data Refusal {

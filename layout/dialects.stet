@@ -5,7 +5,8 @@ import /cells/numbers
 import /doubts { Question }
 import ./lines { Source }
 import ./records { Dialect, Quoting }
-import ./scoring { Candidate, Given }
+import ./scoring { Candidate, Given, Top }
+import ./starts { lines_above }
 
 pub data DialectChoice {
   chosen: Candidate,
@@ -28,7 +29,13 @@ pub const nameable_delimiters = ascii_set("\t|;,:~^#!")
 
 pub fn choose(source: Source, answers: Answers, edit doubts: List<Question>) -> DialectChoice {
   declared = declared_delimiter(source)
-  given = Given { first_line: if declared is none { 0 } else { 1 }, quoting: answers.quoting }
+  is_delimiter_known = declared is not none or answers.delimiter is not none
+  given = Given {
+    first_line: max(lines_above(answers.start), if declared is none { 0 } else { 1 }),
+    top: answers.start.map(start => if start.is_header { Top.header } else { Top.data }),
+    quoting: answers.quoting,
+    allows_one_column: answers.start is not none and is_delimiter_known,
+  }
 
   var candidates = List<Candidate>()
   chosen = match answers.delimiter {
@@ -69,7 +76,8 @@ fn guess_delimiter(
 ) -> Candidate {
   delimiters: List<u8> = match declared {
     some(delimiter) => [delimiter]
-    none => scoring.delimiters.filter(delimiter => source.text.has(delimiter))
+    none =>
+      scoring.delimiters.filter(delimiter => source.text_from(given.first_line).has(delimiter))
   }
 
   var finalists = List<Candidate>()
@@ -77,17 +85,17 @@ fn guess_delimiter(
     finalists.push(best_quoting(source, given, delimiter, edit candidates))
   }
 
-  rivals = close_to_best(finalists)
+  rivals = close_to_best(fitting_start(finalists, source, given))
 
   // The wrong delimiter leaves values stuck to their neighbors, and seldom splits the header.
   best = rivals.min_by(rival => (-rival.typed_cells, rival.lines_above, -rival.score))
   is_one_number_a_line =
-    declared is none and best?.dialect.delimiter == ',' and has_only_numeric_commas(source)
+    declared is none and best?.dialect.delimiter == ',' and has_only_numeric_commas(source, given)
 
   if best is some(split) and is_table(split, declared is not none, is_one_number_a_line) {
-    has_rival = rivals.size > 1 or could_cut_cells(split, candidates, source)
+    has_rival = rivals.size > 1 or could_cut_cells(split, candidates, source, given)
     could_be_one_column =
-      is_one_number_a_line or (declared is none and has_only_prose_commas(source, split))
+      is_one_number_a_line or (declared is none and has_only_prose_commas(source, given, split))
     if has_rival or could_be_one_column { doubts.push(:delimiter) }
     copy split
   } else {
@@ -103,7 +111,7 @@ fn guess_delimiter(
 }
 
 // Excel reads a first line such as `sep=;` as naming the delimiter.
-fn declared_delimiter(source: Source) -> u8? {
+pub fn declared_delimiter(source: Source) -> u8? {
   line = try source.lines.first()
   [delimiter] = try source.text_of(line).bytes.strip_prefix("sep=") else return none
   if nameable_delimiters.has(delimiter) { delimiter } else { none }
@@ -123,7 +131,7 @@ fn best_quoting(
   }
 
   tried = Quoting.all
-    .filter(quoting => could_apply(quoting, source.text))
+    .filter(quoting => could_apply(quoting, source.text_from(given.first_line)))
     .map(quoting => scoring.score(source, given, Dialect { delimiter, quoting }))
     .filter(candidate => is_distinct(candidate))
   candidates.extend(tried)
@@ -144,6 +152,21 @@ fn is_distinct(candidate: Candidate) -> Bool {
   quoting is :unquoted or candidate.quoted_cells + candidate.broken_lines > 0
 }
 
+// A guessed delimiter has to split the row at an answered start. If none does, one that finds its
+// quotes broken may still be the file's, and then the start is refused.
+fn fitting_start(take finalists: List<Candidate>, source: Source, given: Given) -> List<Candidate> {
+  if given.top is none or given.allows_one_column { return finalists }
+
+  var splitting = List<Candidate>(), breaking = List<Candidate>()
+  for finalist in finalists {
+    cells = records.cells_at(source, finalist.dialect, given.first_line)
+    if cells.size > 1 { splitting.push(finalist) }
+    if cells.is_empty() { breaking.push(finalist) }
+  }
+
+  if splitting.is_empty() { breaking } else { splitting }
+}
+
 fn close_to_best(finalists: [Candidate]) -> List<Candidate> {
   top = finalists.max_by(finalist => finalist.score) else return []
   if top.score == 0.0 { return [top] }
@@ -155,8 +178,8 @@ fn close_to_best(finalists: [Candidate]) -> List<Candidate> {
 }
 
 // Lines such as 1,5 could be two integers or one decimal.
-fn has_only_numeric_commas(source: Source) -> Bool {
-  source.lines.all(line => {
+fn has_only_numeric_commas(source: Source, given: Given) -> Bool {
+  source.lines[given.first_line..].all(line => {
     contents = source.text_of(line).trim()
     not contents.has(',') or numbers.is_numeric(contents)
   })
@@ -164,10 +187,10 @@ fn has_only_numeric_commas(source: Source) -> Bool {
 
 // A column of names such as `Smith, J` splits evenly at its commas. So does one of decimals, below
 // a title such as `Orders, as of March`.
-fn has_only_prose_commas(source: Source, split: Candidate) -> Bool {
+fn has_only_prose_commas(source: Source, given: Given, split: Candidate) -> Bool {
   if split.dialect.delimiter != ',' { return false }
   var has_decimals = false
-  for line in source.lines {
+  for line in source.lines[given.first_line..] {
     contents = source.text_of(line)
     if contents.count(",") == contents.count(", ") { continue }
     if not is_number_with_comma(contents) { return false }
@@ -186,7 +209,12 @@ fn splits_many(other: Candidate, chosen: Candidate) -> Bool {
 }
 
 // A few bad rows can make a file's own delimiter less regular than a character inside its cells.
-fn could_cut_cells(chosen: Candidate, candidates: [Candidate], source: Source) -> Bool {
+fn could_cut_cells(
+  chosen: Candidate,
+  candidates: [Candidate],
+  source: Source,
+  given: Given,
+) -> Bool {
   others = candidates.filter(other => splits_many(other, chosen))
   untidy_lines = chosen.lines_with_other_delimiters
   has_tidy_rival = others.any(other => other.lines_with_other_delimiters == 0)
@@ -199,7 +227,7 @@ fn could_cut_cells(chosen: Candidate, candidates: [Candidate], source: Source) -
   has_tidy_rival
     or (has_typed_rival and untidy_lines > 0)
     or (not others.is_empty()
-      and source.lines.any(line => is_number_with_comma(source.text_of(line))))
+      and source.lines[given.first_line..].any(line => is_number_with_comma(source.text_of(line))))
 }
 
 fn is_number_with_comma(line: Str) -> Bool { line.has(',') and numbers.is_numeric(line.trim()) }

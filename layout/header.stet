@@ -42,13 +42,7 @@ pub fn place(
   columns: Size,
   edit doubts: List<Question>,
 ) -> Placement {
-  var rows = List<Row>()
-  for at in first..records.size {
-    if records[at].cells.size == columns and not records[at].is_blank() {
-      rows.push(Row { at, record: records[at] })
-    }
-  }
-
+  rows = regular_rows(records, first, columns)
   if rows.is_empty() {
     return Placement {
       start: first,
@@ -57,8 +51,7 @@ pub fn place(
     }
   }
 
-  sample = rows[rows.size / 2..].first_items(sample_size)
-  middle = Profile(sample.map(row => row.record), columns)
+  middle = middle_of(rows, columns)
   if middle.typed_columns() == 0 { doubts.push(:header) }
   body = opening.earlier_table(rows, middle, columns) else middle
 
@@ -94,13 +87,35 @@ pub fn place(
     doubts.push_unique(:header)
   }
 
-  evidence = HeaderEvidence {
-    typed_columns: body.typed_columns(),
-    labels: look.labels,
-    values: look.values,
+  Placement { start, has_header: header is not none, evidence: evidence_of(look, body), titles }
+}
+
+// The evidence about a table that's known to begin at record `start`, and to have a regular row.
+pub fn evidence_for(records: [Record], start: Size, columns: Size) -> HeaderEvidence {
+  rows = regular_rows(records, start, columns)
+  middle = middle_of(rows, columns)
+  body = opening.earlier_table(rows, middle, columns) else middle
+  evidence_of(body.look_at(records[start].cells), body)
+}
+
+fn evidence_of(top: Look, body: Profile) -> HeaderEvidence {
+  HeaderEvidence { typed_columns: body.typed_columns(), labels: top.labels, values: top.values }
+}
+
+fn regular_rows(records: [Record], first: Size, columns: Size) -> List<Row> {
+  var rows = List<Row>()
+  for at in first..records.size {
+    if records[at].cells.size == columns and not records[at].is_blank() {
+      rows.push(Row { at, record: records[at] })
+    }
   }
 
-  Placement { start, has_header: header is not none, evidence, titles }
+  rows
+}
+
+fn middle_of(rows: [Row], columns: Size) -> Profile {
+  sample = rows[rows.size / 2..].first_items(sample_size)
+  Profile(sample.map(row => row.record), columns)
 }
 
 // Looks for a header by the text in it.

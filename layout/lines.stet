@@ -42,6 +42,11 @@ fn Line.has_mark(self, text: [u8]) -> Bool { text[@start..@end].starts_with(byte
 
 pub fn Source.text_of(self, line: Line) -> Str { @text[line.start..line.end] }
 
+// The text from line `first` on, counted from 0.
+pub fn Source.text_from(self, first: Size) -> Str {
+  @text[(@lines.get(first)?.start else @text.size)..]
+}
+
 const line_breaks = ascii_set("\r\n")
 
 // Whether a line begins at this byte. A break at the very end of the text begins none.

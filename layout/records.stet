@@ -73,8 +73,9 @@ pub type Splitter {
 
 data Position { line: Size, at: Size }
 
-pub fn Splitter.new(source: Source, dialect: Dialect) -> Splitter {
-  Splitter { text: source.text, lines: source.lines, dialect }
+// A quote that's left open on one of the first `lone_lines` is broken.
+pub fn Splitter.new(source: Source, dialect: Dialect, lone_lines: Size = 0) -> Splitter {
+  Splitter { text: source.text, lines: source.lines, dialect, broken_through: lone_lines }
 }
 
 spec fn Position.is_in(self, lines: [Line]) -> Bool {
@@ -301,11 +302,12 @@ pub spec fn Record.is_from(self, source: Source, dialect: Dialect) -> Bool {
   spells(source.text.bytes, source.lines[@first].start, source.lines[@end - 1].end, @cells, dialect)
 }
 
-pub fn split(source: Source, dialect: Dialect) -> List<Record> {
+// Each of the first `lone_lines` is a record of its own, even if it leaves a quote open.
+pub fn split(source: Source, dialect: Dialect, lone_lines: Size = 0) -> List<Record> {
   claim cover(result, source.lines.size)
   claim every record in result { record.is_from(source, dialect) }
 
-  var splitter = Splitter(source, dialect), records = List<Record>(), first = 0
+  var splitter = Splitter(source, dialect, lone_lines), records = List<Record>(), first = 0
   while first < source.lines.size {
     end = splitter.read(first)
     records.push(Record { first, end, cells: splitter.spans.map(span => splitter.contents(span)) })
@@ -313,4 +315,11 @@ pub fn split(source: Source, dialect: Dialect) -> List<Record> {
   }
 
   records
+}
+
+// The cells of the record that begins on line `first`.
+pub fn cells_at(source: Source, dialect: Dialect, first: Size) -> List<Text> {
+  var splitter = Splitter(source, dialect)
+  _ = splitter.read(first)
+  splitter.spans.map(span => splitter.contents(span))
 }

@@ -3,6 +3,7 @@
 import /cells/numbers
 import /cells/shapes { shape_of }
 import ./lines { Source }
+import ./profile { reach }
 import ./records { Dialect, Quoting, Span, Splitter }
 
 // The delimiters that are tried. Those that are rarer in ordinary text come first, and win ties.
@@ -38,11 +39,15 @@ pub data Candidate {
 pub data Given {
   // The lines before this one, counted from 0, are left out.
   first_line: Size = 0,
+  // What that line is, if it's the answered start.
+  top: Top? = none,
   // The answered style. Any quotes that it leaves in cells are known to be text.
   quoting: Quoting? = none,
   // A row needn't have the delimiter to be regular.
   allows_one_column: Bool = false,
 }
+
+pub type Top = header | data
 
 // The rows that have one number of cells.
 type Tally {
@@ -52,6 +57,8 @@ type Tally {
   lines: Int = 0,
   // Rows that follow another of this width.
   repeats: Int = 0,
+  // Rows whose last cell is empty.
+  padded: Int = 0,
   in_double_quotes: Int = 0,
   in_single_quotes: Int = 0,
   with_other_delimiters: Int = 0,
@@ -77,7 +84,7 @@ pub fn score(source: Source, given: Given, dialect: Dialect) -> Candidate {
     line_count = source.lines[first..end].count(line => not source.text_of(line).is_blank())
     if spans.is_empty() {
       broken_lines += 1
-    } else if spans.size == 1 and dialect.delimiter is not none and not given.allows_one_column {
+    } else if given.is_undelimited(spans.size, dialect) {
       undelimited += line_count
     } else {
       edit tally = tallies.get_or_insert(spans.size, Tally {
@@ -87,6 +94,7 @@ pub fn score(source: Source, given: Given, dialect: Dialect) -> Candidate {
 
       tally.add_row(text, spans, line_count)
       if spans.size == last_width { tally.repeats += 1 }
+      if is_empty_in_some_style(text, spans[spans.size - 1]) { tally.padded += 1 }
     }
 
     seen += line_count
@@ -94,7 +102,8 @@ pub fn score(source: Source, given: Given, dialect: Dialect) -> Candidate {
     escaped_cells += spans.count(span => span.has_escapes)
   }
 
-  (columns, regular) = table_width(tallies) else (1, Tally { lines_above: 0, undelimited_above: 0 })
+  columns = answered_width(source, given, dialect, tallies) else table_width(tallies) else 1
+  regular = copy tallies.get(columns) else Tally { lines_above: 0, undelimited_above: 0 }
   irregular_lines = seen - regular.lines_above - regular.lines
   Candidate {
     dialect,
@@ -122,10 +131,37 @@ fn is_empty_in_some_style(text: Str, span: Span) -> Bool {
 
 // Picks the width that has the most delimiters in runs of equal rows. So a short table outweighs a
 // longer list of labels and values above it, and one very wide row counts for nothing.
-fn table_width(tallies: Map<Int, Tally>) -> (Int, Tally)? {
+fn table_width(tallies: Map<Int, Tally>) -> Int? {
   tallies
     .map((width, tally) => (width, tally))
     .min_by(((width, tally)) => (-tally.repeats * (width - 1), -tally.rows))
+    .map(((width, _)) => width)
+}
+
+// The row at an answered start sets the width, unless this dialect makes no row of it. A header may
+// differ from the rows by a trailing delimiter.
+fn answered_width(
+  source: Source,
+  given: Given,
+  dialect: Dialect,
+  tallies: Map<Int, Tally>,
+) -> Int? {
+  top = try given.top
+  cells = records.cells_at(source, dialect, given.first_line)
+  filled = reach(cells)
+  if filled == 0 or given.is_undelimited(cells.size, dialect) { return none }
+  if top is :data { return cells.size }
+
+  var fitting = copy tallies
+  fitting.retain((width, tally) => {
+    filled <= width <= cells.size or (width == cells.size + 1 and tally.padded * 2 >= tally.rows)
+  })
+
+  table_width(fitting) else cells.size
+}
+
+fn Given.is_undelimited(self, cells: Size, dialect: Dialect) -> Bool {
+  cells == 1 and dialect.delimiter is not none and not @allows_one_column
 }
 
 fn Tally.add_row(edit self, text: Str, spans: [Span], line_count: Int) {

@@ -1,0 +1,46 @@
+// Begins a table where the customer says that it starts, or else where it seems to.
+
+import /doubts { Question }
+import /refusals { Refusal }
+import ./dialects { DialectChoice }
+import ./header { Placement }
+import ./lines { Source }
+import ./records { Record }
+
+// The table's first line, counted from 1.
+pub data Start { line: Int, is_header: Bool }
+
+pub fn lines_above(start: Start?) -> Size {
+  if start is some(answer) { answer.line - 1 } else { 0 }
+}
+
+// Returns where the table seems to be, and how many columns it has.
+pub fn guess(
+  split: [Record],
+  dialect: DialectChoice,
+  edit doubts: List<Question>,
+) -> (Placement, Size) {
+  columns = if dialect.chosen.regular_rows == 0 { 0 } else { dialect.chosen.columns }
+  (header.place(split, dialect.first_line(), columns, edit doubts), columns)
+}
+
+// Refuses a line that no table could start on, whatever its dialect.
+pub fn Start.check(self, source: Source) fails Refusal {
+  if not 1 <= @line <= source.lines.size { fail Refusal(:start, :no_such_line) }
+  if @line == 1 and dialects.declared_delimiter(source) is not none {
+    fail Refusal(:start, :sep_line)
+  }
+}
+
+// Returns where the table is, and how many columns it has. Each line above the start must be a
+// record of its own.
+pub fn Start.place(self, split: [Record], dialect: DialectChoice) -> (Placement, Size)
+    fails Refusal {
+  at = @line - 1
+  if split[at].is_blank() { fail Refusal(:start, :blank_line) }
+  if split[at].is_broken() { fail Refusal(:start, :broken_quotes) }
+
+  columns = if @is_header { dialect.chosen.columns } else { split[at].cells.size }
+  evidence = header.evidence_for(split, at, columns)
+  (Placement { start: at, has_header: @is_header, evidence }, columns)
+}
