@@ -1,5 +1,6 @@
 // What a customer may say about their file, to overrule the guesses.
 
+import ./cells/column_answers { ColumnAnswers }
 import ./doubts { Question }
 import ./layout/dialects
 import ./layout/encoding { Encoding }
@@ -13,6 +14,8 @@ pub data Answers {
   delimiter: Delimiter? = none,
   quoting: Quoting? = none,
   start: Start? = none,
+  // By column, counted from 0.
+  columns: Map<Int, ColumnAnswers> = Map(),
 }
 
 // It has no byte if the answer is that the file has no delimiter.
@@ -35,6 +38,21 @@ pub fn Answers.check(self) fails Refusal {
   if @delimiter?.byte is some(byte) and not dialects.nameable_delimiters.has(byte) {
     fail Refusal(:delimiter, :not_allowed)
   }
+
+  for column, answers in @columns { answers.check(column) }
+}
+
+// Refuses an answer about a column that the table lacks.
+pub fn Answers.check_width(self, width: Size) fails Refusal {
+  for column, answers in @columns {
+    if not 0 <= column < width and answers.first_topic() is some(topic) {
+      fail Refusal(topic, :no_such_column, column)
+    }
+  }
+}
+
+pub fn Answers.about(self, column: Int) -> ColumnAnswers {
+  @columns.get(column) else ColumnAnswers {}
 }
 
 // Whether a question about the whole file has its answer here.

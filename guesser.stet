@@ -71,8 +71,10 @@ spec fn Table.follows_header_in(self, split: [Record]) -> Bool {
     and every record in split { is_fairly_marked(record, @lines, names, @columns.size) }
 }
 
-spec fn Table.settles_dates_of(self, data: [Record]) -> Bool {
-  every at, column in @columns { settles_dates(column.format, at, data, @doubts) }
+spec fn Table.settles_dates_of(self, data: [Record], answers: Answers) -> Bool {
+  every at, column in @columns {
+    settles_dates(column.format, at, data, answers.about(at), @doubts)
+  }
 }
 
 spec fn Table.doubts_weak_formats_of(self, data: [Record]) -> Bool {
@@ -90,13 +92,13 @@ spec fn Table.spoils_no_cell_of(self, data: [Record]) -> Bool {
   }
 }
 
-spec fn Table.is_read_from(self, split: [Record], source: Source) -> Bool {
+spec fn Table.is_read_from(self, split: [Record], source: Source, answers: Answers) -> Bool {
   data = with_role(split, @lines, :data)
   @is_split_into(split, source)
     and marks_blanks(@lines, split)
     and @follows_header_in(split)
     and @has_rows_of(data)
-    and @settles_dates_of(data)
+    and @settles_dates_of(data, answers)
     and @doubts_weak_formats_of(data)
     and @spoils_no_cell_of(data)
 }
@@ -152,7 +154,7 @@ export fn guess_with_answers(bytes: [u8], answers: Answers) -> Table fails NotTe
   claim if succeeds {
     source = Source(encoding.decode(bytes, answers.encoding).text)
     dialect = result.dialect.chosen.dialect
-    result.is_read_from(records.split(source, dialect, lines_above(answers.start)), source)
+    result.is_read_from(records.split(source, dialect, lines_above(answers.start)), source, answers)
   }
 
   claim if succeeds and answers.start is none { result.doubts_text_on_top() }
@@ -172,7 +174,7 @@ fn read_table(source: Source, encoded_as: EncodingChoice, answers: Answers) -> T
   claim if succeeds { result.quotes_its_lines(source) }
   claim if succeeds {
     dialect = result.dialect.chosen.dialect
-    result.is_read_from(records.split(source, dialect, lines_above(answers.start)), source)
+    result.is_read_from(records.split(source, dialect, lines_above(answers.start)), source, answers)
   }
 
   claim if succeeds and answers.start is none { result.doubts_text_on_top() }
@@ -190,13 +192,15 @@ fn read_table(source: Source, encoded_as: EncodingChoice, answers: Answers) -> T
     none => starts.guess(split, dialect, edit questions)
   }
 
+  answers.check_width(width)
   var account = account_for(source, split, placement, width)
   if account.data.any(record => record.could_be_several_rows(source, dialect.chosen.dialect)) {
     questions.push_unique(:quoting)
   }
 
   var column_doubts = List<Doubt>()
-  table_columns = rows.infer_columns(account.data, account.header, width, edit column_doubts)
+  table_columns =
+    rows.infer_columns(account.data, account.header, width, answers, edit column_doubts)
   typed_rows = rows.read_rows(take account.data, table_columns)
   misfits = rows.find_misfits(typed_rows)
 

@@ -1,7 +1,7 @@
 // Why an answer can't be obeyed.
 
 // What an answer is about.
-pub type Topic = encoding | delimiter | quoting | start
+pub type Topic = encoding | delimiter | quoting | start | kind
 
 pub table Objection | explanation: Str {
   not_allowed       | "That value isn't allowed."
@@ -10,6 +10,7 @@ pub table Objection | explanation: Str {
   blank_line        | "That line is blank."
   sep_line          | "That line is the sep= line, which only names a delimiter."
   broken_quotes     | "That line has broken quotes."
+  no_such_column    | "The table has no such column."
 }
 
 pub data Refusal {

@@ -1,10 +1,11 @@
-// Infers a column's type from all of its cells.
+// Infers a column's type from all of its cells, in the light of any answers about it.
 
 import unicode
 import /doubts { Question }
+import ./column_answers { ColumnAnswers }
 import ./dates { DateOrder }
 import ./numbers { DecimalMark }
-import ./shapes { Shape, shape_of }
+import ./shapes { Family, Shape, shape_of }
 
 // A column is `empty` if all its cells are blank.
 pub type Kind = empty | text | boolean | integer | decimal | date | timestamp
@@ -55,10 +56,12 @@ spec fn fit(cells: [Str], order: DateOrder) -> Int {
 
 pub spec fn fit_equally(cells: [Str]) -> Bool { fit(cells, :day_first) == fit(cells, :month_first) }
 
-// Most of the filled cells are dates, some need an order, and neither order fits more of them.
-pub spec fn are_ambiguous_dates(cells: [Str]) -> Bool {
+// The column is answered to be dates, or has no answers and mostly dates. Some need an order, and
+// neither order fits more of them.
+pub spec fn are_ambiguous_dates(cells: [Str], answers: ColumnAnswers) -> Bool {
   opaque
-  cells.count(cell => is_date(cell)) * 2 > cells.count(cell => is_filled(cell))
+  are_most = cells.count(cell => is_date(cell)) * 2 > cells.count(cell => is_filled(cell))
+  (answers.family() is some(:date) or (answers.family() is none and are_most))
     and cells.any(cell => needs_an_order(cell))
     and fit_equally(cells)
 }
@@ -103,8 +106,8 @@ pub spec fn Format.has_weak_mark(self, cells: [Str]) -> Bool {
   }
 }
 
-pub fn infer(cells: [Str]) -> Guess {
-  claim if are_ambiguous_dates(cells) {
+pub fn infer(cells: [Str], answers: ColumnAnswers = ColumnAnswers {}) -> Guess {
+  claim if are_ambiguous_dates(cells, answers) {
     result.format.kind is :text and result.doubts.has(:ambiguous_dates)
   }
 
@@ -117,19 +120,20 @@ pub fn infer(cells: [Str]) -> Guess {
   evidence = gather(cells)
   var doubts = List<Question>()
 
-  format = if evidence.blank == cells.size {
-    Format { kind: :empty }
-  } else if evidence.is_majority(evidence.dates) {
-    date_format(cells, evidence, edit doubts)
-  } else if evidence.is_majority(evidence.numbers + evidence.codes) {
-    number_format(cells, evidence, edit doubts)
-  } else if evidence.is_majority(evidence.booleans) {
-    boolean_format(cells, edit doubts)
-  } else {
-    Format { kind: :text }
+  is_guessed = answers.family() is none
+  format = match answers.family() else evidence.family(cells.size) {
+    :nothing => Format { kind: :empty }
+    :date => date_format(cells, evidence, answers, edit doubts)
+    :number => number_format(cells, evidence, answers, edit doubts)
+    :boolean => if is_guessed {
+      boolean_format(cells, edit doubts)
+    } else {
+      Format { kind: :boolean }
+    }
+    :text => Format { kind: :text }
   }
 
-  if evidence.is_split() { doubts.push_unique(:column_kind) }
+  if is_guessed and evidence.is_split() { doubts.push_unique(:column_kind) }
   Guess { format, evidence, doubts }
 }
 
@@ -190,6 +194,14 @@ fn count_shapes(shapes: [Shape]) -> Evidence {
 
 fn Evidence.is_majority(self, count: Int) -> Bool { count * 2 > @filled }
 
+// What most of a column's filled cells are.
+fn Evidence.family(self, cell_count: Size) -> Family {
+  if @blank == cell_count { return :nothing }
+  if @is_majority(@dates) { return :date }
+  if @is_majority(@numbers + @codes) { return :number }
+  if @is_majority(@booleans) { :boolean } else { :text }
+}
+
 // Whether, the first `top_rows` cells aside, most are values. Codes and ambiguous dates count,
 // though their column is read as text.
 pub fn Evidence.has_values_below(self, top_rows: Size) -> Bool {
@@ -222,7 +234,12 @@ fn is_weak(values: Int, plain: Int, fit_one: Int, fit_other: Int) -> Bool {
   max(fit_one, fit_other) == values and settling > 0 and fit_both - plain >= weak_ratio * settling
 }
 
-fn date_format(cells: [Str], evidence: Evidence, edit doubts: List<Question>) -> Format {
+fn date_format(
+  cells: [Str],
+  evidence: Evidence,
+  answers: ColumnAnswers,
+  edit doubts: List<Question>,
+) -> Format {
   claim if evidence.dates > evidence.plain_dates {
     if evidence.fit_day_first == evidence.fit_month_first {
       result.kind is :text and doubts.has(:ambiguous_dates)
@@ -253,13 +270,14 @@ fn date_format(cells: [Str], evidence: Evidence, edit doubts: List<Question>) ->
 
   fit = max(evidence.fit_day_first, evidence.fit_month_first)
   if fit < evidence.dates { doubts.push(:mixed_date_orders) }
-  if not evidence.is_majority(fit) { return Format { kind: :text } }
+  if answers.family() is none and not evidence.is_majority(fit) { return Format { kind: :text } }
   if evidence.is_order_weak() { doubts.push(:weak_date_order) }
 
   order: DateOrder = if fit == evidence.fit_day_first { :day_first } else { :month_first }
   var has_times = false, has_short_years = false
   for cell in cells {
     if dates.parse(unicode.trim(cell)) is some(written) and written.date(order) is not none {
+      if answers.kind is some(:date) and written.time is not none { continue }
       has_times = has_times or written.time is not none
       has_short_years = has_short_years or written.has_short_year
     }
@@ -267,12 +285,17 @@ fn date_format(cells: [Str], evidence: Evidence, edit doubts: List<Question>) ->
 
   if has_short_years { doubts.push(:short_years) }
   Format {
-    kind: if has_times { :timestamp } else { :date },
+    kind: answers.kind else if has_times { :timestamp } else { :date },
     date_order: if needs_order { order } else { none },
   }
 }
 
-fn number_format(cells: [Str], evidence: Evidence, edit doubts: List<Question>) -> Format {
+fn number_format(
+  cells: [Str],
+  evidence: Evidence,
+  answers: ColumnAnswers,
+  edit doubts: List<Question>,
+) -> Format {
   claim result.kind is :text | :integer | :decimal
   claim if result.kind is not :text and evidence.numbers > evidence.plain_numbers {
     match result.decimal_mark {
@@ -289,8 +312,10 @@ fn number_format(cells: [Str], evidence: Evidence, edit doubts: List<Question>) 
       and if result.kind is not :text { doubts.has(:mixed_decimal_marks) == is_mixed }
   }
 
+  is_guessed = answers.family() is none
+
   // One postcode such as 02134 shows that 90210 is a postcode too.
-  if evidence.codes > 0 { return Format { kind: :text } }
+  if is_guessed and evidence.codes > 0 { return Format { kind: :text } }
 
   needs_mark = evidence.numbers > evidence.plain_numbers
   if needs_mark and evidence.fit_decimal_point == evidence.fit_decimal_comma {
@@ -300,7 +325,7 @@ fn number_format(cells: [Str], evidence: Evidence, edit doubts: List<Question>) 
 
   fit = max(evidence.fit_decimal_point, evidence.fit_decimal_comma)
   if fit < evidence.numbers { doubts.push(:mixed_decimal_marks) }
-  if not evidence.is_majority(fit) { return Format { kind: :text } }
+  if is_guessed and not evidence.is_majority(fit) { return Format { kind: :text } }
   if evidence.is_mark_weak() { doubts.push(:weak_decimal_mark) }
 
   mark: DecimalMark = if fit == evidence.fit_decimal_point { :point } else { :comma }
@@ -309,7 +334,7 @@ fn number_format(cells: [Str], evidence: Evidence, edit doubts: List<Question>) 
   })
 
   Format {
-    kind: if needs_decimals { :decimal } else { :integer },
+    kind: answers.kind else if needs_decimals { :decimal } else { :integer },
     decimal_mark: if needs_mark { mark } else { none },
   }
 }

@@ -1,8 +1,10 @@
 // Turns a table's data records into typed rows.
 
 import unicode
+import /answers { Answers }
 import /doubts { Doubt, Question }
 import /layout/records { Record }
+import ./column_answers { ColumnAnswered, ColumnAnswers }
 import ./columns { Evidence, Format, are_ambiguous_dates }
 import ./shapes { shape_of }
 import ./values { Value, is_faithful, is_reading_of, read_value }
@@ -12,6 +14,7 @@ pub data Column {
   name: Text,
   format: Format,
   evidence: Evidence,
+  answered: ColumnAnswered,
 }
 
 // Lines count from 1. A row has several if a quoted cell holds line breaks.
@@ -25,10 +28,16 @@ pub spec fn cells_in(records: [Record], column: Int) -> [Str] {
 }
 
 // Ambiguous dates are text, and are reported. Others are read in the order that fits more of them.
-pub spec fn settles_dates(format: Format, column: Int, records: [Record], doubts: [Doubt]) -> Bool {
+pub spec fn settles_dates(
+  format: Format,
+  column: Int,
+  records: [Record],
+  answers: ColumnAnswers,
+  doubts: [Doubt],
+) -> Bool {
   cells = cells_in(records, column)
   format.has_better_order(cells)
-    and if are_ambiguous_dates(cells) {
+    and if are_ambiguous_dates(cells, answers) {
       format.kind is :text and reports(doubts, :ambiguous_dates, column)
     }
 }
@@ -65,11 +74,15 @@ pub fn infer_columns(
   records: [Record],
   header: [Text],
   count: Size,
+  answers: Answers,
   edit doubts: List<Doubt>,
 ) -> List<Column> {
   claim result.size == count
   claim are_named_by(result, header)
-  claim every at, column in result { settles_dates(column.format, at, records, doubts) }
+  claim every at, column in result {
+    settles_dates(column.format, at, records, answers.about(at), doubts)
+  }
+
   claim every at, column in result { doubts_weak_format(column.format, at, records, doubts) }
 
   var inferred = List<Column>()
@@ -77,16 +90,20 @@ pub fn infer_columns(
     invariant inferred.size == at
 
     // A later column only adds doubts, so the earlier ones stay reported.
-    invariant every i, column in inferred { settles_dates(column.format, i, records, doubts) }
+    invariant every i, column in inferred {
+      settles_dates(column.format, i, records, answers.about(i), doubts)
+    }
+
     invariant every i, column in inferred { doubts_weak_format(column.format, i, records, doubts) }
 
     cells = records.map(record => record.cells[at][..])
-    guess = columns.infer(cells)
+    guess = columns.infer(cells, answers.about(at))
     add_doubts(guess.doubts, at, edit doubts)
 
     // A header may lack the delimiter that ends each row, and so the last column's name.
     name = if at < header.size { unicode.trim(header[at]) } else { "" }
-    inferred.push(Column { name, format: guess.format, evidence: guess.evidence })
+    answered = answers.about(at).answered()
+    inferred.push(Column { name, format: guess.format, evidence: guess.evidence, answered })
   }
 
   inferred

@@ -43,7 +43,10 @@ pub spec fn is_reading_of(value: Value, cell: Str, format: Format) -> Bool {
     :boolean(truth) => format.kind is :boolean and shapes.read_boolean(text) == truth
     :integer(n) => format.kind is :integer and numbers.read(text, mark)?.integer() == n
     :decimal(digits) => format.kind is :decimal and numbers.read(text, mark)?.plain() == digits
-    :date(date) => format.kind is :date and dates.parse(text)?.date(order) == date
+    :date(date) => format.kind is :date
+      and dates.parse(text) is some(written)
+      and written.date(order) == date
+      and written.time is none
     :timestamp(stamp) => format.kind is :timestamp
       and dates.parse(text) is some(written)
       and written.date(order) == stamp.date
@@ -61,7 +64,9 @@ spec fn fits(text: Str, format: Format) -> Bool {
     :boolean => shapes.read_boolean(text) is not none
     :integer => numbers.read(text, mark)?.integer() is not none
     :decimal => numbers.read(text, mark) is not none
-    :date | :timestamp => dates.parse(text)?.date(format.date_order else :day_first) is not none
+    :date | :timestamp => dates.parse(text) is some(written)
+      and written.date(format.date_order else :day_first) is not none
+      and (format.kind is :timestamp or written.time is none)
   }
 }
 
@@ -103,7 +108,10 @@ fn read_typed(text: Str, format: Format) -> Value? {
     :boolean => :boolean(try shapes.read_boolean(text))
     :integer => :integer(try numbers.read(text, mark)?.integer())
     :decimal => :decimal(try numbers.read(text, mark)?.plain())
-    :date => :date(try dates.parse(text)?.date(order))
+    :date => {
+      written = try dates.parse(text)
+      if written.time is none { :date(try written.date(order)) } else { none }
+    }
     :timestamp => {
       written = try dates.parse(text)
       :timestamp(Timestamp { date: try written.date(order), time: written.time else midnight })

@@ -1,0 +1,134 @@
+// Answers about one column.
+
+import time { Date }
+import /answers { Answers, Delimiter }
+import /cells/column_answers { ColumnAnswers }
+import /cells/columns { Kind }
+import /cells/rows { Misfit }
+import /cells/values { Value }
+import /guesser { Table, guess, guess_with_answers }
+import /layout/starts { Start }
+import ./summaries { questions, schema, values_in, verdict }
+
+fn about(columns: [(Int, ColumnAnswers)]) -> Answers { Answers { columns: Map.of_pairs(columns) } }
+
+fn as_kind(kind: Kind) -> ColumnAnswers { ColumnAnswers { kind } }
+
+fn day(year: Int, month: Int, day: Int) -> Value {
+  :date(Date.of(year, month, day) else panic("there's no such day"))
+}
+
+// Takes cells with | between them, and reads them as a table's first column.
+fn read_column(cells: Str, answers: ColumnAnswers) -> Table {
+  guess_with_answers("a;b\n" + cells.replace("|", ";x\n") + ";x", Answers {
+    ..about([(0, answers)]),
+    delimiter: Delimiter { byte: ';' },
+    start: Start { line: 1, is_header: true },
+  })
+}
+
+// Gives the column's kind, its values with a ! before each misfit, and the doubts.
+fn reading(cells: Str, answers: ColumnAnswers) -> Text {
+  table = read_column(cells, answers)
+  shown = values_in(table, 0).map(value => show(value)).join("|")
+  doubts = table.doubts.map(doubt => " {doubt.question.name}?").join("")
+  "{table.columns[0].format.kind.name} {shown}{doubts}"
+}
+
+fn show(value: Value) -> Text {
+  match value {
+    :empty => ""
+    :text(text) | :decimal(text) => text
+    :boolean(truth) => "{truth}"
+    :integer(n) => "{n}"
+    :date(date) => "{date}"
+    :timestamp(stamp) => "{stamp.date}T{stamp.time.hour}"
+    :misfit(text) => "!{text}"
+  }
+}
+
+test "each column gets its answered type, and the cells that don't fit are misfits" {
+  text = """
+    id,zip,qty,ip,late
+    1,01067,5,192.168.001.002,NO
+    2,80331,2.5,192.168.001.003,NO
+    3,10115,NULL,NULL,NO
+    """
+
+  table = guess_with_answers(text, about([
+    (1, as_kind(:integer)),
+    (2, as_kind(:integer)),
+    (3, as_kind(:text)),
+    (4, as_kind(:boolean)),
+  ]))
+
+  expect values_in(table, 1) == [:misfit("01067"), :integer(80331), :integer(10115)]
+  expect values_in(table, 2) == [:integer(5), :misfit("2.5"), :empty]
+  expect values_in(table, 3) == [:text("192.168.001.002"), :text("192.168.001.003"), :text("NULL")]
+  expect values_in(table, 4) == [:boolean(false), :boolean(false), :boolean(false)]
+  expect table.misfits
+    == [Misfit { row: 0, column: 1, line: 2 }, Misfit { row: 1, column: 2, line: 3 }]
+  expect questions(table) == ""
+  expect table.columns.map(column => column.answered.kind) == [false, true, true, true, true]
+  expect table.columns.map(column => column.evidence)
+    == guess(text).columns.map(column => column.evidence)
+}
+
+test "a type is obeyed though no cell fits it" {
+  kind = each(Kind.boolean, Kind.integer, Kind.decimal, Kind.date, Kind.timestamp)
+  expect reading(" x |N/A|", as_kind(kind)) == "{kind.name} ! x ||"
+  expect reading("| ", as_kind(kind)) == "{kind.name} |"
+}
+
+// Nothing is rounded or cut.
+expect reading("5|5.0|1e+3|9223372036854775808", as_kind(:integer))
+  == "integer 5|!5.0|!1e+3|!9223372036854775808"
+
+expect reading("5|9223372036854775808", as_kind(:decimal)) == "decimal 5|9223372036854775808"
+expect reading("007|-01.5|+4912345678|7", as_kind(:decimal)) == "decimal !007|!-01.5|!+4912345678|7"
+expect reading("2026-01-02|2026-01-02 00:00", as_kind(:date)) == "date 2026-01-02|!2026-01-02 00:00"
+expect reading("2026-01-02", as_kind(:timestamp)) == "timestamp 2026-01-02T0"
+
+const ties = "id;due;kg\n1;01/02/2026;1,250\n2;03/04/2026;2,500"
+
+test "a type doesn't settle a tie" {
+  dates = as_kind(each(Kind.date, Kind.timestamp))
+  numbers = as_kind(each(Kind.decimal, Kind.integer))
+  table = guess_with_answers(ties, about([(1, dates), (2, numbers)]))
+  expect schema(table) == "id:integer due:text kg:text" and table.rows == guess(ties).rows
+  expect questions(table) == "ambiguous_dates@1 ambiguous_numbers@2"
+}
+
+expect reading("x|y|1/2/2026", as_kind(:date)) == "text x|y|1/2/2026 ambiguous_dates?"
+expect reading("007|1,250", as_kind(:integer)) == "text 007|1,250 ambiguous_numbers?"
+
+// A type ends the doubts about other types, and leaves those about its own.
+expect reading("1/2/2026|1,250", as_kind(:text)) == "text 1/2/2026|1,250"
+expect reading("1/2/2026", as_kind(:integer)) == "integer !1/2/2026"
+expect reading("1,250", as_kind(:date)) == "date !1,250"
+expect reading("1.5|2.5|1,5|x", as_kind(:decimal)) == "decimal 1.5|2.5|!1,5|!x mixed_decimal_marks?"
+
+expect reading("13/2/26|14/2/26|2/13/26|x", as_kind(:date))
+  == "date 2026-02-13|2026-02-14|!2/13/26|!x mixed_date_orders? short_years?"
+
+expect questions(read_column("1/2/2026|".repeat(10) + "13/2/2026", as_kind(:date)))
+  == "weak_date_order@0"
+
+test "text on top of a column that's answered to be numbers brings the header doubt" {
+  table = guess_with_answers("Ann,1\nBob,2\nCy,3", about([(0, as_kind(:integer))]))
+  expect not table.has_header and questions(table) == "header"
+}
+
+expect verdict(ties, about([(1, as_kind(:empty))])) == "kind@1 not_allowed"
+expect verdict("", about([(0, as_kind(:text))])) == "kind@0 no_such_column"
+
+test "a column that the table lacks is refused, if anything is answered about it" {
+  column = each(-1, 3, Int.max_value())
+  expect verdict(ties, about([(column, as_kind(:text))])) == "kind@{column} no_such_column"
+  expect verdict(ties, about([(column, ColumnAnswers {})])) == "obeyed"
+}
+
+test "the columns are those that the other answers give" {
+  answers = Answers { ..about([(1, as_kind(:text))]), delimiter: Delimiter { byte: none } }
+  expect verdict(ties, answers) == "kind@1 no_such_column"
+}
