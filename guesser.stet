@@ -77,16 +77,20 @@ spec fn Table.settles_dates_of(self, data: [Record], answers: Answers) -> Bool {
   }
 }
 
-spec fn Table.doubts_weak_formats_of(self, data: [Record]) -> Bool {
-  every at, column in @columns { doubts_weak_format(column.format, at, data, @doubts) }
+spec fn Table.doubts_weak_formats_of(self, data: [Record], answers: Answers) -> Bool {
+  every at, column in @columns {
+    doubts_weak_format(column.format, at, data, answers.about(at), @doubts)
+  }
 }
 
 // Whatever type its column got, a cell never loses its zeros, or becomes a date on a coin toss.
-spec fn Table.spoils_no_cell_of(self, data: [Record]) -> Bool {
+spec fn Table.spoils_no_cell_of(self, data: [Record], answers: Answers) -> Bool {
   @rows.size == data.size and every at, record in data {
     @rows[at].values.size == record.cells.size and every column, cell in record.cells {
       value = @rows[at].values[column]
-      is_toss_up = needs_an_order(cell) and fit_equally(cells_in(data, column))
+      is_toss_up = answers.about(column).date_order is none
+        and needs_an_order(cell)
+        and fit_equally(cells_in(data, column))
       keeps_zeros(value, cell) and if is_toss_up { value is not (:date(_) | :timestamp(_)) }
     }
   }
@@ -99,8 +103,8 @@ spec fn Table.is_read_from(self, split: [Record], source: Source, answers: Answe
     and @follows_header_in(split)
     and @has_rows_of(data)
     and @settles_dates_of(data, answers)
-    and @doubts_weak_formats_of(data)
-    and @spoils_no_cell_of(data)
+    and @doubts_weak_formats_of(data, answers)
+    and @spoils_no_cell_of(data, answers)
 }
 
 // If the first row is data, and has text that doesn't fit its column, the header is in doubt.

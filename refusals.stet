@@ -1,7 +1,7 @@
 // Why an answer can't be obeyed.
 
 // What an answer is about.
-pub type Topic = encoding | delimiter | quoting | start | kind
+pub type Topic = encoding | delimiter | quoting | start | kind | date_order | decimal_mark
 
 pub table Objection | explanation: Str {
   not_allowed       | "That value isn't allowed."
@@ -11,6 +11,8 @@ pub table Objection | explanation: Str {
   sep_line          | "That line is the sep= line, which only names a delimiter."
   broken_quotes     | "That line has broken quotes."
   no_such_column    | "The table has no such column."
+  contradicts_kind  | "It doesn't apply to the type that's answered for that column."
+  contradicts_dates | "It's for numbers, and another answer makes that column dates."
 }
 
 pub data Refusal {

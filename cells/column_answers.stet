@@ -2,23 +2,41 @@
 
 import /refusals { Refusal, Topic }
 import ./columns { Kind }
+import ./dates { DateOrder }
+import ./numbers { DecimalMark }
 import ./shapes { Family }
 
 // Whatever is left out is guessed.
-pub data ColumnAnswers { kind: Kind? = none }
+pub data ColumnAnswers {
+  kind: Kind? = none,
+  date_order: DateOrder? = none,
+  decimal_mark: DecimalMark? = none,
+}
 
 // Which of the choices about a column were answered.
-pub data ColumnAnswered { kind: Bool }
+pub data ColumnAnswered { kind: Bool, date_order: Bool, decimal_mark: Bool }
 
-pub fn ColumnAnswers.answered(self) -> ColumnAnswered { ColumnAnswered { kind: @kind is not none } }
+pub fn ColumnAnswers.answered(self) -> ColumnAnswered {
+  ColumnAnswered {
+    kind: @kind is not none,
+    date_order: @date_order is not none,
+    decimal_mark: @decimal_mark is not none,
+  }
+}
 
 // What the first of the answers is about, if there are any.
 pub fn ColumnAnswers.first_topic(self) -> Topic? {
-  if @kind is not none { :kind } else { none }
+  if @kind is not none { return :kind }
+  if @date_order is not none { return :date_order }
+  if @decimal_mark is not none { :decimal_mark } else { none }
 }
 
 // What the answers say that the column holds, if there are any.
-pub fn ColumnAnswers.family(self) -> Family? { family_of(try @kind) }
+pub fn ColumnAnswers.family(self) -> Family? {
+  if @kind is some(kind) { return family_of(kind) }
+  if @date_order is not none { return :date }
+  if @decimal_mark is not none { :number } else { none }
+}
 
 table family_of(kind: Kind) -> Family {
   :empty               => :nothing
@@ -31,4 +49,15 @@ table family_of(kind: Kind) -> Family {
 // Refuses the answers that would be wrong of any column.
 pub fn ColumnAnswers.check(self, column: Int) fails Refusal {
   if @kind is some(:empty) { fail Refusal(:kind, :not_allowed, column) }
+  if @date_order is not none and @family() is not some(:date) {
+    fail Refusal(:date_order, :contradicts_kind, column)
+  }
+
+  if @decimal_mark is not none and @family() is not some(:number) {
+    fail Refusal(
+      :decimal_mark,
+      if @kind is none { :contradicts_dates } else { :contradicts_kind },
+      column,
+    )
+  }
 }

@@ -32,7 +32,8 @@ pub data Evidence {
   fit_month_first: Int,
 }
 
-// How a column's cells are read. There's a mark or an order only if some cell needs one.
+// How a column's cells are read. There's a mark or an order only if some cell needs one, or
+// it was answered.
 pub data Format { kind: Kind, decimal_mark: DecimalMark? = none, date_order: DateOrder? = none }
 
 pub data Guess { format: Format, evidence: Evidence, doubts: List<Question> }
@@ -107,15 +108,19 @@ pub spec fn Format.has_weak_mark(self, cells: [Str]) -> Bool {
 }
 
 pub fn infer(cells: [Str], answers: ColumnAnswers = ColumnAnswers {}) -> Guess {
-  claim if are_ambiguous_dates(cells, answers) {
+  claim if answers.date_order is none and are_ambiguous_dates(cells, answers) {
     result.format.kind is :text and result.doubts.has(:ambiguous_dates)
   }
 
-  claim result.format.has_better_order(cells)
+  claim if answers.date_order is none { result.format.has_better_order(cells) }
   claim result.doubts.has(:weak_date_order)
-    == (result.format.has_weak_order(cells) and not result.doubts.has(:mixed_date_orders))
+    == (answers.date_order is none
+      and result.format.has_weak_order(cells)
+      and not result.doubts.has(:mixed_date_orders))
   claim result.doubts.has(:weak_decimal_mark)
-    == (result.format.has_weak_mark(cells) and not result.doubts.has(:mixed_decimal_marks))
+    == (answers.decimal_mark is none
+      and result.format.has_weak_mark(cells)
+      and not result.doubts.has(:mixed_decimal_marks))
 
   evidence = gather(cells)
   var doubts = List<Question>()
@@ -240,7 +245,7 @@ fn date_format(
   answers: ColumnAnswers,
   edit doubts: List<Question>,
 ) -> Format {
-  claim if evidence.dates > evidence.plain_dates {
+  claim if answers.date_order is none and evidence.dates > evidence.plain_dates {
     if evidence.fit_day_first == evidence.fit_month_first {
       result.kind is :text and doubts.has(:ambiguous_dates)
     } else {
@@ -255,25 +260,21 @@ fn date_format(
   }
 
   claim result.kind is :text | :date | :timestamp
-  claim if (old doubts).is_empty() {
+  claim if answers.date_order is not none {
+    doubts == old doubts or doubts == old doubts + [:short_years]
+  }
+
+  claim if answers.date_order is none and (old doubts).is_empty() {
     is_mixed = max(evidence.fit_day_first, evidence.fit_month_first) < evidence.dates
     doubts.has(:weak_date_order) == (result.kind is not :text and evidence.is_order_weak())
       and not doubts.has(:weak_decimal_mark)
       and if result.kind is not :text { doubts.has(:mixed_date_orders) == is_mixed }
   }
 
-  needs_order = evidence.dates > evidence.plain_dates
-  if needs_order and evidence.fit_day_first == evidence.fit_month_first {
-    doubts.push(:ambiguous_dates)
-    return Format { kind: :text }
-  }
+  order = answers.date_order
+    else guess_order(evidence, answers.family() is none, edit doubts)
+    else return Format { kind: :text }
 
-  fit = max(evidence.fit_day_first, evidence.fit_month_first)
-  if fit < evidence.dates { doubts.push(:mixed_date_orders) }
-  if answers.family() is none and not evidence.is_majority(fit) { return Format { kind: :text } }
-  if evidence.is_order_weak() { doubts.push(:weak_date_order) }
-
-  order: DateOrder = if fit == evidence.fit_day_first { :day_first } else { :month_first }
   var has_times = false, has_short_years = false
   for cell in cells {
     if dates.parse(unicode.trim(cell)) is some(written) and written.date(order) is not none {
@@ -286,8 +287,23 @@ fn date_format(
   if has_short_years { doubts.push(:short_years) }
   Format {
     kind: answers.kind else if has_times { :timestamp } else { :date },
-    date_order: if needs_order { order } else { none },
+    date_order: if evidence.dates > evidence.plain_dates { order } else { answers.date_order },
   }
+}
+
+// Returns none if the column stays text. Only a tie does that, unless it `could_be_text`.
+fn guess_order(evidence: Evidence, could_be_text: Bool, edit doubts: List<Question>) -> DateOrder? {
+  needs_order = evidence.dates > evidence.plain_dates
+  if needs_order and evidence.fit_day_first == evidence.fit_month_first {
+    doubts.push(:ambiguous_dates)
+    return none
+  }
+
+  fit = max(evidence.fit_day_first, evidence.fit_month_first)
+  if fit < evidence.dates { doubts.push(:mixed_date_orders) }
+  if could_be_text and not evidence.is_majority(fit) { return none }
+  if evidence.is_order_weak() { doubts.push(:weak_date_order) }
+  if fit == evidence.fit_day_first { :day_first } else { :month_first }
 }
 
 fn number_format(
@@ -297,7 +313,9 @@ fn number_format(
   edit doubts: List<Question>,
 ) -> Format {
   claim result.kind is :text | :integer | :decimal
-  claim if result.kind is not :text and evidence.numbers > evidence.plain_numbers {
+  claim if answers.decimal_mark is none
+      and result.kind is not :text
+      and evidence.numbers > evidence.plain_numbers {
     match result.decimal_mark {
       some(:point) => evidence.fit_decimal_point > evidence.fit_decimal_comma
       some(:comma) => evidence.fit_decimal_comma > evidence.fit_decimal_point
@@ -305,38 +323,52 @@ fn number_format(
     }
   }
 
-  claim if (old doubts).is_empty() {
+  claim if answers.decimal_mark is not none { doubts == old doubts }
+  claim if answers.decimal_mark is none and (old doubts).is_empty() {
     is_mixed = max(evidence.fit_decimal_point, evidence.fit_decimal_comma) < evidence.numbers
     doubts.has(:weak_decimal_mark) == (result.kind is not :text and evidence.is_mark_weak())
       and not doubts.has(:weak_date_order)
       and if result.kind is not :text { doubts.has(:mixed_decimal_marks) == is_mixed }
   }
 
-  is_guessed = answers.family() is none
+  mark = answers.decimal_mark
+    else guess_mark(evidence, answers.family() is none, edit doubts)
+    else return Format { kind: :text }
 
-  // One postcode such as 02134 shows that 90210 is a postcode too.
-  if is_guessed and evidence.codes > 0 { return Format { kind: :text } }
-
-  needs_mark = evidence.numbers > evidence.plain_numbers
-  if needs_mark and evidence.fit_decimal_point == evidence.fit_decimal_comma {
-    doubts.push(:ambiguous_numbers)
-    return Format { kind: :text }
-  }
-
-  fit = max(evidence.fit_decimal_point, evidence.fit_decimal_comma)
-  if fit < evidence.numbers { doubts.push(:mixed_decimal_marks) }
-  if is_guessed and not evidence.is_majority(fit) { return Format { kind: :text } }
-  if evidence.is_mark_weak() { doubts.push(:weak_decimal_mark) }
-
-  mark: DecimalMark = if fit == evidence.fit_decimal_point { :point } else { :comma }
   needs_decimals = cells.any(cell => {
     numbers.read(unicode.trim(cell), mark) is some(number) and number.integer() is none
   })
 
   Format {
     kind: answers.kind else if needs_decimals { :decimal } else { :integer },
-    decimal_mark: if needs_mark { mark } else { none },
+    decimal_mark: if evidence.numbers > evidence.plain_numbers {
+      mark
+    } else {
+      answers.decimal_mark
+    },
   }
+}
+
+// Returns none if the column stays text. Only a tie does that, unless it `could_be_text`.
+fn guess_mark(
+  evidence: Evidence,
+  could_be_text: Bool,
+  edit doubts: List<Question>,
+) -> DecimalMark? {
+  // One postcode such as 02134 shows that 90210 is a postcode too.
+  if could_be_text and evidence.codes > 0 { return none }
+
+  needs_mark = evidence.numbers > evidence.plain_numbers
+  if needs_mark and evidence.fit_decimal_point == evidence.fit_decimal_comma {
+    doubts.push(:ambiguous_numbers)
+    return none
+  }
+
+  fit = max(evidence.fit_decimal_point, evidence.fit_decimal_comma)
+  if fit < evidence.numbers { doubts.push(:mixed_decimal_marks) }
+  if could_be_text and not evidence.is_majority(fit) { return none }
+  if evidence.is_mark_weak() { doubts.push(:weak_decimal_mark) }
+  if fit == evidence.fit_decimal_point { :point } else { :comma }
 }
 
 // NO is also Norway's code, so it takes another boolean to show that a column holds answers.

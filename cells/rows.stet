@@ -27,7 +27,8 @@ pub spec fn cells_in(records: [Record], column: Int) -> [Str] {
   records.map(record => if 0 <= column < record.cells.size { record.cells[column][..] } else { "" })
 }
 
-// Ambiguous dates are text, and are reported. Others are read in the order that fits more of them.
+// Unless their order is answered, ambiguous dates are text, and are reported. Others are read in
+// the order that fits more of them.
 pub spec fn settles_dates(
   format: Format,
   column: Int,
@@ -36,24 +37,27 @@ pub spec fn settles_dates(
   doubts: [Doubt],
 ) -> Bool {
   cells = cells_in(records, column)
-  format.has_better_order(cells)
-    and if are_ambiguous_dates(cells, answers) {
-      format.kind is :text and reports(doubts, :ambiguous_dates, column)
-    }
+  if answers.date_order is none {
+    format.has_better_order(cells)
+      and if are_ambiguous_dates(cells, answers) {
+        format.kind is :text and reports(doubts, :ambiguous_dates, column)
+      }
+  }
 }
 
-// A date order or a decimal mark that rests on a few cells is reported, as weak or as mixed.
+// A guessed date order or decimal mark that rests on a few cells is reported, as weak or as mixed.
 pub spec fn doubts_weak_format(
   format: Format,
   column: Int,
   records: [Record],
+  answers: ColumnAnswers,
   doubts: [Doubt],
 ) -> Bool {
   cells = cells_in(records, column)
-  (if format.has_weak_order(cells) {
+  (if answers.date_order is none and format.has_weak_order(cells) {
     reports(doubts, :weak_date_order, column) or reports(doubts, :mixed_date_orders, column)
   })
-    and if format.has_weak_mark(cells) {
+    and if answers.decimal_mark is none and format.has_weak_mark(cells) {
       reports(doubts, :weak_decimal_mark, column) or reports(doubts, :mixed_decimal_marks, column)
     }
 }
@@ -83,7 +87,9 @@ pub fn infer_columns(
     settles_dates(column.format, at, records, answers.about(at), doubts)
   }
 
-  claim every at, column in result { doubts_weak_format(column.format, at, records, doubts) }
+  claim every at, column in result {
+    doubts_weak_format(column.format, at, records, answers.about(at), doubts)
+  }
 
   var inferred = List<Column>()
   for at in 0..count {
@@ -94,7 +100,9 @@ pub fn infer_columns(
       settles_dates(column.format, i, records, answers.about(i), doubts)
     }
 
-    invariant every i, column in inferred { doubts_weak_format(column.format, i, records, doubts) }
+    invariant every i, column in inferred {
+      doubts_weak_format(column.format, i, records, answers.about(i), doubts)
+    }
 
     cells = records.map(record => record.cells[at][..])
     guess = columns.infer(cells, answers.about(at))

@@ -3,7 +3,7 @@
 import time { Date }
 import /answers { Answers, Delimiter }
 import /cells/column_answers { ColumnAnswers }
-import /cells/columns { Kind }
+import /cells/columns { Format, Kind }
 import /cells/rows { Misfit }
 import /cells/values { Value }
 import /guesser { Table, guess, guess_with_answers }
@@ -132,3 +132,79 @@ test "the columns are those that the other answers give" {
   answers = Answers { ..about([(1, as_kind(:text))]), delimiter: Delimiter { byte: none } }
   expect verdict(ties, answers) == "kind@1 no_such_column"
 }
+
+const day_first = ColumnAnswers { date_order: :day_first }
+const month_first = ColumnAnswers { date_order: :month_first }
+const point = ColumnAnswers { decimal_mark: :point }
+const comma = ColumnAnswers { decimal_mark: :comma }
+
+test "an answered order settles a tie, and the evidence stays" {
+  table = guess_with_answers(ties, about([(1, day_first)]))
+  expect schema(table) == "id:integer due:date kg:text"
+  expect values_in(table, 1) == [day(2026, 2, 1), day(2026, 4, 3)]
+  expect questions(table) == "ambiguous_numbers@2"
+
+  due = table.columns[1]
+  expect due.format.date_order is some(:day_first)
+  expect due.answered.date_order and not due.answered.kind and not due.answered.decimal_mark
+  expect due.evidence.fit_day_first == 2 and due.evidence.fit_month_first == 2
+}
+
+test "an answered mark settles a tie, and whether the column is integer or decimal" {
+  (mark, kind, first, second) = each(
+    (comma, "decimal", Value.decimal("1.250"), Value.decimal("2.500")),
+    (point, "integer", Value.integer(1250), Value.integer(2500)),
+  )
+
+  table = guess_with_answers(ties, about([(1, day_first), (2, mark)]))
+  expect schema(table) == "id:integer due:date kg:{kind}" and values_in(table, 2) == [first, second]
+  expect questions(table) == "" and table.columns[2].answered.decimal_mark
+}
+
+test "an answered order overrules one that wasn't in doubt" {
+  text = "id,due\n1,1/1/2026\n2,2/1/2026\n3,3/1/2026\n4,13/1/2026"
+  expect guess(text).columns[1].format.date_order is some(:day_first)
+
+  table = guess_with_answers(text, about([(1, month_first)]))
+  expect values_in(table, 1)
+    == [day(2026, 1, 1), day(2026, 2, 1), day(2026, 3, 1), :misfit("13/1/2026")]
+  expect table.misfits == [Misfit { row: 3, column: 1, line: 5 }] and questions(table) == ""
+}
+
+// Only the cells that fit choose between the two types.
+expect reading("1/2/2026|1/13/2026 9:00", month_first) == "timestamp 2026-01-02T0|2026-01-13T9"
+expect reading("1/2/2026|1/13/2026 9:00", day_first) == "date 2026-02-01|!1/13/2026 9:00"
+expect reading("1.250|2.5|007", point) == "decimal 1.250|2.5|!007"
+expect reading("1.250|2.5|007", comma) == "integer 1250|!2.5|!007"
+expect reading("1,250|2", ColumnAnswers { ..comma, kind: :integer }) == "integer !1,250|2"
+
+// The mixed, weak and column_kind doubts end, and the one about years stays.
+expect reading("13/2/2026|14/2/2026|2/13/2026|x", month_first)
+  == "date !13/2/2026|!14/2/2026|2026-02-13|!x"
+
+expect reading("1.5|2.5|1,5|x", comma) == "decimal !1.5|!2.5|1.5|!x"
+expect questions(read_column("1/2/2026|".repeat(10) + "13/2/2026", day_first)) == ""
+expect questions(read_column("1,250|".repeat(10) + "1,25", comma)) == ""
+expect reading("1/2/26", day_first) == "date 2026-02-01 short_years?"
+
+test "an answered order or mark is reported though no cell needs it" {
+  cells = each("2026-01-02", "5", "")
+  expect read_column(cells, month_first).columns[0].format
+    == Format { kind: :date, date_order: :month_first }
+  expect read_column(cells, comma).columns[0].format
+    == Format { kind: :integer, decimal_mark: :comma }
+}
+
+test "an order only goes with dates, and a mark with numbers" {
+  kind = each(Kind.all.filter(kind => kind is not :empty))
+  expect verdict(ties, about([(1, ColumnAnswers { ..day_first, kind })]))
+    == if kind is :date | :timestamp { "obeyed" } else { "date_order@1 contradicts_kind" }
+  expect verdict(ties, about([(1, ColumnAnswers { ..comma, kind })]))
+    == if kind is :integer | :decimal { "obeyed" } else { "decimal_mark@1 contradicts_kind" }
+}
+
+expect verdict(ties, about([(1, ColumnAnswers { ..day_first, decimal_mark: :comma })]))
+  == "decimal_mark@1 contradicts_dates"
+
+expect verdict(ties, about([(3, day_first)])) == "date_order@3 no_such_column"
+expect verdict(ties, about([(3, comma)])) == "decimal_mark@3 no_such_column"
