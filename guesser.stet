@@ -88,9 +88,10 @@ spec fn Table.spoils_no_cell_of(self, data: [Record], answers: Answers) -> Bool 
   @rows.size == data.size and every at, record in data {
     @rows[at].values.size == record.cells.size and every column, cell in record.cells {
       value = @rows[at].values[column]
+      earliest = answers.about(column).earliest()
       is_toss_up = answers.about(column).date_order is none
-        and needs_an_order(cell)
-        and fit_equally(cells_in(data, column))
+        and needs_an_order(cell, earliest)
+        and fit_equally(cells_in(data, column), earliest)
       keeps_zeros(value, cell) and if is_toss_up { value is not (:date(_) | :timestamp(_)) }
     }
   }

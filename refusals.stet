@@ -1,7 +1,15 @@
 // Why an answer can't be obeyed.
 
 // What an answer is about.
-pub type Topic = encoding | delimiter | quoting | start | kind | date_order | decimal_mark
+pub type Topic =
+  | encoding
+  | delimiter
+  | quoting
+  | start
+  | kind
+  | date_order
+  | decimal_mark
+  | earliest_year
 
 pub table Objection | explanation: Str {
   not_allowed       | "That value isn't allowed."

@@ -2,7 +2,7 @@
 
 import /refusals { Refusal, Topic }
 import ./columns { Kind }
-import ./dates { DateOrder }
+import ./dates { DateOrder, EarliestYear }
 import ./numbers { DecimalMark }
 import ./shapes { Family }
 
@@ -11,30 +11,37 @@ pub data ColumnAnswers {
   kind: Kind? = none,
   date_order: DateOrder? = none,
   decimal_mark: DecimalMark? = none,
+  // It may be any number, so that a wrong one can be refused.
+  earliest_year: Int? = none,
 }
 
 // Which of the choices about a column were answered.
-pub data ColumnAnswered { kind: Bool, date_order: Bool, decimal_mark: Bool }
+pub data ColumnAnswered { kind: Bool, date_order: Bool, decimal_mark: Bool, earliest_year: Bool }
 
 pub fn ColumnAnswers.answered(self) -> ColumnAnswered {
   ColumnAnswered {
     kind: @kind is not none,
     date_order: @date_order is not none,
     decimal_mark: @decimal_mark is not none,
+    earliest_year: @earliest_year is not none,
   }
 }
+
+// The earliest year, if an allowed one is answered.
+pub fn ColumnAnswers.earliest(self) -> EarliestYear? { EarliestYear.of(try @earliest_year) }
 
 // What the first of the answers is about, if there are any.
 pub fn ColumnAnswers.first_topic(self) -> Topic? {
   if @kind is not none { return :kind }
   if @date_order is not none { return :date_order }
-  if @decimal_mark is not none { :decimal_mark } else { none }
+  if @decimal_mark is not none { return :decimal_mark }
+  if @earliest_year is not none { :earliest_year } else { none }
 }
 
 // What the answers say that the column holds, if there are any.
 pub fn ColumnAnswers.family(self) -> Family? {
   if @kind is some(kind) { return family_of(kind) }
-  if @date_order is not none { return :date }
+  if @date_order is not none or @earliest_year is not none { return :date }
   if @decimal_mark is not none { :number } else { none }
 }
 
@@ -49,8 +56,16 @@ table family_of(kind: Kind) -> Family {
 // Refuses the answers that would be wrong of any column.
 pub fn ColumnAnswers.check(self, column: Int) fails Refusal {
   if @kind is some(:empty) { fail Refusal(:kind, :not_allowed, column) }
+  if @earliest_year is not none and @earliest() is none {
+    fail Refusal(:earliest_year, :not_allowed, column)
+  }
+
   if @date_order is not none and @family() is not some(:date) {
     fail Refusal(:date_order, :contradicts_kind, column)
+  }
+
+  if @earliest_year is not none and @family() is not some(:date) {
+    fail Refusal(:earliest_year, :contradicts_kind, column)
   }
 
   if @decimal_mark is not none and @family() is not some(:number) {

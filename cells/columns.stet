@@ -3,7 +3,7 @@
 import unicode
 import /doubts { Question }
 import ./column_answers { ColumnAnswers }
-import ./dates { DateOrder }
+import ./dates { DateOrder, EarliestYear }
 import ./numbers { DecimalMark }
 import ./shapes { Family, Shape, shape_of }
 
@@ -34,48 +34,64 @@ pub data Evidence {
 
 // How a column's cells are read. There's a mark or an order only if some cell needs one, or
 // it was answered.
-pub data Format { kind: Kind, decimal_mark: DecimalMark? = none, date_order: DateOrder? = none }
+pub data Format {
+  kind: Kind,
+  decimal_mark: DecimalMark? = none,
+  date_order: DateOrder? = none,
+  // Only if it was answered.
+  earliest_year: EarliestYear? = none,
+}
 
 pub data Guess { format: Format, evidence: Evidence, doubts: List<Question> }
 
-spec fn reads_as_date(cell: Str, order: DateOrder) -> Bool {
-  dates.parse(unicode.trim(cell)) is some(written) and written.date(order) is not none
+spec fn reads_as_date(cell: Str, order: DateOrder, earliest: EarliestYear?) -> Bool {
+  dates.parse(unicode.trim(cell)) is some(written) and written.date(order, earliest) is not none
 }
 
 // A date such as 01/02/2026 or 13/02/2026, and unlike 2026-02-01 or 1 Feb 2026.
-pub spec fn needs_an_order(cell: Str) -> Bool {
-  dates.parse(unicode.trim(cell)) is some(written) and written.needs_order and is_date(cell)
+pub spec fn needs_an_order(cell: Str, earliest: EarliestYear?) -> Bool {
+  dates.parse(unicode.trim(cell)) is some(written)
+    and written.needs_order
+    and is_date(cell, earliest)
 }
 
-spec fn is_date(cell: Str) -> Bool {
-  reads_as_date(cell, :day_first) or reads_as_date(cell, :month_first)
+spec fn is_date(cell: Str, earliest: EarliestYear?) -> Bool {
+  reads_as_date(cell, :day_first, earliest) or reads_as_date(cell, :month_first, earliest)
 }
 
-spec fn fit(cells: [Str], order: DateOrder) -> Int {
-  cells.count(cell => reads_as_date(cell, order))
+spec fn fit(cells: [Str], order: DateOrder, earliest: EarliestYear?) -> Int {
+  cells.count(cell => reads_as_date(cell, order, earliest))
 }
 
-pub spec fn fit_equally(cells: [Str]) -> Bool { fit(cells, :day_first) == fit(cells, :month_first) }
+pub spec fn fit_equally(cells: [Str], earliest: EarliestYear?) -> Bool {
+  fit(cells, :day_first, earliest) == fit(cells, :month_first, earliest)
+}
 
 // The column is answered to be dates, or has no answers and mostly dates. Some need an order, and
 // neither order fits more of them.
 pub spec fn are_ambiguous_dates(cells: [Str], answers: ColumnAnswers) -> Bool {
   opaque
-  are_most = cells.count(cell => is_date(cell)) * 2 > cells.count(cell => is_filled(cell))
+  earliest = answers.earliest()
+  are_most = cells.count(cell => is_date(cell, earliest)) * 2
+    > cells.count(cell => is_filled(cell, earliest))
   (answers.family() is some(:date) or (answers.family() is none and are_most))
-    and cells.any(cell => needs_an_order(cell))
-    and fit_equally(cells)
+    and cells.any(cell => needs_an_order(cell, earliest))
+    and fit_equally(cells, earliest)
 }
 
-spec fn is_filled(cell: Str) -> Bool { shape_of(cell).family is not :nothing }
+spec fn is_filled(cell: Str, earliest: EarliestYear?) -> Bool {
+  shape_of(cell, earliest).family is not :nothing
+}
 
 // Whenever the order matters, the one that's used fits more cells than the other.
 pub spec fn Format.has_better_order(self, cells: [Str]) -> Bool {
   opaque
-  if @kind is :date | :timestamp and cells.any(cell => needs_an_order(cell)) {
+  day_first = fit(cells, :day_first, @earliest_year)
+  month_first = fit(cells, :month_first, @earliest_year)
+  if @kind is :date | :timestamp and cells.any(cell => needs_an_order(cell, @earliest_year)) {
     match @date_order {
-      some(:day_first) => fit(cells, :day_first) > fit(cells, :month_first)
-      some(:month_first) => fit(cells, :month_first) > fit(cells, :day_first)
+      some(:day_first) => day_first > month_first
+      some(:month_first) => month_first > day_first
       none => false
     }
   }
@@ -83,8 +99,8 @@ pub spec fn Format.has_better_order(self, cells: [Str]) -> Bool {
 
 // Some cells read both ways, and they're ten or more times as many as read only in the way that's
 // used.
-spec fn rests_on_few(cells: [Str], both_ways: Shape, only_as_used: Shape) -> Bool {
-  shapes = cells.map(cell => shape_of(cell))
+spec fn Format.rests_on_few(self, cells: [Str], both_ways: Shape, only_as_used: Shape) -> Bool {
+  shapes = cells.map(cell => shape_of(cell, @earliest_year))
   both = count_of(shapes, both_ways)
   both > 0 and both >= 10 * count_of(shapes, only_as_used)
 }
@@ -94,16 +110,16 @@ spec fn count_of(shapes: [Shape], shape: Shape) -> Int { shapes.count(each => ea
 pub spec fn Format.has_weak_order(self, cells: [Str]) -> Bool {
   opaque
   @kind is :date | :timestamp and match @date_order else :day_first {
-    :day_first => rests_on_few(cells, :either_order_date, :day_first_date)
-    :month_first => rests_on_few(cells, :either_order_date, :month_first_date)
+    :day_first => @rests_on_few(cells, :either_order_date, :day_first_date)
+    :month_first => @rests_on_few(cells, :either_order_date, :month_first_date)
   }
 }
 
 pub spec fn Format.has_weak_mark(self, cells: [Str]) -> Bool {
   opaque
   @kind is :integer | :decimal and match @decimal_mark else :point {
-    :point => rests_on_few(cells, :either_mark_number, :point_number)
-    :comma => rests_on_few(cells, :either_mark_number, :comma_number)
+    :point => @rests_on_few(cells, :either_mark_number, :point_number)
+    :comma => @rests_on_few(cells, :either_mark_number, :comma_number)
   }
 }
 
@@ -122,7 +138,7 @@ pub fn infer(cells: [Str], answers: ColumnAnswers = ColumnAnswers {}) -> Guess {
       and result.format.has_weak_mark(cells)
       and not result.doubts.has(:mixed_decimal_marks))
 
-  evidence = gather(cells)
+  evidence = gather(cells, answers.earliest())
   var doubts = List<Question>()
 
   is_guessed = answers.family() is none
@@ -154,16 +170,16 @@ spec fn Evidence.adds_up(self, shapes: [Shape]) -> Bool {
     and @numbers == @fit_decimal_point + count_of(shapes, :comma_number)
 }
 
-fn gather(cells: [Str]) -> Evidence {
-  claim result.fit_day_first == fit(cells, :day_first)
-  claim result.fit_month_first == fit(cells, :month_first)
-  claim result.dates == cells.count(cell => is_date(cell))
-  claim result.dates == result.plain_dates + cells.count(cell => needs_an_order(cell))
-  claim result.filled == cells.count(cell => is_filled(cell))
+fn gather(cells: [Str], earliest: EarliestYear?) -> Evidence {
+  claim result.fit_day_first == fit(cells, :day_first, earliest)
+  claim result.fit_month_first == fit(cells, :month_first, earliest)
+  claim result.dates == cells.count(cell => is_date(cell, earliest))
+  claim result.dates == result.plain_dates + cells.count(cell => needs_an_order(cell, earliest))
+  claim result.filled == cells.count(cell => is_filled(cell, earliest))
   claim result.dates + result.blank <= cells.size
-  claim result.adds_up(cells.map(cell => shape_of(cell)))
+  claim result.adds_up(cells.map(cell => shape_of(cell, earliest)))
 
-  count_shapes(cells.map(cell => shape_of(cell)))
+  count_shapes(cells.map(cell => shape_of(cell, earliest)))
 }
 
 fn count_shapes(shapes: [Shape]) -> Evidence {
@@ -271,23 +287,26 @@ fn date_format(
       and if result.kind is not :text { doubts.has(:mixed_date_orders) == is_mixed }
   }
 
+  earliest_year = answers.earliest()
   order = answers.date_order
     else guess_order(evidence, answers.family() is none, edit doubts)
-    else return Format { kind: :text }
+    else return Format { kind: :text, earliest_year }
 
   var has_times = false, has_short_years = false
   for cell in cells {
-    if dates.parse(unicode.trim(cell)) is some(written) and written.date(order) is not none {
+    if dates.parse(unicode.trim(cell)) is some(written)
+        and written.date(order, earliest_year) is not none {
       if answers.kind is some(:date) and written.time is not none { continue }
       has_times = has_times or written.time is not none
       has_short_years = has_short_years or written.has_short_year
     }
   }
 
-  if has_short_years { doubts.push(:short_years) }
+  if has_short_years and earliest_year is none { doubts.push(:short_years) }
   Format {
     kind: answers.kind else if has_times { :timestamp } else { :date },
     date_order: if evidence.dates > evidence.plain_dates { order } else { answers.date_order },
+    earliest_year,
   }
 }
 

@@ -5,6 +5,9 @@ import time { Date }
 
 pub type DateOrder = day_first | month_first
 
+// The first of the hundred years that a two-digit year may stand for. They all have four digits.
+pub type EarliestYear = u16 where 1000 <= it <= 9900
+
 // Its fields are narrow because it sets the size of every value in a table.
 pub data Time {
   hour: u8,
@@ -17,6 +20,7 @@ pub data Time {
 
 // A date as it was written, which may be valid in one order, in both or in neither.
 pub type Written {
+  // Below 100 if it has two digits.
   year: Int,
   // The day and the month, if the day comes first.
   day: Int,
@@ -37,14 +41,21 @@ const month_names: List<Text> =
     .map(name => copy name)
 
 // As in POSIX, 68 is 2068 and 69 is 1969.
-const first_short_year = 1969
+const usual_earliest_year = 1969
 
-pub fn Written.date(self, order: DateOrder) -> Date? {
+pub fn Written.date(self, order: DateOrder, earliest: EarliestYear? = none) -> Date? {
+  year = if @has_short_year { full_year(@year, earliest else usual_earliest_year) } else { @year }
   if @needs_order and order is :month_first {
-    Date.of(@year, @day, @month)
+    Date.of(year, @day, @month)
   } else {
-    Date.of(@year, @month, @day)
+    Date.of(year, @month, @day)
   }
+}
+
+fn full_year(short: Int, earliest: EarliestYear) -> Int {
+  claim earliest <= result < earliest + 100 and result.floor_mod(100) == short.floor_mod(100)
+
+  Int(earliest) + (short.floor_mod(100) - Int(earliest)).floor_mod(100)
 }
 
 pub fn parse(cell: Str) -> Written? {
@@ -94,7 +105,7 @@ fn with_named_month(day: Str, name: Str, year: Str) -> Written? {
   if not 3 <= name.size { return none }
   index = try month_names.find_where(month => month.bytes.starts_with_no_case_ascii(name))
   Written {
-    year: try full_year(year),
+    year: try read_year(year),
     day: try small_number(day),
     month: index + 1,
     needs_order: false,
@@ -111,7 +122,7 @@ fn in_digits(first: Str, second: Str, third: Str, separator: Str) -> Written? {
   if separator == "." and year.size == 2 and (day.size < 2 or second.size < 2) { return none }
 
   Written {
-    year: try full_year(year),
+    year: try read_year(year),
     day: try small_number(day),
     month: try small_number(second),
     needs_order: not is_year_first,
@@ -120,10 +131,9 @@ fn in_digits(first: Str, second: Str, third: Str, separator: Str) -> Written? {
 }
 
 // A year such as 0012 is refused, since the cell is likelier to be a code that needs its zeros.
-fn full_year(text: Str) -> Int? {
+fn read_year(text: Str) -> Int? {
   if text.size == 4 and text[0] != '0' { return text.bytes.parse_digits(10) }
-  if text.size != 2 { return none }
-  first_short_year + (try small_number(text) - first_short_year).floor_mod(100)
+  if text.size == 2 { small_number(text) } else { none }
 }
 
 fn small_number(text: Str) -> Int? {

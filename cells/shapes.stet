@@ -1,7 +1,7 @@
 // What one cell looks like, before anything is known of its column.
 
 import unicode
-import ./dates
+import ./dates { EarliestYear }
 import ./numbers
 
 pub type Family = nothing | boolean | number | date | text
@@ -27,18 +27,22 @@ pub fn Shape.is_value(self) -> Bool { @family is not (:text | :nothing) }
 
 const missing_markers: List<Text> = ["null", "na", "n/a", `\N`]
 
-pub fn shape_of(cell: Str) -> Shape {
+pub fn shape_of(cell: Str, earliest: EarliestYear? = none) -> Shape {
   text = unicode.trim(cell)
-  if date_shape(text) is some(shape) { return shape }
+  if date_shape(text, earliest) is some(shape) { return shape }
   if number_shape(text) is some(shape) { return shape }
   if text.is_empty() { return :blank }
   if is_missing_marker(text) { return :missing_marker }
   if read_boolean(text) is not none { :boolean } else { :text }
 }
 
-fn date_shape(text: Str) -> Shape? {
+// The century matters to 29/02/00, since 1900 was no leap year.
+fn date_shape(text: Str, earliest: EarliestYear?) -> Shape? {
   written = try dates.parse(text)
-  match (written.date(:day_first) is not none, written.date(:month_first) is not none) {
+  match (
+    written.date(:day_first, earliest) is not none,
+    written.date(:month_first, earliest) is not none,
+  ) {
     (true, true) => if written.needs_order { :either_order_date } else { :plain_date }
     (true, false) => :day_first_date
     (false, true) => :month_first_date

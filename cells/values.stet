@@ -45,11 +45,11 @@ pub spec fn is_reading_of(value: Value, cell: Str, format: Format) -> Bool {
     :decimal(digits) => format.kind is :decimal and numbers.read(text, mark)?.plain() == digits
     :date(date) => format.kind is :date
       and dates.parse(text) is some(written)
-      and written.date(order) == date
+      and written.date(order, format.earliest_year) == date
       and written.time is none
     :timestamp(stamp) => format.kind is :timestamp
       and dates.parse(text) is some(written)
-      and written.date(order) == stamp.date
+      and written.date(order, format.earliest_year) == stamp.date
       and stamp.time == (written.time else midnight)
   }
 }
@@ -65,7 +65,7 @@ spec fn fits(text: Str, format: Format) -> Bool {
     :integer => numbers.read(text, mark)?.integer() is not none
     :decimal => numbers.read(text, mark) is not none
     :date | :timestamp => dates.parse(text) is some(written)
-      and written.date(format.date_order else :day_first) is not none
+      and written.date(format.date_order else :day_first, format.earliest_year) is not none
       and (format.kind is :timestamp or written.time is none)
   }
 }
@@ -110,11 +110,14 @@ fn read_typed(text: Str, format: Format) -> Value? {
     :decimal => :decimal(try numbers.read(text, mark)?.plain())
     :date => {
       written = try dates.parse(text)
-      if written.time is none { :date(try written.date(order)) } else { none }
+      if written.time is none { :date(try written.date(order, format.earliest_year)) } else { none }
     }
     :timestamp => {
       written = try dates.parse(text)
-      :timestamp(Timestamp { date: try written.date(order), time: written.time else midnight })
+      :timestamp(Timestamp {
+        date: try written.date(order, format.earliest_year),
+        time: written.time else midnight,
+      })
     }
   }
 }

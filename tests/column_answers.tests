@@ -7,6 +7,7 @@ import /cells/columns { Format, Kind }
 import /cells/rows { Misfit }
 import /cells/values { Value }
 import /guesser { Table, guess, guess_with_answers }
+import /layout/encoding { Encoding }
 import /layout/starts { Start }
 import ./summaries { questions, schema, values_in, verdict }
 
@@ -208,3 +209,51 @@ expect verdict(ties, about([(1, ColumnAnswers { ..day_first, decimal_mark: :comm
 
 expect verdict(ties, about([(3, day_first)])) == "date_order@3 no_such_column"
 expect verdict(ties, about([(3, comma)])) == "decimal_mark@3 no_such_column"
+
+fn from_year(earliest_year: Int) -> ColumnAnswers { ColumnAnswers { earliest_year } }
+
+const births = "name,born\nMüller,15.03.55\nKühn,20.04.19\nRoth,21.05.20"
+
+fn in_windows_1252(text: Str) -> List<u8> { text.char_list().map(char => u8(Int(char))) }
+
+test "two-digit years fall in the hundred years from the earliest" {
+  (encoding, name, doubts) =
+    each((Encoding.windows_1252, "Kühn", ""), (Encoding.utf8, "K\u{fffd}hn", "damaged_text"))
+  answers = Answers { ..about([(1, from_year(1920))]), encoding }
+  table = guess_with_answers(in_windows_1252(births), answers)
+  expect values_in(table, 1) == [day(1955, 3, 15), day(2019, 4, 20), day(1920, 5, 21)]
+  expect table.rows[1].values[0] == :text(name) and questions(table) == doubts
+
+  born = table.columns[1]
+  expect born.format.earliest_year == 1920 and born.answered.earliest_year
+  expect not born.answered.date_order
+}
+
+expect reading("13.01.00|13.01.99", from_year(1000)) == "date 1000-01-13|1099-01-13"
+expect reading("13.01.00|13.01.99", from_year(9900)) == "date 9900-01-13|9999-01-13"
+expect reading("5 Jan 19 9:00|13.01.1850", from_year(1820)) == "timestamp 1919-01-05T9|1850-01-13T0"
+expect reading("55-03-15|x", from_year(1920)) == "date !55-03-15|!x"
+
+// A year settles no tie. From 1900, the 29th of February 00 is no date, and so doesn't either.
+expect reading("01/02/26", from_year(1950)) == "text 01/02/26 ambiguous_dates?"
+expect reading("01/02/00|29/02/00", from_year(1901)) == "date 2000-02-01|2000-02-29"
+expect reading("01/02/00|29/02/00", from_year(1900)) == "text 01/02/00|29/02/00 ambiguous_dates?"
+
+expect reading("01/02/00|29/02/00", ColumnAnswers { ..day_first, earliest_year: 1900 })
+  == "date 1900-02-01|!29/02/00"
+
+expect verdict(births, about([(1, from_year(each(999, 9901, 0, -1920, 67_456, Int.max_value())))]))
+  == "earliest_year@1 not_allowed"
+
+expect verdict(births, about([(1, ColumnAnswers { ..comma, earliest_year: 1920 })]))
+  == "decimal_mark@1 contradicts_dates"
+
+expect verdict(births, about([(1, ColumnAnswers { kind: :text, earliest_year: 1920 })]))
+  == "earliest_year@1 contradicts_kind"
+
+expect verdict(births, about([(2, from_year(1920))])) == "earliest_year@2 no_such_column"
+
+expect verdict("\u{feff}{births}", Answers {
+  ..about([(1, from_year(1920))]),
+  encoding: :windows_1252,
+}) == "encoding contradicts_mark"
