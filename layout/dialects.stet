@@ -29,16 +29,17 @@ pub const nameable_delimiters = ascii_set("\t|;,:~^#!")
 
 pub fn choose(source: Source, answers: Answers, edit doubts: List<Question>) -> DialectChoice {
   declared = declared_delimiter(source)
+  declared_lines = if declared is none { 0 } else { 1 }
   is_delimiter_known = declared is not none or answers.delimiter is not none
   given = Given {
-    first_line: max(lines_above(answers.start), if declared is none { 0 } else { 1 }),
+    first_line: max(lines_above(answers.start), declared_lines),
     top: answers.start.map(start => if start.is_header { Top.header } else { Top.data }),
     quoting: answers.quoting,
     allows_one_column: answers.start is not none and is_delimiter_known,
   }
 
   var candidates = List<Candidate>()
-  chosen = match answers.delimiter {
+  var chosen = match answers.delimiter {
     some(delimiter) => use_delimiter(source, given, delimiter.byte, edit candidates)
     none => guess_delimiter(source, given, declared, edit candidates, edit doubts)
   }
@@ -49,6 +50,14 @@ pub fn choose(source: Source, answers: Answers, edit doubts: List<Question>) -> 
   }
 
   if candidates.any(other => is_quoting_rival(other, chosen)) { doubts.push(:quoting) }
+
+  if answers.start?.confirmed_width(source, declared_lines, chosen) is some(columns) {
+    chosen = scoring.score(source, Given { ..given, columns }, chosen.dialect)
+    for edit candidate in candidates {
+      if candidate.dialect == chosen.dialect { candidate = chosen }
+    }
+  }
+
   candidates.sort_by(candidate => -candidate.score)
   DialectChoice { chosen, is_declared: declared is not none, candidates }
 }

@@ -45,6 +45,8 @@ pub data Given {
   quoting: Quoting? = none,
   // A row needn't have the delimiter to be regular.
   allows_one_column: Bool = false,
+  // How many cells a regular row has.
+  columns: Int? = none,
 }
 
 pub type Top = header | data
@@ -102,7 +104,10 @@ pub fn score(source: Source, given: Given, dialect: Dialect) -> Candidate {
     escaped_cells += spans.count(span => span.has_escapes)
   }
 
-  columns = answered_width(source, given, dialect, tallies) else table_width(tallies) else 1
+  columns = given.columns
+    else answered_width(source, given, dialect, tallies)
+    else table_width(tallies)
+    else 1
   regular = copy tallies.get(columns) else Tally { lines_above: 0, undelimited_above: 0 }
   irregular_lines = seen - regular.lines_above - regular.lines
   Candidate {

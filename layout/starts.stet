@@ -6,6 +6,7 @@ import ./dialects { DialectChoice }
 import ./header { Placement }
 import ./lines { Source }
 import ./records { Record }
+import ./scoring { Candidate, Given }
 
 // The table's first line, counted from 1.
 pub data Start { line: Int, is_header: Bool }
@@ -30,6 +31,21 @@ pub fn Start.check(self, source: Source) fails Refusal {
   if @line == 1 and dialects.declared_delimiter(source) is not none {
     fail Refusal(:start, :sep_line)
   }
+}
+
+// If only some rows end in a delimiter, a header fits two widths, and confirming it mustn't switch
+// between them. Returns the guessed width, if it isn't the chosen one and the guess has this
+// header.
+pub fn Start.confirmed_width(self, source: Source, first_line: Size, chosen: Candidate) -> Int? {
+  if not @is_header { return none }
+  guessed = scoring.score(source, Given { first_line }, chosen.dialect)
+  if guessed.regular_rows == 0 or guessed.columns == chosen.columns { return none }
+
+  split = records.split(source, chosen.dialect)
+  var ended_doubts = List<Question>()
+  placement = header.place(split, first_line, guessed.columns, edit ended_doubts)
+  is_confirmed = placement.has_header and split[placement.start].first == @line - 1
+  if is_confirmed { guessed.columns } else { none }
 }
 
 // Returns where the table is, and how many columns it has. Each line above the start must be a

@@ -139,7 +139,7 @@ fn draw_entry(edit rng: Rng, notes: [Note], odd_share: F64) -> Entry {
 }
 
 // Close calls come mostly from short, narrow files in which a few notes repeat.
-fn draw_export(edit rng: Rng) -> Export {
+pub fn draw_export(edit rng: Rng) -> Export {
   style = Style {
     delimiter: pick(edit rng, Delimiter.all),
     ending: pick(edit rng, Ending.all),

@@ -2,7 +2,7 @@
 
 import /guesser { Table, guess }
 
-table Piece       | text: Str {
+pub table Piece   | text: Str {
   comma           | ","
   semicolon       | ";"
   tab             | "\t"
