@@ -24,8 +24,7 @@ pub table Piece   | text: Str {
   sign            | "-"
 }
 
-fn check_lines(text: Str) {
-  table = guess(text)
+pub fn check_lines(text: Str, table: Table) {
   lines = text.replace("\r\n", "\n").replace("\r", "\n").lines().map(line => copy line)
   expect table.lines.size == lines.size
 
@@ -63,13 +62,15 @@ fn fill(edit roles: List<Text>, first_line: Int, last_line: Int, role: Str) {
 }
 
 test "every line of a jumble is accounted for" (pieces: List<Piece>) {
-  check_lines(pieces.map(piece => piece.text).join(""))
+  text = pieces.map(piece => piece.text).join("")
+  check_lines(text, guess(text))
 }
 
 test "every line of every tiny file is accounted for" {
   pieces: List<Text> = ["", ",", "\"", "\n", "a", "1"]
   for n in 0..Int(6).pow(6) {
-    check_lines(List.filled_by(6, place => pieces[n / Int(6).pow(place) % 6]).join(""))
+    text = List.filled_by(6, place => pieces[n / Int(6).pow(place) % 6]).join("")
+    check_lines(text, guess(text))
   }
 }
 
