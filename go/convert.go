@@ -36,6 +36,12 @@ func toTable(t *C.guesser_Table) *Table {
 		Preamble: toSlice(t.preamble.data, t.preamble.size, toPassage),
 		Rejected: toSlice(t.rejected.data, t.rejected.size, toRejection),
 		Doubts:   toSlice(t.doubts.data, t.doubts.size, toDoubt),
+		Answered: Answered{
+			Encoding:  bool(t.answered.encoding),
+			Delimiter: bool(t.answered.delimiter),
+			Quoting:   bool(t.answered.quoting),
+			Start:     bool(t.answered.start),
+		},
 	}
 }
 
@@ -94,6 +100,15 @@ func toColumn(c *C.guesser_Column) Column {
 			FitDayFirst:     int(c.evidence.fit_day_first),
 			FitMonthFirst:   int(c.evidence.fit_month_first),
 		},
+		Answered: ColumnAnswered{
+			Kind:         bool(c.answered.kind),
+			DateOrder:    bool(c.answered.date_order),
+			DecimalMark:  bool(c.answered.decimal_mark),
+			EarliestYear: bool(c.answered.earliest_year),
+		},
+	}
+	if c.format.earliest_year.is_some {
+		column.EarliestYear = int(c.format.earliest_year.value)
 	}
 	if c.format.decimal_mark.is_some {
 		column.DecimalMark = decimalMarks[c.format.decimal_mark.value]
@@ -160,9 +175,24 @@ func toRejection(r *C.guesser_Rejection) Rejection {
 }
 
 func toDoubt(d *C.guesser_Doubt) Doubt {
-	doubt := Doubt{questions[d.question], WholeFile, toString(&d.explanation)}
-	if d.column.is_some {
-		doubt.Column = int(d.column.value)
+	return Doubt{questions[d.question], toPlace(d.column), toString(&d.explanation)}
+}
+
+func toPlace(column C.guesser_IntOrNone) int {
+	if column.is_some {
+		return int(column.value)
 	}
-	return doubt
+	return WholeFile
+}
+
+func toError(failure *C.guesser_NotTextOrRefusal) error {
+	payload := unsafe.Pointer(&failure.anon0)
+	if failure.kind == C.guesser_NotTextOrRefusal_Refusal {
+		r := (*C.guesser_Refusal)(payload)
+		return &AnswerError{topics[r.topic], toPlace(r.column), objections[r.objection], toString(&r.explanation)}
+	}
+	if *(*C.guesser_NotText)(payload) == C.guesser_NotText_workbook {
+		return ErrWorkbook
+	}
+	return ErrBinary
 }

@@ -33,6 +33,18 @@ func Guess(data []byte) (*Table, error) { return GuessWithin(data, 0) }
 // GuessWithin is like Guess, but gives up with ErrOutOfMemory if the library would need more than
 // maxBytes of memory. That doesn't count the Table that's returned. Zero means no limit.
 func GuessWithin(data []byte, maxBytes uint) (*Table, error) {
+	return GuessWithAnswers(data, maxBytes, Answers{})
+}
+
+// GuessWithAnswers is like GuessWithin, but obeys the answers, and guesses the rest in their light.
+// If one can't be obeyed, the error is an *AnswerError.
+func GuessWithAnswers(data []byte, maxBytes uint, answers Answers) (*Table, error) {
+	var encoder encoder
+	given, columns := encoder.wholeFile(answers), encoder.columns(answers.Columns)
+	if encoder.err != nil {
+		return nil, encoder.err
+	}
+
 	// The message of a call that stopped is kept with its thread.
 	runtime.LockOSThread()
 	defer runtime.UnlockOSThread()
@@ -46,22 +58,31 @@ func GuessWithin(data []byte, maxBytes uint) (*Table, error) {
 	defer C.guesser_free_heap(heap)
 	heap.limit = C.size_t(maxBytes)
 
+	list := C.guesser_IntColumnAnswersTupleList{data: unsafe.SliceData(columns), size: C.size_t(len(columns))}
+	if err := whyStopped(C.guesser_try_MapIntColumnAnswers_of(heap, list, &given.columns)); err != nil {
+		return nil, err
+	}
+
 	input := C.guesser_Bytes{data: (*C.uint8_t)(unsafe.SliceData(data)), size: C.size_t(len(data))}
-	var result C.guesser_TableOrNotText
-	switch C.guesser_try_guess(heap, input, &result) {
-	case C.guesser_RETURNED:
-	case C.guesser_OUT_OF_MEMORY:
-		return nil, ErrOutOfMemory
-	default:
-		return nil, fmt.Errorf("guesser: internal error: %s", C.GoString(C.guesser_stopped()))
+	var result C.guesser_TableOrNotTextOrRefusal
+	if err := whyStopped(C.guesser_try_guess_with_answers(heap, input, &given, &result)); err != nil {
+		return nil, err
 	}
 
 	payload := unsafe.Pointer(&result.anon0)
-	if result.kind == C.guesser_TableOrNotText_ok {
+	if result.kind == C.guesser_TableOrNotTextOrRefusal_ok {
 		return toTable((*C.guesser_Table)(payload)), nil
 	}
-	if *(*C.guesser_NotText)(payload) == C.guesser_NotText_workbook {
-		return nil, ErrWorkbook
+	return nil, toError((*C.guesser_NotTextOrRefusal)(payload))
+}
+
+// whyStopped is nil for a call that returned.
+func whyStopped(status C.guesser_TryStatus) error {
+	switch status {
+	case C.guesser_RETURNED:
+		return nil
+	case C.guesser_OUT_OF_MEMORY:
+		return ErrOutOfMemory
 	}
-	return nil, ErrBinary
+	return fmt.Errorf("guesser: internal error: %s", C.GoString(C.guesser_stopped()))
 }

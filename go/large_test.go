@@ -41,8 +41,25 @@ func TestHostileShapesDoNotStall(t *testing.T) {
 	} {
 		start := time.Now()
 		mustGuess(t, text)
+		mustAnswer(t, text, Answers{Quoting: QuotingUnquoted, Start: &Start{Line: 1, IsHeader: true}})
 		if took := time.Since(start); took > 30*time.Second {
 			t.Errorf("%s took %v", name, took)
 		}
 	}
+}
+
+func TestManyAnswersAndALateStartDoNotStall(t *testing.T) {
+	const n = 200_000
+	answers := Answers{Quoting: QuotingDouble, Start: &Start{Line: n + 1}, Columns: map[int]ColumnAnswers{}}
+	for column := range n {
+		answers.Columns[column] = ColumnAnswers{Kind: KindDecimal}
+	}
+
+	start := time.Now()
+	table := mustAnswer(t, strings.Repeat("x\",\"\n", n)+strings.Repeat("1,", n), answers)
+	if took := time.Since(start); took > 30*time.Second {
+		t.Errorf("it took %v", took)
+	}
+	expect(t, "preamble", len(table.Preamble), n)
+	expect(t, "last values", table.Rows[0].Values[n-1:], []any{Decimal("1"), nil})
 }

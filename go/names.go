@@ -162,3 +162,59 @@ var questions = [...]Question{
 	C.guesser_Question_weak_date_order:     DoubtWeakDateOrder,
 	C.guesser_Question_weak_decimal_mark:   DoubtWeakDecimalMark,
 }
+
+// Topic is what an answer is about.
+type Topic string
+
+const (
+	TopicEncoding     Topic = "encoding"
+	TopicDelimiter    Topic = "delimiter"
+	TopicQuoting      Topic = "quoting"
+	TopicStart        Topic = "start"
+	TopicKind         Topic = "kind"
+	TopicDateOrder    Topic = "date_order"
+	TopicDecimalMark  Topic = "decimal_mark"
+	TopicEarliestYear Topic = "earliest_year"
+)
+
+var topics = [...]Topic{
+	C.guesser_Topic_encoding:      TopicEncoding,
+	C.guesser_Topic_delimiter:     TopicDelimiter,
+	C.guesser_Topic_quoting:       TopicQuoting,
+	C.guesser_Topic_start:         TopicStart,
+	C.guesser_Topic_kind:          TopicKind,
+	C.guesser_Topic_date_order:    TopicDateOrder,
+	C.guesser_Topic_decimal_mark:  TopicDecimalMark,
+	C.guesser_Topic_earliest_year: TopicEarliestYear,
+}
+
+func (t Topic) IsAboutColumn() bool {
+	return t == TopicKind || t == TopicDateOrder || t == TopicDecimalMark || t == TopicEarliestYear
+}
+
+// Objection is why an answer was refused.
+type Objection string
+
+const (
+	NotAllowed       Objection = "not_allowed"
+	ContradictsMark  Objection = "contradicts_mark"
+	NoSuchLine       Objection = "no_such_line"
+	BlankLine        Objection = "blank_line"
+	SepLine          Objection = "sep_line"
+	BrokenLine       Objection = "broken_quotes"
+	NoSuchColumn     Objection = "no_such_column"
+	ContradictsKind  Objection = "contradicts_kind"
+	ContradictsDates Objection = "contradicts_dates"
+)
+
+var objections = [...]Objection{
+	C.guesser_Objection_not_allowed:       NotAllowed,
+	C.guesser_Objection_contradicts_mark:  ContradictsMark,
+	C.guesser_Objection_no_such_line:      NoSuchLine,
+	C.guesser_Objection_blank_line:        BlankLine,
+	C.guesser_Objection_sep_line:          SepLine,
+	C.guesser_Objection_broken_quotes:     BrokenLine,
+	C.guesser_Objection_no_such_column:    NoSuchColumn,
+	C.guesser_Objection_contradicts_kind:  ContradictsKind,
+	C.guesser_Objection_contradicts_dates: ContradictsDates,
+}

@@ -18,8 +18,12 @@ type Table struct {
 	Preamble []Passage
 	Rejected []Rejection
 	// Doubts has the guesses that the data couldn't settle.
-	Doubts []Doubt
+	Doubts   []Doubt
+	Answered Answered
 }
+
+// Answered says which of the choices about the whole file were answered, and not guessed.
+type Answered struct{ Encoding, Delimiter, Quoting, Start bool }
 
 type EncodingChoice struct {
 	Encoding         Encoding
@@ -29,7 +33,7 @@ type EncodingChoice struct {
 
 type DialectChoice struct {
 	Chosen     Candidate
-	IsDeclared bool        // A first line such as "sep=;" named the delimiter.
+	IsDeclared bool        // A first line such as "sep=;" named a delimiter. An answer outranks it.
 	Candidates []Candidate // All that were scored, best first.
 }
 
@@ -62,12 +66,18 @@ type HeaderChoice struct {
 }
 
 type Column struct {
-	Name        string // It may be empty, or the same as another's.
-	Kind        Kind
-	DecimalMark DecimalMark // Empty unless some cell needed it.
-	DateOrder   DateOrder   // Empty unless some cell needed it.
-	Evidence    Evidence
+	Name         string // It may be empty, or the same as another's.
+	Kind         Kind
+	DecimalMark  DecimalMark // Empty unless some cell needed it, or it was answered.
+	DateOrder    DateOrder   // Empty unless some cell needed it, or it was answered.
+	EarliestYear int         // Zero unless it was answered.
+	Evidence     Evidence
+	Answered     ColumnAnswered
 }
+
+// ColumnAnswered says which of the choices about a column were answered. A column whose Kind was
+// answered is still KindText if its date order or decimal mark is a tie.
+type ColumnAnswered struct{ Kind, DateOrder, DecimalMark, EarliestYear bool }
 
 // Evidence counts the cells of a column that can be read in each way.
 type Evidence struct {
