@@ -1,7 +1,8 @@
-// Command guess prints what the library makes of one file.
+// Command guess prints what the library makes of one file, given any answers about it.
 package main
 
 import (
+	"errors"
 	"fmt"
 	"io"
 	"os"
@@ -16,23 +17,34 @@ const shown = 10
 func main() { os.Exit(run(os.Args[1:], os.Stdout, os.Stderr)) }
 
 func run(args []string, out, errOut io.Writer) int {
-	if len(args) != 1 {
-		fmt.Fprintln(errOut, "usage: guess FILE")
+	options, ok := parseOptions(args, errOut)
+	if !ok {
 		return 2
 	}
-	if err := guessFile(args[0], out); err != nil {
-		fmt.Fprintln(errOut, err)
+	if err := guessFile(options, out); err != nil {
+		fmt.Fprintln(errOut, renumbered(err))
 		return 1
 	}
 	return 0
 }
 
-func guessFile(path string, out io.Writer) error {
-	data, err := os.ReadFile(path)
+// The library counts columns from 0, and this command from 1.
+func renumbered(err error) error {
+	var refusal *guesser.AnswerError
+	if errors.As(err, &refusal) && refusal.Topic.IsAboutColumn() {
+		shown := *refusal
+		shown.Column++
+		return &shown
+	}
+	return err
+}
+
+func guessFile(options options, out io.Writer) error {
+	data, err := os.ReadFile(options.path)
 	if err != nil {
 		return err
 	}
-	table, err := guesser.Guess(data)
+	table, err := guesser.GuessWithAnswers(data, options.maxBytes, options.answers)
 	if err != nil {
 		return err
 	}
@@ -52,6 +64,7 @@ func report(table *guesser.Table) string {
 		fmt.Sprintf("Lines: %d preamble, %d header, %d data, %d blank, %d rejected\n",
 			roles[guesser.LinePreamble], roles[guesser.LineHeader], roles[guesser.LineData],
 			roles[guesser.LineBlank], roles[guesser.LineRejected]) +
+		section("Answered", answersIn(table), func(answer string) string { return answer }) +
 		section("Dialects", table.Dialect.Candidates, func(c guesser.Candidate) string {
 			return fmt.Sprintf("%q %s: score %.1f, %d regular and %d irregular lines",
 				c.Delimiter, c.Quoting, c.Score, c.RegularLines, c.IrregularLines)
@@ -84,6 +97,26 @@ func section[T any](title string, items []T, describe func(T) string) string {
 		text += fmt.Sprintf("  and %d more\n", len(items)-shown)
 	}
 	return text
+}
+
+// answersIn names the choices that were answered.
+func answersIn(table *guesser.Table) (answers []string) {
+	add := func(isAnswered bool, format string, args ...any) {
+		if isAnswered {
+			answers = append(answers, fmt.Sprintf(format, args...))
+		}
+	}
+	add(table.Answered.Encoding, "encoding")
+	add(table.Answered.Delimiter, "delimiter")
+	add(table.Answered.Quoting, "quoting")
+	add(table.Answered.Start, "start")
+	for at, column := range table.Columns {
+		add(column.Answered.Kind, "column %d: kind", at+1)
+		add(column.Answered.DateOrder, "column %d: date order %s", at+1, column.DateOrder)
+		add(column.Answered.DecimalMark, "column %d: decimal mark %s", at+1, column.DecimalMark)
+		add(column.Answered.EarliestYear, "column %d: earliest year %d", at+1, column.EarliestYear)
+	}
+	return answers
 }
 
 func describeColumn(column guesser.Column) string {
