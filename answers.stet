@@ -1,7 +1,7 @@
 // What a customer may say about their file, to overrule the guesses.
 
 import ./cells/column_answers { ColumnAnswers }
-import ./doubts { Question }
+import ./doubts { Doubt, Question }
 import ./layout/dialects
 import ./layout/encoding { Encoding }
 import ./layout/records { Quoting }
@@ -33,8 +33,28 @@ pub fn Answers.answered(self) -> Answered {
   }
 }
 
+pub spec fn Answers.are_valid_for_columns(self) -> Bool {
+  every _, answers in @columns { answers.are_valid() }
+}
+
+// None of the doubts asks what's answered here.
+pub spec fn Answers.leave_open(self, doubts: [Doubt]) -> Bool {
+  every doubt in doubts {
+    match (doubt.column, doubt.question) {
+      (some(column), _) => @about(column).leave_open(doubt.question)
+      (none, :encoding) => @encoding is none
+      (none, :delimiter) => @delimiter is none
+      (none, :quoting) => @quoting is none
+      (none, :header | :preamble | :column_count) => @start is none
+      else => true
+    }
+  }
+}
+
 // Refuses the answers that would be wrong of any file.
 pub fn Answers.check(self) fails Refusal {
+  claim if succeeds { @are_valid_for_columns() }
+
   if @delimiter?.byte is some(byte) and not dialects.nameable_delimiters.has(byte) {
     fail Refusal(:delimiter, :not_allowed)
   }
@@ -44,6 +64,9 @@ pub fn Answers.check(self) fails Refusal {
 
 // Refuses an answer about a column that the table lacks.
 pub fn Answers.check_width(self, width: Size) fails Refusal {
+  claim succeeds
+    == every column, answers in @columns { 0 <= column < width or answers == ColumnAnswers {} }
+
   for column, answers in @columns {
     if not 0 <= column < width and answers.first_topic() is some(topic) {
       fail Refusal(topic, :no_such_column, column)

@@ -1,6 +1,7 @@
 // Works out how an uploaded table was written, and reads it.
 
 import ./answers { Answered, Answers }
+import ./cells/column_answers { ColumnAnswers }
 import ./cells/columns { fit_equally, needs_an_order }
 import ./cells/rows {
   Column, Misfit, Row, are_named_by, cells_in, doubts_weak_format, has_text_misfit, has_text_on_top,
@@ -12,7 +13,7 @@ import ./layout/account {
   Passage, Rejection, Role, account_for, has_preamble_first, header_in, hold_exactly,
   is_fairly_marked, marks_blanks, with_role,
 }
-import ./layout/dialects { DialectChoice }
+import ./layout/dialects { DialectChoice, obeys }
 import ./layout/encoding { EncodingChoice, NotText }
 import ./layout/header { HeaderEvidence }
 import ./layout/lines { Source, line_count }
@@ -71,6 +72,12 @@ spec fn Table.follows_header_in(self, split: [Record]) -> Bool {
     and every record in split { is_fairly_marked(record, @lines, names, @columns.size) }
 }
 
+// Each column that has answers is there, and is read as they say.
+spec fn Table.obeys_columns_of(self, data: [Record], answers: Answers) -> Bool {
+  (every at, about in answers.columns { 0 <= at < @columns.size or about == ColumnAnswers {} })
+    and every at, column in @columns { column.obeys(at, data, answers.about(at), @doubts) }
+}
+
 spec fn Table.settles_dates_of(self, data: [Record], answers: Answers) -> Bool {
   every at, column in @columns {
     settles_dates(column.format, at, data, answers.about(at), @doubts)
@@ -97,12 +104,22 @@ spec fn Table.spoils_no_cell_of(self, data: [Record], answers: Answers) -> Bool 
   }
 }
 
+proof fn settled_dates_spoil_no_cell(table: Table, data: [Record], answers: Answers) {
+  require table.has_rows_of(data), table.settles_dates_of(data, answers)
+  require every at, column in table.columns {
+    column.format.earliest_year == answers.about(at).earliest()
+  }
+
+  claim table.spoils_no_cell_of(data, answers)
+}
+
 spec fn Table.is_read_from(self, split: [Record], source: Source, answers: Answers) -> Bool {
   data = with_role(split, @lines, :data)
   @is_split_into(split, source)
     and marks_blanks(@lines, split)
     and @follows_header_in(split)
     and @has_rows_of(data)
+    and @obeys_columns_of(data, answers)
     and @settles_dates_of(data, answers)
     and @doubts_weak_formats_of(data, answers)
     and @spoils_no_cell_of(data, answers)
@@ -167,6 +184,12 @@ export fn guess_with_answers(bytes: [u8], answers: Answers) -> Table fails NotTe
     result.doubts_joined_rows(Source(encoding.decode(bytes, answers.encoding).text))
   }
 
+  claim if succeeds {
+    answers.encoding is none or result.encoding.encoding == answers.encoding
+  }
+
+  claim if succeeds { obeys(result.dialect.chosen.dialect, answers) }
+  claim if succeeds { answers.leave_open(result.doubts) }
   claim terminates
 
   answers.check()
@@ -175,6 +198,12 @@ export fn guess_with_answers(bytes: [u8], answers: Answers) -> Table fails NotTe
 }
 
 fn read_table(source: Source, encoded_as: EncodingChoice, answers: Answers) -> Table fails Refusal {
+  proved require answers.are_valid_for_columns()
+  claim if succeeds {
+    result.encoding == encoded_as and obeys(result.dialect.chosen.dialect, answers)
+  }
+
+  claim if succeeds { answers.leave_open(result.doubts) }
   claim if succeeds { result.is_sound(source.lines.size) }
   claim if succeeds { result.quotes_its_lines(source) }
   claim if succeeds {
@@ -203,6 +232,7 @@ fn read_table(source: Source, encoded_as: EncodingChoice, answers: Answers) -> T
     questions.push_unique(:quoting)
   }
 
+  spec data = account.data
   var column_doubts = List<Doubt>()
   table_columns =
     rows.infer_columns(account.data, account.header, width, answers, edit column_doubts)
@@ -214,8 +244,12 @@ fn read_table(source: Source, encoded_as: EncodingChoice, answers: Answers) -> T
     questions.push_unique(:header)
   }
 
+  spec raised = questions
   questions.retain(question => not answers.ends(question))
-  Table {
+  prove if answers.start is none and raised.has(:header) { questions.has(:header) }
+  prove if answers.quoting is none and raised.has(:quoting) { questions.has(:quoting) }
+
+  table = Table {
     encoding: encoded_as,
     dialect,
     has_header: placement.has_header,
@@ -229,6 +263,9 @@ fn read_table(source: Source, encoded_as: EncodingChoice, answers: Answers) -> T
     doubts: all_doubts(questions, column_doubts),
     answered: answers.answered(),
   }
+
+  proof settled_dates_spoil_no_cell(table, data, answers)
+  table
 }
 
 // Those about the whole file come first.
@@ -238,6 +275,9 @@ fn all_doubts(questions: [Question], take column_doubts: List<Doubt>) -> List<Do
   }
 
   claim every doubt in old column_doubts { result.has(doubt) }
+  claim every doubt in result {
+    (old column_doubts).has(doubt) or (doubt.column is none and questions.has(doubt.question))
+  }
 
   questions.map(question => Doubt(question, none)) + column_doubts
 }

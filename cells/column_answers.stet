@@ -1,5 +1,6 @@
 // What a customer may say about one column.
 
+import /doubts { Question }
 import /refusals { Refusal, Topic }
 import ./columns { Kind }
 import ./dates { DateOrder, EarliestYear }
@@ -53,8 +54,37 @@ table family_of(kind: Kind) -> Family {
   :date or :timestamp  => :date
 }
 
+// Each value is allowed, and no answer contradicts another.
+pub spec fn ColumnAnswers.are_valid(self) -> Bool {
+  are_dates = @date_order is not none or @earliest_year is not none
+  @kind is not some(:empty)
+    and (if @earliest_year is some(year) { 1000 <= year <= 9900 })
+    and (if are_dates {
+      @kind is none | some(:date | :timestamp) and @decimal_mark is none
+    })
+    and if @decimal_mark is not none { @kind is none | some(:integer | :decimal) }
+}
+
+// Whether the customer may still be asked this about the column.
+pub spec fn ColumnAnswers.leave_open(self, question: Question) -> Bool {
+  could_be_dates = @kind is none | some(:date | :timestamp) and @decimal_mark is none
+  could_be_numbers =
+    @kind is none | some(:integer | :decimal) and @date_order is none and @earliest_year is none
+  match question {
+    :ambiguous_dates | :mixed_date_orders | :weak_date_order =>
+      could_be_dates and @date_order is none
+    :short_years => could_be_dates and @earliest_year is none
+    :ambiguous_numbers | :mixed_decimal_marks | :weak_decimal_mark =>
+      could_be_numbers and @decimal_mark is none
+    :column_kind => @kind is none and could_be_dates and could_be_numbers
+    else => false
+  }
+}
+
 // Refuses the answers that would be wrong of any column.
 pub fn ColumnAnswers.check(self, column: Int) fails Refusal {
+  claim succeeds == @are_valid()
+
   if @kind is some(:empty) { fail Refusal(:kind, :not_allowed, column) }
   if @earliest_year is not none and @earliest() is none {
     fail Refusal(:earliest_year, :not_allowed, column)

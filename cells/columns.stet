@@ -44,7 +44,7 @@ pub data Format {
 
 pub data Guess { format: Format, evidence: Evidence, doubts: List<Question> }
 
-spec fn reads_as_date(cell: Str, order: DateOrder, earliest: EarliestYear?) -> Bool {
+pub spec fn reads_as_date(cell: Str, order: DateOrder, earliest: EarliestYear?) -> Bool {
   dates.parse(unicode.trim(cell)) is some(written) and written.date(order, earliest) is not none
 }
 
@@ -123,7 +123,42 @@ pub spec fn Format.has_weak_mark(self, cells: [Str]) -> Bool {
   }
 }
 
+// The column is answered to be numbers, some need a mark, and neither mark fits more of them.
+pub spec fn are_tied_numbers(cells: [Str], answers: ColumnAnswers) -> Bool {
+  opaque
+  shapes = cells.map(cell => shape_of(cell, answers.earliest()))
+  answers.family() is some(:number)
+    and count_of(shapes, :either_mark_number) + count_of(shapes, :point_number) > 0
+    and count_of(shapes, :point_number) == count_of(shapes, :comma_number)
+}
+
+// The format is what the answers say, unless a tie that they don't settle leaves it as text.
+pub spec fn Format.obeys(self, answers: ColumnAnswers, cells: [Str]) -> Bool {
+  opaque
+  is_tie = (answers.date_order is none and are_ambiguous_dates(cells, answers))
+    or (answers.decimal_mark is none and are_tied_numbers(cells, answers))
+  (if is_tie { @kind is :text } else { @has_kind_of(answers) })
+    and (answers.date_order is none or @date_order == answers.date_order)
+    and (answers.decimal_mark is none or @decimal_mark == answers.decimal_mark)
+    and @earliest_year.map(year => Int(year)) == answers.earliest_year
+}
+
+spec fn Format.has_kind_of(self, answers: ColumnAnswers) -> Bool {
+  (answers.kind is none or @kind == answers.kind)
+    and (if answers.date_order is not none or answers.earliest_year is not none {
+      @kind is :date | :timestamp
+    })
+    and if answers.decimal_mark is not none { @kind is :integer | :decimal }
+}
+
 pub fn infer(cells: [Str], answers: ColumnAnswers = ColumnAnswers {}) -> Guess {
+  proved require answers.are_valid()
+  claim result.format.obeys(answers, cells) and result.format.earliest_year == answers.earliest()
+  claim every question in result.doubts { answers.leave_open(question) }
+  claim if answers.decimal_mark is none and are_tied_numbers(cells, answers) {
+    result.doubts.has(:ambiguous_numbers)
+  }
+
   claim if answers.date_order is none and are_ambiguous_dates(cells, answers) {
     result.format.kind is :text and result.doubts.has(:ambiguous_dates)
   }
@@ -178,6 +213,12 @@ fn gather(cells: [Str], earliest: EarliestYear?) -> Evidence {
   claim result.filled == cells.count(cell => is_filled(cell, earliest))
   claim result.dates + result.blank <= cells.size
   claim result.adds_up(cells.map(cell => shape_of(cell, earliest)))
+
+  prove every cell in cells {
+    shape = shape_of(cell, earliest)
+    (shape.family is :date) == is_date(cell, earliest)
+      and (shape.family is :date and shape is not :plain_date) == needs_an_order(cell, earliest)
+  }
 
   count_shapes(cells.map(cell => shape_of(cell, earliest)))
 }
@@ -261,6 +302,7 @@ fn date_format(
   answers: ColumnAnswers,
   edit doubts: List<Question>,
 ) -> Format {
+  proved require answers.kind is none | some(:date | :timestamp)
   claim if answers.date_order is none and evidence.dates > evidence.plain_dates {
     if evidence.fit_day_first == evidence.fit_month_first {
       result.kind is :text and doubts.has(:ambiguous_dates)
@@ -276,8 +318,21 @@ fn date_format(
   }
 
   claim result.kind is :text | :date | :timestamp
-  claim if answers.date_order is not none {
-    doubts == old doubts or doubts == old doubts + [:short_years]
+  claim result.kind is :text or answers.kind is none or result.kind == answers.kind
+  claim answers.date_order is none or result.date_order == answers.date_order
+  claim result.earliest_year == answers.earliest()
+  claim if answers.family() is not none {
+    (result.kind is :text)
+      == (answers.date_order is none
+        and evidence.dates > evidence.plain_dates
+        and evidence.fit_day_first == evidence.fit_month_first)
+  }
+
+  claim every question in doubts {
+    (old doubts).has(question)
+      or (question is :short_years and answers.earliest() is none)
+      or (question is :ambiguous_dates | :mixed_date_orders | :weak_date_order
+        and answers.date_order is none)
   }
 
   claim if answers.date_order is none and (old doubts).is_empty() {
@@ -331,6 +386,7 @@ fn number_format(
   answers: ColumnAnswers,
   edit doubts: List<Question>,
 ) -> Format {
+  proved require answers.kind is none | some(:integer | :decimal)
   claim result.kind is :text | :integer | :decimal
   claim if answers.decimal_mark is none
       and result.kind is not :text
@@ -342,7 +398,22 @@ fn number_format(
     }
   }
 
-  claim if answers.decimal_mark is not none { doubts == old doubts }
+  claim result.kind is :text or answers.kind is none or result.kind == answers.kind
+  claim answers.decimal_mark is none or result.decimal_mark == answers.decimal_mark
+  claim result.earliest_year is none
+  claim if answers.family() is not none {
+    is_tie = answers.decimal_mark is none
+      and evidence.numbers > evidence.plain_numbers
+      and evidence.fit_decimal_point == evidence.fit_decimal_comma
+    (result.kind is :text) == is_tie and if is_tie { doubts.has(:ambiguous_numbers) }
+  }
+
+  claim every question in doubts {
+    (old doubts).has(question)
+      or (question is :ambiguous_numbers | :mixed_decimal_marks | :weak_decimal_mark
+        and answers.decimal_mark is none)
+  }
+
   claim if answers.decimal_mark is none and (old doubts).is_empty() {
     is_mixed = max(evidence.fit_decimal_point, evidence.fit_decimal_comma) < evidence.numbers
     doubts.has(:weak_decimal_mark) == (result.kind is not :text and evidence.is_mark_weak())
@@ -392,6 +463,9 @@ fn guess_mark(
 
 // NO is also Norway's code, so it takes another boolean to show that a column holds answers.
 fn boolean_format(cells: [Str], edit doubts: List<Question>) -> Format {
+  claim result.kind is :text | :boolean and result.earliest_year is none
+  claim every question in doubts { (old doubts).has(question) or question is :column_kind }
+
   has_answer = cells.any(cell => {
     word = unicode.trim(cell)
     word != "NO" and shapes.read_boolean(word) is not none

@@ -5,7 +5,7 @@ import /answers { Answers }
 import /doubts { Doubt, Question }
 import /layout/records { Record }
 import ./column_answers { ColumnAnswered, ColumnAnswers }
-import ./columns { Evidence, Format, are_ambiguous_dates }
+import ./columns { Evidence, Format, are_ambiguous_dates, are_tied_numbers }
 import ./shapes { shape_of }
 import ./values { Value, is_faithful, is_reading_of, read_value }
 
@@ -62,6 +62,23 @@ pub spec fn doubts_weak_format(
     }
 }
 
+// The column is read as its answers say, and says which those were. Tied numbers are reported.
+pub spec fn Column.obeys(
+  self,
+  at: Int,
+  records: [Record],
+  answers: ColumnAnswers,
+  doubts: [Doubt],
+) -> Bool {
+  cells = cells_in(records, at)
+  @format.obeys(answers, cells)
+    and @format.earliest_year == answers.earliest()
+    and @answered == answers.answered()
+    and if answers.decimal_mark is none and are_tied_numbers(cells, answers) {
+      reports(doubts, :ambiguous_numbers, at)
+    }
+}
+
 spec fn reports(doubts: [Doubt], question: Question, column: Int) -> Bool {
   any doubt in doubts { doubt.question == question and doubt.column == column }
 }
@@ -81,7 +98,10 @@ pub fn infer_columns(
   answers: Answers,
   edit doubts: List<Doubt>,
 ) -> List<Column> {
+  proved require answers.are_valid_for_columns()
   claim result.size == count
+  claim every at, column in result { column.obeys(at, records, answers.about(at), doubts) }
+  claim if answers.leave_open(old doubts) { answers.leave_open(doubts) }
   claim are_named_by(result, header)
   claim every at, column in result {
     settles_dates(column.format, at, records, answers.about(at), doubts)
@@ -94,8 +114,10 @@ pub fn infer_columns(
   var inferred = List<Column>()
   for at in 0..count {
     invariant inferred.size == at
+    invariant if answers.leave_open(old doubts) { answers.leave_open(doubts) }
 
     // A later column only adds doubts, so the earlier ones stay reported.
+    invariant every i, column in inferred { column.obeys(i, records, answers.about(i), doubts) }
     invariant every i, column in inferred {
       settles_dates(column.format, i, records, answers.about(i), doubts)
     }
@@ -120,6 +142,9 @@ pub fn infer_columns(
 fn add_doubts(questions: [Question], column: Size, edit doubts: List<Doubt>) {
   claim every question in questions { reports(doubts, question, column) }
   claim (old doubts).is_prefix_of(doubts)
+  claim every doubt in doubts {
+    (old doubts).has(doubt) or (doubt.column == column and questions.has(doubt.question))
+  }
 
   for question in questions { doubts.push(Doubt(question, column)) }
 }

@@ -1,6 +1,7 @@
 // What one cell looks like, before anything is known of its column.
 
 import unicode
+import ./columns { needs_an_order, reads_as_date }
 import ./dates { EarliestYear }
 import ./numbers
 
@@ -28,6 +29,12 @@ pub fn Shape.is_value(self) -> Bool { @family is not (:text | :nothing) }
 const missing_markers: List<Text> = ["null", "na", "n/a", `\N`]
 
 pub fn shape_of(cell: Str, earliest: EarliestYear? = none) -> Shape {
+  claim (result is :plain_date | :either_order_date | :day_first_date)
+    == reads_as_date(cell, :day_first, earliest)
+  claim (result is :plain_date | :either_order_date | :month_first_date)
+    == reads_as_date(cell, :month_first, earliest)
+  claim (result.family is :date and result is not :plain_date) == needs_an_order(cell, earliest)
+
   text = unicode.trim(cell)
   if date_shape(text, earliest) is some(shape) { return shape }
   if number_shape(text) is some(shape) { return shape }

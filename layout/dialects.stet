@@ -27,7 +27,14 @@ const close_share = 0.9
 // Those that a `sep=` line or an answer may name.
 pub const nameable_delimiters = ascii_set("\t|;,:~^#!")
 
+pub spec fn obeys(dialect: Dialect, answers: Answers) -> Bool {
+  (if answers.delimiter is some(delimiter) { dialect.delimiter == delimiter.byte })
+    and (answers.quoting is none or dialect.quoting == answers.quoting)
+}
+
 pub fn choose(source: Source, answers: Answers, edit doubts: List<Question>) -> DialectChoice {
+  claim obeys(result.chosen.dialect, answers)
+
   declared = declared_delimiter(source)
   declared_lines = if declared is none { 0 } else { 1 }
   is_delimiter_known = declared is not none or answers.delimiter is not none
@@ -83,6 +90,8 @@ fn guess_delimiter(
   edit candidates: List<Candidate>,
   edit doubts: List<Question>,
 ) -> Candidate {
+  claim given.quoting is none or result.dialect.quoting == given.quoting
+
   delimiters: List<u8> = match declared {
     some(delimiter) => [delimiter]
     none =>
@@ -91,6 +100,8 @@ fn guess_delimiter(
 
   var finalists = List<Candidate>()
   for delimiter in delimiters {
+    invariant are_quoted_as(finalists, given)
+
     finalists.push(best_quoting(source, given, delimiter, edit candidates))
   }
 
@@ -119,6 +130,12 @@ fn guess_delimiter(
   }
 }
 
+spec fn are_quoted_as(candidates: [Candidate], given: Given) -> Bool {
+  every each in candidates {
+    given.quoting is none or each.dialect.quoting == given.quoting
+  }
+}
+
 // Excel reads a first line such as `sep=;` as naming the delimiter.
 pub fn declared_delimiter(source: Source) -> u8? {
   line = try source.lines.first()
@@ -133,6 +150,9 @@ fn best_quoting(
   delimiter: u8?,
   edit candidates: List<Candidate>,
 ) -> Candidate {
+  claim result.dialect.delimiter == delimiter
+  claim given.quoting is none or result.dialect.quoting == given.quoting
+
   if given.quoting is some(quoting) {
     answered = scoring.score(source, given, Dialect { delimiter, quoting })
     candidates.push(answered)
@@ -164,6 +184,8 @@ fn is_distinct(candidate: Candidate) -> Bool {
 // A guessed delimiter has to split the row at an answered start. If none does, one that finds its
 // quotes broken may still be the file's, and then the start is refused.
 fn fitting_start(take finalists: List<Candidate>, source: Source, given: Given) -> List<Candidate> {
+  claim if are_quoted_as(old finalists, given) { are_quoted_as(result, given) }
+
   if given.top is none or given.allows_one_column { return finalists }
 
   var splitting = List<Candidate>(), breaking = List<Candidate>()
@@ -177,6 +199,10 @@ fn fitting_start(take finalists: List<Candidate>, source: Source, given: Given) 
 }
 
 fn close_to_best(finalists: [Candidate]) -> List<Candidate> {
+  claim every each in result {
+    any finalist in finalists { finalist.dialect == each.dialect }
+  }
+
   top = finalists.max_by(finalist => finalist.score) else return []
   if top.score == 0.0 { return [top] }
   finalists.filter(finalist => {

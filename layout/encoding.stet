@@ -26,6 +26,8 @@ const windows_1252_extras: List<Char> =
   "€\u{81}‚ƒ„…†‡ˆ‰Š‹Œ\u{8d}Ž\u{8f}\u{90}‘’“”•–—˜™š›œ\u{9d}žŸ".char_list()
 
 pub fn decode(bytes: [u8], answer: Encoding? = none) -> Decoded fails NotText | Refusal {
+  claim if succeeds { answer is none or result.choice.encoding == answer }
+
   if bytes.starts_with(zip_signature) or bytes.starts_with(xls_signature) { fail NotText.workbook }
 
   decoded = decode_any(bytes, answer)

@@ -71,6 +71,8 @@ type Tally {
 const rows_to_type = 100
 
 pub fn score(source: Source, given: Given, dialect: Dialect) -> Candidate {
+  claim result.dialect == dialect
+
   text = source.text[..]
   var splitter = Splitter(source, dialect), tallies = Map<Int, Tally>()
   var seen = 0, undelimited = 0, quoted_cells = 0, escaped_cells = 0, broken_lines = 0
