@@ -10,7 +10,7 @@ import ./cells/rows {
 import ./cells/values { keeps_zeros }
 import ./doubts { Doubt, Question }
 import ./layout/account {
-  Passage, Rejection, Role, account_for, has_preamble_first, header_in, hold_exactly,
+  Passage, Rejection, Role, account_for, begin_at, has_preamble_first, header_in, hold_exactly,
   is_fairly_marked, marks_blanks, with_role,
 }
 import ./layout/dialects { DialectChoice, obeys }
@@ -18,7 +18,7 @@ import ./layout/encoding { EncodingChoice, NotText }
 import ./layout/header { HeaderEvidence }
 import ./layout/lines { Source, line_count }
 import ./layout/records { Record, cover, look_like_rows }
-import ./layout/starts { lines_above }
+import ./layout/starts { Start, lines_above }
 import ./refusals { Refusal }
 
 pub data Table {
@@ -147,6 +147,10 @@ spec fn Table.doubts_joined_rows(self, source: Source) -> Bool {
   }
 }
 
+spec fn Table.starts_at(self, start: Start) -> Bool {
+  @has_header == start.is_header and begin_at(@lines, start.line - 1, start.is_header)
+}
+
 spec fn Table.is_sound(self, lines_in_file: Int) -> Bool {
   @lines.size == lines_in_file
     and @accounts_for_lines()
@@ -189,6 +193,7 @@ export fn guess_with_answers(bytes: [u8], answers: Answers) -> Table fails NotTe
   }
 
   claim if succeeds { obeys(result.dialect.chosen.dialect, answers) }
+  claim if succeeds and answers.start is some(start) { result.starts_at(start) }
   claim if succeeds { answers.leave_open(result.doubts) }
   claim terminates
 
@@ -203,6 +208,7 @@ fn read_table(source: Source, encoded_as: EncodingChoice, answers: Answers) -> T
     result.encoding == encoded_as and obeys(result.dialect.chosen.dialect, answers)
   }
 
+  claim if succeeds and answers.start is some(start) { result.starts_at(start) }
   claim if succeeds { answers.leave_open(result.doubts) }
   claim if succeeds { result.is_sound(source.lines.size) }
   claim if succeeds { result.quotes_its_lines(source) }

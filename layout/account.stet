@@ -40,6 +40,13 @@ pub spec fn has_preamble_first(roles: [Role]) -> Bool {
   }
 }
 
+// Line `first`, counted from 0, is the header or data, and all above it is preamble or blank.
+pub spec fn begin_at(roles: [Role], first: Int, has_header: Bool) -> Bool {
+  0 <= first < roles.size
+    and roles[first] == (if has_header { Role.header } else { Role.data })
+    and every at in 0..first { roles[at] is :preamble | :blank }
+}
+
 pub spec fn Passage.is_from(self, source: Source) -> Bool {
   source.has_written(@text, @first_line - 1, @last_line)
 }
@@ -103,6 +110,10 @@ pub fn account_for(
   claim hold_exactly(result.preamble, result.roles, :preamble)
   claim result.holds_rejected()
   claim has_preamble_first(result.roles)
+  claim if placement.is_on_row(old records, columns) {
+    begin_at(result.roles, (old records)[placement.start].first, placement.has_header)
+  }
+
   claim marks_blanks(result.roles, old records)
   claim every record in old records {
     is_fairly_marked(record, result.roles, result.header, columns)
@@ -121,6 +132,10 @@ pub fn account_for(
 
     invariant if at <= placement.start {
       account.header.is_empty() and every role in account.roles { role is :blank | :preamble }
+    }
+
+    invariant if at > placement.start and placement.is_on_row(old records, columns) {
+      begin_at(account.roles, (old records)[placement.start].first, placement.has_header)
     }
 
     spec roles_before = account.roles

@@ -25,6 +25,14 @@ pub data Placement {
   titles: Size = 0,
 }
 
+// The first record has filled cells, and one for each column unless it's the header.
+pub spec fn Placement.is_on_row(self, records: [Record], columns: Int) -> Bool {
+  records.get(@start) is some(top)
+    and not top.is_blank()
+    and not top.is_broken()
+    and (@has_header or top.cells.size == columns)
+}
+
 // This many rows show what a column holds well enough to tell its name from its values. They're
 // taken from the middle, to be clear of any preamble. Types are inferred later, from every row.
 const sample_size = 1000

@@ -101,6 +101,8 @@ spec fn are_first_cells(spans: [Span], text: [u8], from: Int, dialect: Dialect) 
 pub fn Splitter.read(edit self, first: Size) -> Size {
   require first < @lines.size
   claim first < result <= (old @lines).size and @lines.size == (old @lines).size
+  claim @broken_through >= old @broken_through
+    and if first < old @broken_through { result == first + 1 }
   claim are_first_cells(@spans, @text.bytes, @lines[first].start, @dialect)
   claim if @spans.is_empty() {
     result == first + 1
@@ -113,6 +115,7 @@ pub fn Splitter.read(edit self, first: Size) -> Size {
   var position = Position { line: first, at: @lines[first].start }
   while @read_cell(edit position) {
     invariant position.is_in(@lines) and first <= position.line
+    invariant if first < @broken_through { position.line == first }
 
     // The cells so far are the row's first, and the next begins where the grammar says.
     invariant are_first_cells(@spans, @text.bytes, @lines[first].start, @dialect)
@@ -134,6 +137,7 @@ fn Splitter.read_cell(edit self, edit position: Position) -> Bool {
   require position.line < @lines.size
   proved require position.is_in(@lines)
   claim (old position).line <= position.line < @lines.size == (old @lines).size
+  claim if (old position).line < @broken_through { position.line == (old position).line }
   claim if result {
     @has_added(old @spans, cell_at(@text.bytes, (old position).at, @dialect))
       and position.at == cell_end(@text.bytes, (old position).at, @dialect)
@@ -164,6 +168,7 @@ fn Splitter.read_quoted(edit self, edit position: Position, mark: u8) -> Bool {
   proved require position.is_in(@lines) and @dialect.quoting.mark == mark
   spec closing = closing_quote((old @text).bytes, (old position).at, (old @dialect).quoting)
   claim (old position).line <= position.line < @lines.size == (old @lines).size
+  claim if (old position).line < @broken_through { position.line == (old position).line }
   claim if result {
     @has_added(
       old @spans,
@@ -306,9 +311,17 @@ pub spec fn Record.is_from(self, source: Source, dialect: Dialect) -> Bool {
 pub fn split(source: Source, dialect: Dialect, lone_lines: Size = 0) -> List<Record> {
   claim cover(result, source.lines.size)
   claim every record in result { record.is_from(source, dialect) }
+  claim if lone_lines < source.lines.size { result.get(lone_lines)?.first == lone_lines }
 
   var splitter = Splitter(source, dialect, lone_lines), records = List<Record>(), first = 0
   while first < source.lines.size {
+    invariant splitter.broken_through >= lone_lines
+    invariant if records.size <= lone_lines {
+      first == records.size
+    } else {
+      records[lone_lines].first == lone_lines
+    }
+
     end = splitter.read(first)
     records.push(Record { first, end, cells: splitter.spans.map(span => splitter.contents(span)) })
     first = end

@@ -27,6 +27,8 @@ pub fn guess(
 
 // Refuses a line that no table could start on, whatever its dialect.
 pub fn Start.check(self, source: Source) fails Refusal {
+  claim if succeeds { 1 <= @line <= source.lines.size }
+
   if not 1 <= @line <= source.lines.size { fail Refusal(:start, :no_such_line) }
   if @line == 1 and dialects.declared_delimiter(source) is not none {
     fail Refusal(:start, :sep_line)
@@ -52,6 +54,13 @@ pub fn Start.confirmed_width(self, source: Source, first_line: Size, chosen: Can
 // record of its own.
 pub fn Start.place(self, split: [Record], dialect: DialectChoice) -> (Placement, Size)
     fails Refusal {
+  claim if succeeds {
+    (placement, columns) = result
+    placement.start == @line - 1
+      and placement.has_header == @is_header
+      and placement.is_on_row(split, columns)
+  }
+
   at = @line - 1
   if split[at].is_blank() { fail Refusal(:start, :blank_line) }
   if split[at].is_broken() { fail Refusal(:start, :broken_quotes) }
