@@ -114,7 +114,6 @@ pub fn infer_columns(
   var inferred = List<Column>()
   for at in 0..count {
     invariant inferred.size == at
-    invariant if answers.leave_open(old doubts) { answers.leave_open(doubts) }
 
     // A later column only adds doubts, so the earlier ones stay reported.
     invariant every i, column in inferred { column.obeys(i, records, answers.about(i), doubts) }

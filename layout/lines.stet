@@ -136,6 +136,8 @@ fn find_lines(text: [u8]) -> List<Line> {
   var lines = List<Line>(), start = 0
   while start < text.size {
     invariant start == text.size or begins_line(text, start)
+
+    // The lines so far are the text's first, and the next begins right after them.
     invariant are_first_lines(lines, text) and start == start_of(lines, text, lines.size)
 
     var end = start

@@ -115,7 +115,6 @@ pub fn Splitter.read(edit self, first: Size) -> Size {
   var position = Position { line: first, at: @lines[first].start }
   while @read_cell(edit position) {
     invariant position.is_in(@lines) and first <= position.line
-    invariant if first < @broken_through { position.line == first }
 
     // The cells so far are the row's first, and the next begins where the grammar says.
     invariant are_first_cells(@spans, @text.bytes, @lines[first].start, @dialect)
