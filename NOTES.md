@@ -2,6 +2,7 @@
 
 ## Open questions about the spec
 - **May the lines above a confirmed header decide the number of columns?** If only some rows end in a delimiter, the guess counts the preamble's rows too in choosing between the two widths. An answered start should leave those lines out, but then confirming the guess would change the rows. Rule 13 wins: a header that's answered where it would be guessed keeps the guessed number of columns.
+- **Can a header of broken quotes be confirmed?** A file with no readable row, such as a lone `"`, is guessed to have that line as its header, with no columns and no rows. Such a start is refused, as any with broken quotes is, though rule 13 would have it confirmed. There are no rows to lose.
 
 ## Rules that must always hold
 1. No line of my file goes missing: each is preamble, header, data, blank or rejected, and just one of those, under its own number.
@@ -66,7 +67,7 @@ The rules on guessing apply to whatever hasn't been answered.
 - If some cells fit only one date order or decimal mark, and fewer only the other, the first is used, with a doubt, and the others are misfits.
 - Rule 10's doubts are `weak_date_order` and `weak_decimal_mark`, and the order or mark is still used. `1/1/2026` reads both ways. `2026-01-05`, `5 Jan 2026` and `987` are in neither count. A column that's left as text, or is doubted for mixed orders or marks, gets neither doubt.
 - Months may be named, in English. `20260131` is an integer, and a time with no date is text.
-- A two-digit year is taken to come last and to be from 1969 to 2068, with a doubt.
+- A two-digit year is taken to come last. Unless the earliest year is answered, it's from 1969 to 2068, with a doubt.
 - In a column of timestamps, a date alone is at midnight.
 - A span such as `10:00-11:00` makes its date text. `-11:00` or `-11` is only an offset after a time with seconds or a `T`.
 
@@ -79,9 +80,11 @@ The rules on guessing apply to whatever hasn't been answered.
 - The start's row sets the number of columns. But the rows below a header set it if they outweigh those of the header's width, and either lack only its empty last cells, or have one more cell that's empty in half or more of them.
 - Answers about columns apply to the columns that the other answers and guesses give, and don't move the delimiter or the header.
 - A column gets its answered type however few cells fit, even if all are blank. `5.0` and `1e+3` don't fit integer, `00:00` is a time of day and doesn't fit date, and no code fits a number.
+- A cell that doesn't fit the answered type still counts toward a guessed order or mark. So `2,5` makes the mark a comma, even in a column of integers.
 - An answered order or mark is reported even if no cell needs it. A type is marked as answered even where a tie leaves the column as text.
 - The evidence counts dates by the answered earliest year. So from 1900, `29/02/00` is no date, and settles no order.
-- Of several wrong answers, one is reported. The command takes the same answer twice, and refuses two different answers to one question.
+- A column that's listed with no answers is guessed, and isn't refused if the table lacks it.
+- Of several wrong answers, one is reported. The command takes the same answer twice, and refuses two different answers to one question. It exits with 2 for that or a malformed option, and with 1 for an answer that the library refuses. A file's name that begins with `-` needs `--` before it.
 
 **Decided by the owner**
 - A file that looks just like another table gets the usual reading, with no doubt: `"sic"` is a quoted cell, and `Orders` above one column of numbers is a header. README.md lists these limits to rule 6.

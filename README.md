@@ -1,8 +1,8 @@
 # Spreadsheet Export Guesser
 
-A library for Go that takes the bytes of an uploaded table, and works out its encoding, delimiter, quoting, header row and column types. It returns typed rows, the evidence for each choice, the places of cells that don't fit, and the guesses that the data couldn't settle. It uses no files, network or clock.
+A library for Go that takes the bytes of an uploaded table, and works out its encoding, delimiter, quoting, header row and column types. It returns typed rows, the evidence for each choice, the places of cells that don't fit, and the guesses that the data couldn't settle. It can then read the file again with the customer's answers. It uses no files, network or clock.
 
-- **Encodings:** UTF-8, UTF-16 and Windows-1252. UTF-16 needs its byte order mark, unless over a third of its characters are Latin-1. A mark at the start of any line is dropped, so exports may be joined end to end.
+- **Encodings:** UTF-8, UTF-16 and Windows-1252. UTF-16 needs its byte order mark, unless it's answered or over a third of its characters are Latin-1. A mark at the start of any line is dropped, so exports may be joined end to end.
 - **Delimiters:** comma, semicolon, tab, pipe, or none.
 - **Quoting:** `"` or `'`, escaped by doubling or by a backslash, or none.
 - **Types:** text, boolean, integer, exact decimal (with a point or a comma), date and timestamp (day-first, month-first or year-first).
@@ -79,6 +79,12 @@ Doubts:
   column 2: The dates read equally well day-first and month-first, so they're left as text.
 ```
 
+Options before the file's name give answers. So this reads `Due` as dates, and leaves no doubts:
+
+```sh
+go run ./cmd/guess -date-order 2=day_first cmd/guess/testdata/orders.csv
+```
+
 ## Call it from Go
 After building, add the `go` folder to your service's module:
 
@@ -86,10 +92,13 @@ After building, add the `go` folder to your service's module:
 go mod edit -require guesser@v0.0.0 -replace guesser=PATH/TO/go
 ```
 
+This is a whole round: guess, ask the customer, and read the file again.
+
 ```go
 package main
 
 import (
+	"errors"
 	"fmt"
 	"log"
 
@@ -99,26 +108,69 @@ import (
 func main() {
 	upload := []byte("zip;price;due\n01067;1,50;01/02/2026\n80331;2,25;03/04/2026\n")
 
+	// Guess.
 	table, err := guesser.GuessWithin(upload, 1<<30)
 	if err != nil {
 		log.Fatal(err) // ErrWorkbook, ErrBinary or ErrOutOfMemory.
 	}
+
+	// Ask. This customer says that their dates are day-first.
+	answers := guesser.Answers{Columns: map[int]guesser.ColumnAnswers{}}
 	for _, doubt := range table.Doubts {
-		fmt.Println("ask the customer:", doubt.Question, "in column", doubt.Column)
+		if doubt.Question == guesser.DoubtAmbiguousDates {
+			fmt.Printf("Is %q day-first?\n", table.Columns[doubt.Column].Name)
+			answers.Columns[doubt.Column] = guesser.ColumnAnswers{DateOrder: guesser.DayFirst}
+		}
 	}
-	fmt.Println(len(table.Misfits), "misfits and", len(table.Rejected), "rejected rows")
+
+	// Read again.
+	table, err = guesser.GuessWithAnswers(upload, 1<<30, answers)
+	var refusal *guesser.AnswerError
+	if errors.As(err, &refusal) {
+		fmt.Println("Ask again about the", refusal.Topic, "-", refusal.Explanation)
+		return
+	} else if err != nil {
+		log.Fatal(err)
+	}
+	fmt.Println(len(table.Doubts), "doubts,", len(table.Misfits), "misfits and", len(table.Rejected), "rejected rows")
 	for _, row := range table.Rows {
-		fmt.Println(row.Values...) // 01067 1.50 01/02/2026, and so on.
+		fmt.Println(row.Values...) // 01067 1.50 2026-02-01, and so on.
 	}
 }
 ```
 
 Look at `Doubts`, `Misfits` and `Rejected` before you save the rows. A value is `nil`, a `string`, `bool`, `int64`, `Decimal`, `Date` or `Timestamp`, or an `Unfit` with the text of a cell that doesn't fit. go/table.go describes every field. Any number of goroutines may call at once.
 
-The whole table is held in memory. An 88 MB file of a million rows took about 4 seconds and 1.1 GB, a file of one-character cells can take 170 times its size, and one very wide row of empty cells nearly 400 times. So for uploads, use `GuessWithin`, which limits the library's own memory. `Guess` has no limit.
+The whole table is held in memory. An 88 MB file of a million rows took about 4 seconds and 1.1 GB, a file of one-character cells can take 170 times its size, and one very wide row of empty cells about 400 times. So for uploads, give `GuessWithin` or `GuessWithAnswers` a limit on the library's own memory. The command takes one as `-max-bytes`. `Guess` has no limit.
+
+## Answers
+An answer overrules the guess, doubted or not. The rest is guessed, and doubted, in its light, so one answer can bring a new doubt. Pass all the answers so far on each call. `Table.Answered` and `Column.Answered` say which choices were answered, and the evidence is still there.
+
+Lines count from 1. Columns count from 0 in Go, and from 1 in the command.
+
+| Answer | In Go | Option | Doubts that it ends |
+|-|-|-|-|
+| The encoding | `Encoding` | `-encoding utf16_le` | `encoding` |
+| The delimiter: none, a tab, or one of `,;\|:~^#!` | `Delimiter`, with `""` for none | `-delimiter ';'`, `tab` or `none` | `delimiter` |
+| The quoting | `Quoting` | `-quoting unquoted` | `quoting` |
+| The table's first line, and whether it's a header | `Start` | `-header-at 3` or `-data-at 4` | `header`, `preamble`, `column_count` |
+| A column's type: any but empty | `Kind` | `-kind 2=integer` | Those about other types |
+| A column's date order | `DateOrder` | `-date-order 2=month_first` | Ambiguous, mixed and weak orders |
+| A column's decimal mark | `DecimalMark` | `-decimal-mark 2=comma` | Ambiguous, mixed and weak marks |
+| A column's earliest year, from 1000 to 9900 | `EarliestYear` | `-earliest-year 2=1920` | `short_years` |
+
+Any answer about a column also ends its `column_kind` doubt. No answer ends `damaged_text`.
+
+- Lines above the start are preamble or blank, whatever they hold. The row at the start sets the number of columns, though a header may differ from the rows by a trailing delimiter.
+- A column gets its answered type however few cells fit, and the others are misfits. Nothing is rounded or cut, and `01067` never becomes a number.
+- An order or an earliest year makes a column dates or timestamps, and a mark makes it numbers.
+- Only an order or a mark settles a tie. Without one, cells that read equally well both ways stay text, with their doubt, even if they were answered to be dates or numbers.
+- A two-digit year falls in the hundred years that begin with the earliest year. It always comes last: no answer makes `26-03-15` the 15th of March 2026.
+
+An answer that can't be obeyed brings an `*AnswerError`, which says which one and why. That's a value that isn't allowed, a column that the table lacks, an encoding that the byte order mark contradicts, answers that contradict each other, or a start that's outside the file, blank, the `sep=` line or has broken quotes.
 
 ## What's proved
-These hold for every table that the Stet library returns. They start from the decoded text, and from the delimiter and quoting that were chosen. They stop before the table is copied into Go.
+These hold for every table that the Stet library returns, with any answers or none. They start from the decoded text, and from the delimiter and quoting that were chosen. They stop before the table is copied into Go.
 
 **Lines**
 - Each line after the first loses one byte order mark at its start, if it has one, and nothing else. What follows is about the lines without those marks. Dropping the first line's mark is part of decoding, and is only tested.
@@ -131,15 +183,21 @@ These hold for every table that the Stet library returns. They start from the de
 
 **Rows**
 - The rows come in the file's order, and each has one value for each column. Those come from its own lines' cells, in their order. layout/grammar.stet says what the cells of a line are.
-- Text and misfits come back as they were written, less any quotes and escapes. A value is only empty if its cell is blank, or is a marker such as `NULL` in a typed column. Any other value is what its own cell reads as in its column's format, and a cell is only a misfit if it can't be read so. Which type a column gets is only tested, apart from the rules on dates below. Reading one cell as a number, date, boolean or marker is only tested.
+- Text and misfits come back as they were written, less any quotes and escapes. A value is only empty if its cell is blank, or is a marker such as `NULL` in a typed column. Any other value is what its own cell reads as in its column's format, and a cell is only a misfit if it can't be read so. Which type a column gets is only tested, apart from the rules on dates and answers below. Reading one cell as a number, date, boolean or marker is only tested.
 - Every cell that's returned as a misfit has a location, and every location points at one.
 - A cell of plain digits with a leading zero comes back as it was written. One that begins with a zero and another digit, after any spaces and sign, as `-01.5` does, never becomes a number.
 
 **Dates and doubts**
-- If as many of a column's cells fit day-first as month-first, no cell in it that needs an order becomes a date. If there are such cells, and most of the filled ones are dates, the column is text and is reported as ambiguous. When an order is needed and used, it fits more cells than the other. Recognizing one cell as a date, or as filled, is only tested.
-- If a column is read as dates, and some cells read in both orders, ten or more for each that reads only in the order used, then its order is doubted as weak or as mixed. The same holds for numbers and their decimal mark. Telling which ways one cell reads is only tested.
-- If a table has a delimiter and two or more columns, and a row has several lines that are each blank or have the delimiters of a whole row, the quoting is in doubt. That the doubt is given once is only tested.
-- If there's no header, and the first row has a misfit that's text, the header is in doubt. Recognizing one cell as text is only tested. So is the doubt for a row below titles, and for text above codes or ambiguous dates.
+- If as many of a column's cells fit day-first as month-first, and its order isn't answered, no cell in it that needs an order becomes a date. If there are such cells, and the column is answered to be dates, or has no answers and mostly dates, it's text and is reported as ambiguous. When an order is needed and guessed, it fits more cells than the other. Recognizing one cell as a date, or as filled, is only tested.
+- If a column is read as dates, and some cells read in both orders, ten or more for each that reads only in the order used, then its order is doubted as weak or as mixed, unless it was answered. The same holds for numbers and their decimal mark. Telling which ways one cell reads is only tested.
+- If a table has a delimiter and two or more columns, and a row has several lines that are each blank or have the delimiters of a whole row, the quoting is in doubt, unless it was answered. That the doubt is given once is only tested.
+- If there's no header, and the first row has a misfit that's text, the header is in doubt, unless the start was answered. Recognizing one cell as text is only tested. So is the doubt for a row below titles, and for text above codes or ambiguous dates.
+
+**Answers**
+- An answered encoding, delimiter or quoting is the one that's chosen. That the bytes are decoded in that encoding is only tested.
+- The line at an answered start is the header or data, as was answered, and each line above it is preamble or blank. That those lines take no part in the guesses is only tested.
+- A column that has answers is in the table, and has the answered type, order, mark and earliest year. The one exception is a tie that no answer settles, which leaves it as text and is reported. Putting a two-digit year in its century is part of reading one cell, and is only tested.
+- No doubt that an answer ends, by the table above, is reported.
 
 It's also proved that no call loops forever. How long one takes is only tested.
 
@@ -147,10 +205,12 @@ It's also proved that no call loops forever. How long one takes is only tested.
 - That the guesses are right, on examples and on generated exports of two to six columns in 4 delimiters. Those have titles, notes, gaps, empty cells, misfits and bad rows.
 - That a wrong delimiter, quoting or header comes with a doubt, outside the limits above, on generated exports of one to six columns in all 5 quoting styles. Wrong quoting may hide a wrong delimiter, and rows above a wrong header may get the preamble doubt in its place. The other doubts are tested on examples.
 - That a table with ten rows keeps them and its header, on generated files with gaps, odd rows, seldom-filled columns and second tables. That a skipped table brings a doubt, on generated pairs of tables. And that years make a header, on generated first rows.
+- That confirming every guess keeps the rows, on generated exports, jumbles and files in which only some rows end in a delimiter.
+- That wrong answers are refused for the right reason, and that others aren't, on examples and generated answers. And that the result says which choices were answered.
 - That country codes stay text, on generated columns of two-letter codes.
 - Decoding, and the values of numbers, dates and times.
 - That no input panics, on generated jumbles and bytes, and that hostile files don't stall. Indexes and sums are also checked at run time, and a failed check ends just that call, with an error.
-- The Go package and command, including each kind of value and doubt, calls at the same time and the memory limit. test/hosts.sh runs those tests.
+- The Go package and command, including each kind of value, doubt, answer and refusal, calls at the same time and the memory limit. test/hosts.sh runs those tests.
 
 ## Where things are
-guesser.stet joins the steps. layout/ finds the encoding, lines, dialect and header, and cells/ finds the types. tests/ has the generated files. go/ has the Go package, and go/cmd/guess the command.
+guesser.stet joins the steps, and answers.stet has what a customer may say. layout/ finds the encoding, lines, dialect and header, and cells/ finds the types. tests/ has the generated files. go/ has the Go package, and go/cmd/guess the command.
