@@ -1,8 +1,8 @@
 # Notes
 
 ## Open questions about the spec
-- **May the lines above a confirmed header decide the number of columns?** If only some rows end in a delimiter, the guess counts the preamble's rows too in choosing between the two widths. An answered start should leave those lines out, but then confirming the guess would change the rows. Rule 13 wins: a header that's answered where it would be guessed keeps the guessed number of columns.
-- **Can a header of broken quotes be confirmed?** A file with no readable row, such as a lone `"`, is guessed to have that line as its header, with no columns and no rows. Such a start is refused, as any with broken quotes is, though rule 13 would have it confirmed. There are no rows to lose.
+- **Is `$007` or `05%` a number?** The ticket on amounts would make it one, but rule 3 keeps leading zeros, and wins. Such an amount is a misfit. It counts toward its column's symbol, and the column is only text if half or fewer of its cells fit.
+- **May `25%` head a column of `$` amounts?** It could as well be a misfit in a first row of data, like `€5`. It's read as data, so that no row is lost, and brings the header doubt.
 
 ## Rules that must always hold
 1. No line of my file goes missing: each is preamble, header, data, blank or rejected, and just one of those, under its own number.
@@ -19,6 +19,9 @@
 12. Each of my answers is obeyed, or I'm told why not. I'm never asked what I've already answered.
 13. If I confirm every guess, my rows stay the same.
 14. Rules 1, 3, 4, 5 and 7 hold whatever I answer.
+15. Every amount that comes back as a number had its column's symbol, so my euros are never taken for dollars.
+16. My amounts are never rounded or scaled, and a negative one stays negative.
+17. A file with none of `$`, `€`, `£`, `¥` and `%` is read as it was before amounts were.
 
 ## Other rules that a user would notice
 The rules on guessing apply to whatever hasn't been answered.
@@ -63,13 +66,22 @@ The rules on guessing apply to whatever hasn't been answered.
 - Text keeps the spaces around it. Column names and typed cells don't.
 - Booleans are true, false, yes and no, in any case. But a column that would be boolean is text, with the `column_kind` doubt, if its booleans are all exactly `NO`, spaces aside. In finding the header, `NO` still counts as a boolean.
 - One code makes a column of numbers text. A code has a leading zero, is a plus and seven or more digits with or without spaces, or is an IP address.
-- Numbers may have thousands separators or an exponent, and may be negative as `(5)` or `5-`. With a currency or a percent sign, they're text. An integer beyond 64 bits makes its column decimal.
+- Numbers may have thousands separators or an exponent, and may be negative as `(5)` or `5-`. An integer beyond 64 bits makes its column decimal.
 - If some cells fit only one date order or decimal mark, and fewer only the other, the first is used, with a doubt, and the others are misfits.
 - Rule 10's doubts are `weak_date_order` and `weak_decimal_mark`, and the order or mark is still used. `1/1/2026` reads both ways. `2026-01-05`, `5 Jan 2026` and `987` are in neither count. A column that's left as text, or is doubted for mixed orders or marks, gets neither doubt.
 - Months may be named, in English. `20260131` is an integer, and a time with no date is text.
 - A two-digit year is taken to come last. Unless the earliest year is answered, it's from 1969 to 2068, with a doubt.
 - In a column of timestamps, a date alone is at midnight.
 - A span such as `10:00-11:00` makes its date text. `-11:00` or `-11` is only an offset after a time with seconds or a `T`.
+
+**Amounts**
+- An amount has one symbol, before or after its digits, and no exponent. It has at most one sign, of those that a number may have, inside or outside the symbol. Spaces may only come next to the symbol, and a tab isn't one. No amount is a phone number or an IP address.
+- A column has a symbol if more than half of its filled cells are amounts with it, and it's read as numbers. Its other filled cells are misfits, even bare numbers and codes, and count toward neither its decimal mark nor its type.
+- For `column_kind`, each symbol is a type of its own.
+- In finding the delimiter and the header, the amounts in a column of amounts count as numbers, and so do its bare numbers. Any other amount is text.
+- For the header, a column is also one of amounts if its first ten or more filled cells make one, as rule 8 needs.
+- The delimiter is chosen before the header is known. So there a column is judged by the first 1,000 lines, and up to half of its rows may be left off the top.
+- Any amount counts as a number where that only adds a doubt: in a line that's one number with a comma, and at the start of a preamble's row.
 
 **Answers**
 - Whether a file is binary is judged in the answered encoding.
@@ -80,13 +92,15 @@ The rules on guessing apply to whatever hasn't been answered.
 - The start's row sets the number of columns. But the rows below a header set it if they outweigh those of the header's width, and either lack only its empty last cells, or have one more cell that's empty in half or more of them.
 - Answers about columns apply to the columns that the other answers and guesses give, and don't move the delimiter or the header.
 - A column gets its answered type however few cells fit, even if all are blank. `5.0` and `1e+3` don't fit integer, `00:00` is a time of day and doesn't fit date, and no code fits a number.
-- A cell that doesn't fit the answered type still counts toward a guessed order or mark. So `2,5` makes the mark a comma, even in a column of integers.
+- A cell that doesn't fit the answered type still counts toward a guessed order or mark. So `2,5` makes the mark a comma, even in a column of integers. In a column of amounts, only those with its symbol count.
 - An answered order or mark is reported even if no cell needs it. A type is marked as answered even where a tie leaves the column as text.
 - The evidence counts dates by the answered earliest year. So from 1900, `29/02/00` is no date, and settles no order.
 - A column that's listed with no answers is guessed, and isn't refused if the table lacks it.
 - Of several wrong answers, one is reported. The command takes the same answer twice, and refuses two different answers to one question. It exits with 2 for that or a malformed option, and with 1 for an answer that the library refuses. A file's name that begins with `-` needs `--` before it.
 
 **Decided by the owner**
+- A header that's answered where it would be guessed keeps the guessed number of columns, though the lines above it had a part in that guess.
+- A start with broken quotes is refused, even where it was the guess, as in a file of a lone `"`.
 - A file that looks just like another table gets the usual reading, with no doubt: `"sic"` is a quoted cell, and `Orders` above one column of numbers is a header. README.md lists these limits to rule 6.
 - A needless doubt is better than a missed one. So a quoted title with a comma in it, a bad row or an address of several lines can bring the quoting doubt though the rows are right.
 - A number column that reads equally well with either decimal mark, as `1,234` does, is reported and left as text. So is a column of only `01/01/2026` and `02/02/2026`, though both orders give the same dates.
