@@ -41,9 +41,16 @@ pub fn read(cell: Str, mark: DecimalMark) -> Number? {
   claim if is_padded(cell) { result is none }
 
   number = try take_apart(cell, mark)
-  has_padding = number.whole.size > 1 and number.whole[0] == '0'
-  if has_padding or is_phone(cell) or is_ip_address(cell) { none } else { number }
+  if number.has_padding() or is_phone(cell) or is_ip_address(cell) { none } else { number }
 }
+
+// Reads the digits of an amount, which come without their sign. They may be padded.
+pub fn quantity(unsigned: Str, mark: DecimalMark, is_negative: Bool) -> Number? {
+  number = try take_apart(unsigned, mark)
+  if number.exponent.is_empty() { Number { ..number, is_negative } } else { none }
+}
+
+pub fn Number.has_padding(self) -> Bool { @whole.size > 1 and @whole[0] == '0' }
 
 // +34 612 345 678 has the form of a number with spaces between its thousands.
 fn is_phone(cell: Str) -> Bool {
