@@ -127,7 +127,7 @@ spec fn Table.is_read_from(self, split: [Record], source: Source, answers: Answe
 
 // If the first row is data, and has text that doesn't fit its column, the header is in doubt.
 spec fn Table.doubts_text_on_top(self) -> Bool {
-  if not @has_header and @rows.size > 0 and has_text_misfit(@rows[0]) {
+  if not @has_header and @rows.size > 0 and has_text_misfit(@rows[0], @columns) {
     any doubt in @doubts { doubt.question is :header }
   }
 }

@@ -2,10 +2,12 @@
 
 import unicode
 import /doubts { Question }
+import ./amounts { Symbol }
 import ./column_answers { ColumnAnswers }
 import ./dates { DateOrder, EarliestYear }
 import ./numbers { DecimalMark }
-import ./shapes { Family, Shape, shape_of }
+import ./shapes { Family, Shape, shape_in_column, shape_of }
+import ./symbols
 
 // A column is `empty` if all its cells are blank.
 pub type Kind = empty | text | boolean | integer | decimal | date | timestamp
@@ -18,6 +20,10 @@ pub data Evidence {
   // All the other cells. The counts below are out of these.
   filled: Int,
   booleans: Int,
+  // The most amounts that share one symbol, and that symbol if they're over half of the cells. Then
+  // only they count as codes and numbers, and otherwise no amount does.
+  amounts: Int = 0,
+  symbol: Symbol? = none,
   // Digits that a number wouldn't keep as they are, such as 007.
   codes: Int,
   numbers: Int,
@@ -40,6 +46,8 @@ pub data Format {
   date_order: DateOrder? = none,
   // Only if it was answered.
   earliest_year: EarliestYear? = none,
+  // Only for integers and decimals that are written as amounts.
+  symbol: Symbol? = none,
 }
 
 pub data Guess { format: Format, evidence: Evidence, doubts: List<Question> }
@@ -100,9 +108,14 @@ pub spec fn Format.has_better_order(self, cells: [Str]) -> Bool {
 // Some cells read both ways, and they're ten or more times as many as read only in the way that's
 // used.
 spec fn Format.rests_on_few(self, cells: [Str], both_ways: Shape, only_as_used: Shape) -> Bool {
-  shapes = cells.map(cell => shape_of(cell, @earliest_year))
+  shapes = shapes_of(cells, @earliest_year)
   both = count_of(shapes, both_ways)
   both > 0 and both >= 10 * count_of(shapes, only_as_used)
+}
+
+spec fn shapes_of(cells: [Str], earliest: EarliestYear?) -> [Shape] {
+  symbol = symbols.count(cells).majority()
+  cells.map(cell => shape_in_column(cell, earliest, symbol))
 }
 
 spec fn count_of(shapes: [Shape], shape: Shape) -> Int { shapes.count(each => each == shape) }
@@ -126,7 +139,7 @@ pub spec fn Format.has_weak_mark(self, cells: [Str]) -> Bool {
 // The column is answered to be numbers, some need a mark, and neither mark fits more of them.
 pub spec fn are_tied_numbers(cells: [Str], answers: ColumnAnswers) -> Bool {
   opaque
-  shapes = cells.map(cell => shape_of(cell, answers.earliest()))
+  shapes = shapes_of(cells, answers.earliest())
   answers.family() is some(:number)
     and count_of(shapes, :either_mark_number) + count_of(shapes, :point_number) > 0
     and count_of(shapes, :point_number) == count_of(shapes, :comma_number)
@@ -212,15 +225,18 @@ fn gather(cells: [Str], earliest: EarliestYear?) -> Evidence {
   claim result.dates == result.plain_dates + cells.count(cell => needs_an_order(cell, earliest))
   claim result.filled == cells.count(cell => is_filled(cell, earliest))
   claim result.dates + result.blank <= cells.size
-  claim result.adds_up(cells.map(cell => shape_of(cell, earliest)))
+  claim result.adds_up(shapes_of(cells, earliest))
 
+  count = symbols.count(cells)
+  symbol = count.majority()
   prove every cell in cells {
-    shape = shape_of(cell, earliest)
+    shape = shape_in_column(cell, earliest, symbol)
     (shape.family is :date) == is_date(cell, earliest)
       and (shape.family is :date and shape is not :plain_date) == needs_an_order(cell, earliest)
   }
 
-  count_shapes(cells.map(cell => shape_of(cell, earliest)))
+  shapes = cells.map(cell => shape_in_column(cell, earliest, symbol))
+  Evidence { ..count_shapes(shapes), amounts: count.most(), symbol }
 }
 
 fn count_shapes(shapes: [Shape]) -> Evidence {
@@ -265,15 +281,22 @@ fn Evidence.family(self, cell_count: Size) -> Family {
 }
 
 // Whether, the first `top_rows` cells aside, most are values. Codes and ambiguous dates count,
-// though their column is read as text.
-pub fn Evidence.has_values_below(self, top_rows: Size) -> Bool {
-  max(max(@dates, @booleans), @numbers + @codes) * 2 > max(@filled - top_rows, 0)
+// though their column is read as text. Amounts don't if `top` is one, since it may be among them.
+pub fn Evidence.has_values_below(self, top: Str, top_rows: Size) -> Bool {
+  quantities = max(@numbers + @codes, if amounts.symbol_of(top) is none { @amounts } else { 0 })
+  max(max(@dates, @booleans), quantities) * 2 > max(@filled - top_rows, 0)
 }
 
 // Whether the best type fits at least half of the cells, but fewer than four in five. Codes are
-// text however many there are, so they leave nothing to doubt.
+// text however many there are, so they leave nothing to doubt. Each symbol is a type of its own.
 fn Evidence.is_split(self) -> Bool {
-  best = max(max(@dates, @booleans), if @codes == 0 { @numbers } else { 0 })
+  quantities = if @symbol is not none {
+    @numbers
+  } else {
+    max(@amounts, if @codes == 0 { @numbers } else { 0 })
+  }
+
+  best = max(max(@dates, @booleans), quantities)
   best * 2 >= @filled and best * 5 < @filled * 4
 }
 
@@ -426,7 +449,8 @@ fn number_format(
     else return Format { kind: :text }
 
   needs_decimals = cells.any(cell => {
-    numbers.read(unicode.trim(cell), mark) is some(number) and number.integer() is none
+    amounts.read(unicode.trim(cell), mark, evidence.symbol) is some(number)
+      and number.integer() is none
   })
 
   Format {
@@ -436,6 +460,7 @@ fn number_format(
     } else {
       answers.decimal_mark
     },
+    symbol: evidence.symbol,
   }
 }
 
@@ -445,8 +470,8 @@ fn guess_mark(
   could_be_text: Bool,
   edit doubts: List<Question>,
 ) -> DecimalMark? {
-  // One postcode such as 02134 shows that 90210 is a postcode too.
-  if could_be_text and evidence.codes > 0 { return none }
+  // One postcode such as 02134 shows that 90210 is a postcode too. But $007 is only a misfit.
+  if could_be_text and evidence.codes > 0 and evidence.symbol is none { return none }
 
   needs_mark = evidence.numbers > evidence.plain_numbers
   if needs_mark and evidence.fit_decimal_point == evidence.fit_decimal_comma {

@@ -1,7 +1,8 @@
-// Takes cells with | between them, and gives the kind, any mark or order, and the doubts.
+// Takes cells with | between them, and gives the kind, any symbol, mark or order, and the doubts.
 fn verdict(column: Str) -> Text {
   guess = infer(column.split('|').list())
   var words: List<Text> = [guess.format.kind.name]
+  if guess.format.symbol is some(symbol) { words.push(symbol.text) }
   if guess.format.decimal_mark is some(mark) { words.push(mark.name) }
   if guess.format.date_order is some(order) { words.push(order.name) }
   for question in guess.doubts { words.push("{question.name}?") }
@@ -66,6 +67,28 @@ expect verdict("1.5|2.5|1,5|x") == "text mixed_decimal_marks? column_kind?"
 
 expect verdict("1.234e+05|2.345e-07") == "decimal point"
 expect verdict("1.234e+05|2,5|3,5") == "decimal comma mixed_decimal_marks?"
+
+expect verdict("$5| 6 $ |NULL|") == "integer $"
+expect verdict("5%|2.5%") == "decimal % point"
+expect verdict("€1.250|€2,5") == "decimal € comma"
+expect verdict("$1|$99999999999999999999") == "decimal $"
+expect verdict("$1.5|$2.5|$1,5") == "decimal $ point mixed_decimal_marks?"
+expect verdict("$1.5|$1,5") == "text ambiguous_numbers?"
+expect verdict("$1,250|".repeat(10) + "$1,25") == "decimal $ comma weak_decimal_mark?"
+
+// Only the column's own amounts have a say in its mark and its type.
+expect verdict("$1,250|".repeat(4) + each("1.5", "€1.5")) == "text ambiguous_numbers?"
+expect verdict("$5|".repeat(4) + each("1.5", "€1.5", "007", "$007")) == "integer $"
+expect verdict("5|".repeat(4) + each("€1.5", "$007")) == "integer"
+
+// Each symbol is a type of its own.
+expect verdict(each("$5|€6", "$5|6", "$5|x", "$5|007", "$5|$6|€7|8")) == "text column_kind?"
+expect verdict("$5|€6|£7") == "text"
+expect verdict("$5|$6|$7|€8") == "integer $ column_kind?"
+
+// Amounts that would lose their zeros don't fit.
+expect verdict("05%|07%|10%") == "text"
+expect verdict("05%|10%|12%") == "integer % column_kind?"
 
 // A cell that reads both ways, one that reads only one way, one that reads only the other way, and
 // one that needs no choice.

@@ -4,6 +4,7 @@ import unicode
 import /answers { Answers }
 import /doubts { Doubt, Question }
 import /layout/records { Record }
+import ./amounts { symbol_of }
 import ./column_answers { ColumnAnswered, ColumnAnswers }
 import ./columns { Evidence, Format, are_ambiguous_dates, are_tied_numbers }
 import ./shapes { shape_of }
@@ -220,25 +221,37 @@ pub fn find_misfits(rows: [Row]) -> List<Misfit> {
 // Whether the first row, or one of the next `titles`, has text in a column of numbers, dates or
 // booleans.
 pub fn has_text_on_top(rows: [Row], table_columns: [Column], titles: Size) -> Bool {
-  claim if rows.size > 0 and has_text_misfit(rows[0]) { result }
+  claim if rows.size > 0 and has_text_misfit(rows[0], table_columns) { result }
 
   top = rows.first_items(titles + 1)
   top.any(row => has_text_among_values(row, table_columns, top.size))
 }
 
-pub spec fn has_text_misfit(row: Row) -> Bool {
-  any value in row.values { value is :misfit(cell) and shape_of(cell) is :text }
+pub spec fn has_text_misfit(row: Row, table_columns: [Column]) -> Bool {
+  any at, value in row.values {
+    value is :misfit(cell)
+      and shape_of(cell) is :text
+      and at < table_columns.size
+      and not table_columns[at].is_own_amount(cell)
+  }
+}
+
+// Such a cell is no text, even if it's a misfit or a tie leaves its column as it was written.
+fn Column.is_own_amount(self, cell: Str) -> Bool {
+  @evidence.symbol is not none and symbol_of(cell) == @evidence.symbol
 }
 
 fn has_text_among_values(row: Row, table_columns: [Column], top_rows: Size) -> Bool {
-  claim if has_text_misfit(row) { result }
+  claim if has_text_misfit(row, table_columns) { result }
 
   for at, value in row.values {
+    column = table_columns[at]
     is_text = match value {
       // A word such as No is only a boolean in a column of them.
-      :misfit(cell) => shape_of(cell) is :text | :boolean
-      :text(cell) =>
-        shape_of(cell) is :text and table_columns[at].evidence.has_values_below(top_rows)
+      :misfit(cell) => shape_of(cell) is :text | :boolean and not column.is_own_amount(cell)
+      :text(cell) => shape_of(cell) is :text
+        and not column.is_own_amount(cell)
+        and column.evidence.has_values_below(cell, top_rows)
       else => false
     }
 

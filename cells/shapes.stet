@@ -1,6 +1,7 @@
 // What one cell looks like, before anything is known of its column.
 
 import unicode
+import ./amounts { Symbol }
 import ./columns { needs_an_order, reads_as_date }
 import ./dates { EarliestYear }
 import ./numbers
@@ -37,10 +38,17 @@ pub fn shape_of(cell: Str, earliest: EarliestYear? = none) -> Shape {
 
   text = unicode.trim(cell)
   if date_shape(text, earliest) is some(shape) { return shape }
-  if number_shape(text) is some(shape) { return shape }
+  if number_shape(text, none) is some(shape) { return shape }
   if text.is_empty() { return :blank }
   if is_missing_marker(text) { return :missing_marker }
   if read_boolean(text) is not none { :boolean } else { :text }
+}
+
+// In a column that has a symbol, the amounts with it are the only numbers.
+pub fn shape_in_column(cell: Str, earliest: EarliestYear?, symbol: Symbol?) -> Shape {
+  shape = shape_of(cell, earliest)
+  if symbol is none or shape.family is not (:text | :number) { return shape }
+  number_shape(unicode.trim(cell), symbol) else :text
 }
 
 // The century matters to 29/02/00, since 1900 was no leap year.
@@ -57,12 +65,23 @@ fn date_shape(text: Str, earliest: EarliestYear?) -> Shape? {
   }
 }
 
-fn number_shape(text: Str) -> Shape? {
-  match (numbers.read(text, :point) is not none, numbers.read(text, :comma) is not none) {
+fn number_shape(text: Str, symbol: Symbol?) -> Shape? {
+  match (
+    amounts.read(text, :point, symbol) is not none,
+    amounts.read(text, :comma, symbol) is not none,
+  ) {
     (true, true) => if text.has('.') or text.has(',') { :either_mark_number } else { :plain_number }
     (true, false) => :point_number
     (false, true) => :comma_number
-    (false, false) => if numbers.is_numeric(text) { :code } else { none }
+    (false, false) => {
+      is_code = if symbol is none {
+        numbers.is_numeric(text)
+      } else {
+        amounts.symbol_of(text) == symbol
+      }
+
+      if is_code { :code } else { none }
+    }
   }
 }
 

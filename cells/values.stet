@@ -2,6 +2,7 @@
 
 import time { Date }
 import unicode
+import ./amounts
 import ./columns { Format }
 import ./dates { Time }
 import ./numbers { has_leading_zero, is_padded }
@@ -41,8 +42,10 @@ pub spec fn is_reading_of(value: Value, cell: Str, format: Format) -> Bool {
     :text(written) => format.kind is :text and written == cell
     :misfit(written) => written == cell and not fits(text, format)
     :boolean(truth) => format.kind is :boolean and shapes.read_boolean(text) == truth
-    :integer(n) => format.kind is :integer and numbers.read(text, mark)?.integer() == n
-    :decimal(digits) => format.kind is :decimal and numbers.read(text, mark)?.plain() == digits
+    :integer(n) =>
+      format.kind is :integer and amounts.read(text, mark, format.symbol)?.integer() == n
+    :decimal(digits) =>
+      format.kind is :decimal and amounts.read(text, mark, format.symbol)?.plain() == digits
     :date(date) => format.kind is :date
       and dates.parse(text) is some(written)
       and written.date(order, format.earliest_year) == date
@@ -62,8 +65,8 @@ spec fn fits(text: Str, format: Format) -> Bool {
     :empty => false
     :text => true
     :boolean => shapes.read_boolean(text) is not none
-    :integer => numbers.read(text, mark)?.integer() is not none
-    :decimal => numbers.read(text, mark) is not none
+    :integer => amounts.read(text, mark, format.symbol)?.integer() is not none
+    :decimal => amounts.read(text, mark, format.symbol) is not none
     :date | :timestamp => dates.parse(text) is some(written)
       and written.date(format.date_order else :day_first, format.earliest_year) is not none
       and (format.kind is :timestamp or written.time is none)
@@ -106,8 +109,8 @@ fn read_typed(text: Str, format: Format) -> Value? {
   match format.kind {
     :empty | :text => none
     :boolean => :boolean(try shapes.read_boolean(text))
-    :integer => :integer(try numbers.read(text, mark)?.integer())
-    :decimal => :decimal(try numbers.read(text, mark)?.plain())
+    :integer => :integer(try amounts.read(text, mark, format.symbol)?.integer())
+    :decimal => :decimal(try amounts.read(text, mark, format.symbol)?.plain())
     :date => {
       written = try dates.parse(text)
       if written.time is none { :date(try written.date(order, format.earliest_year)) } else { none }

@@ -6,7 +6,11 @@ import /guesser { Table, guess_with_answers }
 import /refusals { Refusal }
 
 pub fn schema(table: Table) -> Text {
-  table.columns.map(column => "{column.name}:{column.format.kind.name}").join(" ")
+  table.columns
+    .map(column => {
+      "{column.name}:{column.format.kind.name}{column.format.symbol?.text else ""}"
+    })
+    .join(" ")
 }
 
 // One letter for each line.

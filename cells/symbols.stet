@@ -1,0 +1,32 @@
+// Tells a column of amounts from one that only has some in it.
+
+import unicode
+import ./amounts { Symbol, symbol_of }
+import ./shapes { is_missing_marker }
+
+// How many cells are filled, and how many are amounts with each symbol.
+pub type Count { filled: Int = 0, amounts: [Int; 5] = [0; 5] }
+
+pub fn count(cells: [Str]) -> Count {
+  var total = Count {}
+  for cell in cells { total.add(cell) }
+  total
+}
+
+fn Count.add(edit self, cell: Str) {
+  if is_filled(cell) { @filled += 1 }
+  if symbol_of(cell) is some(symbol) { @amounts[Int(symbol)] += 1 }
+}
+
+fn is_filled(cell: Str) -> Bool {
+  text = unicode.trim(cell)
+  not text.is_empty() and not is_missing_marker(text)
+}
+
+// The most amounts that share one symbol.
+pub fn Count.most(self) -> Int { @amounts.max() else panic("there are symbols") }
+
+// The symbol that more than half of the filled cells have.
+pub fn Count.majority(self) -> Symbol? {
+  Symbol.all.first_where(symbol => @amounts[Int(symbol)] * 2 > @filled)
+}
