@@ -52,7 +52,9 @@ fn take_apart(cell: Str) -> Parts? {
   Parts { symbol, is_negative, digits: cell[start..end] }
 }
 
-// Most cells have no symbol, and this is the quick way to tell.
+// A quick test, which most text that has no amounts fails.
+pub fn could_be_in(text: Str) -> Bool { first_symbol(text) is not none }
+
 fn first_symbol(cell: Str) -> Symbol? {
   for byte in cell.bytes {
     if Symbol.all.first_where(symbol => symbol.last_byte == byte) is some(symbol) { return symbol }

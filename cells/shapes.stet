@@ -51,6 +51,11 @@ pub fn shape_in_column(cell: Str, earliest: EarliestYear?, symbol: Symbol?) -> S
   number_shape(unicode.trim(cell), symbol) else :text
 }
 
+// For finding the delimiter and the header, where any amount in a column of amounts is a number.
+pub fn shape_for_layout(cell: Str, is_among_amounts: Bool) -> Shape {
+  shape_in_column(cell, none, if is_among_amounts { amounts.symbol_of(cell) } else { none })
+}
+
 // The century matters to 29/02/00, since 1900 was no leap year.
 fn date_shape(text: Str, earliest: EarliestYear?) -> Shape? {
   written = try dates.parse(text)

@@ -30,3 +30,16 @@ pub fn Count.most(self) -> Int { @amounts.max() else panic("there are symbols") 
 pub fn Count.majority(self) -> Symbol? {
   Symbol.all.first_where(symbol => @amounts[Int(symbol)] * 2 > @filled)
 }
+
+// Whether the cells are a column of amounts, once up to half are left off the top as its preamble
+// and header.
+pub fn end_in_amounts(cells: [Str]) -> Bool {
+  half = cells.size / 2
+  var total = count(cells[half..])
+  for cell in reverse cells[..half] {
+    if total.majority() is not none { return true }
+    total.add(cell)
+  }
+
+  total.majority() is not none
+}

@@ -1,7 +1,6 @@
 // Chooses a delimiter and a quoting style from their scores.
 
 import /answers { Answers }
-import /cells/numbers
 import /doubts { Question }
 import ./lines { Source }
 import ./records { Dialect, Quoting }
@@ -214,9 +213,11 @@ fn close_to_best(finalists: [Candidate]) -> List<Candidate> {
 
 // Lines such as 1,5 could be two integers or one decimal.
 fn has_only_numeric_commas(source: Source, given: Given) -> Bool {
+  unsplit = Dialect { delimiter: none, quoting: :unquoted }
+  are_amounts = not scoring.columns_of_amounts(source, given, unsplit).is_empty()
   source.lines[given.first_line..].all(line => {
     contents = source.text_of(line).trim()
-    not contents.has(',') or numbers.is_numeric(contents)
+    not contents.has(',') or scoring.is_numeric(contents, are_amounts)
   })
 }
 
@@ -265,7 +266,10 @@ fn could_cut_cells(
       and source.lines[given.first_line..].any(line => is_number_with_comma(source.text_of(line))))
 }
 
-fn is_number_with_comma(line: Str) -> Bool { line.has(',') and numbers.is_numeric(line.trim()) }
+// This only raises doubts, so any amount counts.
+fn is_number_with_comma(line: Str) -> Bool {
+  line.has(',') and scoring.is_numeric(line.trim(), true)
+}
 
 // Whether the file has several columns, and not one in which a delimiter happens to turn up.
 fn is_table(split: Candidate, is_declared: Bool, is_one_number_a_line: Bool) -> Bool {

@@ -114,3 +114,27 @@ test "a delimiter isn't passed over silently for its empty rows, or for its bad 
   expect verdict("1;\"a|b\";2\n".repeat(4) + "1;\"a|b\"\n1;\"a|b\";2;3\n".repeat(2))
     .contains("delimiter?")
 }
+
+test "a column of amounts counts as numbers" {
+  text = each(
+    "1,5S;2,5S\n3,5S;4,5S",
+    "Ann;S1,50\nBob;S2,50",
+    "name;fee\nAnn;1,50S",
+    "Account;123\nBy;Ann\n\nname;fee\nAnn;1,50S\nBob;2,50S\nCy;open\nDi;3,50S",
+    "Ann, S5\nBob, S6",
+    "a;b,S5\nc;d,S6",
+    "amount\n1,5S\n2,25S",
+    "1,5S\n2,25S",
+    "S1,200\nS30\nS4,500",
+    "Orders, as of March\n1,5S\n2,25S",
+  )
+
+  expect verdict(text.replace("S", each("$", "€", "%"))) == verdict(text.replace("S", ""))
+}
+
+// In other columns, they're text.
+expect verdict("Smith, J\nFee, $5\nDoe, A") == ", unquoted 2 delimiter?"
+expect verdict("Ann;1,50 €\nBob;2,50 $\nCy;3,50 £") == "; unquoted 2 delimiter?"
+expect verdict("Preis\n1,50 €\n3,40 $\n5,00 £") == ", unquoted 2 delimiter?"
+
+expect verdict("5\t€\n6\t€") == "\t unquoted 2"

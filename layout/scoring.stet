@@ -1,7 +1,9 @@
 // Scores one dialect by how regular it makes a file's rows.
 
+import /cells/amounts
 import /cells/numbers
-import /cells/shapes { shape_of }
+import /cells/shapes { shape_for_layout }
+import /cells/symbols
 import ./lines { Source }
 import ./profile { reach }
 import ./records { Dialect, Quoting, Span, Splitter }
@@ -70,10 +72,14 @@ type Tally {
 // Typed cells only break ties, so they aren't worth looking for in more rows than this.
 const rows_to_type = 100
 
+// Columns of amounts are looked for in this many lines, since that's done for each dialect.
+const lines_to_sample = 1000
+
 pub fn score(source: Source, given: Given, dialect: Dialect) -> Candidate {
   claim result.dialect == dialect
 
   text = source.text[..]
+  of_amounts = columns_of_amounts(source, given, dialect)
   var splitter = Splitter(source, dialect), tallies = Map<Int, Tally>()
   var seen = 0, undelimited = 0, quoted_cells = 0, escaped_cells = 0, broken_lines = 0
   var end = given.first_line, last_width = 0
@@ -96,7 +102,7 @@ pub fn score(source: Source, given: Given, dialect: Dialect) -> Candidate {
         undelimited_above: undelimited,
       })
 
-      tally.add_row(text, spans, line_count)
+      tally.add_row(text, spans, line_count, of_amounts)
       if spans.size == last_width { tally.repeats += 1 }
       if is_empty_in_some_style(text, spans[spans.size - 1]) { tally.padded += 1 }
     }
@@ -128,6 +134,29 @@ pub fn score(source: Source, given: Given, dialect: Dialect) -> Candidate {
     broken_lines,
     score: regular.score(irregular_lines, given.quoting is not none),
   }
+}
+
+// Returns the width of its rows, and its place in them, for each column of amounts.
+pub fn columns_of_amounts(source: Source, given: Given, dialect: Dialect) -> Set<(Size, Size)> {
+  var found = Set<(Size, Size)>()
+  sample = source.lines[given.first_line..].first_items(lines_to_sample)
+  if not sample.any(line => amounts.could_be_in(source.text_of(line))) { return found }
+
+  var splitter = Splitter(source, dialect), by_width = Map<Size, List<List<Str>>>()
+  var end = given.first_line
+  while end < given.first_line + sample.size {
+    end = splitter.read(end)
+    cells = splitter.spans.map(span => source.text[span.start..span.end])
+    if not cells.all(cell => cell.is_blank()) { by_width.get_or_insert(cells.size, []).push(cells) }
+  }
+
+  for width, rows in by_width {
+    for column in 0..width {
+      if symbols.end_in_amounts(rows.map(cells => cells[column])) { found.add((width, column)) }
+    }
+  }
+
+  found
 }
 
 // A row such as `"",""` would otherwise count for the styles that don't see its quotes.
@@ -171,10 +200,23 @@ fn Given.is_undelimited(self, cells: Size, dialect: Dialect) -> Bool {
   cells == 1 and dialect.delimiter is not none and not @allows_one_column
 }
 
-fn Tally.add_row(edit self, text: Str, spans: [Span], line_count: Int) {
+fn Tally.add_row(
+  edit self,
+  text: Str,
+  spans: [Span],
+  line_count: Int,
+  of_amounts: Set<(Size, Size)>,
+) {
   var in_double_quotes = false, in_single_quotes = false, has_other_delimiter = false
   var has_opening_apostrophe = false
-  for span in spans {
+  var typed = 0
+  for column, span in spans {
+    is_among_amounts = not of_amounts.is_empty() and of_amounts.has((spans.size, column))
+    if @rows < rows_to_type
+        and shape_for_layout(text[span.start..span.end], is_among_amounts).is_value() {
+      typed += 1
+    }
+
     if span.is_quoted { continue }
     cell = text[span.start..span.end].trim()
     in_double_quotes = in_double_quotes or is_in_double_quotes(cell)
@@ -183,14 +225,10 @@ fn Tally.add_row(edit self, text: Str, spans: [Span], line_count: Int) {
     inner = cell.trim_prefix("'")
     has_opening_apostrophe = has_opening_apostrophe or inner.size < cell.size
     in_single_quotes = in_single_quotes or (has_opening_apostrophe and inner.ends_with("'"))
-    has_other_delimiter = has_other_delimiter or looks_delimited(cell)
+    has_other_delimiter = has_other_delimiter or looks_delimited(cell, is_among_amounts)
   }
 
-  if @rows < rows_to_type {
-    typed = spans.count(span => shape_of(text[span.start..span.end]).is_value())
-    @typed_cells = max(@typed_cells, typed)
-  }
-
+  @typed_cells = max(@typed_cells, typed)
   @rows += 1
   @lines += line_count
   if in_double_quotes {
@@ -210,14 +248,20 @@ fn is_in_double_quotes(cell: Str) -> Bool {
 const delimiter_set = ascii_set_where(byte => delimiters.has(byte))
 
 // The commas of prose and of numbers don't count.
-fn looks_delimited(cell: Str) -> Bool {
+fn looks_delimited(cell: Str, is_among_amounts: Bool) -> Bool {
   from = cell.find_in(delimiter_set) else return false
   for at in from..cell.size {
     is_prose = cell[at] == ',' and cell.get(at + 1) == ' '
-    if delimiter_set.has(cell[at]) and not is_prose { return not numbers.is_numeric(cell) }
+    if delimiter_set.has(cell[at]) and not is_prose {
+      return not is_numeric(cell, is_among_amounts)
+    }
   }
 
   false
+}
+
+pub fn is_numeric(cell: Str, is_among_amounts: Bool) -> Bool {
+  numbers.is_numeric(cell) or (is_among_amounts and amounts.symbol_of(cell) is not none)
 }
 
 // People put the odd word in apostrophes, so those only count if most lines have them.

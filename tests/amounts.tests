@@ -30,6 +30,14 @@ test "a bank's dollars" {
   expect roles(table) == "hdddd" and questions(table) == ""
 }
 
+test "a price list's euros and discounts" {
+  table = guess("Artikel;Preis;Rabatt\nA;12,50 €;5%\nB;1.200,00 €;12,5 %\nC;3,00\u{a0}€;20%")
+  expect schema(table) == "Artikel:text Preis:decimal€ Rabatt:decimal%"
+  expect values_in(table, 1) == decimals("12.50 1200.00 3.00")
+  expect values_in(table, 2) == decimals("5 12.5 20")
+  expect roles(table) == "hddd"
+}
+
 const fees = "id,fee\n1,£5\n2,£6\n3,€7\n4,£8\n5,9.50\n6,NULL"
 
 test "other symbols and bare numbers are misfits" {
