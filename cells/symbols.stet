@@ -43,3 +43,15 @@ pub fn end_in_amounts(cells: [Str]) -> Bool {
 
   total.majority() is not none
 }
+
+// Whether the cells are a column of amounts, or would be if they stopped after `enough` or more
+// that are filled.
+pub fn begin_with_amounts(cells: [Str], enough: Int) -> Bool {
+  var total = Count {}
+  for cell in cells {
+    total.add(cell)
+    if total.filled >= enough and total.majority() is not none { return true }
+  }
+
+  total.majority() is not none
+}

@@ -1,9 +1,11 @@
 // Finds where the table starts, and whether its first row names the columns.
 
-import /cells/shapes { Shape, shape_of }
+import /cells/amounts
+import /cells/shapes { shape_for_layout, shape_of }
+import /cells/symbols
 import /doubts { Question }
 import ./opening
-import ./profile { Look, Profile, Row, could_name_next_row, filled_count, names_by_years, reach }
+import ./profile { Look, Profile, Row, filled_count, names_by_years, reach }
 import ./records { Record }
 
 // Why the table's first row was taken as a header, or wasn't.
@@ -59,16 +61,45 @@ pub fn place(
     }
   }
 
-  middle = middle_of(rows, columns)
+  // Which columns hold amounts depends on where the data starts. So that's first found with every
+  // amount as a number.
+  var holds_amounts = List.filled(columns, false)
+  if rows.any(row => row.record.cells.any(cell => amounts.could_be_in(cell))) {
+    var trial_doubts = List<Question>()
+    trial = place_rows(records, first, rows, List.filled(columns, true), edit trial_doubts)
+    holds_amounts = columns_of_amounts(rows, trial.start, trial.has_header, columns)
+  }
+
+  place_rows(records, first, rows, holds_amounts, edit doubts)
+}
+
+// For each column, whether it holds amounts in a table that begins at record `start`. Its first
+// rows count by their own types, whatever comes further down.
+fn columns_of_amounts(rows: [Row], start: Size, has_header: Bool, columns: Size) -> List<Bool> {
+  data = rows[rows.partition_point(row => row.at < start + if has_header { 1 } else { 0 })..]
+  List.filled_by(columns, column => {
+    symbols.begin_with_amounts(data.map(row => row.record.cells[column][..]), opening.rows_to_begin)
+  })
+}
+
+fn place_rows(
+  records: [Record],
+  first: Size,
+  rows: [Row],
+  holds_amounts: [Bool],
+  edit doubts: List<Question>,
+) -> Placement {
+  columns = holds_amounts.size
+  middle = middle_of(rows, holds_amounts)
   if middle.typed_columns() == 0 { doubts.push(:header) }
-  body = opening.earlier_table(rows, middle, columns) else middle
+  body = opening.earlier_table(rows, middle) else middle
 
   // Only the rows before this one can be preamble or the header.
   begun = opening.end(rows, body)
   titles = rows.find_where(row => not body.is_title(row.record.cells)) else rows.size
   uneven = uneven_row(records[..rows[0].at], first, columns, body)
   by_names = header_of_names(records, uneven, rows, begun, body, edit doubts)
-  header = by_names else header_of_years(records, uneven, rows[titles..])
+  header = by_names else header_of_years(records, uneven, rows[titles..], holds_amounts)
   start = header else rows[0].at
   top = records[start].cells[..]
   look = body.look_at(top)
@@ -99,10 +130,15 @@ pub fn place(
 }
 
 // The evidence about a table that's known to begin at record `start`, and to have a regular row.
-pub fn evidence_for(records: [Record], start: Size, columns: Size) -> HeaderEvidence {
+pub fn evidence_for(
+  records: [Record],
+  start: Size,
+  has_header: Bool,
+  columns: Size,
+) -> HeaderEvidence {
   rows = regular_rows(records, start, columns)
-  middle = middle_of(rows, columns)
-  body = opening.earlier_table(rows, middle, columns) else middle
+  middle = middle_of(rows, columns_of_amounts(rows, start, has_header, columns))
+  body = opening.earlier_table(rows, middle) else middle
   evidence_of(body.look_at(records[start].cells), body)
 }
 
@@ -121,9 +157,9 @@ fn regular_rows(records: [Record], first: Size, columns: Size) -> List<Row> {
   rows
 }
 
-fn middle_of(rows: [Row], columns: Size) -> Profile {
+fn middle_of(rows: [Row], holds_amounts: [Bool]) -> Profile {
   sample = rows[rows.size / 2..].first_items(sample_size)
-  Profile(sample.map(row => row.record), columns)
+  Profile(sample.map(row => row.record), holds_amounts)
 }
 
 // Looks for a header by the text in it.
@@ -179,7 +215,7 @@ fn has_header_below_notes(
     if rows[i].at <= start or not follows_gap(rows, i) or cells == top { continue }
     if body.look_at(cells).could_be_header()
         or body.has_only_blanks_above_values(cells)
-        or could_name_next_row(cells, rows[i + 1].record.cells) {
+        or body.could_name_next_row(cells, rows[i + 1].record.cells) {
       return true
     }
   }
@@ -228,7 +264,9 @@ fn header_over_text(rows: [Row], begun: Size, body: Profile) -> Size? {
   ) else rows[0]
   names = row.record.cells[..]
 
-  if names.any(name => shape_of(name).family is :number | :date) { return none }
+  for column in 0..names.size {
+    if body.shape_at(names, column).family is :number | :date { return none }
+  }
 
   for i in rows.size / 2..min(rows.size / 2 + sample_size, rows.size) {
     // A second table's header may well share a name with the first's.
@@ -247,10 +285,10 @@ fn header_over_text(rows: [Row], begun: Size, body: Profile) -> Size? {
 
 // Years can name columns as well as words can. `rows` begin after any titles. A sorted column may
 // have all its years at one end, so this goes by every row and not by the sample.
-fn header_of_years(records: [Record], uneven: Size?, rows: [Row]) -> Size? {
-  if uneven is some(at) and names_by_years(records[at].cells, rows) { return at }
+fn header_of_years(records: [Record], uneven: Size?, rows: [Row], holds_amounts: [Bool]) -> Size? {
+  if uneven is some(at) and names_by_years(records[at].cells, rows, holds_amounts) { return at }
   top = try rows.first()
-  if names_by_years(top.record.cells, rows[1..]) { top.at } else { none }
+  if names_by_years(top.record.cells, rows[1..], holds_amounts) { top.at } else { none }
 }
 
 // Whether the top of a table in which no header was found could be one after all.
@@ -323,12 +361,14 @@ fn holds_table(above: [Record]) -> Bool {
 // A note begins with its label, and has at most one value.
 fn is_more_than_note(cells: [Text]) -> Bool {
   first = cells.first_where(cell => not cell.is_blank()) else return false
-  filled_count(cells) > 2 or shape_of(first).is_value()
+  filled_count(cells) > 2 or shape_for_layout(first, true).is_value()
 }
 
 // Whether the rows' second cells are a name, and then values of one type.
 fn names_values(run: [Record]) -> Bool {
-  shapes = run.map(record => record.cells.get(1).map(cell => shape_of(cell)) else Shape.blank)
+  cells = run.map(record => if record.cells.size > 1 { record.cells[1][..] } else { "" })
+  are_amounts = symbols.count(cells[1..]).majority() is not none
+  shapes = cells.map(cell => shape_for_layout(cell, are_amounts))
   shapes[0] is :text
     and shapes[1].is_value()
     and shapes[1..].all(shape => shape.family == shapes[1].family)

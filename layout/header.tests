@@ -118,3 +118,22 @@ expect verdict("qty,price\n1,5,2\n2,6,\n3,7,", 3) == "header 0 header?"
 
 // Values with no label aren't notes, even if their first cell is empty.
 expect verdict(",5\n,6\n\nname,qty\nAnn,5\nBob,6", 2) == "header 3 preamble?"
+
+// A column of amounts counts as numbers, wherever its misfits are.
+expect verdict("name,fee\nAnn,$5", 2) == "header 0"
+expect verdict("name,fee\nAnn,$5\nBob,$6\nCy,€7", 2) == "header 0"
+expect verdict("Ann,$5\nBob,$6\nCy,$7\nDi,8\nEd,9", 2) == "data 0"
+expect verdict("Account,x\nBy,Ann\n\nname,fee\nAnn,$5\nBob,$6\nCy,$7", 2) == "header 3 header?"
+expect verdict("Item,2026\nAnn,$5\nBob,$6", 2) == "header 0 header?"
+expect verdict("Ann,$2025,$2026\nBob,$5,$6", 3) == "data 0"
+
+// In any other column, an amount is text.
+expect verdict("Item,25%\nAnn,5", 2) == "header 0"
+expect verdict("Item,25%\nAnn,5\nBob,6\nCy,7\nGrowth,40%", 2) == "header 0"
+expect verdict("Ann,$5\nBob,€6\nCy,£7\nDi,£8", 2) == "header 0 header?"
+expect verdict("1,free\n2,free\n3,free\n4,$5\n5,$6", 2) == "data 0"
+
+test "a skipped table of amounts is doubted" {
+  above = each("name,fee\nAnn,$5\nBob,$6\nCy,$7", "$5,Ann\n$6,Bob", "name,25%\nAnn,5\nBob,6\nCy,7")
+  expect verdict("{above}\n\nx,y,z\n1,2,3", 3).ends_with("preamble?")
+}

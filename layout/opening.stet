@@ -1,16 +1,16 @@
 // Finds a table's first ten rows of data. With those it has begun, whatever comes further down.
 
-import /cells/shapes { Family, shape_of }
+import /cells/shapes { Family }
 import ./profile { Profile, Row, names_by_years, reach }
 
-const rows_to_begin = 10
+pub const rows_to_begin = 10
 
 // Returns the place in `rows` just after the tenth row of data, or their end if there are fewer.
 pub fn end(rows: [Row], body: Profile) -> Size { end_of_data(rows, body, rows_to_begin) }
 
 // The middle of a file may belong to a second table. Returns what the first one holds, if it has
 // ten rows of other types before the middle's table could begin.
-pub fn earlier_table(rows: [Row], middle: Profile, columns: Size) -> Profile? {
+pub fn earlier_table(rows: [Row], middle: Profile) -> Profile? {
   // Any row reads as text, so then ten more leave room for a header and some odd rows.
   is_text = middle.typed_columns() == 0
   limit = end_of_data(rows, middle, if is_text { 2 * rows_to_begin } else { rows_to_begin })
@@ -22,7 +22,7 @@ pub fn earlier_table(rows: [Row], middle: Profile, columns: Size) -> Profile? {
   // Settings such as `Gain,5,dB,` are only padded to the table's width.
   last = alike[alike.size - 1].at
   if rows.all(row => row.at > last or reach(row.record.cells) < middle.used_columns) { return none }
-  Profile(alike.map(row => row.record), columns)
+  Profile(alike.map(row => row.record), middle.holds_amounts)
 }
 
 fn end_of_data(rows: [Row], body: Profile, wanted: Int) -> Size {
@@ -30,7 +30,8 @@ fn end_of_data(rows: [Row], body: Profile, wanted: Int) -> Size {
   // get a say in that, since those further down may be another table's.
   at = rows.find_where(row => not body.is_note(row.record.cells)) else 0
   top = rows[at].record.cells[..]
-  is_top_header = names_by_years(top, rows[at + 1..].first_items(rows_to_begin - 1))
+  is_top_header =
+    names_by_years(top, rows[at + 1..].first_items(rows_to_begin - 1), body.holds_amounts)
 
   var count = 0
   for i, row in rows {
@@ -48,13 +49,15 @@ fn first_alike(rows: [Row], middle: Profile) -> List<Row>? {
   others = rows.filter(row => not could_be_note(row.record.cells, middle))
   var counts = Map<(Size, Family), Int>()
   for i, row in others {
-    for column, cell in row.record.cells {
-      family = shape_of(cell).family
+    for column in 0..row.record.cells.size {
+      family = middle.shape_at(row.record.cells, column).family
       if family is :text | :nothing { continue }
       edit count = counts.get_or_insert((column, family), 0)
       count += 1
       if count == rows_to_begin {
-        return others[..i + 1].filter(each => shape_of(each.record.cells[column]).family == family)
+        return others[..i + 1].filter(
+          each => middle.shape_at(each.record.cells, column).family == family
+        )
       }
     }
   }
@@ -64,5 +67,5 @@ fn first_alike(rows: [Row], middle: Profile) -> List<Row>? {
 
 // Above a table of two columns, a label and its value have no padding to show what they are.
 fn could_be_note(cells: [Text], middle: Profile) -> Bool {
-  middle.is_note(cells) or (reach(cells) == 2 and shape_of(cells[0]) is :text)
+  middle.is_note(cells) or (reach(cells) == 2 and middle.shape_at(cells, 0) is :text)
 }

@@ -1,7 +1,7 @@
 // Compares a row with the body of its table, to tell names and titles from data.
 
 import unicode
-import /cells/shapes { Family, shape_of }
+import /cells/shapes { Family, Shape, shape_for_layout }
 import ./records { Record }
 
 // A row with the table's number of cells, and its place among the records.
@@ -13,6 +13,8 @@ pub type Profile {
   families: List<Family>,
   // For each column, whether at least half of its filled cells are years.
   holds_years: List<Bool>,
+  // For each column, whether its amounts count as numbers. The sample has no say in this.
+  pub readonly holds_amounts: List<Bool>,
   // The columns up to the last one that holds anything.
   pub readonly used_columns: Int,
   // At least half of the rows have nothing after their second cell.
@@ -32,12 +34,13 @@ pub data Look {
 
 const typed_families: [Family; 3] = [:number, :date, :boolean]
 
-// The body's rows must all have `columns` cells.
-pub fn Profile.new(body: [read Record], columns: Size) -> Profile {
+// The body's rows must all have a cell for each column of `holds_amounts`.
+pub fn Profile.new(body: [read Record], holds_amounts: [Bool]) -> Profile {
   var families = List<Family>(), holds_years = List<Bool>()
-  for column in 0..columns {
-    found =
-      body.map(row => shape_of(row.cells[column]).family).filter(family => family is not :nothing)
+  for column, is_among_amounts in holds_amounts {
+    found = body
+      .map(row => shape_for_layout(row.cells[column], is_among_amounts).family)
+      .filter(family => family is not :nothing)
     families.push(
       typed_families.first_where(
         typed => found.has(typed) and found.count(family => family == typed) * 2 >= found.size
@@ -50,6 +53,7 @@ pub fn Profile.new(body: [read Record], columns: Size) -> Profile {
   Profile {
     families,
     holds_years,
+    holds_amounts,
     used_columns: reaches.max() else 0,
     has_short_rows: reaches.count(cells => cells <= 2) * 2 >= body.size,
   }
@@ -57,11 +61,15 @@ pub fn Profile.new(body: [read Record], columns: Size) -> Profile {
 
 pub fn Profile.typed_columns(self) -> Int { @families.count(family => family is not :text) }
 
+pub fn Profile.shape_at(self, cells: [Text], column: Size) -> Shape {
+  shape_for_layout(cells[column], @holds_amounts.get(column) == true)
+}
+
 pub fn Profile.look_at(self, cells: [Text]) -> Look {
   var values = 0, labels = 0, has_years = false
   for column in 0..min(cells.size, @families.size) {
     if @families[column] is :text { continue }
-    family = shape_of(cells[column]).family
+    family = @shape_at(cells, column).family
     if are_successive_years(cells, column) or are_successive_years(cells, column - 1) {
       has_years = true
       labels += 1
@@ -102,14 +110,14 @@ pub fn Profile.is_row_of_data(self, cells: [Text]) -> Bool {
   if not @reads(cells) { return false }
   if not @is_note(cells) { return true }
   (fits, _) = @fits_and_misfits(cells)
-  fits > 0 and (@has_short_rows or shape_of(cells[0]) is not :text)
+  fits > 0 and (@has_short_rows or @shape_at(cells, 0) is not :text)
 }
 
 fn Profile.fits_and_misfits(self, cells: [Text]) -> (Int, Int) {
   var fits = 0, misfits = 0
   for column, expected in @families {
     if expected is :text { continue }
-    family = shape_of(cells[column]).family
+    family = @shape_at(cells, column).family
     if family == expected { fits += 1 } else if family is not :nothing { misfits += 1 }
   }
 
@@ -122,7 +130,7 @@ pub fn Profile.is_named_by_years(self, cells: [Text]) -> Bool {
   var has_years = false
   for column in 0..min(cells.size, @families.size) {
     if @families[column] is :text { continue }
-    family = shape_of(cells[column]).family
+    family = @shape_at(cells, column).family
     if is_year(cells[column]) and not @holds_years[column] {
       has_years = true
     } else if family is :number | :date or family == @families[column] {
@@ -135,12 +143,10 @@ pub fn Profile.is_named_by_years(self, cells: [Text]) -> Bool {
 
 // The same, for the rows `below`. Typing them all is slow, so first it looks for a year that could
 // count.
-pub fn names_by_years(cells: [Text], below: [Row]) -> Bool {
-  first = below.first() else return false
-  columns = first.record.cells.size
-  for column, cell in cells.first_items(columns) {
+pub fn names_by_years(cells: [Text], below: [Row], holds_amounts: [Bool]) -> Bool {
+  for column, cell in cells.first_items(holds_amounts.size) {
     if is_year(cell) and below.count(row => is_year(row.record.cells[column])) * 2 < below.size {
-      return Profile(below.map(row => row.record), columns).is_named_by_years(cells)
+      return Profile(below.map(row => row.record), holds_amounts).is_named_by_years(cells)
     }
   }
 
@@ -168,11 +174,11 @@ pub fn reach(cells: [Text]) -> Int {
 }
 
 // Whether a cell could name the one right below it, as text can a value, or a year anything else.
-// Unlike a Profile, this doesn't depend on which rows were sampled.
-pub fn could_name_next_row(cells: [Text], next: [Text]) -> Bool {
+// This doesn't depend on which rows were sampled.
+pub fn Profile.could_name_next_row(self, cells: [Text], next: [Text]) -> Bool {
   for column, cell in cells {
     if is_year(cell) and not is_year(next[column]) { return true }
-    if shape_of(cell) is :text and shape_of(next[column]).is_value() { return true }
+    if @shape_at(cells, column) is :text and @shape_at(next, column).is_value() { return true }
   }
 
   false

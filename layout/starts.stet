@@ -66,6 +66,6 @@ pub fn Start.place(self, split: [Record], dialect: DialectChoice) -> (Placement,
   if split[at].is_broken() { fail Refusal(:start, :broken_quotes) }
 
   columns = if @is_header { dialect.chosen.columns } else { split[at].cells.size }
-  evidence = header.evidence_for(split, at, columns)
+  evidence = header.evidence_for(split, at, @is_header, columns)
   (Placement { start: at, has_header: @is_header, evidence }, columns)
 }

@@ -5,6 +5,7 @@ import /cells/column_answers { ColumnAnswers }
 import /cells/rows { Misfit }
 import /cells/values { Value }
 import /guesser { Table, guess, guess_with_answers }
+import /layout/starts { Start }
 import ./summaries { questions, roles, schema, values_in }
 
 fn decimals(digits: Str) -> List<Value> { digits.words().map(each => :decimal(each)) }
@@ -35,7 +36,7 @@ test "a price list's euros and discounts" {
   expect schema(table) == "Artikel:text Preis:decimal€ Rabatt:decimal%"
   expect values_in(table, 1) == decimals("12.50 1200.00 3.00")
   expect values_in(table, 2) == decimals("5 12.5 20")
-  expect roles(table) == "hddd"
+  expect roles(table) == "hddd" and questions(table) == ""
 }
 
 const fees = "id,fee\n1,£5\n2,£6\n3,€7\n4,£8\n5,9.50\n6,NULL"
@@ -88,6 +89,36 @@ test "amounts that read with either mark are text until that's answered" {
   expect roles(table) == "hdd" and questions(table) == doubts
 }
 
+test "a column of amounts shows that there's no header" {
+  table = guess("Ann,$5.00\nBob,$6.00\nCy,$7.00")
+  expect schema(table) == ":text :decimal$" and roles(table) == "ddd" and questions(table) == ""
+}
+
+test "percentages can head plain numbers" {
+  table = guess("Item,25%,50%\nA,5.5,6.1\nB,7.1,8.2")
+  expect schema(table) == "Item:text 25%:decimal 50%:decimal"
+  expect roles(table) == "hdd" and questions(table) == ""
+}
+
+test "one column of euros isn't split at its decimal commas" {
+  table = guess("Preis\n1,50 €\n3,40 €\n5,00 €")
+  expect schema(table) == "Preis:decimal€" and values_in(table, 0) == decimals("1.50 3.40 5.00")
+  expect roles(table) == "hddd" and questions(table) == "delimiter"
+}
+
+test "ten rows of amounts begin a table, whatever is below them" {
+  below = each("Id,Note\n" + "x,late\n".repeat(100), "Day,Paid\n" + "2026-01-02,yes\n".repeat(100))
+  table = guess("Tip,Fee\n" + "$4,$5\n".repeat(10) + "\n" + below)
+  expect roles(table) == "h" + "d".repeat(10) + "b" + "d".repeat(101)
+}
+
+test "an answered start has the same evidence as a guessed one" {
+  (text, is_header) = each(("name,fee\nAnn,$5", true), ("Ann,$5\nBob,$6", false))
+  evidence =
+    guess_with_answers(text, Answers { start: Start { line: 1, is_header } }).header_evidence
+  expect evidence == guess(text).header_evidence and evidence.typed_columns == 1
+}
+
 test "a symbol may be on either side, and makes a quantity of a phone number" {
   table = guess("id;gain\n1;+1 234 567 €\n2;-250 €\n3;30€\n4;€40\n5;€5%")
   expect schema(table) == "id:integer gain:integer€"
@@ -113,6 +144,7 @@ test "a first row of data is doubted for text above amounts, and not for an amou
     ("$05", "$5", ""),
     ("5", "$5", ""),
     ("$1.250", "$1.250", "ambiguous_numbers@2"),
+    ("$1,250", "$1,250", "ambiguous_numbers@2"),
   )
 
   table = guess("1;2;{top}\n" + "3;4;{rest}\n".repeat(9))
