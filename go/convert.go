@@ -90,6 +90,7 @@ func toColumn(c *C.guesser_Column) Column {
 			MissingMarkers:  int(c.evidence.missing_markers),
 			Filled:          int(c.evidence.filled),
 			Booleans:        int(c.evidence.booleans),
+			Amounts:         int(c.evidence.amounts),
 			Codes:           int(c.evidence.codes),
 			Numbers:         int(c.evidence.numbers),
 			PlainNumbers:    int(c.evidence.plain_numbers),
@@ -106,6 +107,9 @@ func toColumn(c *C.guesser_Column) Column {
 			DecimalMark:  bool(c.answered.decimal_mark),
 			EarliestYear: bool(c.answered.earliest_year),
 		},
+	}
+	if c.format.symbol.is_some {
+		column.Symbol = symbols[c.format.symbol.value]
 	}
 	if c.format.earliest_year.is_some {
 		column.EarliestYear = int(c.format.earliest_year.value)

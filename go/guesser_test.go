@@ -46,6 +46,20 @@ func TestEveryKindOfValueReachesGo(t *testing.T) {
 	expect(t, "order", table.Columns[4].DateOrder, DayFirst)
 }
 
+func TestEverySymbolReachesGo(t *testing.T) {
+	// This is Windows-1252.
+	table := mustGuess(t, "a;b;c;d;e;f;g\n-$4.50;12,50\xa0\x80;\xa35;(\xa56);45.2%;7;$1,250\n")
+
+	var got []Symbol
+	for _, column := range table.Columns {
+		got = append(got, column.Symbol)
+	}
+	expect(t, "symbols", got, []Symbol{Dollar, Euro, Pound, Yen, Percent, "", ""})
+	expect(t, "values", table.Rows[0].Values,
+		[]any{Decimal("-4.50"), Decimal("12.50"), int64(5), int64(-6), Decimal("45.2"), int64(7), "$1,250"})
+	expect(t, "evidence", table.Columns[0].Evidence, Evidence{Filled: 1, Amounts: 1, Numbers: 1, FitDecimalPoint: 1})
+}
+
 func TestEvidenceAndLocationsReachGo(t *testing.T) {
 	table := mustGuess(t, "Caf\xe9\n\nday;price;note\n"+
 		"1/2/2026;1,5;\"a\nb\"\n3/4/2026;2;\n5/6/2026;1.234;\n7/8/2026;4,5;\n;?;\nEnd\n")

@@ -37,6 +37,9 @@ func TestHostileShapesDoNotStall(t *testing.T) {
 		"gaps and no data":           strings.Repeat("a,,\nb,,\n\n", n/2) + "a,1,2\n",
 		"prose in every row":         strings.Repeat("a, b;c\n", n),
 		"one row of many lines":      "a,b\n1,\"" + strings.Repeat("x,y\n", n) + "x,y\"",
+		"two wide rows of amounts":   strings.Repeat(strings.Repeat("$1,", n)+"\n", 2),
+		"amounts after every gap":    strings.Repeat("a,5%\nb,$1\n\n", n/2),
+		"one enormous amount":        "$" + strings.Repeat(" ", n) + "1" + strings.Repeat(",000", n) + ";" + strings.Repeat("€", n),
 		"a very long preamble":       strings.Repeat("a\n", n) + "x,y\n1,2\n",
 	} {
 		start := time.Now()

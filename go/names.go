@@ -75,6 +75,25 @@ var decimalMarks = [...]DecimalMark{
 	C.guesser_DecimalMark_comma: DecimalComma,
 }
 
+// Symbol is what a column's amounts were written with.
+type Symbol string
+
+const (
+	Dollar  Symbol = "$"
+	Euro    Symbol = "€"
+	Pound   Symbol = "£"
+	Yen     Symbol = "¥"
+	Percent Symbol = "%"
+)
+
+var symbols = [...]Symbol{
+	C.guesser_Symbol_dollar:  Dollar,
+	C.guesser_Symbol_euro:    Euro,
+	C.guesser_Symbol_pound:   Pound,
+	C.guesser_Symbol_yen:     Yen,
+	C.guesser_Symbol_percent: Percent,
+}
+
 // DateOrder is how a date such as 01/02/2026 is read.
 type DateOrder string
 

@@ -68,6 +68,7 @@ type HeaderChoice struct {
 type Column struct {
 	Name         string // It may be empty, or the same as another's.
 	Kind         Kind
+	Symbol       Symbol      // Empty unless it's integers or decimals that were written as amounts. 45.2% is 45.2.
 	DecimalMark  DecimalMark // Empty unless some cell needed it, or it was answered.
 	DateOrder    DateOrder   // Empty unless some cell needed it, or it was answered.
 	EarliestYear int         // Zero unless it was answered.
@@ -85,6 +86,7 @@ type Evidence struct {
 	MissingMarkers  int // Cells such as NULL and N/A.
 	Filled          int // All the other cells. The counts below are out of these.
 	Booleans        int
+	Amounts         int // The most that share one symbol. If over half, they're the only Codes and Numbers, and if not, they're neither.
 	Codes           int // Digits that a number wouldn't keep as they are, such as 007.
 	Numbers         int
 	PlainNumbers    int // Numbers that read the same with either decimal mark.

@@ -121,6 +121,9 @@ func answersIn(table *guesser.Table) (answers []string) {
 
 func describeColumn(column guesser.Column) string {
 	text, evidence := fmt.Sprintf("%q %s", column.Name, column.Kind), column.Evidence
+	if column.Symbol != "" {
+		text += fmt.Sprintf(", symbol %s", column.Symbol)
+	}
 	if evidence.Dates > evidence.PlainDates {
 		text += fmt.Sprintf(", %d of %d fit day-first and %d month-first",
 			evidence.FitDayFirst, evidence.Filled, evidence.FitMonthFirst)

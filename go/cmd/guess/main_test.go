@@ -20,6 +20,21 @@ func TestReport(t *testing.T) {
 	}
 }
 
+func TestSymbolsArePrinted(t *testing.T) {
+	var out, errOut strings.Builder
+	code := run([]string{"testdata/prices.csv"}, &out, &errOut)
+	want := `Columns:
+  "Artikel" text
+  "Preis" decimal, symbol €, 2 of 2 fit a decimal comma and 0 a point
+  "Rabatt" integer, symbol %
+Rows:
+  line 2: "A" | 12.50 | 5
+`
+	if code != 0 || !strings.Contains(out.String(), want) {
+		t.Errorf("exit %d, and printed:\n%s%s", code, &out, &errOut)
+	}
+}
+
 func TestAnswers(t *testing.T) {
 	for options, wanted := range map[string][]string{
 		"-date-order 2=month_first -date-order 2=month_first": {
