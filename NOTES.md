@@ -79,8 +79,8 @@ The rules on guessing apply to whatever hasn't been answered.
 - A column has a symbol if more than half of its filled cells are amounts with it, and it's read as numbers. Its other filled cells are misfits, even bare numbers and codes, and count toward neither its decimal mark nor its type.
 - For `column_kind`, each symbol is a type of its own.
 - In finding the delimiter and the header, the amounts in a column of amounts count as numbers, and so do its bare numbers. Any other amount is text.
-- For the header, a column is also one of amounts if its first ten or more filled cells make one, as rule 8 needs.
-- The delimiter is chosen before the header is known. So there a column is judged by the first 1,000 lines, and up to half of its rows may be left off the top.
+- For the header, a column is also one of amounts if its first ten or more filled cells make one, as rule 8 needs. Or if it would be one below a gap in the first half of the rows, with no amount above that gap, since a header may follow it.
+- The delimiter is chosen before the header is known. So there a column is judged by the first 1,000 lines, from the last gap above the first symbol, and up to half of those rows may be left off the top.
 - Any amount counts as a number where that only adds a doubt: in a line that's one number with a comma, and at the start of a preamble's row.
 
 **Answers**

@@ -121,6 +121,7 @@ test "a column of amounts counts as numbers" {
     "Ann;S1,50\nBob;S2,50",
     "name;fee\nAnn;1,50S",
     "Account;123\nBy;Ann\n\nname;fee\nAnn;1,50S\nBob;2,50S\nCy;open\nDi;3,50S",
+    "Orders\nBy;Ann\nPages;3\n\namount\nS8,77\nS4,09\nopen",
     "Ann, S5\nBob, S6",
     "a;b,S5\nc;d,S6",
     "amount\n1,5S\n2,25S",

@@ -73,13 +73,27 @@ pub fn place(
   place_rows(records, first, rows, holds_amounts, edit doubts)
 }
 
-// For each column, whether it holds amounts in a table that begins at record `start`. Its first
-// rows count by their own types, whatever comes further down.
+// For each column, whether it holds amounts in a table that begins at record `start`.
 fn columns_of_amounts(rows: [Row], start: Size, has_header: Bool, columns: Size) -> List<Bool> {
-  data = rows[rows.partition_point(row => row.at < start + if has_header { 1 } else { 0 })..]
-  List.filled_by(columns, column => {
-    symbols.begin_with_amounts(data.map(row => row.record.cells[column][..]), opening.rows_to_begin)
-  })
+  top = rows.partition_point(row => row.at < start + if has_header { 1 } else { 0 })
+  List.filled_by(columns, column => is_column_of_amounts(rows, top, column))
+}
+
+// The first rows of data, from `top` on, count by their own types, whatever comes further down.
+fn is_column_of_amounts(rows: [Row], top: Size, column: Size) -> Bool {
+  first = rows.find_where(row => amounts.symbol_of(row.record.cells[column]) is not none)
+    else return false
+  cells = rows.map(row => row.record.cells[column][..])
+  if symbols.begin_with_amounts(cells[top..], opening.rows_to_begin) { return true }
+
+  // The real header may follow a gap, below notes that were taken for the table's top.
+  for i in reverse top..min(first, rows.size / 2) + 1 {
+    if follows_gap(rows, i) {
+      return symbols.begin_with_amounts(cells[min(i + 1, first)..], opening.rows_to_begin)
+    }
+  }
+
+  false
 }
 
 fn place_rows(

@@ -137,3 +137,6 @@ test "a skipped table of amounts is doubted" {
   above = each("name,fee\nAnn,$5\nBob,$6\nCy,$7", "$5,Ann\n$6,Bob", "name,25%\nAnn,5\nBob,6\nCy,7")
   expect verdict("{above}\n\nx,y,z\n1,2,3", 3).ends_with("preamble?")
 }
+
+// Below the header that's taken, only half of the first column is amounts.
+expect verdict("By,Ann\nPages,3\n\nfee,5\n$1,2\n$3,4", 2) == "header 0 header?"

@@ -143,11 +143,16 @@ pub fn columns_of_amounts(source: Source, given: Given, dialect: Dialect) -> Set
   if not sample.any(line => amounts.could_be_in(source.text_of(line))) { return found }
 
   var splitter = Splitter(source, dialect), by_width = Map<Size, List<List<Str>>>()
-  var end = given.first_line
+  var end = given.first_line, has_symbols = false
   while end < given.first_line + sample.size {
     end = splitter.read(end)
     cells = splitter.spans.map(span => source.text[span.start..span.end])
-    if not cells.all(cell => cell.is_blank()) { by_width.get_or_insert(cells.size, []).push(cells) }
+    has_symbols = has_symbols or cells.any(cell => amounts.could_be_in(cell))
+    if not cells.all(cell => cell.is_blank()) {
+      by_width.get_or_insert(cells.size, []).push(cells)
+    } else if not has_symbols {
+      by_width = Map()  // The rows above this gap may be a preamble.
+    }
   }
 
   for width, rows in by_width {

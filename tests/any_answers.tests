@@ -136,6 +136,8 @@ table Cell    | text: Str {
   either_mark | "1,250"
   point       | "1.5"
   comma       | "1,5"
+  dollars     | "$1,250"
+  euros       | "1,5 €"
   either_way  | "1/2/26"
   day_first   | "13/2/2026"
   month_first | "2/13/2026 9:00"

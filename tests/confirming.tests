@@ -38,7 +38,7 @@ fn confirmation(table: Table) -> Answers {
   }
 }
 
-fn check_confirming(text: Str) {
+pub fn check_confirming(text: Str) {
   guessed = guess(text)
   confirmed = guess_with_answers(text, confirmation(guessed)) catch _ {
     panic("confirming {roles(guessed)} was refused in:\n{text}")

@@ -70,7 +70,7 @@ fn has_weak_header_below_note(file: Export) -> Bool {
 }
 
 // Returns what was read wrongly with no doubt about it, if anything was.
-fn silent_mistake(file: Export) -> Text? {
+pub fn silent_mistake(file: Export) -> Text? {
   table = guess(file.text()) catch _ { return "refused" }
   has_right_roles = table.lines.map(role => copy role.name) == file.roles()
   if has_right_roles and table.rows.map(row => row.values) == file.rows() { return none }

@@ -22,6 +22,9 @@ pub table Piece   | text: Str {
   date            | "1/2/2026"
   time            | " 10:00"
   sign            | "-"
+  dollar          | "$"
+  euro            | "€"
+  amount_row      | "a,5%\n"
 }
 
 pub fn check_lines(text: Str, table: Table) {

@@ -87,6 +87,8 @@ pub data Export {
   fields: Fields,
   has_header: Bool,
   naming: Naming = :words,
+  // How the field `amount` is written, with N for its number.
+  amount_form: Text = "N",
   entries: List<Entry>,
 }
 
@@ -172,7 +174,12 @@ fn part_of(role: Str, take cells: List<Text>, order: Order? = none) -> Part {
   Part { role: if cells.all(cell => cell == "") { "blank" } else { role }, cells, order }
 }
 
-fn Export.row(self, order: Order) -> List<Text> { @fields.map(field => order.cell(field, @style)) }
+fn Export.row(self, order: Order) -> List<Text> {
+  @fields.map(field => {
+    cell = order.cell(field, @style)
+    if field is :amount { @amount_form.replace("N", cell) } else { cell }
+  })
+}
 
 fn Export.row_with(self, order: Order, place: Place, cell: Str) -> List<Text> {
   var cells = @row(order)
