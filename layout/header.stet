@@ -63,20 +63,35 @@ pub fn place(
 
   // Which columns hold amounts depends on where the data starts. So that's first found with every
   // amount as a number.
-  var holds_amounts = List.filled(columns, false)
-  if rows.any(row => row.record.cells.any(cell => amounts.could_be_in(cell))) {
+  var holds_amounts = columns_with_any_amount(rows, columns)
+  if holds_amounts.has(true) {
     var trial_doubts = List<Question>()
-    trial = place_rows(records, first, rows, List.filled(columns, true), edit trial_doubts)
-    holds_amounts = columns_of_amounts(rows, trial.start, trial.has_header, columns)
+    trial = place_rows(records, first, rows, holds_amounts, edit trial_doubts)
+    holds_amounts = columns_of_amounts(rows, trial.start, trial.has_header, holds_amounts)
   }
 
   place_rows(records, first, rows, holds_amounts, edit doubts)
 }
 
+// This goes row by row, which is much quicker than searching each column.
+fn columns_with_any_amount(rows: [Row], columns: Size) -> List<Bool> {
+  var found = List.filled(columns, false)
+  for row in rows {
+    for column, cell in row.record.cells {
+      found[column] = found[column] or amounts.symbol_of(cell) is not none
+    }
+  }
+
+  found
+}
+
 // For each column, whether it holds amounts in a table that begins at record `start`.
-fn columns_of_amounts(rows: [Row], start: Size, has_header: Bool, columns: Size) -> List<Bool> {
+fn columns_of_amounts(rows: [Row], start: Size, has_header: Bool, has_any: [Bool]) -> List<Bool> {
   top = rows.partition_point(row => row.at < start + if has_header { 1 } else { 0 })
-  List.filled_by(columns, column => is_column_of_amounts(rows, top, column))
+  List.filled_by(
+    has_any.size,
+    column => has_any[column] and is_column_of_amounts(rows, top, column),
+  )
 }
 
 // The first rows of data, from `top` on, count by their own types, whatever comes further down.
@@ -151,7 +166,8 @@ pub fn evidence_for(
   columns: Size,
 ) -> HeaderEvidence {
   rows = regular_rows(records, start, columns)
-  middle = middle_of(rows, columns_of_amounts(rows, start, has_header, columns))
+  has_any = columns_with_any_amount(rows, columns)
+  middle = middle_of(rows, columns_of_amounts(rows, start, has_header, has_any))
   body = opening.earlier_table(rows, middle) else middle
   evidence_of(body.look_at(records[start].cells), body)
 }
