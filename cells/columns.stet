@@ -114,8 +114,7 @@ spec fn Format.rests_on_few(self, cells: [Str], both_ways: Shape, only_as_used: 
 }
 
 spec fn shapes_of(cells: [Str], earliest: EarliestYear?) -> [Shape] {
-  symbol = symbols.count(cells).majority()
-  cells.map(cell => shape_in_column(cell, earliest, symbol))
+  cells.map(cell => shape_in_column(cell, earliest, symbols.majority_in(cells)))
 }
 
 spec fn count_of(shapes: [Shape], shape: Shape) -> Int { shapes.count(each => each == shape) }
@@ -164,9 +163,15 @@ spec fn Format.has_kind_of(self, answers: ColumnAnswers) -> Bool {
     and if answers.decimal_mark is not none { @kind is :integer | :decimal }
 }
 
+// A column of numbers has the symbol that most of its cells have, and no other column has one.
+pub spec fn Format.has_symbol_of(self, cells: [Str]) -> Bool {
+  @symbol == if @kind is :integer | :decimal { symbols.majority_in(cells) } else { none }
+}
+
 pub fn infer(cells: [Str], answers: ColumnAnswers = ColumnAnswers {}) -> Guess {
   proved require answers.are_valid()
   claim result.format.obeys(answers, cells) and result.format.earliest_year == answers.earliest()
+  claim result.format.has_symbol_of(cells)
   claim every question in result.doubts { answers.leave_open(question) }
   claim if answers.decimal_mark is none and are_tied_numbers(cells, answers) {
     result.doubts.has(:ambiguous_numbers)
@@ -186,7 +191,17 @@ pub fn infer(cells: [Str], answers: ColumnAnswers = ColumnAnswers {}) -> Guess {
       and result.format.has_weak_mark(cells)
       and not result.doubts.has(:mixed_decimal_marks))
 
-  evidence = gather(cells, answers.earliest())
+  (most, symbol) = symbols.commonest(cells)
+  evidence = Evidence { ..gather(cells, answers.earliest(), symbol), amounts: most, symbol }
+
+  // The two kinds of tie, in terms of the counts.
+  prove evidence.adds_up(shapes_of(cells, answers.earliest()))
+  prove are_tied_numbers(cells, answers)
+    == (answers.family() is some(:number)
+      and evidence.numbers > evidence.plain_numbers
+      and evidence.fit_decimal_point == evidence.fit_decimal_comma)
+  proof ambiguous_dates_by_counts(cells, answers, evidence)
+
   var doubts = List<Question>()
 
   is_guessed = answers.family() is none
@@ -206,6 +221,20 @@ pub fn infer(cells: [Str], answers: ColumnAnswers = ColumnAnswers {}) -> Guess {
   Guess { format, evidence, doubts }
 }
 
+proof fn ambiguous_dates_by_counts(cells: [Str], answers: ColumnAnswers, evidence: Evidence) {
+  require evidence.fit_day_first == fit(cells, :day_first, answers.earliest())
+  require evidence.fit_month_first == fit(cells, :month_first, answers.earliest())
+  require evidence.dates == cells.count(cell => is_date(cell, answers.earliest()))
+  require evidence.dates
+    == evidence.plain_dates + cells.count(cell => needs_an_order(cell, answers.earliest()))
+  require evidence.filled == cells.count(cell => is_filled(cell, answers.earliest()))
+  claim are_ambiguous_dates(cells, answers)
+    == ((answers.family() is some(:date)
+        or (answers.family() is none and evidence.dates * 2 > evidence.filled))
+      and evidence.dates > evidence.plain_dates
+      and evidence.fit_day_first == evidence.fit_month_first)
+}
+
 // Each count of dates or numbers is the sum of those of the shapes that it covers.
 spec fn Evidence.adds_up(self, shapes: [Shape]) -> Bool {
   any_order = @plain_dates + count_of(shapes, :either_order_date)
@@ -218,25 +247,27 @@ spec fn Evidence.adds_up(self, shapes: [Shape]) -> Bool {
     and @numbers == @fit_decimal_point + count_of(shapes, :comma_number)
 }
 
-fn gather(cells: [Str], earliest: EarliestYear?) -> Evidence {
+fn gather(cells: [Str], earliest: EarliestYear?, symbol: Symbol?) -> Evidence {
   claim result.fit_day_first == fit(cells, :day_first, earliest)
   claim result.fit_month_first == fit(cells, :month_first, earliest)
   claim result.dates == cells.count(cell => is_date(cell, earliest))
   claim result.dates == result.plain_dates + cells.count(cell => needs_an_order(cell, earliest))
   claim result.filled == cells.count(cell => is_filled(cell, earliest))
   claim result.dates + result.blank <= cells.size
-  claim result.adds_up(shapes_of(cells, earliest))
+  claim result.adds_up(cells.map(cell => shape_in_column(cell, earliest, symbol)))
 
-  count = symbols.count(cells)
-  symbol = count.majority()
   prove every cell in cells {
     shape = shape_in_column(cell, earliest, symbol)
     (shape.family is :date) == is_date(cell, earliest)
       and (shape.family is :date and shape is not :plain_date) == needs_an_order(cell, earliest)
+      and (shape.family is not :nothing) == is_filled(cell, earliest)
+      and (shape is :plain_date | :either_order_date | :day_first_date)
+        == reads_as_date(cell, :day_first, earliest)
+      and (shape is :plain_date | :either_order_date | :month_first_date)
+        == reads_as_date(cell, :month_first, earliest)
   }
 
-  shapes = cells.map(cell => shape_in_column(cell, earliest, symbol))
-  Evidence { ..count_shapes(shapes), amounts: count.most(), symbol }
+  count_shapes(cells.map(cell => shape_in_column(cell, earliest, symbol)))
 }
 
 fn count_shapes(shapes: [Shape]) -> Evidence {
@@ -340,7 +371,7 @@ fn date_format(
     }
   }
 
-  claim result.kind is :text | :date | :timestamp
+  claim result.kind is :text | :date | :timestamp and result.symbol is none
   claim result.kind is :text or answers.kind is none or result.kind == answers.kind
   claim answers.date_order is none or result.date_order == answers.date_order
   claim result.earliest_year == answers.earliest()
@@ -424,6 +455,7 @@ fn number_format(
   claim result.kind is :text or answers.kind is none or result.kind == answers.kind
   claim answers.decimal_mark is none or result.decimal_mark == answers.decimal_mark
   claim result.earliest_year is none
+  claim result.symbol == if result.kind is :text { none } else { evidence.symbol }
   claim if answers.family() is not none {
     is_tie = answers.decimal_mark is none
       and evidence.numbers > evidence.plain_numbers
@@ -488,7 +520,7 @@ fn guess_mark(
 
 // NO is also Norway's code, so it takes another boolean to show that a column holds answers.
 fn boolean_format(cells: [Str], edit doubts: List<Question>) -> Format {
-  claim result.kind is :text | :boolean and result.earliest_year is none
+  claim result.kind is :text | :boolean and result.earliest_year is none and result.symbol is none
   claim every question in doubts { (old doubts).has(question) or question is :column_kind }
 
   has_answer = cells.any(cell => {

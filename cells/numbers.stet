@@ -6,7 +6,7 @@ pub table DecimalMark | byte: u8 {
 }
 
 // A number's parts as they were written. `whole` may have separators between its thousands.
-pub type Number { is_negative: Bool, whole: Str, fraction: Str, exponent: Str }
+pub type Number { pub readonly is_negative: Bool, whole: Str, fraction: Str, exponent: Str }
 
 const digits = ascii_set("0123456789")
 const thousands_separators: List<Text> = [",", ".", " ", "'", "’", "\u{a0}", "\u{202f}"]
@@ -32,13 +32,26 @@ pub spec fn is_padded(cell: Str) -> Bool {
   begins_with_padding(cell.bytes, at)
 }
 
-spec fn begins_with_padding(text: [u8], at: Int) -> Bool {
+pub spec fn begins_with_padding(text: [u8], at: Int) -> Bool {
   text.get(at) == '0' and text.get(at + 1) is some('0'..='9')
+}
+
+// It's a digit, or a byte of a decimal mark or a separator.
+pub spec fn is_of_digits(byte: u8) -> Bool {
+  byte is '0'..='9' | ',' | '.' | ' ' | '\'' | 0xe2 | 0x80 | 0x99 | 0xc2 | 0xa0 | 0xaf
+}
+
+// The same, or it's a byte of a sign or an exponent.
+pub spec fn is_of_number(byte: u8) -> Bool {
+  is_of_digits(byte) or byte is '+' | '-' | '(' | ')' | 0x88 | 0x92 | 'e' | 'E'
 }
 
 // Returns none for a code such as 007, since it wouldn't come back from a number as it was.
 pub fn read(cell: Str, mark: DecimalMark) -> Number? {
   claim if is_padded(cell) { result is none }
+  claim if result is not none {
+    every byte in cell.bytes { is_of_number(byte) }
+  }
 
   number = try take_apart(cell, mark)
   if number.has_padding() or is_phone(cell) or is_ip_address(cell) { none } else { number }
@@ -46,8 +59,14 @@ pub fn read(cell: Str, mark: DecimalMark) -> Number? {
 
 // Reads the digits of an amount, which come without their sign. They may be padded.
 pub fn quantity(unsigned: Str, mark: DecimalMark, is_negative: Bool) -> Number? {
-  number = try take_apart(unsigned, mark)
-  if number.exponent.is_empty() { Number { ..number, is_negative } } else { none }
+  claim if result is some(number) {
+    number.is_negative == is_negative
+      and (every byte in unsigned.bytes { is_of_digits(byte) })
+      and if begins_with_padding(unsigned.bytes, 0) { number.has_padding() }
+  }
+
+  number = try take_unsigned(unsigned, mark, is_negative)
+  if number.exponent.is_empty() { number } else { none }
 }
 
 pub fn Number.has_padding(self) -> Bool { @whole.size > 1 and @whole[0] == '0' }
@@ -76,7 +95,24 @@ fn take_apart(cell: Str, mark: DecimalMark) -> Number? {
     number.whole.size > 1 and number.whole[0] == '0'
   }
 
+  claim if result is not none {
+    every byte in cell.bytes { is_of_number(byte) }
+  }
+
   (is_negative, unsigned) = split_sign(cell)
+  take_unsigned(unsigned, mark, is_negative)
+}
+
+fn take_unsigned(unsigned: Str, mark: DecimalMark, is_negative: Bool) -> Number? {
+  claim if unsigned.get(0) == '(' { result is none }
+  claim if result is some(number) {
+    number.is_negative == is_negative
+      and (if begins_with_padding(unsigned.bytes, 0) { number.has_padding() })
+      and every byte in unsigned.bytes {
+        is_of_digits(byte) or (is_of_number(byte) and not number.exponent.is_empty())
+      }
+  }
+
   whole_end = try end_of_whole(unsigned, mark)
 
   var end = whole_end, fraction = unsigned[..0]
@@ -100,6 +136,10 @@ fn split_sign(cell: Str) -> (Bool, Str) {
     begins_with_padding(result.1.bytes, 0) or result.1.get(0) == '('
   }
 
+  claim if result.1.bytes.all(byte => is_of_number(byte)) {
+    every byte in cell.bytes { is_of_number(byte) }
+  }
+
   if cell.strip_prefix("+") is some(rest) { return (false, rest) }
   magnitude = cell.strip_prefix("-")
     else cell.strip_prefix("−")
@@ -112,6 +152,9 @@ fn split_sign(cell: Str) -> (Bool, Str) {
 fn end_of_whole(text: Str, mark: DecimalMark) -> Int? {
   claim if begins_with_padding(text.bytes, 0) and result is some(end) { end > 1 }
   claim if text.get(0) == '(' { result == 0 }
+  claim if result is some(end) {
+    0 <= end <= text.size and every at in 0..end { is_of_digits(text[at]) }
+  }
 
   first_end = text.bytes.skip(0, digits)
   if first_end == 0 or first_end == text.size or text[first_end] == mark.byte { return first_end }
@@ -120,6 +163,8 @@ fn end_of_whole(text: Str, mark: DecimalMark) -> Int? {
 
   var end = first_end, group_size = 0
   while text[end..].starts_with(separator) {
+    invariant every at in 0..end { is_of_digits(text[at]) }
+
     start = end + separator.size
     end = text.bytes.skip(start, digits)
     group_size = end - start
@@ -132,6 +177,10 @@ fn end_of_whole(text: Str, mark: DecimalMark) -> Int? {
 
 // Returns "" if there's no exponent. One needs a sign or a fraction, since 12E3 is a part number.
 fn exponent_of(rest: Str, has_fraction: Bool) -> Str? {
+  claim if result is some(exponent) {
+    exponent.is_empty() == rest.is_empty() and every byte in rest.bytes { is_of_number(byte) }
+  }
+
   if rest.is_empty() { return rest }
   exponent = try (rest.strip_prefix("e") else rest.strip_prefix("E"))
   has_sign = exponent.get(0) is some('+' | '-')
@@ -144,6 +193,8 @@ fn exponent_of(rest: Str, has_fraction: Bool) -> Str? {
 
 // The same number as SQL and Go read it, as in -1234.50 or 1.5e-07. Every digit is kept.
 pub fn Number.plain(self) -> Text {
+  claim if @is_negative { result.starts_with("-") }
+
   var text = if @is_negative { "-" } else { "" }
   if @whole.is_empty() { text.add("0") }
   for byte in @whole.bytes {
@@ -157,5 +208,7 @@ pub fn Number.plain(self) -> Text {
 
 // Returns none if it has a fraction or an exponent, or doesn't fit in 64 bits.
 pub fn Number.integer(self) -> Int? {
+  claim if @is_negative and result is some(n) { n <= 0 }
+
   if @fraction.is_empty() and @exponent.is_empty() { @plain().to_int() } else { none }
 }

@@ -63,7 +63,8 @@ pub spec fn doubts_weak_format(
     }
 }
 
-// The column is read as its answers say, and says which those were. Tied numbers are reported.
+// The column is read as its answers say, and says which those were. Tied numbers are reported, and
+// numbers have the symbol that most cells do.
 pub spec fn Column.obeys(
   self,
   at: Int,
@@ -73,6 +74,7 @@ pub spec fn Column.obeys(
 ) -> Bool {
   cells = cells_in(records, at)
   @format.obeys(answers, cells)
+    and @format.has_symbol_of(cells)
     and @format.earliest_year == answers.earliest()
     and @answered == answers.answered()
     and if answers.decimal_mark is none and are_tied_numbers(cells, answers) {

@@ -46,6 +46,17 @@ pub fn shape_of(cell: Str, earliest: EarliestYear? = none) -> Shape {
 
 // In a column that has a symbol, the amounts with it are the only numbers.
 pub fn shape_in_column(cell: Str, earliest: EarliestYear?, symbol: Symbol?) -> Shape {
+  claim (result is :plain_date | :either_order_date | :day_first_date)
+    == reads_as_date(cell, :day_first, earliest)
+  claim (result is :plain_date | :either_order_date | :month_first_date)
+    == reads_as_date(cell, :month_first, earliest)
+  claim (result.family is :date and result is not :plain_date) == needs_an_order(cell, earliest)
+  claim if shape_of(cell, earliest).family is :text | :number {
+    result.family is :text | :number
+  } else {
+    result == shape_of(cell, earliest)
+  }
+
   shape = shape_of(cell, earliest)
   if symbol is none or shape.family is not (:text | :number) { return shape }
   number_shape(unicode.trim(cell), symbol) else :text
@@ -71,6 +82,8 @@ fn date_shape(text: Str, earliest: EarliestYear?) -> Shape? {
 }
 
 fn number_shape(text: Str, symbol: Symbol?) -> Shape? {
+  claim if result is some(shape) { shape.family is :number }
+
   match (
     amounts.read(text, :point, symbol) is not none,
     amounts.read(text, :comma, symbol) is not none,

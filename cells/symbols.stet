@@ -5,11 +5,44 @@ import ./amounts { Symbol, symbol_of }
 import ./shapes { is_missing_marker }
 
 // How many cells are filled, and how many are amounts with each symbol.
-pub type Count { filled: Int = 0, amounts: [Int; 5] = [0; 5] }
+type Count { filled: Int = 0, amounts: [Int; 5] = [0; 5] }
 
-pub fn count(cells: [Str]) -> Count {
+// The symbol, if more than half of the filled cells are amounts with one.
+pub spec fn majority_in(cells: [Str]) -> Symbol? {
+  opaque
+  Symbol.all.first_where(
+    symbol => amounts_with(symbol, cells) * 2 > cells.count(cell => is_filled(cell))
+  )
+}
+
+spec fn amounts_with(symbol: Symbol, cells: [Str]) -> Int {
+  cells.count(cell => symbol_of(cell) == symbol)
+}
+
+// Returns the most amounts that share one symbol, and that symbol if they're over half of the
+// filled cells.
+pub fn commonest(cells: [Str]) -> (Int, Symbol?) {
+  claim result.1 == majority_in(cells)
+
+  if cells.all(cell => symbol_of(cell) is none) { return (0, none) }
+  total = count(cells)
+  (total.amounts.max() else panic("there are symbols"), total.majority())
+}
+
+fn count(cells: [Str]) -> Count {
+  claim result.filled == cells.count(cell => is_filled(cell))
+  claim every symbol: Symbol { result.amounts[Int(symbol)] == amounts_with(symbol, cells) }
+
   var total = Count {}
-  for cell in cells { total.add(cell) }
+  for at, cell in cells {
+    invariant total.filled == cells[..at].count(each => is_filled(each))
+    invariant every symbol: Symbol {
+      total.amounts[Int(symbol)] == amounts_with(symbol, cells[..at])
+    }
+
+    total.add(cell)
+  }
+
   total
 }
 
@@ -23,11 +56,8 @@ fn is_filled(cell: Str) -> Bool {
   not text.is_empty() and not is_missing_marker(text)
 }
 
-// The most amounts that share one symbol.
-pub fn Count.most(self) -> Int { @amounts.max() else panic("there are symbols") }
-
 // The symbol that more than half of the filled cells have.
-pub fn Count.majority(self) -> Symbol? {
+fn Count.majority(self) -> Symbol? {
   Symbol.all.first_where(symbol => @amounts[Int(symbol)] * 2 > @filled)
 }
 

@@ -2,7 +2,7 @@
 
 import time { Date }
 import unicode
-import ./amounts
+import ./amounts { has_only, has_padded_digits, shows_negative }
 import ./columns { Format }
 import ./dates { Time }
 import ./numbers { has_leading_zero, is_padded }
@@ -79,9 +79,25 @@ pub spec fn keeps_zeros(value: Value, cell: Str) -> Bool {
     and if is_padded(unicode.trim(cell)) { value is not (:integer(_) | :decimal(_)) }
 }
 
+// A number had its column's symbol and no other. An amount keeps its minus, and isn't padded.
+spec fn keeps_amount(value: Value, text: Str, format: Format) -> Bool {
+  opaque
+  is_negative = match value {
+    :integer(n) => n <= 0
+    :decimal(digits) => digits.starts_with("-")
+    else => return true
+  }
+
+  has_only(text, format.symbol)
+    and if format.symbol is not none {
+      not has_padded_digits(text) and if shows_negative(text) { is_negative }
+    }
+}
+
 // Leading zeros, text and misfits come back as they were written, and a text column has only text.
 pub spec fn is_faithful(value: Value, cell: Str, format: Format) -> Bool {
   keeps_zeros(value, cell)
+    and keeps_amount(value, unicode.trim(cell), format)
     and (if value is :text(_) | :misfit(_) { is_as_written(value, cell) })
     and if format.kind is :text { value is :text(_) | :empty }
 }
@@ -100,6 +116,7 @@ pub fn read_value(take cell: Text, format: Format) -> Value {
 fn read_typed(text: Str, format: Format) -> Value? {
   claim if has_leading_zero(text) { result is none }
   claim if is_padded(text) { result is not some(:integer(_) | :decimal(_)) }
+  claim if result is some(value) { keeps_amount(value, text, format) }
   claim result is not some(:text(_) | :misfit(_))
 
   // A column has no mark or order only if its cells read the same with either.

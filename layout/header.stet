@@ -397,7 +397,7 @@ fn is_more_than_note(cells: [Text]) -> Bool {
 // Whether the rows' second cells are a name, and then values of one type.
 fn names_values(run: [Record]) -> Bool {
   cells = run.map(record => if record.cells.size > 1 { record.cells[1][..] } else { "" })
-  are_amounts = symbols.count(cells[1..]).majority() is not none
+  are_amounts = symbols.commonest(cells[1..]).1 is not none
   shapes = cells.map(cell => shape_for_layout(cell, are_amounts))
   shapes[0] is :text
     and shapes[1].is_value()
