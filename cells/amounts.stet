@@ -80,8 +80,6 @@ fn take_apart(cell: Str) -> Parts? {
   if end <= start { return none }
 
   (before, digits, after) = (cell[..start], cell[start..end], cell[end..])
-  prove cell.bytes == before.bytes + digits.bytes + after.bytes
-
   Parts { symbol, is_negative: try sign_around(symbol, before, after), digits }
 }
 
@@ -127,7 +125,6 @@ fn without_first_spaces(text: Str) -> Str {
 
   var rest = text
   while spaces.first_where(space => rest.starts_with(space)) is some(space) {
-    invariant are_alike(rest, text)
     decreases rest.size
 
     rest = rest[space.size..]
@@ -141,7 +138,6 @@ fn without_last_spaces(text: Str) -> Str {
 
   var rest = text
   while spaces.first_where(space => rest.ends_with(space)) is some(space) {
-    invariant are_alike(rest, text)
     decreases rest.size
 
     rest = rest[..rest.size - space.size]

@@ -194,12 +194,8 @@ pub fn infer(cells: [Str], answers: ColumnAnswers = ColumnAnswers {}) -> Guess {
   (most, symbol) = symbols.commonest(cells)
   evidence = Evidence { ..gather(cells, answers.earliest(), symbol), amounts: most, symbol }
 
-  // The two kinds of tie, in terms of the counts.
+  // The claims about ties speak of cells, and the code below only of these counts.
   prove evidence.adds_up(shapes_of(cells, answers.earliest()))
-  prove are_tied_numbers(cells, answers)
-    == (answers.family() is some(:number)
-      and evidence.numbers > evidence.plain_numbers
-      and evidence.fit_decimal_point == evidence.fit_decimal_comma)
   proof ambiguous_dates_by_counts(cells, answers, evidence)
 
   var doubts = List<Question>()

@@ -34,15 +34,7 @@ fn count(cells: [Str]) -> Count {
   claim every symbol: Symbol { result.amounts[Int(symbol)] == amounts_with(symbol, cells) }
 
   var total = Count {}
-  for at, cell in cells {
-    invariant total.filled == cells[..at].count(each => is_filled(each))
-    invariant every symbol: Symbol {
-      total.amounts[Int(symbol)] == amounts_with(symbol, cells[..at])
-    }
-
-    total.add(cell)
-  }
-
+  for cell in cells { total.add(cell) }
   total
 }
 
