@@ -1,6 +1,8 @@
 // Chooses a delimiter and a quoting style from their scores.
 
 import /answers { Answers }
+import /cells/amounts
+import /cells/numbers
 import /doubts { Question }
 import ./lines { Source }
 import ./records { Dialect, Quoting }
@@ -217,7 +219,7 @@ fn has_only_numeric_commas(source: Source, given: Given) -> Bool {
   are_amounts = not scoring.columns_of_amounts(source, given, unsplit).is_empty()
   source.lines[given.first_line..].all(line => {
     contents = source.text_of(line).trim()
-    not contents.has(',') or scoring.is_numeric(contents, are_amounts)
+    not contents.has(',') or is_numeric(contents, are_amounts)
   })
 }
 
@@ -266,10 +268,12 @@ fn could_cut_cells(
       and source.lines[given.first_line..].any(line => is_number_with_comma(source.text_of(line))))
 }
 
-// This only raises doubts, so any amount counts.
-fn is_number_with_comma(line: Str) -> Bool {
-  line.has(',') and scoring.is_numeric(line.trim(), true)
+fn is_numeric(cell: Str, is_among_amounts: Bool) -> Bool {
+  numbers.is_numeric(cell) or (is_among_amounts and amounts.symbol_of(cell) is not none)
 }
+
+// This only raises doubts, so any amount counts.
+fn is_number_with_comma(line: Str) -> Bool { line.has(',') and is_numeric(line.trim(), true) }
 
 // Whether the file has several columns, and not one in which a delimiter happens to turn up.
 fn is_table(split: Candidate, is_declared: Bool, is_one_number_a_line: Bool) -> Bool {

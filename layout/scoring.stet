@@ -214,14 +214,7 @@ fn Tally.add_row(
 ) {
   var in_double_quotes = false, in_single_quotes = false, has_other_delimiter = false
   var has_opening_apostrophe = false
-  var typed = 0
   for column, span in spans {
-    is_among_amounts = not of_amounts.is_empty() and of_amounts.has((spans.size, column))
-    if @rows < rows_to_type
-        and shape_for_layout(text[span.start..span.end], is_among_amounts).is_value() {
-      typed += 1
-    }
-
     if span.is_quoted { continue }
     cell = text[span.start..span.end].trim()
     in_double_quotes = in_double_quotes or is_in_double_quotes(cell)
@@ -230,10 +223,21 @@ fn Tally.add_row(
     inner = cell.trim_prefix("'")
     has_opening_apostrophe = has_opening_apostrophe or inner.size < cell.size
     in_single_quotes = in_single_quotes or (has_opening_apostrophe and inner.ends_with("'"))
-    has_other_delimiter = has_other_delimiter or looks_delimited(cell, is_among_amounts)
+    has_other_delimiter = has_other_delimiter
+      or (looks_delimited(cell)
+        and not (of_amounts.has((spans.size, column)) and amounts.symbol_of(cell) is not none))
   }
 
-  @typed_cells = max(@typed_cells, typed)
+  if @rows < rows_to_type {
+    var typed = 0
+    for column, span in spans {
+      shape = shape_for_layout(text[span.start..span.end], of_amounts.has((spans.size, column)))
+      if shape.is_value() { typed += 1 }
+    }
+
+    @typed_cells = max(@typed_cells, typed)
+  }
+
   @rows += 1
   @lines += line_count
   if in_double_quotes {
@@ -253,20 +257,14 @@ fn is_in_double_quotes(cell: Str) -> Bool {
 const delimiter_set = ascii_set_where(byte => delimiters.has(byte))
 
 // The commas of prose and of numbers don't count.
-fn looks_delimited(cell: Str, is_among_amounts: Bool) -> Bool {
+fn looks_delimited(cell: Str) -> Bool {
   from = cell.find_in(delimiter_set) else return false
   for at in from..cell.size {
     is_prose = cell[at] == ',' and cell.get(at + 1) == ' '
-    if delimiter_set.has(cell[at]) and not is_prose {
-      return not is_numeric(cell, is_among_amounts)
-    }
+    if delimiter_set.has(cell[at]) and not is_prose { return not numbers.is_numeric(cell) }
   }
 
   false
-}
-
-pub fn is_numeric(cell: Str, is_among_amounts: Bool) -> Bool {
-  numbers.is_numeric(cell) or (is_among_amounts and amounts.symbol_of(cell) is not none)
 }
 
 // People put the odd word in apostrophes, so those only count if most lines have them.
