@@ -75,7 +75,7 @@ The rules on guessing apply to whatever hasn't been answered.
 - A span such as `10:00-11:00` makes its date text. `-11:00` or `-11` is only an offset after a time with seconds or a `T`.
 
 **Amounts**
-- An amount has one symbol, before or after its digits, and no exponent. It has at most one sign, of those that a number may have, inside or outside the symbol. Spaces may only come next to the symbol, and a tab isn't one. No amount is a phone number or an IP address.
+- An amount has one symbol, before or after its digits, and no exponent. It has at most one sign, of those that a number may have, inside or outside the symbol. Plain, no-break, figure and thin spaces may set the symbol off, but a tab may not. As with `- 5`, `- 5 €` is text. No amount is a phone number or an IP address.
 - A column has a symbol if more than half of its filled cells are amounts with it, and it's read as numbers. Its other filled cells are misfits, even bare numbers and codes, and count toward neither its decimal mark nor its type.
 - For `column_kind`, each symbol is a type of its own.
 - In finding the delimiter and the header, the amounts in a column of amounts count as numbers, and so do its bare numbers. Any other amount is text.

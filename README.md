@@ -6,6 +6,9 @@ A library for Go that takes the bytes of an uploaded table, and works out its en
 - **Delimiters:** comma, semicolon, tab, pipe, or none.
 - **Quoting:** `"` or `'`, escaped by doubling or by a backslash, or none.
 - **Types:** text, boolean, integer, exact decimal (with a point or a comma), date and timestamp (day-first, month-first or year-first).
+- **Amounts:** integers and decimals with `$`, `€`, `£`, `¥` or `%` before or after them, as in `-$4.50`, `12,50 €` and `45.2%`.
+
+A column is read as amounts if more than half of its filled cells are amounts with the same symbol. `Column.Symbol` gives that symbol, and the command prints it, as in `"Preis" decimal, symbol €`. A value is what its digits spell, so `45.2%` is 45.2. The column's other filled cells are misfits, even bare numbers, and so is `$007`, which keeps its zeros. In any other column an amount is text, or a misfit.
 
 Finding the header has two limits:
 - A second table of the same width is read as more rows of the first, once that has ten. Rows of only text, or of a label and one value, don't count above a longer table of other types. Nor do rows with only a label in front and one more cell, if most later rows are fuller.
@@ -163,6 +166,7 @@ Any answer about a column also ends its `column_kind` doubt. No answer ends `dam
 
 - Lines above the start are preamble or blank, whatever they hold. The row at the start sets the number of columns, though a header may differ from the rows by a trailing delimiter.
 - A column gets its answered type however few cells fit, and the others are misfits. Nothing is rounded or cut, and `01067` never becomes a number.
+- A column that's answered to be numbers gets its symbol by the same majority as one that's guessed.
 - An order or an earliest year makes a column dates or timestamps, and a mark makes it numbers.
 - Only an order or a mark settles a tie. Without one, cells that read equally well both ways stay text, with their doubt, even if they were answered to be dates or numbers.
 - A two-digit year falls in the hundred years that begin with the earliest year. It always comes last: no answer makes `26-03-15` the 15th of March 2026.
@@ -187,11 +191,16 @@ These hold for every table that the Stet library returns, with any answers or no
 - Every cell that's returned as a misfit has a location, and every location points at one.
 - A cell of plain digits with a leading zero comes back as it was written. One that begins with a zero and another digit, after any spaces and sign, as `-01.5` does, never becomes a number.
 
+**Amounts**
+- A cell that comes back as a number had its column's symbol and no other, or none if the column has none.
+- A column of integers or decimals has a symbol just when more than half of its filled cells are amounts with it. No other column has one. Recognizing one cell as an amount, or as filled, is only tested. So is that such a column is read as numbers at all.
+- An amount with a minus or a bracket never comes back above zero, and one whose digits begin with a zero and another digit never becomes a number. That its digits are all kept, with nothing rounded or scaled, is only tested.
+
 **Dates and doubts**
 - If as many of a column's cells fit day-first as month-first, and its order isn't answered, no cell in it that needs an order becomes a date. If there are such cells, and the column is answered to be dates, or has no answers and mostly dates, it's text and is reported as ambiguous. When an order is needed and guessed, it fits more cells than the other. Recognizing one cell as a date, or as filled, is only tested.
 - If a column is read as dates, and some cells read in both orders, ten or more for each that reads only in the order used, then its order is doubted as weak or as mixed, unless it was answered. The same holds for numbers and their decimal mark. Telling which ways one cell reads is only tested.
 - If a table has a delimiter and two or more columns, and a row has several lines that are each blank or have the delimiters of a whole row, the quoting is in doubt, unless it was answered. That the doubt is given once is only tested.
-- If there's no header, and the first row has a misfit that's text, the header is in doubt, unless the start was answered. Recognizing one cell as text is only tested. So is the doubt for a row below titles, and for text above codes or ambiguous dates.
+- If there's no header, and the first row has a misfit that's text, the header is in doubt, unless the start was answered. An amount with its column's symbol isn't text. Recognizing one cell as text is only tested. So is the doubt for a row below titles, and for text above codes or ambiguous dates.
 
 **Answers**
 - An answered encoding, delimiter or quoting is the one that's chosen. That the bytes are decoded in that encoding is only tested.
@@ -207,6 +216,7 @@ It's also proved that no call loops forever. How long one takes is only tested.
 - That a table with ten rows keeps them and its header, on generated files with gaps, odd rows, seldom-filled columns and second tables. That a skipped table brings a doubt, on generated pairs of tables. And that years make a header, on generated first rows.
 - That confirming every guess keeps the rows, on generated exports, jumbles and files in which only some rows end in a delimiter.
 - That wrong answers are refused for the right reason, and that others aren't, on examples and generated answers. And that the result says which choices were answered.
+- That a column of amounts counts as numbers in finding the delimiter and the header, on examples and on generated exports that are read with and without symbols. And that other amounts count as text, on examples.
 - That country codes stay text, on generated columns of two-letter codes.
 - Decoding, and the values of numbers, dates and times.
 - That no input panics, on generated jumbles and bytes, and that hostile files don't stall. Indexes and sums are also checked at run time, and a failed check ends just that call, with an error.
