@@ -9,7 +9,7 @@ import /layout/starts { Start }
 import ./confirming { check_confirming }
 import ./doubts { draw_export, silent_mistake }
 import ./summaries { questions, roles }
-import ./writer { Export }
+import ./writer { AmountForm, Export }
 
 // No value here depends on which decimal mark is guessed. `value` is "" if it can't be a number.
 table Cell     | text: Str  | symbol: Str | value: Str {
@@ -61,12 +61,10 @@ test "a column has the symbol of most cells, and only amounts with it are number
   }
 }
 
-const forms: List<Text> = ["$N", "£ N", "N\u{a0}€", "N%"]
-
 fn draw_with_symbols(edit rng: Rng) -> Export {
   var file = draw_export(edit rng)
   file.fields[rng.below(file.fields.size)] = :amount
-  file.amount_form = forms[rng.below(forms.size)]
+  file.amount_form = AmountForm.all[rng.between(1, AmountForm.all.size - 1)]
   file
 }
 
@@ -91,7 +89,7 @@ test "an export that's read rightly without symbols is with them, and has the sa
   for _ in 0..20 {
     file = draw_with_symbols(edit rng)
     if not file.can_be_written() or has_amounts_as_text(file) { continue }
-    bare = guess(Export { ..file, amount_form: "N" }.text())
+    bare = guess(Export { ..file, amount_form: :bare }.text())
     if not is_read_rightly(file, bare) { continue }
 
     table = guess(file.text())

@@ -81,14 +81,22 @@ pub type Top = nothing | title | close_title | padded_title | notes | close_note
 // What a header calls its columns.
 pub type Naming = words | first_unnamed | years | last_is_year | last_is_number
 
+// How the field `amount` is written, with N for its number.
+pub table AmountForm | text: Str {
+  bare               | "N"
+  dollars            | "$N"
+  pounds             | "£ N"
+  euros              | "N\u{a0}€"
+  percent            | "N%"
+}
+
 pub data Export {
   style: Style,
   top: Top,
   fields: Fields,
   has_header: Bool,
   naming: Naming = :words,
-  // How the field `amount` is written, with N for its number.
-  amount_form: Text = "N",
+  amount_form: AmountForm = :bare,
   entries: List<Entry>,
 }
 
@@ -177,7 +185,7 @@ fn part_of(role: Str, take cells: List<Text>, order: Order? = none) -> Part {
 fn Export.row(self, order: Order) -> List<Text> {
   @fields.map(field => {
     cell = order.cell(field, @style)
-    if field is :amount { @amount_form.replace("N", cell) } else { cell }
+    if field is :amount { @amount_form.text.replace("N", cell) } else { cell }
   })
 }
 
