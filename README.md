@@ -174,38 +174,47 @@ Any answer about a column also ends its `column_kind` doubt. No answer ends `dam
 An answer that can't be obeyed brings an `*AnswerError`, which says which one and why. That's a value that isn't allowed, a column that the table lacks, an encoding that the byte order mark contradicts, answers that contradict each other, or a start that's outside the file, blank, the `sep=` line or has broken quotes.
 
 ## What's proved
-These hold for every table that the Stet library returns, with any answers or none. They start from the decoded text, and from the delimiter and quoting that were chosen. They stop before the table is copied into Go.
+These hold for every table that the Stet library returns, with any answers or none. They take three things as given, which are only tested:
+- **Decoding, and the copy into Go.** The proofs start from the decoded text, and stop before the table is copied. They don't say which files or answers are refused.
+- **The guesses:** the delimiter, the quoting, which quotes are broken, the number of columns, where the table starts, whether it has a header, and each column's type. The rules below say what follows from them.
+- **Reading one cell:** whether it's blank, a marker such as `NULL`, text, a boolean, a number, an amount or a date, which orders or decimal marks it fits, and its value. So it isn't proved that a number keeps all its digits, that `R$5` isn't read as dollars, or that a two-digit year gets the right century.
 
 **Lines**
-- Each line after the first loses one byte order mark at its start, if it has one, and nothing else. What follows is about the lines without those marks. Dropping the first line's mark is part of decoding, and is only tested.
+- Each line after the first loses one byte order mark at its start, if it has one, and nothing else. The other rules are about the lines without those marks.
 - Each line has a role, under its own number. It's marked data, rejected or preamble just when exactly one row, rejection or preamble entry holds it.
 - No line is preamble once the header, a row or a rejected line has come.
 - A line is marked blank just when the cells of its row hold only white space.
 - The text of a preamble entry or a rejected row is exactly what its lines held.
-- The header's cells name the columns, in order. That a header has no filled cell beyond the last column, and that one is reported just when a line is marked as one, is only tested.
-- A row with a cell for each column is only rejected if it repeats the header, or its quotes are taken as broken. Which quotes are broken, how many columns there are, and where the preamble and header end, is only tested.
+- The header's cells name the columns, in order. It's only tested that no name is left over, and that a header is reported just when a line is marked as one.
+- A row with a cell for each column is only rejected if it repeats the header, or its quotes are taken as broken.
 
 **Rows**
-- The rows come in the file's order, and each has one value for each column. Those come from its own lines' cells, in their order. layout/grammar.stet says what the cells of a line are.
-- Text and misfits come back as they were written, less any quotes and escapes. A value is only empty if its cell is blank, or is a marker such as `NULL` in a typed column. Any other value is what its own cell reads as in its column's format, and a cell is only a misfit if it can't be read so. Which type a column gets is only tested, apart from the rules on dates and answers below. Reading one cell as a number, date, boolean or marker is only tested.
-- Every cell that's returned as a misfit has a location, and every location points at one.
-- A cell of plain digits with a leading zero comes back as it was written. One that begins with a zero and another digit, after any spaces and sign, as `-01.5` does, never becomes a number.
+- The rows come in the file's order. Each has one value for each column, from its own cells, in their order. layout/grammar.stet says what the cells of a line are.
+- Text and misfits come back as they were written, less any quotes and escapes.
+- A value is only empty if its cell is blank, or is a marker in a typed column.
+- Any other value is what its own cell reads as, in its column's format. A cell is only a misfit if it can't be read that way.
+- Every misfit has a location, and every location points at a misfit.
+- A cell of plain digits with a leading zero comes back as it was written. One that begins with a zero and another digit, after any spaces and sign, as `-01.5` does, never becomes a number. Nor does an amount such as `$007`.
 
 **Amounts**
-- A cell that comes back as a number had its column's symbol and no other, or none if the column has none.
-- A column of integers or decimals has a symbol just when more than half of its filled cells are amounts with it. No other column has one. Recognizing one cell as an amount, or as filled, is only tested. So is that such a column is read as numbers at all.
-- An amount with a minus or a bracket never comes back above zero, and one whose digits begin with a zero and another digit never becomes a number. That its digits are all kept, with nothing rounded or scaled, is only tested.
+- A cell that comes back as a number had its column's symbol, and none of the other four. If the column has no symbol, the cell had none of the five.
+- A column of integers or decimals has a symbol just when more than half of its filled cells are amounts with that symbol. No other column has one. It's only tested that a column of amounts is guessed to be numbers.
+- An amount with a minus or a bracket never comes back above zero. It's only tested that amounts aren't rounded or scaled.
 
 **Dates and doubts**
-- If as many of a column's cells fit day-first as month-first, and its order isn't answered, no cell in it that needs an order becomes a date. If there are such cells, and the column is answered to be dates, or has no answers and mostly dates, it's text and is reported as ambiguous. When an order is needed and guessed, it fits more cells than the other. Recognizing one cell as a date, or as filled, is only tested.
-- If a column is read as dates, and some cells read in both orders, ten or more for each that reads only in the order used, then its order is doubted as weak or as mixed, unless it was answered. The same holds for numbers and their decimal mark. Telling which ways one cell reads is only tested.
-- If a table has a delimiter and two or more columns, and a row has several lines that are each blank or have the delimiters of a whole row, the quoting is in doubt, unless it was answered. That the doubt is given once is only tested.
-- If there's no header, and the first row has a misfit that's text, the header is in doubt, unless the start was answered. An amount with its column's symbol isn't text. Recognizing one cell as text is only tested. So is the doubt for a row below titles, and for text above codes or ambiguous dates.
+
+Each of these applies unless its question was answered.
+- If as many of a column's cells fit day-first as month-first, no cell that needs an order, such as `01/02/2026`, becomes a date.
+- A tied column that has such a cell stays text, and is reported as ambiguous, if it's answered to be dates, or has no answers and mostly dates.
+- When a column needs a date order, the one that's used fits more cells than the other.
+- A date column's order is doubted, as weak or as mixed, if some cells read both ways, and there are ten or more of them for each cell that reads only in that order. The same holds for numbers and their decimal mark.
+- In a table with a delimiter and two or more columns, the quoting is doubted if a row has several lines, and each is blank or has the delimiters of a whole row.
+- If there's no header, and the first row has a misfit that's text, the header is doubted. An amount with its column's symbol doesn't count as text. That doubt is only tested for a row below titles, and for text above codes or ambiguous dates.
 
 **Answers**
-- An answered encoding, delimiter or quoting is the one that's chosen. That the bytes are decoded in that encoding is only tested.
-- The line at an answered start is the header or data, as was answered, and each line above it is preamble or blank. That those lines take no part in the guesses is only tested.
-- A column that has answers is in the table, and has the answered type, order, mark and earliest year. The one exception is a tie that no answer settles, which leaves it as text and is reported. Putting a two-digit year in its century is part of reading one cell, and is only tested.
+- An answered encoding, delimiter or quoting is the one that's chosen.
+- The line at an answered start is the header or data, as was answered, and each line above it is preamble or blank. It's only tested that those lines take no part in the guesses.
+- A column that has answers is in the table, and has the answered type, order, mark and earliest year. The one exception is a tie that no answer settles, which leaves it as text and is reported.
 - No doubt that an answer ends, by the table above, is reported.
 
 It's also proved that no call loops forever. How long one takes is only tested.
