@@ -1,0 +1,41 @@
+// A delimiter that wasn't chosen may be the right one, for all of a file or for a part of it.
+
+import /answers { Answers, Delimiter }
+import /guesser { guess, guess_with_answers }
+import /layout/starts { Start }
+import ./summaries { questions, roles }
+
+// A line for each number from `first` to `last`, which takes the place of N.
+fn numbered(line: Str, first: Int, last: Int) -> Text {
+  List.filled_by(last - first + 1, at => line.replace("N", "{first + at}") + "\n").join("")
+}
+
+fn joined_orders(commas: Int, semicolons: Int) -> Text {
+  "id,name,qty\n{numbered("N,Ann,N", 1, commas)}id;name;qty\n"
+    + numbered("N;Bob;N", 11, 10 + semicolons)
+}
+
+test "an export with commas is doubted as the preamble of one with semicolons" {
+  (commas, semicolons) = each((10, 7), (3, 50), (2, 50))
+  answers = each(Answers {}, Answers { delimiter: Delimiter { byte: ';' } })
+  table = guess_with_answers(joined_orders(commas, semicolons), answers)
+  expect roles(table) == "p".repeat(commas + 1) + "h" + "d".repeat(semicolons)
+  expect questions(table) == "preamble"
+}
+
+test "an answered start ends the doubt about the export above it" {
+  answers = Answers { start: Start { line: 12, is_header: true } }
+  table = guess_with_answers(joined_orders(10, 7), answers)
+  expect table.rows.size == 7 and questions(table) == ""
+}
+
+test "notes with commas are no table, unless three in a row have as many" {
+  notes = each(
+    "Orders, as of March\nPrinted by Ann, Sales\n",
+    "Orders, as of March\nPrinted by Ann, Sales\nRome, Oslo, Bonn\n",
+    "Orders, as of March\nPrinted by Ann, Sales\nDraft\nRome, Italy\n",
+  )
+
+  table = guess(notes + "id;name;qty\n1;Ann;1\n2;Bob;2\n3;Cy;3\n4;Di;4")
+  expect roles(table) == "p".repeat(notes.count("\n")) + "hdddd" and questions(table) == ""
+}
