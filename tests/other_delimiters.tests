@@ -4,6 +4,7 @@ import /answers { Answers, Delimiter }
 import /guesser { guess, guess_with_answers }
 import /layout/starts { Start }
 import ./summaries { questions, roles }
+import ./writer { Entry, Export, Fields, Order, Style, doubts_about }
 
 // A line for each number from `first` to `last`, which takes the place of N.
 fn numbered(line: Str, first: Int, last: Int) -> Text {
@@ -38,4 +39,36 @@ test "notes with commas are no table, unless three in a row have as many" {
 
   table = guess(notes + "id;name;qty\n1;Ann;1\n2;Bob;2\n3;Cy;3\n4;Di;4")
   expect roles(table) == "p".repeat(notes.count("\n")) + "hdddd" and questions(table) == ""
+}
+
+type WideFields = Fields where it.size >= 2
+type Orders = List<(Order, Bool)> where 2 <= it.size <= 8
+
+// An order that's marked has an empty line below it.
+fn export_of(style: Style, fields: Fields, has_header: Bool, orders: [(Order, Bool)]) -> Export {
+  var entries = List<Entry>()
+  for (order, has_gap) in orders {
+    entries.push(:whole(order))
+    if has_gap { entries.push(:empty_line) }
+  }
+
+  Export { style, top: :nothing, fields, has_header, entries }
+}
+
+test "an export of three lines or more is doubted if it's skipped for another delimiter" (
+  style: Style,
+  fields: WideFields,
+  has_header: Bool,
+  orders: Orders,
+) {
+  above = export_of(style, fields, has_header, orders)
+  other = each(",", ";", "\t", "|")
+  lines = above.roles().count(role => role != "blank")
+  if other == style.delimiter.text or lines < 3 or not above.can_be_written() { return }
+
+  below = ("id_name_qty_a_b_c_d\n" + numbered(`N_"Bob"_N_1_2_3_4`, 1, 50)).replace("_", other)
+  text = each("", "Orders\n") + above.text() + each("", "\r\n") + below
+  answers = each(Answers {}, Answers { delimiter: Delimiter { byte: other[0] } })
+  table = guess_with_answers(text, answers)
+  expect table.rows.size == 50 and doubts_about(table, "preamble")
 }
