@@ -12,7 +12,7 @@
 5. My cells never slide into another column: a row has one value for each column, or it's rejected.
 6. If the data couldn't settle a guess, I'm told.
 7. No upload, however odd, crashes or stalls the service.
-8. Once my table has ten rows of data, nothing further down of the same width turns them into preamble, or takes my header's place, unless I answer that it starts there. README.md says which rows don't count.
+8. Once my table has ten rows of data, nothing further down of the same width turns them into preamble, or takes my header's place, unless I answer that it starts there. README.md says which rows don't count. This is about tables in one delimiter.
 9. If my table's first row is returned as data, and has text above a column of numbers, dates or booleans, I'm told that the header is in doubt, unless I've answered the start.
 10. If my column's date order or decimal mark rests on a few cells, against ten times as many that read both ways, I'm told, unless I've answered it.
 11. If quotes join lines that each look like a whole row, I'm told, unless I've answered the quoting.
@@ -21,7 +21,8 @@
 14. Rules 1, 3, 4, 5 and 7 hold whatever I answer.
 15. Every amount that comes back as a number had its column's symbol, so my euros are never taken for dollars.
 16. My amounts are never rounded or scaled, and a negative one stays negative.
-17. A file with none of `$`, `€`, `£`, `¥` and `%` is read as it was before amounts were.
+17. A file with none of `$`, `€`, `£`, `¥` and `%` is read as it was before amounts were, though it may get more doubts.
+18. If a table of three or more lines in another delimiter is skipped as preamble, I'm told, unless I've answered the start.
 
 ## Other rules that a user would notice
 The rules on guessing apply to whatever hasn't been answered.
@@ -49,6 +50,7 @@ The rules on guessing apply to whatever hasn't been answered.
 - A file has one table, which has begun once it has ten rows of data. A row of data has the table's number of cells, and in the typed columns it has no misfit, or more cells that fit than don't. Titles don't count. Nor does a label and a value above a wider table, unless half or more of the table's rows are as short.
 - Another table above it is preamble, with a doubt, if it has another number of cells or fewer than ten rows. One below it has its rows rejected, unless they have the same number of cells.
 - A preamble is in doubt if it has a row of the table's types, over twenty rows, two rows that begin with a value or fill over two cells, or a name above three values in its second column.
+- For rule 18, a preamble is in doubt if a comma, semicolon, tab or pipe that wasn't chosen splits three of its lines in a row into the same number of cells, in any quoting style. Blank lines between them are passed over.
 - Once the table has begun, a row that could head a second one is data, with the header doubt. Such a row has a blank or rejected line right above it and another row right below, and would do as a header. A repeat of the header gets no doubt.
 - The header is found by its text above numbers, dates or booleans. Years that count up by one weigh as text, with a doubt. Over columns that are all text, it's always a doubt.
 - If no header is found that way, the first row after any titles is the header, with a doubt, if it has years above those columns and otherwise only text. A year is four plain digits from 1900 to 2100, but not where half or more of the other filled cells in its column are years too.
@@ -57,7 +59,7 @@ The rules on guessing apply to whatever hasn't been answered.
 - A first row, after any titles, that's blank above all the numbers, dates and booleans is data, with the header doubt. It may be a header such as `,name`.
 - Before the table has begun, a row in its first half that follows a gap brings the header doubt if it has text, years or only blanks above those columns.
 - If no header is found, a row before the table has begun brings the header doubt if it has text and no values in those columns.
-- A preamble row that would do as the header brings the header doubt, unless the preamble is in doubt already. Padded titles and notes don't, nor does prose such as `Orders, as of March`.
+- A preamble row that would do as the header brings the header doubt, unless its cells have put the preamble in doubt already. Padded titles and notes don't, nor does prose such as `Orders, as of March`.
 - A header may differ from the rows by a trailing delimiter, with a doubt if some row fills the column that it lacks. One with any other number of cells becomes preamble, with a doubt.
 
 **Types**

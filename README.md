@@ -20,7 +20,7 @@ A wrong delimiter, quoting or header comes with a doubt, except where the file l
 - Above a table with no header, a title or a note that has the table's number of cells may be read as its header, or as data. So may a first row whose only values are misfits, such as `Ann,unknown`.
 - A header that looks like a note, or has another number of cells, may lose its place to such a row.
 - With no gap between them, a note that has the table's number of cells may hide a header that looks like a row with empty cells, years or misfits.
-- A table of up to twenty lines that looks like titles, or like labels and their values, is preamble to a table below it.
+- A table of up to twenty lines that looks like titles, or like labels and their values, is preamble to a table below it. So is a table in another delimiter, unless that splits three lines in a row into the same number of cells.
 - One column with the same unquoted delimiter on most lines, such as `a;b`, is read as several.
 - Two stray quotes can make one row of several lines. That's doubted if it's a row of data, and each line has as many delimiters as a whole row. It may not be if a line has fewer, or if the lines become the header, preamble or a rejected row.
 
@@ -222,7 +222,7 @@ It's also proved that no call loops forever. How long one takes is only tested.
 ## What's only tested
 - That the guesses are right, on examples and on generated exports of two to six columns in 4 delimiters. Those have titles, notes, gaps, empty cells, misfits and bad rows.
 - That a wrong delimiter, quoting or header comes with a doubt, outside the limits above, on generated exports of one to six columns in all 5 quoting styles. Wrong quoting may hide a wrong delimiter, and rows above a wrong header may get the preamble doubt in its place. The other doubts are tested on examples.
-- That a table with ten rows keeps them and its header, on generated files with gaps, odd rows, seldom-filled columns and second tables. That a skipped table brings a doubt, on generated pairs of tables. And that years make a header, on generated first rows.
+- That a table with ten rows keeps them and its header, on generated files with gaps, odd rows, seldom-filled columns and second tables. That a skipped table brings a doubt, on generated pairs of tables, in one delimiter and in two. And that years make a header, on generated first rows.
 - That confirming every guess keeps the rows, on generated exports, jumbles and files in which only some rows end in a delimiter.
 - That wrong answers are refused for the right reason, and that others aren't, on examples and generated answers. And that the result says which choices were answered.
 - That a column of amounts counts as numbers in finding the delimiter and the header, on examples and on generated exports that are read with and without symbols. And that other amounts count as text, on examples.

@@ -229,7 +229,7 @@ fn read_table(source: Source, encoded_as: EncodingChoice, answers: Answers) -> T
   split = records.split(source, dialect.chosen.dialect, lines_above(answers.start))
   (placement, width) = match answers.start {
     some(start) => start.place(split, dialect)
-    none => starts.guess(split, dialect, edit questions)
+    none => starts.guess(source, split, dialect, edit questions)
   }
 
   answers.check_width(width)

@@ -161,18 +161,12 @@ fn best_quoting(
   }
 
   tried = Quoting.all
-    .filter(quoting => could_apply(quoting, source.text_from(given.first_line)))
+    .filter(quoting => quoting.could_apply(source.text_from(given.first_line)))
     .map(quoting => scoring.score(source, given, Dialect { delimiter, quoting }))
     .filter(candidate => is_distinct(candidate))
   candidates.extend(tried)
   tried.min_by(candidate => (-candidate.score, candidate.lines_with_stray_quotes))
     else panic("the unquoted style is always tried")
-}
-
-// This saves a pass over the file for each style that's sure not to be distinct.
-fn could_apply(quoting: Quoting, text: Str) -> Bool {
-  mark = quoting.mark else return true
-  text.has(mark) and (text.has('\\') or not quoting.has_backslashes)
 }
 
 // A style whose quotes or backslashes never come up reads the file as a simpler one does.

@@ -15,6 +15,12 @@ pub table Quoting  | mark: u8? | has_backslashes: Bool {
   single_backslash | '\''      | true
 }
 
+// This saves a pass over a text for each style that's sure to read it as a simpler one does.
+pub fn Quoting.could_apply(self, text: Str) -> Bool {
+  mark = @mark else return true
+  text.has(mark) and (text.has('\\') or not @has_backslashes)
+}
+
 // A table of one column has no delimiter.
 pub data Dialect { delimiter: u8?, quoting: Quoting }
 

@@ -7,6 +7,7 @@ import ./header { Placement }
 import ./lines { Source }
 import ./records { Record }
 import ./scoring { Candidate, Given }
+import ./other_delimiters
 
 // The table's first line, counted from 1.
 pub data Start { line: Int, is_header: Bool }
@@ -17,12 +18,19 @@ pub fn lines_above(start: Start?) -> Size {
 
 // Returns where the table seems to be, and how many columns it has.
 pub fn guess(
+  source: Source,
   split: [Record],
   dialect: DialectChoice,
   edit doubts: List<Question>,
 ) -> (Placement, Size) {
   columns = if dialect.chosen.regular_rows == 0 { 0 } else { dialect.chosen.columns }
-  (header.place(split, dialect.first_line(), columns, edit doubts), columns)
+  placement = header.place(split, dialect.first_line(), columns, edit doubts)
+  above = split[..placement.start]
+  if other_delimiters.split_preamble(source, above, dialect.chosen.dialect.delimiter) {
+    doubts.push_unique(:preamble)
+  }
+
+  (placement, columns)
 }
 
 // Refuses a line that no table could start on, whatever its dialect.

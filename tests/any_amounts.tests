@@ -3,7 +3,6 @@
 import random { Rng }
 import /answers { Answers, Delimiter }
 import /cells/column_answers { ColumnAnswers }
-import /cells/values { Value }
 import /guesser { Table, guess, guess_with_answers }
 import /layout/starts { Start }
 import ./confirming { check_confirming }
