@@ -3,7 +3,7 @@
 import /answers { Answers, Delimiter }
 import /guesser { guess, guess_with_answers }
 import /layout/starts { Start }
-import ./summaries { questions, roles }
+import ./summaries { questions, roles, schema }
 import ./writer { Entry, Export, Fields, Order, Style, doubts_about }
 
 // A line for each number from `first` to `last`, which takes the place of N.
@@ -71,4 +71,50 @@ test "an export of three lines or more is doubted if it's skipped for another de
   answers = each(Answers {}, Answers { delimiter: Delimiter { byte: other[0] } })
   table = guess_with_answers(text, answers)
   expect table.rows.size == 50 and doubts_about(table, "preamble")
+}
+
+const item_lists = "order,items\n1,11;21\n2,12;22\n3,13;23"
+
+test "a delimiter that's on every line equally often is doubted" {
+  text = each(
+    item_lists,
+    numbered("N, Ann, 3|4", 1, 8),
+    numbered("N, Ann, 3|4\n \n|", 1, 8),
+    numbered("2026-01-05 10:00:1N,123\t", 0, 9),
+    numbered("N;Jan 5, 2026", 1, 8),
+    numbered(`"Smith, J";N;a, b`, 1, 8) + `Lee;9;c, d`,
+  )
+
+  expect doubts_about(guess(text), "delimiter")
+}
+
+test "an answered comma keeps a list in one cell" {
+  table = guess_with_answers(item_lists, Answers { delimiter: Delimiter { byte: ',' } })
+  expect schema(table) == "order:integer items:text" and questions(table) == ""
+  expect table.rows[0].values == [:integer(1), :text("11;21")]
+}
+
+test "commas in numbers, timestamps and quoted cells bring no doubt" {
+  table = guess(
+    each(
+      "Ann;1,50\nBob;2,50\nCy;3,50",
+      numbered("Ann; N,50 €", 1, 3),
+      numbered("Ann;1/2N/2026, 10:00", 1, 3),
+      "\"Smith, J\";5\n\"Lee, K\";6\n\"Poe, E\";7",
+    )
+  )
+
+  expect table.dialect.chosen.dialect.delimiter == ';'
+  expect roles(table) == "ddd" and questions(table) == ""
+}
+
+test "a sep= line still settles the delimiter" {
+  answers = each(Answers {}, Answers { start: Start { line: 2, is_header: false } })
+  expect questions(guess_with_answers("sep=|\n" + numbered("N, Ann, 3|4", 1, 8), answers)) == ""
+}
+
+test "lines above an answered start don't hide a delimiter that's on all the others" {
+  answers = Answers { start: Start { line: 2, is_header: false } }
+  table = guess_with_answers("Orders\n" + numbered("N, Ann, 3|4", 1, 8), answers)
+  expect questions(table) == "delimiter"
 }
