@@ -118,3 +118,56 @@ test "lines above an answered start don't hide a delimiter that's on all the oth
   table = guess_with_answers("Orders\n" + numbered("N, Ann, 3|4", 1, 8), answers)
   expect questions(table) == "delimiter"
 }
+
+// What a column holds, in a program that never quotes. Its rows take the forms in turn.
+table Content | forms: Str {
+  count       | "N"
+  name        | "Ann"
+  spaced      | " Ann"
+  rare        | "____retry"
+  price       | "N,50"
+  euros       | "N,50 €"
+  logged      | "2026-01-05 10:00:10,123"
+  items       | "1N;2N"
+  shares      | " 3|4"
+  tabbed      | "x\ty"
+  authors     | "Lee; Kim"
+  person      | "Lee, K"
+  title       | `"Emma"_"Emma" revisited_Persuasion`
+}
+
+type Contents = List<Content> where 2 <= it.size <= 4
+type RowCount = Int where 1 <= it <= 30
+
+fn Content.cell(self, row: Int) -> Text {
+  forms = @forms.split('_').list()
+  forms[row % forms.size].replace("N", "{row}")
+}
+
+// Whether each comma is in a cell such as 1,50 or 1,50 €, or in a timestamp.
+fn has_commas_only_in_values(line: Str, delimiter: u8?) -> Bool {
+  line.split(delimiter else '\n').all(cell => {
+    digits = cell.trim_prefix("2026-01-05 10:00:").trim_suffix(" €").replace(",", "")
+    not cell.has(',') or digits.to_int() is not none
+  })
+}
+
+test "a file whose own delimiter splits every line evenly is split there, or that's doubted" (
+  contents: Contents,
+  has_header: Bool,
+  rows: RowCount,
+) {
+  own = each(",", ";", "\t", "|")
+  if contents.any(content => content.forms.contains(own)) { return }
+  var lines = List.filled_by(rows, row => contents.map(content => content.cell(row + 1)).join(own))
+  if has_header {
+    lines.insert(0, contents.map(content => content.name).join(own))
+  }
+
+  table = guess(lines.join(each("\n", "\n\n")))
+  chosen = table.dialect.chosen.dialect.delimiter
+  if chosen != own[0] and not table.columns.is_empty() {
+    expect doubts_about(table, "delimiter")
+      or (own == "," and lines.all(line => has_commas_only_in_values(line, chosen)))
+  }
+}
