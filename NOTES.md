@@ -23,6 +23,7 @@
 16. My amounts are never rounded or scaled, and a negative one stays negative.
 17. A file with none of `$`, `€`, `£`, `¥` and `%` is read as it was before amounts were, though it may get more doubts.
 18. If a table of three or more lines in another delimiter is skipped as preamble, I'm told, unless I've answered the start.
+19. If another delimiter splits all my lines evenly, other than inside numbers, timestamps and quoted cells, I'm asked which is right, unless an answer or a `sep=` line has said.
 
 ## Other rules that a user would notice
 The rules on guessing apply to whatever hasn't been answered.
@@ -36,6 +37,7 @@ The rules on guessing apply to whatever hasn't been answered.
 - A first line such as `sep=;` settles the delimiter, and is preamble. It may also name `:`, `~`, `^`, `#` or `!`.
 - A delimiter with 90% of the best score is a doubt. Of such rivals, the one that gives the most typed cells wins, and then the one whose table starts first.
 - A delimiter with a lower score is a doubt too, if it splits over a quarter of the lines and the chosen one seems to cut through numbers or other cells.
+- For rule 19, the delimiter is in doubt if a comma, semicolon, tab or pipe that wasn't chosen is on every line that isn't blank, equally often, outside quoted cells. That's waived if they're all commas inside numbers or timestamps. `Jan 5, 2026` is neither, and a tab beside a number isn't inside it.
 - A file that's split at commas gets the delimiter doubt if they could all be prose or decimal commas, as in `Smith, J` or in `1,5` below a title. Rows such as `Ann, 5` don't.
 - A file whose only commas are in lines such as `1,5` is one column if some line has no comma, and two otherwise. If many lines have one, that's a doubt.
 - A quote only counts at the start of a cell, and spaces around a quoted cell are dropped. In the backslash styles, only a quote or a backslash can be escaped.

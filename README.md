@@ -22,6 +22,7 @@ A wrong delimiter, quoting or header comes with a doubt, except where the file l
 - With no gap between them, a note that has the table's number of cells may hide a header that looks like a row with empty cells, years or misfits.
 - A table of up to twenty lines that looks like titles, or like labels and their values, is preamble to a table below it. So is a table in another delimiter, unless that splits three lines in a row into the same number of cells.
 - One column with the same unquoted delimiter on most lines, such as `a;b`, is read as several.
+- A file may be cut inside its cells if its own delimiter isn't on every line equally often, as below a title, or if its commas could all be in numbers or timestamps, as in `1,11;21` with no header.
 - Two stray quotes can make one row of several lines. That's doubted if it's a row of data, and each line has as many delimiters as a whole row. It may not be if a line has fewer, or if the lines become the header, preamble or a rejected row.
 
 A column's values can also be wrong with no doubt:
@@ -222,6 +223,7 @@ It's also proved that no call loops forever. How long one takes is only tested.
 ## What's only tested
 - That the guesses are right, on examples and on generated exports of two to six columns in 4 delimiters. Those have titles, notes, gaps, empty cells, misfits and bad rows.
 - That a wrong delimiter, quoting or header comes with a doubt, outside the limits above, on generated exports of one to six columns in all 5 quoting styles. Wrong quoting may hide a wrong delimiter, and rows above a wrong header may get the preamble doubt in its place. The other doubts are tested on examples.
+- That a file whose own delimiter splits every line evenly is split there or doubted, on generated tables whose cells hold the other delimiters.
 - That a table with ten rows keeps them and its header, on generated files with gaps, odd rows, seldom-filled columns and second tables. That a skipped table brings a doubt, on generated pairs of tables, in one delimiter and in two. And that years make a header, on generated first rows.
 - That confirming every guess keeps the rows, on generated exports, jumbles and files in which only some rows end in a delimiter.
 - That wrong answers are refused for the right reason, and that others aren't, on examples and generated answers. And that the result says which choices were answered.

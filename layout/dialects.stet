@@ -8,6 +8,7 @@ import ./lines { Source }
 import ./records { Dialect, Quoting }
 import ./scoring { Candidate, Given, Top }
 import ./starts { lines_above }
+import ./other_delimiters
 
 pub data DialectChoice {
   chosen: Candidate,
@@ -50,6 +51,10 @@ pub fn choose(source: Source, answers: Answers, edit doubts: List<Question>) -> 
   var chosen = match answers.delimiter {
     some(delimiter) => use_delimiter(source, given, delimiter.byte, edit candidates)
     none => guess_delimiter(source, given, declared, edit candidates, edit doubts)
+  }
+
+  if not is_delimiter_known and other_delimiters.split_every_line(source, given, chosen.dialect) {
+    doubts.push_unique(:delimiter)
   }
 
   if chosen.dialect.delimiter is not none

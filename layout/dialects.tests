@@ -15,7 +15,8 @@ test "each delimiter is found" {
 }
 
 expect verdict("1,5;2,5\n3,5;4,5") == "; unquoted 2"
-expect verdict("Smith, J;Rome\nDoe, A;Oslo") == "; unquoted 2"
+expect verdict("Smith, J;Rome\nDoe, A;Oslo") == "; unquoted 2 delimiter?"
+expect verdict("name;town\nSmith, J;Rome\nDoe, A;Oslo") == "; unquoted 2"
 expect verdict("id,tags\n1,a;b;c\n2,d;e;f") == ", unquoted 2"
 expect verdict("\"a;b\",c\n\"d;e\",f") == ", double 2"
 expect verdict("For Smith, J\n".repeat(3) + "a;b\n1;2\n3;4") == "; unquoted 2"
