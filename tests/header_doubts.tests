@@ -1,9 +1,11 @@
 // A first row isn't taken for the header, or for data, on too little evidence with no doubt.
 
+import random
 import /answers { Answers }
 import /guesser { guess, guess_with_answers }
 import /layout/starts { Start }
 import ./summaries { questions, roles, schema }
+import ./writer { doubts_about }
 
 const sizes = "Shirt,M\nShoe,42\nHat,L\nCap,S\nCoat,XL\nTee,M\nBoot,40\nClog,38\nPump,37\nVest,L"
 
@@ -26,4 +28,39 @@ test "codes and ties are read as text, but still show a header" {
   table = guess("zip,name\n{first},Ann\n{second},Bob")
   expect schema(table) == "zip:text name:text"
   expect roles(table) == "hdd" and questions(table) == doubts
+}
+
+table Filling | text: Str {
+  number      | "42"
+  code        | "007"
+  dollars     | "$5"
+  share       | "5%"
+  day         | "2026-03-14"
+  truth       | "yes"
+}
+
+// A column of text, in which each value has a word to match it.
+data Mixed { filling: Filling, values: u8 }
+type MixedColumns = List<Mixed> where 1 <= it.size <= 3
+type Pairs = Int where 1 <= it <= 12
+
+test "over columns of text the header is doubted, whatever the order of the rows" (
+  columns: MixedColumns,
+  pairs: Pairs,
+  seed: u64,
+) {
+  var rows = List.filled_by(2 * pairs + 1, row => {
+    columns
+      .map(column => {
+        is_value = 0 < row <= column.values % (pairs + 1)
+        if is_value { copy column.filling.text } else { "word {row}" }
+      })
+      .join(";")
+  })
+
+  var rng = random.new(seed)
+  for _ in 0..5 {
+    rng.shuffle(edit rows)
+    expect doubts_about(guess(rows.join("\n")), "header")
+  }
 }
