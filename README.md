@@ -224,7 +224,7 @@ It's also proved that no call loops forever. How long one takes is only tested.
 - That the guesses are right, on examples and on generated exports of two to six columns in 4 delimiters. Those have titles, notes, gaps, empty cells, misfits and bad rows.
 - That a wrong delimiter, quoting or header comes with a doubt, outside the limits above, on generated exports of one to six columns in all 5 quoting styles. Wrong quoting may hide a wrong delimiter, and rows above a wrong header may get the preamble doubt in its place. The other doubts are tested on examples.
 - That a file whose own delimiter splits every line evenly is split there or doubted, on generated tables whose cells hold the other delimiters.
-- That a table with ten rows keeps them and its header, on generated files with gaps, odd rows, seldom-filled columns and second tables. That a skipped table brings a doubt, on generated pairs of tables, in one delimiter and in two. And that years make a header, on generated first rows.
+- That a table with ten rows keeps them and its header, on generated files with gaps, odd rows, seldom-filled columns and second tables. That a skipped table brings a doubt, on generated pairs of tables, in one delimiter and in two. That years make a header, on generated first rows. And that the header is doubted over columns of text, on generated rows in shuffled orders.
 - That confirming every guess keeps the rows, on generated exports, jumbles and files in which only some rows end in a delimiter.
 - That wrong answers are refused for the right reason, and that others aren't, on examples and generated answers. And that the result says which choices were answered.
 - That a column of amounts counts as numbers in finding the delimiter and the header, on examples and on generated exports that are read with and without symbols. And that other amounts count as text, on examples.

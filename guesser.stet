@@ -250,6 +250,8 @@ fn read_table(source: Source, encoded_as: EncodingChoice, answers: Answers) -> T
     questions.push_unique(:header)
   }
 
+  if rows.are_all_text(table_columns) { questions.push_unique(:header) }
+
   spec raised = questions
   questions.retain(question => not answers.ends(question))
   prove if answers.start is none and raised.has(:header) { questions.has(:header) }

@@ -303,8 +303,16 @@ fn Evidence.is_majority(self, count: Int) -> Bool { count * 2 > @filled }
 fn Evidence.family(self, cell_count: Size) -> Family {
   if @blank == cell_count { return :nothing }
   if @is_majority(@dates) { return :date }
-  if @is_majority(@numbers + @codes) { return :number }
+  if @has_numbers() { return :number }
   if @is_majority(@booleans) { :boolean } else { :text }
+}
+
+// Whether most cells are numbers. Codes and ties count, though their column is read as text.
+pub fn Evidence.has_numbers(self) -> Bool { @is_majority(@numbers + @codes) }
+
+// The same, or most are dates or booleans.
+pub fn Evidence.has_values(self) -> Bool {
+  @has_numbers() or @is_majority(@dates) or @is_majority(@booleans)
 }
 
 // Whether, the first `top_rows` cells aside, most are values. Codes and ambiguous dates count,

@@ -220,6 +220,11 @@ pub fn find_misfits(rows: [Row]) -> List<Misfit> {
   misfits
 }
 
+// Over such columns, nothing tells a header from a row.
+pub fn are_all_text(table_columns: [Column]) -> Bool {
+  not table_columns.is_empty() and not table_columns.any(column => column.evidence.has_values())
+}
+
 // Whether the first row, or one of the next `titles`, has text in a column of numbers, dates or
 // booleans.
 pub fn has_text_on_top(rows: [Row], table_columns: [Column], titles: Size) -> Bool {
