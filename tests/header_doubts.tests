@@ -64,3 +64,26 @@ test "over columns of text the header is doubted, whatever the order of the rows
     expect doubts_about(guess(rows.join("\n")), "header")
   }
 }
+
+test "a header with money above numbers is doubted" {
+  table = guess(
+    each(
+      "Revenue,$1200,$1100\nCOGS,400,380\nRent,100,90\nWages,300,280",
+      "Ann,$5\nBob,6\nCy,7",
+      "Ann;-5,50 €\nBob;6,25\nCy;7",
+      "Ann,£5\nBob,006\nCy,007",
+      "Ann,¥5\nBob,1.250\nCy,2.500",
+      "id,$007\n1,6\n2,7",
+    )
+  )
+
+  expect table.has_header and doubts_about(table, "header")
+}
+
+test "a name with a symbol, a percentage, or money above text heads a table with no doubt" {
+  table = guess(
+    each("Item,Price $\nA,5\nB,6", "Item,25%,50%\nA,5.5,6.1\nB,7.1,8.2", "Qty,$5\n1,Ann\n2,Bob")
+  )
+
+  expect roles(table) == "hdd" and questions(table) == ""
+}
