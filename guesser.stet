@@ -1,6 +1,7 @@
 // Works out how an uploaded table was written, and reads it.
 
 import ./answers { Answered, Answers }
+import ./cells/amounts { symbol_of }
 import ./cells/column_answers { ColumnAnswers }
 import ./cells/columns { fit_equally, needs_an_order }
 import ./cells/rows {
@@ -132,6 +133,16 @@ spec fn Table.doubts_text_on_top(self) -> Bool {
   }
 }
 
+// If an amount of money names a column of numbers, the header is in doubt.
+spec fn Table.doubts_money_as_name(self) -> Bool {
+  every column in @columns {
+    if column.format.kind is :integer | :decimal
+        and symbol_of(column.name) is some(:dollar | :euro | :pound | :yen) {
+      any doubt in @doubts { doubt.question is :header }
+    }
+  }
+}
+
 // If a row's lines each look like a whole row, the quoting is in doubt.
 spec fn Table.doubts_joined_rows(self, source: Source) -> Bool {
   every row in @rows {
@@ -184,6 +195,7 @@ export fn guess_with_answers(bytes: [u8], answers: Answers) -> Table fails NotTe
   }
 
   claim if succeeds and answers.start is none { result.doubts_text_on_top() }
+  claim if succeeds and answers.start is none { result.doubts_money_as_name() }
   claim if succeeds and answers.quoting is none {
     result.doubts_joined_rows(Source(encoding.decode(bytes, answers.encoding).text))
   }
@@ -218,6 +230,7 @@ fn read_table(source: Source, encoded_as: EncodingChoice, answers: Answers) -> T
   }
 
   claim if succeeds and answers.start is none { result.doubts_text_on_top() }
+  claim if succeeds and answers.start is none { result.doubts_money_as_name() }
   claim if succeeds and answers.quoting is none { result.doubts_joined_rows(source) }
 
   var questions = List<Question>()
