@@ -55,6 +55,7 @@ The rules on guessing apply to whatever hasn't been answered.
 - For rule 18, a preamble is in doubt if a comma, semicolon, tab or pipe that wasn't chosen splits three of its lines in a row into the same number of cells, in any quoting style. Blank lines between them are passed over.
 - Once the table has begun, a row that could head a second one is data, with the header doubt. Such a row has a blank or rejected line right above it and another row right below, and would do as a header. A repeat of the header gets no doubt.
 - The header is found by its text above numbers, dates or booleans. Years that count up by one weigh as text, with a doubt. Over columns that are all text or empty, it's always a doubt, whether or not one is found. Codes, ambiguous dates and numbers, and `NO` aren't text for that, and answers about columns don't change it.
+- A header is in doubt if it has an amount with `$`, `€`, `£` or `¥` above a column of numbers, codes or ambiguous numbers. A percentage heads plain numbers with no doubt.
 - If no header is found that way, the first row after any titles is the header, with a doubt, if it has years above those columns and otherwise only text. A year is four plain digits from 1900 to 2100, but not where half or more of the other filled cells in its column are years too.
 - A title is a row with one filled cell, other than a header such as `,2026` over two columns. Years below a note such as `Account,123,,` stay data, with the header doubt.
 - For rule 9, codes and ambiguous dates and numbers count as numbers and dates, and `No` is text unless it's above booleans. The row after any titles is checked too.

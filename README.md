@@ -17,7 +17,7 @@ Finding the header has two limits:
 A wrong delimiter, quoting or header comes with a doubt, except where the file looks just like another table:
 - Notes and bad rows that have as many lines as the table has rows may be taken for the table.
 - Quotes that were only meant as text are read as quoting if they pair up, as in `"sic"`.
-- Above a table with no header, a title or a note that has the table's number of cells may be read as its header, or as data. So may a first row whose only values are misfits, such as `Ann,unknown`.
+- Above a table with no header, a title or a note that has the table's number of cells may be read as its header, or as data. So may a first row whose only values are misfits, such as `Ann,unknown` or `Ann,5%` above plain numbers. Money there, as in `Ann,$5`, is doubted.
 - A header that looks like a note, or has another number of cells, may lose its place to such a row.
 - With no gap between them, a note that has the table's number of cells may hide a header that looks like a row with empty cells, years or misfits.
 - A table of up to twenty lines that looks like titles, or like labels and their values, is preamble to a table below it. So is a table in another delimiter, unless that splits three lines in a row into the same number of cells.
@@ -211,6 +211,7 @@ Each of these applies unless its question was answered.
 - A date column's order is doubted, as weak or as mixed, if some cells read both ways, and there are ten or more of them for each cell that reads only in that order. The same holds for numbers and their decimal mark.
 - In a table with a delimiter and two or more columns, the quoting is doubted if a row has several lines, and each is blank or has the delimiters of a whole row.
 - If there's no header, and the first row has a misfit that's text, the header is doubted. An amount with its column's symbol doesn't count as text. That doubt is only tested for a row below titles, and for text above codes or ambiguous dates.
+- If a column of integers or decimals is named by an amount with `$`, `€`, `£` or `¥`, the header is doubted. That's only tested for money above codes or ambiguous numbers.
 
 **Answers**
 - An answered encoding, delimiter or quoting is the one that's chosen.

@@ -259,11 +259,11 @@ fn read_table(source: Source, encoded_as: EncodingChoice, answers: Answers) -> T
   misfits = rows.find_misfits(typed_rows)
 
   // The header was judged from a sample, and only now are the columns' types known.
-  if not placement.has_header and has_text_on_top(typed_rows, table_columns, placement.titles) {
+  if (not placement.has_header and has_text_on_top(typed_rows, table_columns, placement.titles))
+      or rows.are_all_text(table_columns)
+      or table_columns.any(column => column.has_money_above_numbers()) {
     questions.push_unique(:header)
   }
-
-  if rows.are_all_text(table_columns) { questions.push_unique(:header) }
 
   spec raised = questions
   questions.retain(question => not answers.ends(question))

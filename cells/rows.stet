@@ -225,6 +225,12 @@ pub fn are_all_text(table_columns: [Column]) -> Bool {
   not table_columns.is_empty() and not table_columns.any(column => column.evidence.has_values())
 }
 
+// A statement may have its currency on only its first row. A percentage is likelier to be a name.
+pub fn Column.has_money_above_numbers(self) -> Bool {
+  symbol = symbol_of(@name) else return false
+  symbol is not :percent and (@format.kind is :integer | :decimal or @evidence.has_numbers())
+}
+
 // Whether the first row, or one of the next `titles`, has text in a column of numbers, dates or
 // booleans.
 pub fn has_text_on_top(rows: [Row], table_columns: [Column], titles: Size) -> Bool {
