@@ -3,7 +3,7 @@
 import /answers { Answers, Delimiter }
 import /guesser { guess, guess_with_answers }
 import /layout/starts { Start }
-import ./summaries { questions, roles, schema }
+import ./summaries { questions, roles, schema, values_in }
 import ./writer { Entry, Export, Fields, Order, Style, doubts_about }
 
 // A line for each number from `first` to `last`, which takes the place of N.
@@ -170,4 +170,38 @@ test "a file whose own delimiter splits every line evenly is split there, or tha
     expect doubts_about(table, "delimiter")
       or (own == "," and lines.all(line => has_commas_only_in_values(line, chosen)))
   }
+}
+
+const prices = "1,50 €\n3,40 €\nca. 5,00 €\n2,10 €\n7,20 €\n8,30 €"
+
+test "prices aren't split at their decimal commas silently, though one is odd" {
+  answers = each(Answers {}, Answers { start: Start { line: 2, is_header: false } })
+  expect doubts_about(guess_with_answers(each("", "Preis\n") + prices, answers), "delimiter")
+}
+
+test "prices are one column if that's the answer" {
+  table = guess_with_answers("Preis\n{prices}", Answers { delimiter: Delimiter { byte: none } })
+  expect schema(table) == "Preis:decimal€" and questions(table) == ""
+  expect values_in(table, 0) == [
+    :decimal("1.50"),
+    :decimal("3.40"),
+    :misfit("ca. 5,00 €"),
+    :decimal("2.10"),
+    :decimal("7.20"),
+    :decimal("8.30"),
+  ]
+}
+
+test "pairs of numbers are two columns with no doubt, if anything shows that they are" {
+  table = guess(
+    each(
+      "id,qty\n1,5\n2,6\n3,7",
+      "sep=,\n1,5\n2,6\n3,7",
+      "1,5\n2,6\n3,-7\n4,-8",
+      "1,100.5\n2,200.5\n3,7.5",
+      "\"1\",\"5\"\n\"2\",\"6\"",
+    )
+  )
+
+  expect table.columns.size == 2 and questions(table) == ""
 }
