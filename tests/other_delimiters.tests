@@ -205,3 +205,42 @@ test "pairs of numbers are two columns with no doubt, if anything shows that the
 
   expect table.columns.size == 2 and questions(table) == ""
 }
+
+table Price | text: Str {
+  bare      | "N,5"
+  grouped   | "N.200,50"
+  three     | "N,250"
+  owed      | "-N,50"
+  euros     | "N,50 €"
+  dollars   | " $N,50 "
+  share     | "N,5%"
+}
+
+table OddLine | text: Str {
+  rough       | "ca. N,00 €"
+  coded       | "N,50 EUR"
+  prose       | "open, ask Jo"
+  range       | "N,50-9,50"
+  whole       | "N"
+  word        | "open"
+}
+
+test "a column that's mostly decimals isn't split with no header and no doubt" (
+  cells: List<(Price, OddLine?)>,
+  last: Price,
+) {
+  var lines = List<Text>()
+  for (price, odd) in cells {
+    if odd is some(line) { lines.push(line.text) }
+    lines.push(price.text)
+  }
+
+  lines.push(last.text)
+  text = each("", "Preis\n") + lines.map(line => line.replace("N", "7") + "\n").join("")
+  table = guess(text)
+
+  // The rule leaves out a file whose top line reads as a header, as `id,qty` would.
+  if table.dialect.chosen.dialect.delimiter is not none and not table.has_header {
+    expect doubts_about(table, "delimiter")
+  }
+}
