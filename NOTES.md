@@ -39,6 +39,7 @@ The rules on guessing apply to whatever hasn't been answered.
 - A delimiter with a lower score is a doubt too, if it splits over a quarter of the lines and the chosen one seems to cut through numbers or other cells.
 - For rule 19, the delimiter is in doubt if a comma, semicolon, tab or pipe that wasn't chosen is on every line that isn't blank, equally often, outside quoted cells. That's waived if they're all commas inside numbers or timestamps. `Jan 5, 2026` is neither, and a tab beside a number isn't inside it.
 - A file that's split at commas gets the delimiter doubt if they could all be prose or decimal commas, as in `Smith, J` or in `1,5` below a title. Rows such as `Ann, 5` don't.
+- A file that's split at commas, and has no header, gets the delimiter doubt if more than half of its rows of data are each one number or amount with a decimal comma. A `sep=,` line settles that too.
 - A file whose only commas are in lines such as `1,5` is one column if some line has no comma, and two otherwise. If many lines have one, that's a doubt.
 - A quote only counts at the start of a cell, and spaces around a quoted cell are dropped. In the backslash styles, only a quote or a backslash can be escaped.
 - Another quoting style is a doubt if it finds quoted cells where the chosen one finds none, or reads lines that the chosen one finds broken.

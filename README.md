@@ -21,7 +21,7 @@ A wrong delimiter, quoting or header comes with a doubt, except where the file l
 - A header that looks like a note, or has another number of cells, may lose its place to such a row.
 - With no gap between them, a note that has the table's number of cells may hide a header that looks like a row with empty cells, years or misfits.
 - A table of up to twenty lines that looks like titles, or like labels and their values, is preamble to a table below it. So is a table in another delimiter, unless that splits three lines in a row into the same number of cells.
-- One column with the same unquoted delimiter on most lines, such as `a;b`, is read as several.
+- One column with the same unquoted delimiter on most lines, such as `a;b`, is read as several. Decimal commas are doubted, if there's no header and more than half of the rows are each one number or amount. But a first line with text beside its comma, such as `Price, net` or `ca. 5,00`, may be read as a header of two columns.
 - A file may be cut inside its cells if its own delimiter isn't on every line equally often, as below a title, or if its commas could all be in numbers or timestamps, as in `1,11;21` with no header.
 - Two stray quotes can make one row of several lines. That's doubted if it's a row of data, and each line has as many delimiters as a whole row. It may not be if a line has fewer, or if the lines become the header, preamble or a rejected row.
 
@@ -224,7 +224,7 @@ It's also proved that no call loops forever. How long one takes is only tested.
 ## What's only tested
 - That the guesses are right, on examples and on generated exports of two to six columns in 4 delimiters. Those have titles, notes, gaps, empty cells, misfits and bad rows.
 - That a wrong delimiter, quoting or header comes with a doubt, outside the limits above, on generated exports of one to six columns in all 5 quoting styles. Wrong quoting may hide a wrong delimiter, and rows above a wrong header may get the preamble doubt in its place. The other doubts are tested on examples.
-- That a file whose own delimiter splits every line evenly is split there or doubted, on generated tables whose cells hold the other delimiters.
+- That a file whose own delimiter splits every line evenly is split there or doubted, on generated tables whose cells hold the other delimiters. And that a column of decimals that's split with no header is doubted, on generated columns with odd lines.
 - That a table with ten rows keeps them and its header, on generated files with gaps, odd rows, seldom-filled columns and second tables. That a skipped table brings a doubt, on generated pairs of tables, in one delimiter and in two. That years make a header, on generated first rows. And that the header is doubted over columns of text, on generated rows in shuffled orders.
 - That confirming every guess keeps the rows, on generated exports, jumbles and files in which only some rows end in a delimiter.
 - That wrong answers are refused for the right reason, and that others aren't, on examples and generated answers. And that the result says which choices were answered.

@@ -21,6 +21,7 @@ import ./layout/lines { Source, line_count }
 import ./layout/records { Record, cover, look_like_rows }
 import ./layout/starts { Start, lines_above }
 import ./refusals { Refusal }
+import ./layout/other_delimiters
 
 pub data Table {
   encoding: EncodingChoice,
@@ -247,6 +248,12 @@ fn read_table(source: Source, encoded_as: EncodingChoice, answers: Answers) -> T
 
   answers.check_width(width)
   var account = account_for(source, split, placement, width)
+  if not placement.has_header
+      and not dialect.is_declared
+      and other_delimiters.cuts_decimals(source, account.data, dialect.chosen.dialect) {
+    questions.push_unique(:delimiter)
+  }
+
   if account.data.any(record => record.could_be_several_rows(source, dialect.chosen.dialect)) {
     questions.push_unique(:quoting)
   }

@@ -1,6 +1,8 @@
 // Looks for signs of a delimiter that wasn't chosen, whatever its score. They only bring doubts.
 
 import unicode
+import /cells/amounts
+import /cells/amounts
 import /cells/dates
 import /cells/shapes { shape_for_layout }
 import ./lines { Line, Source }
@@ -118,4 +120,15 @@ fn is_number_or_timestamp(cell: Str, is_among_amounts: Bool) -> Bool {
     :date => dates.parse(unicode.trim(cell))?.time is not none
     else => false
   }
+}
+
+// Whether more than half of the rows are each one number or amount, cut at its decimal comma.
+pub fn cuts_decimals(source: Source, rows: [Record], chosen: Dialect) -> Bool {
+  if chosen.delimiter != ',' { return false }
+  decimals = rows.count(row => {
+    line = unicode.trim(source.text_of(source.lines[row.first]))
+    row.cells.size == 2 and amounts.read(line, :comma, amounts.symbol_of(line)) is not none
+  })
+
+  decimals * 2 > rows.size
 }
