@@ -4,12 +4,7 @@ import /answers { Answers, Delimiter }
 import /guesser { guess, guess_with_answers }
 import /layout/starts { Start }
 import ./summaries { questions, roles, schema, values_in }
-import ./writer { Entry, Export, Fields, Order, Style, doubts_about }
-
-// A line for each number from `first` to `last`, which takes the place of N.
-fn numbered(line: Str, first: Int, last: Int) -> Text {
-  List.filled_by(last - first + 1, at => line.replace("N", "{first + at}") + "\n").join("")
-}
+import ./writer { Entry, Export, Fields, Order, Style, doubts_about, numbered }
 
 fn joined_orders(commas: Int, semicolons: Int) -> Text {
   "id,name,qty\n{numbered("N,Ann,N", 1, commas)}id;name;qty\n"
