@@ -24,6 +24,7 @@
 17. A file with none of `$`, `€`, `£`, `¥` and `%` is read as it was before amounts were, though it may get more doubts.
 18. If a table of three or more lines in another delimiter is skipped as preamble, I'm told, unless I've answered the start.
 19. If another delimiter splits all my lines evenly, other than inside numbers, timestamps and quoted cells, I'm asked which is right, unless an answer or a `sep=` line has said.
+20. Once my table has ten rows, percentages further down never turn its header into data.
 
 ## Other rules that a user would notice
 The rules on guessing apply to whatever hasn't been answered.
@@ -86,6 +87,7 @@ The rules on guessing apply to whatever hasn't been answered.
 - For `column_kind`, each symbol is a type of its own.
 - In finding the delimiter and the header, the amounts in a column of amounts count as numbers, and so do its bare numbers. Any other amount is text.
 - For the header, a column is also one of amounts if its first ten or more filled cells make one, as rule 8 needs. Or if it would be one below a gap in the first half of the rows, with no amount above that gap, since a header may follow it.
+- For rules 8 and 20, a table with amounts below its tenth row is also read up to the first of those. If that gives a header that would otherwise be lost, it's kept, with a doubt, and with the evidence from those rows. If no percentage follows, that takes money in a column that wasn't one of amounts, below rows that aren't only text.
 - The delimiter is chosen before the header is known. So there a column is judged by the first 1,000 lines, from the last gap above the first symbol, and up to half of those rows may be left off the top.
 - Any amount counts as a number where that only adds a doubt: in a line that's one number with a comma, and at the start of a preamble's row.
 

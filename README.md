@@ -11,7 +11,7 @@ A library for Go that takes the bytes of an uploaded table, and works out its en
 A column is read as amounts if more than half of its filled cells are amounts with the same symbol. `Column.Symbol` gives that symbol, and the command prints it, as in `"Preis" decimal, symbol €`. A value is what its digits spell, so `45.2%` is 45.2. The column's other filled cells are misfits, even bare numbers, and so is `$007`, which keeps its zeros. In any other column an amount is text, or a misfit.
 
 Finding the header has two limits:
-- A second table of the same width is read as more rows of the first, once that has ten. Rows of only text, or of a label and one value, don't count above a longer table of other types. Nor do rows with only a label in front and one more cell, if most later rows are fuller.
+- A second table of the same width is read as more rows of the first, once that has ten. Rows of only text, or of a label and one value, don't count above a longer table of other types. Nor do rows with only a label in front and one more cell, if most later rows are fuller. But percentages below any ten rows never turn their header into data, so `Item,25%,50%` above ten rows of plain numbers stays the header, with a doubt if percentages take over its columns.
 - A header such as `Store,1,2,3`, with no text above a column of values, is read as data, with no doubt. One of years, such as `Item,2026,2025`, is read as the header, with a doubt.
 
 A wrong delimiter, quoting or header comes with a doubt, except where the file looks just like another table:
@@ -225,7 +225,7 @@ It's also proved that no call loops forever. How long one takes is only tested.
 - That the guesses are right, on examples and on generated exports of two to six columns in 4 delimiters. Those have titles, notes, gaps, empty cells, misfits and bad rows.
 - That a wrong delimiter, quoting or header comes with a doubt, outside the limits above, on generated exports of one to six columns in all 5 quoting styles. Wrong quoting may hide a wrong delimiter, and rows above a wrong header may get the preamble doubt in its place. The other doubts are tested on examples.
 - That a file whose own delimiter splits every line evenly is split there or doubted, on generated tables whose cells hold the other delimiters. And that a column of decimals that's split with no header is doubted, on generated columns with odd lines.
-- That a table with ten rows keeps them and its header, on generated files with gaps, odd rows, seldom-filled columns and second tables. That a skipped table brings a doubt, on generated pairs of tables, in one delimiter and in two. That years make a header, on generated first rows. And that the header is doubted over columns of text, on generated rows in shuffled orders.
+- That a table with ten rows keeps them and its header, on generated files with gaps, odd rows, seldom-filled columns and second tables. That percentages further down don't turn its header into data, on generated tables of two to four columns. That a skipped table brings a doubt, on generated pairs of tables, in one delimiter and in two. That years make a header, on generated first rows. And that the header is doubted over columns of text, on generated rows in shuffled orders.
 - That confirming every guess keeps the rows, on generated exports, jumbles and files in which only some rows end in a delimiter.
 - That wrong answers are refused for the right reason, and that others aren't, on examples and generated answers. And that the result says which choices were answered.
 - That a column of amounts counts as numbers in finding the delimiter and the header, on examples and on generated exports that are read with and without symbols. And that other amounts count as text, on examples.

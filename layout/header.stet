@@ -61,16 +61,78 @@ pub fn place(
     }
   }
 
-  // Which columns hold amounts depends on where the data starts. So that's first found with every
-  // amount as a number.
-  var holds_amounts = columns_with_any_amount(rows, columns)
-  if holds_amounts.has(true) {
-    var trial_doubts = List<Question>()
-    trial = place_rows(records, first, rows, holds_amounts, edit trial_doubts)
-    holds_amounts = columns_of_amounts(rows, trial.start, trial.has_header, holds_amounts)
+  has_any = columns_with_any_amount(rows, columns)
+  holds_amounts = guess_amounts(records, first, rows, has_any)
+  var placement = place_rows(records, first, rows, holds_amounts, edit doubts)
+  if not has_any.has(true) { return placement }
+
+  // Amounts far down can make a header such as `Item,25%` look like data. So the table is also read
+  // without them, and keeps the header that it has then.
+  for end in ends_above_amounts(rows, body_of(rows, holds_amounts)) {
+    early = rows[..end]
+    early_amounts = guess_amounts(records, first, early, columns_with_any_amount(early, columns))
+    var early_doubts: List<Question> = [:header]
+    alone = place_rows(records, first, early, early_amounts, edit early_doubts)
+    is_lost = alone.has_header
+      and early.count(row => row.at > alone.start) >= opening.rows_to_begin
+      and (not placement.has_header or placement.start < alone.start)
+    if is_lost and could_unseat_header(rows[end..], early_amounts, alone.evidence) {
+      placement = alone
+      for question in early_doubts { doubts.push_unique(question) }
+    }
   }
 
-  place_rows(records, first, rows, holds_amounts, edit doubts)
+  placement
+}
+
+// Which columns hold amounts depends on where the data starts. So that's first found with every
+// amount as a number.
+fn guess_amounts(records: [Record], first: Size, rows: [Row], has_any: [Bool]) -> List<Bool> {
+  if not has_any.has(true) { return has_any }
+  var trial_doubts = List<Question>()
+  trial = place_rows(records, first, rows, has_any, edit trial_doubts)
+  columns_of_amounts(rows, trial.start, trial.has_header, has_any)
+}
+
+// For each place where a lost header's rows could begin, returns that of the first row below ten of
+// them that has an amount. The header is at the very top, or where data begins, at first or after a
+// gap. In each place it may read as a row itself, or be right above one.
+fn ends_above_amounts(rows: [Row], body: Profile) -> List<Size> {
+  var tops: List<Size> = [0, 1], has_data = false
+  for i, row in rows[..opening.end(rows, body)] {
+    if not body.is_row_of_data(row.record.cells) { continue }
+    if not has_data or follows_gap(rows, i) { tops.extend([i, i + 1]) }
+    has_data = true
+  }
+
+  var ends = List<Size>()
+  for top in tops {
+    var end = max(top + opening.rows_to_begin, ends.last() else 0)
+    while end < rows.size and not has_amount(rows[end]) { end += 1 }
+    if end >= rows.size { break }
+    ends.push_unique(end)
+  }
+
+  ends
+}
+
+fn has_amount(row: Row) -> Bool {
+  row.record.cells.any(cell => amounts.symbol_of(cell) is not none)
+}
+
+// Any percentage in the `later` rows could. Money only counts where it's new to its column, and not
+// below rows of only text, which don't count above plain numbers either.
+fn could_unseat_header(later: [Row], early_amounts: [Bool], early: HeaderEvidence) -> Bool {
+  for row in later {
+    for column, cell in row.record.cells {
+      symbol = amounts.symbol_of(cell) else continue
+      if symbol is :percent or (early.typed_columns > 0 and not early_amounts[column]) {
+        return true
+      }
+    }
+  }
+
+  false
 }
 
 // This goes row by row, which is much quicker than searching each column.
@@ -167,8 +229,7 @@ pub fn evidence_for(
 ) -> HeaderEvidence {
   rows = regular_rows(records, start, columns)
   has_any = columns_with_any_amount(rows, columns)
-  middle = middle_of(rows, columns_of_amounts(rows, start, has_header, has_any))
-  body = opening.earlier_table(rows, middle) else middle
+  body = body_of(rows, columns_of_amounts(rows, start, has_header, has_any))
   evidence_of(body.look_at(records[start].cells), body)
 }
 
@@ -185,6 +246,11 @@ fn regular_rows(records: [Record], first: Size, columns: Size) -> List<Row> {
   }
 
   rows
+}
+
+fn body_of(rows: [Row], holds_amounts: [Bool]) -> Profile {
+  middle = middle_of(rows, holds_amounts)
+  opening.earlier_table(rows, middle) else middle
 }
 
 fn middle_of(rows: [Row], holds_amounts: [Bool]) -> Profile {
