@@ -40,6 +40,9 @@ func TestHostileShapesDoNotStall(t *testing.T) {
 		"two wide rows of amounts":   strings.Repeat(strings.Repeat("$1,", n)+"\n", 2),
 		"amounts after every gap":    strings.Repeat("a,5%\nb,$1\n\n", n/2),
 		"one enormous amount":        "$" + strings.Repeat(" ", n) + "1" + strings.Repeat(",000", n) + ";" + strings.Repeat("€", n),
+		"amounts below many gaps":    strings.Repeat("a,,\n", n) + strings.Repeat("a,1,2\n\n", 10) + strings.Repeat("a,5%,6%\n", n),
+		"a quote over even lines":    strings.Repeat("\";a,b;\"\n", n),
+		"a preamble of open quotes":  strings.Repeat("x\";'\nx'|\"\\\n", n/2) + strings.Repeat("1,2,3\n", n),
 		"a very long preamble":       strings.Repeat("a\n", n) + "x,y\n1,2\n",
 	} {
 		start := time.Now()
