@@ -1,8 +1,8 @@
 # Notes
 
 ## Open questions about the spec
-- **Is `$007` or `05%` a number?** The ticket on amounts would make it one, but rule 3 keeps leading zeros, and wins. Such an amount is a misfit. It counts toward its column's symbol, and the column is only text if half or fewer of its cells fit.
-- **May `25%` head a column of `$` amounts?** It could as well be a misfit in a first row of data, like `€5`. It's read as data, so that no row is lost, and brings the header doubt.
+- **Should rule 20 keep a header that ten rows only have by chance?** It does. If a first row of data looks like a header above its next ten rows, and any percentage follows, it's the header, with the doubt, though the whole table would show that it's data.
+- **Should a `sep=` line silence rule 19 and the doubt about decimal commas?** It does, since it names the delimiter.
 
 ## Rules that must always hold
 1. No line of my file goes missing: each is preamble, header, data, blank or rejected, and just one of those, under its own number.
@@ -107,6 +107,8 @@ The rules on guessing apply to whatever hasn't been answered.
 - Of several wrong answers, one is reported. The command takes the same answer twice, and refuses two different answers to one question. It exits with 2 for that or a malformed option, and with 1 for an answer that the library refuses. A file's name that begins with `-` needs `--` before it.
 
 **Decided by the owner**
+- `$007` and `05%` are misfits, since rule 3 keeps leading zeros. Such an amount counts toward its column's symbol, and the column is only text if half or fewer of its cells fit.
+- `25%` above a column of `$` amounts is data, with the header doubt.
 - A header that's answered where it would be guessed keeps the guessed number of columns, though the lines above it had a part in that guess.
 - A start with broken quotes is refused, even where it was the guess, as in a file of a lone `"`.
 - A file that looks just like another table gets the usual reading, with no doubt: `"sic"` is a quoted cell, and `Orders` above one column of numbers is a header. README.md lists these limits to rule 6.
