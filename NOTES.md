@@ -1,30 +1,23 @@
 # Notes
 
-## Open questions about the spec
-- **Should rule 20 keep a header that ten rows only have by chance?** It does. If a first row of data looks like a header above its next ten rows, and any percentage follows, it's the header, with the doubt, though the whole table would show that it's data.
-- **Should a `sep=` line silence rule 19 and the doubt about decimal commas?** It does, since it names the delimiter.
-
 ## Rules that must always hold
-1. No line of my file goes missing: each is preamble, header, data, blank or rejected, and just one of those, under its own number.
+1. No line of my file goes missing, whatever I answer: each is preamble, header, data, blank or rejected, and just one of those, under its own number.
 2. My dates never have their day and month swapped on a coin toss: a column that reads equally well both ways is reported, and stays text, until I answer its order.
-3. My digits keep their leading zeros.
-4. A cell that doesn't fit its column comes back as I wrote it, and I'm told where it is.
-5. My cells never slide into another column: a row has one value for each column, or it's rejected.
-6. If the data couldn't settle a guess, I'm told.
-7. No upload, however odd, crashes or stalls the service.
-8. Once my table has ten rows of data, nothing further down of the same width turns them into preamble, or takes my header's place, unless I answer that it starts there. README.md says which rows don't count. This is about tables in one delimiter.
-9. If my table's first row is returned as data, and has text above a column of numbers, dates or booleans, I'm told that the header is in doubt, unless I've answered the start.
-10. If my column's date order or decimal mark rests on a few cells, against ten times as many that read both ways, I'm told, unless I've answered it.
-11. If quotes join lines that each look like a whole row, I'm told, unless I've answered the quoting.
-12. Each of my answers is obeyed, or I'm told why not. I'm never asked what I've already answered.
-13. If I confirm every guess, my rows stay the same.
-14. Rules 1, 3, 4, 5 and 7 hold whatever I answer.
-15. Every amount that comes back as a number had its column's symbol, so my euros are never taken for dollars.
-16. My amounts are never rounded or scaled, and a negative one stays negative.
-17. A file with none of `$`, `€`, `£`, `¥` and `%` is read as it was before amounts were, though it may get more doubts.
-18. If a table of three or more lines in another delimiter is skipped as preamble, I'm told, unless I've answered the start.
-19. If another delimiter splits all my lines evenly, other than inside numbers, timestamps and quoted cells, I'm asked which is right, unless an answer or a `sep=` line has said.
-20. Once my table has ten rows, percentages further down never turn its header into data.
+3. My digits keep their leading zeros, whatever I answer.
+4. A cell that doesn't fit its column comes back as I wrote it, and I'm told where it is, whatever I answer.
+5. My cells never slide into another column, whatever I answer: a row has one value for each column, or it's rejected.
+6. If the data couldn't settle a guess, I'm told, within README.md's limits. Unless I've answered the question, these always bring a doubt:
+   - **Header:** my table's first row is returned as data, and has text above a column of numbers, dates or booleans.
+   - **Date order or decimal mark:** it rests on a few cells, against ten times as many that read both ways.
+   - **Quoting:** quotes join lines that each look like a whole row.
+   - **Preamble:** a table of three or more lines in another delimiter is skipped.
+   - **Delimiter:** another one splits all my lines evenly, other than inside numbers, timestamps and quoted cells, and no `sep=` line has settled it.
+7. No upload, however odd, crashes or stalls the service, whatever I answer.
+8. Once my table has ten rows of data, nothing further down of the same width and delimiter turns them into preamble, or takes my header's place, unless I answer that it starts there. README.md's limits give the exceptions. Percentages further down never turn my header into data: it's kept, with a doubt, even if my ten rows only had it by chance.
+9. Each of my answers is obeyed, or I'm told why not. I'm never asked what I've already answered.
+10. If I confirm every guess, my rows stay the same.
+11. Every amount that comes back as a number had its column's symbol, so my euros are never taken for dollars.
+12. My amounts are never rounded or scaled, and a negative one stays negative.
 
 ## Other rules that a user would notice
 The rules on guessing apply to whatever hasn't been answered.
@@ -35,16 +28,16 @@ The rules on guessing apply to whatever hasn't been answered.
 - In UTF-8 and UTF-16, one byte order mark at the start of any line is dropped, even inside quotes. A mark anywhere else stays, and so does a second in a row. A later line of only a mark is still a line. The file is only said to have a mark if it begins with one.
 
 **Delimiter and quoting**
-- A first line such as `sep=;` settles the delimiter, and is preamble. It may also name `:`, `~`, `^`, `#` or `!`.
+- A first line such as `sep=;` is preamble, and settles the delimiter, so none of the doubts below is raised about it. It may also name `:`, `~`, `^`, `#` or `!`. But if its delimiter splits no row, the file is one column, which is in doubt if another quoting style would have split it.
 - A delimiter with 90% of the best score is a doubt. Of such rivals, the one that gives the most typed cells wins, and then the one whose table starts first.
 - A delimiter with a lower score is a doubt too, if it splits over a quarter of the lines and the chosen one seems to cut through numbers or other cells.
-- For rule 19, the delimiter is in doubt if a comma, semicolon, tab or pipe that wasn't chosen is on every line that isn't blank, equally often, outside quoted cells. That's waived if they're all commas inside numbers or timestamps. `Jan 5, 2026` is neither, and a tab beside a number isn't inside it.
+- For rule 6, the delimiter is in doubt if a comma, semicolon, tab or pipe that wasn't chosen is on every line that isn't blank, equally often, outside quoted cells. That's waived if they're all commas inside numbers or timestamps. `Jan 5, 2026` is neither, and a tab beside a number isn't inside it.
 - A file that's split at commas gets the delimiter doubt if they could all be prose or decimal commas, as in `Smith, J` or in `1,5` below a title. Rows such as `Ann, 5` don't.
-- A file that's split at commas, and has no header, gets the delimiter doubt if more than half of its rows of data are each one number or amount with a decimal comma. A `sep=,` line settles that too.
+- A file that's split at commas, and has no header, gets the delimiter doubt if more than half of its rows of data are each one number or amount with a decimal comma.
 - A file whose only commas are in lines such as `1,5` is one column if some line has no comma, and two otherwise. If many lines have one, that's a doubt.
 - A quote only counts at the start of a cell, and spaces around a quoted cell are dropped. In the backslash styles, only a quote or a backslash can be escaped.
 - Another quoting style is a doubt if it finds quoted cells where the chosen one finds none, or reads lines that the chosen one finds broken.
-- For rule 11, a table of two or more columns gets the quoting doubt, once, if a row of data has several lines, and each has at least as many delimiters as a whole row needs. Delimiters inside quotes count, and lines of only white space are passed over. The row is still read as one.
+- For rule 6, a table of two or more columns gets the quoting doubt, once, if a row of data has several lines, and each has at least as many delimiters as a whole row needs. Delimiters inside quotes count, and lines of only white space are passed over. The row is still read as one.
 - Broken quotes reject only the line that they open on. If reading the file as unquoted fits better, they stay in the cell.
 
 **Lines**
@@ -54,13 +47,13 @@ The rules on guessing apply to whatever hasn't been answered.
 - A file has one table, which has begun once it has ten rows of data. A row of data has the table's number of cells, and in the typed columns it has no misfit, or more cells that fit than don't. Titles don't count. Nor does a label and a value above a wider table, unless half or more of the table's rows are as short.
 - Another table above it is preamble, with a doubt, if it has another number of cells or fewer than ten rows. One below it has its rows rejected, unless they have the same number of cells.
 - A preamble is in doubt if it has a row of the table's types, over twenty rows, two rows that begin with a value or fill over two cells, or a name above three values in its second column.
-- For rule 18, a preamble is in doubt if a comma, semicolon, tab or pipe that wasn't chosen splits three of its lines in a row into the same number of cells, in any quoting style. Blank lines between them are passed over.
+- For rule 6, a preamble is in doubt if a comma, semicolon, tab or pipe that wasn't chosen splits three of its lines in a row into the same number of cells, in any quoting style. Blank lines between them are passed over.
 - Once the table has begun, a row that could head a second one is data, with the header doubt. Such a row has a blank or rejected line right above it and another row right below, and would do as a header. A repeat of the header gets no doubt.
 - The header is found by its text above numbers, dates or booleans. Years that count up by one weigh as text, with a doubt. Over columns that are all text or empty, it's always a doubt, whether or not one is found. Codes, ambiguous dates and numbers, and `NO` aren't text for that, and answers about columns don't change it.
 - A header is in doubt if it has an amount with `$`, `€`, `£` or `¥` above a column of numbers, codes or ambiguous numbers. A percentage heads plain numbers with no doubt.
 - If no header is found that way, the first row after any titles is the header, with a doubt, if it has years above those columns and otherwise only text. A year is four plain digits from 1900 to 2100, but not where half or more of the other filled cells in its column are years too.
 - A title is a row with one filled cell, other than a header such as `,2026` over two columns. Years below a note such as `Account,123,,` stay data, with the header doubt.
-- For rule 9, codes and ambiguous dates and numbers count as numbers and dates, and `No` is text unless it's above booleans. The row after any titles is checked too.
+- For rule 6's header doubt, codes and ambiguous dates and numbers count as numbers and dates, and `No` is text unless it's above booleans. The row after any titles is checked too.
 - A first row, after any titles, that's blank above all the numbers, dates and booleans is data, with the header doubt. It may be a header such as `,name`.
 - Before the table has begun, a row in its first half that follows a gap brings the header doubt if it has text, years or only blanks above those columns.
 - If no header is found, a row before the table has begun brings the header doubt if it has text and no values in those columns.
@@ -75,7 +68,7 @@ The rules on guessing apply to whatever hasn't been answered.
 - One code makes a column of numbers text. A code has a leading zero, is a plus and seven or more digits with or without spaces, or is an IP address.
 - Numbers may have thousands separators or an exponent, and may be negative as `(5)` or `5-`. An integer beyond 64 bits makes its column decimal.
 - If some cells fit only one date order or decimal mark, and fewer only the other, the first is used, with a doubt, and the others are misfits.
-- Rule 10's doubts are `weak_date_order` and `weak_decimal_mark`, and the order or mark is still used. `1/1/2026` reads both ways. `2026-01-05`, `5 Jan 2026` and `987` are in neither count. A column that's left as text, or is doubted for mixed orders or marks, gets neither doubt.
+- Rule 6's doubts about an order or a mark are `weak_date_order` and `weak_decimal_mark`, and the order or mark is still used. `1/1/2026` reads both ways. `2026-01-05`, `5 Jan 2026` and `987` are in neither count. A column that's left as text, or is doubted for mixed orders or marks, gets neither doubt.
 - Months may be named, in English. `20260131` is an integer, and a time with no date is text.
 - A two-digit year is taken to come last. Unless the earliest year is answered, it's from 1969 to 2068, with a doubt.
 - In a column of timestamps, a date alone is at midnight.
@@ -87,7 +80,7 @@ The rules on guessing apply to whatever hasn't been answered.
 - For `column_kind`, each symbol is a type of its own.
 - In finding the delimiter and the header, the amounts in a column of amounts count as numbers, and so do its bare numbers. Any other amount is text.
 - For the header, a column is also one of amounts if its first ten or more filled cells make one, as rule 8 needs. Or if it would be one below a gap in the first half of the rows, with no amount above that gap, since a header may follow it.
-- For rules 8 and 20, a table with amounts below its tenth row is also read up to the first of those. If that gives a header that would otherwise be lost, it's kept, with a doubt, and with the evidence from those rows. If no percentage follows, that takes money in a column that wasn't one of amounts, below rows that aren't only text.
+- For rule 8, a table with amounts below its tenth row is also read up to the first of those. If that gives a header that would otherwise be lost, it's kept, with a doubt, and with the evidence from those rows. If no percentage follows, that takes money in a column that wasn't one of amounts, below rows that aren't only text.
 - The delimiter is chosen before the header is known. So there a column is judged by the first 1,000 lines, from the last gap above the first symbol, and up to half of those rows may be left off the top.
 - Any amount counts as a number where that only adds a doubt: in a line that's one number with a comma, and at the start of a preamble's row.
 
