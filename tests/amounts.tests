@@ -6,7 +6,7 @@ import /cells/rows { Misfit }
 import /cells/values { Value }
 import /guesser { Table, guess, guess_with_answers }
 import /layout/starts { Start }
-import ./summaries { questions, roles, schema, values_in }
+import ./helpers/summaries { questions, roles, schema, values_in }
 
 fn decimals(digits: Str) -> List<Value> { digits.words().map(each => :decimal(each)) }
 

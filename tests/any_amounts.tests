@@ -5,10 +5,11 @@ import /answers { Answers, Delimiter }
 import /cells/column_answers { ColumnAnswers }
 import /guesser { Table, guess, guess_with_answers }
 import /layout/starts { Start }
-import ./confirming { check_confirming }
-import ./doubts { draw_export, silent_mistake }
-import ./summaries { questions, roles }
-import ./writer { AmountForm, Export }
+import ./helpers/confirmations { check_confirming }
+import ./helpers/drawing { draw_export }
+import ./helpers/mistakes { silent_mistake }
+import ./helpers/summaries { questions, roles }
+import ./helpers/writer { AmountForm, Export }
 
 // No value here depends on which decimal mark is guessed. `value` is "" if it can't be a number.
 table Cell     | text: Str  | symbol: Str | value: Str {

@@ -11,8 +11,9 @@ import /layout/encoding { Encoding }
 import /layout/records { Quoting }
 import /layout/starts { Start }
 import /refusals { Refusal }
-import ./odd_files { Piece, check_lines }
-import ./writer { doubts_about }
+import ./helpers/drawing { Piece, jumble }
+import ./helpers/line_checks { check_lines }
+import ./helpers/summaries { doubts_about }
 
 fn maybe<T: Copy>(edit rng: Rng, items: [T]) -> T? {
   if rng.chance(0.4) { items[rng.below(items.size)] } else { none }
@@ -122,7 +123,7 @@ fn check_answers(text: Str, answers: Answers) {
 
 test "any answers about a jumble" (pieces: List<Piece>, seed: u64) {
   var rng = random.new(seed)
-  text = pieces.map(piece => piece.text).join("")
+  text = jumble(pieces)
   for _ in 0..10 { check_answers(text, draw_answers(edit rng)) }
 }
 

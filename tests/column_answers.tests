@@ -9,7 +9,7 @@ import /cells/values { Value }
 import /guesser { Table, guess, guess_with_answers }
 import /layout/encoding { Encoding }
 import /layout/starts { Start }
-import ./summaries { questions, schema, values_in, verdict }
+import ./helpers/summaries { questions, schema, values_in, verdict }
 
 fn about(columns: [(Int, ColumnAnswers)]) -> Answers { Answers { columns: Map.of_pairs(columns) } }
 

@@ -2,7 +2,8 @@
 
 import /cells/values { Value }
 import /guesser { Table, guess }
-import ./writer { Delimiter, Entry, Export, Field, Note, Order, Quotes, Style, Top, doubts_about }
+import ./helpers/summaries { doubts_about }
+import ./helpers/writer { Delimiter, Entry, Export, Field, Note, Order, Quotes, Style, Top }
 
 type ClearStyle = Style where it.quotes.is_clear
 type ClearOrder = Order where it.note.is_clear

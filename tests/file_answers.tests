@@ -4,7 +4,7 @@ import /answers { Answers, Delimiter }
 import /guesser { guess, guess_with_answers }
 import /layout/encoding { Encoding }
 import /layout/records { Quoting }
-import ./summaries { questions, roles, schema, values_in, verdict }
+import ./helpers/summaries { questions, roles, schema, values_in, verdict }
 
 fn encoded(text: Str, encoding: Encoding) -> List<u8> {
   if encoding is :utf8 { return copy text.bytes }

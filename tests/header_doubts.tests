@@ -4,8 +4,7 @@ import random
 import /answers { Answers }
 import /guesser { guess, guess_with_answers }
 import /layout/starts { Start }
-import ./summaries { questions, roles, schema }
-import ./writer { doubts_about }
+import ./helpers/summaries { doubts_about, questions, roles, schema }
 
 const sizes = "Shirt,M\nShoe,42\nHat,L\nCap,S\nCoat,XL\nTee,M\nBoot,40\nClog,38\nPump,37\nVest,L"
 

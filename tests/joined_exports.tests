@@ -2,7 +2,7 @@
 
 import /cells/values { Value }
 import /guesser { guess }
-import ./writer { Export }
+import ./helpers/writer { Export }
 
 const mark = "\u{feff}"
 

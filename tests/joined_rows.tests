@@ -1,7 +1,7 @@
 // Draws rows that quotes spread over several lines, among rows that need their quotes.
 
 import /guesser { guess }
-import ./writer { Delimiter, Ending, doubts_about }
+import ./helpers/writer { Delimiter, Ending }
 
 type Few = Int where 0 <= it <= 3
 

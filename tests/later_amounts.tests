@@ -1,8 +1,8 @@
 // Once my table has ten rows, amounts further down don't turn its header into data.
 
 import /guesser { guess }
-import ./summaries { questions, roles, schema }
-import ./writer { numbered }
+import ./helpers/summaries { questions, roles, schema }
+import ./helpers/texts { numbered }
 
 const rates = "Item,25%,50%\n"
 

@@ -3,8 +3,9 @@
 import /answers { Answers, Delimiter }
 import /guesser { guess, guess_with_answers }
 import /layout/starts { Start }
-import ./summaries { questions, roles, schema, values_in }
-import ./writer { Entry, Export, Fields, Order, Style, doubts_about, numbered }
+import ./helpers/summaries { doubts_about, questions, roles, schema, values_in }
+import ./helpers/texts { numbered }
+import ./helpers/writer { Entry, Export, Fields, Order, Style }
 
 fn joined_orders(commas: Int, semicolons: Int) -> Text {
   "id,name,qty\n{numbered("N,Ann,N", 1, commas)}id;name;qty\n"

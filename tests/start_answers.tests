@@ -3,7 +3,7 @@
 import /answers { Answers, Delimiter }
 import /guesser { guess, guess_with_answers }
 import /layout/starts { Start }
-import ./summaries { questions, roles, schema, verdict }
+import ./helpers/summaries { questions, roles, schema, verdict }
 
 fn header_at(line: Int) -> Answers { Answers { start: Start { line, is_header: true } } }
 

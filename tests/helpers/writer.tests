@@ -3,7 +3,6 @@
 
 import time { Date }
 import /cells/values { Value }
-import /guesser { Table }
 
 pub table Delimiter | text: Str {
   comma             | ","
@@ -296,13 +295,4 @@ fn value_in(part: Part, column: Size, field: Field, reading: Reading) -> Value {
   if cell == "" { return :empty }
   if reading is not :as_values { return :text(cell) }
   if cell == misfit { :misfit(cell) } else { part.order?.value(field) else panic("it's typed") }
-}
-
-// A line for each number from `first` to `last`, which takes the place of N.
-pub fn numbered(line: Str, first: Int, last: Int) -> Text {
-  List.filled_by(last - first + 1, at => line.replace("N", "{first + at}") + "\n").join("")
-}
-
-pub fn doubts_about(table: Table, question: Str, column: Int? = none) -> Bool {
-  table.doubts.any(doubt => doubt.question.name == question and doubt.column == column)
 }

@@ -20,6 +20,10 @@ pub fn questions(table: Table) -> Text {
   table.doubts.map(doubt => doubt.question.name + place(doubt.column)).join(" ")
 }
 
+pub fn doubts_about(table: Table, question: Str, column: Int? = none) -> Bool {
+  table.doubts.any(doubt => doubt.question.name == question and doubt.column == column)
+}
+
 pub fn values_in(table: Table, column: Size) -> List<Value> {
   table.rows.map(row => row.values[column])
 }
