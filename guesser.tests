@@ -1,16 +1,7 @@
 import time { Date }
 import ./cells/values { Value }
-
-fn Table.schema(self) -> Text {
-  @columns.map(column => "{column.name}:{column.format.kind.name}").join(" ")
-}
-
-// One letter for each line.
-fn Table.roles(self) -> Text { @lines.map(role => role.name[..1]).join("") }
-
-fn Table.questions(self) -> Text {
-  @doubts.map(doubt => doubt.question.name + (doubt.column.map(at => "@{at}") else "")).join(" ")
-}
+import ./tests/helpers/summaries { questions, roles, schema }
+import ./tests/helpers/texts { numbered }
 
 test "a German bank statement" {
   table = guess("""
@@ -26,8 +17,8 @@ test "a German bank statement" {
     Saldo;-1.021,60
     """)
 
-  expect table.schema() == "Tag:date Empfänger:text PLZ:text Betrag:decimal"
-  expect table.roles() == "ppbhdddddr"
+  expect schema(table) == "Tag:date Empfänger:text PLZ:text Betrag:decimal"
+  expect roles(table) == "ppbhdddddr"
   expect table.rows[0].values == [
     :date(Date { year: 2026, month: 2, day: 1 }),
     :text("Müller; Söhne"),
@@ -36,19 +27,19 @@ test "a German bank statement" {
   ]
   expect table.misfits == [Misfit { row: 2, column: 3, line: 7 }]
   expect table.rows[2].values[3] == :misfit("offen")
-  expect table.questions() == ""
+  expect questions(table) == ""
 }
 
 test "each date column is settled on its own" {
   table = guess("ordered,shipped\n01/02/2026,01/13/2026\n03/04/2026,03/04/2026\n")
-  expect table.schema() == "ordered:text shipped:date"
+  expect schema(table) == "ordered:text shipped:date"
   expect table.rows[1].values == [:text("03/04/2026"), :date(Date { year: 2026, month: 3, day: 4 })]
-  expect table.questions() == "ambiguous_dates@0"
+  expect questions(table) == "ambiguous_dates@0"
 }
 
 test "the last of many rows can settle a column" {
   table = guess("day,zip\n" + "01/02/2026,90210\n".repeat(5000) + "13/02/2026,02134\n")
-  expect table.schema() == "day:date zip:text" and table.questions() == "weak_date_order@0"
+  expect schema(table) == "day:date zip:text" and questions(table) == "weak_date_order@0"
 }
 
 test "a file with nothing in it has no columns" {
@@ -60,18 +51,16 @@ test "a file with nothing in it has no columns" {
 
 test "a sep= line is preamble, even over two columns" {
   table = guess("sep=;\n1;2\n3;4")
-  expect table.roles() == "pdd"
-    and table.schema() == ":integer :integer"
-    and table.questions() == ""
+  expect roles(table) == "pdd" and schema(table) == ":integer :integer" and questions(table) == ""
 }
 
 test "rows that end in a delimiter have a last column with no name" {
-  expect guess("name, qty\nAnn,5,\nBob,6,").schema() == "name:text qty:integer :empty"
+  expect schema(guess("name, qty\nAnn,5,\nBob,6,")) == "name:text qty:integer :empty"
 }
 
 test "a guessed or damaged encoding is doubted" {
-  expect guess(concat(["a,b\ncaf", [0xe9], ",1"])).questions() == "encoding"
-  expect guess(concat(["a,b\nZoë", [0xe9], ",1"])).questions() == "damaged_text"
+  expect questions(guess(concat(["a,b\ncaf", [0xe9], ",1"]))) == "encoding"
+  expect questions(guess(concat(["a,b\nZoë", [0xe9], ",1"]))) == "damaged_text"
 }
 
 expect guess("PK\u{3}\u{4}") fails :workbook
@@ -79,43 +68,42 @@ expect guess("PK\u{3}\u{4}") fails :workbook
 const contact_header = "Name,Email,Postcode\n"
 const bob = "Bob,bob@example.org,K1A 0B1\n"
 
+// N is the postcode too, so it has five digits.
 fn contacts(first: Int, last: Int) -> Text {
-  var text = ""
-  for i in first..=last { text.add("Person {i},p{i}@example.org,{10_000 + i}\n") }
-  text
+  numbered("Person N,pN@example.org,N", 10_000 + first, 10_000 + last)
 }
 
 test "an odd row after an empty one is data, wherever it is" {
   above = each(10, 40, 60, 99)
   table = guess(contact_header + contacts(1, above) + ",,\n" + bob + contacts(above + 1, 100))
-  expect table.roles() == "h" + "d".repeat(above) + "b" + "d".repeat(101 - above)
-  expect table.schema() == "Name:text Email:text Postcode:integer"
+  expect roles(table) == "h" + "d".repeat(above) + "b" + "d".repeat(101 - above)
+  expect schema(table) == "Name:text Email:text Postcode:integer"
   expect table.misfits == [Misfit { row: above, column: 2, line: above + 3 }]
   expect table.rows[above].values[2] == :misfit("K1A 0B1")
-  expect table.questions() == "header"
+  expect questions(table) == "header"
 }
 
 test "an odd row after a rejected one is data" {
   smith = "Smith, Jo,jo@example.org,10500\n"
   table = guess(contact_header + contacts(1, 10) + smith + bob + contacts(11, 100))
-  expect table.roles() == "h" + "d".repeat(10) + "r" + "d".repeat(91)
+  expect roles(table) == "h" + "d".repeat(10) + "r" + "d".repeat(91)
   expect table.rejected[0].reason is :too_many_cells
   expect table.misfits == [Misfit { row: 10, column: 2, line: 13 }]
-  expect table.questions() == "header"
+  expect questions(table) == "header"
 }
 
 test "nine rows above a gap and a header are still preamble" {
   table = guess(contact_header + contacts(1, 9) + ",,\n" + bob + contacts(10, 100))
-  expect table.roles() == "p".repeat(10) + "bh" + "d".repeat(91)
-  expect table.questions() == "preamble"
+  expect roles(table) == "p".repeat(10) + "bh" + "d".repeat(91)
+  expect questions(table) == "preamble"
 }
 
 test "notes don't begin a table, however many there are" {
   table =
     guess("Gain,5,,\n".repeat(12) + ",,,\nName,Qty,Price,Total\n" + "Ann,2,1.50,3.00\n".repeat(30))
 
-  expect table.roles() == "p".repeat(12) + "bh" + "d".repeat(30)
-  expect table.questions() == ""
+  expect roles(table) == "p".repeat(12) + "bh" + "d".repeat(30)
+  expect questions(table) == ""
 }
 
 test "a repeat of the header after a gap is rejected, with no doubt" {
@@ -123,30 +111,30 @@ test "a repeat of the header after a gap is rejected, with no doubt" {
   table =
     guess(title + contact_header + contacts(1, 40) + ",,\n" + contact_header + contacts(41, 100))
 
-  expect table.rows.size == 100 and table.questions() == ""
+  expect table.rows.size == 100 and questions(table) == ""
   expect table.rejected.map(each => each.reason) == [:repeated_header]
 }
 
 test "a longer table of other types is read as more rows of the first" {
   second = "Id,Qty,Note\n" + "1,2,late\n".repeat(100)
   table = guess(contact_header + contacts(1, 10) + ",,\n" + second)
-  expect table.roles() == "h" + "d".repeat(10) + "b" + "d".repeat(101)
-  expect table.schema() == "Name:integer Email:integer Postcode:text"
-  expect table.questions() == "header"
+  expect roles(table) == "h" + "d".repeat(10) + "b" + "d".repeat(101)
+  expect schema(table) == "Name:integer Email:integer Postcode:text"
+  expect questions(table) == "header"
 }
 
 test "a second header doesn't unseat the first by sharing a name" {
   first = "Name,Town\n" + "Ann,Rome\n".repeat(10)
   table = guess(first + "\nName,Street\nBob,High Street\n")
-  expect table.roles() == "h" + "d".repeat(10) + "bdd"
-  expect table.questions() == "header"
+  expect roles(table) == "h" + "d".repeat(10) + "bdd"
+  expect questions(table) == "header"
 }
 
 test "settings of other types than the table's are still preamble" {
   padded =
     "Gain,5,dB,\n".repeat(12) + ",,,\nName,Qty,Price,Total\n" + "Ann,2,1.50,3.00\n".repeat(30)
   two_columns = "Gain,5\n".repeat(12) + "\nTime,Volts\n" + "0.5,1.25\n".repeat(30)
-  expect guess(each(padded, two_columns)).roles() == "p".repeat(12) + "bh" + "d".repeat(30)
+  expect roles(guess(each(padded, two_columns))) == "p".repeat(12) + "bh" + "d".repeat(30)
 }
 
 const statement = """
@@ -157,16 +145,16 @@ const statement = """
   """
 
 test "a header of falling years is a header, with a doubt" {
-  (titles, roles) = each(("", "hddd"), ("Income statement,,,\n,,,\n", "pbhddd"))
+  (titles, expected) = each(("", "hddd"), ("Income statement,,,\n,,,\n", "pbhddd"))
   table = guess(titles + statement)
-  expect table.schema() == "Item:text 2026:decimal 2025:decimal 2024:decimal"
-  expect table.roles() == roles and table.questions() == "header"
+  expect schema(table) == "Item:text 2026:decimal 2025:decimal 2024:decimal"
+  expect roles(table) == expected and questions(table) == "header"
 }
 
 test "years may be spaced, and have names beside them" {
   table = guess("Id,Country,2000,2010,2020\n1,DE,82,81,83\n2,FR,61,65,67\n3,IT,57,59,60")
-  expect table.schema() == "Id:integer Country:text 2000:integer 2010:integer 2020:integer"
-  expect table.roles() == "hddd" and table.misfits.is_empty() and table.questions() == "header"
+  expect schema(table) == "Id:integer Country:text 2000:integer 2010:integer 2020:integer"
+  expect roles(table) == "hddd" and table.misfits.is_empty() and questions(table) == "header"
 }
 
 test "a first row of data with text above numbers is doubted" {
@@ -174,12 +162,12 @@ test "a first row of data with text above numbers is doubted" {
   expect not table.has_header and table.rows.size == 11
   expect table.misfits
     == [Misfit { row: 0, column: 0, line: 1 }, Misfit { row: 0, column: 5, line: 1 }]
-  expect table.questions() == "header"
+  expect questions(table) == "header"
 }
 
 test "years above years are data, and so are other numbers above numbers" {
   table = guess(each("Ann,1984\nBob,1990\nCy,2001", "Store,1,2,3\nRome,5,6,7\nOslo,8,9,10"))
-  expect table.roles() == "ddd" and table.questions() == ""
+  expect roles(table) == "ddd" and questions(table) == ""
 }
 
 test "text on top is doubted, whatever the column's values and wherever they are" {
@@ -199,25 +187,25 @@ test "text on top is doubted, whatever the column's values and wherever they are
 
 test "text on top of text, or in a later row, isn't doubted" {
   table = guess(each("Ann,1,2,N/A\n", "Ann,1,2,3\nBob,1,2,open\n") + "Cy,4,5,6\n".repeat(10))
-  expect not table.has_header and table.questions() == ""
+  expect not table.has_header and questions(table) == ""
 }
 
 test "rows whose last column is empty begin a table" {
   stock = guess("Nut,5,\n".repeat(500) + "Bolt,-,ask Jo\n" + "Nut,5,\n".repeat(100))
-  expect stock.rows.size == 601 and stock.questions() == ""
+  expect stock.rows.size == 601 and questions(stock) == ""
 
   payments = "2026-01-02,5,\n".repeat(40)
   table = guess(
     "day,amount,note\n{payments}\nFebruary,pending,ask Jo\n{payments}{payments}2026-02-02,5,late\n"
   )
 
-  expect table.roles() == "h" + "d".repeat(40) + "b" + "d".repeat(82)
-  expect table.questions() == "header"
+  expect roles(table) == "h" + "d".repeat(40) + "b" + "d".repeat(82)
+  expect questions(table) == "header"
 }
 
 test "a row with a misfit doesn't take the header's place without a doubt" {
   top = each("name,qty\n\n", "name,qty\nAl,\nJo,\n\n", ",qty\n", "name,qty,\n")
-  expect guess(top + "Ann,unknown\n" + "Bob,5\n".repeat(9)).questions() == "header"
+  expect questions(guess(top + "Ann,unknown\n" + "Bob,5\n".repeat(9))) == "header"
 }
 
 test "a row that could be the header is doubted, right below one that reads as data" {
@@ -227,7 +215,7 @@ test "a row that could be the header is doubted, right below one that reads as d
     "buyer,2026\nAnn,open\nBob,open\nCy,008500\n",
   )
 
-  expect guess(text).questions() == "header"
+  expect questions(guess(text)) == "header"
 }
 
 test "a narrow table that's skipped as preamble is doubted" {
@@ -237,46 +225,43 @@ test "a narrow table that's skipped as preamble is doubted" {
     "n\n" + "1\n".repeat(15) + "\nx,y\n1,2\n",
   )
 
-  expect guess(text).questions() == "preamble"
+  expect questions(guess(text)) == "preamble"
 }
 
-fn firsts_of_months(first: Int, last: Int) -> Text {
-  var text = ""
-  for month in first..=last { text.add("{month},{month}/1/2026\n") }
-  text
-}
+const first_of_month = "N,N/1/2026"
 
 test "a date order that rests on one typo is used, with a doubt" {
-  table = guess("id,due\n" + firsts_of_months(1, 13))
-  expect table.schema() == "id:integer due:date"
+  table = guess("id,due\n" + numbered(first_of_month, 1, 13))
+  expect schema(table) == "id:integer due:date"
   expect table.columns[1].format.date_order is some(:day_first)
   expect table.rows.map(row => row.values[1])
     == List.filled_by(13, at => Value.date(Date { year: 2026, month: 1, day: at + 1 }))
-  expect table.questions() == "weak_date_order@1"
+  expect questions(table) == "weak_date_order@1"
 }
 
 test "a date order is weak at ten to one, and not at nine" {
-  expect guess("id,due\n" + firsts_of_months(3, 13)).questions() == "weak_date_order@1"
-  expect guess("id,due\n" + firsts_of_months(4, 13) + each("", "14,2026-01-05")).questions() == ""
+  expect questions(guess("id,due\n" + numbered(first_of_month, 3, 13))) == "weak_date_order@1"
+  expect questions(guess("id,due\n" + numbered(first_of_month, 4, 13) + each("", "14,2026-01-05")))
+    == ""
 }
 
 test "a decimal mark that rests on one typo is used, with a doubt" {
-  text = "id;amount\n" + List.filled_by(12, at => "{at + 1};{at + 1},250\n").join("") + "13;13,25\n"
+  text = "id;amount\n" + numbered("N;N,250", 1, 12) + "13;13,25\n"
   table = guess(text)
-  expect table.schema() == "id:integer amount:decimal"
+  expect schema(table) == "id:integer amount:decimal"
   expect table.columns[1].format.decimal_mark is some(:comma)
   expect table.rows[0].values[1] == :decimal("1.250")
   expect table.rows[12].values[1] == :decimal("13.25")
-  expect table.questions() == "weak_decimal_mark@1"
-  expect guess(text + "14;14,5").questions() == ""
+  expect questions(table) == "weak_decimal_mark@1"
+  expect questions(guess(text + "14;14,5")) == ""
 }
 
 test "mixed date orders aren't called weak as well" {
-  year = firsts_of_months(1, 12)
+  year = numbered(first_of_month, 1, 12)
   table = guess("id,due\n{year}{year}13,13/1/2026\n14,14/1/2026\n15,1/15/2026")
   expect table.columns[1].format.date_order is some(:day_first)
   expect table.misfits == [Misfit { row: 26, column: 1, line: 28 }]
-  expect table.questions() == "mixed_date_orders@1"
+  expect questions(table) == "mixed_date_orders@1"
 }
 
 fn Table.row_lines(self) -> List<(Int, Int)> { @rows.map(row => (row.first_line, row.last_line)) }
@@ -292,7 +277,7 @@ test "rows that stray quotes join are doubted, though other cells need their quo
     """)
 
   expect table.row_lines() == [(2, 2), (3, 5), (6, 6)]
-  expect table.questions() == "quoting"
+  expect questions(table) == "quoting"
 }
 
 test "an address isn't doubted if one of its lines is too short to be a row" {
@@ -305,7 +290,7 @@ test "an address isn't doubted if one of its lines is too short to be a row" {
     """)
 
   expect table.row_lines() == [(2, 2), (3, 4), (5, 5)]
-  expect table.questions() == ""
+  expect questions(table) == ""
 }
 
 test "country codes stay text, though most are Norway's" {
@@ -319,9 +304,9 @@ test "country codes stay text, though most are Norway's" {
     6,SE,NO,No
     """)
 
-  expect table.schema() == "id:integer country:text paid:boolean late:boolean"
+  expect schema(table) == "id:integer country:text paid:boolean late:boolean"
   expect table.rows.map(row => row.values[1])
     == ["NO", "NO", "NA", "NO", "NO", "SE"].map(code => Value.text(code))
   expect table.rows[2].values[2] is :empty and table.misfits.is_empty()
-  expect table.questions() == "column_kind@1"
+  expect questions(table) == "column_kind@1"
 }

@@ -1,11 +1,4 @@
-fn utf16(text: Str, encoding: Encoding) -> List<u8> {
-  var bytes = List<u8>()
-  for unit in text.to_utf16() {
-    if encoding is :utf16_le { bytes.put_le16(unit) } else { bytes.put_be16(unit) }
-  }
-
-  bytes
-}
+import /tests/helpers/texts { encoded }
 
 test "UTF-8 is read with or without its mark" {
   mark = each("", "\u{feff}")
@@ -18,14 +11,14 @@ test "UTF-8 is read with or without its mark" {
 test "UTF-16 is read in either order, with or without its mark" {
   mark = each("", "\u{feff}")
   encoding = each(Encoding.utf16_le, Encoding.utf16_be)
-  decoded = decode(utf16("{mark}name\tcity\r\nZoë\t東京 😀\r\n", encoding))
+  decoded = decode(encoded("{mark}name\tcity\r\nZoë\t東京 😀\r\n", encoding))
   expect decoded.text == "name\tcity\r\nZoë\t東京 😀\r\n"
   expect decoded.choice
     == EncodingChoice { encoding, has_byte_order_mark: mark != "", is_damaged: false }
 }
 
 test "UTF-16 that's cut off is damaged" {
-  whole = utf16("\u{feff}a😀", :utf16_le)
+  whole = encoded("\u{feff}a😀", :utf16_le)
   decoded = decode(whole[..whole.size - each(2, 3)])
   expect decoded.text == "a\u{fffd}" and decoded.choice.is_damaged
 }

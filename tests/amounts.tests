@@ -6,6 +6,7 @@ import /cells/rows { Misfit }
 import /cells/values { Value }
 import /guesser { Table, guess, guess_with_answers }
 import /layout/starts { Start }
+import ./helpers/answering { about }
 import ./helpers/summaries { questions, roles, schema, values_in }
 
 fn decimals(digits: Str) -> List<Value> { digits.words().map(each => :decimal(each)) }
@@ -13,7 +14,7 @@ fn decimals(digits: Str) -> List<Value> { digits.words().map(each => :decimal(ea
 fn texts(cells: Str) -> List<Value> { cells.words().map(each => :text(each)) }
 
 fn with_second_column(text: Str, answers: ColumnAnswers) -> Table {
-  guess_with_answers(text, Answers { columns: Map.of_pairs([(1, answers)]) })
+  guess_with_answers(text, about([(1, answers)]))
 }
 
 test "a bank's dollars" {

@@ -4,11 +4,11 @@ import random { Rng }
 import /answers { Answers, Delimiter }
 import /cells/column_answers { ColumnAnswers }
 import /guesser { Table, guess, guess_with_answers }
-import /layout/starts { Start }
+import ./helpers/answering { header_at }
 import ./helpers/confirmations { check_confirming }
 import ./helpers/drawing { draw_export }
 import ./helpers/mistakes { silent_mistake }
-import ./helpers/summaries { questions, roles }
+import ./helpers/summaries { questions, role_names, roles }
 import ./helpers/writer { AmountForm, Export }
 
 // No value here depends on which decimal mark is guessed. `value` is "" if it can't be a number.
@@ -35,8 +35,8 @@ test "a column has the symbol of most cells, and only amounts with it are number
   is_answered = each(false, true)
   text = "id;cell\n" + cells.map(cell => "1;{cell.text}\n").join("")
   table = guess_with_answers(text, Answers {
+    ..header_at(1),
     delimiter: Delimiter { byte: ';' },
-    start: Start { line: 1, is_header: true },
     columns: Map.of_pairs([(1, ColumnAnswers { kind: if is_answered { :decimal } else { none } })]),
   })
 
@@ -69,8 +69,7 @@ fn draw_with_symbols(edit rng: Rng) -> Export {
 }
 
 fn is_read_rightly(file: Export, table: Table) -> Bool {
-  table.lines.map(role => copy role.name) == file.roles()
-    and table.rows.map(row => row.values) == file.rows()
+  role_names(table) == file.roles() and table.rows.map(row => row.values) == file.rows()
 }
 
 // Where half of its cells or more are misfits, a column's amounts are text.

@@ -11,6 +11,7 @@ import /layout/encoding { Encoding }
 import /layout/records { Quoting }
 import /layout/starts { Start }
 import /refusals { Refusal }
+import ./helpers/answering { header_at }
 import ./helpers/drawing { Piece, jumble }
 import ./helpers/line_checks { check_lines }
 import ./helpers/summaries { doubts_about }
@@ -151,8 +152,8 @@ test "any answers about a column of any cells" (cells: List<Cell>, seed: u64) {
   for _ in 0..10 {
     answers = draw_column_answers(edit rng)
     table = guess_with_answers(text, Answers {
+      ..header_at(1),
       delimiter: Delimiter { byte: ';' },
-      start: Start { line: 1, is_header: true },
       columns: Map.of_pairs([(1, answers)]),
     })
 

@@ -8,12 +8,9 @@ import /cells/rows { Misfit }
 import /cells/values { Value }
 import /guesser { Table, guess, guess_with_answers }
 import /layout/encoding { Encoding }
-import /layout/starts { Start }
+import ./helpers/answering { about, as_kind, header_at }
 import ./helpers/summaries { questions, schema, values_in, verdict }
-
-fn about(columns: [(Int, ColumnAnswers)]) -> Answers { Answers { columns: Map.of_pairs(columns) } }
-
-fn as_kind(kind: Kind) -> ColumnAnswers { ColumnAnswers { kind } }
+import ./helpers/texts { encoded }
 
 fn day(year: Int, month: Int, day: Int) -> Value {
   :date(Date.of(year, month, day) else panic("there's no such day"))
@@ -22,9 +19,9 @@ fn day(year: Int, month: Int, day: Int) -> Value {
 // Takes cells with | between them, and reads them as a table's first column.
 fn read_column(cells: Str, answers: ColumnAnswers) -> Table {
   guess_with_answers("a;b\n" + cells.replace("|", ";x\n") + ";x", Answers {
-    ..about([(0, answers)]),
+    ..header_at(1),
     delimiter: Delimiter { byte: ';' },
-    start: Start { line: 1, is_header: true },
+    columns: Map.of_pairs([(0, answers)]),
   })
 }
 
@@ -214,13 +211,11 @@ fn from_year(earliest_year: Int) -> ColumnAnswers { ColumnAnswers { earliest_yea
 
 const births = "name,born\nMüller,15.03.55\nKühn,20.04.19\nRoth,21.05.20"
 
-fn in_windows_1252(text: Str) -> List<u8> { text.char_list().map(char => u8(Int(char))) }
-
 test "two-digit years fall in the hundred years from the earliest" {
   (encoding, name, doubts) =
     each((Encoding.windows_1252, "Kühn", ""), (Encoding.utf8, "K\u{fffd}hn", "damaged_text"))
   answers = Answers { ..about([(1, from_year(1920))]), encoding }
-  table = guess_with_answers(in_windows_1252(births), answers)
+  table = guess_with_answers(encoded(births, :windows_1252), answers)
   expect values_in(table, 1) == [day(1955, 3, 15), day(2019, 4, 20), day(1920, 5, 21)]
   expect table.rows[1].values[0] == :text(name) and questions(table) == doubts
 

@@ -2,7 +2,7 @@
 
 import /cells/values { Value }
 import /guesser { Table, guess }
-import ./helpers/summaries { doubts_about }
+import ./helpers/summaries { doubts_about, role_names }
 import ./helpers/writer { Delimiter, Entry, Export, Field, Note, Order, Quotes, Style, Top }
 
 type ClearStyle = Style where it.quotes.is_clear
@@ -36,7 +36,7 @@ fn check(file: Export, table: Table) {
     }
   }
 
-  expect table.lines.map(role => copy role.name) == file.roles()
+  expect role_names(table) == file.roles()
   expect table.rows.map(row => row.values) == rows
   expect table.has_header == file.has_header
   expect table.columns.map(column => column.name) == file.names()

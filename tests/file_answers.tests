@@ -1,20 +1,12 @@
 // Answers about the whole file.
 
-import /answers { Answers, Delimiter }
+import /answers { Answers }
 import /guesser { guess, guess_with_answers }
 import /layout/encoding { Encoding }
 import /layout/records { Quoting }
+import ./helpers/answering { split_at }
 import ./helpers/summaries { questions, roles, schema, values_in, verdict }
-
-fn encoded(text: Str, encoding: Encoding) -> List<u8> {
-  if encoding is :utf8 { return copy text.bytes }
-  var bytes = List<u8>()
-  for unit in text.to_utf16() {
-    if encoding is :utf16_le { bytes.put_le16(unit) } else { bytes.put_be16(unit) }
-  }
-
-  bytes
-}
+import ./helpers/texts { encoded }
 
 test "an answered encoding ends its doubt, but not the one about damage" {
   bytes = concat(["name,qty\nM", [0xfc], "ller,5"])
@@ -85,31 +77,30 @@ test "quotes that are answered to be text don't count against the delimiter" {
 const names = "Smith, Ann\nJones, Bob\nWu, Cy"
 
 test "a file that's answered to have no delimiter is one column" {
-  table = guess_with_answers(names, Answers { delimiter: Delimiter { byte: none } })
+  table = guess_with_answers(names, split_at(none))
   expect schema(table) == "Smith, Ann:text" and questions(table) == "header"
   expect table.answered.delimiter and not table.answered.quoting
 }
 
 test "an answered delimiter outranks a sep= line, which stays preamble" {
-  table = guess_with_answers("sep=;\na;x~b\n1;2~3", Answers { delimiter: Delimiter { byte: '~' } })
+  table = guess_with_answers("sep=;\na;x~b\n1;2~3", split_at('~'))
   expect schema(table) == "a;x:text b:integer" and roles(table) == "phd" and questions(table) == ""
 }
 
 test "an answered delimiter that splits no row gives one column" {
   text = each("qty\n5\n6", "qty\n\"5,5\"\n\"6,5\"")
-  table = guess_with_answers(text, Answers { delimiter: Delimiter { byte: ',' } })
+  table = guess_with_answers(text, split_at(','))
   expect table.dialect.chosen.dialect.delimiter == ','
   expect table.columns.size == 1 and roles(table) == "hdd"
 }
 
 test "an answered delimiter leaves the other doubts" {
   (text, doubt) = each(("a,b\n1,2\n1,2,3\n1,2,3,4", "column_count"), (stray_quotes, "quoting"))
-  expect questions(guess_with_answers(text, Answers { delimiter: Delimiter { byte: ',' } }))
-    == doubt
+  expect questions(guess_with_answers(text, split_at(','))) == doubt
 }
 
 test "a delimiter is allowed just if sep= may name it" {
   byte = u8(each(0..256))
-  expect verdict("a,b\n1,2", Answers { delimiter: Delimiter { byte } })
+  expect verdict("a,b\n1,2", split_at(byte))
     == if ",;\t|:~^#!".bytes.has(byte) { "obeyed" } else { "delimiter not_allowed" }
 }

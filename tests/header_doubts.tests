@@ -1,9 +1,8 @@
 // A first row isn't taken for the header, or for data, on too little evidence with no doubt.
 
 import random
-import /answers { Answers }
 import /guesser { guess, guess_with_answers }
-import /layout/starts { Start }
+import ./helpers/answering { data_at, header_at }
 import ./helpers/summaries { doubts_about, questions, roles, schema }
 
 const sizes = "Shirt,M\nShoe,42\nHat,L\nCap,S\nCoat,XL\nTee,M\nBoot,40\nClog,38\nPump,37\nVest,L"
@@ -12,7 +11,7 @@ test "a header over text is doubted, though the last rows have numbers" {
   table = guess(sizes)
   expect schema(table) == "Shirt:text M:text" and questions(table) == "header"
 
-  answers = Answers { start: Start { line: 1, is_header: each(false, true) } }
+  answers = each(data_at(1), header_at(1))
   expect questions(guess_with_answers(sizes, answers)) == ""
 }
 

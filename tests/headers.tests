@@ -1,7 +1,8 @@
 // Draws files whose header and rows are known, and checks that neither is taken for the other.
 // Nothing here shares code with the reader.
 
-import /guesser { Table, guess }
+import /guesser { guess }
+import ./helpers/summaries { doubts_about, role_names }
 
 // Every line has three cells. An odd row has text wherever the others have a value.
 table Subject | header: Str           | odd_row: Str {
@@ -84,8 +85,6 @@ fn Sheet.add_block(edit self, block: Block, subject: Subject) {
   @add_rows(subject, block.rows)
 }
 
-fn Table.doubts_header(self) -> Bool { @doubts.any(doubt => doubt.question is :header) }
-
 test "a table keeps its header and its ten rows, whatever gaps and odd rows follow" (
   top: Top,
   subject: Subject,
@@ -96,8 +95,8 @@ test "a table keeps its header and its ten rows, whatever gaps and odd rows foll
   for block in blocks { sheet.add_block(block, subject) }
 
   table = guess(sheet.text)
-  expect table.lines.map(role => copy role.name) == sheet.roles
-  expect table.doubts_header() == sheet.has_second_header
+  expect role_names(table) == sheet.roles
+  expect doubts_about(table, "header") == sheet.has_second_header
 }
 
 table Content | example: Str {
@@ -137,7 +136,7 @@ test "a table keeps its ten rows, whichever of its columns are seldom filled" (
   for _ in 0..below { sheet.add(usual, "data") }
   sheet.add(columns.map(column => column.content.example).join(";"), "data")
 
-  expect guess(sheet.text).lines.map(role => copy role.name) == sheet.roles
+  expect role_names(guess(sheet.text)) == sheet.roles
 }
 
 // Another table, of any subject or of only text.
@@ -171,11 +170,11 @@ test "a table keeps its header and its ten rows, whatever tables follow" (
     (sheet.text.count("Chair ") - 1) * 2 < sheet.roles.count(role => role == "data") - 1
   if subject is :terms and not has_header and has_few_years and table.has_header {
     sheet.roles[0] = "header"
-    expect table.doubts_header()
+    expect doubts_about(table, "header")
   }
 
-  expect table.lines.map(role => copy role.name) == sheet.roles
-  if sheet.has_second_header { expect table.doubts_header() }
+  expect role_names(table) == sheet.roles
+  if sheet.has_second_header { expect doubts_about(table, "header") }
 }
 
 type Year = Int where 1900 <= it <= 2100
@@ -213,13 +212,13 @@ test "a first row above amounts is a header if it has years, and is doubted if i
   if has_years and not headings.any(heading => heading is :figure(_)) {
     expect table.columns[1..].map(column => column.name) == headings.map(heading => heading.text())
     expect table.rows.size == rows + 1 and table.preamble.size == if has_title { 1 } else { 0 }
-    expect table.doubts_header()
+    expect doubts_about(table, "header")
   } else if not has_words {
     // Years that count up by one weigh as names do, and may outnumber the figures.
-    expect table.has_header == table.doubts_header()
+    expect table.has_header == doubts_about(table, "header")
     if not counts_up(headings) { expect not table.has_header }
   } else {
-    expect table.has_header or table.doubts_header()
+    expect table.has_header or doubts_about(table, "header")
   }
 }
 
@@ -232,7 +231,7 @@ test "a header that's a cell short is doubted just when some row fills the last 
     text.add("{row},5,{if filled.any(number => number == row + 1) { "2.50" } else { "" }}\n")
   }
 
-  expect guess(text).doubts_header() == text.contains("2.50")
+  expect doubts_about(guess(text), "header") == text.contains("2.50")
 }
 
 type Contents = List<Content> where 1 <= it.size <= 4
@@ -257,7 +256,6 @@ test "a table of any shape is doubted if it's skipped, unless it looks like a fe
   if table.preamble.size > 2 and not (is_like_notes and above.lines().size <= 20) {
     // A file of one column has no delimiter, so a wider row is one cell, which could be its header.
     is_unsplit = table.columns.size == 1 and first.size > 1
-    expect table.doubts.any(doubt => doubt.question is :preamble)
-      or (is_unsplit and table.doubts_header())
+    expect doubts_about(table, "preamble") or (is_unsplit and doubts_about(table, "header"))
   }
 }

@@ -2,26 +2,18 @@
 
 import /cells/values { Value }
 import /guesser { guess }
+import /layout/encoding { Encoding }
+import ./helpers/texts { encoded }
 import ./helpers/writer { Export }
 
 const mark = "\u{feff}"
 
-type Unicode = utf8 | utf16_le | utf16_be
-
-fn encoded(text: Str, form: Unicode) -> List<u8> {
-  if form is :utf8 { return copy text.bytes }
-  var bytes = List<u8>()
-  for unit in text.to_utf16() {
-    if form is :utf16_le { bytes.put_le16(unit) } else { bytes.put_be16(unit) }
-  }
-
-  bytes
-}
+type Unicode = Encoding where it is not :windows_1252
 
 test "the second export's header is a repeat" {
   header = mark + "\"name\",\"qty\"\n"
   text = "{header}\"Ann\",1\n\"Bob\",2\n{header}\"Cy\",3\n\"Di\",4\n"
-  table = guess(encoded(text, each(Unicode.all)))
+  table = guess(encoded(text, each(:utf8, :utf16_le, :utf16_be)))
   expect table.lines == [:header, :data, :data, :rejected, :data, :data]
   expect table.rejected[0].reason is :repeated_header
   expect table.rows.size == 4 and table.misfits.is_empty() and table.doubts.is_empty()

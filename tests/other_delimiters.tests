@@ -1,8 +1,8 @@
 // A delimiter that wasn't chosen may be the right one, for all of a file or for a part of it.
 
-import /answers { Answers, Delimiter }
+import /answers { Answers }
 import /guesser { guess, guess_with_answers }
-import /layout/starts { Start }
+import ./helpers/answering { data_at, header_at, split_at }
 import ./helpers/summaries { doubts_about, questions, roles, schema, values_in }
 import ./helpers/texts { numbered }
 import ./helpers/writer { Entry, Export, Fields, Order, Style }
@@ -14,14 +14,14 @@ fn joined_orders(commas: Int, semicolons: Int) -> Text {
 
 test "an export with commas is doubted as the preamble of one with semicolons" {
   (commas, semicolons) = each((10, 7), (3, 50), (2, 50))
-  answers = each(Answers {}, Answers { delimiter: Delimiter { byte: ';' } })
+  answers = each(Answers {}, split_at(';'))
   table = guess_with_answers(joined_orders(commas, semicolons), answers)
   expect roles(table) == "p".repeat(commas + 1) + "h" + "d".repeat(semicolons)
   expect questions(table) == "preamble"
 }
 
 test "an answered start ends the doubt about the export above it" {
-  answers = Answers { start: Start { line: 12, is_header: true } }
+  answers = header_at(12)
   table = guess_with_answers(joined_orders(10, 7), answers)
   expect table.rows.size == 7 and questions(table) == ""
 }
@@ -64,7 +64,7 @@ test "an export of three lines or more is doubted if it's skipped for another de
 
   below = ("id_name_qty_a_b_c_d\n" + numbered(`N_"Bob"_N_1_2_3_4`, 1, 50)).replace("_", other)
   text = each("", "Orders\n") + above.text() + each("", "\r\n") + below
-  answers = each(Answers {}, Answers { delimiter: Delimiter { byte: other[0] } })
+  answers = each(Answers {}, split_at(other[0]))
   table = guess_with_answers(text, answers)
   expect table.rows.size == 50 and doubts_about(table, "preamble")
 }
@@ -85,7 +85,7 @@ test "a delimiter that's on every line equally often is doubted" {
 }
 
 test "an answered comma keeps a list in one cell" {
-  table = guess_with_answers(item_lists, Answers { delimiter: Delimiter { byte: ',' } })
+  table = guess_with_answers(item_lists, split_at(','))
   expect schema(table) == "order:integer items:text" and questions(table) == ""
   expect table.rows[0].values == [:integer(1), :text("11;21")]
 }
@@ -105,12 +105,12 @@ test "commas in numbers, timestamps and quoted cells bring no doubt" {
 }
 
 test "a sep= line still settles the delimiter" {
-  answers = each(Answers {}, Answers { start: Start { line: 2, is_header: false } })
+  answers = each(Answers {}, data_at(2))
   expect questions(guess_with_answers("sep=|\n" + numbered("N, Ann, 3|4", 1, 8), answers)) == ""
 }
 
 test "lines above an answered start don't hide a delimiter that's on all the others" {
-  answers = Answers { start: Start { line: 2, is_header: false } }
+  answers = data_at(2)
   table = guess_with_answers("Orders\n" + numbered("N, Ann, 3|4", 1, 8), answers)
   expect questions(table) == "delimiter"
 }
@@ -171,12 +171,12 @@ test "a file whose own delimiter splits every line evenly is split there, or tha
 const prices = "1,50 €\n3,40 €\nca. 5,00 €\n2,10 €\n7,20 €\n8,30 €"
 
 test "prices aren't split at their decimal commas silently, though one is odd" {
-  answers = each(Answers {}, Answers { start: Start { line: 2, is_header: false } })
+  answers = each(Answers {}, data_at(2))
   expect doubts_about(guess_with_answers(each("", "Preis\n") + prices, answers), "delimiter")
 }
 
 test "prices are one column if that's the answer" {
-  table = guess_with_answers("Preis\n{prices}", Answers { delimiter: Delimiter { byte: none } })
+  table = guess_with_answers("Preis\n{prices}", split_at(none))
   expect schema(table) == "Preis:decimal€" and questions(table) == ""
   expect values_in(table, 0) == [
     :decimal("1.50"),

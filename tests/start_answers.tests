@@ -2,12 +2,8 @@
 
 import /answers { Answers, Delimiter }
 import /guesser { guess, guess_with_answers }
-import /layout/starts { Start }
+import ./helpers/answering { data_at, header_at }
 import ./helpers/summaries { questions, roles, schema, verdict }
-
-fn header_at(line: Int) -> Answers { Answers { start: Start { line, is_header: true } } }
-
-fn data_at(line: Int) -> Answers { Answers { start: Start { line, is_header: false } } }
 
 const sales = "Sales\n\nStore,1,2,3\nA,5,6,7\nB,7,8,1"
 

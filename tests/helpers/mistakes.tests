@@ -2,7 +2,7 @@
 // in README.md.
 
 import /guesser { Table, guess }
-import ./summaries { doubts_about }
+import ./summaries { doubts_about, role_names }
 import ./writer { Export }
 
 // Notes and bad rows that are as many as the table's own rows may be taken for the table.
@@ -69,7 +69,7 @@ fn has_weak_header_below_note(file: Export) -> Bool {
 // Returns what was read wrongly with no doubt about it, if anything was.
 pub fn silent_mistake(file: Export) -> Text? {
   table = guess(file.text()) catch _ { return "refused" }
-  has_right_roles = table.lines.map(role => copy role.name) == file.roles()
+  has_right_roles = role_names(table) == file.roles()
   if has_right_roles and table.rows.map(row => row.values) == file.rows() { return none }
   if is_outnumbered(file) or has_look_alike_quotes(file, table) { return none }
 

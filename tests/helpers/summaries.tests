@@ -16,6 +16,8 @@ pub fn schema(table: Table) -> Text {
 // One letter for each line.
 pub fn roles(table: Table) -> Text { table.lines.map(role => role.name[..1]).join("") }
 
+pub fn role_names(table: Table) -> List<Text> { table.lines.map(role => copy role.name) }
+
 pub fn questions(table: Table) -> Text {
   table.doubts.map(doubt => doubt.question.name + place(doubt.column)).join(" ")
 }
