@@ -90,27 +90,10 @@ test "amounts that read with either mark are text until that's answered" {
   expect roles(table) == "hdd" and questions(table) == doubts
 }
 
-test "a column of amounts shows that there's no header" {
-  table = guess("Ann,$5.00\nBob,$6.00\nCy,$7.00")
-  expect schema(table) == ":text :decimal$" and roles(table) == "ddd" and questions(table) == ""
-}
-
-test "percentages can head plain numbers" {
-  table = guess("Item,25%,50%\nA,5.5,6.1\nB,7.1,8.2")
-  expect schema(table) == "Item:text 25%:decimal 50%:decimal"
-  expect roles(table) == "hdd" and questions(table) == ""
-}
-
 test "one column of euros isn't split at its decimal commas" {
   table = guess("Preis\n1,50 €\n3,40 €\n5,00 €")
   expect schema(table) == "Preis:decimal€" and values_in(table, 0) == decimals("1.50 3.40 5.00")
   expect roles(table) == "hddd" and questions(table) == "delimiter"
-}
-
-test "ten rows of amounts begin a table, whatever is below them" {
-  below = each("Id,Note\n" + "x,late\n".repeat(100), "Day,Paid\n" + "2026-01-02,yes\n".repeat(100))
-  table = guess("Tip,Fee\n" + "$4,$5\n".repeat(10) + "\n" + below)
-  expect roles(table) == "h" + "d".repeat(10) + "b" + "d".repeat(101)
 }
 
 test "an answered start has the same evidence as a guessed one" {
@@ -133,21 +116,4 @@ test "an amount is never cut to fit, and keeps its zeros" {
   table = with_second_column("id;fee\n1;$2.50\n2;$007\n3;$4", ColumnAnswers { kind: :integer })
   expect schema(table) == "id:integer fee:integer$"
   expect values_in(table, 1) == [:misfit("$2.50"), :misfit("$007"), :integer(4)]
-}
-
-test "a first row of data is doubted for text above amounts, and not for an amount" {
-  (top, rest, doubts) = each(
-    ("Total", "$5", "header"),
-    ("Total", "$1,250", "header ambiguous_numbers@2"),
-    ("25%", "$5", "header"),
-    ("25%", "5", "header"),
-    ("$5", "$5", ""),
-    ("$05", "$5", ""),
-    ("5", "$5", ""),
-    ("$1.250", "$1.250", "ambiguous_numbers@2"),
-    ("$1,250", "$1,250", "ambiguous_numbers@2"),
-  )
-
-  table = guess("1;2;{top}\n" + "3;4;{rest}\n".repeat(9))
-  expect not table.has_header and questions(table) == doubts
 }

@@ -1,8 +1,8 @@
 // Once my table has ten rows, amounts further down don't turn its header into data.
 
 import /guesser { guess }
-import ./helpers/summaries { questions, roles, schema }
-import ./helpers/texts { numbered }
+import /tests/helpers/summaries { questions, roles, schema }
+import /tests/helpers/texts { numbered }
 
 const rates = "Item,25%,50%\n"
 
@@ -45,7 +45,7 @@ test "a first row of amounts stays data, if the ten below it leave it so" {
   expect roles(table) == "d".repeat(52) and questions(table) == ""
 }
 
-// What's above a table of three columns. Any others are padded or cut to its width.
+// What's above the table. Its notes have two cells, and `padded` brings them to the table's width.
 table Top  | text: Str {
   nothing  | ""
   title    | "Rates\n\n"

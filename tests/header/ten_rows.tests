@@ -1,8 +1,105 @@
-// Draws files whose header and rows are known, and checks that neither is taken for the other.
-// Nothing here shares code with the reader.
+// Once my table has ten rows, it keeps them and its header. A table that's skipped brings a doubt.
+// The code that draws these files shares nothing with the reader.
 
+import /cells/rows { Misfit }
 import /guesser { guess }
-import ./helpers/summaries { doubts_about, role_names }
+import /tests/helpers/summaries { doubts_about, questions, role_names, roles, schema }
+import /tests/helpers/texts { numbered }
+
+const contact_header = "Name,Email,Postcode\n"
+const bob = "Bob,bob@example.org,K1A 0B1\n"
+
+// N is the postcode too, so it has five digits.
+fn contacts(first: Int, last: Int) -> Text {
+  numbered("Person N,pN@example.org,N", 10_000 + first, 10_000 + last)
+}
+
+test "an odd row after an empty one is data, wherever it is" {
+  above = each(10, 40, 60, 99)
+  table = guess(contact_header + contacts(1, above) + ",,\n" + bob + contacts(above + 1, 100))
+  expect roles(table) == "h" + "d".repeat(above) + "b" + "d".repeat(101 - above)
+  expect schema(table) == "Name:text Email:text Postcode:integer"
+  expect table.misfits == [Misfit { row: above, column: 2, line: above + 3 }]
+  expect table.rows[above].values[2] == :misfit("K1A 0B1")
+  expect questions(table) == "header"
+}
+
+test "an odd row after a rejected one is data" {
+  smith = "Smith, Jo,jo@example.org,10500\n"
+  table = guess(contact_header + contacts(1, 10) + smith + bob + contacts(11, 100))
+  expect roles(table) == "h" + "d".repeat(10) + "r" + "d".repeat(91)
+  expect table.rejected[0].reason is :too_many_cells
+  expect table.misfits == [Misfit { row: 10, column: 2, line: 13 }]
+  expect questions(table) == "header"
+}
+
+test "nine rows above a gap and a header are still preamble" {
+  table = guess(contact_header + contacts(1, 9) + ",,\n" + bob + contacts(10, 100))
+  expect roles(table) == "p".repeat(10) + "bh" + "d".repeat(91)
+  expect questions(table) == "preamble"
+}
+
+test "notes don't begin a table, however many there are" {
+  table =
+    guess("Gain,5,,\n".repeat(12) + ",,,\nName,Qty,Price,Total\n" + "Ann,2,1.50,3.00\n".repeat(30))
+
+  expect roles(table) == "p".repeat(12) + "bh" + "d".repeat(30)
+  expect questions(table) == ""
+}
+
+test "a repeat of the header after a gap is rejected, with no doubt" {
+  title = each("", "Contacts,,\n")
+  table =
+    guess(title + contact_header + contacts(1, 40) + ",,\n" + contact_header + contacts(41, 100))
+
+  expect table.rows.size == 100 and questions(table) == ""
+  expect table.rejected.map(each => each.reason) == [:repeated_header]
+}
+
+test "a longer table of other types is read as more rows of the first" {
+  second = "Id,Qty,Note\n" + "1,2,late\n".repeat(100)
+  table = guess(contact_header + contacts(1, 10) + ",,\n" + second)
+  expect roles(table) == "h" + "d".repeat(10) + "b" + "d".repeat(101)
+  expect schema(table) == "Name:integer Email:integer Postcode:text"
+  expect questions(table) == "header"
+}
+
+test "a second header doesn't unseat the first by sharing a name" {
+  first = "Name,Town\n" + "Ann,Rome\n".repeat(10)
+  table = guess(first + "\nName,Street\nBob,High Street\n")
+  expect roles(table) == "h" + "d".repeat(10) + "bdd"
+  expect questions(table) == "header"
+}
+
+test "settings of other types than the table's are still preamble" {
+  padded =
+    "Gain,5,dB,\n".repeat(12) + ",,,\nName,Qty,Price,Total\n" + "Ann,2,1.50,3.00\n".repeat(30)
+  two_columns = "Gain,5\n".repeat(12) + "\nTime,Volts\n" + "0.5,1.25\n".repeat(30)
+  expect roles(guess(each(padded, two_columns))) == "p".repeat(12) + "bh" + "d".repeat(30)
+}
+
+test "rows whose last column is empty begin a table" {
+  stock = guess("Nut,5,\n".repeat(500) + "Bolt,-,ask Jo\n" + "Nut,5,\n".repeat(100))
+  expect stock.rows.size == 601 and questions(stock) == ""
+
+  payments = "2026-01-02,5,\n".repeat(40)
+  table = guess(
+    "day,amount,note\n{payments}\nFebruary,pending,ask Jo\n{payments}{payments}2026-02-02,5,late\n"
+  )
+
+  expect roles(table) == "h" + "d".repeat(40) + "b" + "d".repeat(82)
+  expect questions(table) == "header"
+}
+
+test "a narrow table that's skipped as preamble is doubted" {
+  text = each(
+    "day,amount\n" + "2026-01-02,2\n".repeat(100) + "\nx,y,z\n" + "1,2,3\n".repeat(110),
+    "name,qty\n" + "Ann,5\n".repeat(50) + "\nday,total\n" + "2026-01-01,3\n".repeat(100),
+    "n\n" + "1\n".repeat(15) + "\nx,y\n1,2\n",
+  )
+
+  expect questions(guess(text)) == "preamble"
+}
 
 // Every line has three cells. An odd row has text wherever the others have a value.
 table Subject | header: Str           | odd_row: Str {
@@ -175,63 +272,6 @@ test "a table keeps its header and its ten rows, whatever tables follow" (
 
   expect role_names(table) == sheet.roles
   if sheet.has_second_header { expect doubts_about(table, "header") }
-}
-
-type Year = Int where 1900 <= it <= 2100
-type Heading = word | year(Year) | figure(u8)
-type Headings = List<Heading> where 1 <= it.size <= 6
-
-fn Heading.text(self) -> Text {
-  match self {
-    :word => "Total"
-    :year(year) => "{year}"
-    :figure(figure) => "{figure}"
-  }
-}
-
-fn counts_up(headings: [Heading]) -> Bool {
-  for i in 1..headings.size {
-    if headings[i - 1] is :year(a) and headings[i] is :year(b) and b == a + 1 { return true }
-  }
-
-  false
-}
-
-test "a first row above amounts is a header if it has years, and is doubted if it has words" (
-  headings: Headings,
-  has_title: Bool,
-  rows: RowCount,
-) {
-  title = if has_title { "Statement" + ",".repeat(headings.size) + "\n" } else { "" }
-  first_row = "Item," + headings.map(heading => heading.text()).join(",") + "\n"
-  table =
-    guess(title + first_row + ("Sales" + ",12.50".repeat(headings.size) + "\n").repeat(rows + 1))
-
-  has_years = headings.any(heading => heading is :year(_))
-  has_words = headings.any(heading => heading is :word)
-  if has_years and not headings.any(heading => heading is :figure(_)) {
-    expect table.columns[1..].map(column => column.name) == headings.map(heading => heading.text())
-    expect table.rows.size == rows + 1 and table.preamble.size == if has_title { 1 } else { 0 }
-    expect doubts_about(table, "header")
-  } else if not has_words {
-    // Years that count up by one weigh as names do, and may outnumber the figures.
-    expect table.has_header == doubts_about(table, "header")
-    if not counts_up(headings) { expect not table.has_header }
-  } else {
-    expect table.has_header or doubts_about(table, "header")
-  }
-}
-
-test "a header that's a cell short is doubted just when some row fills the last column" (
-  rows: RowCount,
-  filled: List<RowCount>,
-) {
-  var text = "Qty,Price\n"
-  for row in 0..=rows {
-    text.add("{row},5,{if filled.any(number => number == row + 1) { "2.50" } else { "" }}\n")
-  }
-
-  expect doubts_about(guess(text), "header") == text.contains("2.50")
 }
 
 type Contents = List<Content> where 1 <= it.size <= 4
