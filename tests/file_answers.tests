@@ -5,7 +5,7 @@ import /guesser { guess, guess_with_answers }
 import /layout/encoding { Encoding }
 import /layout/records { Quoting }
 import ./helpers/answering { split_at }
-import ./helpers/summaries { questions, roles, schema, values_in, verdict }
+import ./helpers/summaries { questions, roles, row_lines, schema, values_in, verdict }
 import ./helpers/texts { encoded }
 
 test "an answered encoding ends its doubt, but not the one about damage" {
@@ -56,7 +56,7 @@ test "stray quotes stay in their cells if the file is answered as unquoted" {
 
 test "answered quotes join lines with no doubt" {
   table = guess_with_answers(stray_quotes, Answers { quoting: :double })
-  expect table.rows.map(row => (row.first_line, row.last_line)) == [(2, 2), (3, 5)]
+  expect row_lines(table) == [(2, 2), (3, 5)]
   expect questions(table) == ""
 }
 

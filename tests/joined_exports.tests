@@ -1,57 +1,70 @@
-// Files that were joined end to end, so that later lines begin with byte order marks.
+// Where exports in two delimiters are joined, the first isn't skipped with no doubt.
 
-import /cells/values { Value }
-import /guesser { guess }
-import /layout/encoding { Encoding }
-import ./helpers/texts { encoded }
-import ./helpers/writer { Export }
+import /answers { Answers }
+import /guesser { guess, guess_with_answers }
+import ./helpers/answering { header_at, split_at }
+import ./helpers/summaries { doubts_about, questions, roles }
+import ./helpers/texts { numbered }
+import ./helpers/writer { Entry, Export, Fields, Order, Style }
 
-const mark = "\u{feff}"
-
-type Unicode = Encoding where it is not :windows_1252
-
-test "the second export's header is a repeat" {
-  header = mark + "\"name\",\"qty\"\n"
-  text = "{header}\"Ann\",1\n\"Bob\",2\n{header}\"Cy\",3\n\"Di\",4\n"
-  table = guess(encoded(text, each(:utf8, :utf16_le, :utf16_be)))
-  expect table.lines == [:header, :data, :data, :rejected, :data, :data]
-  expect table.rejected[0].reason is :repeated_header
-  expect table.rows.size == 4 and table.misfits.is_empty() and table.doubts.is_empty()
-  expect table.encoding.has_byte_order_mark
+fn joined_orders(commas: Int, semicolons: Int) -> Text {
+  "id,name,qty\n{numbered("N,Ann,N", 1, commas)}id;name;qty\n"
+    + numbered("N;Bob;N", 11, 10 + semicolons)
 }
 
-test "the second export's first number is a number" {
-  table = guess("1,Ann\n2,Bob\n{mark}3,Cy\n4,Di\n5,Ed")
-  expect table.rows.map(row => row.values[0]) == [1, 2, 3, 4, 5].map(n => Value.integer(n))
-  expect not table.has_header and table.misfits.is_empty() and table.doubts.is_empty()
-  expect not table.encoding.has_byte_order_mark
+test "an export with commas is doubted as the preamble of one with semicolons" {
+  (commas, semicolons) = each((10, 7), (3, 50), (2, 50))
+  answers = each(Answers {}, split_at(';'))
+  table = guess_with_answers(joined_orders(commas, semicolons), answers)
+  expect roles(table) == "p".repeat(commas + 1) + "h" + "d".repeat(semicolons)
+  expect questions(table) == "preamble"
 }
 
-test "a line of only a mark is blank, and keeps its number" {
-  expect guess("a,b\r{mark}\n1,2\n{mark}").lines == [:header, :blank, :data, :blank]
+test "an answered start ends the doubt about the export above it" {
+  answers = header_at(12)
+  table = guess_with_answers(joined_orders(10, 7), answers)
+  expect table.rows.size == 7 and questions(table) == ""
 }
 
-test "only a mark that begins a line is dropped, even inside quotes" {
-  table = guess("{mark}{mark}a,1\n{mark}{mark}b,2\nc{mark},3\n\"d\r{mark}\n{mark}e\",4")
-  expect table.rows.map(row => row.values[0])
-    == [:text("{mark}a"), :text("{mark}b"), :text("c{mark}"), :text("d\r\ne")]
-  expect table.rows[3].last_line == 6
+test "notes with commas are no table, unless three in a row have as many" {
+  notes = each(
+    "Orders, as of March\nPrinted by Ann, Sales\n",
+    "Orders, as of March\nPrinted by Ann, Sales\nRome, Oslo, Bonn\n",
+    "Orders, as of March\nPrinted by Ann, Sales\nDraft\nRome, Italy\n",
+  )
+
+  table = guess(notes + "id;name;qty\n1;Ann;1\n2;Bob;2\n3;Cy;3\n4;Di;4")
+  expect roles(table) == "p".repeat(notes.count("\n")) + "hdddd" and questions(table) == ""
 }
 
-test "marks at the starts of any lines of an export change nothing" (
-  file: Export,
-  form: Unicode,
-  marked_lines: u64,
+type WideFields = Fields where it.size >= 2
+type Orders = List<(Order, Bool)> where 2 <= it.size <= 8
+
+// An order that's marked has an empty line below it.
+fn export_of(style: Style, fields: Fields, has_header: Bool, orders: [(Order, Bool)]) -> Export {
+  var entries = List<Entry>()
+  for (order, has_gap) in orders {
+    entries.push(:whole(order))
+    if has_gap { entries.push(:empty_line) }
+  }
+
+  Export { style, top: :nothing, fields, has_header, entries }
+}
+
+test "an export of three lines or more is doubted if it's skipped for another delimiter" (
+  style: Style,
+  fields: WideFields,
+  has_header: Bool,
+  orders: Orders,
 ) {
-  plain = each("", mark) + file.text()
-  ending = file.style.ending.text
-  var marked = List<Text>()
-  for at, line in plain.trim_suffix(ending).split_text(ending) {
-    has_mark = at > 0 and (marked_lines >> (at % 64)) % 2 == 1
-    marked.push(if has_mark { mark + line } else { line })
-  }
+  above = export_of(style, fields, has_header, orders)
+  other = each(",", ";", "\t", "|")
+  lines = above.roles().count(role => role != "blank")
+  if other == style.delimiter.text or lines < 3 or not above.can_be_written() { return }
 
-  if marked.size > 1 {
-    expect guess(encoded(marked.join(ending) + ending, form)) == guess(encoded(plain, form))
-  }
+  below = ("id_name_qty_a_b_c_d\n" + numbered(`N_"Bob"_N_1_2_3_4`, 1, 50)).replace("_", other)
+  text = each("", "Orders\n") + above.text() + each("", "\r\n") + below
+  answers = each(Answers {}, split_at(other[0]))
+  table = guess_with_answers(text, answers)
+  expect table.rows.size == 50 and doubts_about(table, "preamble")
 }

@@ -1,7 +1,35 @@
-// Draws rows that quotes spread over several lines, among rows that need their quotes.
+// Rows that quotes spread over several lines, among rows that need their quotes.
 
 import /guesser { guess }
+import ./helpers/summaries { questions, row_lines }
 import ./helpers/writer { Delimiter, Ending }
+
+test "rows that stray quotes join are doubted, though other cells need their quotes" {
+  table = guess("""
+    id,item,qty
+    1,"Nut, hex",5
+    2,"Big bolt,6
+    3,Washer,7
+    4,Pipe 5",8
+    5,"Pin, long",9
+    """)
+
+  expect row_lines(table) == [(2, 2), (3, 5), (6, 6)]
+  expect questions(table) == "quoting"
+}
+
+test "an address isn't doubted if one of its lines is too short to be a row" {
+  table = guess("""
+    id,address,qty
+    1,"Nut, hex",5
+    2,"1 Main St
+    Springfield, IL",6
+    3,Washer,7
+    """)
+
+  expect row_lines(table) == [(2, 2), (3, 4), (5, 5)]
+  expect questions(table) == ""
+}
 
 type Few = Int where 0 <= it <= 3
 

@@ -26,6 +26,10 @@ pub fn doubts_about(table: Table, question: Str, column: Int? = none) -> Bool {
   table.doubts.any(doubt => doubt.question.name == question and doubt.column == column)
 }
 
+pub fn row_lines(table: Table) -> List<(Int, Int)> {
+  table.rows.map(row => (row.first_line, row.last_line))
+}
+
 pub fn values_in(table: Table, column: Size) -> List<Value> {
   table.rows.map(row => row.values[column])
 }
