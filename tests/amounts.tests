@@ -8,6 +8,7 @@ import /guesser { Table, guess, guess_with_answers }
 import /layout/starts { Start }
 import ./helpers/answering { about }
 import ./helpers/summaries { questions, roles, schema, values_in }
+import ./helpers/texts { encoded }
 
 fn decimals(digits: Str) -> List<Value> { digits.words().map(each => :decimal(each)) }
 
@@ -38,6 +39,16 @@ test "a price list's euros and discounts" {
   expect values_in(table, 1) == decimals("12.50 1200.00 3.00")
   expect values_in(table, 2) == decimals("5 12.5 20")
   expect roles(table) == "hddd" and questions(table) == ""
+}
+
+test "euros, pounds and yen in Windows-1252" {
+  text = "item;eur;gbp;jpy\nA;1,50 €;£2.25;¥300\nB;2,75 €;£3.50;¥450"
+  table = guess(encoded(text, :windows_1252))
+  expect schema(table) == "item:text eur:decimal€ gbp:decimal£ jpy:integer¥"
+  expect values_in(table, 1) == decimals("1.50 2.75")
+  expect values_in(table, 2) == decimals("2.25 3.50")
+  expect values_in(table, 3) == [:integer(300), :integer(450)]
+  expect roles(table) == "hdd" and questions(table) == "encoding"
 }
 
 const fees = "id,fee\n1,£5\n2,£6\n3,€7\n4,£8\n5,9.50\n6,NULL"

@@ -4,7 +4,7 @@ import /answers { Answers }
 import /guesser { guess, guess_with_answers }
 import ./helpers/answering { data_at, split_at }
 import ./helpers/summaries { doubts_about, questions, roles, schema, values_in }
-import ./helpers/texts { numbered }
+import ./helpers/texts { encoded, numbered }
 
 const item_lists = "order,items\n1,11;21\n2,12;22\n3,13;23"
 
@@ -41,9 +41,26 @@ test "commas in numbers, timestamps and quoted cells bring no doubt" {
   expect roles(table) == "ddd" and questions(table) == ""
 }
 
+test "the commas of amounts are only in numbers if their column is one of amounts" {
+  most = guess("Ann;1,50 €\nBob;2,50 €\nCy;3,50")
+  expect most.dialect.chosen.dialect.delimiter == ';' and schema(most) == ":text :decimal€"
+  expect values_in(most, 1) == [:decimal("1.50"), :decimal("2.50"), :misfit("3,50")]
+  expect roles(most) == "ddd" and questions(most) == "column_kind@1"
+
+  one = guess("Ann;1,50 €\nBob;2,50\nCy;3,50")
+  expect one.dialect.chosen.dialect.delimiter == ';'
+  expect roles(one) == "hdd" and questions(one) == "delimiter header"
+}
+
 test "a sep= line still settles the delimiter" {
   answers = each(Answers {}, data_at(2))
   expect questions(guess_with_answers("sep=|\n" + numbered("N, Ann, 3|4", 1, 8), answers)) == ""
+}
+
+test "a sep= line that splits no row gives one column, doubted only if other quoting would split it" {
+  (rows, doubts) = each(("a,b\nc,d", "header"), ("\"a;b", "delimiter quoting header"))
+  table = guess("sep=;\n{rows}")
+  expect table.dialect.chosen.dialect.delimiter is none and questions(table) == doubts
 }
 
 test "lines above an answered start don't hide a delimiter that's on all the others" {
@@ -110,6 +127,17 @@ const prices = "1,50 €\n3,40 €\nca. 5,00 €\n2,10 €\n7,20 €\n8,30 €"
 test "prices aren't split at their decimal commas silently, though one is odd" {
   answers = each(Answers {}, data_at(2))
   expect doubts_about(guess_with_answers(each("", "Preis\n") + prices, answers), "delimiter")
+}
+
+test "the delimiter's doubt comes before the header's, unless it took the rows to show it" {
+  expect questions(guess(item_lists)) == "delimiter header"
+  expect questions(guess(encoded("Preis\n{prices}", :windows_1252))) == "encoding header delimiter"
+}
+
+test "pairs of numbers are doubted if most could be decimals" {
+  table = guess("1,5\n2,6\n3,7\n4,-8")
+  expect schema(table) == ":integer :integer"
+  expect roles(table) == "dddd" and questions(table) == "delimiter"
 }
 
 test "prices are one column if that's the answer" {

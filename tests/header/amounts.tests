@@ -1,7 +1,8 @@
 // Amounts count as numbers in a column of amounts, and as text in any other.
 
-import /guesser { guess }
-import /tests/helpers/summaries { doubts_about, questions, roles, schema }
+import /guesser { guess, guess_with_answers }
+import /tests/helpers/answering { about, as_kind, data_at }
+import /tests/helpers/summaries { doubts_about, questions, roles, schema, values_in }
 
 test "a column of amounts shows that there's no header" {
   table = guess("Ann,$5.00\nBob,$6.00\nCy,$7.00")
@@ -50,6 +51,17 @@ test "a header with money above numbers is doubted" {
   )
 
   expect table.has_header and doubts_about(table, "header")
+}
+
+test "an answered start ends the doubt about money on top, and an answered type doesn't" {
+  text = "Ann,$5\nBob,6\nCy,7"
+  as_text = guess_with_answers(text, about([(1, as_kind(:text))]))
+  expect roles(as_text) == "hdd" and questions(as_text) == "header"
+
+  as_data = guess_with_answers(text, data_at(1))
+  expect schema(as_data) == ":text :integer"
+  expect values_in(as_data, 1) == [:misfit("$5"), :integer(6), :integer(7)]
+  expect roles(as_data) == "ddd" and questions(as_data) == "column_kind@1"
 }
 
 test "a name with a symbol, a percentage, or money above text heads a table with no doubt" {

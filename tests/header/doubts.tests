@@ -3,8 +3,8 @@
 import random
 import /cells/rows { Misfit }
 import /guesser { guess, guess_with_answers }
-import /tests/helpers/answering { data_at, header_at }
-import /tests/helpers/summaries { doubts_about, questions, roles, schema }
+import /tests/helpers/answering { about, as_kind, data_at, header_at }
+import /tests/helpers/summaries { doubts_about, questions, roles, schema, values_in }
 
 const sizes = "Shirt,M\nShoe,42\nHat,L\nCap,S\nCoat,XL\nTee,M\nBoot,40\nClog,38\nPump,37\nVest,L"
 
@@ -14,6 +14,12 @@ test "a header over text is doubted, though the last rows have numbers" {
 
   answers = each(data_at(1), header_at(1))
   expect questions(guess_with_answers(sizes, answers)) == ""
+}
+
+test "a header over text is doubted, though a column is answered to be numbers" {
+  table = guess_with_answers("name,town\nAnn,Rome\nBob,Oslo", about([(1, as_kind(:integer))]))
+  expect values_in(table, 1) == [:misfit("Rome"), :misfit("Oslo")]
+  expect roles(table) == "hdd" and questions(table) == "header"
 }
 
 test "codes and ties are read as text, but still show a header" {

@@ -1,6 +1,8 @@
 // Once my table has ten rows, amounts further down don't turn its header into data.
 
-import /guesser { guess }
+import /guesser { guess, guess_with_answers }
+import /layout/header { HeaderEvidence }
+import /tests/helpers/answering { header_at }
 import /tests/helpers/summaries { questions, roles, schema }
 import /tests/helpers/texts { numbered }
 
@@ -11,6 +13,16 @@ test "a header of percentages stays, however many rows of them follow its ten" {
   expect schema(table) == "Item:text 25%:integer% 50%:integer%"
   expect table.rows.size == 51 and questions(table) == "header"
   expect table.misfits.size == 20 and table.misfits.all(misfit => misfit.row < 10)
+}
+
+test "its evidence is from its ten rows, and confirming it keeps them all" {
+  text = rates + numbered("AN,N.5,N.7", 1, 10) + numbered("BN,N%,N%", 1, 41)
+  guessed = guess(text)
+  expect guessed.header_evidence == HeaderEvidence { typed_columns: 2, labels: 2, values: 0 }
+
+  confirmed = guess_with_answers(text, header_at(1))
+  expect confirmed.rows == guessed.rows and confirmed.misfits == guessed.misfits
+  expect confirmed.rows.size == 51 and confirmed.misfits.size == 20 and questions(confirmed) == ""
 }
 
 test "it stays above a gap and as many percentages" {
