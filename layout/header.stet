@@ -4,8 +4,9 @@ import /cells/amounts
 import /cells/shapes { shape_for_layout, shape_of }
 import /cells/symbols
 import /doubts { Question }
+import ./grid { Grid, Row }
 import ./opening
-import ./profile { Look, Profile, Row, filled_count, names_by_years, reach }
+import ./profile { Look, Profile, filled_count, names_by_years, reach }
 import ./records { Record }
 
 // Why the table's first row was taken as a header, or wasn't.
@@ -35,46 +36,36 @@ pub spec fn Placement.is_on_row(self, records: [Record], columns: Int) -> Bool {
     and (@has_header or top.cells.size == columns)
 }
 
-// This many rows show what a column holds well enough to tell its name from its values. They're
-// taken from the middle, to be clear of any preamble. Types are inferred later, from every row.
-const sample_size = 1000
-
 // A preamble with more rows than this may well be a table itself.
 const long_preamble = 20
 
 // Notes often have two values of a kind in a row, such as From and To, and seldom more.
 const alike_values = 3
 
-// Records before `first` are known to be preamble.
-pub fn place(
-  records: [Record],
-  first: Size,
-  columns: Size,
-  edit doubts: List<Question>,
-) -> Placement {
-  rows = regular_rows(records, first, columns)
+pub fn place(grid: Grid, edit doubts: List<Question>) -> Placement {
+  rows = grid.rows[..]
   if rows.is_empty() {
     return Placement {
-      start: first,
+      start: grid.first,
       has_header: false,
       evidence: HeaderEvidence { typed_columns: 0, labels: 0, values: 0 },
     }
   }
 
-  has_any = columns_with_any_amount(rows, columns)
-  holds_amounts = guess_amounts(records, first, rows, has_any)
-  var placement = place_rows(records, first, rows, holds_amounts, edit doubts)
+  has_any = columns_with_any_amount(grid)
+  holds_amounts = guess_amounts(grid, has_any)
+  var placement = place_rows(grid, holds_amounts, edit doubts)
   if not has_any.has(true) { return placement }
 
   // Amounts far down can make a header such as `Item,25%` look like data. So the table is also read
   // without them, and keeps the header that it has then.
-  for end in ends_above_amounts(rows, body_of(rows, holds_amounts)) {
-    early = rows[..end]
-    early_amounts = guess_amounts(records, first, early, columns_with_any_amount(early, columns))
+  for end in ends_above_amounts(grid, body_of(grid, holds_amounts)) {
+    early = grid.cut_after(end)
+    early_amounts = guess_amounts(early, columns_with_any_amount(early))
     var early_doubts: List<Question> = [:header]
-    alone = place_rows(records, first, early, early_amounts, edit early_doubts)
+    alone = place_rows(early, early_amounts, edit early_doubts)
     is_lost = alone.has_header
-      and early.count(row => row.at > alone.start) >= opening.rows_to_begin
+      and early.rows.count(row => row.at > alone.start) >= opening.rows_to_begin
       and (not placement.has_header or placement.start < alone.start)
     if is_lost and could_unseat_header(rows[end..], early_amounts, alone.evidence) {
       placement = alone
@@ -87,21 +78,22 @@ pub fn place(
 
 // Which columns hold amounts depends on where the data starts. So that's first found with every
 // amount as a number.
-fn guess_amounts(records: [Record], first: Size, rows: [Row], has_any: [Bool]) -> List<Bool> {
+fn guess_amounts(grid: Grid, has_any: [Bool]) -> List<Bool> {
   if not has_any.has(true) { return has_any }
   var trial_doubts = List<Question>()
-  trial = place_rows(records, first, rows, has_any, edit trial_doubts)
-  columns_of_amounts(rows, trial.start, trial.has_header, has_any)
+  trial = place_rows(grid, has_any, edit trial_doubts)
+  columns_of_amounts(grid, trial.start, trial.has_header, has_any)
 }
 
 // For each place where a lost header's rows could begin, returns that of the first row below ten of
 // them that has an amount. The header is at the very top, or where data begins, at first or after a
 // gap. In each place it may read as a row itself, or be right above one.
-fn ends_above_amounts(rows: [Row], body: Profile) -> List<Size> {
+fn ends_above_amounts(grid: Grid, body: Profile) -> List<Size> {
+  rows = grid.rows[..]
   var tops: List<Size> = [0, 1], has_data = false
   for i, row in rows[..opening.end(rows, body)] {
     if not body.is_row_of_data(row.record.cells) { continue }
-    if not has_data or follows_gap(rows, i) { tops.extend([i, i + 1]) }
+    if not has_data or grid.follows_gap(i) { tops.extend([i, i + 1]) }
     has_data = true
   }
 
@@ -136,9 +128,9 @@ fn could_unseat_header(later: [Row], early_amounts: [Bool], early: HeaderEvidenc
 }
 
 // This goes row by row, which is much quicker than searching each column.
-fn columns_with_any_amount(rows: [Row], columns: Size) -> List<Bool> {
-  var found = List.filled(columns, false)
-  for row in rows {
+fn columns_with_any_amount(grid: Grid) -> List<Bool> {
+  var found = List.filled(grid.columns, false)
+  for row in grid.rows {
     for column, cell in row.record.cells {
       found[column] = found[column] or amounts.symbol_of(cell) is not none
     }
@@ -148,24 +140,25 @@ fn columns_with_any_amount(rows: [Row], columns: Size) -> List<Bool> {
 }
 
 // For each column, whether it holds amounts in a table that begins at record `start`.
-fn columns_of_amounts(rows: [Row], start: Size, has_header: Bool, has_any: [Bool]) -> List<Bool> {
-  top = rows.partition_point(row => row.at < start + if has_header { 1 } else { 0 })
+fn columns_of_amounts(grid: Grid, start: Size, has_header: Bool, has_any: [Bool]) -> List<Bool> {
+  top = grid.rows.partition_point(row => row.at < start + if has_header { 1 } else { 0 })
   List.filled_by(
     has_any.size,
-    column => has_any[column] and is_column_of_amounts(rows, top, column),
+    column => has_any[column] and is_column_of_amounts(grid, top, column),
   )
 }
 
 // The first rows of data, from `top` on, count by their own types, whatever comes further down.
-fn is_column_of_amounts(rows: [Row], top: Size, column: Size) -> Bool {
+fn is_column_of_amounts(grid: Grid, top: Size, column: Size) -> Bool {
+  rows = grid.rows[..]
   first = rows.find_where(row => amounts.symbol_of(row.record.cells[column]) is not none)
     else return false
   cells = rows.map(row => row.record.cells[column][..])
   if symbols.begin_with_amounts(cells[top..], opening.rows_to_begin) { return true }
 
   // The real header may follow a gap, below notes that were taken for the table's top.
-  for i in reverse top..min(first, rows.size / 2) + 1 {
-    if follows_gap(rows, i) {
+  for i in reverse top..min(first + 1, grid.first_half().size) {
+    if grid.follows_gap(i) {
       return symbols.begin_with_amounts(cells[min(i + 1, first)..], opening.rows_to_begin)
     }
   }
@@ -173,28 +166,22 @@ fn is_column_of_amounts(rows: [Row], top: Size, column: Size) -> Bool {
   false
 }
 
-fn place_rows(
-  records: [Record],
-  first: Size,
-  rows: [Row],
-  holds_amounts: [Bool],
-  edit doubts: List<Question>,
-) -> Placement {
-  columns = holds_amounts.size
-  middle = middle_of(rows, holds_amounts)
+fn place_rows(grid: Grid, holds_amounts: [Bool], edit doubts: List<Question>) -> Placement {
+  (records, rows, columns) = (grid.records, grid.rows[..], grid.columns)
+  middle = middle_of(grid, holds_amounts)
   if middle.typed_columns() == 0 { doubts.push(:header) }
   body = opening.earlier_table(rows, middle) else middle
 
   // Only the rows before this one can be preamble or the header.
   begun = opening.end(rows, body)
   titles = rows.find_where(row => not body.is_title(row.record.cells)) else rows.size
-  uneven = uneven_row(records[..rows[0].at], first, columns, body)
-  by_names = header_of_names(records, uneven, rows, begun, body, edit doubts)
+  uneven = uneven_row(grid, body)
+  by_names = header_of_names(grid, uneven, begun, body, edit doubts)
   header = by_names else header_of_years(records, uneven, rows[titles..], holds_amounts)
   start = header else rows[0].at
   top = records[start].cells[..]
   look = body.look_at(top)
-  above = records[first..start]
+  above = records[grid.first..start]
 
   // A header with too many or too few cells would have been skipped with the preamble.
   is_sure = if header is none {
@@ -207,8 +194,8 @@ fn place_rows(
       and rows.all(row => reach(row.record.cells) <= top.size)
   }
 
-  has_rival = has_header_below_notes(rows, start, begun, top, body)
-    or has_second_header(rows, begun, top, body)
+  has_rival = has_header_below_notes(grid, start, begun, top, body)
+    or has_second_header(grid, begun, top, body)
   if not is_sure or has_rival { doubts.push_unique(:header) }
 
   if holds_data(above, columns, body) or holds_table(above) {
@@ -227,9 +214,9 @@ pub fn evidence_for(
   has_header: Bool,
   columns: Size,
 ) -> HeaderEvidence {
-  rows = regular_rows(records, start, columns)
-  has_any = columns_with_any_amount(rows, columns)
-  body = body_of(rows, columns_of_amounts(rows, start, has_header, has_any))
+  grid = Grid(records, start, columns)
+  has_any = columns_with_any_amount(grid)
+  body = body_of(grid, columns_of_amounts(grid, start, has_header, has_any))
   evidence_of(body.look_at(records[start].cells), body)
 }
 
@@ -237,47 +224,35 @@ fn evidence_of(top: Look, body: Profile) -> HeaderEvidence {
   HeaderEvidence { typed_columns: body.typed_columns(), labels: top.labels, values: top.values }
 }
 
-fn regular_rows(records: [Record], first: Size, columns: Size) -> List<Row> {
-  var rows = List<Row>()
-  for at in first..records.size {
-    if records[at].cells.size == columns and not records[at].is_blank() {
-      rows.push(Row { at, record: records[at] })
-    }
-  }
-
-  rows
+fn body_of(grid: Grid, holds_amounts: [Bool]) -> Profile {
+  middle = middle_of(grid, holds_amounts)
+  opening.earlier_table(grid.rows, middle) else middle
 }
 
-fn body_of(rows: [Row], holds_amounts: [Bool]) -> Profile {
-  middle = middle_of(rows, holds_amounts)
-  opening.earlier_table(rows, middle) else middle
-}
-
-fn middle_of(rows: [Row], holds_amounts: [Bool]) -> Profile {
-  sample = rows[rows.size / 2..].first_items(sample_size)
-  Profile(sample.map(row => row.record), holds_amounts)
+fn middle_of(grid: Grid, holds_amounts: [Bool]) -> Profile {
+  Profile(grid.sample().map(row => row.record), holds_amounts)
 }
 
 // Looks for a header by the text in it.
 fn header_of_names(
-  records: [Record],
+  grid: Grid,
   uneven: Size?,
-  rows: [Row],
   begun: Size,
   body: Profile,
   edit doubts: List<Question>,
 ) -> Size? {
-  if body.typed_columns() == 0 { return uneven else header_over_text(rows, begun, body) }
-  block = rows[last_block(rows, begun, body)..begun]
+  if body.typed_columns() == 0 { return uneven else header_over_text(grid, begun, body) }
+  block = grid.rows[last_block(grid, begun, body)..begun]
   if header_over_values(block, body, edit doubts) is some(at) { return at }
-  if body.look_at(records[try uneven].cells).could_be_header() { uneven } else { none }
+  if body.look_at(grid.records[try uneven].cells).could_be_header() { uneven } else { none }
 }
 
 // A preamble can have as many cells as the table. Returns the last place in the first half of
-// `rows`, and before `begun`, where a gap is followed by a new header and its data, or else 0.
-fn last_block(rows: [Row], begun: Size, body: Profile) -> Size {
-  for i in reverse 0..min(rows.size / 2 + 1, begun) {
-    if opens_block(rows, i)
+// the rows, and before `begun`, where a gap is followed by a new header and its data, or else 0.
+fn last_block(grid: Grid, begun: Size, body: Profile) -> Size {
+  rows = grid.rows[..]
+  for i in reverse 0..min(grid.first_half().size, begun) {
+    if grid.opens_block(i)
         and rows[i].record.cells != rows[0].record.cells
         and body.look_at(rows[i].record.cells).is_surely_header()
         and body.look_at(rows[i + 1].record.cells).is_data() {
@@ -288,27 +263,18 @@ fn last_block(rows: [Row], begun: Size, body: Profile) -> Size {
   0
 }
 
-// Whether this row has a gap right above it, and another row right below.
-fn opens_block(rows: [Row], i: Size) -> Bool {
-  follows_gap(rows, i) and rows[i + 1].at == rows[i].at + 1
-}
-
-// Whether this row has a gap right above it, and isn't the last.
-fn follows_gap(rows: [Row], i: Size) -> Bool {
-  0 < i < rows.size - 1 and rows[i].at > rows[i - 1].at + 1
-}
-
 // Whether a place that `last_block` passed over, below record `start`, could still be the header.
 fn has_header_below_notes(
-  rows: [Row],
+  grid: Grid,
   start: Size,
   begun: Size,
   top: [Text],
   body: Profile,
 ) -> Bool {
-  for i in 0..min(rows.size / 2 + 1, begun) {
+  rows = grid.rows[..]
+  for i in 0..min(grid.first_half().size, begun) {
     cells = rows[i].record.cells[..]
-    if rows[i].at <= start or not follows_gap(rows, i) or cells == top { continue }
+    if rows[i].at <= start or not grid.follows_gap(i) or cells == top { continue }
     if body.look_at(cells).could_be_header()
         or body.has_only_blanks_above_values(cells)
         or body.could_name_next_row(cells, rows[i + 1].record.cells) {
@@ -320,10 +286,10 @@ fn has_header_below_notes(
 }
 
 // Whether a row from `begun` on could head another table. One that repeats `top` starts a page.
-fn has_second_header(rows: [Row], begun: Size, top: [Text], body: Profile) -> Bool {
-  for i in begun..rows.size {
-    cells = rows[i].record.cells[..]
-    if not opens_block(rows, i) or cells == top { continue }
+fn has_second_header(grid: Grid, begun: Size, top: [Text], body: Profile) -> Bool {
+  for i in begun..grid.rows.size {
+    cells = grid.rows[i].record.cells[..]
+    if not grid.opens_block(i) or cells == top { continue }
     if body.look_at(cells).is_surely_header() or body.is_named_by_years(cells) { return true }
   }
 
@@ -353,21 +319,20 @@ fn header_over_values(rows: [Row], body: Profile, edit doubts: List<Question>) -
 
 // With only text below it, a header can't be proved. Most tables have one, so the first row after
 // any titles is taken, unless it holds a value, or a name that turns up again in its column.
-fn header_over_text(rows: [Row], begun: Size, body: Profile) -> Size? {
+fn header_over_text(grid: Grid, begun: Size, body: Profile) -> Size? {
   is_narrow = body.used_columns <= 1
-  row = rows[..rows.size / 2 + 1].first_where(
-    row => is_narrow or filled_count(row.record.cells) > 1
-  ) else rows[0]
+  row = grid.first_half().first_where(row => is_narrow or filled_count(row.record.cells) > 1)
+    else grid.rows[0]
   names = row.record.cells[..]
 
   for column in 0..names.size {
     if body.shape_at(names, column).family is :number | :date { return none }
   }
 
-  for i in rows.size / 2..min(rows.size / 2 + sample_size, rows.size) {
+  for offset, other in grid.sample() {
     // A second table's header may well share a name with the first's.
-    if i >= begun and opens_block(rows, i) { continue }
-    other = rows[i]
+    i = grid.middle() + offset
+    if i >= begun and grid.opens_block(i) { continue }
 
     // A whole row of the same names is the header again, at the top of a page.
     if other.at == row.at or (not is_narrow and other.record.cells == names) { continue }
@@ -405,11 +370,12 @@ fn has_years_below_notes(rows: [Row], body: Profile) -> Bool {
 }
 
 // Some programs end each row with a delimiter but not the header, or the other way around. Returns
-// the last of the records `above` the regular rows, if it differs from them in just that way.
-fn uneven_row(above: [Record], first: Size, columns: Size, body: Profile) -> Size? {
-  if above.size <= first { return none }
-  cells = above[above.size - 1].cells[..]
-  if lines_up(cells, columns, body) and filled_count(cells) > 1 { above.size - 1 } else { none }
+// the record right above the grid's rows, if it differs from them in just that way.
+fn uneven_row(grid: Grid, body: Profile) -> Size? {
+  at = grid.rows[0].at - 1
+  if at < grid.first { return none }
+  cells = grid.records[at].cells[..]
+  if lines_up(cells, grid.columns, body) and filled_count(cells) > 1 { at } else { none }
 }
 
 // Whether a row has the table's cells, give or take some empty ones at its end.

@@ -3,7 +3,8 @@ import ./records { Dialect }
 
 fn placed(text: Str, columns: Size, edit doubts: List<Question>) -> Placement {
   dialect = Dialect { delimiter: ',', quoting: :double }
-  place(records.split(Source(text), dialect), 0, columns, edit doubts)
+  split = records.split(Source(text), dialect)
+  place(Grid(split, 0, columns), edit doubts)
 }
 
 // Gives what the table starts with, that record's number from 0, and the doubts.

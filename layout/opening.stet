@@ -1,7 +1,8 @@
 // Finds a table's first ten rows of data. With those it has begun, whatever comes further down.
 
 import /cells/shapes { Family }
-import ./profile { Profile, Row, names_by_years, reach }
+import ./grid { Row }
+import ./profile { Profile, names_by_years, reach }
 
 pub const rows_to_begin = 10
 

@@ -2,10 +2,8 @@
 
 import unicode
 import /cells/shapes { Family, Shape, shape_for_layout }
+import ./grid { Row }
 import ./records { Record }
-
-// A row with the table's number of cells, and its place among the records.
-pub data Row { at: Size, record: read Record }
 
 // What the body of a table holds.
 pub type Profile {

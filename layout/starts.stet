@@ -3,6 +3,7 @@
 import /doubts { Question }
 import /refusals { Refusal }
 import ./dialects { DialectChoice }
+import ./grid { Grid }
 import ./header { Placement }
 import ./lines { Source }
 import ./records { Record }
@@ -24,7 +25,7 @@ pub fn guess(
   edit doubts: List<Question>,
 ) -> (Placement, Size) {
   columns = if dialect.chosen.regular_rows == 0 { 0 } else { dialect.chosen.columns }
-  placement = header.place(split, dialect.first_line(), columns, edit doubts)
+  placement = header.place(Grid(split, dialect.first_line(), columns), edit doubts)
   above = split[..placement.start]
   if other_delimiters.split_preamble(source, above, dialect.chosen.dialect.delimiter) {
     doubts.push_unique(:preamble)
@@ -53,7 +54,7 @@ pub fn Start.confirmed_width(self, source: Source, first_line: Size, chosen: Can
 
   split = records.split(source, chosen.dialect)
   var ended_doubts = List<Question>()
-  placement = header.place(split, first_line, guessed.columns, edit ended_doubts)
+  placement = header.place(Grid(split, first_line, guessed.columns), edit ended_doubts)
   is_confirmed = placement.has_header and split[placement.start].first == @line - 1
   if is_confirmed { guessed.columns } else { none }
 }
