@@ -4,6 +4,7 @@ import /answers { Answers }
 import /cells/amounts
 import /cells/numbers
 import /doubts { Question }
+import ./amount_columns { AmountColumnsByWidth }
 import ./lines { Source }
 import ./records { Dialect, Quoting }
 import ./scoring { Candidate, Given, Top }
@@ -215,10 +216,10 @@ fn close_to_best(finalists: [Candidate]) -> List<Candidate> {
 // Lines such as 1,5 could be two integers or one decimal.
 fn has_only_numeric_commas(source: Source, given: Given) -> Bool {
   unsplit = Dialect { delimiter: none, quoting: :unquoted }
-  are_amounts = not scoring.columns_of_amounts(source, given, unsplit).is_empty()
+  is_among_amounts = AmountColumnsByWidth(source, given.first_line, unsplit).has(1, 0)
   source.lines[given.first_line..].all(line => {
     contents = source.text_of(line).trim()
-    not contents.has(',') or is_numeric(contents, are_amounts)
+    not contents.has(',') or is_numeric(contents, is_among_amounts)
   })
 }
 

@@ -1,9 +1,10 @@
 // Finds where the table starts, and whether its first row names the columns.
 
 import /cells/amounts
-import /cells/shapes { shape_for_layout, shape_of }
+import /cells/shapes { shape_for_layout }
 import /cells/symbols
 import /doubts { Question }
+import ./amount_columns { AmountColumns }
 import ./grid { Grid, Row }
 import ./opening
 import ./profile { Look, Profile, filled_count, names_by_years, reach }
@@ -52,16 +53,15 @@ pub fn place(grid: Grid, edit doubts: List<Question>) -> Placement {
     }
   }
 
-  has_any = columns_with_any_amount(grid)
-  holds_amounts = guess_amounts(grid, has_any)
-  var placement = place_rows(grid, holds_amounts, edit doubts)
-  if not has_any.has(true) { return placement }
+  amount_columns = guess_amounts(grid)
+  var placement = place_rows(grid, amount_columns, edit doubts)
+  if not amount_columns.has_any_amount { return placement }
 
   // Amounts far down can make a header such as `Item,25%` look like data. So the table is also read
   // without them, and keeps the header that it has then.
-  for end in ends_above_amounts(grid, body_of(grid, holds_amounts)) {
+  for end in ends_above_amounts(grid, body_of(grid, amount_columns)) {
     early = grid.cut_after(end)
-    early_amounts = guess_amounts(early, columns_with_any_amount(early))
+    early_amounts = guess_amounts(early)
     var early_doubts: List<Question> = [:header]
     alone = place_rows(early, early_amounts, edit early_doubts)
     is_lost = alone.has_header
@@ -78,11 +78,12 @@ pub fn place(grid: Grid, edit doubts: List<Question>) -> Placement {
 
 // Which columns hold amounts depends on where the data starts. So that's first found with every
 // amount as a number.
-fn guess_amounts(grid: Grid, has_any: [Bool]) -> List<Bool> {
-  if not has_any.has(true) { return has_any }
+fn guess_amounts(grid: Grid) -> AmountColumns {
+  possible = AmountColumns.possible_in(grid)
+  if not possible.has_any_amount { return possible }
   var trial_doubts = List<Question>()
-  trial = place_rows(grid, has_any, edit trial_doubts)
-  columns_of_amounts(grid, trial.start, trial.has_header, has_any)
+  trial = place_rows(grid, possible, edit trial_doubts)
+  possible.in_table(grid, trial.start, trial.has_header)
 }
 
 // For each place where a lost header's rows could begin, returns that of the first row below ten of
@@ -114,11 +115,11 @@ fn has_amount(row: Row) -> Bool {
 
 // Any percentage in the `later` rows could. Money only counts where it's new to its column, and not
 // below rows of only text, which don't count above plain numbers either.
-fn could_unseat_header(later: [Row], early_amounts: [Bool], early: HeaderEvidence) -> Bool {
+fn could_unseat_header(later: [Row], early_amounts: AmountColumns, early: HeaderEvidence) -> Bool {
   for row in later {
     for column, cell in row.record.cells {
       symbol = amounts.symbol_of(cell) else continue
-      if symbol is :percent or (early.typed_columns > 0 and not early_amounts[column]) {
+      if symbol is :percent or (early.typed_columns > 0 and not early_amounts.has(column)) {
         return true
       }
     }
@@ -127,48 +128,9 @@ fn could_unseat_header(later: [Row], early_amounts: [Bool], early: HeaderEvidenc
   false
 }
 
-// This goes row by row, which is much quicker than searching each column.
-fn columns_with_any_amount(grid: Grid) -> List<Bool> {
-  var found = List.filled(grid.columns, false)
-  for row in grid.rows {
-    for column, cell in row.record.cells {
-      found[column] = found[column] or amounts.symbol_of(cell) is not none
-    }
-  }
-
-  found
-}
-
-// For each column, whether it holds amounts in a table that begins at record `start`.
-fn columns_of_amounts(grid: Grid, start: Size, has_header: Bool, has_any: [Bool]) -> List<Bool> {
-  top = grid.rows.partition_point(row => row.at < start + if has_header { 1 } else { 0 })
-  List.filled_by(
-    has_any.size,
-    column => has_any[column] and is_column_of_amounts(grid, top, column),
-  )
-}
-
-// The first rows of data, from `top` on, count by their own types, whatever comes further down.
-fn is_column_of_amounts(grid: Grid, top: Size, column: Size) -> Bool {
-  rows = grid.rows[..]
-  first = rows.find_where(row => amounts.symbol_of(row.record.cells[column]) is not none)
-    else return false
-  cells = rows.map(row => row.record.cells[column][..])
-  if symbols.begin_with_amounts(cells[top..], opening.rows_to_begin) { return true }
-
-  // The real header may follow a gap, below notes that were taken for the table's top.
-  for i in reverse top..min(first + 1, grid.first_half().size) {
-    if grid.follows_gap(i) {
-      return symbols.begin_with_amounts(cells[min(i + 1, first)..], opening.rows_to_begin)
-    }
-  }
-
-  false
-}
-
-fn place_rows(grid: Grid, holds_amounts: [Bool], edit doubts: List<Question>) -> Placement {
+fn place_rows(grid: Grid, amount_columns: AmountColumns, edit doubts: List<Question>) -> Placement {
   (records, rows, columns) = (grid.records, grid.rows[..], grid.columns)
-  middle = middle_of(grid, holds_amounts)
+  middle = middle_of(grid, amount_columns)
   if middle.typed_columns() == 0 { doubts.push(:header) }
   body = opening.earlier_table(rows, middle) else middle
 
@@ -177,7 +139,7 @@ fn place_rows(grid: Grid, holds_amounts: [Bool], edit doubts: List<Question>) ->
   titles = rows.find_where(row => not body.is_title(row.record.cells)) else rows.size
   uneven = uneven_row(grid, body)
   by_names = header_of_names(grid, uneven, begun, body, edit doubts)
-  header = by_names else header_of_years(records, uneven, rows[titles..], holds_amounts)
+  header = by_names else header_of_years(records, uneven, rows[titles..], amount_columns)
   start = header else rows[0].at
   top = records[start].cells[..]
   look = body.look_at(top)
@@ -215,8 +177,7 @@ pub fn evidence_for(
   columns: Size,
 ) -> HeaderEvidence {
   grid = Grid(records, start, columns)
-  has_any = columns_with_any_amount(grid)
-  body = body_of(grid, columns_of_amounts(grid, start, has_header, has_any))
+  body = body_of(grid, AmountColumns.possible_in(grid).in_table(grid, start, has_header))
   evidence_of(body.look_at(records[start].cells), body)
 }
 
@@ -224,13 +185,13 @@ fn evidence_of(top: Look, body: Profile) -> HeaderEvidence {
   HeaderEvidence { typed_columns: body.typed_columns(), labels: top.labels, values: top.values }
 }
 
-fn body_of(grid: Grid, holds_amounts: [Bool]) -> Profile {
-  middle = middle_of(grid, holds_amounts)
+fn body_of(grid: Grid, amount_columns: AmountColumns) -> Profile {
+  middle = middle_of(grid, amount_columns)
   opening.earlier_table(grid.rows, middle) else middle
 }
 
-fn middle_of(grid: Grid, holds_amounts: [Bool]) -> Profile {
-  Profile(grid.sample().map(row => row.record), holds_amounts)
+fn middle_of(grid: Grid, amount_columns: AmountColumns) -> Profile {
+  Profile(grid.sample().map(row => row.record), amount_columns)
 }
 
 // Looks for a header by the text in it.
@@ -346,10 +307,15 @@ fn header_over_text(grid: Grid, begun: Size, body: Profile) -> Size? {
 
 // Years can name columns as well as words can. `rows` begin after any titles. A sorted column may
 // have all its years at one end, so this goes by every row and not by the sample.
-fn header_of_years(records: [Record], uneven: Size?, rows: [Row], holds_amounts: [Bool]) -> Size? {
-  if uneven is some(at) and names_by_years(records[at].cells, rows, holds_amounts) { return at }
+fn header_of_years(
+  records: [Record],
+  uneven: Size?,
+  rows: [Row],
+  amount_columns: AmountColumns,
+) -> Size? {
+  if uneven is some(at) and names_by_years(records[at].cells, rows, amount_columns) { return at }
   top = try rows.first()
-  if names_by_years(top.record.cells, rows[1..], holds_amounts) { top.at } else { none }
+  if names_by_years(top.record.cells, rows[1..], amount_columns) { top.at } else { none }
 }
 
 // Whether the top of a table in which no header was found could be one after all.
@@ -429,8 +395,8 @@ fn is_more_than_note(cells: [Text]) -> Bool {
 // Whether the rows' second cells are a name, and then values of one type.
 fn names_values(run: [Record]) -> Bool {
   cells = run.map(record => if record.cells.size > 1 { record.cells[1][..] } else { "" })
-  are_amounts = symbols.commonest(cells[1..]).1 is not none
-  shapes = cells.map(cell => shape_for_layout(cell, are_amounts))
+  is_among_amounts = symbols.commonest(cells[1..]).1 is not none
+  shapes = cells.map(cell => shape_for_layout(cell, is_among_amounts))
   shapes[0] is :text
     and shapes[1].is_value()
     and shapes[1..].all(shape => shape.family == shapes[1].family)

@@ -23,7 +23,7 @@ pub fn earlier_table(rows: [Row], middle: Profile) -> Profile? {
   // Settings such as `Gain,5,dB,` are only padded to the table's width.
   last = alike[alike.size - 1].at
   if rows.all(row => row.at > last or reach(row.record.cells) < middle.used_columns) { return none }
-  Profile(alike.map(row => row.record), middle.holds_amounts)
+  Profile(alike.map(row => row.record), middle.amount_columns)
 }
 
 fn end_of_data(rows: [Row], body: Profile, wanted: Int) -> Size {
@@ -32,7 +32,7 @@ fn end_of_data(rows: [Row], body: Profile, wanted: Int) -> Size {
   at = rows.find_where(row => not body.is_note(row.record.cells)) else 0
   top = rows[at].record.cells[..]
   is_top_header =
-    names_by_years(top, rows[at + 1..].first_items(rows_to_begin - 1), body.holds_amounts)
+    names_by_years(top, rows[at + 1..].first_items(rows_to_begin - 1), body.amount_columns)
 
   var count = 0
   for i, row in rows {

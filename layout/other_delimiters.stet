@@ -2,9 +2,9 @@
 
 import unicode
 import /cells/amounts
-import /cells/amounts
 import /cells/dates
 import /cells/shapes { shape_for_layout }
+import ./amount_columns { AmountColumnsByWidth }
 import ./lines { Line, Source }
 import ./records { Dialect, Quoting, Record, Span, Splitter }
 import ./scoring { Given }
@@ -98,7 +98,7 @@ fn count_outside_quotes(wanted: u8, text: [u8], line: Line, spans: [Span]) -> In
 
 // Whether each comma that isn't quoted is in a number or a timestamp.
 fn has_commas_only_in_values(source: Source, given: Given, chosen: Dialect) -> Bool {
-  of_amounts = scoring.columns_of_amounts(source, given, chosen)
+  amount_columns = AmountColumnsByWidth(source, given.first_line, chosen)
   var splitter = Splitter(source, chosen), end = given.first_line
   while end < source.lines.size {
     end = splitter.read(end)
@@ -106,7 +106,7 @@ fn has_commas_only_in_values(source: Source, given: Given, chosen: Dialect) -> B
     for column, span in splitter.spans {
       cell = source.text[span.start..span.end]
       if span.is_quoted or not cell.has(',') { continue }
-      is_among_amounts = of_amounts.has((splitter.spans.size, column))
+      is_among_amounts = amount_columns.has(splitter.spans.size, column)
       if not is_number_or_timestamp(cell, is_among_amounts) { return false }
     }
   }

@@ -2,6 +2,7 @@
 
 import unicode
 import /cells/shapes { Family, Shape, shape_for_layout }
+import ./amount_columns { AmountColumns }
 import ./grid { Row }
 import ./records { Record }
 
@@ -11,8 +12,8 @@ pub type Profile {
   families: List<Family>,
   // For each column, whether at least half of its filled cells are years.
   holds_years: List<Bool>,
-  // For each column, whether its amounts count as numbers. The sample has no say in this.
-  pub readonly holds_amounts: List<Bool>,
+  // The columns whose amounts count as numbers. The sample has no say in this.
+  pub readonly amount_columns: AmountColumns,
   // The columns up to the last one that holds anything.
   pub readonly used_columns: Int,
   // At least half of the rows have nothing after their second cell.
@@ -32,10 +33,11 @@ pub data Look {
 
 const typed_families: [Family; 3] = [:number, :date, :boolean]
 
-// The body's rows must all have a cell for each column of `holds_amounts`.
-pub fn Profile.new(body: [read Record], holds_amounts: [Bool]) -> Profile {
+// The body's rows must all have a cell for each column.
+pub fn Profile.new(body: [read Record], amount_columns: AmountColumns) -> Profile {
   var families = List<Family>(), holds_years = List<Bool>()
-  for column, is_among_amounts in holds_amounts {
+  for column in 0..amount_columns.width() {
+    is_among_amounts = amount_columns.has(column)
     found = body
       .map(row => shape_for_layout(row.cells[column], is_among_amounts).family)
       .filter(family => family is not :nothing)
@@ -51,7 +53,7 @@ pub fn Profile.new(body: [read Record], holds_amounts: [Bool]) -> Profile {
   Profile {
     families,
     holds_years,
-    holds_amounts,
+    amount_columns,
     used_columns: reaches.max() else 0,
     has_short_rows: reaches.count(cells => cells <= 2) * 2 >= body.size,
   }
@@ -60,7 +62,7 @@ pub fn Profile.new(body: [read Record], holds_amounts: [Bool]) -> Profile {
 pub fn Profile.typed_columns(self) -> Int { @families.count(family => family is not :text) }
 
 pub fn Profile.shape_at(self, cells: [Text], column: Size) -> Shape {
-  shape_for_layout(cells[column], @holds_amounts.get(column) == true)
+  shape_for_layout(cells[column], @amount_columns.has(column))
 }
 
 pub fn Profile.look_at(self, cells: [Text]) -> Look {
@@ -141,10 +143,10 @@ pub fn Profile.is_named_by_years(self, cells: [Text]) -> Bool {
 
 // The same, for the rows `below`. Typing them all is slow, so first it looks for a year that could
 // count.
-pub fn names_by_years(cells: [Text], below: [Row], holds_amounts: [Bool]) -> Bool {
-  for column, cell in cells.first_items(holds_amounts.size) {
+pub fn names_by_years(cells: [Text], below: [Row], amount_columns: AmountColumns) -> Bool {
+  for column, cell in cells.first_items(amount_columns.width()) {
     if is_year(cell) and below.count(row => is_year(row.record.cells[column])) * 2 < below.size {
-      return Profile(below.map(row => row.record), holds_amounts).is_named_by_years(cells)
+      return Profile(below.map(row => row.record), amount_columns).is_named_by_years(cells)
     }
   }
 

@@ -3,7 +3,7 @@
 import /cells/amounts
 import /cells/numbers
 import /cells/shapes { shape_for_layout }
-import /cells/symbols
+import ./amount_columns { AmountColumnsByWidth }
 import ./lines { Source }
 import ./profile { reach }
 import ./records { Dialect, Quoting, Span, Splitter }
@@ -72,14 +72,11 @@ type Tally {
 // Typed cells only break ties, so they aren't worth looking for in more rows than this.
 const rows_to_type = 100
 
-// Columns of amounts are looked for in this many lines, since that's done for each dialect.
-const lines_to_sample = 1000
-
 pub fn score(source: Source, given: Given, dialect: Dialect) -> Candidate {
   claim result.dialect == dialect
 
   text = source.text[..]
-  of_amounts = columns_of_amounts(source, given, dialect)
+  amount_columns = AmountColumnsByWidth(source, given.first_line, dialect)
   var splitter = Splitter(source, dialect), tallies = Map<Int, Tally>()
   var seen = 0, undelimited = 0, quoted_cells = 0, escaped_cells = 0, broken_lines = 0
   var end = given.first_line, last_width = 0
@@ -102,7 +99,7 @@ pub fn score(source: Source, given: Given, dialect: Dialect) -> Candidate {
         undelimited_above: undelimited,
       })
 
-      tally.add_row(text, spans, line_count, of_amounts)
+      tally.add_row(text, spans, line_count, amount_columns)
       if spans.size == last_width { tally.repeats += 1 }
       if is_empty_in_some_style(text, spans[spans.size - 1]) { tally.padded += 1 }
     }
@@ -134,34 +131,6 @@ pub fn score(source: Source, given: Given, dialect: Dialect) -> Candidate {
     broken_lines,
     score: regular.score(irregular_lines, given.quoting is not none),
   }
-}
-
-// Returns the width of its rows, and its place in them, for each column of amounts.
-pub fn columns_of_amounts(source: Source, given: Given, dialect: Dialect) -> Set<(Size, Size)> {
-  var found = Set<(Size, Size)>()
-  sample = source.lines[given.first_line..].first_items(lines_to_sample)
-  if not sample.any(line => amounts.could_be_in(source.text_of(line))) { return found }
-
-  var splitter = Splitter(source, dialect), by_width = Map<Size, List<List<Str>>>()
-  var end = given.first_line, has_symbols = false
-  while end < given.first_line + sample.size {
-    end = splitter.read(end)
-    cells = splitter.spans.map(span => source.text[span.start..span.end])
-    has_symbols = has_symbols or cells.any(cell => amounts.could_be_in(cell))
-    if not cells.all(cell => cell.is_blank()) {
-      by_width.get_or_insert(cells.size, []).push(cells)
-    } else if not has_symbols {
-      by_width = Map()  // The rows above this gap may be a preamble.
-    }
-  }
-
-  for width, rows in by_width {
-    for column in 0..width {
-      if symbols.end_in_amounts(rows.map(cells => cells[column])) { found.add((width, column)) }
-    }
-  }
-
-  found
 }
 
 // A row such as `"",""` would otherwise count for the styles that don't see its quotes.
@@ -210,7 +179,7 @@ fn Tally.add_row(
   text: Str,
   spans: [Span],
   line_count: Int,
-  of_amounts: Set<(Size, Size)>,
+  amount_columns: AmountColumnsByWidth,
 ) {
   var in_double_quotes = false, in_single_quotes = false, has_other_delimiter = false
   var has_opening_apostrophe = false
@@ -225,13 +194,13 @@ fn Tally.add_row(
     in_single_quotes = in_single_quotes or (has_opening_apostrophe and inner.ends_with("'"))
     has_other_delimiter = has_other_delimiter
       or (looks_delimited(cell)
-        and not (of_amounts.has((spans.size, column)) and amounts.symbol_of(cell) is not none))
+        and not (amount_columns.has(spans.size, column) and amounts.symbol_of(cell) is not none))
   }
 
   if @rows < rows_to_type {
     var typed = 0
     for column, span in spans {
-      shape = shape_for_layout(text[span.start..span.end], of_amounts.has((spans.size, column)))
+      shape = shape_for_layout(text[span.start..span.end], amount_columns.has(spans.size, column))
       if shape.is_value() { typed += 1 }
     }
 
