@@ -10,6 +10,7 @@ import ./cells/rows {
 }
 import ./cells/values { keeps_zeros }
 import ./doubts { Doubt, Question }
+import ./doubts/about_file
 import ./layout/account {
   Passage, Rejection, Role, account_for, begin_at, has_preamble_first, header_in, hold_exactly,
   is_fairly_marked, marks_blanks, with_role,
@@ -243,7 +244,14 @@ fn read_table(source: Source, encoded_as: EncodingChoice, answers: Answers) -> T
   split = records.split(source, dialect.chosen.dialect, lines_above(answers.start))
   (placement, width) = match answers.start {
     some(start) => start.place(split, dialect)
-    none => starts.guess(source, split, dialect, edit questions)
+    none => {
+      search = starts.search(split, dialect)
+      for question in about_file.after_placing(source, dialect.chosen.dialect, search) {
+        questions.push_unique(question)
+      }
+
+      (search.placement(), search.grid.columns)
+    }
   }
 
   answers.check_width(width)

@@ -34,6 +34,9 @@ pub fn Grid.cut_after(self, count: Size) -> Grid {
   Grid { records: @records, first: @first, columns: @columns, rows: @rows[..count] }
 }
 
+// What would be the preamble of a table that begins at record `start`, less what's known to be.
+pub fn Grid.records_above(self, start: Size) -> [Record] { @records[@first..start] }
+
 // The place in `rows` of the middle one.
 pub fn Grid.middle(self) -> Size { @rows.size / 2 }
 

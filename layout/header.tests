@@ -1,16 +1,17 @@
+import /doubts/about_file
 import ./lines { Source }
 import ./records { Dialect }
+import ./starts { Search }
 
-fn placed(text: Str, columns: Size, edit doubts: List<Question>) -> Placement {
-  dialect = Dialect { delimiter: ',', quoting: :double }
-  split = records.split(Source(text), dialect)
-  place(Grid(split, 0, columns), edit doubts)
-}
+const commas = Dialect { delimiter: ',', quoting: :double }
 
 // Gives what the table starts with, that record's number from 0, and the doubts.
 fn verdict(text: Str, columns: Size) -> Text {
-  var doubts = List<Question>()
-  placement = placed(text, columns, edit doubts)
+  source = Source(text)
+  split = records.split(source, commas)
+  search = Search(Grid(split, 0, columns))
+  placement = search.placement()
+  doubts = Set.of(about_file.after_placing(source, commas, search)).keys()
   first = if placement.has_header { "header" } else { "data" }
   "{first} {placement.start}" + doubts.map(question => " {question.name}?").join("")
 }
@@ -109,8 +110,8 @@ expect verdict("item,2026,2025\n" + "Ann,1,2\n".repeat(10) + second_table, 3) ==
 expect verdict("Ann,1950,1952\n".repeat(10) + second_table, 3) == "header 0 header?"
 
 test "the evidence compares the first row with the typed columns" {
-  var doubts = List<Question>()
-  expect placed("name,id,qty,9\nAnn,1,2,3", 4, edit doubts).evidence
+  split = records.split(Source("name,id,qty,9\nAnn,1,2,3"), commas)
+  expect find(Grid(split, 0, 4)).placement.evidence
     == HeaderEvidence { typed_columns: 3, labels: 2, values: 1 }
 }
 

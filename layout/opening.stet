@@ -9,9 +9,14 @@ pub const rows_to_begin = 10
 // Returns the place in `rows` just after the tenth row of data, or their end if there are fewer.
 pub fn end(rows: [Row], body: Profile) -> Size { end_of_data(rows, body, rows_to_begin) }
 
-// The middle of a file may belong to a second table. Returns what the first one holds, if it has
-// ten rows of other types before the middle's table could begin.
-pub fn earlier_table(rows: [Row], middle: Profile) -> Profile? {
+// What the table's rows hold. That's what its `middle` does, unless that belongs to a second table.
+pub fn body_of(rows: [Row], take middle: Profile) -> Profile {
+  earlier_table(rows, middle) else middle
+}
+
+// Returns what a first table holds, if it has ten rows of other types before the middle's table
+// could begin.
+fn earlier_table(rows: [Row], middle: Profile) -> Profile? {
   // Any row reads as text, so then ten more leave room for a header and some odd rows.
   is_text = middle.typed_columns() == 0
   limit = end_of_data(rows, middle, if is_text { 2 * rows_to_begin } else { rows_to_begin })
@@ -23,21 +28,21 @@ pub fn earlier_table(rows: [Row], middle: Profile) -> Profile? {
   // Settings such as `Gain,5,dB,` are only padded to the table's width.
   last = alike[alike.size - 1].at
   if rows.all(row => row.at > last or reach(row.record.cells) < middle.used_columns) { return none }
-  Profile(alike.map(row => row.record), middle.amount_columns)
+  Profile(alike, middle.amount_columns)
 }
 
 fn end_of_data(rows: [Row], body: Profile, wanted: Int) -> Size {
   // A header of years reads as numbers too, but isn't a row of data. Only the rows right below it
   // get a say in that, since those further down may be another table's.
   at = rows.find_where(row => not body.is_note(row.record.cells)) else 0
-  top = rows[at].record.cells[..]
-  is_top_header =
-    names_by_years(top, rows[at + 1..].first_items(rows_to_begin - 1), body.amount_columns)
+  first_row = rows[at].record.cells[..]
+  is_header_of_years =
+    names_by_years(first_row, rows[at + 1..].first_items(rows_to_begin - 1), body.amount_columns)
 
   var count = 0
   for i, row in rows {
     cells = row.record.cells[..]
-    if is_top_header and cells == top { continue }
+    if is_header_of_years and cells == first_row { continue }
     if body.is_row_of_data(cells) { count += 1 }
     if count == wanted { return i + 1 }
   }

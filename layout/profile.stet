@@ -4,7 +4,6 @@ import unicode
 import /cells/shapes { Family, Shape, shape_for_layout }
 import ./amount_columns { AmountColumns }
 import ./grid { Row }
-import ./records { Record }
 
 // What the body of a table holds.
 pub type Profile {
@@ -34,22 +33,22 @@ pub data Look {
 const typed_families: [Family; 3] = [:number, :date, :boolean]
 
 // The body's rows must all have a cell for each column.
-pub fn Profile.new(body: [read Record], amount_columns: AmountColumns) -> Profile {
+pub fn Profile.new(body: [Row], amount_columns: AmountColumns) -> Profile {
   var families = List<Family>(), holds_years = List<Bool>()
   for column in 0..amount_columns.width() {
     is_among_amounts = amount_columns.has(column)
     found = body
-      .map(row => shape_for_layout(row.cells[column], is_among_amounts).family)
+      .map(row => shape_for_layout(row.record.cells[column], is_among_amounts).family)
       .filter(family => family is not :nothing)
     families.push(
       typed_families.first_where(
         typed => found.has(typed) and found.count(family => family == typed) * 2 >= found.size
       ) else Family.text
     )
-    holds_years.push(body.count(row => is_year(row.cells[column])) * 2 >= found.size)
+    holds_years.push(body.count(row => is_year(row.record.cells[column])) * 2 >= found.size)
   }
 
-  reaches = body.map(row => reach(row.cells))
+  reaches = body.map(row => reach(row.record.cells))
   Profile {
     families,
     holds_years,
@@ -90,6 +89,12 @@ pub fn Profile.has_only_blanks_above_values(self, cells: [Text]) -> Bool {
   }
 
   true
+}
+
+// Whether a row has the table's cells, give or take some empty ones at its end.
+pub fn Profile.lines_up(self, cells: [Text]) -> Bool {
+  columns = @families.size
+  cells.size >= @used_columns and cells.size >= columns - 1 and reach(cells) <= columns
 }
 
 // Whether a row has one cell, or a label and a value, and then only padding.
@@ -146,7 +151,7 @@ pub fn Profile.is_named_by_years(self, cells: [Text]) -> Bool {
 pub fn names_by_years(cells: [Text], below: [Row], amount_columns: AmountColumns) -> Bool {
   for column, cell in cells.first_items(amount_columns.width()) {
     if is_year(cell) and below.count(row => is_year(row.record.cells[column])) * 2 < below.size {
-      return Profile(below.map(row => row.record), amount_columns).is_named_by_years(cells)
+      return Profile(below, amount_columns).is_named_by_years(cells)
     }
   }
 

@@ -1,14 +1,13 @@
 // Begins a table where the customer says that it starts, or else where it seems to.
 
-import /doubts { Question }
 import /refusals { Refusal }
 import ./dialects { DialectChoice }
 import ./grid { Grid }
-import ./header { Placement }
+import ./header { Finding, HeaderEvidence, Placement }
+import ./later_amounts
 import ./lines { Source }
 import ./records { Record }
 import ./scoring { Candidate, Given }
-import ./other_delimiters
 
 // The table's first line, counted from 1.
 pub data Start { line: Int, is_header: Bool }
@@ -17,21 +16,33 @@ pub fn lines_above(start: Start?) -> Size {
   if start is some(answer) { answer.line - 1 } else { 0 }
 }
 
-// Returns where the table seems to be, and how many columns it has.
-pub fn guess(
-  source: Source,
-  split: [Record],
-  dialect: DialectChoice,
-  edit doubts: List<Question>,
-) -> (Placement, Size) {
-  columns = if dialect.chosen.regular_rows == 0 { 0 } else { dialect.chosen.columns }
-  placement = header.place(Grid(split, dialect.first_line(), columns), edit doubts)
-  above = split[..placement.start]
-  if other_delimiters.split_preamble(source, above, dialect.chosen.dialect.delimiter) {
-    doubts.push_unique(:preamble)
-  }
+// The search for a start that wasn't answered.
+pub data Search {
+  grid: Grid,
+  // What was found from all of the grid's rows, if it has any.
+  whole: Finding?,
+  // Headers that its first rows have, and that amounts further down hid from that.
+  kept_headers: List<Finding>,
+}
 
-  (placement, columns)
+pub fn Search.new(take grid: Grid) -> Search {
+  if grid.rows.is_empty() { return Search { grid, whole: none, kept_headers: [] } }
+  whole = header.find(grid)
+  kept_headers = later_amounts.lost_headers(grid, whole)
+  Search { grid, whole, kept_headers }
+}
+
+// Where the table seems to be. That's what the whole grid shows, unless a header was kept.
+pub fn Search.placement(self) -> Placement {
+  if @kept_headers.last() is some(kept) { return kept.placement }
+  if @whole is some(found) { return found.placement }
+  evidence = HeaderEvidence { typed_columns: 0, labels: 0, values: 0 }
+  Placement { start: @grid.first, has_header: false, evidence }
+}
+
+pub fn search(split: [Record], dialect: DialectChoice) -> Search {
+  columns = if dialect.chosen.regular_rows == 0 { 0 } else { dialect.chosen.columns }
+  Search(Grid(split, dialect.first_line(), columns))
 }
 
 // Refuses a line that no table could start on, whatever its dialect.
@@ -53,8 +64,7 @@ pub fn Start.confirmed_width(self, source: Source, first_line: Size, chosen: Can
   if guessed.regular_rows == 0 or guessed.columns == chosen.columns { return none }
 
   split = records.split(source, chosen.dialect)
-  var ended_doubts = List<Question>()
-  placement = header.place(Grid(split, first_line, guessed.columns), edit ended_doubts)
+  placement = Search(Grid(split, first_line, guessed.columns)).placement()
   is_confirmed = placement.has_header and split[placement.start].first == @line - 1
   if is_confirmed { guessed.columns } else { none }
 }
