@@ -46,10 +46,11 @@ fn holds_table(above: [Record]) -> Bool {
   false
 }
 
-// A note begins with its label, and has at most one value.
+// A note begins with its label, and has at most one value. This only adds a doubt, so any amount
+// counts as a value.
 fn is_more_than_note(cells: [Text]) -> Bool {
   first = cells.first_where(cell => not cell.is_blank()) else return false
-  filled_count(cells) > 2 or shape_for_layout(first, true).is_value()
+  filled_count(cells) > 2 or shape_for_layout(first, is_among_amounts: true).is_value()
 }
 
 // Whether the rows' second cells are a name, and then values of one type.

@@ -1,10 +1,9 @@
 // Chooses a delimiter and a quoting style from their scores.
 
 import /answers { Answers }
-import /cells/amounts
-import /cells/numbers
 import /doubts { Question }
 import ./amount_columns { AmountColumnsByWidth }
+import ./commas
 import ./lines { Source }
 import ./records { Dialect, Quoting }
 import ./scoring { Candidate, Given, Top }
@@ -213,13 +212,14 @@ fn close_to_best(finalists: [Candidate]) -> List<Candidate> {
   })
 }
 
-// Lines such as 1,5 could be two integers or one decimal.
+// Lines such as 1,5 could be two integers or one decimal. This can decide the delimiter, so amounts
+// only count if the file would be a column of them.
 fn has_only_numeric_commas(source: Source, given: Given) -> Bool {
   unsplit = Dialect { delimiter: none, quoting: :unquoted }
   is_among_amounts = AmountColumnsByWidth(source, given.first_line, unsplit).has(1, 0)
   source.lines[given.first_line..].all(line => {
     contents = source.text_of(line).trim()
-    not contents.has(',') or is_numeric(contents, is_among_amounts)
+    not contents.has(',') or commas.is_number(contents, is_among_amounts)
   })
 }
 
@@ -230,8 +230,8 @@ fn has_only_prose_commas(source: Source, given: Given, split: Candidate) -> Bool
   var has_decimals = false
   for line in source.lines[given.first_line..] {
     contents = source.text_of(line)
-    if contents.count(",") == contents.count(", ") { continue }
-    if not is_number_with_comma(contents) { return false }
+    if commas.are_prose(contents) { continue }
+    if not commas.is_line_of_one_number(contents) { return false }
     has_decimals = true
   }
 
@@ -265,15 +265,10 @@ fn could_cut_cells(
   has_tidy_rival
     or (has_typed_rival and untidy_lines > 0)
     or (not others.is_empty()
-      and source.lines[given.first_line..].any(line => is_number_with_comma(source.text_of(line))))
+      and source.lines[given.first_line..].any(
+        line => commas.is_line_of_one_number(source.text_of(line))
+      ))
 }
-
-fn is_numeric(cell: Str, is_among_amounts: Bool) -> Bool {
-  numbers.is_numeric(cell) or (is_among_amounts and amounts.symbol_of(cell) is not none)
-}
-
-// This only raises doubts, so any amount counts.
-fn is_number_with_comma(line: Str) -> Bool { line.has(',') and is_numeric(line.trim(), true) }
 
 // Whether the file has several columns, and not one in which a delimiter happens to turn up.
 fn is_table(split: Candidate, is_declared: Bool, is_one_number_a_line: Bool) -> Bool {

@@ -1,10 +1,7 @@
 // Looks for signs of a delimiter that wasn't chosen, whatever its score. They only bring doubts.
 
-import unicode
-import /cells/amounts
-import /cells/dates
-import /cells/shapes { shape_for_layout }
 import ./amount_columns { AmountColumnsByWidth }
+import ./commas
 import ./lines { Line, Source }
 import ./records { Dialect, Record, Span, Splitter }
 import ./scoring { Given }
@@ -66,27 +63,18 @@ fn has_commas_only_in_values(source: Source, given: Given, chosen: Dialect) -> B
       cell = source.text[span.start..span.end]
       if span.is_quoted or not cell.has(',') { continue }
       is_among_amounts = amount_columns.has(splitter.spans.size, column)
-      if not is_number_or_timestamp(cell, is_among_amounts) { return false }
+      if not commas.is_number_or_timestamp(cell, is_among_amounts) { return false }
     }
   }
 
   true
 }
 
-fn is_number_or_timestamp(cell: Str, is_among_amounts: Bool) -> Bool {
-  match shape_for_layout(cell, is_among_amounts).family {
-    :number => true
-    :date => dates.parse(unicode.trim(cell))?.time is not none
-    else => false
-  }
-}
-
 // Whether more than half of the rows are each one number or amount, cut at its decimal comma.
 pub fn cuts_decimals(source: Source, rows: [Record], chosen: Dialect) -> Bool {
   if chosen.delimiter != ',' { return false }
   decimals = rows.count(row => {
-    line = unicode.trim(source.text_of(source.lines[row.first]))
-    row.cells.size == 2 and amounts.read(line, :comma, amounts.symbol_of(line)) is not none
+    row.cells.size == 2 and commas.is_line_of_one_decimal(source.text_of(source.lines[row.first]))
   })
 
   decimals * 2 > rows.size

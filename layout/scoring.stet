@@ -1,9 +1,8 @@
 // Scores one dialect by how regular it makes a file's rows.
 
-import /cells/amounts
-import /cells/numbers
 import /cells/shapes { shape_for_layout }
 import ./amount_columns { AmountColumnsByWidth }
+import ./commas
 import ./lines { Source }
 import ./profile { reach }
 import ./records { Dialect, Quoting, Span, Splitter }
@@ -193,8 +192,8 @@ fn Tally.add_row(
     has_opening_apostrophe = has_opening_apostrophe or inner.size < cell.size
     in_single_quotes = in_single_quotes or (has_opening_apostrophe and inner.ends_with("'"))
     has_other_delimiter = has_other_delimiter
-      or (looks_delimited(cell)
-        and not (amount_columns.has(spans.size, column) and amounts.symbol_of(cell) is not none))
+      or (has_delimiter(cell)
+        and not commas.is_number(cell, amount_columns.has(spans.size, column)))
   }
 
   if @rows < rows_to_type {
@@ -224,16 +223,12 @@ fn is_in_double_quotes(cell: Str) -> Bool {
 }
 
 const delimiter_set = ascii_set_where(byte => delimiters.has(byte))
+const not_commas = ascii_set_where(byte => delimiters.has(byte) and byte != ',')
 
-// The commas of prose and of numbers don't count.
-fn looks_delimited(cell: Str) -> Bool {
+// The commas of prose don't count.
+fn has_delimiter(cell: Str) -> Bool {
   from = cell.find_in(delimiter_set) else return false
-  for at in from..cell.size {
-    is_prose = cell[at] == ',' and cell.get(at + 1) == ' '
-    if delimiter_set.has(cell[at]) and not is_prose { return not numbers.is_numeric(cell) }
-  }
-
-  false
+  not commas.are_prose(cell[from..]) or cell[from..].find_in(not_commas) is not none
 }
 
 // People put the odd word in apostrophes, so those only count if most lines have them.
