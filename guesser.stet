@@ -10,7 +10,9 @@ import ./cells/rows {
 }
 import ./cells/values { keeps_zeros }
 import ./doubts { Doubt, Question }
+import ./doubts/about_delimiter
 import ./doubts/about_file
+import ./doubts/about_quoting { could_be_several_rows, look_like_rows }
 import ./layout/account {
   Passage, Rejection, Role, account_for, begin_at, has_preamble_first, header_in, hold_exactly,
   is_fairly_marked, marks_blanks, with_role,
@@ -19,10 +21,9 @@ import ./layout/dialects { DialectChoice, obeys }
 import ./layout/encoding { EncodingChoice, NotText }
 import ./layout/header { HeaderEvidence }
 import ./layout/lines { Source, line_count }
-import ./layout/records { Record, cover, look_like_rows }
+import ./layout/records { Record, cover }
 import ./layout/starts { Start, lines_above }
 import ./refusals { Refusal }
-import ./layout/other_delimiters
 
 pub data Table {
   encoding: EncodingChoice,
@@ -240,7 +241,9 @@ fn read_table(source: Source, encoded_as: EncodingChoice, answers: Answers) -> T
   if encoded_as.is_damaged { questions.push(:damaged_text) }
 
   if answers.start is some(start) { start.check(source) }
-  dialect = dialects.choose(source, answers, edit questions)
+  contest = dialects.compare(source, answers)
+  questions += about_file.after_scoring(source, contest)
+  dialect = dialects.choose(source, contest, answers.start)
   split = records.split(source, dialect.chosen.dialect, lines_above(answers.start))
   (placement, width) = match answers.start {
     some(start) => start.place(split, dialect)
@@ -256,13 +259,11 @@ fn read_table(source: Source, encoded_as: EncodingChoice, answers: Answers) -> T
 
   answers.check_width(width)
   var account = account_for(source, split, placement, width)
-  if not placement.has_header
-      and not dialect.is_declared
-      and other_delimiters.cuts_decimals(source, account.data, dialect.chosen.dialect) {
+  if about_delimiter.cuts_decimals(source, contest, account.data, placement.has_header) {
     questions.push_unique(:delimiter)
   }
 
-  if account.data.any(record => record.could_be_several_rows(source, dialect.chosen.dialect)) {
+  if account.data.any(record => could_be_several_rows(record, source, dialect.chosen.dialect)) {
     questions.push_unique(:quoting)
   }
 

@@ -1,14 +1,12 @@
 // Chooses a delimiter and a quoting style from their scores.
 
 import /answers { Answers }
-import /doubts { Question }
 import ./amount_columns { AmountColumnsByWidth }
 import ./commas
 import ./lines { Source }
 import ./records { Dialect, Quoting }
 import ./scoring { Candidate, Given, Top }
-import ./starts { lines_above }
-import ./other_delimiters
+import ./starts { Start, lines_above }
 
 pub data DialectChoice {
   chosen: Candidate,
@@ -23,6 +21,20 @@ pub fn DialectChoice.first_line(self) -> Size {
   if @is_declared { 1 } else { 0 }
 }
 
+// What the scores showed, with all that the doubts about them need.
+pub data Contest {
+  given: Given,
+  chosen: Candidate,
+  // In the order that they were scored.
+  candidates: List<Candidate>,
+  // The rest is only for a delimiter that wasn't answered. The best one may lose to one column.
+  best_split: Candidate? = none,
+  // How many delimiters have the best score, or nearly.
+  close_delimiters: Int = 0,
+  // The best is the comma, but each line that has one is a number.
+  is_one_number_a_line: Bool = false,
+}
+
 // Another delimiter is a rival if it has this share of the best score.
 const close_share = 0.9
 
@@ -34,77 +46,66 @@ pub spec fn obeys(dialect: Dialect, answers: Answers) -> Bool {
     and (answers.quoting is none or dialect.quoting == answers.quoting)
 }
 
-pub fn choose(source: Source, answers: Answers, edit doubts: List<Question>) -> DialectChoice {
+// Scores the dialects that the answers allow, and picks one.
+pub fn compare(source: Source, answers: Answers) -> Contest {
   claim obeys(result.chosen.dialect, answers)
 
   declared = declared_delimiter(source)
-  declared_lines = if declared is none { 0 } else { 1 }
-  is_delimiter_known = declared is not none or answers.delimiter is not none
+  is_delimiter_settled = declared is not none or answers.delimiter is not none
   given = Given {
-    first_line: max(lines_above(answers.start), declared_lines),
+    first_line: max(lines_above(answers.start), if declared is none { 0 } else { 1 }),
     top: answers.start.map(start => if start.is_header { Top.header } else { Top.data }),
+    declared,
+    is_delimiter_settled,
     quoting: answers.quoting,
-    allows_one_column: answers.start is not none and is_delimiter_known,
+    allows_one_column: answers.start is not none and is_delimiter_settled,
   }
 
-  var candidates = List<Candidate>()
-  var chosen = match answers.delimiter {
-    some(delimiter) => use_delimiter(source, given, delimiter.byte, edit candidates)
-    none => guess_delimiter(source, given, declared, edit candidates, edit doubts)
+  match answers.delimiter {
+    some(delimiter) => use_delimiter(source, given, delimiter.byte)
+    none => guess_delimiter(source, given)
   }
+}
 
-  if not is_delimiter_known and other_delimiters.split_every_line(source, given, chosen.dialect) {
-    doubts.push_unique(:delimiter)
-  }
+pub fn choose(source: Source, contest: Contest, start: Start?) -> DialectChoice {
+  claim result.chosen.dialect == contest.chosen.dialect
 
-  if chosen.dialect.delimiter is not none
-      and chosen.irregular_lines >= max(chosen.regular_lines, 1) {
-    doubts.push(:column_count)
-  }
-
-  if candidates.any(other => is_quoting_rival(other, chosen)) { doubts.push(:quoting) }
-
-  if answers.start?.confirmed_width(source, declared_lines, chosen) is some(columns) {
-    chosen = scoring.score(source, Given { ..given, columns }, chosen.dialect)
+  is_declared = contest.given.declared is not none
+  var chosen = contest.chosen, candidates = contest.candidates
+  if start?.confirmed_width(source, if is_declared { 1 } else { 0 }, chosen) is some(columns) {
+    chosen = scoring.score(source, Given { ..contest.given, columns }, chosen.dialect)
     for edit candidate in candidates {
       if candidate.dialect == chosen.dialect { candidate = chosen }
     }
   }
 
   candidates.sort_by(candidate => -candidate.score)
-  DialectChoice { chosen, is_declared: declared is not none, candidates }
+  DialectChoice { chosen, is_declared, candidates }
 }
 
 // An answered delimiter that splits no row gives one column.
-fn use_delimiter(
-  source: Source,
-  given: Given,
-  delimiter: u8?,
-  edit candidates: List<Candidate>,
-) -> Candidate {
-  split = best_quoting(source, given, delimiter, edit candidates)
-  if split.regular_rows > 0 { return split }
+fn use_delimiter(source: Source, given: Given, delimiter: u8?) -> Contest {
+  var candidates = List<Candidate>()
+  var chosen = best_quoting(source, given, delimiter, edit candidates)
+  if chosen.regular_rows == 0 {
+    candidates.clear()
+    chosen =
+      best_quoting(source, Given { ..given, allows_one_column: true }, delimiter, edit candidates)
+  }
 
-  candidates.clear()
-  best_quoting(source, Given { ..given, allows_one_column: true }, delimiter, edit candidates)
+  Contest { given, chosen, candidates }
 }
 
-fn guess_delimiter(
-  source: Source,
-  given: Given,
-  declared: u8?,
-  edit candidates: List<Candidate>,
-  edit doubts: List<Question>,
-) -> Candidate {
-  claim given.quoting is none or result.dialect.quoting == given.quoting
+fn guess_delimiter(source: Source, given: Given) -> Contest {
+  claim given.quoting is none or result.chosen.dialect.quoting == given.quoting
 
-  delimiters: List<u8> = match declared {
+  delimiters: List<u8> = match given.declared {
     some(delimiter) => [delimiter]
     none =>
       scoring.delimiters.filter(delimiter => source.text_from(given.first_line).has(delimiter))
   }
 
-  var finalists = List<Candidate>()
+  var candidates = List<Candidate>(), finalists = List<Candidate>()
   for delimiter in delimiters {
     invariant are_quoted_as(finalists, given)
 
@@ -115,24 +116,23 @@ fn guess_delimiter(
 
   // The wrong delimiter leaves values stuck to their neighbors, and seldom splits the header.
   best = rivals.min_by(rival => (-rival.typed_cells, rival.lines_above, -rival.score))
-  is_one_number_a_line =
-    declared is none and best?.dialect.delimiter == ',' and has_only_numeric_commas(source, given)
+  is_one_number_a_line = not given.is_delimiter_settled
+    and best?.dialect.delimiter == ','
+    and has_only_numeric_commas(source, given)
 
-  if best is some(split) and is_table(split, declared is not none, is_one_number_a_line) {
-    has_rival = rivals.size > 1 or could_cut_cells(split, candidates, source, given)
-    could_be_one_column =
-      is_one_number_a_line or (declared is none and has_only_prose_commas(source, given, split))
-    if has_rival or could_be_one_column { doubts.push(:delimiter) }
+  chosen = if best is some(split) and is_table(split, given, is_one_number_a_line) {
     copy split
   } else {
-    whole = best_quoting(source, given, none, edit candidates)
+    best_quoting(source, given, none, edit candidates)
+  }
 
-    // Unless quotes explain a delimiter, it counts in whichever style it splits the most lines.
-    is_split_too = (best is some(split) and splits_many(split, whole))
-      or (whole.quoted_cells == 0 and candidates.any(other => splits_many(other, whole)))
-    if is_split_too { doubts.push(:delimiter) }
-
-    whole
+  Contest {
+    given,
+    chosen,
+    candidates,
+    best_split: best,
+    close_delimiters: rivals.size,
+    is_one_number_a_line,
   }
 }
 
@@ -223,93 +223,12 @@ fn has_only_numeric_commas(source: Source, given: Given) -> Bool {
   })
 }
 
-// A column of names such as `Smith, J` splits evenly at its commas. So does one of decimals, below
-// a title such as `Orders, as of March`.
-fn has_only_prose_commas(source: Source, given: Given, split: Candidate) -> Bool {
-  if split.dialect.delimiter != ',' { return false }
-  var has_decimals = false
-  for line in source.lines[given.first_line..] {
-    contents = source.text_of(line)
-    if commas.are_prose(contents) { continue }
-    if not commas.is_line_of_one_number(contents) { return false }
-    has_decimals = true
-  }
-
-  has_decimals or split.typed_cells == 0
-}
-
-// Whether another delimiter splits over a quarter of the lines, evenly or not. Rows of only that
-// delimiter are blank, so they don't count against it.
-fn splits_many(other: Candidate, chosen: Candidate) -> Bool {
-  uneven = max(other.irregular_lines - other.undelimited_lines - other.broken_lines, 0)
-  lines = min(chosen.regular_lines, other.lines_above + other.regular_lines + other.irregular_lines)
-  other.dialect.delimiter != chosen.dialect.delimiter and (other.regular_lines + uneven) * 4 > lines
-}
-
-// A few bad rows can make a file's own delimiter less regular than a character inside its cells.
-fn could_cut_cells(
-  chosen: Candidate,
-  candidates: [Candidate],
-  source: Source,
-  given: Given,
-) -> Bool {
-  others = candidates.filter(other => splits_many(other, chosen))
-  untidy_lines = chosen.lines_with_other_delimiters
-  has_tidy_rival = others.any(other => other.lines_with_other_delimiters == 0)
-  if chosen.dialect.delimiter != ',' {
-    return has_tidy_rival and untidy_lines * 2 > chosen.regular_lines
-  }
-
-  // Commas turn up in numbers, so it takes less to doubt them.
-  has_typed_rival = others.any(other => other.typed_cells >= max(chosen.typed_cells, 1))
-  has_tidy_rival
-    or (has_typed_rival and untidy_lines > 0)
-    or (not others.is_empty()
-      and source.lines[given.first_line..].any(
-        line => commas.is_line_of_one_number(source.text_of(line))
-      ))
-}
-
 // Whether the file has several columns, and not one in which a delimiter happens to turn up.
-fn is_table(split: Candidate, is_declared: Bool, is_one_number_a_line: Bool) -> Bool {
+fn is_table(split: Candidate, given: Given, is_one_number_a_line: Bool) -> Bool {
   // With no other lines, it's a sheet of empty rows.
   if split.regular_lines == 0 { return split.irregular_lines == 0 }
-  if is_declared { return true }
+  if given.is_delimiter_settled { return true }
   if is_one_number_a_line { return split.lines_above + split.undelimited_lines == 0 }
   if split.lines_above == 0 { return split.regular_lines >= split.undelimited_lines }
   split.regular_rows > 1 and split.regular_lines > split.undelimited_lines
-}
-
-fn is_quoting_rival(other: Candidate, chosen: Candidate) -> Bool {
-  if other.dialect.delimiter != chosen.dialect.delimiter or other == chosen { return false }
-  if differ_only_outside_table(other, chosen) { return false }
-
-  reads_as_many_lines = other.regular_lines - other.lines_with_stray_quotes
-    >= chosen.regular_lines - chosen.lines_with_stray_quotes
-
-  // Two stray quotes can pair up, and make one cell of all the good rows between them.
-  finds_swallowed_rows =
-    other.regular_lines >= chosen.regular_lines and other.regular_rows > chosen.regular_rows
-  explains_stray_quotes =
-    other.quoted_cells > 0 and other.lines_with_stray_quotes < chosen.lines_with_stray_quotes
-
-  // A few cells in apostrophes don't count as stray, but may be all that needed quotes.
-  finds_quotes = chosen.quoted_cells == 0 and other.quoted_cells > other.broken_lines
-  mends_broken_lines =
-    other.broken_lines < chosen.broken_lines and other.quoted_cells >= chosen.quoted_cells
-  reads_as_many_lines
-    or finds_swallowed_rows
-    or explains_stray_quotes
-    or finds_quotes
-    or mends_broken_lines
-}
-
-// A title may be the only thing in double quotes. If a regular row had a quoted cell, the unquoted
-// style would have counted it as stray.
-fn differ_only_outside_table(a: Candidate, b: Candidate) -> Bool {
-  [a, b].all(each => {
-    each.dialect.quoting is :double | :unquoted
-      and each.lines_with_stray_quotes == 0
-      and (each.broken_lines == 0 or each.irregular_lines == 0)
-  }) and (a.columns, a.lines_above, a.regular_lines) == (b.columns, b.lines_above, b.regular_lines)
 }

@@ -1,9 +1,12 @@
+import /doubts/about_file
 import ./lines { Source }
 
 // Gives the delimiter, the style, the number of columns and the doubts.
 fn verdict(text: Str) -> Text {
-  var doubts = List<Question>()
-  chosen = choose(Source(text), Answers {}, edit doubts).chosen
+  source = Source(text)
+  contest = compare(source, Answers {})
+  chosen = contest.chosen
+  doubts = about_file.after_scoring(source, contest)
   delimiter = chosen.dialect.delimiter.map(byte => "{Char(byte)}") else "none"
   "{delimiter} {chosen.dialect.quoting.name} {chosen.columns}"
     + doubts.map(question => " {question.name}?").join("")

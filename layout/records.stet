@@ -33,34 +33,6 @@ pub fn Record.is_broken(self) -> Bool { @cells.is_empty() }
 // Spreadsheets write an empty row as a line of delimiters.
 pub fn Record.is_blank(self) -> Bool { not @is_broken() and @cells.all(cell => cell.is_blank()) }
 
-// `first..end` is several lines, and each is blank or has the delimiters of two or more `columns`.
-pub spec fn look_like_rows(
-  source: Source,
-  first: Int,
-  end: Int,
-  dialect: Dialect,
-  columns: Int,
-) -> Bool {
-  opaque
-  delimiter = dialect.delimiter else return false
-  columns >= 2 and end - first >= 2 and every at, line in source.lines {
-    if first <= at < end and not source.text_of(line).is_blank() {
-      source.text_of(line).bytes.count(byte => byte == delimiter) >= columns - 1
-    }
-  }
-}
-
-// Two stray quotes that happen to pair up make one record of the rows between them.
-pub fn Record.could_be_several_rows(self, source: Source, dialect: Dialect) -> Bool {
-  claim result == look_like_rows(source, @first, @end, dialect, @cells.size)
-
-  delimiter = dialect.delimiter else return false
-  @cells.size > 1 and @end - @first > 1 and source.lines[@first..@end].all(line => {
-    written = source.text_of(line)
-    written.is_blank() or written.bytes.count(byte => byte == delimiter) >= @cells.size - 1
-  })
-}
-
 // Where a cell's contents are in the text, without its quotes.
 pub data Span { start: Size, end: Size, is_quoted: Bool, has_escapes: Bool }
 

@@ -42,6 +42,9 @@ pub data Given {
   first_line: Size = 0,
   // What that line is, if it's the answered start.
   top: Top? = none,
+  // The delimiter that a `sep=` line names, and whether that or an answer has settled it.
+  declared: u8? = none,
+  is_delimiter_settled: Bool = false,
   // The answered style. Any quotes that it leaves in cells are known to be text.
   quoting: Quoting? = none,
   // A row needn't have the delimiter to be regular.
