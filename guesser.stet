@@ -17,6 +17,7 @@ import ./layout/account {
   Passage, Rejection, Role, account_for, begin_at, has_preamble_first, header_in, hold_exactly,
   is_fairly_marked, marks_blanks, with_role,
 }
+import ./layout/confirming
 import ./layout/dialects { DialectChoice, obeys }
 import ./layout/encoding { EncodingChoice, NotText }
 import ./layout/header { HeaderEvidence }
@@ -243,12 +244,14 @@ fn read_table(source: Source, encoded_as: EncodingChoice, answers: Answers) -> T
   if answers.start is some(start) { start.check(source) }
   contest = dialects.compare(source, answers)
   questions += about_file.after_scoring(source, contest)
-  dialect = dialects.choose(source, contest, answers.start)
+
+  // Confirming a guessed header mustn't change the rows, by rule 10 in NOTES.md.
+  dialect = confirming.keep_guessed_width(source, contest, answers.start).choice()
   split = records.split(source, dialect.chosen.dialect, lines_above(answers.start))
   (placement, width) = match answers.start {
     some(start) => start.place(split, dialect)
     none => {
-      search = starts.search(split, dialect)
+      search = starts.search(split, contest)
       for question in about_file.after_placing(source, dialect.chosen.dialect, search) {
         questions.push_unique(question)
       }

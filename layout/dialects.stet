@@ -6,7 +6,7 @@ import ./commas
 import ./lines { Source }
 import ./records { Dialect, Quoting }
 import ./scoring { Candidate, Given, Top }
-import ./starts { Start, lines_above }
+import ./starts { lines_above }
 
 pub data DialectChoice {
   chosen: Candidate,
@@ -15,10 +15,6 @@ pub data DialectChoice {
   // All that were scored, best first. One that reads the file just as a simpler one does is left
   // out.
   candidates: List<Candidate>,
-}
-
-pub fn DialectChoice.first_line(self) -> Size {
-  if @is_declared { 1 } else { 0 }
 }
 
 // What the scores showed, with all that the doubts about them need.
@@ -33,6 +29,15 @@ pub data Contest {
   close_delimiters: Int = 0,
   // The best is the comma, but each line that has one is a number.
   is_one_number_a_line: Bool = false,
+}
+
+// What the caller is told.
+pub fn Contest.choice(self) -> DialectChoice {
+  DialectChoice {
+    chosen: @chosen,
+    is_declared: @given.declared is not none,
+    candidates: @candidates.sorted_by(candidate => -candidate.score),
+  }
 }
 
 // Another delimiter is a rival if it has this share of the best score.
@@ -53,7 +58,7 @@ pub fn compare(source: Source, answers: Answers) -> Contest {
   declared = declared_delimiter(source)
   is_delimiter_settled = declared is not none or answers.delimiter is not none
   given = Given {
-    first_line: max(lines_above(answers.start), if declared is none { 0 } else { 1 }),
+    first_line: max(lines_above(answers.start), declared_lines(declared)),
     top: answers.start.map(start => if start.is_header { Top.header } else { Top.data }),
     declared,
     is_delimiter_settled,
@@ -65,22 +70,6 @@ pub fn compare(source: Source, answers: Answers) -> Contest {
     some(delimiter) => use_delimiter(source, given, delimiter.byte)
     none => guess_delimiter(source, given)
   }
-}
-
-pub fn choose(source: Source, contest: Contest, start: Start?) -> DialectChoice {
-  claim result.chosen.dialect == contest.chosen.dialect
-
-  is_declared = contest.given.declared is not none
-  var chosen = contest.chosen, candidates = contest.candidates
-  if start?.confirmed_width(source, if is_declared { 1 } else { 0 }, chosen) is some(columns) {
-    chosen = scoring.score(source, Given { ..contest.given, columns }, chosen.dialect)
-    for edit candidate in candidates {
-      if candidate.dialect == chosen.dialect { candidate = chosen }
-    }
-  }
-
-  candidates.sort_by(candidate => -candidate.score)
-  DialectChoice { chosen, is_declared, candidates }
 }
 
 // An answered delimiter that splits no row gives one column.
@@ -147,6 +136,11 @@ pub fn declared_delimiter(source: Source) -> u8? {
   line = try source.lines.first()
   [delimiter] = try source.text_of(line).bytes.strip_prefix("sep=") else return none
   if nameable_delimiters.has(delimiter) { delimiter } else { none }
+}
+
+// How many lines at the top are preamble for naming the `declared` delimiter.
+pub fn declared_lines(declared: u8?) -> Size {
+  if declared is none { 0 } else { 1 }
 }
 
 // Scores each style with this delimiter, adds them to `candidates`, and returns the best.

@@ -1,13 +1,12 @@
 // Begins a table where the customer says that it starts, or else where it seems to.
 
 import /refusals { Refusal }
-import ./dialects { DialectChoice }
+import ./dialects { Contest, DialectChoice }
 import ./grid { Grid }
 import ./header { Finding, HeaderEvidence, Placement }
 import ./later_amounts
 import ./lines { Source }
 import ./records { Record }
-import ./scoring { Candidate, Given }
 
 // The table's first line, counted from 1.
 pub data Start { line: Int, is_header: Bool }
@@ -40,9 +39,9 @@ pub fn Search.placement(self) -> Placement {
   Placement { start: @grid.first, has_header: false, evidence }
 }
 
-pub fn search(split: [Record], dialect: DialectChoice) -> Search {
-  columns = if dialect.chosen.regular_rows == 0 { 0 } else { dialect.chosen.columns }
-  Search(Grid(split, dialect.first_line(), columns))
+pub fn search(split: [Record], contest: Contest) -> Search {
+  columns = if contest.chosen.regular_rows == 0 { 0 } else { contest.chosen.columns }
+  Search(Grid(split, contest.given.first_line, columns))
 }
 
 // Refuses a line that no table could start on, whatever its dialect.
@@ -53,20 +52,6 @@ pub fn Start.check(self, source: Source) fails Refusal {
   if @line == 1 and dialects.declared_delimiter(source) is not none {
     fail Refusal(:start, :sep_line)
   }
-}
-
-// If only some rows end in a delimiter, a header fits two widths, and confirming it mustn't switch
-// between them. Returns the guessed width, if it isn't the chosen one and the guess has this
-// header.
-pub fn Start.confirmed_width(self, source: Source, first_line: Size, chosen: Candidate) -> Int? {
-  if not @is_header { return none }
-  guessed = scoring.score(source, Given { first_line }, chosen.dialect)
-  if guessed.regular_rows == 0 or guessed.columns == chosen.columns { return none }
-
-  split = records.split(source, chosen.dialect)
-  placement = Search(Grid(split, first_line, guessed.columns)).placement()
-  is_confirmed = placement.has_header and split[placement.start].first == @line - 1
-  if is_confirmed { guessed.columns } else { none }
 }
 
 // Returns where the table is, and how many columns it has. Each line above the start must be a
