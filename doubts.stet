@@ -1,4 +1,5 @@
-// The guesses that the data may leave unsettled.
+// The guesses that the data may leave unsettled. doubts/ has the reasons for those about the whole
+// file, and cells/columns.stet for those about one column.
 
 pub table Question    | explanation: Str {
   encoding            | "The file isn't Unicode. It was read as Windows-1252, but may be in another code page."

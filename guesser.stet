@@ -1,18 +1,17 @@
 // Works out how an uploaded table was written, and reads it.
 
 import ./answers { Answered, Answers }
-import ./cells/amounts { symbol_of }
 import ./cells/column_answers { ColumnAnswers }
 import ./cells/columns { fit_equally, needs_an_order }
 import ./cells/rows {
-  Column, Misfit, Row, are_named_by, cells_in, doubts_weak_format, has_text_misfit, has_text_on_top,
-  is_row_of, locate_exactly, settles_dates,
+  Column, Misfit, Row, are_named_by, cells_in, doubts_weak_format, is_row_of, locate_exactly,
+  settles_dates,
 }
 import ./cells/values { keeps_zeros }
 import ./doubts { Doubt, Question }
-import ./doubts/about_delimiter
 import ./doubts/about_file
-import ./doubts/about_quoting { could_be_several_rows, look_like_rows }
+import ./doubts/about_header { is_named_by_money, starts_with_text_misfit }
+import ./doubts/about_quoting { look_like_rows }
 import ./layout/account {
   Passage, Rejection, Role, account_for, begin_at, has_preamble_first, header_in, hold_exactly,
   is_fairly_marked, marks_blanks, with_role,
@@ -132,18 +131,15 @@ spec fn Table.is_read_from(self, split: [Record], source: Source, answers: Answe
 
 // If the first row is data, and has text that doesn't fit its column, the header is in doubt.
 spec fn Table.doubts_text_on_top(self) -> Bool {
-  if not @has_header and @rows.size > 0 and has_text_misfit(@rows[0], @columns) {
+  if starts_with_text_misfit(@rows, @columns, @has_header) {
     any doubt in @doubts { doubt.question is :header }
   }
 }
 
 // If an amount of money names a column of numbers, the header is in doubt.
 spec fn Table.doubts_money_as_name(self) -> Bool {
-  every column in @columns {
-    if column.format.kind is :integer | :decimal
-        and symbol_of(column.name) is some(:dollar | :euro | :pound | :yen) {
-      any doubt in @doubts { doubt.question is :header }
-    }
+  if is_named_by_money(@columns) {
+    any doubt in @doubts { doubt.question is :header }
   }
 }
 
@@ -237,13 +233,9 @@ fn read_table(source: Source, encoded_as: EncodingChoice, answers: Answers) -> T
   claim if succeeds and answers.start is none { result.doubts_money_as_name() }
   claim if succeeds and answers.quoting is none { result.doubts_joined_rows(source) }
 
-  var questions = List<Question>()
-  if encoded_as.encoding is :windows_1252 { questions.push(:encoding) }
-  if encoded_as.is_damaged { questions.push(:damaged_text) }
-
   if answers.start is some(start) { start.check(source) }
   contest = dialects.compare(source, answers)
-  questions += about_file.after_scoring(source, contest)
+  var raised = about_file.after_decoding(encoded_as) + about_file.after_scoring(source, contest)
 
   // Confirming a guessed header mustn't change the rows, by rule 10 in NOTES.md.
   dialect = confirming.keep_guessed_width(source, contest, answers.start).choice()
@@ -252,23 +244,14 @@ fn read_table(source: Source, encoded_as: EncodingChoice, answers: Answers) -> T
     some(start) => start.place(split, dialect)
     none => {
       search = starts.search(split, contest)
-      for question in about_file.after_placing(source, dialect.chosen.dialect, search) {
-        questions.push_unique(question)
-      }
-
+      raised += about_file.after_placing(source, dialect.chosen.dialect, search)
       (search.placement(), search.grid.columns)
     }
   }
 
   answers.check_width(width)
   var account = account_for(source, split, placement, width)
-  if about_delimiter.cuts_decimals(source, contest, account.data, placement.has_header) {
-    questions.push_unique(:delimiter)
-  }
-
-  if account.data.any(record => could_be_several_rows(record, source, dialect.chosen.dialect)) {
-    questions.push_unique(:quoting)
-  }
+  raised += about_file.after_accounting(source, contest, account.data, placement.has_header)
 
   spec data = account.data
   var column_doubts = List<Doubt>()
@@ -276,19 +259,9 @@ fn read_table(source: Source, encoded_as: EncodingChoice, answers: Answers) -> T
     rows.infer_columns(account.data, account.header, width, answers, edit column_doubts)
   typed_rows = rows.read_rows(take account.data, table_columns)
   misfits = rows.find_misfits(typed_rows)
+  raised += about_file.after_typing(typed_rows, table_columns, placement)
 
-  // The header was judged from a sample, and only now are the columns' types known.
-  if (not placement.has_header and has_text_on_top(typed_rows, table_columns, placement.titles))
-      or rows.are_all_text(table_columns)
-      or table_columns.any(column => column.has_money_above_numbers()) {
-    questions.push_unique(:header)
-  }
-
-  spec raised = questions
-  questions.retain(question => not answers.ends(question))
-  prove if answers.start is none and raised.has(:header) { questions.has(:header) }
-  prove if answers.quoting is none and raised.has(:quoting) { questions.has(:quoting) }
-
+  questions = about_file.to_ask(raised, answers)
   table = Table {
     encoding: encoded_as,
     dialect,

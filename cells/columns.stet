@@ -213,6 +213,7 @@ pub fn infer(cells: [Str], answers: ColumnAnswers = ColumnAnswers {}) -> Guess {
     :text => Format { kind: :text }
   }
 
+  // This is the only question that has two reasons, so `boolean_format` may have raised it already.
   if is_guessed and evidence.is_split() { doubts.push_unique(:column_kind) }
   Guess { format, evidence, doubts }
 }

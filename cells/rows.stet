@@ -4,10 +4,8 @@ import unicode
 import /answers { Answers }
 import /doubts { Doubt, Question }
 import /layout/records { Record }
-import ./amounts { symbol_of }
 import ./column_answers { ColumnAnswered, ColumnAnswers }
 import ./columns { Evidence, Format, are_ambiguous_dates, are_tied_numbers }
-import ./shapes { shape_of }
 import ./values { Value, is_faithful, is_reading_of, read_value }
 
 pub data Column {
@@ -218,58 +216,4 @@ pub fn find_misfits(rows: [Row]) -> List<Misfit> {
   }
 
   misfits
-}
-
-// Over such columns, nothing tells a header from a row.
-pub fn are_all_text(table_columns: [Column]) -> Bool {
-  not table_columns.is_empty() and not table_columns.any(column => column.evidence.has_values())
-}
-
-// A statement may have its currency on only its first row. A percentage is likelier to be a name.
-pub fn Column.has_money_above_numbers(self) -> Bool {
-  symbol = symbol_of(@name) else return false
-  symbol is not :percent and (@format.kind is :integer | :decimal or @evidence.has_numbers())
-}
-
-// Whether the first row, or one of the next `titles`, has text in a column of numbers, dates or
-// booleans.
-pub fn has_text_on_top(rows: [Row], table_columns: [Column], titles: Size) -> Bool {
-  claim if rows.size > 0 and has_text_misfit(rows[0], table_columns) { result }
-
-  top = rows.first_items(titles + 1)
-  top.any(row => has_text_among_values(row, table_columns, top.size))
-}
-
-pub spec fn has_text_misfit(row: Row, table_columns: [Column]) -> Bool {
-  any at, value in row.values {
-    value is :misfit(cell)
-      and shape_of(cell) is :text
-      and at < table_columns.size
-      and not table_columns[at].is_own_amount(cell)
-  }
-}
-
-// Such a cell is no text, even if it's a misfit or a tie leaves its column as it was written.
-fn Column.is_own_amount(self, cell: Str) -> Bool {
-  @evidence.symbol is not none and symbol_of(cell) == @evidence.symbol
-}
-
-fn has_text_among_values(row: Row, table_columns: [Column], top_rows: Size) -> Bool {
-  claim if has_text_misfit(row, table_columns) { result }
-
-  for at, value in row.values {
-    column = table_columns[at]
-    is_text = match value {
-      // A word such as No is only a boolean in a column of them.
-      :misfit(cell) => shape_of(cell) is :text | :boolean and not column.is_own_amount(cell)
-      :text(cell) => shape_of(cell) is :text
-        and not column.is_own_amount(cell)
-        and column.evidence.has_values_below(cell, top_rows)
-      else => false
-    }
-
-    if is_text { return true }
-  }
-
-  false
 }

@@ -1,3 +1,4 @@
+import /answers { Answers }
 import /doubts/about_file
 import ./lines { Source }
 import ./records { Dialect }
@@ -11,7 +12,7 @@ fn verdict(text: Str, columns: Size) -> Text {
   split = records.split(source, commas)
   search = Search(Grid(split, 0, columns))
   placement = search.placement()
-  doubts = Set.of(about_file.after_placing(source, commas, search)).keys()
+  doubts = about_file.to_ask(about_file.after_placing(source, commas, search), Answers {})
   first = if placement.has_header { "header" } else { "data" }
   "{first} {placement.start}" + doubts.map(question => " {question.name}?").join("")
 }
