@@ -49,7 +49,8 @@ pub fn AmountColumnsByWidth.new(
 }
 
 pub fn AmountColumnsByWidth.has(self, width: Size, column: Size) -> Bool {
-  @places.has((width, column))
+  // Most files have no amounts, and hashing would cost them time for each cell.
+  not @places.is_empty() and @places.has((width, column))
 }
 
 // For the header. The width is known, and each column is judged from all of a grid's rows.

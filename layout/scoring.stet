@@ -231,7 +231,8 @@ const not_commas = ascii_set_where(byte => delimiters.has(byte) and byte != ',')
 // The commas of prose don't count.
 fn has_delimiter(cell: Str) -> Bool {
   from = cell.find_in(delimiter_set) else return false
-  not commas.are_prose(cell[from..]) or cell[from..].find_in(not_commas) is not none
+  rest = cell[from..]
+  rest[0] != ',' or not commas.are_prose(rest) or rest.find_in(not_commas) is not none
 }
 
 // People put the odd word in apostrophes, so those only count if most lines have them.
