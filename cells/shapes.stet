@@ -1,4 +1,4 @@
-// What one cell looks like, before anything is known of its column.
+// What one cell looks like. An amount is text by itself, and only a number in a column of amounts.
 
 import unicode
 import ./amounts { Symbol }

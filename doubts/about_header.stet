@@ -152,8 +152,8 @@ fn has_money_above_numbers(column: Column) -> Bool {
 fn has_text_on_top(rows: [Row], table_columns: [Column], titles: Size) -> Bool {
   claim if rows.size > 0 and has_text_misfit(rows[0], table_columns) { result }
 
-  top = rows.first_items(titles + 1)
-  top.any(row => has_text_among_values(row, table_columns, top.size))
+  first_rows = rows.first_items(titles + 1)
+  first_rows.any(row => has_text_among_values(row, table_columns, first_rows.size))
 }
 
 spec fn has_text_misfit(row: Row, table_columns: [Column]) -> Bool {

@@ -21,7 +21,7 @@ func TestALargeExport(t *testing.T) {
 		[]any{int64(199_999), Date{2026, time.March, 24}, "O'Hara; J", Decimal("199999.50")}})
 }
 
-// Each of these takes a second at most, and would take many minutes if some step were quadratic.
+// Each of these takes a few seconds at most, and would take many minutes if some step were quadratic.
 func TestHostileShapesDoNotStall(t *testing.T) {
 	const n = 500_000
 	for name, text := range map[string]string{

@@ -27,10 +27,10 @@ pub data Placement {
 
 // The first record has filled cells, and one for each column unless it's the header.
 pub spec fn Placement.is_on_row(self, records: [Record], columns: Int) -> Bool {
-  records.get(@start) is some(top)
-    and not top.is_blank()
-    and not top.is_broken()
-    and (@has_header or top.cells.size == columns)
+  records.get(@start) is some(first)
+    and not first.is_blank()
+    and not first.is_broken()
+    and (@has_header or first.cells.size == columns)
 }
 
 // What one search of a grid found, with all that the doubts about it need.
@@ -44,13 +44,13 @@ pub data Finding {
   // The grid's sample has no column of numbers, dates or booleans, though `body` may.
   is_middle_text: Bool,
   // The rows that could name the columns of numbers, dates and booleans.
-  candidates: List<Candidate>,
+  candidates: List<HeaderCandidate>,
   // There's a header, and it was found by its text and not by its years.
   is_by_names: Bool,
 }
 
 // `at` is its place among the records.
-pub data Candidate { at: Size, look: Look }
+pub data HeaderCandidate { at: Size, look: Look }
 
 // The grid must have a row.
 pub fn find(grid: Grid) -> Finding {
@@ -99,19 +99,24 @@ fn find_with(grid: Grid, amount_columns: AmountColumns) -> Finding {
 }
 
 // Picks the first candidate that names the most columns, or else the uneven row if it could be one.
-fn header_over_values(grid: Grid, candidates: [Candidate], uneven: Size?, body: Profile) -> Size? {
+fn header_over_values(
+  grid: Grid,
+  candidates: [HeaderCandidate],
+  uneven: Size?,
+  body: Profile,
+) -> Size? {
   if candidates.min_by(each => -each.look.filled) is some(fullest) { return fullest.at }
   if body.look_at(grid.records[try uneven].cells).could_be_header() { uneven } else { none }
 }
 
 // The rows above the first row of data that have text in a column of numbers, dates or booleans.
-fn candidates_over_values(grid: Grid, begun: Size, body: Profile) -> List<Candidate> {
-  var candidates = List<Candidate>()
+fn candidates_over_values(grid: Grid, begun: Size, body: Profile) -> List<HeaderCandidate> {
+  var candidates = List<HeaderCandidate>()
   if body.typed_columns() == 0 { return candidates }
   for row in grid.rows[last_block(grid, begun, body)..begun] {
     look = body.look_at(row.record.cells)
     if look.is_data() and not look.is_note { break }
-    if look.could_be_header() { candidates.push(Candidate { at: row.at, look }) }
+    if look.could_be_header() { candidates.push(HeaderCandidate { at: row.at, look }) }
   }
 
   candidates
