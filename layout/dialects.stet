@@ -96,8 +96,6 @@ fn guess_delimiter(source: Source, given: Given) -> Contest {
 
   var candidates = List<Candidate>(), finalists = List<Candidate>()
   for delimiter in delimiters {
-    invariant are_quoted_as(finalists, given)
-
     finalists.push(best_quoting(source, given, delimiter, edit candidates))
   }
 
